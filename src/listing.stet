@@ -1,0 +1,80 @@
+// A graph as text. There's a line for each article, in order from 0, such as `7: 2 40 41`.
+import parallel
+import ./graph { Article, Graph, max_articles }
+
+pub table Mistake | message: Str {
+  wrong_label     | "each line has to begin with its article's number and a colon, counting from 0"
+  bad_link        | "each link has to be an article's number"
+  too_many        | "there are more articles than 32 bits can number"
+}
+
+pub data BadLine { line_number: Int, mistake: Mistake }
+
+BadLine is Shown {
+  fn text(self) -> Text { "line {@line_number}: {@mistake.message}" }
+}
+
+// Takes a line at a time, so that the text, which is twice the graph's size, is never held whole.
+pub type Parser { starts: List<Int>, targets: List<Article> }
+
+pub fn Parser.new() -> Parser { Parser { starts: [0], targets: [] } }
+
+pub fn Parser.add_line(edit self, line: [u8]) {
+  article = @starts.size - 1
+  line_number = article + 1
+  if article == max_articles { fail BadLine { line_number, mistake: :too_many } }
+  (label, rest) = line.cut(':')
+  links = rest else fail BadLine { line_number, mistake: :wrong_label }
+  if label.parse_digits(10) != article { fail BadLine { line_number, mistake: :wrong_label } }
+
+  for word in links.words() {
+    @targets.push(parse_article(word) else fail BadLine { line_number, mistake: :bad_link })
+  }
+
+  @starts.push(@targets.size)
+}
+
+pub fn Parser.finish(take self) -> Graph {
+  Parser { starts, targets } = take self
+  Graph.new(starts, targets)
+}
+
+fn parse_article(word: [u8]) -> Article? { u32.of(try word.parse_digits(10)) }
+
+pub fn add_line(edit text: List<u8>, article: Int, links: [Article]) {
+  text.extend_number(article, 10)
+  text.push(':')
+  for target in links {
+    text.push(' ')
+    text.extend_number(target, 10)
+  }
+
+  text.push('\n')
+}
+
+const articles_per_piece = 1024
+const articles_per_batch = 64 * articles_per_piece
+
+// Passes the text of all the articles to `output`, in order. `format` is given a range of articles,
+// and returns their lines. It runs on all cores, a few megabytes ahead of the output.
+pub inline fn write<E>(
+  article_count: Size,
+  format: pure fn(Int, Int) -> List<u8> fails E,
+  output: fn([u8]) fails E,
+) fails E {
+  for batch_start in 0..article_count by articles_per_batch {
+    batch_end = min(batch_start + articles_per_batch, article_count)
+    pieces = parallel.filled_by((batch_end - batch_start).ceil_div(articles_per_piece), k => {
+      first = batch_start + k * articles_per_piece
+      format(first, min(first + articles_per_piece, batch_end))
+    })
+
+    for piece in pieces { output(piece) }
+  }
+}
+
+pub fn format_graph(graph: Graph, first: Int, end: Int) -> List<u8> {
+  var text = List<u8>()
+  for article in first..end { add_line(edit text, article, graph.links(article)) }
+  text
+}
