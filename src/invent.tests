@@ -1,0 +1,33 @@
+type Thousands = u8 where it <= 5
+
+// Graph.new checks that the links are distinct and in range.
+test "it has exactly the links asked for, and no article links to itself" (
+  thousands: Thousands,
+  units: u8,
+  seed: u64,
+) {
+  link_count = u32(thousands) * 1000 + units
+  graph = encyclopaedia(link_count, seed)
+  expect graph.link_count() == link_count
+  for article in 0..graph.article_count() { expect not graph.links(article).has(u32(article)) }
+}
+
+test "the seed alone decides the graph" {
+  expect encyclopaedia(2000, 1) == encyclopaedia(2000, 1)
+  expect encyclopaedia(2000, 1) != encyclopaedia(2000, 2)
+}
+
+test "it's clustered, and the numbers don't show it" {
+  graph = encyclopaedia(100_000, 1)
+  sample_size = graph.article_count() / 10
+  var with_neighbor = 0, with_target = 0
+  for article in 0..sample_size {
+    links = graph.links(article)
+    with_neighbor += graph.links(article + 1).count(target => links.has(target))
+    if links.first() is some(first) {
+      with_target += graph.links(first).count(target => links.has(target))
+    }
+  }
+
+  expect with_target > 5 * with_neighbor
+}
