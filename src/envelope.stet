@@ -1,0 +1,46 @@
+// The outside of an archive, which shows whether it's whole and undamaged.
+//
+//   8 bytes  "LNKPACK1"
+//   8 bytes  the size of the whole archive, little-endian
+//   …        the contents
+//   8 bytes  the CRC-64 of all that comes before
+import crc
+
+const signature = "LNKPACK1"
+const header_size = 16
+const checksum_size = 8
+pub const overhead = header_size + checksum_size
+
+// An archive is `malformed` if its checksum is right but its contents make no sense, which takes a
+// forgery and not an accident.
+pub table Damage | message: Str {
+  not_an_archive | "this isn't an archive of links"
+  truncated      | "the archive is cut short"
+  too_long       | "the archive has extra bytes at its end"
+  wrong_checksum | "the archive is damaged: its checksum doesn't match"
+  malformed      | "the archive is damaged: its contents make no sense"
+}
+
+pub fn seal(parts: [List<u8>]) -> List<u8> {
+  size = overhead + parts.sum(part => part.size)
+  var sealed = List<u8>()
+  sealed.reserve_exact(size)
+  sealed.extend(signature)
+  sealed.put_le64(u64(size))
+  for part in parts { sealed.extend(part) }
+  sealed.put_le64(crc.crc64(0, sealed))
+  sealed
+}
+
+// Returns the contents.
+pub fn open(sealed: [u8]) -> [u8] fails Damage {
+  if not signature.bytes.starts_with(sealed.first_items(signature.size)) { fail :not_an_archive }
+  if sealed.size < overhead { fail :truncated }
+  stated_size = sealed.load_le64(signature.size)
+  if stated_size > u64(sealed.size) { fail :truncated }
+  if stated_size < u64(sealed.size) { fail :too_long }
+
+  end = sealed.size - checksum_size
+  if sealed.load_le64(end) != crc.crc64(0, sealed[..end]) { fail :wrong_checksum }
+  sealed[header_size..end]
+}

@@ -1,0 +1,23 @@
+test "opening undoes sealing" (parts: List<List<u8>>) {
+  sealed = seal(parts)
+  expect open(sealed) == parts.flatten()
+}
+
+test "it's refused if it's cut short anywhere, or has more at its end" {
+  sealed = seal([[1, 2, 3]])
+  for size in 0..sealed.size { expect open(sealed[..size]) fails :truncated }
+  expect open(sealed + [0]) fails :too_long
+}
+
+test "it's refused if any bit is flipped" {
+  sealed = seal([[1, 2, 3]])
+  for bit in 0..sealed.size * 8 {
+    var damaged = copy sealed
+    damaged[bit / 8] ^= u8(1) << (bit % 8)
+    match bit / 8 {
+      0..=7 => expect open(damaged) fails :not_an_archive
+      8..=15 => expect open(damaged) fails :truncated | :too_long
+      else => expect open(damaged) fails :wrong_checksum
+    }
+  }
+}
