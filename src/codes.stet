@@ -1,0 +1,192 @@
+// Huffman codes for 32-bit numbers, fitted to the numbers that they'll be used for.
+//
+// A number below 16 is a token of its own. A larger one's token stands for its width and its top
+// three bits, and its other bits follow the token's code as they are. Each context, which is a kind
+// of number, has its own canonical code. Every number takes at least one bit.
+//
+// A code is stored as a byte that says how many tokens it covers, and then four bits for the length
+// of each one's code, or 0 if it has none, padded to a whole byte.
+import ./bits { Width }
+import ./envelope { Damage }
+
+pub const context_count = 64
+const token_count = 128
+const max_length = 10
+
+pub type Context = Int where 0 <= it < context_count
+type Token = Int where 0 <= it < token_count
+type Length = u8 where it <= max_length
+
+inline fn token_of(number: u32) -> Token {
+  if number < 16 { return number }
+  dropped = u64(number).bit_width() - 3
+  4 * dropped + 4 + Int(number >> dropped)
+}
+
+inline fn raw_width(token: Token) -> Width {
+  if token < 16 { 0 } else { token / 4 - 2 }
+}
+
+inline fn number_of(token: Token, raw: u32) -> u32 {
+  if token < 16 { u32(token) } else { (u32(4 + token % 4) <<% raw_width(token)) | raw }
+}
+
+// How often each token comes up in each context.
+pub type Tally { counts: List<Int> } where counts.size == context_count * token_count
+
+pub fn Tally.new() -> Tally {
+  Tally { counts: List.filled(context_count * token_count, 0) }
+}
+
+pub inline fn Tally.add(edit self, context: Context, number: u32) {
+  @counts[context * token_count + token_of(number)] += 1
+}
+
+pub fn Tally.merge(edit self, other: Tally) {
+  for i, count in other.counts { @counts[i] += count }
+}
+
+// Both lists have an item for each token of each context.
+pub type Encoder { lengths: List<Length>, codes: List<u16> }
+
+pub fn Encoder.fitted_to(tally: Tally) -> Encoder {
+  var lengths = List<Length>(), codes = List<u16>()
+  for counts in tally.counts.chunks(token_count) {
+    fitted = fit_lengths(counts)
+    lengths.extend(fitted)
+    codes.extend(canonical_codes(fitted) else panic("Huffman's lengths always leave room"))
+  }
+
+  Encoder { lengths, codes }
+}
+
+// The number has to be one that was in the tally.
+pub inline fn Encoder.put(self, edit writer: bits.Writer, context: Context, number: u32) {
+  token = token_of(number)
+  length = @lengths[context * token_count + token]
+  if length == 0 { panic("this number wasn't in the tally") }
+  writer.put(@codes[context * token_count + token], length)
+  writer.put(bits.lowest(number, raw_width(token)), raw_width(token))
+}
+
+// Returns how many bits `put` would write for all the numbers in a tally.
+pub fn Encoder.bits_for(self, tally: Tally) -> Int {
+  var total = 0
+  for i, count in tally.counts { total += count * (raw_width(i % token_count) + @lengths[i]) }
+  total
+}
+
+pub fn Encoder.stored(self) -> List<u8> {
+  var stored = List<u8>()
+  for lengths in @lengths.chunks(token_count) {
+    covered = if lengths.find_last_where(length => length > 0) is some(last) { last + 1 } else { 0 }
+    stored.push(u8(covered))
+    for token in 0..covered by 2 { stored.push(lengths[token] | (lengths[token + 1] << 4)) }
+  }
+
+  stored
+}
+
+// Returns Huffman's code lengths. If one is too long, it flattens the counts and tries again.
+fn fit_lengths(counts: [Int]) -> List<Length> {
+  var weights = copy counts
+  loop {
+    depths = huffman_depths(weights)
+    if depths.all(depth => depth <= max_length) { return depths.map(depth => u8(depth)) }
+    for edit weight in weights { weight = weight.ceil_div(2) }
+  }
+}
+
+data Subtree { weight: Int, tokens: List<Int> }
+
+fn huffman_depths(weights: [Int]) -> List<Int> {
+  var depths = List.filled(weights.size, 0), forest = Heap<Subtree>()
+  for token, weight in weights {
+    if weight > 0 { forest.push(Subtree { weight, tokens: [token] }, is_lighter) }
+  }
+
+  while forest.pop(is_lighter) is some(first) {
+    second = forest.pop(is_lighter) else {
+      if first.tokens is [only] { depths[only] = 1 }
+      break
+    }
+
+    tokens = first.tokens + second.tokens
+    for token in tokens { depths[token] += 1 }
+    forest.push(Subtree { weight: first.weight + second.weight, tokens }, is_lighter)
+  }
+
+  depths
+}
+
+fn is_lighter(a: Subtree, b: Subtree) -> Bool { a.weight < b.weight }
+
+// Gives out codes in order of length and then of token, and reverses each, since it's read lowest
+// bit first. Returns none if there are too many short codes for them all to be told apart.
+fn canonical_codes(lengths: [Length]) -> [u16; token_count]? {
+  require lengths.size == token_count
+
+  var codes = [u16(0); token_count], used = 0
+  for length in 1..=max_length {
+    for token in 0..token_count {
+      if lengths[token] != length { continue }
+      if used >= 1 << max_length { return none }
+      codes[token] = u16(used).reverse_bits() >> (16 - max_length)
+      used += 1 << (max_length - length)
+    }
+  }
+
+  codes
+}
+
+// What the next `max_length` bits begin with. A length of 0 means that it's no code at all.
+data Entry { token: u8, length: Length } where token < token_count
+
+pub type Decoder { entries: List<Entry> } where entries.size == context_count << max_length
+
+// Reads what `Encoder.stored` wrote, and returns the bytes after it too.
+pub fn Decoder.read(stored: [u8]) -> (Decoder, [u8]) fails Damage {
+  var entries = List.filled(context_count << max_length, Entry { token: 0, length: 0 })
+  var rest = stored
+  for context in 0..context_count {
+    covered = Int(rest.first() else fail :malformed)
+    end = 1 + (covered + 1) / 2
+    if covered > token_count or end > rest.size { fail :malformed }
+
+    var lengths: [Length; token_count] = [0; token_count]
+    for token in 0..covered {
+      lengths[token] = Length.of(bits.field(rest[1..end], u32(token), 4)) else fail :malformed
+    }
+
+    codes = canonical_codes(lengths) else fail :malformed
+    for token in 0..covered {
+      if lengths[token] == 0 { continue }
+      for pattern in Int(codes[token])..1 << max_length by 1 << Int(lengths[token]) {
+        entries[(context << max_length) + pattern] = Entry {
+          token: u8(token),
+          length: lengths[token],
+        }
+      }
+    }
+
+    rest = rest[end..]
+  }
+
+  (Decoder { entries }, rest)
+}
+
+// The bits of a string that are still to be read.
+pub data Cursor { at: Size, end: Size }
+
+pub inline fn Cursor.is_at_end(self) -> Bool { @at >= @end }
+
+pub inline fn Decoder.next(self, stream: [u8], edit cursor: Cursor, context: Context) -> u32
+    fails Damage {
+  word = bits.peek(stream, cursor.at)
+  entry = @entries[(context << max_length) + bits.lowest(word, max_length)]
+  width = raw_width(entry.token)
+  after = cursor.at + entry.length + width
+  if entry.length == 0 or after > cursor.end { fail :malformed }
+  cursor.at = after
+  number_of(entry.token, bits.lowest(word >> entry.length, width))
+}
