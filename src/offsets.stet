@@ -1,0 +1,99 @@
+// Where each list begins and ends, in about nine bits a list (Elias-Fano coding).
+//
+// The offsets never decrease. Their low bits are stored in a row. The rest of offset i is stored by
+// setting bit `i + (offset >> low_width)` of a second row. Each row is padded to a whole byte.
+import ./bits { Width }
+import ./envelope { Damage }
+
+// A search for an offset starts from the nearest of these before it.
+const offsets_per_landmark = 64
+
+// How many bits of a `peek` are looked at in each step of a search.
+const window = 56
+
+data Shape { low_width: Width, low_size: Int, high_size: Int }
+
+// There's an offset for the start of each list, and one more for the end of the last.
+fn Shape.new(list_count: u32, stream_bits: Size) -> Shape {
+  count = Int(list_count) + 1
+  low_width = min(u64(stream_bits / count / 2).bit_width(), 32)
+  Shape {
+    low_width,
+    low_size: bits.bytes_for(count * low_width),
+    high_size: bits.bytes_for(count + (stream_bits >> low_width)),
+  }
+}
+
+pub fn stored_size(list_count: u32, stream_bits: Size) -> Int {
+  shape = Shape.new(list_count, stream_bits)
+  shape.low_size + shape.high_size
+}
+
+pub fn stored(offsets: [Int]) -> List<u8> {
+  require offsets.size >= 1, offsets.is_sorted()
+
+  shape = Shape.new(u32(offsets.size - 1), offsets[offsets.size - 1])
+  var low = bits.Writer.new(), high = List.filled(shape.high_size, u8(0))
+  for i, offset in offsets {
+    low.put(bits.lowest(u64(offset), shape.low_width), shape.low_width)
+    position = i + (offset >> shape.low_width)
+    high[position / 8] |= u8(1) << (position % 8)
+  }
+
+  low.finish() + high
+}
+
+pub type Index { low: [u8], high: [u8], low_width: Width, stream_bits: Size, landmarks: List<Int> }
+
+pub fn Index.read(stored: [u8], list_count: u32, stream_bits: Size) -> Index fails Damage {
+  require stored.size == stored_size(list_count, stream_bits)
+
+  shape = Shape.new(list_count, stream_bits)
+  high = stored[shape.low_size..]
+  var landmarks = List<Int>(), count = 0
+  for position in 0..high.size * 8 by window {
+    // A window is too small to hold two landmarks.
+    word = window_at(high, position)
+    to_skip = landmarks.size * offsets_per_landmark - count
+    if to_skip < word.count_ones() { landmarks.push(position + find_one(word, to_skip)) }
+    count += word.count_ones()
+  }
+
+  if count != Int(list_count) + 1 { fail :malformed }
+  Index { low: stored[..shape.low_size], high, low_width: shape.low_width, stream_bits, landmarks }
+}
+
+// Returns the offsets of the start and the end of a list.
+pub fn Index.span(self, list: u32) -> (Size, Size) fails Damage {
+  first = @find(@landmarks[list / offsets_per_landmark], list % offsets_per_landmark)
+  start = @offset(list, first)
+  end = @offset(list + 1, @find(first + 1, 0))
+  if not (start <= end <= @stream_bits) { fail :malformed }
+  (start, end)
+}
+
+// Returns the position of a set bit in the high row, after passing over `to_skip` others.
+inline fn Index.find(self, from: Int, to_skip: Int) -> Int {
+  var left = to_skip
+  for position in from..@high.size * 8 by window {
+    word = window_at(@high, position)
+    if left < word.count_ones() { return position + find_one(word, left) }
+    left -= word.count_ones()
+  }
+
+  panic("there's a set bit for each offset, since they were counted")
+}
+
+inline fn Index.offset(self, i: u32, position: Int) -> Int {
+  ((position - i) << @low_width) + bits.field(@low, i, @low_width)
+}
+
+inline fn window_at(bytes: [u8], position: Int) -> u64 {
+  bits.peek(bytes, position) & ((u64(1) << window) - 1)
+}
+
+inline fn find_one(word: u64, to_skip: Int) -> Int {
+  var rest = word
+  for _ in 0..to_skip { rest &= rest -% 1 }
+  rest.trailing_zeros()
+}
