@@ -1,0 +1,189 @@
+// One article's links, spelled as a series of numbers.
+//
+// A list may copy from an earlier one, which is its *source*. An empty list has no numbers at all,
+// and any other has these:
+//
+//   distance    how many lists back its source is, or 0 if it has none
+//   run count   only if it has a source
+//   runs        how many of the source's links to copy, then to skip, then to copy, and so on. One
+//               more run, which isn't written, takes the rest. Only the first may be empty, so the
+//               others are stored less 1
+//   below count how many of the leftover links go to lower numbers than the article's own
+//   gaps down   those leftovers, from the article's number down
+//   gaps up     the other leftovers, from the article's number up, until the list's bits end
+//
+// A gap is how many numbers are passed over. Working outward from the article keeps the gaps small
+// once related articles are close together.
+import ./codes { Context, Cursor, Decoder }
+import ./envelope { Damage }
+import ./graph { Article }
+
+const distance_context = 0
+const run_count_context = 1
+const first_run_context = 2
+const skip_context = 3
+const copy_context = 4
+
+// Lists that copy have fewer leftovers, so their counts have a code of their own.
+inline fn below_count_context(distance: u32) -> Context {
+  if distance == 0 { 5 } else { 6 }
+}
+
+inline fn run_context(run: Int) -> Context {
+  if run == 0 { first_run_context } else if run % 2 == 1 { skip_context } else { copy_context }
+}
+
+// A gap is usually about as wide as the one before it.
+const first_gap_context = 7
+inline fn context_after(gap: u32) -> Context { 8 + u64(gap).bit_width() }
+
+// How a list differs from its source. It's reused from list to list, to save allocations.
+pub type Difference { runs: List<u32> = [], leftovers: List<Article> = [] }
+
+pub fn Difference.new() -> Difference { Difference {} }
+
+pub fn Difference.compare(edit self, links: [Article], source: [Article]) {
+  @runs.clear()
+  @leftovers.clear()
+  var next = 0, run = u32(0), is_copying = true
+  for offered in source {
+    while next < links.size and links[next] < offered {
+      @leftovers.push(links[next])
+      next += 1
+    }
+
+    is_wanted = next < links.size and links[next] == offered
+    next += Int(is_wanted)
+    if is_wanted != is_copying {
+      @runs.push(run)
+      (run, is_copying) = (0, is_wanted)
+    }
+
+    run += 1
+  }
+
+  @leftovers.extend(links[next..])
+}
+
+// Passes each number of the list that was last compared to `emit`.
+pub inline fn Difference.spell(self, article: Article, distance: u32, emit: fn(Context, u32)) {
+  if distance == 0 and @leftovers.is_empty() { return }
+
+  emit(distance_context, distance)
+  if distance > 0 {
+    emit(run_count_context, u32(@runs.size))
+    for i, run in @runs {
+      emit(run_context(i), if i == 0 { run } else { run - 1 })
+    }
+  }
+
+  below_count = @leftovers.partition_point(target => target < article)
+  emit(below_count_context(distance), u32(below_count))
+  var edge = article, context: Context = first_gap_context
+  for target in reverse @leftovers[..below_count] {
+    gap = edge - 1 - target
+    emit(context, gap)
+    (edge, context) = (target, context_after(gap))
+  }
+
+  (edge, context) = (article, first_gap_context)
+  for target in @leftovers[below_count..] {
+    gap = target - edge
+    emit(context, gap)
+    (edge, context) = (target + 1, context_after(gap))
+  }
+}
+
+// The coded lists of all the articles.
+pub data Stream { bytes: [u8], decoder: Decoder, article_count: u32 }
+
+// A list of which only the distance has been read, which says what source the rest needs.
+pub data Head { article: Article, distance: u32, rest: Cursor } where distance <= article
+
+// Returns none if the list is empty.
+pub inline fn Stream.read_head(self, article: Article, whole: Cursor) -> Head? fails Damage {
+  if whole.is_at_end() { return none }
+  var rest = whole
+  distance = @decoder.next(@bytes, edit rest, distance_context)
+  if distance > article { fail :malformed }
+  Head { article, distance, rest }
+}
+
+// Space to read in. It's reused from list to list, to save allocations.
+pub type Reader {
+  links: List<Article> = [],
+  copied: List<Article> = [],
+  leftovers: List<Article> = [],
+}
+
+pub fn Reader.new() -> Reader { Reader {} }
+
+// The links of the list that was last read, in ascending order.
+pub fn Reader.links(self) -> [Article] { @links }
+
+// Does the same as reading an empty list.
+pub fn Reader.clear(edit self) { @links.clear() }
+
+// Reads the rest of a list. If it has a source, that has to be the list that was last read.
+pub fn Reader.read(edit self, stream: Stream, head: Head) fails Damage {
+  var cursor = head.rest
+  @copied.clear()
+  if head.distance > 0 { stream.read_runs(edit cursor, @links, edit @copied) }
+  stream.read_leftovers(edit cursor, head, edit @leftovers)
+  merge(@copied, @leftovers, edit @links)
+}
+
+inline fn Stream.read_runs(self, edit cursor: Cursor, source: [Article], edit copied: List<Article>)
+    fails Damage {
+  run_count = Int(@decoder.next(@bytes, edit cursor, run_count_context))
+  var rest = source
+  for i in 0..run_count {
+    run = Int(i > 0) + @decoder.next(@bytes, edit cursor, run_context(i))
+    if run > rest.size { fail :malformed }
+    if i % 2 == 0 { copied.extend(rest[..run]) }
+    rest = rest[run..]
+  }
+
+  if run_count % 2 == 0 { copied.extend(rest) }
+}
+
+inline fn Stream.read_leftovers(
+  self,
+  edit cursor: Cursor,
+  head: Head,
+  edit leftovers: List<Article>,
+) fails Damage {
+  leftovers.clear()
+  var edge = head.article, context: Context = first_gap_context
+  for _ in 0..@decoder.next(@bytes, edit cursor, below_count_context(head.distance)) {
+    gap = @decoder.next(@bytes, edit cursor, context)
+    if gap >= edge { fail :malformed }
+    (edge, context) = (edge - 1 - gap, context_after(gap))
+    leftovers.push(edge)
+  }
+
+  leftovers.reverse()
+  (edge, context) = (head.article, first_gap_context)
+  while not cursor.is_at_end() {
+    gap = @decoder.next(@bytes, edit cursor, context)
+    if Int(edge) + gap >= @article_count { fail :malformed }
+    leftovers.push(edge + gap)
+    (edge, context) = (edge + gap + 1, context_after(gap))
+  }
+}
+
+// Merges two ascending lists, which mustn't have a link in common.
+fn merge(first: [Article], second: [Article], edit merged: List<Article>) fails Damage {
+  merged.clear()
+  var i = 0, j = 0
+  while i < first.size and j < second.size {
+    (a, b) = (first[i], second[j])
+    if a == b { fail :malformed }
+    merged.push(min(a, b))
+    i += Int(a < b)
+    j += Int(b < a)
+  }
+
+  merged.extend(first[i..])
+  merged.extend(second[j..])
+}

@@ -1,0 +1,73 @@
+import ./bits
+import ./codes { Encoder, Tally }
+
+fn spelling(
+  article: Article,
+  links: [Article],
+  distance: u32,
+  source: [Article],
+) -> List<(Context, u32)> {
+  var difference = Difference.new(), numbers = List<(Context, u32)>()
+  difference.compare(links, source)
+  difference.spell(article, distance, (context, number) => numbers.push((context, number)))
+  numbers
+}
+
+// Codes the numbers, and reads them as the list of an article.
+fn read_back(
+  numbers: [(Context, u32)],
+  article: Article,
+  source: [Article],
+  article_count: u32,
+) -> List<Article> {
+  var tally = Tally.new(), writer = bits.Writer.new()
+  for (context, number) in numbers { tally.add(context, number) }
+  encoder = Encoder.fitted_to(tally)
+  for (context, number) in numbers { encoder.put(edit writer, context, number) }
+  whole = Cursor { at: 0, end: writer.bit_count() }
+  bytes = writer.finish()
+  stored = encoder.stored()
+  stream = Stream { bytes, decoder: Decoder.read(stored).0, article_count }
+
+  var reader = Reader { links: copy source }
+  reader.read(stream, stream.read_head(article, whole) else return [])
+  copy reader.links()
+}
+
+test "the spelling, worked by hand" {
+  // It copies 1 and 2, skips 3, copies 9 and skips the rest. That leaves 7, 5, and then 10 and 14.
+  numbers = spelling(10, [1, 2, 5, 7, 9, 10, 14], 4, [1, 2, 3, 9, 11, 12])
+  expect numbers.map(pair => pair.1) == [4, 3, 2, 0, 0, 2, 2, 1, 0, 3]
+  expect spelling(10, [1, 2], 1, [1, 2]).map(pair => pair.1) == [1, 0, 0]
+  expect spelling(10, [], 0, []) == []
+}
+
+type Small = u32 where it < 12
+
+test "what's spelled reads back the same" (article: Small, links: Set<Small>, source: Set<Small>) {
+  wanted: List<Article> = links.map(n => u32(n)).sorted()
+  offered: List<Article> = if article > 0 { source.map(n => u32(n)).sorted() } else { [] }
+  numbers = spelling(article, wanted, min(article, 1), offered)
+  expect read_back(numbers, article, offered, 12) == wanted
+}
+
+test "the highest article and the widest gaps read back" {
+  last = u32.max_value() - 1
+  article = each(u32(0), 1, last)
+  expect read_back(spelling(article, [0, last], 0, []), article, [], last + 1) == [0, last]
+}
+
+test "a list that makes no sense is refused" {
+  // The source is before the first article.
+  expect read_back(spelling(3, [1], 4, [1]), 3, [1], 9) fails :malformed
+
+  // A run is longer than the source.
+  expect read_back(spelling(3, [1, 2], 1, [1, 2, 3]), 3, [1], 9) fails :malformed
+
+  // A link is below 0, or past the last article.
+  expect read_back(spelling(3, [0], 0, []), 2, [], 9) fails :malformed
+  expect read_back(spelling(3, [9], 0, []), 3, [], 9) fails :malformed
+
+  // A link is both copied and left over.
+  expect read_back(spelling(3, [1, 2], 1, [1]), 3, [2], 9) fails :malformed
+}
