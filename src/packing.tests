@@ -1,0 +1,43 @@
+import ./invent
+import ./samples { any_graph, graph_of }
+
+fn expect_round_trip(graph: Graph) {
+  planned = plan(graph)
+  packed = planned.write(graph)
+  expect packed.size == planned.sizes.total()
+
+  // It goes backward, so that no lookup can be leaning on the one before it.
+  opened = archive.open(packed)
+  var lookup = archive.Lookup.new()
+  expect opened.article_count() == graph.article_count()
+  for article in reverse 0..graph.article_count() {
+    opened.look_up(u32(article), edit lookup)
+    expect lookup.links() == graph.links(article)
+  }
+}
+
+test "any graph comes back exactly, from an archive of the planned size" (rows: List<List<u8>>) {
+  expect_round_trip(any_graph(rows))
+}
+
+test "so does a made-up encyclopaedia" { expect_round_trip(invent.encyclopaedia(20_000, 1)) }
+
+test "so do graphs with no links, and with every link" {
+  count = each(0, 1, 2, 70)
+  expect_round_trip(graph_of(List.filled(count, [])))
+  expect_round_trip(graph_of(List.filled(count, List.filled_by(count, i => u32(i)))))
+}
+
+test "no list is lost between segments" {
+  count = lists_per_segment + each(0, 1, 9)
+  expect_round_trip(graph_of(List.filled_by(count, i => [u32(i / 8), u32(count - 1)])))
+}
+
+test "an archive holds its own graph and no other" {
+  graph = graph_of([[1], [0, 1]])
+  packed = plan(graph).write(graph)
+  opened = archive.open(packed)
+  expect opened.holds(graph)
+  expect not opened.holds(graph_of([[1], [0]]))
+  expect not opened.holds(graph_of([[1], [0, 1], []]))
+}
