@@ -13,7 +13,7 @@ pub const overhead = header_size + checksum_size
 
 // An archive is `malformed` if its checksum is right but its contents make no sense, which takes a
 // forgery and not an accident.
-pub table Damage | message: Str {
+pub table Damage | message: LogLine {
   not_an_archive | "this isn't an archive of links"
   truncated      | "the archive is cut short"
   too_long       | "the archive has extra bytes at its end"

@@ -13,7 +13,7 @@ pub type Graph { pub readonly starts: List<Int>, pub readonly targets: List<Arti
 pub type BadLink = repeated(source: Int, target: Article) | dangling(source: Int, target: Article)
 
 BadLink is Shown {
-  fn text(self) -> Text {
+  fn text(self) -> LogLine {
     match self {
       :repeated(source, target) => "article {source} links to {target} twice"
       :dangling(source, target) => "article {source} links to {target}, which doesn't exist"

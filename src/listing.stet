@@ -2,7 +2,7 @@
 import parallel
 import ./graph { Article, Graph, max_articles }
 
-pub table Mistake | message: Str {
+pub table Mistake | message: LogLine {
   wrong_label     | "each line has to begin with its article's number and a colon, counting from 0"
   bad_link        | "each link has to be an article's number"
   too_many        | "there are more articles than 32 bits can number"
@@ -11,7 +11,7 @@ pub table Mistake | message: Str {
 pub data BadLine { line_number: Int, mistake: Mistake }
 
 BadLine is Shown {
-  fn text(self) -> Text { "line {@line_number}: {@mistake.message}" }
+  fn text(self) -> LogLine { "line {@line_number}: {@mistake.message}" }
 }
 
 // Takes a line at a time, so that the text, which is twice the graph's size, is never held whole.

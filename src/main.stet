@@ -1,14 +1,23 @@
 // The command line. Only this module touches files.
 import cli
 import io
+import ./archive { Archive, Lookup }
+import ./envelope { Damage }
+import ./graph { BadLink, Graph }
 import ./invent
-import ./listing
+import ./listing { BadLine }
+import ./packing
 
 // Shrinks an encyclopaedia's links into an archive in which they can still be looked up.
 data Options { command: Command }
 
 type Command =
   | generate(listing: cli.FileOrDash, Recipe)  // make up an encyclopaedia, and write its links
+  | pack(listing: cli.FileOrDash, archive: cli.File)  // compress links, and report bits per link
+  | unpack(archive: cli.File, listing: cli.FileOrDash)  // write all of an archive's links
+  | links(archive: cli.File, articles: Articles)  // print the links of just these articles
+
+type Articles = List<Int> where it.size > 0
 
 data Recipe {
   links: u32 = 10_000_000,  // how many links to make up
@@ -17,6 +26,9 @@ data Recipe {
 
 Options is cli.Cli { command as "COMMAND" }
 Recipe is cli.Cli { links as "--links N", seed as "--seed N" }
+
+data NoSuchArticle { article: Int, article_count: Int }
+data OutputIsInput {}
 
 fn generate(to: Path?, recipe: Recipe) {
   graph = invent.encyclopaedia(recipe.links, recipe.seed)
@@ -29,14 +41,80 @@ fn generate(to: Path?, recipe: Recipe) {
   })
 }
 
+fn pack(from: Path?, to: Path) {
+  if from is some(input) and io.is_same_file(input, to) { fail OutputIsInput {} }
+  graph = read_listing(from)
+  packed = packing.plan(graph).write(graph)
+  io.save(to, packed)
+}
+
+fn read_listing(from: Path?) -> Graph {
+  var parser = listing.Parser.new()
+  io.reader_or_stdin(from).each_line(line => parser.add_line(line))
+  parser.finish()
+}
+
+fn unpack(from: Path, to: Path?) {
+  if to is some(output) and io.is_same_file(from, output) { fail OutputIsInput {} }
+  sealed = io.read(from)
+  opened = archive.open(sealed)
+  io.save_or_print(to, add => {
+    listing.write(opened.article_count(), (first, end) => format_lines(opened, first, end), add)
+  })
+}
+
+// Prints nothing unless every article can be looked up.
+fn print_links(from: Path, articles: [Int]) {
+  sealed = io.read(from)
+  opened = archive.open(sealed)
+  article_count = Int(opened.article_count())
+  var text = List<u8>()
+  for article in articles {
+    if not (0 <= article < article_count) { fail NoSuchArticle { article, article_count } }
+    text.extend(format_lines(opened, article, article + 1))
+  }
+
+  io.with_stdout(add => add(text))
+}
+
+// Both `unpack` and `links` get their lines from here, which is why they agree.
+fn format_lines(opened: Archive, first: Int, end: Int) -> List<u8> {
+  var text = List<u8>(), lookup = Lookup.new()
+  for article in first..end {
+    opened.look_up(u32(article), edit lookup)
+    listing.add_line(edit text, article, lookup.links())
+  }
+
+  text
+}
+
 fn run(command: Command) {
   match command {
     :generate(to, recipe) => generate(to.path(), recipe)
+    :pack(from, to) => pack(from.path(), to.path())
+    :unpack(from, to) => unpack(from.path(), to.path())
+    :links(from, articles) => print_links(from.path(), articles)
   }
 }
 
+const refused = 1     // the exit code when the input is wrong
+const cannot_run = 2  // the exit code when the command line is, or a file can't be used
+
 fn main() -> u8 {
   options = cli.read<Options>("linkpack") catch e { return cli.report(e) }
-  run(options.command) catch e { return io.report(2, "linkpack: {e}") }
+  run(options.command) catch e {
+    return match e {
+      Damage(damage) => io.report(refused, "linkpack: {damage.message}")
+      BadLine(mistake) => io.report(refused, "linkpack: {mistake}")
+      BadLink(mistake) => io.report(refused, "linkpack: {mistake}")
+      NoSuchArticle { article, article_count } => io.report(
+        refused,
+        "linkpack: there's no article {article}: the archive has {article_count}, counting from 0",
+      )
+      OutputIsInput(_) => io.report(cannot_run, "linkpack: the output would overwrite the input")
+      io.Error(reason) => io.report(cannot_run, "linkpack: {reason}")
+    }
+  }
+
   0
 }

@@ -1,7 +1,23 @@
 // These tests run the real main on a simulated machine.
-import server/scenarios { CommandResult, read_file, run_command }
+import server/scenarios {
+  CommandResult, check_all_or_nothing, read_file, read_file_bytes, run_command, write_file,
+}
 
-fn with_tool(scene: fn()) { scenarios.run(main, autostart: false, scene) }
+const sample = "0: 1 2 4\n1:\n2: 0 1 2 4\n3: 0 1 4\n4: 3\n"
+
+// Runs a test's commands on a machine that has the sample in the file "in".
+fn with_tool(scene: fn()) {
+  scenarios.run(main, autostart: false, files: [("in", sample)], scene)
+}
+
+fn pack_sample() -> List<u8> {
+  expect run_command("pack in packed").exit_code == 0
+  read_file_bytes("packed") else panic("pack saved nothing")
+}
+
+fn failure(exit_code: Int, message: Str) -> CommandResult {
+  CommandResult { exit_code, stderr: "linkpack: {message}\n" }
+}
 
 test "generate writes the same listing to a file and to standard output" with scenarios {
   with_tool(() => {
@@ -15,5 +31,80 @@ test "generate writes the same listing to a file and to standard output" with sc
 test "a wrong command line exits with 2" with scenarios {
   with_tool(() => {
     expect run_command(each("", "generate", "generate - --links -1")).exit_code == 2
+  })
+}
+
+test "unpacking gives back the listing, and each lookup gives its line" with scenarios {
+  with_tool(() => {
+    _ = pack_sample()
+    expect run_command("unpack packed -") == CommandResult { stdout: sample }
+    expect run_command("unpack packed out") == CommandResult {}
+    expect read_file("out") == sample
+    expect run_command("links packed 3 1 3") == CommandResult { stdout: "3: 0 1 4\n1:\n3: 0 1 4\n" }
+  })
+}
+
+test "links from standard input come back in order, and there may be none" with scenarios {
+  with_tool(() => {
+    (given, expected) = each(("0: 1 0\r\n1:", "0: 0 1\n1:\n"), ("", ""))
+    expect run_command("pack - packed", input: given).exit_code == 0
+    expect run_command("unpack packed -") == CommandResult { stdout: expected }
+  })
+}
+
+test "a bad listing is refused, and no archive is saved" with scenarios {
+  with_tool(() => {
+    (given, message) = each(
+      ("0: x\n", "line 1: each link has to be an article's number"),
+      ("0: 1 1\n1:\n", "article 0 links to 1 twice"),
+      ("0: 1\n", "article 0 links to 1, which doesn't exist"),
+    )
+
+    expect run_command("pack - packed", input: given) == failure(1, message)
+    expect read_file_bytes("packed") is none
+  })
+}
+
+test "an article that isn't there is refused" with scenarios {
+  with_tool(() => {
+    _ = pack_sample()
+    article = each(-1, 5, 1 << 32)
+    expect run_command("links packed 0 {article}")
+      == failure(1, "there's no article {article}: the archive has 5, counting from 0")
+  })
+}
+
+test "a truncated or damaged archive is refused, and nothing is written" with scenarios {
+  with_tool(() => {
+    var packed = pack_sample()
+    write_file("short", packed[..packed.size - 1])
+    packed[packed.size - 9] ^= 1
+    write_file("flipped", packed)
+    (name, message) = each(
+      ("short", "the archive is cut short"),
+      ("flipped", "the archive is damaged: its checksum doesn't match"),
+      ("in", "this isn't an archive of links"),
+    )
+
+    expect run_command("links {name} 0") == failure(1, message)
+    expect run_command("unpack {name} -") == failure(1, message)
+    expect run_command("unpack {name} out") == failure(1, message)
+    expect read_file_bytes("out") is none
+  })
+}
+
+test "a missing input, or an output that is the input, exits with 2" with scenarios {
+  with_tool(() => {
+    expect run_command("unpack gone -") == failure(2, "\"gone\": no such file or folder")
+    expect run_command(each("pack in ./in", "unpack in in"))
+      == failure(2, "the output would overwrite the input")
+    expect read_file("in") == sample
+  })
+}
+
+test "whatever fails, the archive is the old one or the new one" with scenarios {
+  with_tool(() => {
+    expect run_command("pack - packed", input: "0: 0\n").exit_code == 0
+    check_all_or_nothing("pack in packed", reads: ["unpack packed -"])
   })
 }

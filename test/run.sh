@@ -7,3 +7,9 @@ set -eu
 
 # The number of cores makes no difference.
 STET_CORES=1 "$PROGRAM" generate - --links 1000000 | cmp - links.txt
+
+"$PROGRAM" pack links.txt links.pack
+"$PROGRAM" unpack links.pack - | cmp - links.txt
+
+sed -n '1p; 778p; 40001p' links.txt > expected
+"$PROGRAM" links links.pack 0 777 40000 | cmp - expected
