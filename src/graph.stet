@@ -1,14 +1,14 @@
-// The encyclopaedia's links, uncompressed: four bytes for each link and eight for each article.
+// The encyclopaedia's links, uncompressed.
+import ./rows { Rows }
 
 // Articles are numbered from 0.
 pub type Article = u32
 
 pub const max_articles = 0xffff_ffff
 
-// Article a links to targets[starts[a]..starts[a + 1]]. Each list is ascending, has no repeats and
-// names only articles that exist, which the rest of the program relies on.
-pub type Graph { pub readonly starts: List<Int>, pub readonly targets: List<Article> }
-  where 1 <= starts.size <= max_articles + 1
+// There's a row for each article. Each is ascending, has no repeats and names only articles that
+// exist, which the rest of the program relies on.
+pub type Graph { pub readonly lists: Rows } where lists.count() <= max_articles
 
 pub type BadLink = repeated(source: Int, target: Article) | dangling(source: Int, target: Article)
 
@@ -22,12 +22,12 @@ BadLink is Shown {
 }
 
 // Makes a graph from lists whose links may be in any order.
-pub fn Graph.new(take starts: List<Int>, take targets: List<Article>) -> Graph fails BadLink {
-  require starts.first() == 0, starts.last() == targets.size
+pub fn Graph.new(take lists: Rows) -> Graph fails BadLink {
+  require lists.starts.first() == 0, lists.starts.last() == lists.items.size
 
-  article_count = starts.size - 1
+  article_count = lists.count()
   for source in 0..article_count {
-    edit links = targets[starts[source]..starts[source + 1]]
+    edit links = lists.row(source)
     if not links.is_sorted() { links.sort() }
     for i in 1..links.size {
       if links[i - 1] == links[i] { fail :repeated(source, links[i]) }
@@ -36,13 +36,11 @@ pub fn Graph.new(take starts: List<Int>, take targets: List<Article>) -> Graph f
     if links.last() is some(last) and last >= article_count { fail :dangling(source, last) }
   }
 
-  Graph { starts, targets }
+  Graph { lists }
 }
 
-pub fn Graph.article_count(self) -> Size { @starts.size - 1 }
+pub fn Graph.article_count(self) -> Size { @lists.count() }
 
-pub fn Graph.link_count(self) -> Size { @targets.size }
+pub fn Graph.link_count(self) -> Size { @lists.items.size }
 
-pub fn Graph.links(self, article: Int) -> [Article] {
-  @targets[@starts[article]..@starts[article + 1]]
-}
+pub fn Graph.links(self, article: Int) -> [Article] { @lists.row(article) }

@@ -7,6 +7,7 @@
 import parallel
 import random { Rng }
 import ./graph { Article, Graph }
+import ./rows { Rows }
 
 const topics_per_field = 24
 const articles_per_task = 4096
@@ -58,7 +59,7 @@ pub fn encyclopaedia(link_count: u32, seed: u64) -> Graph {
     }
   })
 
-  Graph.new(starts, targets) catch e { panic("made up a bad link: {e}") }
+  Graph.new(Rows { starts, items: targets }) catch e { panic("made up a bad link: {e}") }
 }
 
 // Adds topics until their articles have all the links. The last few articles may have none.

@@ -1,6 +1,7 @@
 // A graph as text. There's a line for each article, in order from 0, such as `7: 2 40 41`.
 import parallel
 import ./graph { Article, Graph, max_articles }
+import ./rows { Rows }
 
 pub table Mistake | message: LogLine {
   wrong_label     | "each line has to begin with its article's number and a colon, counting from 0"
@@ -15,12 +16,12 @@ BadLine is Shown {
 }
 
 // Takes a line at a time, so that the text, which is twice the graph's size, is never held whole.
-pub type Parser { starts: List<Int>, targets: List<Article> }
+pub type Parser { lists: Rows }
 
-pub fn Parser.new() -> Parser { Parser { starts: [0], targets: [] } }
+pub fn Parser.new() -> Parser { Parser { lists: Rows {} } }
 
 pub fn Parser.add_line(edit self, line: [u8]) {
-  article = @starts.size - 1
+  article = @lists.count()
   line_number = article + 1
   if article == max_articles { fail BadLine { line_number, mistake: :too_many } }
   (label, rest) = line.cut(':')
@@ -28,16 +29,13 @@ pub fn Parser.add_line(edit self, line: [u8]) {
   if label.parse_digits(10) != article { fail BadLine { line_number, mistake: :wrong_label } }
 
   for word in links.words() {
-    @targets.push(parse_article(word) else fail BadLine { line_number, mistake: :bad_link })
+    @lists.items.push(parse_article(word) else fail BadLine { line_number, mistake: :bad_link })
   }
 
-  @starts.push(@targets.size)
+  @lists.end_row()
 }
 
-pub fn Parser.finish(take self) -> Graph {
-  Parser { starts, targets } = take self
-  Graph.new(starts, targets)
-}
+pub fn Parser.finish(take self) -> Graph { Graph.new(take @lists) }
 
 fn parse_article(word: [u8]) -> Article? { u32.of(try word.parse_digits(10)) }
 

@@ -1,15 +1,18 @@
 // Graphs for the other modules' tests.
 import ./graph { Article, Graph }
+import ./rows { Rows }
 
-pub fn graph_of(lists: [List<Article>]) -> Graph {
-  var starts: List<Int> = [0], targets = List<Article>()
-  for links in lists {
-    targets.extend(links)
-    starts.push(targets.size)
+pub fn rows_of(lists: [List<u32>]) -> Rows {
+  var rows = Rows {}
+  for items in lists {
+    rows.items.extend(items)
+    rows.end_row()
   }
 
-  Graph.new(starts, targets)
+  rows
 }
+
+pub fn graph_of(lists: [List<Article>]) -> Graph { Graph.new(rows_of(lists)) }
 
 // Makes a graph of any generated numbers, by folding them into range and dropping the repeats.
 pub fn any_graph(rows: [List<u8>]) -> Graph {
