@@ -1,33 +1,47 @@
-// Packs a graph in two passes. The first counts the numbers to be coded, which settles the codes
-// and the archive's exact size. The second writes them.
+// Packs a graph in two passes. The first chooses each list's source and counts the numbers to be
+// coded, which settles the codes and the archive's exact size. The second writes them.
 import parallel
 import ./archive { Sizes }
 import ./bits
 import ./codes { Context, Encoder, Tally }
-import ./graph { Graph }
+import ./graph { Article, Graph }
 import ./lists { Difference }
+import ./rows { Rows }
+import ./sources
 
-// Each core works on a segment of this many lists at a time.
+// A core works on a segment of this many lists at a time, and a source is in the same segment.
 const lists_per_segment = 8192
 
-// Each has a tally of its own. It's fixed, and so the archive is the same on any number of cores.
+// Each part of the first pass has a tally of its own, so there shouldn't be too many.
 const max_survey_parts = 64
 
-pub type Plan { encoder: Encoder, pub readonly sizes: Sizes }
+// `distances` says how far back each list's source is.
+pub type Plan { distances: List<u16>, encoder: Encoder, pub readonly sizes: Sizes }
+
+data Survey { distances: List<u16>, tally: Tally }
 
 pub fn plan(graph: Graph) -> Plan {
-  tally = parallel.fold(
+  survey = parallel.fold(
     segment_count(graph),
     max_survey_parts,
-    Tally.new(),
-    (edit tally, segment) => {
-      spell_segment(graph, segment, (context, number) => tally.add(context, number))
+    Survey { distances: [], tally: Tally.new() },
+    (edit survey, number) => survey.add(Segment.new(graph, number)),
+    (edit survey, take later) => {
+      survey.distances.extend(later.distances)
+      survey.tally.merge(later.tally)
     },
-    (edit tally, take later) => tally.merge(later),
   )
 
-  encoder = Encoder.fitted_to(tally)
-  Plan { sizes: Sizes.new(u32(graph.article_count()), encoder, encoder.bits_for(tally)), encoder }
+  encoder = Encoder.fitted_to(survey.tally)
+  sizes = Sizes.new(u32(graph.article_count()), encoder, encoder.bits_for(survey.tally))
+  Plan { distances: survey.distances, encoder, sizes }
+}
+
+fn Survey.add(edit self, take segment: Segment) {
+  for list, distance in sources.choose(segment.lists, segment.first) {
+    segment.spell(list, distance, (context, number) => @tally.add(context, number))
+    @distances.push(distance)
+  }
 }
 
 // The coded lists of a segment, and the offset at which each of them ends.
@@ -35,7 +49,8 @@ data Piece { stream: bits.Writer, ends: List<Int> }
 
 // `graph` has to be the one that the plan was made for.
 pub fn Plan.write(self, graph: Graph) -> List<u8> {
-  pieces = parallel.filled_by(segment_count(graph), segment => @write_segment(graph, segment))
+  pieces =
+    parallel.filled_by(segment_count(graph), number => @write_piece(Segment.new(graph, number)))
   var stream = bits.Writer.new(), starts: List<Int> = [0]
   for piece in take pieces {
     for end in piece.ends { starts.push(stream.bit_count() + end) }
@@ -45,33 +60,35 @@ pub fn Plan.write(self, graph: Graph) -> List<u8> {
   archive.assemble(@encoder, starts, stream)
 }
 
-fn Plan.write_segment(self, graph: Graph, segment: Int) -> Piece {
-  var stream = bits.Writer.new(), ends = List<Int>(), difference = Difference.new()
-  (first, end) = segment_range(graph, segment)
-  for article in first..end {
-    difference.compare(graph.links(article), [])
-    difference.spell(
-      u32(article),
-      0,
-      (context, number) => @encoder.put(edit stream, context, number),
-    )
+fn Plan.write_piece(self, take segment: Segment) -> Piece {
+  var stream = bits.Writer.new(), ends = List<Int>()
+  for list in 0..segment.lists.count() {
+    distance = @distances[list + segment.first]
+    segment.spell(list, distance, (context, number) => @encoder.put(edit stream, context, number))
     ends.push(stream.bit_count())
   }
 
   Piece { stream, ends }
 }
 
-inline fn spell_segment(graph: Graph, segment: Int, emit: fn(Context, u32)) {
-  var difference = Difference.new()
-  (first, end) = segment_range(graph, segment)
-  for article in first..end {
-    difference.compare(graph.links(article), [])
-    difference.spell(u32(article), 0, emit)
-  }
-}
+// The lists of consecutive articles, starting with `first`.
+type Segment { first: Article, lists: Rows, difference: Difference }
 
 fn segment_count(graph: Graph) -> Int { graph.article_count().ceil_div(lists_per_segment) }
 
-fn segment_range(graph: Graph, segment: Int) -> (Int, Int) {
-  (segment * lists_per_segment, min((segment + 1) * lists_per_segment, graph.article_count()))
+fn Segment.new(graph: Graph, number: Int) -> Segment {
+  first = number * lists_per_segment
+  var lists = Rows {}
+  for article in first..min(first + lists_per_segment, graph.article_count()) {
+    lists.items.extend(graph.links(article))
+    lists.end_row()
+  }
+
+  Segment { first: u32(first), lists, difference: Difference.new() }
+}
+
+inline fn Segment.spell(edit self, list: Int, distance: u16, emit: fn(Context, u32)) {
+  source = if distance == 0 { [] } else { @lists.row(list - distance) }
+  @difference.compare(@lists.row(list), source)
+  @difference.spell(@first + u32(list), distance, emit)
 }

@@ -41,3 +41,8 @@ test "an archive holds its own graph and no other" {
   expect not opened.holds(graph_of([[1], [0]]))
   expect not opened.holds(graph_of([[1], [0, 1], []]))
 }
+
+test "a list that repeats an earlier one takes under two bytes" {
+  links = List.filled_by(30, i => u32(i * i))
+  expect plan(graph_of(List.filled(1000, links))).sizes.lists < 2000
+}
