@@ -44,7 +44,7 @@ fn generate(to: Path?, recipe: Recipe) {
 fn pack(from: Path?, to: Path) {
   if from is some(input) and io.is_same_file(input, to) { fail OutputIsInput {} }
   graph = read_listing(from)
-  packed = packing.plan(graph).write(graph)
+  packed = packing.plan(graph, none).write(graph)
   io.save(to, packed)
 }
 
@@ -82,7 +82,7 @@ fn format_lines(opened: Archive, first: Int, end: Int) -> List<u8> {
   var text = List<u8>(), lookup = Lookup.new()
   for article in first..end {
     opened.look_up(u32(article), edit lookup)
-    listing.add_line(edit text, article, lookup.links())
+    listing.add_line(edit text, article, lookup.links)
   }
 
   text

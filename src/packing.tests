@@ -1,8 +1,13 @@
 import ./invent
-import ./samples { any_graph, graph_of }
+import ./samples { any_graph, graph_of, shuffled }
 
 fn expect_round_trip(graph: Graph) {
-  planned = plan(graph)
+  expect_round_trip_with(graph, none)
+  expect_round_trip_with(graph, shuffled(graph.article_count(), 1))
+}
+
+fn expect_round_trip_with(graph: Graph, renumbering: Numbering?) {
+  planned = plan(graph, renumbering)
   packed = planned.write(graph)
   expect packed.size == planned.sizes.total()
 
@@ -12,7 +17,7 @@ fn expect_round_trip(graph: Graph) {
   expect opened.article_count() == graph.article_count()
   for article in reverse 0..graph.article_count() {
     opened.look_up(u32(article), edit lookup)
-    expect lookup.links() == graph.links(article)
+    expect lookup.links == graph.links(article)
   }
 }
 
@@ -35,7 +40,7 @@ test "no list is lost between segments" {
 
 test "an archive holds its own graph and no other" {
   graph = graph_of([[1], [0, 1]])
-  packed = plan(graph).write(graph)
+  packed = plan(graph, none).write(graph)
   opened = archive.open(packed)
   expect opened.holds(graph)
   expect not opened.holds(graph_of([[1], [0]]))
@@ -44,5 +49,5 @@ test "an archive holds its own graph and no other" {
 
 test "a list that repeats an earlier one takes under two bytes" {
   links = List.filled_by(30, i => u32(i * i))
-  expect plan(graph_of(List.filled(1000, links))).sizes.lists < 2000
+  expect plan(graph_of(List.filled(1000, links)), none).sizes.lists < 2000
 }

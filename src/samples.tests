@@ -1,5 +1,7 @@
 // Graphs for the other modules' tests.
+import random
 import ./graph { Article, Graph }
+import ./numbering { Numbering }
 import ./rows { Rows }
 
 pub fn rows_of(lists: [List<u32>]) -> Rows {
@@ -17,4 +19,10 @@ pub fn graph_of(lists: [List<Article>]) -> Graph { Graph.new(rows_of(lists)) }
 // Makes a graph of any generated numbers, by folding them into range and dropping the repeats.
 pub fn any_graph(rows: [List<u8>]) -> Graph {
   graph_of(rows.map(row => Set.of(row.map(n => u32(Int(n) % rows.size))).keys()))
+}
+
+pub fn shuffled(article_count: Size, seed: u64) -> Numbering {
+  var order = List.filled_by(article_count, i => u32(i)), rng = random.new(seed)
+  rng.shuffle(edit order)
+  Numbering.new(order) else panic("a shuffle loses nothing")
 }
