@@ -19,6 +19,10 @@ test "the halves stay equal, and the counts stay right" (rows: List<List<u8>>) {
   expect halves.counts == counts
 }
 
+test "articles with the same links aren't swapped to no purpose" {
+  expect split(rows_of(List.filled(4, [0, 1])), 2).sides == [0, 0, 1, 1]
+}
+
 test "the saving keeps growing past the end of its table, and still fits" {
   expect saving(1) == one_bit
   expect saving(4095) <= saving(4096) < saving(1 << 32) < 34 * one_bit

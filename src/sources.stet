@@ -13,7 +13,7 @@ const hash_bits = 16
 const finalist_count = 3
 
 // Deep in a chain, a list is of less use to later ones. This is what each step down is charged.
-const bits_per_copy = 6
+const bits_per_copy = 4
 
 // A list's position plus 1, so that 0 can stand for none.
 type Ticket = u16
