@@ -2,11 +2,12 @@
 import cli
 import io
 import ./archive { Archive, Lookup }
+import ./compressor
 import ./envelope { Damage }
 import ./graph { BadLink, Graph }
 import ./invent
 import ./listing { BadLine }
-import ./packing
+import ./report
 
 // Shrinks an encyclopaedia's links into an archive in which they can still be looked up.
 data Options { command: Command }
@@ -44,8 +45,9 @@ fn generate(to: Path?, recipe: Recipe) {
 fn pack(from: Path?, to: Path) {
   if from is some(input) and io.is_same_file(input, to) { fail OutputIsInput {} }
   graph = read_listing(from)
-  packed = packing.plan(graph, none).write(graph)
-  io.save(to, packed)
+  (sealed, comparison) = compressor.compress(graph)
+  io.save(to, sealed)
+  Console.print(report.describe(graph, comparison))
 }
 
 fn read_listing(from: Path?) -> Graph {

@@ -44,6 +44,16 @@ test "unpacking gives back the listing, and each lookup gives its line" with sce
   })
 }
 
+test "pack reports the size of the archive that it saved" with scenarios {
+  with_tool(() => {
+    lines = run_command("pack in packed").stdout.lines().map(line => line.words().list().join(" "))
+    size = (read_file_bytes("packed") else []).size
+    expect lines[0] == "5 articles, 11 links"
+    expect lines[7].starts_with("total {(F64(size) * 8.0 / 11.0).to_fixed(2)} ")
+    expect lines[8].starts_with("bytes {size} ")
+  })
+}
+
 test "links from standard input come back in order, and there may be none" with scenarios {
   with_tool(() => {
     (given, expected) = each(("0: 1 0\r\n1:", "0: 0 1\n1:\n"), ("", ""))
