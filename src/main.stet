@@ -3,6 +3,7 @@ import cli
 import io
 import ./archive { Archive, Lookup }
 import ./compressor
+import ./demo
 import ./envelope { Damage }
 import ./graph { BadLink, Graph }
 import ./invent
@@ -13,6 +14,7 @@ import ./report
 data Options { command: Command }
 
 type Command =
+  | demo(Recipe)  // make up an encyclopaedia, pack it in memory, and report
   | generate(listing: cli.FileOrDash, Recipe)  // make up an encyclopaedia, and write its links
   | pack(listing: cli.FileOrDash, archive: cli.File)  // compress links, and report bits per link
   | unpack(archive: cli.File, listing: cli.FileOrDash)  // write all of an archive's links
@@ -92,6 +94,7 @@ fn format_lines(opened: Archive, first: Int, end: Int) -> List<u8> {
 
 fn run(command: Command) {
   match command {
+    :demo(recipe) => demo.run(recipe.links, recipe.seed)
     :generate(to, recipe) => generate(to.path(), recipe)
     :pack(from, to) => pack(from.path(), to.path())
     :unpack(from, to) => unpack(from.path(), to.path())

@@ -28,6 +28,16 @@ test "generate writes the same listing to a file and to standard output" with sc
   })
 }
 
+test "the demo reports what generate and pack do together" with scenarios {
+  with_tool(() => {
+    recipe = "--links {each(0, 1, 2000)} --seed 3"
+    expect run_command("generate made {recipe}") == CommandResult {}
+    packed = run_command("pack made packed").stdout
+    demo = run_command("demo {recipe}")
+    expect demo.exit_code == 0 and demo.stdout.starts_with(packed + "Every link was unpacked")
+  })
+}
+
 test "a wrong command line exits with 2" with scenarios {
   with_tool(() => {
     expect run_command(each("", "generate", "generate - --links -1")).exit_code == 2

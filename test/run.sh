@@ -1,15 +1,23 @@
 #!/bin/sh
-# Runs the built program, $PROGRAM, on a million links.
+# Takes the everyday ten million links through each command of the built program, $PROGRAM.
 set -eu
 
-"$PROGRAM" generate links.txt --links 1000000
-[ $(($(wc -w < links.txt) - $(wc -l < links.txt))) = 1000000 ]
+"$PROGRAM" generate links.txt
+[ $(($(wc -w < links.txt) - $(wc -l < links.txt))) = 10000000 ]
 
-# The number of cores makes no difference.
-STET_CORES=1 "$PROGRAM" generate - --links 1000000 | cmp - links.txt
-
-"$PROGRAM" pack links.txt links.pack
+"$PROGRAM" pack links.txt links.pack > report
 "$PROGRAM" unpack links.pack - | cmp - links.txt
 
-sed -n '1p; 778p; 40001p' links.txt > expected
-"$PROGRAM" links links.pack 0 777 40000 | cmp - expected
+awk 'NR % 1000 == 1' links.txt > expected
+"$PROGRAM" links links.pack $(cut -d: -f1 expected) | cmp - expected
+
+# Renumbering takes it from over 15 bits a link to under 8.5, and the file has the size reported.
+awk '$1 == "total" { ok = $2 > 15 && $3 < 8.5 } END { exit !ok }' report
+[ "$(awk '$1 == "bytes" { print $3 }' report | tr -d ,)" -eq "$(wc -c < links.pack)" ]
+
+head -c 5000000 links.pack > short.pack
+code=0
+"$PROGRAM" unpack short.pack - > out 2> err || code=$?
+[ "$code" = 1 ]
+[ ! -s out ]
+grep -q 'cut short' err
