@@ -1,0 +1,116 @@
+import ./bisection
+import ./codes { Tally }
+import ./invent
+import ./lists { Difference }
+import ./packing
+import ./plain_reader
+import ./samples { any_graph, graph_of, shuffled }
+
+// Returns none if the archive, or any of its lists, is refused.
+fn unpacked(sealed: [u8]) -> List<List<Article>>? {
+  opened = open(sealed) catch _ { return none }
+  var lookup = Lookup.new(), all = List<List<Article>>()
+  for article in 0..opened.article_count() {
+    opened.look_up(u32(article), edit lookup) catch _ { return none }
+    all.push(lookup.links)
+  }
+
+  all
+}
+
+fn lists_of(graph: Graph) -> List<List<Article>> {
+  List.filled_by(graph.article_count(), article => copy graph.links(article))
+}
+
+test "a plain reader, which goes from start to end, agrees with each lookup" (
+  rows: List<List<u8>>,
+  seed: u64?,
+) {
+  graph = any_graph(rows)
+  sealed = packing.plan(graph, seed.map(it => shuffled(rows.size, it))).write(graph)
+  expect plain_reader.unpack(sealed).lists == lists_of(graph)
+  expect unpacked(sealed) == lists_of(graph)
+}
+
+test "it agrees on an encyclopaedia too, and finds chains of three copies and no more" {
+  graph = invent.encyclopaedia(10_000, 1)
+  sealed = packing.plan(graph, bisection.renumber(graph)).write(graph)
+  plain = plain_reader.unpack(sealed)
+  expect plain.lists == lists_of(graph) and plain.longest_chain == 3
+  expect unpacked(sealed) == lists_of(graph)
+}
+
+// An archive in which every article links to article 0, and copies that from the one before.
+fn chained(article_count: Int) -> List<u8> {
+  var difference = Difference.new(), spellings = List<List<(codes.Context, u32)>>()
+  var tally = Tally.new()
+  for article in 0..article_count {
+    difference.compare([0], if article == 0 { [] } else { [0] })
+    spellings.push([])
+    difference.spell(u32(article), u32(article > 0), (context, number) => {
+      tally.add(context, number)
+      spellings[article].push((context, number))
+    })
+  }
+
+  encoder = Encoder.fitted_to(tally)
+  var stream = bits.Writer.new(), starts: List<Int> = [0]
+  for spelling in spellings {
+    for (context, number) in spelling { encoder.put(edit stream, context, number) }
+    starts.push(stream.bit_count())
+  }
+
+  assemble(encoder, none, starts, stream)
+}
+
+test "a chain of four copies is refused" {
+  expect unpacked(chained(4)) == [[0], [0], [0], [0]]
+  expect unpacked(chained(5)) is none
+}
+
+// The contents of a small archive that has every part of the format.
+fn sample_contents() -> List<u8> {
+  graph = graph_of(List.filled_by(12, i => [u32(i / 5), 3, 5, 7, u32(8 + i % 4)]) + [[]])
+  sealed = packing.plan(graph, shuffled(13, 1)).write(graph)
+  copy envelope.open(sealed)
+}
+
+// A forger can mend the checksum, and so may get other links, but never a crash or a broken list.
+fn expect_harmless(contents: List<u8>) {
+  all = unpacked(envelope.seal([contents])) else return
+  for links in all {
+    expect links.all(link => link < all.size)
+    for i in 1..links.size { expect links[i - 1] < links[i] }
+  }
+}
+
+test "a forged archive is harmless, whichever bit is flipped" {
+  contents = sample_contents()
+  for bit in 0..contents.size * 8 {
+    var forged = copy contents
+    forged[bit / 8] ^= u8(1) << (bit % 8)
+    expect_harmless(forged)
+  }
+}
+
+test "a forged archive is harmless, whichever bytes are changed" (changes: List<(u8, u8)>) {
+  var forged = sample_contents()
+  for (from_end, byte) in changes { forged[forged.size - 1 - Int(from_end) % forged.size] = byte }
+  expect_harmless(forged)
+}
+
+test "contents that are cut short or too long are refused, even under a good checksum" {
+  contents = sample_contents()
+  for size in 0..contents.size {
+    expect open(envelope.seal([copy contents[..size]])) fails :malformed
+  }
+
+  expect open(envelope.seal([contents, [0]])) fails :malformed
+}
+
+test "huge counts in the header are refused before any memory is set aside" {
+  var contents = sample_contents()
+  contents.store_le32(0, each(u32(13), u32.max_value()))
+  contents.store_le64(4, each(u64(1) << 56, u64.max_value()))
+  expect open(envelope.seal([contents])) fails :malformed
+}
