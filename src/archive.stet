@@ -64,6 +64,9 @@ pub fn assemble(
 pub type Archive { stream: Stream, index: offsets.Index, renumbering: numbering.Table? }
 
 pub fn open(sealed: [u8]) -> Archive fails Damage {
+  // With the envelope's lemmas, this says that a cut or a changed byte is always refused.
+  claim if succeeds { envelope.is_intact(sealed) }
+
   contents = envelope.open(sealed)
   if contents.size < header_size or contents[12] > 1 { fail :malformed }
   article_count = contents.load_le32(0)
@@ -98,6 +101,9 @@ pub fn Lookup.new() -> Lookup { Lookup { links: [], chain: [], reader: lists.Rea
 pub fn Archive.look_up(self, article: Article, edit lookup: Lookup) fails Damage {
   require article < @article_count()
 
+  // It reads the article's own list and at most three others.
+  claim if succeeds { lookup.chain.size <= 4 }
+
   @follow_copies(@renumbering?.new_number(article) else article, edit lookup.chain)
   lookup.reader.clear()
   for head in reverse lookup.chain { lookup.reader.read(@stream, head) }
@@ -114,7 +120,9 @@ pub fn Archive.look_up(self, article: Article, edit lookup: Lookup) fails Damage
 fn Archive.follow_copies(self, list: Article, edit chain: List<Head>) fails Damage {
   chain.clear()
   var next = list
-  for _ in 0..=max_copies {
+  for copies in 0..=max_copies {
+    invariant chain.size == copies
+
     (at, end) = @index.span(next)
     head = @stream.read_head(next, Cursor { at, end }) else return
     chain.push(head)

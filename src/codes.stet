@@ -31,6 +31,11 @@ inline fn number_of(token: Token, raw: u32) -> u32 {
   if token < 16 { u32(token) } else { (u32(4 + token % 4) <<% raw_width(token)) | raw }
 }
 
+// Splitting a number into a token and raw bits loses nothing.
+pub proof fn tokens_are_exact(number: u32) {
+  claim number_of(token_of(number), bits.lowest(number, raw_width(token_of(number)))) == number
+}
+
 // How often each token comes up in each context.
 pub type Tally { counts: List<Int> } where counts.size == context_count * token_count
 

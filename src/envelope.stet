@@ -34,6 +34,9 @@ pub fn seal(parts: [List<u8>]) -> List<u8> {
 
 // Returns the contents.
 pub fn open(sealed: [u8]) -> [u8] fails Damage {
+  claim succeeds == is_intact(sealed)
+  claim never panics
+
   if not signature.bytes.starts_with(sealed.first_items(signature.size)) { fail :not_an_archive }
   if sealed.size < overhead { fail :truncated }
   stated_size = sealed.load_le64(signature.size)
@@ -43,4 +46,33 @@ pub fn open(sealed: [u8]) -> [u8] fails Damage {
   end = sealed.size - checksum_size
   if sealed.load_le64(end) != crc.crc64(0, sealed[..end]) { fail :wrong_checksum }
   sealed[header_size..end]
+}
+
+pub spec fn is_intact(sealed: [u8]) -> Bool {
+  sealed.size >= 24
+    and sealed[..8] == signature.bytes
+    and sealed.load_le64(8) == sealed.size
+    and sealed.load_le64(sealed.size - 8) == crc.crc64_of(0, sealed[..sealed.size - 8])
+}
+
+// An archive that's cut short is never intact, wherever the cut is.
+pub proof fn truncation_shows(sealed: [u8], size: Int) {
+  require is_intact(sealed), 0 <= size < sealed.size
+
+  claim not is_intact(sealed[..size])
+}
+
+// Nor is one with a changed byte, wherever that is.
+pub proof fn changed_byte_shows(sealed: [u8], at: Int, byte: u8) {
+  require is_intact(sealed), 0 <= at < sealed.size, byte != sealed[at]
+
+  claim not is_intact(sealed.with_item_at(at, byte))
+
+  end = sealed.size - 8
+  if at < end {
+    crc.crc64_shows_change(0, sealed[..end], at, byte)
+    prove sealed.with_item_at(at, byte)[..end] == sealed[..end].with_item_at(at, byte)
+  } else {
+    prove sealed.with_item_at(at, byte)[..end] == sealed[..end]
+  }
 }

@@ -11,6 +11,11 @@ pub type Numbering {
   pub readonly originals: List<Article>,
   pub readonly new_numbers: List<Article>,
 }
+  // No two articles get the same new number, and each new number leads back to its own article.
+  claim @new_numbers.size == @originals.size
+  claim every number, original in @originals {
+    original < @new_numbers.size and @new_numbers[original] == number
+  }
 
 // Numbers the articles in the order given. Returns none unless each is there exactly once.
 pub fn Numbering.new(take order: List<Article>) -> Numbering? {
