@@ -66,6 +66,7 @@ pub type Archive { stream: Stream, index: offsets.Index, renumbering: numbering.
 pub fn open(sealed: [u8]) -> Archive fails Damage {
   // With the envelope's lemmas, this says that a cut or a changed byte is always refused.
   claim if succeeds { envelope.is_intact(sealed) }
+  claim never panics
 
   contents = envelope.open(sealed)
   if contents.size < header_size or contents[12] > 1 { fail :malformed }

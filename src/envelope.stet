@@ -22,12 +22,20 @@ pub table Damage | message: LogLine {
 }
 
 pub fn seal(parts: [List<u8>]) -> List<u8> {
+  claim is_intact(result)
+
   size = overhead + parts.sum(part => part.size)
   var sealed = List<u8>()
   sealed.reserve_exact(size)
   sealed.extend(signature)
   sealed.put_le64(u64(size))
-  for part in parts { sealed.extend(part) }
+  for i, part in parts {
+    invariant sealed.size == header_size + parts[..i].sum(done => done.size)
+    invariant sealed[..8] == signature.bytes and sealed.load_le64(8) == size
+
+    sealed.extend(part)
+  }
+
   sealed.put_le64(crc.crc64(0, sealed))
   sealed
 }

@@ -102,6 +102,8 @@ pub data Head { article: Article, distance: u32, rest: Cursor } where distance <
 
 // Returns none if the list is empty.
 pub inline fn Stream.read_head(self, article: Article, whole: Cursor) -> Head? fails Damage {
+  claim never panics
+
   if whole.is_at_end() { return none }
   var rest = whole
   distance = @decoder.next(@bytes, edit rest, distance_context)
@@ -126,6 +128,8 @@ pub fn Reader.clear(edit self) { @links.clear() }
 
 // Reads the rest of a list. If it has a source, that has to be the list that was last read.
 pub fn Reader.read(edit self, stream: Stream, head: Head) fails Damage {
+  claim never panics
+
   var cursor = head.rest
   @copied.clear()
   if head.distance > 0 { stream.read_runs(edit cursor, @links, edit @copied) }
