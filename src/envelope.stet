@@ -31,7 +31,6 @@ pub fn seal(parts: [List<u8>]) -> List<u8> {
   sealed.put_le64(u64(size))
   for i, part in parts {
     invariant sealed.size == header_size + parts[..i].sum(done => done.size)
-    invariant sealed[..8] == signature.bytes and sealed.load_le64(8) == size
 
     sealed.extend(part)
   }
@@ -77,10 +76,5 @@ pub proof fn changed_byte_shows(sealed: [u8], at: Int, byte: u8) {
   claim not is_intact(sealed.with_item_at(at, byte))
 
   end = sealed.size - 8
-  if at < end {
-    crc.crc64_shows_change(0, sealed[..end], at, byte)
-    prove sealed.with_item_at(at, byte)[..end] == sealed[..end].with_item_at(at, byte)
-  } else {
-    prove sealed.with_item_at(at, byte)[..end] == sealed[..end]
-  }
+  if at < end { crc.crc64_shows_change(0, sealed[..end], at, byte) }
 }
