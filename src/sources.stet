@@ -53,6 +53,7 @@ fn Search.best_distance(edit self, lists: Rows, list: Int, article: Article) -> 
   for finalist in @finalists(links) {
     if finalist.votes == 0 { break }
     source = Int(finalist.ticket) - 1
+    if lists.row(source).size > longest_source(links.size) { continue }
     @difference.compare(links, lists.row(source))
     bits = estimated_bits(@difference, article, u32(list - source))
       + bits_per_copy * Int(@copies[source])
@@ -61,6 +62,10 @@ fn Search.best_distance(edit self, lists: Rows, list: Int, article: Article) -> 
 
   best
 }
+
+// Trying a source takes time in proportion to its size, and so does every lookup that goes through
+// it. Without a limit, one article that lists all the others would slow down thousands.
+fn longest_source(link_count: Size) -> Int { 4 * link_count + 64 }
 
 // Returns the lists that seem to have most of these links, best first.
 fn Search.finalists(edit self, links: [Article]) -> [Candidate; finalist_count] {

@@ -13,6 +13,12 @@ test "a list doesn't copy when gaps are cheaper" {
   expect choose(rows_of([[0, 1, 2, 3, 4, 5], [], [3]]), 0) == [0, 0, 0]
 }
 
+test "a short list doesn't copy from a huge one" {
+  huge = List.filled_by(1000, i => u32(i * 100_000))
+  expect choose(rows_of([copy huge[..90], copy huge[..8]]), 0) == [0, 1]
+  expect choose(rows_of([huge, copy huge[..8]]), 0) == [0, 0]
+}
+
 fn longest_chain(distances: [u16]) -> Int {
   var longest = 0
   for list in 0..distances.size {
