@@ -16,3 +16,14 @@
 6. Ten million links take seconds, and a hundred million fit in an ordinary computer's memory.
 
 ## Other rules
+- `pack` saves the smaller of the two archives. If renumbering doesn't pay for its table, the
+  original numbers are kept, and the report says so.
+- An article may link to itself, or to nothing. A link to an article that has no line is refused.
+- Article numbers have 32 bits, so there can be at most 4,294,967,295 articles. `--links` has the
+  same limit.
+- A listing may have extra spaces, tabs and CR LF line ends. `unpack` writes single spaces and LF.
+- The same listing always gives the same archive, and the same options the same made-up listing.
+- A file is replaced whole or not at all, and a command refuses to overwrite its own input.
+- `links` prints nothing unless it can answer for every article that was named.
+- In a forged archive, whose checksum is right, a list that makes no sense is only refused when it's
+  reached. So `unpack` may already have printed some lines, though it saves no file.

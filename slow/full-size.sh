@@ -1,0 +1,12 @@
+#!/bin/sh
+# Takes the full hundred million links through each command of the built program, $PROGRAM. Run it
+# in an empty folder. It takes about a minute on four cores, and 1 GB of disk.
+set -eu
+
+"$PROGRAM" generate links.txt --links 100000000
+"$PROGRAM" pack links.txt links.pack
+"$PROGRAM" unpack links.pack - | cmp - links.txt
+
+awk 'NR % 1000 == 1' links.txt > expected
+"$PROGRAM" links links.pack $(cut -d: -f1 expected) | cmp - expected
+echo passed
