@@ -51,7 +51,7 @@ checks all of it, which takes 0.05 s for the full set.
 **Proved**
 - An archive that's cut short anywhere, or has any one byte changed, is refused when it's opened.
 - No bytes can crash the opening of an archive, or the decoding of one list.
-- No lookup returns links from a chain of more than three copies.
+- A lookup's answer is worked out from at most four lists: its own, and three that it copies from.
 - Splitting a number into a Huffman token and raw bits loses nothing.
 
 **Checked on every run**
