@@ -4,6 +4,7 @@
 set -eu
 
 "$PROGRAM" generate links.txt --links 100000000
+[ "$(cksum < links.txt)" = "1535821928 817363749" ]  # as in every earlier release
 "$PROGRAM" pack links.txt links.pack
 "$PROGRAM" unpack links.pack - | cmp - links.txt
 

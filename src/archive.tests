@@ -114,3 +114,9 @@ test "huge counts in the header are refused before any memory is set aside" {
   contents.store_le64(4, each(u64(1) << 56, u64.max_value()))
   expect open(envelope.seal([contents])) fails :malformed
 }
+
+const first_release: [u8] = embed "first_release.pack"
+
+test "an archive that the first release made still opens" {
+  expect unpacked(first_release) == lists_of(invent.encyclopaedia(6000, 1))
+}

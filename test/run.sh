@@ -4,6 +4,7 @@ set -eu
 
 "$PROGRAM" generate links.txt
 [ $(($(wc -w < links.txt) - $(wc -l < links.txt))) = 10000000 ]
+[ "$(cksum < links.txt)" = "2073015949 71289044" ]  # as in every earlier release
 
 "$PROGRAM" pack links.txt links.pack > report
 "$PROGRAM" unpack links.pack - | cmp - links.txt
