@@ -1,78 +1,62 @@
-// Orders the articles by splitting them into halves, and each half again, until the parts are tiny.
+// Orders the articles by recursive bisection, on several levels.
+//
+// Most of a plain bisection's time goes on its first dozen splits, which each read every link many
+// times over, only to keep related articles on the same side. So those are put in groups first. The
+// upper splits then swap whole groups between halves, and the lower ones swap a group's articles.
+// The groups make a small graph of their own, which is ordered in the same way.
+import parallel
 import ./graph { Article, Graph }
-import ./halves { Halves, Side }
+import ./groups { Groups }
 import ./numbering { Numbering }
+import ./parts
 import ./rows { Rows }
 
-const max_unsplit = 8
+// So few articles take no time to split one by one.
+const max_ungrouped = 4096
 
-// Below this many articles, handing a half to another core costs more than it saves.
-const min_shared = 512
-
-// Some articles, with a row of links for each. A part numbers its targets afresh, and leaves out
-// those that only one of its articles has, since they can't draw two together. So as the parts
-// shrink, all that a split reads comes to fit in the processor's cache.
-type Part { articles: List<Article> = [], links: Rows = Rows {}, target_count: Size = 0 }
+const groups_per_task = 32
 
 pub fn renumber(graph: Graph) -> Numbering {
-  everything = List.filled_by(graph.article_count(), article => u32(article))
-  top = halves.split(graph.lists, graph.article_count())
-
-  // The first two halves take turns, so that only one of them is in memory beside the graph.
-  var order = List<Article>()
-  for side in [Side(0), 1] {
-    order.append(arrange(Part.of_side(everything, graph.lists, top, side)))
-  }
-
-  Numbering.new(order) else panic("each article is on exactly one side")
+  Numbering.new(order(graph.lists, max_ungrouped)) else panic("each article has exactly one place")
 }
 
-fn arrange(take part: Part) -> List<Article> {
-  if part.articles.size <= max_unsplit or part.target_count == 0 { return take part.articles }
-
-  is_large = part.articles.size >= min_shared
-  var sides = part.divide()
-  if not is_large {
-    return arrange(replace(edit sides[0], Part {})) + arrange(replace(edit sides[1], Part {}))
-  }
-
-  sides.parallel_each((_, edit side) => { side.articles = arrange(replace(edit side, Part {})) })
-  sides[0].articles + sides[1].articles
+fn order(links: Rows, few: Size) -> List<Article> {
+  if links.count() > few and order_in_groups(links, few) is some(ordered) { return ordered }
+  parts.order(links)
 }
 
-// It takes the part, so that its memory is freed before the halves are divided in turn.
-fn Part.divide(take self) -> [Part; 2] {
-  split = halves.split(@links, @target_count)
-  [Part.of_side(@articles, @links, split, 0), Part.of_side(@articles, @links, split, 1)]
-}
+// Returns none if the articles don't fall into groups.
+fn order_in_groups(links: Rows, few: Size) -> List<Article>? {
+  found = groups.find(links)
+  if not is_useful(found.members) { return none }
 
-const left_out = u32.max_value()
-
-fn Part.of_side(articles: [Article], links: Rows, split: Halves, side: Side) -> Part {
-  var new_targets = List.filled(split.counts.size, left_out), target_count = 0, link_count = 0
-  for target, counts in split.counts {
-    is_kept = counts[side] >= 2
-    new_targets[target] = if is_kept { u32(target_count) } else { left_out }
-    target_count += Int(is_kept)
-    link_count += if is_kept { Int(counts[side]) } else { 0 }
+  group_order = order(found.links_between(links), few)
+  var ordered = List.filled(links.count(), u32(0)), task_starts: List<Int> = [0]
+  for task, batch in group_order.chunks(groups_per_task).list() {
+    task_starts.push(task_starts[task] + batch.sum(group => found.members.row(group).size))
   }
 
-  // Each link is written whether it's kept or not, which saves a branch and needs one spare item.
-  var kept = List<Article>(), starts: List<Int> = [0], items = List.filled(link_count + 1, u32(0))
-  kept.reserve_exact(articles.size / 2 + 1)
-  starts.reserve_exact(articles.size / 2 + 1)
-  var end = 0
-  for row, article in articles {
-    if split.sides[row] != side { continue }
-    for target in links.row(row) {
-      items[end] = new_targets[target]
-      end += Int(items[end] != left_out)
+  parallel.parts(edit ordered, task_starts, (task, edit places) => {
+    var at = 0
+    for group in group_order.chunk_up_to(task, groups_per_task) {
+      members = found.members.row(group)
+      places[at..at + members.size].copy_from(members)
+      parts.reorder(links, edit places[at..at + members.size])
+      at += members.size
     }
+  })
 
-    kept.push(article)
-    starts.push(end)
+  ordered
+}
+
+// Groups say little if most articles are alone, or if one group has swallowed many others, as
+// happens when everything links to the same few articles.
+fn is_useful(members: Rows) -> Bool {
+  article_count = members.items.size
+  if members.count() > article_count * 3 / 4 { return false }
+  for group in 0..members.count() {
+    if members.row(group).size > article_count / 4 { return false }
   }
 
-  items.truncate(end)
-  Part { articles: kept, links: Rows { starts, items }, target_count }
+  true
 }

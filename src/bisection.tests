@@ -1,6 +1,6 @@
 import ./invent
 import ./packing
-import ./samples { any_graph, graph_of, shuffled }
+import ./samples { any_graph, graph_of, shuffled_topics }
 
 test "every article gets exactly one new number" (rows: List<List<u8>>) {
   order = renumber(any_graph(rows)).originals
@@ -13,13 +13,28 @@ test "articles with no links, or all with the same ones, keep their order" {
   expect order == List.filled_by(1100, article => u32(article))
 }
 
-test "shuffled topics end up together" {
-  hidden = shuffled(64, 1)
-  topic_of = hidden.originals.map(place => Int(place) / 16)
-  graph = graph_of(topic_of.map(topic => copy hidden.new_numbers.chunk(topic, 16)))
-  for run in renumber(graph).originals.chunks(16) {
+test "every article gets exactly one place when they're grouped first" (rows: List<List<u8>>) {
+  expect order(any_graph(rows).lists, 2).sorted()
+    == List.filled_by(rows.size, article => u32(article))
+}
+
+test "shuffled topics end up together, whether or not they're grouped first" {
+  (graph, topic_of) = shuffled_topics(4, 16)
+  for run in order(graph.lists, each(max_ungrouped, 8)).chunks(16) {
     expect run.all(article => topic_of[article] == topic_of[run[0]])
   }
+}
+
+test "articles that all link to the same few, or to nothing, aren't grouped" {
+  links: List<Article> = if each(true, false) { [] } else { [3, 4] }
+  expect order_in_groups(graph_of(List.filled(100, links)).lists, 8) is none
+}
+
+test "grouping first packs an encyclopaedia no worse than splitting it article by article" {
+  set_time_limit(120s)
+  graph = invent.encyclopaedia(300_000, 1)
+  grouped = packing.plan(graph, renumber(graph)).sizes.lists
+  expect grouped <= packing.plan(graph, Numbering.new(parts.order(graph.lists))).sizes.lists
 }
 
 // A much smaller graph has little to gain, since its gaps are short in any order.

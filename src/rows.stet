@@ -10,3 +10,10 @@ pub inline fn Rows.row(self, i: Int) -> edit [u32] { @items[@starts[i]..@starts[
 
 // Makes a row of the items that have been pushed since the last row.
 pub inline fn Rows.end_row(edit self) { @starts.push(@items.size) }
+
+// Adds another's rows after these.
+pub fn Rows.append(edit self, other: Rows) {
+  offset = @items.size
+  for start in other.starts[1..] { @starts.push(offset + start) }
+  @items.extend(other.items)
+}

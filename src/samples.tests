@@ -26,3 +26,10 @@ pub fn shuffled(article_count: Size, seed: u64) -> Numbering {
   rng.shuffle(edit order)
   Numbering.new(order) else panic("a shuffle loses nothing")
 }
+
+// Each article links to all those of its topic. Returns each one's topic too.
+pub fn shuffled_topics(topic_count: Size, topic_size: Size) -> (Graph, List<Int>) {
+  hidden = shuffled(topic_count * topic_size, 1)
+  topic_of = hidden.originals.map(place => Int(place) / topic_size)
+  (graph_of(topic_of.map(topic => copy hidden.new_numbers.chunk(topic, topic_size))), topic_of)
+}
