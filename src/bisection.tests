@@ -1,6 +1,6 @@
 import ./invent
 import ./packing
-import ./samples { any_graph, graph_of, shuffled_topics }
+import ./samples { any_graph, graph_of, rows_of, shuffled, shuffled_topics }
 
 test "every article gets exactly one new number" (rows: List<List<u8>>) {
   order = renumber(any_graph(rows)).originals
@@ -27,7 +27,23 @@ test "shuffled topics end up together, whether or not they're grouped first" {
 
 test "articles that all link to the same few, or to nothing, aren't grouped" {
   links: List<Article> = if each(true, false) { [] } else { [3, 4] }
-  expect order_in_groups(graph_of(List.filled(100, links)).lists, 8) is none
+  expect order_in_groups(graph_of(List.filled(100, links)).lists, 8, false) is none
+}
+
+// Four groups of 64 articles, in each of which article i links to these others of its group.
+fn suffice_for(targets: fn(Int) -> List<Int>) -> Bool {
+  hidden = shuffled(256, 1)
+  links = graph_of(hidden.originals.map(place => {
+    targets(Int(place) % 64).map(other => hidden.new_numbers[Int(place) / 64 * 64 + other % 64])
+  })).lists
+
+  members = rows_of(hidden.new_numbers.chunks(64).map(group => group.sorted()))
+  do_sketches_suffice(links, members, List.filled_by(256, i => sketches.of(picks.of(links.row(i)))))
+}
+
+test "sketches aren't trusted with a chain of articles" {
+  expect not suffice_for(i => [i + 1, i + 2, i + 62, i + 63])
+  expect suffice_for(_ => List.filled_by(64, other => other))
 }
 
 test "grouping first packs an encyclopaedia no worse than splitting it article by article" {

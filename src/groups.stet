@@ -1,16 +1,14 @@
 // Finds groups of articles that mostly link among themselves, by label propagation.
 //
-// Each article starts with one of its links as its label, picked so that similar lists often pick
-// the same one. In each round it takes the label that's commonest among the articles that it links
-// to. Those that end up with the same label are a group.
+// Each article has a label, and in each round it takes the one that's commonest among the articles
+// that it links to. Those that end up with the same label are a group.
 import parallel
 import sorted/numbers { sort_u32s }
 import ./graph { Article }
-import ./picks
 import ./rows { Rows }
 
 // A label is any article's number.
-type Label = u32
+pub type Label = u32
 
 pub type Groups {
   pub readonly members: Rows,  // by group, in ascending order
@@ -28,13 +26,12 @@ const articles_per_task = 512
 // At most this many of an article's links have a vote.
 const max_voters = 16
 
-pub fn find(links: Rows) -> Groups {
-  count = links.count()
-  var labels = List.filled(count, Label(0))
-  labels.parallel_chunks(articles_per_task, (first, edit chunk) => {
-    pick_labels(links, first, edit chunk)
-  })
+// Two rounds are enough if articles with similar links often have the same first label.
+pub fn find(links: Rows, take first_labels: List<Label>) -> Groups {
+  require first_labels.size == links.count()
 
+  count = links.count()
+  var labels = first_labels
   batch_size = max(count.ceil_div(batches_per_round), 1)
   var winners = List.filled(batch_size, Label(0))
   for round in 0..round_count {
@@ -49,13 +46,6 @@ pub fn find(links: Rows) -> Groups {
   }
 
   Groups.by_label(labels)
-}
-
-simd fn pick_labels(links: Rows, first: Int, edit labels: [Label]) {
-  for i, edit label in labels {
-    row = links.row(first + i)
-    label = if row.is_empty() { u32(first + i) } else { picks.first_link(picks.of(row)) }
-  }
 }
 
 // How many articles ahead the voters' labels are asked for, since they're far apart in memory.

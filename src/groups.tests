@@ -1,14 +1,16 @@
 import ./samples { any_graph, rows_of, shuffled_topics }
 
+fn own_numbers(count: Size) -> List<Label> { List.filled_by(count, article => u32(article)) }
+
 test "each article is in exactly one group" (rows: List<List<u8>>) {
-  members = find(any_graph(rows).lists).members
-  expect members.items.sorted() == List.filled_by(rows.size, article => u32(article))
+  members = find(any_graph(rows).lists, own_numbers(rows.size)).members
+  expect members.items.sorted() == own_numbers(rows.size)
   for group in 0..members.count() { expect not members.row(group).is_empty() }
 }
 
 test "each topic becomes a group" {
   (graph, topic_of) = shuffled_topics(10, 20)
-  members = find(graph.lists).members
+  members = find(graph.lists, own_numbers(200)).members
   expect members.count() == 10
   for group in 0..10 {
     expect members.row(group).all(article => topic_of[article] == topic_of[members.row(group)[0]])
