@@ -1,7 +1,6 @@
 import ./bisection
 import ./codes { Tally }
 import ./invent
-import ./lists { Difference }
 import ./packing
 import ./plain_reader
 import ./samples { any_graph, graph_of, shuffled }
@@ -42,12 +41,19 @@ test "it agrees on an encyclopaedia too, and finds chains of three copies and no
 
 // An archive in which every article links to article 0, and copies that from the one before.
 fn chained(article_count: Int) -> List<u8> {
-  var difference = Difference.new(), spellings = List<List<(codes.Context, u32)>>()
+  var spellings = List<List<(codes.Context, u32)>>()
   var tally = Tally.new()
   for article in 0..article_count {
-    difference.compare([0], if article == 0 { [] } else { [0] })
+    leftovers: List<Article> = if article == 0 { [0] } else { [] }
     spellings.push([])
-    difference.spell(u32(article), u32(article > 0), (context, number) => {
+    spelling = lists.Spelling {
+      article: u32(article),
+      distance: u32(article > 0),
+      runs: [],
+      leftovers,
+    }
+
+    spelling.each_number((context, number) => {
       tally.add(context, number)
       spellings[article].push((context, number))
     })

@@ -35,7 +35,7 @@ fn order(links: Rows, few: Size, is_trusting: Bool = false) -> List<Article> {
 // Returns none if the articles don't fall into groups.
 fn order_in_groups(links: Rows, few: Size, is_trusting: Bool) -> List<Article>? {
   var labels = List.filled(links.count(), Label(0))
-  var sketched = List.filled(links.count(), [u8(0); picks.lane_count])
+  var sketched = List.filled(links.count(), [u8(0); sketches.lane_count])
   parallel.each_index(links.count().ceil_div(articles_per_task), task => {
     summarize(
       links,

@@ -1,4 +1,5 @@
 // Strings of bits, stored in bytes with the lowest bit first.
+import hint
 
 pub type Width = Int where 0 <= it <= 32
 
@@ -25,37 +26,47 @@ pub inline fn field(bytes: [u8], index: u32, width: Width) -> u32 {
 
 pub fn bytes_for(bit_count: Int) -> Int { bit_count.ceil_div(8) }
 
-type PendingCount = Int where 0 <= it < 32
+type PendingCount = Int where 0 <= it < 8
 
-// Collects bits in a word, and writes them out 32 at a time.
-pub type Writer { bytes: List<u8>, pending: u64, pending_count: PendingCount }
+// The most bits that can be put at once.
+pub type LongWidth = Int where 0 <= it <= 56
 
-pub fn Writer.new() -> Writer { Writer { bytes: [], pending: 0, pending_count: 0 } }
+// The first `size` bytes are finished, and the rest are spare. Each `put` stores a whole word, and
+// steps over the bytes that it filled, so that no branch depends on the widths.
+pub type Writer { bytes: List<u8>, size: Size, pending: u64, pending_count: PendingCount }
 
-pub fn Writer.bit_count(self) -> Int { @bytes.size * 8 + @pending_count }
+pub fn Writer.new() -> Writer { Writer { bytes: [], size: 0, pending: 0, pending_count: 0 } }
 
-pub inline fn Writer.put(edit self, value: u32, width: Width) {
-  require u64(value) >> width == 0
+pub inline fn Writer.bit_count(self) -> Int { @size * 8 + @pending_count }
 
-  @pending |= u64(value) << @pending_count
+pub inline fn Writer.put(edit self, value: u64, width: LongWidth) {
+  require value >> width == 0
+
+  while @size > @bytes.size - 8 { make_room(edit @bytes) }
+  word = @pending | (value <<% @pending_count)
   count = @pending_count + width
-  if count >= 32 {
-    @bytes.put_le32(u32.wrap(@pending))
-    @pending >>= 32
-  }
+  @bytes.store_le64(@size, word)
+  (@size, @pending, @pending_count) = (@size + (count >> 3), word >> (count & 56), count & 7)
+}
 
-  @pending_count = count % 32
+fn make_room(edit bytes: List<u8>) {
+  hint.no_inline()
+  bytes.grow_by(bytes.size.clamp(8, 16384), 0)
 }
 
 pub fn Writer.append(edit self, other: Writer) {
-  for at in 0..other.bytes.size by 4 { @put(other.bytes.load_le32(at), 32) }
-  @put(u32(other.pending), other.pending_count)
+  for at in 0..other.size by 7 {
+    width = 8 * min(other.size - at, 7)
+    @put(peek(other.bytes, 8 * at) & ((u64(1) << width) - 1), width)
+  }
+
+  @put(other.pending, other.pending_count)
 }
 
 // Pads the last byte with zeros.
 pub fn Writer.finish(take self) -> List<u8> {
-  Writer { bytes, pending, pending_count } = take self
-  var finished = bytes
-  finished.extend(pending.le_bytes()[..bytes_for(pending_count)])
+  size = bytes_for(@bit_count())
+  var finished = take @bytes
+  finished.truncate(size)
   finished
 }

@@ -17,10 +17,14 @@ pub type Context = Int where 0 <= it < context_count
 type Token = Int where 0 <= it < token_count
 type Length = u8 where it <= max_length
 
+// By a number's width, how many of its bits are raw, and what its other bits are added to for its
+// token. Looking these up saves a branch that would often be mispredicted.
+const raw_widths = List.filled_by(33, width => Width(if width <= 4 { 0 } else { width - 3 }))
+const first_tokens = List.filled_by(33, width => u8(if width <= 4 { 0 } else { 4 * width - 8 }))
+
 inline fn token_of(number: u32) -> Token {
-  if number < 16 { return number }
-  dropped = u64(number).bit_width() - 3
-  4 * dropped + 4 + Int(number >> dropped)
+  width = u64(number).bit_width()
+  Int(first_tokens[width]) + (number >> raw_widths[width])
 }
 
 inline fn raw_width(token: Token) -> Width {
@@ -51,39 +55,44 @@ pub fn Tally.merge(edit self, other: Tally) {
   for i, count in other.counts { @counts[i] += count }
 }
 
-// Both lists have an item for each token of each context.
-pub type Encoder { lengths: List<Length>, codes: List<u16> }
+// `width` counts the raw bits too.
+data Code { bits: u16, length: Length, width: u8 } where width <= max_length + 32
+
+// There's a code for each token of each context, which has a length of 0 if it's never used.
+pub type Encoder { codes: List<Code> } where codes.size == context_count * token_count
 
 pub fn Encoder.fitted_to(tally: Tally) -> Encoder {
-  var lengths = List<Length>(), codes = List<u16>()
+  var codes = List<Code>()
   for counts in tally.counts.chunks(token_count) {
-    fitted = fit_lengths(counts)
-    lengths.extend(fitted)
-    codes.extend(canonical_codes(fitted) else panic("Huffman's lengths always leave room"))
+    lengths = fit_lengths(counts)
+    patterns = canonical_codes(lengths) else panic("Huffman's lengths always leave room")
+    for token, length in lengths {
+      codes.push(Code { bits: patterns[token], length, width: u8(raw_width(token) + length) })
+    }
   }
 
-  Encoder { lengths, codes }
+  Encoder { codes }
 }
 
 // The number has to be one that was in the tally.
 pub inline fn Encoder.put(self, edit writer: bits.Writer, context: Context, number: u32) {
-  token = token_of(number)
-  length = @lengths[context * token_count + token]
-  if length == 0 { panic("this number wasn't in the tally") }
-  writer.put(@codes[context * token_count + token], length)
-  writer.put(bits.lowest(number, raw_width(token)), raw_width(token))
+  code = @codes[context * token_count + token_of(number)]
+  if code.length == 0 { panic("this number wasn't in the tally") }
+  raw = bits.lowest(number, raw_widths[u64(number).bit_width()])
+  writer.put((u64(raw) << code.length) | code.bits, code.width)
 }
 
 // Returns how many bits `put` would write for all the numbers in a tally.
 pub fn Encoder.bits_for(self, tally: Tally) -> Int {
   var total = 0
-  for i, count in tally.counts { total += count * (raw_width(i % token_count) + @lengths[i]) }
+  for i, count in tally.counts { total += count * @codes[i].width }
   total
 }
 
 pub fn Encoder.stored(self) -> List<u8> {
   var stored = List<u8>()
-  for lengths in @lengths.chunks(token_count) {
+  for codes in @codes.chunks(token_count) {
+    lengths = codes.map(code => code.length)
     covered = if lengths.find_last_where(length => length > 0) is some(last) { last + 1 } else { 0 }
     stored.push(u8(covered))
     for token in 0..covered by 2 { stored.push(lengths[token] | (lengths[token + 1] << 4)) }
@@ -92,39 +101,47 @@ pub fn Encoder.stored(self) -> List<u8> {
   stored
 }
 
-// Returns Huffman's code lengths. If one is too long, it flattens the counts and tries again.
+// Returns the best code lengths that are within the limit, by the package-merge method.
+//
+// Each row has the tokens and the pairs of the row before, lightest first. A token's length is the
+// number of rows in which it's among the items that the lightest of the last row are made from.
 fn fit_lengths(counts: [Int]) -> List<Length> {
-  var weights = copy counts
-  loop {
-    depths = huffman_depths(weights)
-    if depths.all(depth => depth <= max_length) { return depths.map(depth => u8(depth)) }
-    for edit weight in weights { weight = weight.ceil_div(2) }
-  }
-}
-
-data Subtree { weight: Int, tokens: List<Int> }
-
-fn huffman_depths(weights: [Int]) -> List<Int> {
-  var depths = List.filled(weights.size, 0), forest = Heap<Subtree>()
-  for token, weight in weights {
-    if weight > 0 { forest.push(Subtree { weight, tokens: [token] }, is_lighter) }
+  var lengths = List.filled(counts.size, Length(0)), tokens = List<Item>()
+  for token, weight in counts {
+    if weight > 0 { tokens.push(Item { weight, token }) }
   }
 
-  while forest.pop(is_lighter) is some(first) {
-    second = forest.pop(is_lighter) else {
-      if first.tokens is [only] { depths[only] = 1 }
-      break
+  if tokens.is_empty() { return lengths }
+  tokens.sort_by_int(item => item.weight)
+  var rows = [copy tokens] + List<List<Item>>()
+  for previous in 0..max_length - 1 {
+    var row = copy tokens
+    for i in 1..rows[previous].size by 2 {
+      row.push(Item {
+        weight: rows[previous][i - 1].weight + rows[previous][i].weight,
+        token: none,
+      })
     }
 
-    tokens = first.tokens + second.tokens
-    for token in tokens { depths[token] += 1 }
-    forest.push(Subtree { weight: first.weight + second.weight, tokens }, is_lighter)
+    row.sort_by(item => item.weight)
+    rows.push(row)
   }
 
-  depths
+  var needed = max(2 * tokens.size - 2, 1)
+  for row in reverse rows {
+    chosen = row[..needed]
+    for item in chosen {
+      if item.token is some(token) { lengths[token] += 1 }
+    }
+
+    needed = 2 * chosen.count(item => item.token is none)
+  }
+
+  lengths
 }
 
-fn is_lighter(a: Subtree, b: Subtree) -> Bool { a.weight < b.weight }
+// A token, or else a pair of items from the row before.
+data Item { weight: Int, token: Int? }
 
 // Gives out codes in order of length and then of token, and reverses each, since it's read lowest
 // bit first. Returns none if there are too many short codes for them all to be told apart.

@@ -58,3 +58,23 @@ test "bits that are no code are refused" {
   expect decoder.next([0b10], edit cursor, 0) == 0
   expect decoder.next([0b10], edit cursor, 0) fails :malformed
 }
+
+// Huffman's own method, with no limit on length: each join of the two lightest adds a bit to both.
+fn huffman_bits(counts: [Int]) -> Int {
+  var weights = counts.filter(count => count > 0), total = 0
+  if weights is [only] { return only }
+  while weights.size > 1 {
+    weights.sort()
+    joined = weights.remove(0) + weights.remove(0)
+    weights.push(joined)
+    total += joined
+  }
+
+  total
+}
+
+test "the codes are as short as Huffman's, when those are within the limit" (drawn: [u16; 11]) {
+  counts = drawn.map(count => Int(count))
+  lengths = fit_lengths(counts)
+  expect List.filled_by(11, token => counts[token] * lengths[token]).sum() == huffman_bits(counts)
+}

@@ -6,6 +6,9 @@ pub type Article = u32
 
 pub const max_articles = 0xffff_ffff
 
+// This is above every article's number.
+pub const no_article: Article = max_articles
+
 // There's a row for each article. Each is ascending, has no repeats and names only articles that
 // exist, which the rest of the program relies on.
 pub type Graph { pub readonly lists: Rows } where lists.count() <= max_articles

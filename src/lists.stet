@@ -14,80 +14,132 @@
 //
 // A gap is how many numbers are passed over. Working outward from the article keeps the gaps small
 // once related articles are close together.
+import masks
 import ./codes { Context, Cursor, Decoder }
 import ./envelope { Damage }
-import ./graph { Article }
+import ./graph { Article, no_article }
 
 const distance_context = 0
 const run_count_context = 1
 const first_run_context = 2
-const skip_context = 3
-const copy_context = 4
+const copy_context = 4  // and the one before it is for the runs that are skipped
 
 // Lists that copy have fewer leftovers, so their counts have a code of their own.
 inline fn below_count_context(distance: u32) -> Context {
   if distance == 0 { 5 } else { 6 }
 }
 
-inline fn run_context(run: Int) -> Context {
-  if run == 0 { first_run_context } else if run % 2 == 1 { skip_context } else { copy_context }
+inline fn run_context(run: Size) -> Context {
+  if run == 0 { first_run_context } else { copy_context - (run & 1) }
 }
 
 // A gap is usually about as wide as the one before it.
 const first_gap_context = 7
 inline fn context_after(gap: u32) -> Context { 8 + u64(gap).bit_width() }
 
-// How a list differs from its source. It's reused from list to list, to save allocations.
-pub type Difference { runs: List<u32> = [], leftovers: List<Article> = [] }
+// How a list differs from its source. It's reused from list to list, to save allocations, and only
+// the first `run_count` and `leftover_count` items of its lists are in use.
+pub type Difference {
+  runs: List<u32> = [],
+  leftovers: List<Article> = [],
+  run_count: Size = 0,
+  leftover_count: Size = 0,
+  pub readonly gap_bits_saved: Int = 0,  // roughly, by not coding the links that are copied
+}
 
 pub fn Difference.new() -> Difference { Difference {} }
 
-pub fn Difference.compare(edit self, links: [Article], source: [Article]) {
-  @runs.clear()
-  @leftovers.clear()
-  var next = 0, run = u32(0), is_copying = true
-  for offered in source {
-    while next < links.size and links[next] < offered {
-      @leftovers.push(links[next])
+pub inline fn Difference.runs_used(self) -> [u32] { @runs[..@run_count] }
+
+pub inline fn Difference.leftovers_used(self) -> [Article] { @leftovers[..@leftover_count] }
+
+// A link is compared with this many of the source's at once, so as many may be read past its end.
+pub const block_size = 32
+
+// The source is the first `size` items of `padded`.
+pub simd fn Difference.compare(edit self, links: [Article], padded: [Article], size: Size) {
+  require 0 < size <= padded.size - block_size
+
+  if @runs.size < size { @runs.grow_to(size, 0) }
+  if @leftovers.size < links.size { @leftovers.grow_to(links.size, 0) }
+  edit runs = @runs[..size]
+  edit leftovers = @leftovers[..links.size]
+  var next: Size = 0, leftover_count: Size = 0, run_count: Size = 0, run_start = 0, saved = 0
+  var was_wanted = u64(1)
+  for at in 0..size by block_size {
+    block = padded[at..at + block_size + 1]
+    count = u32(min(size - at, block_size))
+    var offered = [no_article; block_size], wanted = u32(0)
+    for k in 0..block_size {
+      item = block[k]
+      offered[k] = if u32(k) < count { item } else { no_article }
+    }
+
+    // Each link is written whether it's left over or not, which saves a branch.
+    last = if at + block_size < size { block[block_size - 1] } else { no_article }
+    while next < links.size and links[next] <= last {
+      link = links[next]
+      matches = masks.bitmask_x32(k => offered[k] == link)
+      wanted |= matches
+      leftovers[leftover_count] = link
+      leftover_count += Int(matches == 0)
       next += 1
     }
 
-    is_wanted = next < links.size and links[next] == offered
-    next += Int(is_wanted)
-    if is_wanted != is_copying {
-      @runs.push(run)
-      (run, is_copying) = (0, is_wanted)
+    saved += gap_bits(block, wanted)
+    var changes = (u64(wanted) ^ ((u64(wanted) << 1) | was_wanted)) & ((u64(1) << count) - 1)
+    while changes != 0 {
+      run_end = at + masks.first_set_bit(changes)
+      runs[run_count] = u32(run_end - run_start)
+      (run_count, run_start) = (run_count + 1, run_end)
+      changes = masks.clear_first_set_bit(changes)
     }
 
-    run += 1
+    was_wanted = wanted >> (block_size - 1)
   }
 
-  @leftovers.extend(links[next..])
+  (@run_count, @leftover_count, @gap_bits_saved) = (run_count, leftover_count, saved)
 }
 
-// Passes each number of the list that was last compared to `emit`.
-pub inline fn Difference.spell(self, article: Article, distance: u32, emit: fn(Context, u32)) {
-  if distance == 0 and @leftovers.is_empty() { return }
+// Guesses what the chosen links would take as gaps. Leaving out a link joins the gaps on each side
+// of it, which saves about the smaller one: three bits for its token, and the rest of its width.
+inline fn gap_bits(block: [Article], chosen: u32) -> u32 {
+  require block.size == block_size + 1
+
+  var gaps = [u32(0); block_size], total = u32(0)
+  for k in 0..block_size { gaps[k] = block[k + 1] -% block[k] -% 1 }
+  for k in 0..block_size {
+    bits = 34 - u32(min(gaps[k], gaps[max(k - 1, 0)]).leading_zeros())
+    total += if chosen & (u32(1) << k) != 0 { bits } else { 0 }
+  }
+
+  total
+}
+
+// If the distance is 0, the runs are ignored, and all the list's links are leftovers.
+pub data Spelling { article: Article, distance: u32, runs: [u32], leftovers: [Article] }
+
+pub inline fn Spelling.each_number(self, emit: fn(Context, u32)) {
+  Spelling { article, distance, runs, leftovers } = self
+  if distance == 0 and leftovers.is_empty() { return }
 
   emit(distance_context, distance)
   if distance > 0 {
-    emit(run_count_context, u32(@runs.size))
-    for i, run in @runs {
-      emit(run_context(i), if i == 0 { run } else { run - 1 })
-    }
+    emit(run_count_context, u32(runs.size))
+    for i, run in runs { emit(run_context(i), run - u32(i > 0)) }
   }
 
-  below_count = @leftovers.partition_point(target => target < article)
+  below_count = leftovers.partition_point(target => target < article)
   emit(below_count_context(distance), u32(below_count))
   var edge = article, context: Context = first_gap_context
-  for target in reverse @leftovers[..below_count] {
+  for target in reverse leftovers[..below_count] {
     gap = edge - 1 - target
     emit(context, gap)
     (edge, context) = (target, context_after(gap))
   }
 
   (edge, context) = (article, first_gap_context)
-  for target in @leftovers[below_count..] {
+  for target in leftovers[below_count..] {
     gap = target - edge
     emit(context, gap)
     (edge, context) = (target + 1, context_after(gap))

@@ -1,15 +1,26 @@
 import ./bits
 import ./codes { Encoder, Tally }
 
+// Returns the runs and the leftovers. The padding is the links themselves, to be sure it's ignored.
+fn compared(links: [Article], source: [Article]) -> (List<u32>, List<Article>) {
+  if source.is_empty() { return ([], copy links) }
+  var difference = Difference.new()
+  difference.compare(links, source + links + List.filled(block_size, 0), source.size)
+  (copy difference.runs_used(), copy difference.leftovers_used())
+}
+
 fn spelling(
   article: Article,
   links: [Article],
   distance: u32,
   source: [Article],
 ) -> List<(Context, u32)> {
-  var difference = Difference.new(), numbers = List<(Context, u32)>()
-  difference.compare(links, source)
-  difference.spell(article, distance, (context, number) => numbers.push((context, number)))
+  (runs, leftovers) = compared(links, source)
+  var numbers = List<(Context, u32)>()
+  Spelling { article, distance, runs, leftovers }.each_number((context, number) => {
+    numbers.push((context, number))
+  })
+
   numbers
 }
 
@@ -70,4 +81,41 @@ test "a list that makes no sense is refused" {
 
   // A link is both copied and left over.
   expect read_back(spelling(3, [1, 2], 1, [1]), 3, [2], 9) fails :malformed
+}
+
+// The plain version, which walks down both lists together.
+fn plain_compare(links: [Article], source: [Article]) -> (List<u32>, List<Article>) {
+  var runs = List<u32>(), leftovers = List<Article>(), next = 0, run = u32(0), is_copying = true
+  for offered in source {
+    while next < links.size and links[next] < offered {
+      leftovers.push(links[next])
+      next += 1
+    }
+
+    is_wanted = next < links.size and links[next] == offered
+    next += Int(is_wanted)
+    if is_wanted != is_copying {
+      runs.push(run)
+      (run, is_copying) = (0, is_wanted)
+    }
+
+    run += 1
+  }
+
+  leftovers.extend(links[next..])
+  (runs, leftovers)
+}
+
+// Each digit says whether a number is in the list, in its source, in both or in neither.
+test "comparing by blocks agrees with the plain version, for lists of any length" (
+  digits: [u8; 40],
+  count: u8,
+) {
+  var links = List<Article>(), source = List<Article>()
+  for number in 0..min(Int(count), 160) {
+    digit = digits[number / 4] >> (number % 4 * 2)
+    if digit & 1 == 0 { links.push(u32(number)) }
+    if digit & 2 == 0 { source.push(u32(number)) }
+    expect compared(links, source) == plain_compare(links, source)
+  }
 }

@@ -3,7 +3,7 @@
 // Each lane puts all the articles in a scrambled order of its own, and picks the link that comes
 // first. So two lists agree in about as large a share of the lanes as they have links in common.
 
-pub const lane_count = 8
+pub const lane_count = 16
 
 // Each lane has the hash of the link that it picked, less the lane's own scrambling.
 pub type Picks = [u32; lane_count]
@@ -11,10 +11,11 @@ pub type Picks = [u32; lane_count]
 const multiplier: u32 = 0x9e37_79b1
 const inverse: u32 = 0x0e8b_2f51
 
-// These differ in their top three bits, so the lanes seldom pick the same link.
+// These differ in their top four bits, so the lanes seldom pick the same link.
 const scramblers: Picks = [
-  0x0000_0000, 0x2b5a_d4ce, 0x5851_f42d, 0x7f4a_7c15,
-  0x85eb_ca6b, 0xbf58_476d, 0xc2b2_ae35, 0xe654_6b64,
+  0x0000_0000, 0x2b5a_d4ce, 0x5851_f42d, 0x7f4a_7c15, 0x85eb_ca6b, 0xbf58_476d, 0xc2b2_ae35,
+  0xe654_6b64, 0x1b87_3593, 0x3c6e_f372, 0x4cf5_ad43, 0x6a09_e667, 0x94d0_49bb, 0xa54f_f53a,
+  0xd6e8_feb8, 0xff51_afd7,
 ]
 
 pub inline fn of(links: [u32]) -> Picks {

@@ -18,6 +18,6 @@ test "lists agree in as many lanes as they're alike" {
     unlike += agreement(of(links[at..at + 30]), of(links[at + 30..at + 60]))
   }
 
-  // Half of the links that either has are in both, and there are 240 lanes in all.
-  expect 100 < alike < 140 and unlike == 0
+  // Half of the links that either has are in both, and there are 480 lanes in all.
+  expect 210 < alike < 270 and unlike == 0
 }

@@ -1,4 +1,5 @@
 // Many short lists of numbers, kept end to end: four bytes for each item and eight for each row.
+import sorted/numbers { sort_u32s }
 
 // Row i is items[starts[i]..starts[i + 1]]. Any items past the last start belong to a row that's
 // still being added.
@@ -16,4 +17,55 @@ pub fn Rows.append(edit self, other: Rows) {
   offset = @items.size
   for start in other.starts[1..] { @starts.push(offset + start) }
   @items.extend(other.items)
+}
+
+// The copies below have room for this many more items, so that they can be padded where they are.
+const spare_items = 64
+
+// Returns a copy of the rows from `first` up to `end`.
+pub fn Rows.range(self, first: Int, end: Int) -> Rows {
+  offset = @starts[first]
+  var items = List<u32>()
+  items.reserve_exact(@starts[end] - offset + spare_items)
+  items.extend(@items[offset..@starts[end]])
+  Rows { starts: @starts[first..end + 1].map(start => start - offset), items }
+}
+
+// The rows and items that the loops below read are far apart in memory, so they're asked for this
+// many steps before they're needed.
+const rows_ahead = 12
+const items_ahead = 64
+
+// Returns a copy of these rows, in this order.
+pub simd fn Rows.gather(self, chosen: [u32]) -> Rows {
+  var sources = List.filled(chosen.size, 0), starts = List.filled(chosen.size + 1, 0), total = 0
+  for i, row in chosen {
+    if chosen.get(i + 2 * rows_ahead) is some(later) { @starts.prefetch(later) }
+    sources[i] = @starts[row]
+    total += @starts[Int(row) + 1] - @starts[row]
+    starts[i + 1] = total
+  }
+
+  var items = List<u32>()
+  items.reserve_exact(total + spare_items)
+  for i, source in sources {
+    if sources.get(i + rows_ahead) is some(later) {
+      for line in 0..3 { @items.prefetch(later + 16 * line) }
+    }
+
+    items.extend(@items[source..source + starts[i + 1] - starts[i]])
+  }
+
+  Rows { starts, items }
+}
+
+// Replaces each item with the table's entry for it, and sorts each row.
+pub fn Rows.translate(edit self, table: [u32]) {
+  edit items = @items[..]
+  for i in 0..items.size {
+    if i + items_ahead < items.size { table.prefetch(items[i + items_ahead]) }
+    items[i] = table[items[i]]
+  }
+
+  for i in 0..@count() { sort_u32s(edit @row(i)) }
 }

@@ -4,9 +4,11 @@
 // A split counts how many more articles have each byte on the left than on the right. It swaps
 // pairs that would each find more of their own bytes on the other side.
 import ./graph { Article }
-import ./picks { Picks, lane_count }
+import ./picks { Picks }
 
-// A byte from each of a list's picks.
+pub const lane_count = 8
+
+// A byte from each of a list's first picks.
 pub type Sketch = [u8; lane_count]
 
 pub inline fn of(picked: Picks) -> Sketch {

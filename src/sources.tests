@@ -1,5 +1,12 @@
 import ./samples { rows_of }
 
+// Returns how far back each list's source is.
+fn choose(rows: Rows, first: Article) -> List<u16> {
+  var distances = List<u16>()
+  spell_all(rows, first, spelling => distances.push(u16(spelling.distance)))
+  distances
+}
+
 fn scattered(salt: Int) -> List<Article> { List.filled_by(8, i => u32(i * 100_000 + salt)) }
 
 test "a list copies from the most similar one, however far back that is" {
