@@ -10,17 +10,23 @@
 //
 // The lists are in the order of the new numbers, and their links are new numbers too.
 import parallel
-import sorted/numbers { sort_u32s }
 import ./bits
 import ./codes { Cursor, Decoder, Encoder }
 import ./envelope { Damage }
 import ./graph { Article, Graph }
-import ./lists { Head, Stream }
+import ./lists { Head, Place, Stream }
 import ./numbering { Numbering }
 import ./offsets
+import ./rows { Rows }
 
 // A list's source may have a source of its own, but no lookup follows more copies than this.
 pub const max_copies = 3
+
+// The packer keeps each list's source in the same segment of this many lists, so that a segment can
+// be unpacked by itself. The format doesn't demand it, and a lookup doesn't rely on it.
+pub const lists_per_segment = 16384
+
+pub fn segment_count(article_count: Size) -> Size { article_count.ceil_div(lists_per_segment) }
 
 const header_size = 13
 
@@ -60,13 +66,24 @@ pub fn assemble(
   envelope.seal([header, encoder.stored(), originals, offsets.stored(starts), stream.finish()])
 }
 
-// It borrows the archive's bytes, and the lists stay compressed.
-pub type Archive { stream: Stream, index: offsets.Index, renumbering: numbering.Table? }
+// All that comes before the lists. It borrows the archive's bytes.
+pub type Front {
+  pub readonly article_count: u32,
+  pub readonly renumbering: numbering.Table?,
+  decoder: Decoder,
+  index: offsets.Index,
+}
+
+// The bytes of some of the lists: those from bit `first` of them all, up to bit `end`.
+pub data Window { bytes: [u8], first: Size, end: Size }
+
+// The lists stay compressed.
+pub type Archive { pub readonly front: Front, pub readonly lists: Window }
 
 pub fn open(sealed: [u8]) -> Archive fails Damage {
   // With the envelope's lemmas, this says that a cut or a changed byte is always refused.
-  claim if succeeds { envelope.is_intact(sealed) }
-  claim never panics
+  tested claim if succeeds { envelope.is_intact(sealed) }
+  tested claim never panics
 
   contents = envelope.open(sealed)
   if contents.size < header_size or contents[12] > 1 { fail :malformed }
@@ -79,53 +96,87 @@ pub fn open(sealed: [u8]) -> Archive fails Damage {
   index_start = if is_renumbered { numbering.stored_size(article_count) } else { 0 }
   index_end = index_start + offsets.stored_size(article_count, stream_bits)
   if rest.size != index_end + bits.bytes_for(stream_bits) { fail :malformed }
-  Archive {
-    stream: Stream { bytes: rest[index_end..], decoder, article_count },
-    index: offsets.Index.read(rest[index_start..index_end], article_count, stream_bits),
+  front = Front {
+    article_count,
     renumbering: if is_renumbered {
       numbering.Table.read(rest[..index_start], article_count)
     } else {
       none
     },
+    decoder,
+    index: offsets.Index.read(rest[index_start..index_end], article_count, stream_bits),
   }
+
+  Archive { front, lists: Window { bytes: rest[index_end..], first: 0, end: stream_bits } }
 }
 
-pub fn Archive.article_count(self) -> u32 { @stream.article_count }
+pub fn Archive.article_count(self) -> u32 { @front.article_count }
+
+// Finds articles by their original numbers. It takes four bytes for each, if they're renumbered.
+pub type Directory { new_numbers: List<Article>? }
+
+pub fn Front.directory(self) -> Directory { Directory { new_numbers: @renumbering?.new_numbers() } }
+
+// Which list is an article's.
+pub inline fn Directory.list_of(self, article: Article) -> Article {
+  if @new_numbers is some(numbers) { numbers[article] } else { article }
+}
+
+// Whose a list is.
+pub inline fn Front.article_of(self, list: Article) -> Article {
+  if @renumbering is some(table) { table.original(list) } else { list }
+}
 
 // The answer to a lookup, and the space to work it out in. Use one for many, to save allocations.
-pub type Lookup { pub readonly links: List<Article>, chain: List<Head>, reader: lists.Reader }
+pub type Lookup { chain: List<Head>, reader: lists.Reader, answer: Place }
 
-pub fn Lookup.new() -> Lookup { Lookup { links: [], chain: [], reader: lists.Reader.new() } }
+pub fn Lookup.new() -> Lookup {
+  Lookup { chain: [], reader: lists.Reader.new(), answer: Place { start: 0, end: 0 } }
+}
 
-// Sets `lookup.links` to an article's links, in ascending order. Both go by their original numbers.
-// Unpacking is this, for each article in turn. Nothing is carried over from the lookup before.
-pub fn Archive.look_up(self, article: Article, edit lookup: Lookup) fails Damage {
+// The links that were last looked up, by their original numbers and in ascending order.
+pub fn Lookup.links(self) -> [Article] { @reader.links_at(@answer) }
+
+pub fn Archive.look_up(self, directory: Directory, article: Article, edit lookup: Lookup)
+    fails Damage {
   require article < @article_count()
 
+  @front.look_up(@lists, directory.list_of(article), edit lookup)
+}
+
+// Reads one list, by its new number. Nothing is carried over from the lookup before. It fails if a
+// list that it needs is outside the window.
+pub simd fn Front.look_up(self, window: Window, list: Article, edit lookup: Lookup) fails Damage {
+  require list < @article_count
+
   // It reads the article's own list and at most three others.
-  claim if succeeds { lookup.chain.size <= 4 }
+  tested claim if succeeds { lookup.chain.size <= 4 }
 
-  @follow_copies(@renumbering?.new_number(article) else article, edit lookup.chain)
+  @follow_copies(window, list, edit lookup.chain)
   lookup.reader.clear()
-  for head in reverse lookup.chain { lookup.reader.read(@stream, head) }
-
-  lookup.links.clear()
-  lookup.links.extend(lookup.reader.links())
-  if @renumbering is some(renumbering) {
-    for edit link in lookup.links { link = renumbering.original(link) }
-    sort_u32s(edit lookup.links)
+  var place = Place { start: 0, end: 0 }
+  for head in reverse lookup.chain {
+    lists.sort(edit lookup.reader.links_at(place))
+    lookup.reader.read(@stream(window), head, place)
+    place = Place { start: place.end, end: lookup.reader.end() }
   }
+
+  lookup.answer = place
+  edit links = lookup.reader.links_at(place)
+  if @renumbering is some(table) { table.restore(edit links) }
+  lists.sort(edit links)
 }
 
 // Replaces `chain` with the heads of a list, its source, that one's source and so on.
-fn Archive.follow_copies(self, list: Article, edit chain: List<Head>) fails Damage {
+inline fn Front.follow_copies(self, window: Window, list: Article, edit chain: List<Head>)
+    fails Damage {
   chain.clear()
   var next = list
   for copies in 0..=max_copies {
     invariant chain.size == copies
 
     (at, end) = @index.span(next)
-    head = @stream.read_head(next, Cursor { at, end }) else return
+    head = @stream(window).read_head(next, window.cursor(at, end)) else return
     chain.push(head)
     if head.distance == 0 { return }
     next -= head.distance
@@ -134,20 +185,61 @@ fn Archive.follow_copies(self, list: Article, edit chain: List<Head>) fails Dama
   fail :malformed
 }
 
-const articles_per_task = 1024
+inline fn Front.stream(self, window: Window) -> Stream {
+  Stream { bytes: window.bytes, decoder: @decoder, article_count: @article_count }
+}
+
+inline fn Window.cursor(self, at: Size, end: Size) -> Cursor fails Damage {
+  if at < @first or end < at or end > @end { fail :malformed }
+  Cursor { at: at - @first, end: end - @first }
+}
+
+// Returns the links of each list of a segment, as a lookup would give them, but reads each list
+// only once. Returns none if one has its source in another segment, or there are over `max_links`
+// in all.
+pub simd fn Front.unpack_segment(self, window: Window, segment: Size, max_links: Size) -> Rows?
+    fails Damage {
+  require segment < segment_count(@article_count)
+
+  first = u32(segment * lists_per_segment)
+  count = min(@article_count - first, lists_per_segment)
+  offsets = @index.offsets(first, count)
+  stream = @stream(window)
+  var reader = lists.Reader.new((offsets[count] - offsets[0]) / 5)
+  var starts = List.filled(Int(count) + 1, 0)
+  var copies = List.filled(count, u8(0)), is_sorted = List.filled(count, true)
+  for i in 0..Int(count) {
+    if stream.read_head(first + u32(i), window.cursor(offsets[i], offsets[i + 1])) is some(head) {
+      var place = Place { start: 0, end: 0 }
+      if head.distance > 0 {
+        source = try Size.of(i - head.distance)
+        if copies[source] == max_copies { fail :malformed }
+        place = Place { start: starts[source], end: starts[source + 1] }
+        if not is_sorted[source] { lists.sort(edit reader.links_at(place)) }
+        (copies[i], is_sorted[i], is_sorted[source]) = (copies[source] + 1, false, true)
+      }
+
+      reader.read(stream, head, place)
+      if reader.end() > max_links { return none }
+    }
+
+    starts[i + 1] = reader.end()
+  }
+
+  var rows = Rows { starts, items: reader.finish() }
+  if @renumbering is some(table) { table.restore(edit rows.items) }
+  for i in 0..rows.count() { lists.sort(edit rows.row(i)) }
+  rows
+}
 
 // Whether unpacking gives exactly this graph.
 pub fn Archive.holds(self, graph: Graph) -> Bool fails Damage {
-  count = graph.article_count()
-  if @article_count() != count { return false }
-  verdicts = parallel.filled_by(count.ceil_div(articles_per_task), task => {
-    var lookup = Lookup.new(), agrees = true
-    for article in task * articles_per_task..min((task + 1) * articles_per_task, count) {
-      @look_up(u32(article), edit lookup)
-      if lookup.links != graph.links(article) { agrees = false }
-    }
-
-    agrees
+  if @article_count() != graph.article_count() { return false }
+  verdicts = parallel.filled_by(segment_count(@article_count()), segment => {
+    unpacked = @front.unpack_segment(@lists, segment, graph.link_count()) else return false
+    first = segment * lists_per_segment
+    articles = List.filled_by(unpacked.count(), i => @front.article_of(u32(first + i)))
+    unpacked == graph.lists.gather(articles)
   })
 
   not verdicts.has(false)

@@ -5,13 +5,31 @@ import ./packing
 import ./plain_reader
 import ./samples { any_graph, graph_of, shuffled }
 
-// Returns none if the archive, or any of its lists, is refused.
+// Returns none if the archive, or any of its lists, is refused. It looks up each article, and
+// expects the same outcome from unpacking the segments.
 fn unpacked(sealed: [u8]) -> List<List<Article>>? {
   opened = open(sealed) catch _ { return none }
-  var lookup = Lookup.new(), all = List<List<Article>>()
-  for article in 0..opened.article_count() {
-    opened.look_up(u32(article), edit lookup) catch _ { return none }
-    all.push(lookup.links)
+  all = looked_up(opened) catch _ { none }
+  expect all == (by_segments(opened) catch _ { none })
+  all
+}
+
+fn looked_up(opened: Archive) -> List<List<Article>>? {
+  directory = opened.front.directory()
+  var lookup = Lookup.new()
+  List.filled_by(opened.article_count(), article => {
+    opened.look_up(directory, u32(article), edit lookup)
+    copy lookup.links()
+  })
+}
+
+fn by_segments(opened: Archive) -> List<List<Article>>? {
+  var all = List.filled(opened.article_count(), List<Article>())
+  for segment in 0..segment_count(all.size) {
+    rows = try opened.front.unpack_segment(opened.lists, segment, 1 << 40)
+    for i in 0..rows.count() {
+      all[opened.front.article_of(u32(segment * lists_per_segment + i))] = copy rows.row(i)
+    }
   }
 
   all

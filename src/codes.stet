@@ -31,9 +31,12 @@ inline fn raw_width(token: Token) -> Width {
   if token < 16 { 0 } else { token / 4 - 2 }
 }
 
-inline fn number_of(token: Token, raw: u32) -> u32 {
-  if token < 16 { u32(token) } else { (u32(4 + token % 4) <<% raw_width(token)) | raw }
+// The bits of a number that its token stands for.
+inline fn top_of(token: Token) -> u32 {
+  u32(if token < 16 { token } else { 4 + token % 4 })
 }
+
+inline fn number_of(token: Token, raw: u32) -> u32 { (top_of(token) <<% raw_width(token)) | raw }
 
 // Splitting a number into a token and raw bits loses nothing.
 pub proof fn tokens_are_exact(number: u32) {
@@ -161,14 +164,20 @@ fn canonical_codes(lengths: [Length]) -> [u16; token_count]? {
   codes
 }
 
-// What the next `max_length` bits begin with. A length of 0 means that it's no code at all.
-data Entry { token: u8, length: Length } where token < token_count
+// What the next `max_length` bits begin with. From the bottom, it has four bits for the length of
+// the code, which is 0 if it's no code at all, four for the top of the number and five for how many
+// raw bits follow. That's small enough for most of the table to stay in the nearest cache.
+type Entry = u16
+
+fn entry_for(token: Token, length: Length) -> Entry {
+  u16(length) | (u16(top_of(token)) << 4) | (u16(raw_width(token)) << 8)
+}
 
 pub type Decoder { entries: List<Entry> } where entries.size == context_count << max_length
 
 // Reads what `Encoder.stored` wrote, and returns the bytes after it too.
 pub fn Decoder.read(stored: [u8]) -> (Decoder, [u8]) fails Damage {
-  var entries = List.filled(context_count << max_length, Entry { token: 0, length: 0 })
+  var entries = List.filled(context_count << max_length, Entry(0))
   var rest = stored
   for context in 0..context_count {
     covered = Int(rest.first() else fail :malformed)
@@ -180,18 +189,16 @@ pub fn Decoder.read(stored: [u8]) -> (Decoder, [u8]) fails Damage {
       lengths[token] = Length.of(bits.field(rest[1..end], u32(token), 4)) else fail :malformed
     }
 
+    rest = rest[end..]
+    if covered == 0 { continue }
     codes = canonical_codes(lengths) else fail :malformed
     for token in 0..covered {
       if lengths[token] == 0 { continue }
+      entry = entry_for(token, lengths[token])
       for pattern in Int(codes[token])..1 << max_length by 1 << Int(lengths[token]) {
-        entries[(context << max_length) + pattern] = Entry {
-          token: u8(token),
-          length: lengths[token],
-        }
+        entries[(context << max_length) + pattern] = entry
       }
     }
-
-    rest = rest[end..]
   }
 
   (Decoder { entries }, rest)
@@ -206,9 +213,9 @@ pub inline fn Decoder.next(self, stream: [u8], edit cursor: Cursor, context: Con
     fails Damage {
   word = bits.peek(stream, cursor.at)
   entry = @entries[(context << max_length) + bits.lowest(word, max_length)]
-  width = raw_width(entry.token)
-  after = cursor.at + entry.length + width
-  if entry.length == 0 or after > cursor.end { fail :malformed }
+  (length, width) = (Int(entry & 15), Int((entry >> 8) & 31))
+  after = cursor.at + length + width
+  if length == 0 or after > cursor.end { fail :malformed }
   cursor.at = after
-  number_of(entry.token, bits.lowest(word >> entry.length, width))
+  (u32((entry >> 4) & 15) <<% width) | bits.lowest(word >> length, width)
 }

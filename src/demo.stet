@@ -1,4 +1,5 @@
 // The everyday run, all in memory: make up an encyclopaedia, pack it, and time some lookups.
+import cores
 import random
 import ./archive { Archive, Lookup }
 import ./compressor
@@ -6,6 +7,7 @@ import ./invent
 import ./report
 
 const max_lookups = 100_000
+const batch_count = 16
 
 pub fn run(link_count: u32, seed: u64) {
   start = Clock.monotonic()
@@ -27,14 +29,19 @@ pub fn run(link_count: u32, seed: u64) {
 
 fn seconds(duration: Duration) -> Text { "{duration.float_seconds().to_fixed(1)} s" }
 
-// Returns the mean time of a lookup, in microseconds.
+// Returns the mean time of a lookup, in microseconds. Each batch is timed on a core of its own.
 fn time_lookups(opened: Archive, seed: u64) -> F64 {
-  lookup_count = min(Int(opened.article_count()), max_lookups)
-  var rng = random.new(seed), lookup = Lookup.new()
-  start = Clock.monotonic()
-  for _ in 0..lookup_count {
-    opened.look_up(u32(rng.below(opened.article_count())), edit lookup)
-  }
+  directory = opened.front.directory()
+  batch_size = min(Int(opened.article_count()), max_lookups).ceil_div(batch_count)
+  times = cores.map(List.filled_by(batch_count, batch => batch), batch => {
+    var rng = random.stream(seed, batch), lookup = Lookup.new()
+    start = Clock.monotonic()
+    for _ in 0..batch_size {
+      opened.look_up(directory, u32(rng.below(opened.article_count())), edit lookup)
+    }
 
-  (Clock.monotonic() - start).float_seconds() * 1e6 / F64(lookup_count)
+    (Clock.monotonic() - start).float_seconds()
+  })
+
+  times.sum() * 1e6 / F64(batch_size * batch_count)
 }

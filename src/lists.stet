@@ -14,7 +14,9 @@
 //
 // A gap is how many numbers are passed over. Working outward from the article keeps the gaps small
 // once related articles are close together.
+import hint
 import masks
+import sorted/numbers { sort_u32s }
 import ./codes { Context, Cursor, Decoder }
 import ./envelope { Damage }
 import ./graph { Article, no_article }
@@ -146,8 +148,8 @@ pub inline fn Spelling.each_number(self, emit: fn(Context, u32)) {
   }
 }
 
-// The coded lists of all the articles.
-pub data Stream { bytes: [u8], decoder: Decoder, article_count: u32 }
+// The coded lists of some or all of the articles.
+pub data Stream { bytes: [u8], decoder: read Decoder, article_count: u32 }
 
 // A list of which only the distance has been read, which says what source the rest needs.
 pub data Head { article: Article, distance: u32, rest: Cursor } where distance <= article
@@ -163,83 +165,126 @@ pub inline fn Stream.read_head(self, article: Article, whole: Cursor) -> Head? f
   Head { article, distance, rest }
 }
 
-// Space to read in. It's reused from list to list, to save allocations.
-pub type Reader {
-  links: List<Article> = [],
-  copied: List<Article> = [],
-  leftovers: List<Article> = [],
+// Where a list that's been read is in a Reader's space.
+pub data Place { start: Size, end: Size }
+
+// Space to read lists in, one after another. The first `size` items are in use.
+pub type Reader { links: List<Article> = [], size: Size = 0 }
+
+pub fn Reader.new(likely_size: Size = 0) -> Reader {
+  var reader = Reader {}
+  reader.links.reserve(likely_size)
+  reader
 }
 
-pub fn Reader.new() -> Reader { Reader {} }
+pub inline fn Reader.clear(edit self) { @size = 0 }
 
-// The links of the list that was last read, in ascending order.
-pub fn Reader.links(self) -> [Article] { @links }
+pub inline fn Reader.end(self) -> Size { @size }
 
-// Does the same as reading an empty list.
-pub fn Reader.clear(edit self) { @links.clear() }
+pub inline fn Reader.links_at(self, place: Place) -> edit [Article] {
+  @links[place.start..place.end]
+}
 
-// Reads the rest of a list. If it has a source, that has to be the list that was last read.
-pub fn Reader.read(edit self, stream: Stream, head: Head) fails Damage {
-  claim never panics
+pub fn Reader.finish(take self) -> List<Article> {
+  size = @size
+  var links = take @links
+  links.truncate(size)
+  links
+}
 
+// A short run is copied as this many links, of which the later ones are then overwritten.
+const short_run = 8
+
+// Reads the rest of a list, after those that have been read. If it has a source, that's at `source`
+// and has to have been sorted.
+//
+// The copied links come first, and then the leftovers in ascending order. Merging them would mostly
+// be wasted, since they have to be sorted anyway once they have their original numbers.
+pub inline fn Reader.read(edit self, stream: Stream, head: Head, source: Place) fails Damage {
+  tested claim never panics
+
+  // Each leftover takes at least a bit, and is a different article.
   var cursor = head.rest
-  @copied.clear()
-  if head.distance > 0 { stream.read_runs(edit cursor, @links, edit @copied) }
-  stream.read_leftovers(edit cursor, head, edit @leftovers)
-  merge(@copied, @leftovers, edit @links)
-}
-
-inline fn Stream.read_runs(self, edit cursor: Cursor, source: [Article], edit copied: List<Article>)
-    fails Damage {
-  run_count = Int(@decoder.next(@bytes, edit cursor, run_count_context))
-  var rest = source
-  for i in 0..run_count {
-    run = Int(i > 0) + @decoder.next(@bytes, edit cursor, run_context(i))
-    if run > rest.size { fail :malformed }
-    if i % 2 == 0 { copied.extend(rest[..run]) }
-    rest = rest[run..]
+  most_leftovers = min(cursor.end - cursor.at, Int(stream.article_count))
+  needed = @size + (source.end - source.start) + most_leftovers + short_run
+  if needed > @links.size { make_room(edit @links, needed) }
+  edit links = @links[..]
+  var size = @size
+  if head.distance > 0 {
+    size = stream.read_runs(edit cursor, edit links, source, size)
   }
 
-  if run_count % 2 == 0 { copied.extend(rest) }
+  @size = size + stream.read_leftovers(edit cursor, head, edit links[size..])
 }
 
+fn make_room(edit links: List<Article>, needed: Int) {
+  hint.no_inline()
+  links.grow_to(needed + min(needed, 4096), 0)
+}
+
+// Copies the chosen links of the source to `start`, and returns where they end.
+inline fn Stream.read_runs(
+  self,
+  edit cursor: Cursor,
+  edit links: [Article],
+  source: Place,
+  start: Size,
+) -> Size fails Damage {
+  run_count = Int(@decoder.next(@bytes, edit cursor, run_count_context))
+  var from = source.start, to = start
+  for i in 0..run_count {
+    run = Int(i > 0) + @decoder.next(@bytes, edit cursor, run_context(i))
+    if run > source.end - from { fail :malformed }
+
+    // A run that's skipped is copied too, and then overwritten, which saves a branch.
+    kept = run * (1 - (i & 1))
+    copy_run(edit links, from, to, kept)
+    (from, to) = (from + run, to + kept)
+  }
+
+  rest = (source.end - from) * (1 - (run_count & 1))
+  copy_run(edit links, from, to, rest)
+  to + rest
+}
+
+inline fn copy_run(edit links: [Article], from: Size, to: Size, count: Size) {
+  links.copy_items(from, to, short_run)
+  if count > short_run { links.copy_items(from, to, count) }
+}
+
+// Returns how many there are.
 inline fn Stream.read_leftovers(
   self,
   edit cursor: Cursor,
   head: Head,
-  edit leftovers: List<Article>,
-) fails Damage {
-  leftovers.clear()
+  edit leftovers: [Article],
+) -> Size fails Damage {
+  var count = Int(@decoder.next(@bytes, edit cursor, below_count_context(head.distance)))
+  if count > leftovers.size { fail :malformed }
   var edge = head.article, context: Context = first_gap_context
-  for _ in 0..@decoder.next(@bytes, edit cursor, below_count_context(head.distance)) {
+  for i in reverse 0..count {
     gap = @decoder.next(@bytes, edit cursor, context)
     if gap >= edge { fail :malformed }
     (edge, context) = (edge - 1 - gap, context_after(gap))
-    leftovers.push(edge)
+    leftovers[i] = edge
   }
 
-  leftovers.reverse()
   (edge, context) = (head.article, first_gap_context)
   while not cursor.is_at_end() {
     gap = @decoder.next(@bytes, edit cursor, context)
     if Int(edge) + gap >= @article_count { fail :malformed }
-    leftovers.push(edge + gap)
+    leftovers[count] = edge + gap
+    count += 1
     (edge, context) = (edge + gap + 1, context_after(gap))
   }
+
+  count
 }
 
-// Merges two ascending lists, which mustn't have a link in common.
-fn merge(first: [Article], second: [Article], edit merged: List<Article>) fails Damage {
-  merged.clear()
-  var i = 0, j = 0
-  while i < first.size and j < second.size {
-    (a, b) = (first[i], second[j])
-    if a == b { fail :malformed }
-    merged.push(min(a, b))
-    i += Int(a < b)
-    j += Int(b < a)
-  }
-
-  merged.extend(first[i..])
-  merged.extend(second[j..])
+// Puts a list's links in ascending order. None may be both copied and left over.
+pub inline fn sort(edit links: [Article]) fails Damage {
+  sort_u32s(edit links)
+  var repeats = 0
+  for i in 1..links.size { repeats += Int(links[i - 1] == links[i]) }
+  if repeats > 0 { fail :malformed }
 }

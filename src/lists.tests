@@ -38,11 +38,15 @@ fn read_back(
   whole = Cursor { at: 0, end: writer.bit_count() }
   bytes = writer.finish()
   stored = encoder.stored()
-  stream = Stream { bytes, decoder: Decoder.read(stored).0, article_count }
+  (decoder, _) = Decoder.read(stored)
+  stream = Stream { bytes, decoder, article_count }
 
-  var reader = Reader { links: copy source }
-  reader.read(stream, stream.read_head(article, whole) else return [])
-  copy reader.links()
+  var reader = Reader { links: copy source, size: source.size }
+  head = stream.read_head(article, whole) else return []
+  reader.read(stream, head, Place { start: 0, end: source.size })
+  var links = copy reader.finish()[source.size..]
+  sort(edit links)
+  links
 }
 
 test "the spelling, worked by hand" {
@@ -60,6 +64,13 @@ test "what's spelled reads back the same" (article: Small, links: Set<Small>, so
   offered: List<Article> = if article > 0 { source.map(n => u32(n)).sorted() } else { [] }
   numbers = spelling(article, wanted, min(article, 1), offered)
   expect read_back(numbers, article, offered, 12) == wanted
+}
+
+test "runs longer than a short one read back" {
+  source = List.filled_by(100, i => u32(i))
+  skipped = each(1, 8, 9, 28, 29)
+  wanted = source.filter(link => link % 37 >= skipped)
+  expect read_back(spelling(100, wanted, 1, source), 100, source, 101) == wanted
 }
 
 test "the highest article and the widest gaps read back" {

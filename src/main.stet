@@ -1,7 +1,7 @@
 // The command line. Only this module touches files.
 import cli
 import io
-import ./archive { Archive, Lookup }
+import ./archive { Archive, Directory, Lookup }
 import ./compressor
 import ./demo
 import ./envelope { Damage }
@@ -62,8 +62,13 @@ fn unpack(from: Path, to: Path?) {
   if to is some(output) and io.is_same_file(from, output) { fail OutputIsInput {} }
   sealed = io.read(from)
   opened = archive.open(sealed)
+  directory = opened.front.directory()
   io.save_or_print(to, add => {
-    listing.write(opened.article_count(), (first, end) => format_lines(opened, first, end), add)
+    listing.write(
+      opened.article_count(),
+      (first, end) => format_lines(opened, directory, first, end),
+      add,
+    )
   })
 }
 
@@ -71,22 +76,23 @@ fn unpack(from: Path, to: Path?) {
 fn print_links(from: Path, articles: [Int]) {
   sealed = io.read(from)
   opened = archive.open(sealed)
+  directory = opened.front.directory()
   article_count = Int(opened.article_count())
   var text = List<u8>()
   for article in articles {
     if not (0 <= article < article_count) { fail NoSuchArticle { article, article_count } }
-    text.extend(format_lines(opened, article, article + 1))
+    text.extend(format_lines(opened, directory, article, article + 1))
   }
 
   io.with_stdout(add => add(text))
 }
 
 // Both `unpack` and `links` get their lines from here, which is why they agree.
-fn format_lines(opened: Archive, first: Int, end: Int) -> List<u8> {
+fn format_lines(opened: Archive, directory: Directory, first: Int, end: Int) -> List<u8> {
   var text = List<u8>(), lookup = Lookup.new()
   for article in first..end {
-    opened.look_up(u32(article), edit lookup)
-    listing.add_line(edit text, article, lookup.links)
+    opened.look_up(directory, u32(article), edit lookup)
+    listing.add_line(edit text, article, lookup.links())
   }
 
   text

@@ -2,6 +2,7 @@
 //
 // It's stored as the original number of each new one, in as few bits as the highest of them needs,
 // and padded at the end to a whole byte.
+import parallel
 import ./bits { Width }
 import ./envelope { Damage }
 import ./graph { Article, max_articles }
@@ -25,9 +26,13 @@ pub fn Numbering.new(take order: List<Article>) -> Numbering? {
 
 const unassigned: Article = max_articles
 
+// Places that are far apart in memory are asked for this many steps before they're needed.
+const lookahead = 48
+
 inline fn invert(count: u32, original_of: fn(Article) -> Article) -> List<Article>? {
   var new_numbers = List.filled(count, unassigned)
   for number in 0..Int(count) {
+    if number + lookahead < count { new_numbers.prefetch(original_of(u32(number + lookahead))) }
     original = original_of(u32(number))
     if original >= count or new_numbers[original] != unassigned { return none }
     new_numbers[original] = u32(number)
@@ -49,20 +54,55 @@ pub fn Numbering.stored(self) -> List<u8> {
   writer.finish()
 }
 
-// A numbering in an archive. The original numbers are read where they lie, and only the other
-// direction takes memory of its own.
-pub type Table { stored: [u8], width: Width, new_numbers: List<Article> }
+// A numbering in an archive, which is known to be one-to-one. It's read where it lies.
+pub type Table { stored: [u8], width: Width, count: u32 }
+
+// Each of these has a bit for every article, so there shouldn't be too many.
+const max_check_parts = 4
+const numbers_per_step = 65536
 
 pub fn Table.read(stored: [u8], count: u32) -> Table fails Damage {
   require stored.size == stored_size(count)
 
-  width = width_for(count)
-  new_numbers = invert(count, number => bits.field(stored, number, width)) else fail :malformed
-  Table { stored, width, new_numbers }
+  // It's one-to-one if every article is there, since there's no room for any to be there twice.
+  table = Table { stored, width: width_for(count), count }
+  seen = parallel.fold(
+    Int(count).ceil_div(numbers_per_step),
+    max_check_parts,
+    List<u64>(),
+    (edit seen, step) => table.mark(step * numbers_per_step, edit seen),
+    (edit seen, take more) => {
+      seen.grow_to(more.size, 0)
+      for i, word in more { seen[i] |= word }
+    },
+  )
+
+  if seen.sum(word => word.count_ones()) != count { fail :malformed }
+  table
 }
 
-pub inline fn Table.new_number(self, original: Article) -> Article { @new_numbers[original] }
+simd fn Table.mark(self, first: Int, edit seen: List<u64>) fails Damage {
+  seen.grow_to(Int(@count).ceil_div(64), 0)
+  for number in first..min(first + numbers_per_step, @count) {
+    original = @original(u32(number))
+    if original >= @count { fail :malformed }
+    seen[original >> 6] |= u64(1) << (original & 63)
+  }
+}
 
 pub inline fn Table.original(self, number: Article) -> Article {
   bits.field(@stored, number, @width)
+}
+
+// Replaces new numbers with the original ones.
+pub simd fn Table.restore(self, edit links: [Article]) {
+  for i in 0..links.size {
+    if i + lookahead < links.size { @stored.prefetch((Int(links[i + lookahead]) * @width) >> 3) }
+    links[i] = @original(links[i])
+  }
+}
+
+// Returns each article's new number.
+pub simd fn Table.new_numbers(self) -> List<Article> {
+  invert(@count, number => @original(number)) else panic("it was checked as it was read")
 }

@@ -43,9 +43,11 @@ pub fn stored(offsets: [Int]) -> List<u8> {
   low.finish() + high
 }
 
+// A landmark is the position of the window that has its bit, times 64, plus the number of set bits
+// before it there.
 pub type Index { low: [u8], high: [u8], low_width: Width, stream_bits: Size, landmarks: List<Int> }
 
-pub fn Index.read(stored: [u8], list_count: u32, stream_bits: Size) -> Index fails Damage {
+pub simd fn Index.read(stored: [u8], list_count: u32, stream_bits: Size) -> Index fails Damage {
   require stored.size == stored_size(list_count, stream_bits)
 
   shape = Shape.new(list_count, stream_bits)
@@ -55,7 +57,7 @@ pub fn Index.read(stored: [u8], list_count: u32, stream_bits: Size) -> Index fai
     // A window is too small to hold two landmarks.
     word = window_at(high, position)
     to_skip = landmarks.size * offsets_per_landmark - count
-    if to_skip < word.count_ones() { landmarks.push(position + find_one(word, to_skip)) }
+    if to_skip < word.count_ones() { landmarks.push(position * 64 + to_skip) }
     count += word.count_ones()
   }
 
@@ -64,12 +66,37 @@ pub fn Index.read(stored: [u8], list_count: u32, stream_bits: Size) -> Index fai
 }
 
 // Returns the offsets of the start and the end of a list.
-pub fn Index.span(self, list: u32) -> (Size, Size) fails Damage {
-  first = @find(@landmarks[list / offsets_per_landmark], list % offsets_per_landmark)
+pub inline fn Index.span(self, list: u32) -> (Size, Size) fails Damage {
+  first = @position_of(list)
   start = @offset(list, first)
-  end = @offset(list + 1, @find(first + 1, 0))
+  end = @offset(list + 1, @find_next(first + 1))
   if not (start <= end <= @stream_bits) { fail :malformed }
   (start, end)
+}
+
+// Returns the offsets of `count` lists from `first` on, and of the end of the last.
+pub simd fn Index.offsets(self, first: u32, count: u32) -> List<Size> fails Damage {
+  var found = List.filled(Int(count) + 1, Size(0)), previous = 0
+  var position = @position_of(first), word = window_at(@high, position)
+  for i in 0..=count {
+    if word == 0 {
+      position = @find_next(position + window)
+      word = window_at(@high, position)
+    }
+
+    offset = @offset(first + u32(i), position + word.trailing_zeros())
+    if not (previous <= offset <= @stream_bits) { fail :malformed }
+    (found[i], previous) = (offset, offset)
+    word &= word - 1
+  }
+
+  found
+}
+
+// Returns the position of an offset's bit in the high row.
+inline fn Index.position_of(self, i: u32) -> Int {
+  landmark = @landmarks[i / offsets_per_landmark]
+  @find(landmark >> 6, (landmark & 63) + i % offsets_per_landmark)
 }
 
 // Returns the position of a set bit in the high row, after passing over `to_skip` others.
@@ -84,6 +111,11 @@ inline fn Index.find(self, from: Int, to_skip: Int) -> Int {
   panic("there's a set bit for each offset, since they were counted")
 }
 
+inline fn Index.find_next(self, from: Int) -> Int {
+  word = window_at(@high, from)
+  if word != 0 { from + word.trailing_zeros() } else { @find(from, 0) }
+}
+
 inline fn Index.offset(self, i: u32, position: Int) -> Int {
   ((position - i) << @low_width) + bits.field(@low, i, @low_width)
 }
@@ -92,8 +124,14 @@ inline fn window_at(bytes: [u8], position: Int) -> u64 {
   bits.peek(bytes, position) & ((u64(1) << window) - 1)
 }
 
+// It halves the range six times, which takes no branch.
 inline fn find_one(word: u64, to_skip: Int) -> Int {
-  var rest = word
-  for _ in 0..to_skip { rest &= rest -% 1 }
-  rest.trailing_zeros()
+  var position = 0, left = to_skip
+  for width in [32, 16, 8, 4, 2, 1] {
+    below = ((word >> position) & ((u64(1) << width) - 1)).count_ones()
+    is_above = Int(left >= below)
+    (position, left) = (position + is_above * width, left - is_above * below)
+  }
+
+  position
 }

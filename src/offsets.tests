@@ -5,6 +5,9 @@ fn expect_round_trip(sizes: [Int]) {
   expect bytes.size == stored_size(u32(sizes.size), sizes.sum())
   index = Index.read(bytes, u32(sizes.size), sizes.sum())
   for i in 0..sizes.size { expect index.span(u32(i)) == (offsets[i], offsets[i + 1]) }
+  for first in [0, sizes.size / 3, sizes.size] {
+    expect index.offsets(u32(first), u32(sizes.size - first)).map(it => Int(it)) == offsets[first..]
+  }
 }
 
 test "the layout, worked by hand" {
@@ -26,4 +29,6 @@ test "offsets that are missing, backward or past the end are refused" {
   expect Index.read([0b10_01_00, each(u8(0b000101), 0b110101)], 2, 14) fails :malformed
   expect Index.read([0b01_10_00, 0b001101], 2, 14).span(1) fails :malformed
   expect Index.read([0b11_01_00, 0b100101], 2, 14).span(1) fails :malformed
+  expect Index.read([0b01_10_00, 0b001101], 2, 14).offsets(0, 2) fails :malformed
+  expect Index.read([0b11_01_00, 0b100101], 2, 14).offsets(0, 2) fails :malformed
 }

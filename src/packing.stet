@@ -1,16 +1,13 @@
 // Packs a graph in two passes. The first chooses each list's source and counts the numbers to be
 // coded, which settles the codes and the archive's exact size. The second writes them.
 import parallel
-import ./archive { Sizes }
+import ./archive { Sizes, lists_per_segment, segment_count }
 import ./bits
 import ./codes { Encoder, Tally }
 import ./graph { Article, Graph }
 import ./numbering { Numbering }
 import ./rows { Rows }
 import ./sources
-
-// A core works on a segment of this many lists at a time, and a source is in the same segment.
-const lists_per_segment = 16384
 
 // Each part of the first pass has a tally of its own, so there shouldn't be too many.
 const max_survey_parts = 64
@@ -19,7 +16,7 @@ pub type Plan { renumbering: Numbering?, encoder: Encoder, pub readonly sizes: S
 
 pub fn plan(graph: Graph, take renumbering: Numbering?) -> Plan {
   tally = parallel.fold(
-    segment_count(graph),
+    segment_count(graph.article_count()),
     max_survey_parts,
     Tally.new(),
     (edit tally, number) => Segment.new(graph, renumbering, number).count(edit tally),
@@ -38,7 +35,7 @@ data Piece { stream: bits.Writer, ends: List<Int> }
 // `graph` has to be the one that the plan was made for.
 pub fn Plan.write(self, graph: Graph) -> List<u8> {
   pieces = parallel.filled_by(
-    segment_count(graph),
+    segment_count(graph.article_count()),
     number => Segment.new(graph, @renumbering, number).write(@encoder),
   )
   var stream = bits.Writer.new(), starts: List<Int> = [0]
@@ -49,8 +46,6 @@ pub fn Plan.write(self, graph: Graph) -> List<u8> {
 
   archive.assemble(@encoder, @renumbering, starts, stream)
 }
-
-fn segment_count(graph: Graph) -> Int { graph.article_count().ceil_div(lists_per_segment) }
 
 // The lists of consecutive articles, starting with `first`, under their new numbers. They're made
 // afresh for each pass, since a renumbered copy of the whole graph would double its memory.

@@ -13,11 +13,13 @@ fn expect_round_trip_with(graph: Graph, renumbering: Numbering?) {
 
   // It goes backward, so that no lookup can be leaning on the one before it.
   opened = archive.open(packed)
+  expect opened.holds(graph)
+  directory = opened.front.directory()
   var lookup = archive.Lookup.new()
   expect opened.article_count() == graph.article_count()
   for article in reverse 0..graph.article_count() {
-    opened.look_up(u32(article), edit lookup)
-    expect lookup.links == graph.links(article)
+    opened.look_up(directory, u32(article), edit lookup)
+    expect lookup.links() == graph.links(article)
   }
 }
 
