@@ -58,12 +58,17 @@ pub fn assemble(
 ) -> List<u8> {
   require starts.last() == stream.bit_count()
 
-  var header = List<u8>()
-  header.put_le32(u32(starts.size - 1))
-  header.put_le64(u64(stream.bit_count()))
-  header.push(u8(renumbering is not none))
-  originals = renumbering?.stored() else []
-  envelope.seal([header, encoder.stored(), originals, offsets.stored(starts), stream.finish()])
+  var front = List<u8>()
+  front.put_le32(u32(starts.size - 1))
+  front.put_le64(u64(stream.bit_count()))
+  front.push(u8(renumbering is not none))
+  front.extend(encoder.stored())
+  (originals, index) =
+    parallel.both_complete(() => renumbering?.stored() else [], () => offsets.stored(starts))
+
+  front.append(originals)
+  front.append(index)
+  envelope.seal(front, stream.finish())
 }
 
 // All that comes before the lists. It borrows the archive's bytes.

@@ -1,9 +1,8 @@
 import ./bisection
 import ./codes { Tally }
 import ./invent
-import ./packing
 import ./plain_reader
-import ./samples { any_graph, graph_of, shuffled }
+import ./samples { any_graph, graph_of, packed, shuffled }
 
 // Returns none if the archive, or any of its lists, is refused. It looks up each article, and
 // expects the same outcome from unpacking the segments.
@@ -44,14 +43,14 @@ test "a plain reader, which goes from start to end, agrees with each lookup" (
   seed: u64?,
 ) {
   graph = any_graph(rows)
-  sealed = packing.plan(graph, seed.map(it => shuffled(rows.size, it))).write(graph)
+  sealed = packed(graph, seed.map(it => shuffled(rows.size, it)))
   expect plain_reader.unpack(sealed).lists == lists_of(graph)
   expect unpacked(sealed) == lists_of(graph)
 }
 
 test "it agrees on an encyclopaedia too, and finds chains of three copies and no more" {
   graph = invent.encyclopaedia(10_000, 1)
-  sealed = packing.plan(graph, bisection.renumber(graph)).write(graph)
+  sealed = packed(graph, bisection.renumber(graph))
   plain = plain_reader.unpack(sealed)
   expect plain.lists == lists_of(graph) and plain.longest_chain == 3
   expect unpacked(sealed) == lists_of(graph)
@@ -95,13 +94,13 @@ test "a chain of four copies is refused" {
 // The contents of a small archive that has every part of the format.
 fn sample_contents() -> List<u8> {
   graph = graph_of(List.filled_by(12, i => [u32(i / 5), 3, 5, 7, u32(8 + i % 4)]) + [[]])
-  sealed = packing.plan(graph, shuffled(13, 1)).write(graph)
+  sealed = packed(graph, shuffled(13, 1))
   copy envelope.open(sealed)
 }
 
 // A forger can mend the checksum, and so may get other links, but never a crash or a broken list.
 fn expect_harmless(contents: List<u8>) {
-  all = unpacked(envelope.seal([contents])) else return
+  all = unpacked(envelope.seal([], contents)) else return
   for links in all {
     expect links.all(link => link < all.size)
     for i in 1..links.size { expect links[i - 1] < links[i] }
@@ -126,17 +125,17 @@ test "a forged archive is harmless, whichever bytes are changed" (changes: List<
 test "contents that are cut short or too long are refused, even under a good checksum" {
   contents = sample_contents()
   for size in 0..contents.size {
-    expect open(envelope.seal([copy contents[..size]])) fails :malformed
+    expect open(envelope.seal(contents[..size], [])) fails :malformed
   }
 
-  expect open(envelope.seal([contents, [0]])) fails :malformed
+  expect open(envelope.seal(contents, [0])) fails :malformed
 }
 
 test "huge counts in the header are refused before any memory is set aside" {
   var contents = sample_contents()
   contents.store_le32(0, each(u32(13), u32.max_value()))
   contents.store_le64(4, each(u64(1) << 56, u64.max_value()))
-  expect open(envelope.seal([contents])) fails :malformed
+  expect open(envelope.seal([], contents)) fails :malformed
 }
 
 const first_release: [u8] = embed "first_release.pack"

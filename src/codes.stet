@@ -54,6 +54,19 @@ pub inline fn Tally.add(edit self, context: Context, number: u32) {
   @counts[context * token_count + token_of(number)] += 1
 }
 
+// Makes sure that every number up to `most` will have a code, as if its token came up that often.
+pub fn Tally.allow(edit self, context: Context, most: u32, times: Int = 1) {
+  for token in 0..=token_of(most) {
+    edit count = @counts[context * token_count + token]
+    count = max(count, max(times, 1))
+  }
+}
+
+// How often the number's token came up.
+pub fn Tally.count(self, context: Context, number: u32) -> Int {
+  @counts[context * token_count + token_of(number)]
+}
+
 pub fn Tally.merge(edit self, other: Tally) {
   for i, count in other.counts { @counts[i] += count }
 }

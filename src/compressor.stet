@@ -1,7 +1,9 @@
 // The whole job: renumber, pack, and check the archive before anyone relies on it.
+import parallel
 import ./archive { Sizes }
 import ./bisection
 import ./graph { Graph }
+import ./numbering { Numbering }
 import ./packing
 
 // The sizes of the archives that the graph makes under its own numbers and under new ones.
@@ -13,10 +15,17 @@ pub fn Comparison.renumbering_pays(self) -> Bool { @renumbered.total() < @plain.
 
 // Returns the smaller of the two archives.
 pub fn compress(graph: Graph) -> (List<u8>, Comparison) {
-  renumbered = packing.plan(graph, bisection.renumber(graph))
-  plain = packing.plan(graph, none)
-  comparison = Comparison { plain: plain.sizes, renumbered: renumbered.sizes }
-  sealed = if comparison.renumbering_pays() { renumbered.write(graph) } else { plain.write(graph) }
+  // Renumbering has steps that only one core can do, and the plan keeps the others busy.
+  (renumbering, plain) =
+    parallel.both_complete(() => bisection.renumber(graph), () => packing.plan(graph, none))
+
+  (written, renumbered) = pack_renumbered(graph, renumbering)
+  comparison = Comparison { plain: plain.sizes, renumbered }
+  var sealed = written
+  if not comparison.renumbering_pays() {
+    sealed = []
+    sealed = packing.write(graph, none, plain.encoder).0
+  }
 
   is_exact = archive.open(sealed).holds(graph) catch _ { false }
   if not is_exact {
@@ -24,4 +33,9 @@ pub fn compress(graph: Graph) -> (List<u8>, Comparison) {
   }
 
   (sealed, comparison)
+}
+
+// It takes the numbering, so that its memory is freed.
+fn pack_renumbered(graph: Graph, take renumbering: Numbering?) -> (List<u8>, Sizes) {
+  packing.write(graph, renumbering, packing.quick_codes(graph, renumbering))
 }

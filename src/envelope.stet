@@ -21,20 +21,15 @@ pub table Damage | message: LogLine {
   malformed      | "the archive is damaged: its contents make no sense"
 }
 
-pub fn seal(parts: [List<u8>]) -> List<u8> {
-  claim is_intact(result)
+// The contents are `front` and then `rest`, whose memory is reused, since it's most of the archive.
+pub fn seal(front: [u8], take rest: List<u8>) -> List<u8> {
+  tested claim is_intact(result)
 
-  size = overhead + parts.sum(part => part.size)
-  var sealed = List<u8>()
-  sealed.reserve_exact(size)
-  sealed.extend(signature)
-  sealed.put_le64(u64(size))
-  for i, part in parts {
-    invariant sealed.size == header_size + parts[..i].sum(done => done.size)
-
-    sealed.extend(part)
-  }
-
+  var start = copy signature.bytes
+  start.put_le64(u64(overhead + front.size + rest.size))
+  start.extend(front)
+  var sealed = rest
+  sealed.replace_range(0, 0, start)
   sealed.put_le64(crc.crc64(0, sealed))
   sealed
 }

@@ -1,16 +1,16 @@
-test "opening undoes sealing" (parts: List<List<u8>>) {
-  sealed = seal(parts)
-  expect open(sealed) == parts.flatten()
+test "opening undoes sealing" (front: List<u8>, rest: List<u8>) {
+  sealed = seal(front, rest)
+  expect open(sealed) == front + rest
 }
 
 test "it's refused if it's cut short anywhere, or has more at its end" {
-  sealed = seal([[1, 2, 3]])
+  sealed = seal([1], [2, 3])
   for size in 0..sealed.size { expect open(sealed[..size]) fails :truncated }
   expect open(sealed + [0]) fails :too_long
 }
 
 test "it's refused if any bit is flipped" {
-  sealed = seal([[1, 2, 3]])
+  sealed = seal([1], [2, 3])
   for bit in 0..sealed.size * 8 {
     var damaged = copy sealed
     damaged[bit / 8] ^= u8(1) << (bit % 8)

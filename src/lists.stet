@@ -17,7 +17,7 @@
 import hint
 import masks
 import sorted/numbers { sort_u32s }
-import ./codes { Context, Cursor, Decoder }
+import ./codes { Context, Cursor, Decoder, Tally }
 import ./envelope { Damage }
 import ./graph { Article, no_article }
 
@@ -38,6 +38,23 @@ inline fn run_context(run: Size) -> Context {
 // A gap is usually about as wide as the one before it.
 const first_gap_context = 7
 inline fn context_after(gap: u32) -> Context { 8 + u64(gap).bit_width() }
+
+// Makes sure that there will be a code for any number that such a graph's lists could have. The
+// tally is of samples of `sample_size` lists, and distances too long to show in one are taken to be
+// as common as those of half its size.
+pub fn allow_any_list(
+  edit tally: Tally,
+  article_count: u32,
+  longest_list: u32,
+  sample_size: u32,
+  max_distance: u32,
+) {
+  tally.allow(distance_context, max_distance, tally.count(distance_context, sample_size / 2))
+  for context in run_count_context..first_gap_context { tally.allow(context, longest_list) }
+  for context in first_gap_context..=context_after(article_count) {
+    tally.allow(context, article_count)
+  }
+}
 
 // How a list differs from its source. It's reused from list to list, to save allocations, and only
 // the first `run_count` and `leftover_count` items of its lists are in use.

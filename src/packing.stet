@@ -1,64 +1,112 @@
-// Packs a graph in two passes. The first chooses each list's source and counts the numbers to be
-// coded, which settles the codes and the archive's exact size. The second writes them.
+// Packs a graph. The codes have to be settled first, by counting the numbers that they're for.
+import cores
 import parallel
 import ./archive { Sizes, lists_per_segment, segment_count }
 import ./bits
 import ./codes { Encoder, Tally }
 import ./graph { Article, Graph }
+import ./lists
 import ./numbering { Numbering }
 import ./rows { Rows }
 import ./sources
 
-// Each part of the first pass has a tally of its own, so there shouldn't be too many.
-const max_survey_parts = 64
+// Codes that are fitted to all the lists, which gives the archive's exact size without writing it.
+pub data Plan { encoder: Encoder, sizes: Sizes }
 
-pub type Plan { renumbering: Numbering?, encoder: Encoder, pub readonly sizes: Sizes }
-
-pub fn plan(graph: Graph, take renumbering: Numbering?) -> Plan {
-  tally = parallel.fold(
-    segment_count(graph.article_count()),
-    max_survey_parts,
-    Tally.new(),
-    (edit tally, number) => Segment.new(graph, renumbering, number).count(edit tally),
-    (edit tally, take later) => tally.merge(later),
-  )
-
+pub fn plan(graph: Graph, renumbering: Numbering?) -> Plan {
+  count = segment_count(graph.article_count())
+  tally = survey(graph, renumbering, count, lists_per_segment, lists_per_segment)
   encoder = Encoder.fitted_to(tally)
-  sizes =
-    Sizes.new(u32(graph.article_count()), renumbering is not none, encoder, encoder.bits_for(tally))
-  Plan { renumbering, encoder, sizes }
+  article_count = u32(graph.article_count())
+  Plan {
+    encoder,
+    sizes: Sizes.new(article_count, renumbering is not none, encoder, encoder.bits_for(tally)),
+  }
 }
 
-// The coded lists of a segment, and the offset at which each of them ends.
-data Piece { stream: bits.Writer, ends: List<Int> }
+// A smaller graph is counted whole, so that no room is wasted on codes that it doesn't need.
+const min_sampled = 65536
 
-// `graph` has to be the one that the plan was made for.
-pub fn Plan.write(self, graph: Graph) -> List<u8> {
-  pieces = parallel.filled_by(
-    segment_count(graph.article_count()),
-    number => Segment.new(graph, @renumbering, number).write(@encoder),
-  )
-  var stream = bits.Writer.new(), starts: List<Int> = [0]
-  for piece in take pieces {
-    for end in piece.ends { starts.push(stream.bit_count() + end) }
-    stream.append(piece.stream)
+const lists_per_sample = 1024
+const min_samples = 16
+
+// Returns codes that can code all the lists, and saves time by counting only a sample if it can.
+pub fn quick_codes(graph: Graph, renumbering: Numbering?) -> Encoder {
+  if graph.article_count() >= min_sampled {
+    // If the lists use very few numbers, leaving room for all the others can cost too much.
+    (encoder, sample) = sampled_codes(graph, renumbering)
+    best_bits = Encoder.fitted_to(sample).bits_for(sample)
+    if encoder.bits_for(sample) < best_bits + best_bits / 100 { return encoder }
   }
 
-  archive.assemble(@encoder, @renumbering, starts, stream)
+  plan(graph, renumbering).encoder
+}
+
+// Returns the sample's own tally too.
+fn sampled_codes(graph: Graph, renumbering: Numbering?) -> (Encoder, Tally) {
+  article_count = graph.article_count()
+  count = max(segment_count(article_count) / 4, min_samples)
+  sample = survey(graph, renumbering, count, lists_per_sample, article_count / count)
+  var widened = copy sample
+  lists.allow_any_list(
+    edit widened,
+    u32(article_count),
+    u32(graph.lists.longest()),
+    lists_per_sample,
+    lists_per_segment,
+  )
+  (Encoder.fitted_to(widened), sample)
+}
+
+// Each part of a survey has a tally of its own, so there shouldn't be too many.
+const max_survey_parts = 64
+
+// Counts the numbers in `count` stretches of `size` lists, which start `stride` apart.
+fn survey(graph: Graph, renumbering: Numbering?, count: Size, size: Size, stride: Size) -> Tally {
+  parallel.fold(
+    count,
+    max_survey_parts,
+    Tally.new(),
+    (edit tally, k) => Segment.new(graph, renumbering, k * stride, size).count(edit tally),
+    (edit tally, take later) => tally.merge(later),
+  )
+}
+
+// Some coded lists, and the offset at which each of them starts, and at which the last one ends.
+data Piece { stream: bits.Writer = bits.Writer.new(), starts: List<Int> = [0] }
+
+// The codes have to be ones that were made for this graph and numbering.
+pub fn write(graph: Graph, renumbering: Numbering?, encoder: Encoder) -> (List<u8>, Sizes) {
+  var empty = Piece {}
+  empty.starts.reserve_exact(graph.article_count())
+  whole = cores.fold(
+    List.filled_by(segment_count(graph.article_count()), k => k * lists_per_segment),
+    :in_order,
+    empty,
+    first => Segment.new(graph, renumbering, first, lists_per_segment).write(encoder),
+    (edit whole, take piece) => {
+      offset = whole.stream.bit_count()
+      for start in piece.starts[1..] { whole.starts.push(offset + start) }
+      whole.stream.append(piece.stream)
+    },
+  )
+
+  article_count = u32(graph.article_count())
+  sizes = Sizes.new(article_count, renumbering is not none, encoder, whole.stream.bit_count())
+  (archive.assemble(encoder, renumbering, whole.starts, take whole.stream), sizes)
 }
 
 // The lists of consecutive articles, starting with `first`, under their new numbers. They're made
-// afresh for each pass, since a renumbered copy of the whole graph would double its memory.
+// as they're needed, since a renumbered copy of the whole graph would double its memory.
 type Segment { first: Article, lists: Rows }
 
-fn Segment.new(graph: Graph, renumbering: Numbering?, number: Int) -> Segment {
-  first = number * lists_per_segment
-  end = min(first + lists_per_segment, graph.article_count())
+fn Segment.new(graph: Graph, renumbering: Numbering?, first: Size, size: Size) -> Segment {
+  end = min(first + size, graph.article_count())
   numbers = renumbering
     else return Segment { first: u32(first), lists: graph.lists.range(first, end) }
-  var lists = graph.lists.gather(numbers.originals[first..end])
-  lists.translate(numbers.new_numbers)
-  Segment { first: u32(first), lists }
+  var rows = graph.lists.gather(numbers.originals[first..end])
+  rows.translate(numbers.new_numbers)
+  Segment { first: u32(first), lists: rows }
 }
 
 simd fn Segment.count(take self, edit tally: Tally) {
@@ -68,11 +116,11 @@ simd fn Segment.count(take self, edit tally: Tally) {
 }
 
 simd fn Segment.write(take self, encoder: Encoder) -> Piece {
-  var stream = bits.Writer.new(), ends = List<Int>()
+  var stream = bits.Writer.new(), starts: List<Int> = [0]
   sources.spell_all(take @lists, @first, spelling => {
     spelling.each_number((context, number) => encoder.put(edit stream, context, number))
-    ends.push(stream.bit_count())
+    starts.push(stream.bit_count())
   })
 
-  Piece { stream, ends }
+  Piece { stream, starts }
 }

@@ -8,8 +8,8 @@ fn expect_round_trip(graph: Graph) {
 
 fn expect_round_trip_with(graph: Graph, renumbering: Numbering?) {
   planned = plan(graph, renumbering)
-  packed = planned.write(graph)
-  expect packed.size == planned.sizes.total()
+  (packed, sizes) = write(graph, renumbering, planned.encoder)
+  expect sizes == planned.sizes and packed.size == sizes.total()
 
   // It goes backward, so that no lookup can be leaning on the one before it.
   opened = archive.open(packed)
@@ -42,7 +42,7 @@ test "no list is lost between segments" {
 
 test "an archive holds its own graph and no other" {
   graph = graph_of([[1], [0, 1]])
-  packed = plan(graph, none).write(graph)
+  (packed, _) = write(graph, none, plan(graph, none).encoder)
   opened = archive.open(packed)
   expect opened.holds(graph)
   expect not opened.holds(graph_of([[1], [0]]))
@@ -52,4 +52,17 @@ test "an archive holds its own graph and no other" {
 test "a list that repeats an earlier one takes under two bytes" {
   links = List.filled_by(30, i => u32(i * i))
   expect plan(graph_of(List.filled(1000, links)), none).sizes.lists < 2000
+}
+
+test "codes that are fitted to a sample can code lists that are like nothing in it" {
+  set_time_limit(120s)
+  count = min_sampled + 1
+  var links =
+    List.filled_by(count, i => if i % 4096 < 1024 { [u32(i * i % count)] } else { List<u32>() })
+  links[2000] = List.filled_by(3000, i => u32(i * 21))
+  links[15_000] = links[2000].filter(link => link % 1000 < 500)
+  links[count - 1] = [0]
+  graph = graph_of(links)
+  (packed, sizes) = write(graph, none, sampled_codes(graph, none).0)
+  expect packed.size == sizes.total() and archive.open(packed).holds(graph)
 }

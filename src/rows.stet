@@ -9,6 +9,12 @@ pub inline fn Rows.count(self) -> Size { @starts.size - 1 }
 
 pub inline fn Rows.row(self, i: Int) -> edit [u32] { @items[@starts[i]..@starts[i + 1]] }
 
+pub simd fn Rows.longest(self) -> Size {
+  var longest = 0
+  for i in 0..@count() { longest = max(longest, @starts[i + 1] - @starts[i]) }
+  longest
+}
+
 // Makes a row of the items that have been pushed since the last row.
 pub inline fn Rows.end_row(edit self) { @starts.push(@items.size) }
 

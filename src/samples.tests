@@ -2,6 +2,7 @@
 import random
 import ./graph { Article, Graph }
 import ./numbering { Numbering }
+import ./packing
 import ./rows { Rows }
 
 pub fn rows_of(lists: [List<u32>]) -> Rows {
@@ -32,4 +33,8 @@ pub fn shuffled_topics(topic_count: Size, topic_size: Size) -> (Graph, List<Int>
   hidden = shuffled(topic_count * topic_size, 1)
   topic_of = hidden.originals.map(place => Int(place) / topic_size)
   (graph_of(topic_of.map(topic => copy hidden.new_numbers.chunk(topic, topic_size))), topic_of)
+}
+
+pub fn packed(graph: Graph, renumbering: Numbering?) -> List<u8> {
+  packing.write(graph, renumbering, packing.plan(graph, renumbering).encoder).0
 }
