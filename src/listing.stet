@@ -2,6 +2,7 @@
 import parallel
 import ./graph { Article, Graph, max_articles }
 import ./rows { Rows }
+import ./scanner
 
 pub table Mistake | message: LogLine {
   wrong_label     | "each line has to begin with its article's number and a colon, counting from 0"
@@ -15,24 +16,55 @@ BadLine is Shown {
   fn text(self) -> LogLine { "line {@line_number}: {@mistake.message}" }
 }
 
-// Takes a line at a time, so that the text, which is twice the graph's size, is never held whole.
+// Some consecutive lines, which were parsed without knowing how many came before. `first` is what
+// the first is labeled. If there's a mistake, it's on the line after those in `lists`.
+pub type Piece { first: Int?, lists: Rows, mistake: Mistake? }
+
+// `text` has one or more whole lines.
+pub fn Piece.parse(text: [u8]) -> Piece {
+  first = text.first_items(text.find_or_end(':')).parse_digits(10)
+  if first is some(label)
+      and label <= max_articles - text.size
+      and scanner.scan(text, label) is some(lists) {
+    return Piece { first, lists, mistake: none }
+  }
+
+  var lists = Rows {}
+  for line in text.lines() {
+    parse_line(line, (first else 0) + lists.count(), edit lists) catch mistake {
+      return Piece { first, lists, mistake }
+    }
+  }
+
+  Piece { first, lists, mistake: none }
+}
+
+fn parse_line(line: [u8], article: Int, edit lists: Rows) fails Mistake {
+  if article >= max_articles { fail :too_many }
+  (label, rest) = line.cut(':')
+  links = rest else fail :wrong_label
+  if label.parse_digits(10) != article { fail :wrong_label }
+  for word in links.words() { lists.items.push(parse_article(word) else fail :bad_link) }
+  lists.end_row()
+}
+
+// Takes a piece at a time, so that the text, which is twice the graph's size, is never held whole.
 pub type Parser { lists: Rows }
 
 pub fn Parser.new() -> Parser { Parser { lists: Rows {} } }
 
-pub fn Parser.add_line(edit self, line: [u8]) {
-  article = @lists.count()
-  line_number = article + 1
-  if article == max_articles { fail BadLine { line_number, mistake: :too_many } }
-  (label, rest) = line.cut(':')
-  links = rest else fail BadLine { line_number, mistake: :wrong_label }
-  if label.parse_digits(10) != article { fail BadLine { line_number, mistake: :wrong_label } }
-
-  for word in links.words() {
-    @lists.items.push(parse_article(word) else fail BadLine { line_number, mistake: :bad_link })
+pub fn Parser.add(edit self, piece: Piece) fails BadLine {
+  count = @lists.count()
+  if count == max_articles { fail BadLine { line_number: count + 1, mistake: :too_many } }
+  if piece.first != count {
+    fail BadLine { line_number: count + 1, mistake: :wrong_label }
   }
 
-  @lists.end_row()
+  if piece.mistake is some(mistake) {
+    fail BadLine { line_number: count + piece.lists.count() + 1, mistake }
+  }
+
+  @lists.append(piece.lists)
 }
 
 pub fn Parser.finish(take self) -> Graph { Graph.new(take @lists) }

@@ -1,10 +1,32 @@
 import ./graph { BadLink }
 import ./samples { any_graph, graph_of }
 
-fn parse(text: [u8]) -> Graph {
+// Parses the text in pieces of that many lines.
+fn parse(text: [u8], lines_per_piece: Int = 1000) -> Graph {
   var parser = Parser.new()
-  for line in text.lines() { parser.add_line(line) }
+  for lines in text.split_inclusive('\n').chunks(lines_per_piece) {
+    parser.add(Piece.parse(lines.flat_map(line => copy line)))
+  }
+
   parser.finish()
+}
+
+// The plain version, which takes a line at a time.
+fn plain_parse(text: [u8]) -> Graph {
+  var lists = List<List<Article>>()
+  for article, line in text.lines() {
+    line_number = article + 1
+    (label, rest) = line.cut(':')
+    links = rest else fail BadLine { line_number, mistake: :wrong_label }
+    if label.parse_digits(10) != article { fail BadLine { line_number, mistake: :wrong_label } }
+    lists.push([])
+    for word in links.words() {
+      number = word.parse_digits(10) else fail BadLine { line_number, mistake: :bad_link }
+      lists[article].push(u32.of(number) else fail BadLine { line_number, mistake: :bad_link })
+    }
+  }
+
+  graph_of(lists)
 }
 
 fn text_of(graph: Graph) -> List<u8> {
@@ -48,4 +70,27 @@ test "a link has to be an article that exists" {
   }
 
   expect parse("0: 4294967295") fails BadLink.dangling(0, 4294967295)
+}
+
+test "a spoiled listing gives what the plain version gives, however it's cut into pieces" (
+  rows: List<List<u8>>,
+  changes: List<(u16, u8)>,
+  cut: u8,
+) {
+  var text = text_of(any_graph(rows + [[0]]))
+  for (at, kind) in changes.first_items(2) {
+    byte = "0123456789 :\n\r\tx".bytes[kind % 16]
+    if kind < 128 {
+      text[Int(at) % text.size] = byte
+    } else {
+      text.insert(Int(at) % text.size, byte)
+    }
+  }
+
+  fast = text_of(parse(text, Int(cut % 5) + 1)).utf8_lossy() catch e { "{e}" }
+  expect fast == (text_of(plain_parse(text)).utf8_lossy() catch e { "{e}" })
+}
+
+test "a line past the last that can be numbered is a mistake" {
+  expect Piece.parse("4294967294:\n4294967295:\n").mistake == :too_many
 }

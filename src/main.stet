@@ -1,13 +1,14 @@
-// The command line. Only this module touches files.
+// The command line.
 import cli
 import io
 import ./archive { Archive, Directory, Lookup }
 import ./compressor
 import ./demo
 import ./envelope { Damage }
-import ./graph { BadLink, Graph }
+import ./graph { BadLink }
 import ./invent
 import ./listing { BadLine }
+import ./listing_file
 import ./report
 
 // Shrinks an encyclopaedia's links into an archive in which they can still be looked up.
@@ -46,16 +47,10 @@ fn generate(to: Path?, recipe: Recipe) {
 
 fn pack(from: Path?, to: Path) {
   if from is some(input) and io.is_same_file(input, to) { fail OutputIsInput {} }
-  graph = read_listing(from)
+  graph = listing_file.read(from)
   (sealed, comparison) = compressor.compress(graph)
   io.save(to, sealed)
   Console.print(report.describe(graph, comparison))
-}
-
-fn read_listing(from: Path?) -> Graph {
-  var parser = listing.Parser.new()
-  io.reader_or_stdin(from).each_line(line => parser.add_line(line))
-  parser.finish()
 }
 
 fn unpack(from: Path, to: Path?) {

@@ -66,7 +66,7 @@ test "pack reports the size of the archive that it saved" with scenarios {
 
 test "links from standard input come back in order, and there may be none" with scenarios {
   with_tool(() => {
-    (given, expected) = each(("0: 1 0\r\n1:", "0: 0 1\n1:\n"), ("", ""))
+    (given, expected) = each(("0: 1 0\r\n1:", "0: 0 1\n1:\n"), ("", ""), ("\u{feff}0:", "0:\n"))
     expect run_command("pack - packed", input: given).exit_code == 0
     expect run_command("unpack packed -") == CommandResult { stdout: expected }
   })
