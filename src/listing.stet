@@ -1,6 +1,7 @@
 // A graph as text. There's a line for each article, in order from 0, such as `7: 2 40 41`.
 import parallel
 import ./graph { Article, Graph, max_articles }
+import ./printer
 import ./rows { Rows }
 import ./scanner
 
@@ -71,40 +72,24 @@ pub fn Parser.finish(take self) -> Graph { Graph.new(take @lists) }
 
 fn parse_article(word: [u8]) -> Article? { u32.of(try word.parse_digits(10)) }
 
-pub fn add_line(edit text: List<u8>, article: Int, links: [Article]) {
-  text.extend_number(article, 10)
-  text.push(':')
-  for target in links {
-    text.push(' ')
-    text.extend_number(target, 10)
-  }
-
-  text.push('\n')
-}
-
-const articles_per_piece = 1024
+const articles_per_piece = 512
 const articles_per_batch = 64 * articles_per_piece
 
-// Passes the text of all the articles to `output`, in order. `format` is given a range of articles,
-// and returns their lines. It runs on all cores, a few megabytes ahead of the output.
+// Passes the text of all the articles to `output`, in order. `links_of` is given a range of
+// articles, and returns their rows. It runs on all cores, a few megabytes ahead of the output.
 pub inline fn write<E>(
   article_count: Size,
-  format: pure fn(Int, Int) -> List<u8> fails E,
+  links_of: pure fn(Int, Int) -> Rows fails E,
   output: fn([u8]) fails E,
 ) fails E {
   for batch_start in 0..article_count by articles_per_batch {
     batch_end = min(batch_start + articles_per_batch, article_count)
     pieces = parallel.filled_by((batch_end - batch_start).ceil_div(articles_per_piece), k => {
       first = batch_start + k * articles_per_piece
-      format(first, min(first + articles_per_piece, batch_end))
+      rows = links_of(first, min(first + articles_per_piece, batch_end))
+      printer.lines(List.filled_by(rows.count(), i => u32(first + i)), rows)
     })
 
     for piece in pieces { output(piece) }
   }
-}
-
-pub fn format_graph(graph: Graph, first: Int, end: Int) -> List<u8> {
-  var text = List<u8>()
-  for article in first..end { add_line(edit text, article, graph.links(article)) }
-  text
 }

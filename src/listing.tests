@@ -33,7 +33,7 @@ fn text_of(graph: Graph) -> List<u8> {
   var text = List<u8>()
   write(
     graph.article_count(),
-    (first, end) => format_graph(graph, first, end),
+    (first, end) => graph.lists.range(first, end),
     piece => text.extend(piece),
   )
 

@@ -9,7 +9,9 @@ import ./graph { BadLink }
 import ./invent
 import ./listing { BadLine }
 import ./listing_file
+import ./printer
 import ./report
+import ./rows { Rows }
 
 // Shrinks an encyclopaedia's links into an archive in which they can still be looked up.
 data Options { command: Command }
@@ -37,11 +39,7 @@ data OutputIsInput {}
 fn generate(to: Path?, recipe: Recipe) {
   graph = invent.encyclopaedia(recipe.links, recipe.seed)
   io.save_or_print(to, add => {
-    listing.write(
-      graph.article_count(),
-      (first, end) => listing.format_graph(graph, first, end),
-      add,
-    )
+    listing.write(graph.article_count(), (first, end) => graph.lists.range(first, end), add)
   })
 }
 
@@ -61,7 +59,11 @@ fn unpack(from: Path, to: Path?) {
   io.save_or_print(to, add => {
     listing.write(
       opened.article_count(),
-      (first, end) => format_lines(opened, directory, first, end),
+      (first, end) => looked_up(
+        opened,
+        directory,
+        List.filled_by(end - first, i => u32(first + i)),
+      ),
       add,
     )
   })
@@ -73,24 +75,25 @@ fn print_links(from: Path, articles: [Int]) {
   opened = archive.open(sealed)
   directory = opened.front.directory()
   article_count = Int(opened.article_count())
-  var text = List<u8>()
   for article in articles {
     if not (0 <= article < article_count) { fail NoSuchArticle { article, article_count } }
-    text.extend(format_lines(opened, directory, article, article + 1))
   }
 
+  wanted = articles.map(article => u32(article))
+  text = printer.lines(wanted, looked_up(opened, directory, wanted))
   io.with_stdout(add => add(text))
 }
 
 // Both `unpack` and `links` get their lines from here, which is why they agree.
-fn format_lines(opened: Archive, directory: Directory, first: Int, end: Int) -> List<u8> {
-  var text = List<u8>(), lookup = Lookup.new()
-  for article in first..end {
-    opened.look_up(directory, u32(article), edit lookup)
-    listing.add_line(edit text, article, lookup.links())
+fn looked_up(opened: Archive, directory: Directory, articles: [u32]) -> Rows {
+  var rows = Rows {}, lookup = Lookup.new()
+  for article in articles {
+    opened.look_up(directory, article, edit lookup)
+    rows.items.extend(lookup.links())
+    rows.end_row()
   }
 
-  text
+  rows
 }
 
 fn run(command: Command) {
