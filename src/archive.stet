@@ -74,7 +74,8 @@ pub fn assemble(
 // All that comes before the lists. It borrows the archive's bytes.
 pub type Front {
   pub readonly article_count: u32,
-  pub readonly renumbering: numbering.Table?,
+  pub readonly stream_bits: Size,
+  renumbering: numbering.Table?,
   decoder: Decoder,
   index: offsets.Index,
 }
@@ -90,29 +91,67 @@ pub fn open(sealed: [u8]) -> Archive fails Damage {
   tested claim if succeeds { envelope.is_intact(sealed) }
   tested claim never panics
 
-  contents = envelope.open(sealed)
+  (front, rest) = Front.read(envelope.open(sealed))
+  if rest.size != bits.bytes_for(front.stream_bits) { fail :malformed }
+  Archive { lists: Window { bytes: rest, first: 0, end: front.stream_bits }, front }
+}
+
+// The header and the codes, and where the other parts of the front are in the contents.
+data Layout {
+  article_count: u32,
+  stream_bits: Size,
+  is_renumbered: Bool,
+  decoder: Decoder,
+  numbering_start: Int,
+  index_start: Int,
+  end: Int,
+}
+
+fn Layout.read(contents: [u8]) -> Layout fails Damage {
   if contents.size < header_size or contents[12] > 1 { fail :malformed }
   article_count = contents.load_le32(0)
   stream_bits = Size.of(contents.load_le64(4)) else fail :malformed
   is_renumbered = contents[12] == 1
   (decoder, rest) = Decoder.read(contents[header_size..])
+  numbering_start = contents.size - rest.size
+  index_start =
+    numbering_start + (if is_renumbered { numbering.stored_size(article_count) } else { 0 })
+  end = index_start + offsets.stored_size(article_count, stream_bits)
+  Layout { article_count, stream_bits, is_renumbered, decoder, numbering_start, index_start, end }
+}
+
+// This much of the contents is always enough for `front_size`.
+pub const max_layout_size = header_size + codes.max_stored_size
+
+pub fn front_size(start_of_contents: [u8]) -> Int fails Damage {
+  Layout.read(start_of_contents).end
+}
+
+// Returns the bytes after it too.
+pub fn Front.read(contents: [u8]) -> (Front, [u8]) fails Damage {
+  Layout { article_count, stream_bits, is_renumbered, decoder, numbering_start, index_start, end } =
+    Layout.read(contents)
 
   // No memory is set aside for a count until the bytes are known to be there.
-  index_start = if is_renumbered { numbering.stored_size(article_count) } else { 0 }
-  index_end = index_start + offsets.stored_size(article_count, stream_bits)
-  if rest.size != index_end + bits.bytes_for(stream_bits) { fail :malformed }
+  if end > contents.size { fail :malformed }
   front = Front {
     article_count,
+    stream_bits,
     renumbering: if is_renumbered {
-      numbering.Table.read(rest[..index_start], article_count)
+      numbering.Table.read(contents[numbering_start..index_start], article_count)
     } else {
       none
     },
     decoder,
-    index: offsets.Index.read(rest[index_start..index_end], article_count, stream_bits),
+    index: offsets.Index.read(contents[index_start..end], article_count, stream_bits),
   }
 
-  Archive { front, lists: Window { bytes: rest[index_end..], first: 0, end: stream_bits } }
+  (front, contents[end..])
+}
+
+// The bit at which a segment's first list begins.
+pub fn Front.segment_start(self, segment: Size) -> Size fails Damage {
+  @index.span(u32(segment * lists_per_segment)).0
 }
 
 pub fn Archive.article_count(self) -> u32 { @front.article_count }
@@ -125,6 +164,11 @@ pub fn Front.directory(self) -> Directory { Directory { new_numbers: @renumberin
 // Which list is an article's.
 pub inline fn Directory.list_of(self, article: Article) -> Article {
   if @new_numbers is some(numbers) { numbers[article] } else { article }
+}
+
+// Which list is each article's.
+pub fn Front.lists_by_article(self) -> List<Article> {
+  @renumbering?.new_numbers() else List.filled_by(@article_count, article => u32(article))
 }
 
 // Whose a list is.

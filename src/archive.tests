@@ -1,8 +1,7 @@
 import ./bisection
-import ./codes { Tally }
 import ./invent
 import ./plain_reader
-import ./samples { any_graph, graph_of, packed, shuffled }
+import ./samples { any_graph, chained, graph_of, packed, shuffled }
 
 // Returns none if the archive, or any of its lists, is refused. It looks up each article, and
 // expects the same outcome from unpacking the segments.
@@ -54,36 +53,6 @@ test "it agrees on an encyclopaedia too, and finds chains of three copies and no
   plain = plain_reader.unpack(sealed)
   expect plain.lists == lists_of(graph) and plain.longest_chain == 3
   expect unpacked(sealed) == lists_of(graph)
-}
-
-// An archive in which every article links to article 0, and copies that from the one before.
-fn chained(article_count: Int) -> List<u8> {
-  var spellings = List<List<(codes.Context, u32)>>()
-  var tally = Tally.new()
-  for article in 0..article_count {
-    leftovers: List<Article> = if article == 0 { [0] } else { [] }
-    spellings.push([])
-    spelling = lists.Spelling {
-      article: u32(article),
-      distance: u32(article > 0),
-      runs: [],
-      leftovers,
-    }
-
-    spelling.each_number((context, number) => {
-      tally.add(context, number)
-      spellings[article].push((context, number))
-    })
-  }
-
-  encoder = Encoder.fitted_to(tally)
-  var stream = bits.Writer.new(), starts: List<Int> = [0]
-  for spelling in spellings {
-    for (context, number) in spelling { encoder.put(edit stream, context, number) }
-    starts.push(stream.bit_count())
-  }
-
-  assemble(encoder, none, starts, stream)
 }
 
 test "a chain of four copies is refused" {

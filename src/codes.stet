@@ -12,6 +12,7 @@ import ./envelope { Damage }
 pub const context_count = 64
 const token_count = 128
 const max_length = 10
+pub const max_stored_size = context_count * (1 + token_count / 2)
 
 pub type Context = Int where 0 <= it < context_count
 type Token = Int where 0 <= it < token_count

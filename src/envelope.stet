@@ -7,8 +7,8 @@
 import crc
 
 const signature = "LNKPACK1"
-const header_size = 16
-const checksum_size = 8
+pub const header_size = 16
+pub const checksum_size = 8
 pub const overhead = header_size + checksum_size
 
 // An archive is `malformed` if its checksum is right but its contents make no sense, which takes a
@@ -48,6 +48,31 @@ pub fn open(sealed: [u8]) -> [u8] fails Damage {
   end = sealed.size - checksum_size
   if sealed.load_le64(end) != crc.crc64(0, sealed[..end]) { fail :wrong_checksum }
   sealed[header_size..end]
+}
+
+// The checksum of some of an archive's bytes, for a reader that never has them all at once.
+pub data Digest { checksum: u64, size: Size }
+
+pub fn Digest.of(bytes: [u8]) -> Digest {
+  Digest { checksum: crc.crc64(0, bytes), size: bytes.size }
+}
+
+// This is the polynomial of `crc.crc64`.
+const joiner = crc.Crc64.of(0xc96c_5795_d787_0f42)
+
+pub fn Digest.then(self, next: Digest) -> Digest {
+  Digest { checksum: joiner.combine(@checksum, next.checksum, next.size), size: @size + next.size }
+}
+
+// Whether `open` would accept an archive, given its header, a digest of all but its checksum, and
+// that.
+pub fn accepts(header: [u8], digest: Digest, checksum: [u8]) -> Bool {
+  require header.size == header_size, checksum.size == checksum_size
+
+  header.starts_with(signature)
+    and digest.size >= header_size
+    and header.load_le64(signature.size) == u64(digest.size) + checksum_size
+    and checksum.load_le64(0) == digest.checksum
 }
 
 pub spec fn is_intact(sealed: [u8]) -> Bool {

@@ -21,3 +21,15 @@ test "it's refused if any bit is flipped" {
     }
   }
 }
+
+test "digests of the pieces make the digest of the whole" (first: List<u8>, second: List<u8>) {
+  expect Digest.of(first).then(Digest.of(second)) == Digest.of(first + second)
+}
+
+test "a digest is accepted just when the whole would be" (rest: List<u8>, change: (u8, u8)?) {
+  var sealed = seal([], rest)
+  if change is some((at, byte)) { sealed[Int(at) % sealed.size] = byte }
+  end = sealed.size - checksum_size
+  expect accepts(sealed[..header_size], Digest.of(sealed[..end]), sealed[end..])
+    == ((open(sealed).size >= 0) catch _ { false })
+}

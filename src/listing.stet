@@ -75,19 +75,21 @@ fn parse_article(word: [u8]) -> Article? { u32.of(try word.parse_digits(10)) }
 const articles_per_piece = 512
 const articles_per_batch = 64 * articles_per_piece
 
-// Passes the text of all the articles to `output`, in order. `links_of` is given a range of
-// articles, and returns their rows. It runs on all cores, a few megabytes ahead of the output.
+// Passes `count` lines to `output`, in order. Line i is that of `article_at(i)`, and `links_of` is
+// given a range of lines and returns their rows. It runs on all cores, a few megabytes ahead of the
+// output.
 pub inline fn write<E>(
-  article_count: Size,
+  count: Size,
+  article_at: pure fn(Int) -> Article,
   links_of: pure fn(Int, Int) -> Rows fails E,
   output: fn([u8]) fails E,
 ) fails E {
-  for batch_start in 0..article_count by articles_per_batch {
-    batch_end = min(batch_start + articles_per_batch, article_count)
+  for batch_start in 0..count by articles_per_batch {
+    batch_end = min(batch_start + articles_per_batch, count)
     pieces = parallel.filled_by((batch_end - batch_start).ceil_div(articles_per_piece), k => {
       first = batch_start + k * articles_per_piece
       rows = links_of(first, min(first + articles_per_piece, batch_end))
-      printer.lines(List.filled_by(rows.count(), i => u32(first + i)), rows)
+      printer.lines(List.filled_by(rows.count(), i => article_at(first + i)), rows)
     })
 
     for piece in pieces { output(piece) }

@@ -33,6 +33,7 @@ fn text_of(graph: Graph) -> List<u8> {
   var text = List<u8>()
   write(
     graph.article_count(),
+    i => u32(i),
     (first, end) => graph.lists.range(first, end),
     piece => text.extend(piece),
   )

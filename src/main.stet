@@ -2,6 +2,7 @@
 import cli
 import io
 import ./archive { Archive, Directory, Lookup }
+import ./archive_file
 import ./compressor
 import ./demo
 import ./envelope { Damage }
@@ -39,7 +40,12 @@ data OutputIsInput {}
 fn generate(to: Path?, recipe: Recipe) {
   graph = invent.encyclopaedia(recipe.links, recipe.seed)
   io.save_or_print(to, add => {
-    listing.write(graph.article_count(), (first, end) => graph.lists.range(first, end), add)
+    listing.write(
+      graph.article_count(),
+      i => u32(i),
+      (first, end) => graph.lists.range(first, end),
+      add,
+    )
   })
 }
 
@@ -53,12 +59,19 @@ fn pack(from: Path?, to: Path) {
 
 fn unpack(from: Path, to: Path?) {
   if to is some(output) and io.is_same_file(from, output) { fail OutputIsInput {} }
+  if archive_file.unpack(from) is some(found) {
+    return io.save_or_print(to, add => {
+      listing.write(found.count(), i => u32(i), (first, end) => found.range(first, end), add)
+    })
+  }
+
   sealed = io.read(from)
   opened = archive.open(sealed)
   directory = opened.front.directory()
   io.save_or_print(to, add => {
     listing.write(
       opened.article_count(),
+      i => u32(i),
       (first, end) => looked_up(
         opened,
         directory,
@@ -84,7 +97,6 @@ fn print_links(from: Path, articles: [Int]) {
   io.with_stdout(add => add(text))
 }
 
-// Both `unpack` and `links` get their lines from here, which is why they agree.
 fn looked_up(opened: Archive, directory: Directory, articles: [u32]) -> Rows {
   var rows = Rows {}, lookup = Lookup.new()
   for article in articles {

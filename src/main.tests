@@ -2,6 +2,7 @@
 import server/scenarios {
   CommandResult, check_all_or_nothing, read_file, read_file_bytes, run_command, write_file,
 }
+import ./samples { chained }
 
 const sample = "0: 1 2 4\n1:\n2: 0 1 2 4\n3: 0 1 4\n4: 3\n"
 
@@ -126,5 +127,16 @@ test "whatever fails, the archive is the old one or the new one" with scenarios 
   with_tool(() => {
     expect run_command("pack - packed", input: "0: 0\n").exit_code == 0
     check_all_or_nothing("pack in packed", reads: ["unpack packed -"])
+  })
+}
+
+test "an archive in which a list copies from another segment is still read" with scenarios {
+  set_time_limit(120s)
+  with_tool(() => {
+    last = archive.lists_per_segment
+    write_file("packed", chained(last + 1, first_copy: last))
+    expect run_command("links packed {last}") == CommandResult { stdout: "{last}: 0\n" }
+    lines = List.filled_by(last + 1, article => "{article}: 0\n")
+    expect run_command("unpack packed -") == CommandResult { stdout: lines.join("") }
   })
 }

@@ -1,13 +1,17 @@
 // Graphs for the other modules' tests.
 import random
+import ./archive
+import ./bits
+import ./codes { Encoder, Tally }
 import ./graph { Article, Graph }
+import ./lists { Spelling }
 import ./numbering { Numbering }
 import ./packing
 import ./rows { Rows }
 
-pub fn rows_of(lists: [List<u32>]) -> Rows {
+pub fn rows_of(given: [List<u32>]) -> Rows {
   var rows = Rows {}
-  for items in lists {
+  for items in given {
     rows.items.extend(items)
     rows.end_row()
   }
@@ -15,7 +19,7 @@ pub fn rows_of(lists: [List<u32>]) -> Rows {
   rows
 }
 
-pub fn graph_of(lists: [List<Article>]) -> Graph { Graph.new(rows_of(lists)) }
+pub fn graph_of(given: [List<Article>]) -> Graph { Graph.new(rows_of(given)) }
 
 // Makes a graph of any generated numbers, by folding them into range and dropping the repeats.
 pub fn any_graph(rows: [List<u8>]) -> Graph {
@@ -37,4 +41,35 @@ pub fn shuffled_topics(topic_count: Size, topic_size: Size) -> (Graph, List<Int>
 
 pub fn packed(graph: Graph, renumbering: Numbering?) -> List<u8> {
   packing.write(graph, renumbering, packing.plan(graph, renumbering).encoder).0
+}
+
+// An archive in which every article links to article 0. From `first_copy` on, each copies that from
+// the one before.
+pub fn chained(article_count: Int, first_copy: Int = 1) -> List<u8> {
+  var spellings = List<List<(codes.Context, u32)>>()
+  var tally = Tally.new()
+  for article in 0..article_count {
+    leftovers: List<Article> = if article < first_copy { [0] } else { [] }
+    spellings.push([])
+    spelling = Spelling {
+      article: u32(article),
+      distance: u32(article >= first_copy),
+      runs: [],
+      leftovers,
+    }
+
+    spelling.each_number((context, number) => {
+      tally.add(context, number)
+      spellings[article].push((context, number))
+    })
+  }
+
+  encoder = Encoder.fitted_to(tally)
+  var stream = bits.Writer.new(), starts: List<Int> = [0]
+  for spelling in spellings {
+    for (context, number) in spelling { encoder.put(edit stream, context, number) }
+    starts.push(stream.bit_count())
+  }
+
+  archive.assemble(encoder, none, starts, stream)
 }

@@ -1,0 +1,80 @@
+import system { FakeDisk }
+import ./graph { Graph }
+import ./rows { Rows }
+import ./samples { any_graph, graph_of, packed, shuffled }
+
+with Fs, Disk, FileInfo, FileControl = FakeDisk.new()
+
+fn unpacked(sealed: [u8]) -> Rows? {
+  io.save("archive", sealed)
+  unpack("archive").map(found => found.range(0, found.count()))
+}
+
+test "it unpacks any graph" (rows: List<List<u8>>, seed: u64?) {
+  graph = any_graph(rows)
+  expect unpacked(packed(graph, seed.map(it => shuffled(rows.size, it)))) == graph.lists
+}
+
+// Its three segments meet in the middle of a byte, and the second has no links.
+fn three_segments() -> Graph {
+  count = 2 * archive.lists_per_segment + 3
+  graph_of(List.filled_by(count, i => if i < 2 or i >= count - 2 {
+    [1, u32(i + 2) % 7 + 2]
+  } else {
+    List<u32>()
+  }))
+}
+
+test "it unpacks several segments, and notices a change in any of them" {
+  set_time_limit(120s)
+  graph = three_segments()
+  sealed = packed(graph, none)
+  (front, lists) = Front.read(envelope.open(sealed))
+  expect front.segment_start(1) == front.segment_start(2) and front.segment_start(1) % 8 != 0
+  expect unpacked(sealed) == graph.lists
+
+  for at in sealed.size - 8 - lists.size..sealed.size - 8 {
+    var damaged = copy sealed
+    damaged[at] ^= 0x10
+    expect unpacked(damaged) is none
+  }
+}
+
+fn sample() -> List<u8> {
+  packed(graph_of([[1, 2, 4], [], [0, 1, 2, 4], [0, 1, 4], [3]]), shuffled(5, 1))
+}
+
+test "it gives nothing for an archive that's cut short, too long or has any bit flipped" {
+  sealed = sample()
+  for size in 0..sealed.size { expect unpacked(sealed[..size]) is none }
+  expect unpacked(sealed + [0]) is none
+  for bit in 0..sealed.size * 8 {
+    var damaged = copy sealed
+    damaged[bit / 8] ^= u8(1) << (bit % 8)
+    expect unpacked(damaged) is none
+  }
+}
+
+// The plain version, which opens the archive whole and looks up each article.
+fn looked_up(sealed: [u8]) -> Rows {
+  opened = archive.open(sealed)
+  directory = opened.front.directory()
+  var rows = Rows {}, lookup = archive.Lookup.new()
+  for article in 0..opened.article_count() {
+    opened.look_up(directory, u32(article), edit lookup)
+    rows.items.extend(lookup.links())
+    rows.end_row()
+  }
+
+  rows
+}
+
+test "whatever it makes of a forged archive, the plain version makes the same" {
+  contents = copy envelope.open(sample())
+  for bit in 0..contents.size * 8 {
+    var forged = copy contents
+    forged[bit / 8] ^= u8(1) << (bit % 8)
+    sealed = envelope.seal([], forged)
+    if unpacked(sealed) is some(rows) { expect looked_up(sealed) == rows }
+  }
+}
