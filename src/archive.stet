@@ -176,6 +176,17 @@ pub inline fn Front.article_of(self, list: Article) -> Article {
   if @renumbering is some(table) { table.original(list) } else { list }
 }
 
+// Passes each list of a segment to `visit`, with whose it is.
+pub inline fn Front.each_article(self, segment: Size, visit: fn(Article, Article)) {
+  first = u32(segment * lists_per_segment)
+  end = first + min(@article_count - first, lists_per_segment)
+  if @renumbering is some(table) {
+    table.each_original(first, end, visit)
+  } else {
+    for list in first..end { visit(u32(list), u32(list)) }
+  }
+}
+
 // The answer to a lookup, and the space to work it out in. Use one for many, to save allocations.
 pub type Lookup { chain: List<Head>, reader: lists.Reader, answer: Place }
 

@@ -1,18 +1,33 @@
 import system { FakeDisk }
 import ./graph { Graph }
-import ./rows { Rows }
 import ./samples { any_graph, graph_of, packed, shuffled }
 
 with Fs, Disk, FileInfo, FileControl = FakeDisk.new()
 
+// It expects the same outcome from looking up every article that the header speaks of.
 fn unpacked(sealed: [u8]) -> Rows? {
   io.save("archive", sealed)
-  unpack("archive").map(found => found.range(0, found.count()))
+  all = unpack("archive").map(found => found.range(0, found.count()))
+  count = min(sealed.le32(envelope.header_size) else 0, 50)
+  first_few = look_up("archive", List.filled_by(count, article => article))
+  if count < 50 { expect first_few.map(found => found.range(0, count)) == all }
+  expect (first_few is none) == (all is none)
+  all
 }
 
-test "it unpacks any graph" (rows: List<List<u8>>, seed: u64?) {
+test "it unpacks any graph, and looks up any of its articles in any order" (
+  rows: List<List<u8>>,
+  seed: u64?,
+  picks: List<u8>,
+) {
   graph = any_graph(rows)
   expect unpacked(packed(graph, seed.map(it => shuffled(rows.size, it)))) == graph.lists
+  expect look_up("archive", [rows.size]) is none and look_up("archive", [-1]) is none
+  if rows.is_empty() { return }
+
+  chosen = picks.map(pick => Int(pick) % rows.size)
+  expect look_up("archive", chosen).map(found => found.range(0, chosen.size))
+    == graph.lists.gather(chosen.map(article => u32(article)))
 }
 
 // Its three segments meet in the middle of a byte, and the second has no links.
@@ -32,6 +47,9 @@ test "it unpacks several segments, and notices a change in any of them" {
   (front, lists) = Front.read(envelope.open(sealed))
   expect front.segment_start(1) == front.segment_start(2) and front.segment_start(1) % 8 != 0
   expect unpacked(sealed) == graph.lists
+  last = graph.article_count() - 1
+  expect look_up("archive", [last, 9, 0]).map(found => found.range(0, 3))
+    == graph.lists.gather([u32(last), 9, 0])
 
   for at in sealed.size - 8 - lists.size..sealed.size - 8 {
     var damaged = copy sealed

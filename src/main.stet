@@ -84,6 +84,17 @@ fn unpack(from: Path, to: Path?) {
 
 // Prints nothing unless every article can be looked up.
 fn print_links(from: Path, articles: [Int]) {
+  if archive_file.look_up(from, articles) is some(found) {
+    return io.with_stdout(add => {
+      listing.write(
+        found.count(),
+        i => u32(articles[i]),
+        (first, end) => found.range(first, end),
+        add,
+      )
+    })
+  }
+
   sealed = io.read(from)
   opened = archive.open(sealed)
   directory = opened.front.directory()

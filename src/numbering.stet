@@ -83,10 +83,22 @@ pub fn Table.read(stored: [u8], count: u32) -> Table fails Damage {
 
 simd fn Table.mark(self, first: Int, edit seen: List<u64>) fails Damage {
   seen.grow_to(Int(@count).ceil_div(64), 0)
-  for number in first..min(first + numbers_per_step, @count) {
-    original = @original(u32(number))
-    if original >= @count { fail :malformed }
-    seen[original >> 6] |= u64(1) << (original & 63)
+  edit words = seen[..]
+  var highest = u32(0)
+  @each_original(u32(first), u32(min(first + numbers_per_step, @count)), (_, original) => {
+    highest = max(highest, original)
+    if edit words.get(original >> 6) is some(word) { word |= u64(1) << (original & 63) }
+  })
+
+  if highest >= @count { fail :malformed }
+}
+
+// Passes each new number from `first` up to `end` to `visit`, with its original.
+pub inline fn Table.each_original(self, first: Article, end: Article, visit: fn(Article, Article)) {
+  var position = Int(first) * @width
+  for number in first..end {
+    visit(u32(number), bits.lowest(bits.peek(@stored, position), @width))
+    position += @width
   }
 }
 
