@@ -1,3 +1,5 @@
+import ./plain_invent
+
 type Thousands = u8 where it <= 5
 
 // Graph.new checks that the links are distinct and in range.
@@ -30,4 +32,26 @@ test "it's clustered, and the numbers don't show it" {
   }
 
   expect with_target > 5 * with_neighbor
+}
+
+test "it's the graph that the plain version makes" (thousands: Thousands, units: u8, seed: u64) {
+  link_count = u32(thousands) * 1000 + units
+  expect encyclopaedia(link_count, seed) == plain_invent.encyclopaedia(link_count, seed)
+}
+
+test "so is one that takes several tasks, and has more articles than the hash table has slots" {
+  set_time_limit(120s)
+  graph = encyclopaedia(250_000, 7)
+  expect graph.article_count() > slot_count and graph == plain_invent.encyclopaedia(250_000, 7)
+}
+
+test "the table of link counts agrees with the formula, at both ends of each slice" {
+  for slice in 0..slice_count {
+    for uniform in [
+      F64(slice) / F64(slice_count),
+      F64(slice + 1) / F64(slice_count) - F64.epsilon() / 2.0,
+    ] {
+      expect own_link_count(uniform) == long_tailed(uniform, 3, max_own_links)
+    }
+  }
 }
