@@ -16,7 +16,7 @@ import ./envelope { Damage }
 import ./graph { Article, Graph }
 import ./lists { Head, Place, Stream }
 import ./numbering { Numbering }
-import ./offsets
+import ./offsets { Lengths }
 import ./rows { Rows }
 
 // A list's source may have a source of its own, but no lookup follows more copies than this.
@@ -49,26 +49,28 @@ pub fn Sizes.new(
 
 pub fn Sizes.total(self) -> Int { @lists + @index + @numbering + @other }
 
-// `starts` has the offset of each list in the stream, and then the offset of the stream's end.
-pub fn assemble(
-  encoder: Encoder,
-  renumbering: Numbering?,
-  starts: [Int],
-  take stream: bits.Writer,
-) -> List<u8> {
-  require starts.last() == stream.bit_count()
+// Some coded lists, one after another.
+pub data Coded { stream: bits.Writer = bits.Writer.new(), lengths: Lengths = Lengths.new() }
+
+// Makes a list of the bits that have been put since the last one.
+pub inline fn Coded.end_list(edit self) { @lengths.push(@stream.bit_count() - @lengths.total) }
+
+pub fn Coded.append(edit self, other: Coded) {
+  @stream.append(other.stream)
+  @lengths.append(other.lengths)
+}
+
+pub fn assemble(encoder: Encoder, take renumbering: Numbering?, take coded: Coded) -> List<u8> {
+  require coded.lengths.total == coded.stream.bit_count()
 
   var front = List<u8>()
-  front.put_le32(u32(starts.size - 1))
-  front.put_le64(u64(stream.bit_count()))
+  front.put_le32(u32(coded.lengths.count()))
+  front.put_le64(u64(coded.lengths.total))
   front.push(u8(renumbering is not none))
   front.extend(encoder.stored())
-  (originals, index) =
-    parallel.both_complete(() => renumbering?.stored() else [], () => offsets.stored(starts))
-
-  front.append(originals)
-  front.append(index)
-  envelope.seal(front, stream.finish())
+  if take renumbering is some(numbers) { front.append(numbers.stored()) }
+  front.append(coded.lengths.stored())
+  envelope.seal(front, (take coded.stream).finish())
 }
 
 // All that comes before the lists. It borrows the archive's bytes.

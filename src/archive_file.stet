@@ -9,6 +9,7 @@ import ./archive { Front, Lookup, Window, lists_per_segment, segment_count }
 import ./bits
 import ./envelope { Digest }
 import ./graph { Article }
+import ./ranked_set { RankedSet }
 import ./rows { Rows }
 import ./shelves { Shelf, Shelves }
 
@@ -30,9 +31,9 @@ pub fn unpack(path: Path) -> Shelves? {
 pub fn look_up(path: Path, articles: [Int]) -> Shelves? {
   with_source(path, (source, front) => {
     if not articles.all(article => 0 <= article < front.article_count) { fail Unusual {} }
-    wanted = Wanted.of(articles, front.article_count)
+    wanted = RankedSet.of(articles.map(article => u32(article)), front.article_count)
     results = source.map_segments(front, (window, segment) => {
-      lists = wanted.lists_in(front, segment)
+      lists = lists_wanted(front, segment, wanted)
       var rows = Rows {}, lookup = Lookup.new()
       for list in lists {
         front.look_up(window, list, edit lookup)
@@ -57,31 +58,11 @@ pub fn look_up(path: Path, articles: [Int]) -> Shelves? {
   })
 }
 
-// A set of articles, with a bit for each. `before` has the number of set bits before each word.
-type Wanted { words: List<u64>, before: List<u32> }
-
-simd fn Wanted.of(articles: [Int], article_count: u32) -> Wanted {
-  var words = List.filled(Int(article_count).ceil_div(64), u64(0)), count = 0
-  for article in articles { words[article >> 6] |= u64(1) << (article & 63) }
-  before = words.map(word => u32(replace(edit count, count + word.count_ones())))
-  Wanted { words, before }
-}
-
-inline fn Wanted.has(self, article: Article) -> Bool {
-  (@words[article >> 6] >> (article & 63)) & 1 == 1
-}
-
-// Returns the lists of a segment whose articles are in the set.
-simd fn Wanted.lists_in(self, front: Front, segment: Size) -> List<Article> {
+// Returns the lists of a segment whose articles are wanted.
+simd fn lists_wanted(front: Front, segment: Size, wanted: RankedSet) -> List<Article> {
   var lists = List<Article>()
-  front.each_article(segment, (list, article) => if @has(article) { lists.push(list) })
+  front.each_article(segment, (list, article) => if wanted.has(article) { lists.push(list) })
   lists
-}
-
-// How many of the set are below an article.
-inline fn Wanted.rank(self, article: Article) -> u32 {
-  below = @words[article >> 6] & ((u64(1) << (article & 63)) - 1)
-  @before[article >> 6] + u32(below.count_ones())
 }
 
 data Unusual {}

@@ -1,6 +1,6 @@
 // The whole job: renumber, pack, and check the archive before anyone relies on it.
 import parallel
-import ./archive { Sizes }
+import ./archive { Coded, Sizes }
 import ./bisection
 import ./graph { Graph }
 import ./numbering { Numbering }
@@ -15,16 +15,23 @@ pub fn Comparison.renumbering_pays(self) -> Bool { @renumbered.total() < @plain.
 
 // Returns the smaller of the two archives.
 pub fn compress(graph: Graph) -> (List<u8>, Comparison) {
-  // Renumbering has steps that only one core can do, and the plan keeps the others busy.
-  (renumbering, plain) =
-    parallel.both_complete(() => bisection.renumber(graph), () => packing.plan(graph, none))
+  renumbering: Numbering? = bisection.renumber(graph)
+  encoder = packing.quick_codes(graph, renumbering)
+  coded = packing.code_lists(graph, renumbering, encoder)
+  renumbered = Sizes.new(u32(graph.article_count()), true, encoder, coded.lengths.total)
 
-  (written, renumbered) = pack_renumbered(graph, renumbering)
+  // Only one core can put an archive together, so the others count the lists as they're numbered.
+  var parts = (renumbering, coded)
+  (assembled, plain) = parallel.both_complete(
+    () => archive.assemble(encoder, parts.0.take(), replace(edit parts.1, Coded {})),
+    () => packing.plan(graph, none),
+  )
+
   comparison = Comparison { plain: plain.sizes, renumbered }
-  var sealed = written
+  var sealed = assembled
   if not comparison.renumbering_pays() {
     sealed = []
-    sealed = packing.write(graph, none, plain.encoder).0
+    sealed = archive.assemble(plain.encoder, none, packing.code_lists(graph, none, plain.encoder))
   }
 
   is_exact = archive.open(sealed).holds(graph) catch _ { false }
@@ -33,9 +40,4 @@ pub fn compress(graph: Graph) -> (List<u8>, Comparison) {
   }
 
   (sealed, comparison)
-}
-
-// It takes the numbering, so that its memory is freed.
-fn pack_renumbered(graph: Graph, take renumbering: Numbering?) -> (List<u8>, Sizes) {
-  packing.write(graph, renumbering, packing.quick_codes(graph, renumbering))
 }

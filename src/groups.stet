@@ -2,9 +2,11 @@
 //
 // Each article has a label, and in each round it takes the one that's commonest among the articles
 // that it links to. Those that end up with the same label are a group.
+import masks
 import parallel
 import sorted/numbers { sort_u32s }
 import ./graph { Article }
+import ./ranked_set { RankedSet }
 import ./rows { Rows }
 
 // A label is any article's number.
@@ -13,7 +15,7 @@ pub type Label = u32
 pub type Groups {
   pub readonly members: Rows,  // by group, in ascending order
   labels: List<Label>,         // by article
-  numbers: List<u32>,          // by label, the number of its group
+  in_use: RankedSet,           // a label's rank here is the number of its group
 }
 
 const round_count = 2
@@ -54,6 +56,11 @@ const lookahead = 4
 simd fn vote(links: Rows, labels: [Label], first: Int, round: u32, edit winners: [Label]) {
   salt = ((round +% 1) *% 0x85eb_ca6b) | 1
   for i, edit winner in winners {
+    // The processor is too busy with those to fetch the links ahead by itself.
+    for line in 0..2 {
+      links.items.prefetch(links.starts[first + i] + 512 + 16 * line)
+    }
+
     if i + lookahead < winners.size {
       each_voter(links.row(first + i + lookahead), round, (_, voter) => labels.prefetch(voter))
     }
@@ -96,25 +103,57 @@ inline fn commonest(ballots: [Label; max_voters], count: u32, salt: u32) -> Labe
   winner
 }
 
-// Sorts the articles by label, by counting.
+// Each part reads all the labels, so there shouldn't be too many.
+const part_count = 8
+
 fn Groups.by_label(take labels: List<Label>) -> Groups {
-  var numbers = List.filled(labels.size, u32(0)), starts: List<Int> = [0]
-  for label in labels { numbers[label] += 1 }
-  for edit place in numbers {
+  range_size = labels.size.ceil_div(part_count)
+  pieces = parallel.filled_by(part_count, part => {
+    first = min(part * range_size, labels.size)
+    sort_by_label(labels, u32(first), u32(min(range_size, labels.size - first)))
+  })
+
+  var members = Rows {}
+  members.items.reserve_exact(labels.size)
+  for piece in take pieces { members.append(piece) }
+  in_use = List.filled_by(members.count(), group => labels[members.row(group)[0]])
+  Groups { members, in_use: RankedSet.of(in_use, labels.size), labels }
+}
+
+// Returns a row of articles for each label that's in use, out of `count` from `first` on.
+simd fn sort_by_label(labels: [Label], first: Label, count: u32) -> Rows {
+  var places = List.filled(count, u32(0)), starts: List<Int> = [0], total = u32(0)
+  each_labeled(labels, first, count, (_, label) => { places[label - first] += 1 })
+  for edit place in places {
     if place == 0 { continue }
-    start = starts[starts.size - 1]
-    starts.push(start + place)
-    place = u32(start)
+    (place, total) = (total, total + place)
+    starts.push(total)
   }
 
-  var items = List.filled(labels.size, Article(0))
-  for article, label in labels {
-    items[numbers[label]] = u32(article)
-    numbers[label] += 1
+  var items = List.filled(total, Article(0))
+  each_labeled(labels, first, count, (article, label) => {
+    edit place = places[label - first]
+    items[replace(edit place, place + 1)] = u32(article)
+  })
+
+  Rows { starts, items }
+}
+
+// Visits each article whose label is one of `count` from `first` on.
+inline fn each_labeled(labels: [Label], first: Label, count: u32, visit: fn(Int, Label)) {
+  whole = labels.size.round_down(64)
+  for at in 0..whole by 64 {
+    block = labels[at..at + 64]
+    var found = masks.bitmask_x64(k => block[k] -% first < count)
+    while found != 0 {
+      visit(at + masks.first_set_bit(found), block[masks.first_set_bit(found)])
+      found = masks.clear_first_set_bit(found)
+    }
   }
 
-  for group in 0..starts.size - 1 { numbers[labels[items[starts[group]]]] = u32(group) }
-  Groups { members: Rows { starts, items }, labels, numbers }
+  for article in whole..labels.size {
+    if labels[article] -% first < count { visit(article, labels[article]) }
+  }
 }
 
 const sampled_members = 16
@@ -127,7 +166,7 @@ pub fn Groups.links_between(self, links: Rows) -> Rows {
     var piece = Rows {}, targets = List<u32>()
     for group in task * groups_per_task..min((task + 1) * groups_per_task, count) {
       @sample_targets(links, group, edit targets)
-      for label in targets { piece.items.push(@numbers[label]) }
+      for label in targets { piece.items.push(@in_use.rank(label)) }
       piece.end_row()
     }
 
@@ -143,6 +182,14 @@ pub fn Groups.links_between(self, links: Rows) -> Rows {
 fn Groups.sample_targets(self, links: Rows, group: Int, edit targets: List<Label>) {
   members = @members.row(group)
   sample_size = min(members.size, sampled_members)
+  for k in 0..sample_size {
+    links.starts.prefetch(members[k * members.size / sample_size])
+  }
+
+  for k in 0..sample_size {
+    links.items.prefetch(links.starts[members[k * members.size / sample_size]])
+  }
+
   targets.clear()
   targets.push(members[0])
   for k in 0..sample_size {

@@ -29,15 +29,42 @@ pub fn stored_size(list_count: u32, stream_bits: Size) -> Int {
   shape.low_size + shape.high_size
 }
 
-pub fn stored(offsets: [Int]) -> List<u8> {
-  require offsets.size >= 1, offsets.is_sorted()
+// The size in bits of each list so far, in two bytes. `huge` has those that don't fit, in order.
+pub type Lengths { small: List<u16> = [], huge: List<Size> = [], pub readonly total: Size = 0 }
 
-  shape = Shape.new(u32(offsets.size - 1), offsets[offsets.size - 1])
+const is_huge = u16.max_value()
+
+pub fn Lengths.new() -> Lengths { Lengths {} }
+
+pub fn Lengths.count(self) -> Size { @small.size }
+
+pub inline fn Lengths.push(edit self, length: Size) {
+  @small.push(u16(min(length, Int(is_huge))))
+  if length >= is_huge { @huge.push(length) }
+  @total += length
+}
+
+pub fn Lengths.append(edit self, other: Lengths) {
+  @small.extend(other.small)
+  @huge.extend(other.huge)
+  @total += other.total
+}
+
+pub simd fn Lengths.stored(self) -> List<u8> {
+  shape = Shape.new(u32(@count()), @total)
   var low = bits.Writer.new(), high = List.filled(shape.high_size, u8(0))
-  for i, offset in offsets {
+  var offset = 0, huge_count = 0
+  for i in 0..=@count() {
     low.put(bits.lowest(u64(offset), shape.low_width), shape.low_width)
     position = i + (offset >> shape.low_width)
-    high[position / 8] |= u8(1) << (position % 8)
+    high[position >> 3] |= u8(1) << (position & 7)
+
+    length = @small.get(i) else break
+    offset += if length == is_huge {
+      @huge[replace(edit huge_count, huge_count + 1)]
+    } else {
+      length
+    }
   }
 
   low.finish() + high

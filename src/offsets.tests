@@ -1,3 +1,14 @@
+// The lengths are joined from two halves.
+fn stored(offsets: [Int]) -> List<u8> {
+  var halves = [Lengths.new(), Lengths.new()]
+  for i in 1..offsets.size {
+    halves[Int(2 * i > offsets.size)].push(offsets[i] - offsets[i - 1])
+  }
+
+  halves[0].append(copy halves[1])
+  halves[0].stored()
+}
+
 fn expect_round_trip(sizes: [Int]) {
   var offsets: List<Int> = [0]
   for i, size in sizes { offsets.push(offsets[i] + size) }
@@ -21,7 +32,7 @@ test "each list's span is found" (sizes: List<u16>) {
 
 test "spans are found past many landmarks, among empty lists and huge ones" {
   usual = each(0, 1, 150, 1 << 34)
-  rare = each(0, 1 << 20, 1 << 40)
+  rare = each(0, 65_534, 65_535, 1 << 20, 1 << 40)
   expect_round_trip(List.filled_by(300, i => if i % 127 == 63 { rare } else { usual }))
 }
 

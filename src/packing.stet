@@ -1,8 +1,7 @@
 // Packs a graph. The codes have to be settled first, by counting the numbers that they're for.
 import cores
 import parallel
-import ./archive { Sizes, lists_per_segment, segment_count }
-import ./bits
+import ./archive { Coded, Sizes, lists_per_segment, segment_count }
 import ./codes { Encoder, Tally }
 import ./graph { Article, Graph }
 import ./lists
@@ -72,28 +71,15 @@ fn survey(graph: Graph, renumbering: Numbering?, count: Size, size: Size, stride
   )
 }
 
-// Some coded lists, and the offset at which each of them starts, and at which the last one ends.
-data Piece { stream: bits.Writer = bits.Writer.new(), starts: List<Int> = [0] }
-
 // The codes have to be ones that were made for this graph and numbering.
-pub fn write(graph: Graph, renumbering: Numbering?, encoder: Encoder) -> (List<u8>, Sizes) {
-  var empty = Piece {}
-  empty.starts.reserve_exact(graph.article_count())
-  whole = cores.fold(
+pub fn code_lists(graph: Graph, renumbering: Numbering?, encoder: Encoder) -> Coded {
+  cores.fold(
     List.filled_by(segment_count(graph.article_count()), k => k * lists_per_segment),
     :in_order,
-    empty,
+    Coded {},
     first => Segment.new(graph, renumbering, first, lists_per_segment).write(encoder),
-    (edit whole, take piece) => {
-      offset = whole.stream.bit_count()
-      for start in piece.starts[1..] { whole.starts.push(offset + start) }
-      whole.stream.append(piece.stream)
-    },
+    (edit whole, take piece) => whole.append(piece),
   )
-
-  article_count = u32(graph.article_count())
-  sizes = Sizes.new(article_count, renumbering is not none, encoder, whole.stream.bit_count())
-  (archive.assemble(encoder, renumbering, whole.starts, take whole.stream), sizes)
 }
 
 // The lists of consecutive articles, starting with `first`, under their new numbers. They're made
@@ -115,12 +101,12 @@ simd fn Segment.count(take self, edit tally: Tally) {
   })
 }
 
-simd fn Segment.write(take self, encoder: Encoder) -> Piece {
-  var stream = bits.Writer.new(), starts: List<Int> = [0]
+simd fn Segment.write(take self, encoder: Encoder) -> Coded {
+  var coded = Coded {}
   sources.spell_all(take @lists, @first, spelling => {
-    spelling.each_number((context, number) => encoder.put(edit stream, context, number))
-    starts.push(stream.bit_count())
+    spelling.each_number((context, number) => encoder.put(edit coded.stream, context, number))
+    coded.end_list()
   })
 
-  Piece { stream, starts }
+  coded
 }

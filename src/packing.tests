@@ -1,6 +1,13 @@
 import ./invent
 import ./samples { any_graph, graph_of, shuffled }
 
+fn write(graph: Graph, renumbering: Numbering?, encoder: Encoder) -> (List<u8>, Sizes) {
+  coded = code_lists(graph, renumbering, encoder)
+  sizes =
+    Sizes.new(u32(graph.article_count()), renumbering is not none, encoder, coded.lengths.total)
+  (archive.assemble(encoder, renumbering, coded), sizes)
+}
+
 fn expect_round_trip(graph: Graph) {
   expect_round_trip_with(graph, none)
   expect_round_trip_with(graph, shuffled(graph.article_count(), 1))

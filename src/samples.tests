@@ -1,7 +1,6 @@
 // Graphs for the other modules' tests.
 import random
 import ./archive
-import ./bits
 import ./codes { Encoder, Tally }
 import ./graph { Article, Graph }
 import ./lists { Spelling }
@@ -40,7 +39,8 @@ pub fn shuffled_topics(topic_count: Size, topic_size: Size) -> (Graph, List<Int>
 }
 
 pub fn packed(graph: Graph, renumbering: Numbering?) -> List<u8> {
-  packing.write(graph, renumbering, packing.plan(graph, renumbering).encoder).0
+  encoder = packing.plan(graph, renumbering).encoder
+  archive.assemble(encoder, renumbering, packing.code_lists(graph, renumbering, encoder))
 }
 
 // An archive in which every article links to article 0. From `first_copy` on, each copies that from
@@ -65,11 +65,11 @@ pub fn chained(article_count: Int, first_copy: Int = 1) -> List<u8> {
   }
 
   encoder = Encoder.fitted_to(tally)
-  var stream = bits.Writer.new(), starts: List<Int> = [0]
+  var coded = archive.Coded {}
   for spelling in spellings {
-    for (context, number) in spelling { encoder.put(edit stream, context, number) }
-    starts.push(stream.bit_count())
+    for (context, number) in spelling { encoder.put(edit coded.stream, context, number) }
+    coded.end_list()
   }
 
-  archive.assemble(encoder, none, starts, stream)
+  archive.assemble(encoder, none, coded)
 }
