@@ -1,5 +1,6 @@
 // Reads a listing from a file or a stream, and parses its pieces on all cores.
 import cores
+import file_details
 import io
 import ./graph { Graph }
 import ./listing { Parser, Piece }
@@ -11,7 +12,64 @@ const byte_order_mark: List<u8> = [0xef, 0xbb, 0xbf]
 
 // Reads standard input if there's no path.
 pub fn read(from: Path?) -> Graph {
-  var reader = io.reader_or_stdin(from)
+  if from is some(path) and is_large_file(path) { return read_file(io.open(path)) }
+  read_stream(io.reader_or_stdin(from))
+}
+
+// A link doesn't count, since it may be one such as /dev/stdin, which has to be read where it
+// stands.
+fn is_large_file(path: Path) -> Bool {
+  found = (file_details.metadata(path, follow: false) catch _ { none }) else return false
+  found.kind == :file and found.size > piece_size
+}
+
+// Each core reads its own pieces.
+fn read_file(file: io.File) -> Graph {
+  size = file.size()
+  parser = cores.fold(
+    List.filled_by(size.ceil_div(piece_size), k => k * piece_size),
+    :in_order,
+    Parser.new(likely_links: size / 7),
+    at => parse_lines_from(file, size, at),
+    (edit parser, take piece) => if piece is some(lines) { parser.add(lines) },
+  )
+
+  parser.finish()
+}
+
+// How far past a piece is read at first, to find the end of its last line.
+const overlap = 4096
+
+// Parses the lines that start in the piece at `at`, if there are any.
+fn parse_lines_from(file: io.File, size: Size, at: Size) -> Piece? {
+  // A line starts after a newline, so the piece's newlines are those from the byte before it.
+  from = max(at - 1, 0)
+  own_size = min(at + piece_size, size) - 1 - from
+  var text = read_part(file, from, min(own_size + overlap, size - from))
+  start = if at > 0 {
+    (try text[..own_size].find('\n')) + 1
+  } else if text.starts_with(byte_order_mark) {
+    byte_order_mark.size
+  } else {
+    0
+  }
+
+  var end = own_size + text[own_size..].find_or_end('\n')
+  while end == text.size and from + text.size < size {
+    text.append(read_part(file, from + end, min(end, size - from - end)))
+    end += text[end..].find_or_end('\n')
+  }
+
+  Piece.parse(text[start..min(end + 1, text.size)])
+}
+
+// It fails as a reader does, if the file has become shorter.
+fn read_part(file: io.File, at: Int, size: Int) -> List<u8> {
+  file.read_exact(at, size) else fail file.error(:busy)
+}
+
+fn read_stream(take input: io.Reader) -> Graph {
+  var reader = input
   if reader.fill(4) >= 4 and reader.buffered().starts_with(byte_order_mark) { reader.skip(3) }
   (parser, _) = cores.fold_stream(
     reader,

@@ -3,13 +3,25 @@ import ./samples { graph_of }
 
 with Fs, Disk, FileInfo, FileControl = FakeDisk.new()
 
-test "no line is lost between the pieces that are read" {
-  count = piece_size / 4
-  io.save("listing", List.filled_by(count, i => "{i}: {i / 2}\n").join(""))
-  expect read("listing") == graph_of(List.filled_by(count, i => [u32(i / 2)]))
+// Reads it both as a file and as a stream.
+fn read_both_ways(text: Str) -> Graph {
+  io.save("listing", text)
+  graph = read_file(io.open("listing"))
+  expect graph == read_stream(io.reader("listing"))
+  graph
 }
 
-test "a line may be longer than a piece" {
-  io.save("listing", "0: 1{" ".repeat(2 * piece_size)}0\n1: 1")
-  expect read("listing") == graph_of([[0, 1], [1]])
+test "no line is lost between the pieces that are read" {
+  set_time_limit(120s)
+  count = piece_size / 4
+  text = List.filled_by(count, i => "{i}: {i / 2}\n").join("")
+  expect read_both_ways(text) == graph_of(List.filled_by(count, i => [u32(i / 2)]))
+}
+
+test "a line may end at any byte near the edge of a piece, or be longer than one" {
+  set_time_limit(120s)
+  (start, ending) = each(("", "\n"), ("\u{feff}", ""))
+  line_size = each(piece_size, piece_size + overlap, 3 * piece_size) + each(-6, -5, -4, -1, 0, 1)
+  first_line = "{start}0: 1{" ".repeat(line_size - start.size - 6)}0\n"
+  expect read_both_ways("{first_line}1: 1{ending}") == graph_of([[0, 1], [1]])
 }
