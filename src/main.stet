@@ -1,5 +1,6 @@
 // The command line.
 import cli
+import cores
 import io
 import ./archive { Archive, Directory, Lookup }
 import ./archive_file
@@ -120,6 +121,8 @@ fn looked_up(opened: Archive, directory: Directory, articles: [u32]) -> Rows {
 }
 
 fn run(command: Command) {
+  // They save about a twentieth of the time, except in a lookup, which touches little memory.
+  if command is not :links(_, _) { cores.use_huge_pages() }
   match command {
     :demo(recipe) => demo.run(recipe.links, recipe.seed)
     :generate(to, recipe) => generate(to.path(), recipe)
