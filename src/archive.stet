@@ -90,8 +90,8 @@ pub type Archive { pub readonly front: Front, pub readonly lists: Window }
 
 pub fn open(sealed: [u8]) -> Archive fails Damage {
   // With the envelope's lemmas, this says that a cut or a changed byte is always refused.
-  tested claim if succeeds { envelope.is_intact(sealed) }
-  tested claim never panics
+  claim if succeeds { envelope.is_intact(sealed) }
+  claim never panics
 
   (front, rest) = Front.read(envelope.open(sealed))
   if rest.size != bits.bytes_for(front.stream_bits) { fail :malformed }
@@ -212,7 +212,7 @@ pub simd fn Front.look_up(self, window: Window, list: Article, edit lookup: Look
   require list < @article_count
 
   // It reads the article's own list and at most three others.
-  tested claim if succeeds { lookup.chain.size <= 4 }
+  claim if succeeds { lookup.chain.size <= 4 }
 
   @follow_copies(window, list, edit lookup.chain)
   lookup.reader.clear()

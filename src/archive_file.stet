@@ -16,6 +16,8 @@ import ./shelves { Shelf, Shelves }
 // Returns every article's links.
 pub fn unpack(path: Path) -> Shelves? {
   with_source(path, (source, front) => {
+    // A few articles with very long lists are better shared among the cores one by one.
+    if segment_count(front.article_count) < 3 and front.stream_bits > 1 << 20 { fail Unusual {} }
     found = source.map_segments(front, (window, segment) => {
       // Lists that would take far more memory than their archive are left to be looked up in turn.
       max_links = min(window.end - window.first + (1 << 20), Int(shelves.max_links))

@@ -23,7 +23,7 @@ pub table Damage | message: LogLine {
 
 // The contents are `front` and then `rest`, whose memory is reused, since it's most of the archive.
 pub fn seal(front: [u8], take rest: List<u8>) -> List<u8> {
-  tested claim is_intact(result)
+  claim is_intact(result)
 
   var start = copy signature.bytes
   start.put_le64(u64(overhead + front.size + rest.size))

@@ -218,7 +218,7 @@ const short_run = 8
 // The copied links come first, and then the leftovers in ascending order. Merging them would mostly
 // be wasted, since they have to be sorted anyway once they have their original numbers.
 pub inline fn Reader.read(edit self, stream: Stream, head: Head, source: Place) fails Damage {
-  tested claim never panics
+  claim never panics
 
   // Each leftover takes at least a bit, and is a different article.
   var cursor = head.rest
