@@ -218,6 +218,8 @@ const short_run = 8
 // The copied links come first, and then the leftovers in ascending order. Merging them would mostly
 // be wasted, since they have to be sorted anyway once they have their original numbers.
 pub inline fn Reader.read(edit self, stream: Stream, head: Head, source: Place) fails Damage {
+  require source.start <= source.end <= @size, head.rest.at <= head.rest.end
+
   claim never panics
 
   // Each leftover takes at least a bit, and is a different article.
@@ -235,6 +237,10 @@ pub inline fn Reader.read(edit self, stream: Stream, head: Head, source: Place) 
 }
 
 fn make_room(edit links: List<Article>, needed: Int) {
+  require 0 <= needed < 1 << 60
+
+  claim links.size >= needed
+
   hint.no_inline()
   links.grow_to(needed + min(needed, 4096), 0)
 }
@@ -247,19 +253,23 @@ inline fn Stream.read_runs(
   source: Place,
   start: Size,
 ) -> Size fails Damage {
+  proved require source.start <= source.end
+
   run_count = Int(@decoder.next(@bytes, edit cursor, run_count_context))
   var from = source.start, to = start
   for i in 0..run_count {
+    invariant source.start <= from <= source.end, start <= to <= start + (from - source.start)
+
     run = Int(i > 0) + @decoder.next(@bytes, edit cursor, run_context(i))
     if run > source.end - from { fail :malformed }
 
     // A run that's skipped is copied too, and then overwritten, which saves a branch.
-    kept = run * (1 - (i & 1))
+    kept = if i & 1 == 0 { run } else { 0 }
     copy_run(edit links, from, to, kept)
     (from, to) = (from + run, to + kept)
   }
 
-  rest = (source.end - from) * (1 - (run_count & 1))
+  rest = if run_count & 1 == 0 { source.end - from } else { 0 }
   copy_run(edit links, from, to, rest)
   to + rest
 }
@@ -276,18 +286,27 @@ inline fn Stream.read_leftovers(
   head: Head,
   edit leftovers: [Article],
 ) -> Size fails Damage {
+  first_bit = cursor.at
   var count = Int(@decoder.next(@bytes, edit cursor, below_count_context(head.distance)))
   if count > leftovers.size { fail :malformed }
   var edge = head.article, context: Context = first_gap_context
-  for i in reverse 0..count {
+  var unread = count
+  while unread > 0 {
+    invariant 0 <= unread <= count
+    invariant count - unread <= Int(head.article) - edge, count - unread <= cursor.at - first_bit
+
     gap = @decoder.next(@bytes, edit cursor, context)
     if gap >= edge { fail :malformed }
     (edge, context) = (edge - 1 - gap, context_after(gap))
-    leftovers[i] = edge
+    unread -= 1
+    leftovers[unread] = edge
   }
 
   (edge, context) = (head.article, first_gap_context)
   while not cursor.is_at_end() {
+    // So there's room for another, if it has bits of its own and is an article.
+    invariant 0 <= count <= edge, count <= cursor.at - first_bit
+
     gap = @decoder.next(@bytes, edit cursor, context)
     if Int(edge) + gap >= @article_count { fail :malformed }
     leftovers[count] = edge + gap
