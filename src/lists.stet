@@ -292,7 +292,6 @@ inline fn Stream.read_leftovers(
   var edge = head.article, context: Context = first_gap_context
   var unread = count
   while unread > 0 {
-    invariant 0 <= unread <= count
     invariant count - unread <= Int(head.article) - edge, count - unread <= cursor.at - first_bit
 
     gap = @decoder.next(@bytes, edit cursor, context)
