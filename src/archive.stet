@@ -158,18 +158,10 @@ pub fn Front.segment_start(self, segment: Size) -> Size fails Damage {
 
 pub fn Archive.article_count(self) -> u32 { @front.article_count }
 
-// Finds articles by their original numbers. It takes four bytes for each, if they're renumbered.
-pub type Directory { new_numbers: List<Article>? }
-
-pub fn Front.directory(self) -> Directory { Directory { new_numbers: @renumbering?.new_numbers() } }
-
-// Which list is an article's.
-pub inline fn Directory.list_of(self, article: Article) -> Article {
-  if @new_numbers is some(numbers) { numbers[article] } else { article }
-}
-
 // Which list is each article's.
-pub fn Front.lists_by_article(self) -> List<Article> {
+pub type Directory = List<Article>
+
+pub fn Front.directory(self) -> Directory {
   @renumbering?.new_numbers() else List.filled_by(@article_count, article => u32(article))
 }
 
@@ -203,7 +195,7 @@ pub fn Archive.look_up(self, directory: Directory, article: Article, edit lookup
     fails Damage {
   require article < @article_count()
 
-  @front.look_up(@lists, directory.list_of(article), edit lookup)
+  @front.look_up(@lists, directory[article], edit lookup)
 }
 
 // Reads one list, by its new number. Nothing is carried over from the lookup before. It fails if a

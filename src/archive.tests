@@ -34,7 +34,7 @@ fn by_segments(opened: Archive) -> List<List<Article>>? {
 }
 
 fn lists_of(graph: Graph) -> List<List<Article>> {
-  List.filled_by(graph.article_count(), article => copy graph.links(article))
+  List.filled_by(graph.article_count(), article => copy graph.lists.row(article))
 }
 
 test "a plain reader, which goes from start to end, agrees with each lookup" (

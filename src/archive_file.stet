@@ -25,7 +25,7 @@ pub fn unpack(path: Path) -> Shelves? {
       Shelf.of(rows, front.article_count)
     })
 
-    Shelves { shelves: found, places: front.lists_by_article() }
+    Shelves { shelves: found, places: front.directory() }
   })
 }
 

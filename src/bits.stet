@@ -1,5 +1,4 @@
 // Strings of bits, stored in bytes with the lowest bit first.
-import hint
 
 pub type Width = Int where 0 <= it <= 32
 
@@ -49,10 +48,7 @@ pub inline fn Writer.put(edit self, value: u64, width: LongWidth) {
   (@size, @pending, @pending_count) = (@size + (count >> 3), word >> (count & 56), count & 7)
 }
 
-fn make_room(edit bytes: List<u8>) {
-  hint.no_inline()
-  bytes.grow_by(bytes.size.clamp(8, 16384), 0)
-}
+fn make_room(edit bytes: List<u8>) { bytes.grow_by(bytes.size.clamp(8, 16384), 0) }
 
 pub fn Writer.append(edit self, other: Writer) {
   for at in 0..other.size by 7 {

@@ -82,5 +82,3 @@ simd fn is_in_order(part: [Article], starts: [Int], article_count: Size) -> Bool
 pub fn Graph.article_count(self) -> Size { @lists.count() }
 
 pub fn Graph.link_count(self) -> Size { @lists.items.size }
-
-pub fn Graph.links(self, article: Int) -> [Article] { @lists.row(article) }

@@ -3,7 +3,7 @@ import ./samples { graph_of, rows_of }
 test "each article's links are put in order" {
   graph = graph_of([[2, 0, 1], [], [1]])
   expect graph.article_count() == 3 and graph.link_count() == 4
-  expect graph.links(0) == [0, 1, 2] and graph.links(1) == [] and graph.links(2) == [1]
+  expect graph.lists.row(0) == [0, 1, 2] and graph.lists.row(1) == [] and graph.lists.row(2) == [1]
 }
 
 test "a repeated link, or one to a missing article, is refused" {

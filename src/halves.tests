@@ -13,7 +13,7 @@ test "the halves stay equal, and the counts stay right" (rows: List<List<u8>>) {
 
   var counts = List.filled(rows.size, [u32(0); 2])
   for article, side in halves.sides {
-    for target in graph.links(article) { counts[target][side] += 1 }
+    for target in graph.lists.row(article) { counts[target][side] += 1 }
   }
 
   expect halves.counts == counts

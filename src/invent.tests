@@ -11,7 +11,7 @@ test "it has exactly the links asked for, and no article links to itself" (
   link_count = u32(thousands) * 1000 + units
   graph = encyclopaedia(link_count, seed)
   expect graph.link_count() == link_count
-  for article in 0..graph.article_count() { expect not graph.links(article).has(u32(article)) }
+  for article in 0..graph.article_count() { expect not graph.lists.row(article).has(u32(article)) }
 }
 
 test "the seed alone decides the graph" {
@@ -24,10 +24,10 @@ test "it's clustered, and the numbers don't show it" {
   sample_size = graph.article_count() / 10
   var with_neighbor = 0, with_target = 0
   for article in 0..sample_size {
-    links = graph.links(article)
-    with_neighbor += graph.links(article + 1).count(target => links.has(target))
+    links = graph.lists.row(article)
+    with_neighbor += graph.lists.row(article + 1).count(target => links.has(target))
     if links.first() is some(first) {
-      with_target += graph.links(first).count(target => links.has(target))
+      with_target += graph.lists.row(first).count(target => links.has(target))
     }
   }
 

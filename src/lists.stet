@@ -14,7 +14,6 @@
 //
 // A gap is how many numbers are passed over. Working outward from the article keeps the gaps small
 // once related articles are close together.
-import hint
 import masks
 import sorted/numbers { sort_u32s }
 import ./codes { Context, Cursor, Decoder, Tally }
@@ -241,7 +240,6 @@ fn make_room(edit links: List<Article>, needed: Int) {
 
   claim links.size >= needed
 
-  hint.no_inline()
   links.grow_to(needed + min(needed, 4096), 0)
 }
 

@@ -66,6 +66,7 @@ fn unpack(from: Path, to: Path?) {
     })
   }
 
+  // The shortcut gave up, so the archive is either damaged or better read an article at a time.
   sealed = io.read(from)
   opened = archive.open(sealed)
   directory = opened.front.directory()

@@ -26,7 +26,7 @@ fn expect_round_trip_with(graph: Graph, renumbering: Numbering?) {
   expect opened.article_count() == graph.article_count()
   for article in reverse 0..graph.article_count() {
     opened.look_up(directory, u32(article), edit lookup)
-    expect lookup.links() == graph.links(article)
+    expect lookup.links() == graph.lists.row(article)
   }
 }
 

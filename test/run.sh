@@ -12,8 +12,9 @@ set -eu
 awk 'NR % 1000 == 1' links.txt > expected
 "$PROGRAM" links links.pack $(cut -d: -f1 expected) | cmp - expected
 
-# Renumbering takes it from over 15 bits a link to under 8.5, and the file has the size reported.
-awk '$1 == "total" { ok = $2 > 15 && $3 < 8.5 } END { exit !ok }' report
+# Renumbering takes it from over 15 bits a link to about 8, and neither is more than in the first
+# release. The file has the size reported.
+awk '$1 == "total" { ok = $2 > 15 && $2 <= 15.23 && $3 <= 8.37 } END { exit !ok }' report
 [ "$(awk '$1 == "bytes" { print $3 }' report | tr -d ,)" -eq "$(wc -c < links.pack)" ]
 
 head -c 5000000 links.pack > short.pack
