@@ -6,6 +6,10 @@
   ascending order. A repeated link is refused, so that nothing is dropped silently.
 - **What counts toward "bits per link"?** Here it's the whole archive, including the index and the
   table that restores the original numbers. The report also shows each part.
+- **May a faster packer make a different archive?** The spec leaves the scoring of swaps and the
+  search for similar lists to the builder, so it's taken that it may, in the same format. The
+  encyclopaedia's archives have to be no larger than the first release's. Of twenty other graphs
+  that were tried, most came out smaller or the same, and the worst was 5% larger.
 
 ## Rules that must always hold
 1. Unpacking gives me exactly the links that I packed, under my own article numbers.
@@ -22,7 +26,8 @@
 - Article numbers have 32 bits, so there can be at most 4,294,967,295 articles. `--links` has the
   same limit.
 - A listing may have extra spaces, tabs and CR LF line ends. `unpack` writes single spaces and LF.
-- The same listing always gives the same archive, and the same options the same made-up listing.
+- The same listing always gives the same archive from one release, and the same options give the
+  same made-up listing in every release. Every release opens the archives of those before it.
 - A file is replaced whole or not at all, and a command refuses to overwrite its own input.
 - `links` prints nothing unless it can answer for every article that was named.
 - In a forged archive, whose checksum is right, a list that makes no sense is only refused when it's
