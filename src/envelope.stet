@@ -5,6 +5,7 @@
 //   …        the contents
 //   8 bytes  the CRC-64 of all that comes before
 import crc
+import ./checksums
 
 const signature = "LNKPACK1"
 pub const header_size = 16
@@ -53,21 +54,45 @@ pub fn open(sealed: [u8]) -> [u8] fails Damage {
 // The checksum of some of an archive's bytes, for a reader that never has them all at once.
 pub data Digest { checksum: u64, size: Size }
 
+pub spec fn Digest.is_of(self, bytes: [u8]) -> Bool {
+  @checksum == crc.crc64_of(0, bytes) and @size == bytes.size
+}
+
 pub fn Digest.of(bytes: [u8]) -> Digest {
+  claim result.is_of(bytes)
+
   Digest { checksum: crc.crc64(0, bytes), size: bytes.size }
 }
 
-// This is the polynomial of `crc.crc64`.
-const joiner = crc.Crc64.of(0xc96c_5795_d787_0f42)
-
 pub fn Digest.then(self, next: Digest) -> Digest {
-  Digest { checksum: joiner.combine(@checksum, next.checksum, next.size), size: @size + next.size }
+  Digest {
+    checksum: checksums.joined(@checksum, next.checksum, next.size),
+    size: @size + next.size,
+  }
+}
+
+// The digests of two pieces make the digest of both.
+pub proof fn digests_join(first: Digest, second: Digest, bytes: [u8], at: Int) {
+  require 0 <= at <= bytes.size <= 1 << 56, first.is_of(bytes[..at]), second.is_of(bytes[at..])
+
+  claim first.then(second).is_of(bytes)
+
+  checksums.checksums_join(bytes[..at], bytes[at..])
 }
 
 // Whether `open` would accept an archive, given its header, a digest of all but its checksum, and
 // that.
 pub fn accepts(header: [u8], digest: Digest, checksum: [u8]) -> Bool {
   require header.size == header_size, checksum.size == checksum_size
+
+  claim every sealed: List<u8> {
+    if sealed.size >= overhead
+        and sealed[..header_size] == header
+        and digest.is_of(sealed[..sealed.size - checksum_size])
+        and sealed[sealed.size - checksum_size..] == checksum {
+      result == is_intact(sealed)
+    }
+  }
 
   header.starts_with(signature)
     and digest.size >= header_size
