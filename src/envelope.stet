@@ -51,33 +51,33 @@ pub fn open(sealed: [u8]) -> [u8] fails Damage {
   sealed[header_size..end]
 }
 
-// The checksum of some of an archive's bytes, for a reader that never has them all at once.
-pub data Digest { checksum: u64, size: Size }
+// The checksum of an archive's bytes from `start` up to `end`, for a reader that never has them all
+// at once.
+pub data Digest { start: Size, end: Size, checksum: u64 } where start <= end
 
-pub spec fn Digest.is_of(self, bytes: [u8]) -> Bool {
-  @checksum == crc.crc64_of(0, bytes) and @size == bytes.size
+pub spec fn Digest.is_from(self, sealed: [u8]) -> Bool {
+  @end <= sealed.size and @checksum == crc.crc64_of(0, sealed[@start..@end])
 }
 
-pub fn Digest.of(bytes: [u8]) -> Digest {
-  claim result.is_of(bytes)
+pub fn Digest.of(bytes: [u8], start: Size) -> Digest {
+  require start + bytes.size <= 1 << 56
 
-  Digest { checksum: crc.crc64(0, bytes), size: bytes.size }
+  Digest { start, end: start + bytes.size, checksum: crc.crc64(0, bytes) }
 }
 
-pub fn Digest.then(self, next: Digest) -> Digest {
-  Digest {
-    checksum: checksums.joined(@checksum, next.checksum, next.size),
-    size: @size + next.size,
+// Returns none unless `next` begins where this ends.
+pub fn Digest.then(self, next: Digest) -> Digest? {
+  // The digests of two pieces make the digest of both.
+  claim every sealed: List<u8> {
+    if result is some(both) and @is_from(sealed) and next.is_from(sealed) { both.is_from(sealed) }
+  } by {
+    checksums.checksums_join(sealed[@start..@end], sealed[@end..next.end])
+    prove sealed[@start..@end] + sealed[@end..next.end] == sealed[@start..next.end]
   }
-}
 
-// The digests of two pieces make the digest of both.
-pub proof fn digests_join(first: Digest, second: Digest, bytes: [u8], at: Int) {
-  require 0 <= at <= bytes.size <= 1 << 56, first.is_of(bytes[..at]), second.is_of(bytes[at..])
-
-  claim first.then(second).is_of(bytes)
-
-  checksums.checksums_join(bytes[..at], bytes[at..])
+  if next.start != @end { return none }
+  checksum = checksums.joined(@checksum, next.checksum, next.end - next.start)
+  Digest { start: @start, end: next.end, checksum }
 }
 
 // Whether `open` would accept an archive, given its header, a digest of all but its checksum, and
@@ -88,15 +88,16 @@ pub fn accepts(header: [u8], digest: Digest, checksum: [u8]) -> Bool {
   claim every sealed: List<u8> {
     if sealed.size >= overhead
         and sealed[..header_size] == header
-        and digest.is_of(sealed[..sealed.size - checksum_size])
-        and sealed[sealed.size - checksum_size..] == checksum {
+        and digest.start == 0
+        and digest.is_from(sealed)
+        and sealed[digest.end..] == checksum {
       result == is_intact(sealed)
     }
   }
 
   header.starts_with(signature)
-    and digest.size >= header_size
-    and header.load_le64(signature.size) == u64(digest.size) + checksum_size
+    and digest.end >= header_size
+    and header.load_le64(signature.size) == u64(digest.end) + checksum_size
     and checksum.load_le64(0) == digest.checksum
 }
 

@@ -23,13 +23,14 @@ test "it's refused if any bit is flipped" {
 }
 
 test "digests of the pieces make the digest of the whole" (first: List<u8>, second: List<u8>) {
-  expect Digest.of(first).then(Digest.of(second)) == Digest.of(first + second)
+  expect Digest.of(first, 3).then(Digest.of(second, 3 + first.size)) == Digest.of(first + second, 3)
+  expect Digest.of(first, 3).then(Digest.of(second, each(2, 4) + first.size)) is none
 }
 
 test "a digest is accepted just when the whole would be" (rest: List<u8>, change: (u8, u8)?) {
   var sealed = seal([], rest)
   if change is some((at, byte)) { sealed[Int(at) % sealed.size] = byte }
   end = sealed.size - checksum_size
-  expect accepts(sealed[..header_size], Digest.of(sealed[..end]), sealed[end..])
+  expect accepts(sealed[..header_size], Digest.of(sealed[..end], 0), sealed[end..])
     == ((open(sealed).size >= 0) catch _ { false })
 }
