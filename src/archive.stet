@@ -81,6 +81,8 @@ pub type Front {
   decoder: Decoder,
   index: offsets.Index,
 }
+  claim @index.list_count == @article_count
+  claim if @renumbering is some(table) { table.count == @article_count }
 
 // The bytes of some of the lists: those from bit `first` of them all, up to bit `end`.
 pub data Window { bytes: [u8], first: Size, end: Size }
@@ -153,6 +155,8 @@ pub fn Front.read(contents: [u8]) -> (Front, [u8]) fails Damage {
 
 // The bit at which a segment's first list begins.
 pub fn Front.segment_start(self, segment: Size) -> Size fails Damage {
+  require segment < segment_count(@article_count)
+
   @index.span(u32(segment * lists_per_segment)).0
 }
 
@@ -224,10 +228,12 @@ pub simd fn Front.look_up(self, window: Window, list: Article, edit lookup: Look
 // Replaces `chain` with the heads of a list, its source, that one's source and so on.
 inline fn Front.follow_copies(self, window: Window, list: Article, edit chain: List<Head>)
     fails Damage {
+  proved require list < @article_count
+
   chain.clear()
   var next = list
   for copies in 0..=max_copies {
-    invariant chain.size == copies
+    invariant chain.size == copies, next <= list
 
     (at, end) = @index.span(next)
     head = @stream(window).read_head(next, window.cursor(at, end)) else return

@@ -2,6 +2,9 @@
 //
 // The offsets never decrease. Their low bits are stored in a row. The rest of offset i is stored by
 // setting bit `i + (offset >> low_width)` of a second row. Each row is padded to a whole byte.
+part offsets_proofs
+
+import cursor/low_bits { bit_at, number_at }
 import ./bits { Width }
 import ./envelope { Damage }
 
@@ -72,28 +75,82 @@ pub simd fn Lengths.stored(self) -> List<u8> {
 
 // A landmark is the position of the window that has its bit, times 64, plus the number of set bits
 // before it there.
-pub type Index { low: [u8], high: [u8], low_width: Width, stream_bits: Size, landmarks: List<Int> }
+pub type Index {
+  low: [u8],
+  high: [u8],
+  low_width: Width,
+  pub readonly list_count: u32,
+  pub readonly stream_bits: Size,
+  landmarks: List<Int>,
+}
+  claim ones_before(@high, 8 * @high.size) == @list_count + 1
+  claim 8 * @high.size <= @list_count + (@stream_bits >> @low_width) + 8
+  claim @landmarks.size * offsets_per_landmark > @list_count
+  claim every k, landmark in @landmarks { is_landmark(@high, k, landmark) }
+
+spec fn is_landmark(high: [u8], k: Int, landmark: Int) -> Bool {
+  0 <= landmark < 1 << 60
+    and ones_before(high, landmark / 64) + landmark % 64 == k * offsets_per_landmark
+}
+
+// Where list i begins, and the one before it ends.
+pub spec fn Index.start_of(self, i: Int) -> Int {
+  opaque
+  offset_in(@low, @high, @low_width, i)
+}
+
+spec fn offset_in(low: [u8], high: [u8], low_width: Width, i: Int) -> Int {
+  ((nth_one(high, i) - i) << low_width) + number_at(low, i * low_width, low_width)
+}
 
 pub simd fn Index.read(stored: [u8], list_count: u32, stream_bits: Size) -> Index fails Damage {
   require stored.size == stored_size(list_count, stream_bits)
 
-  shape = Shape.new(list_count, stream_bits)
-  high = stored[shape.low_size..]
-  var landmarks = List<Int>(), count = 0
-  for position in 0..high.size * 8 by window {
-    // A window is too small to hold two landmarks.
-    word = window_at(high, position)
-    to_skip = landmarks.size * offsets_per_landmark - count
-    if to_skip < word.count_ones() { landmarks.push(position * 64 + to_skip) }
-    count += word.count_ones()
+  spec expected = Shape.new(list_count, stream_bits)
+  claim succeeds
+    == (ones_before(stored[expected.low_size..], 8 * expected.high_size) == list_count + 1)
+  claim if succeeds {
+    result.list_count == list_count
+      and result.stream_bits == stream_bits
+      and result.low_width == expected.low_width
+      and result.low == stored[..expected.low_size]
+      and result.high == stored[expected.low_size..]
   }
 
+  claim never panics
+
+  shape = Shape.new(list_count, stream_bits)
+  high = stored[shape.low_size..]
+  var landmarks = List<Int>(), count = 0, position = 0
+  while position < high.size * 8 {
+    invariant 0 <= position <= high.size * 8 + window, count == ones_before(high, position)
+    invariant count <= landmarks.size * offsets_per_landmark < count + offsets_per_landmark
+    invariant every k, landmark in landmarks { is_landmark(high, k, landmark) }
+
+    // A window is too small to hold two landmarks.
+    word = window_at(high, position)
+    proof ones_grow(high, position, position + window)
+    to_skip = landmarks.size * offsets_per_landmark - count
+    if to_skip < word.count_ones() { landmarks.push(position * 64 + to_skip) }
+    (count, position) = (count + word.count_ones(), position + window)
+  }
+
+  proof no_ones_between(high, 8 * high.size, position)
   if count != Int(list_count) + 1 { fail :malformed }
-  Index { low: stored[..shape.low_size], high, low_width: shape.low_width, stream_bits, landmarks }
+  low = stored[..shape.low_size]
+  Index { low, high, low_width: shape.low_width, list_count, stream_bits, landmarks }
 }
 
 // Returns the offsets of the start and the end of a list.
 pub inline fn Index.span(self, list: u32) -> (Size, Size) fails Damage {
+  proved require list < @list_count
+  claim succeeds == (@start_of(list) <= @start_of(list + 1) <= @stream_bits)
+  claim if succeeds {
+    result.0 == @start_of(list) and result.1 == @start_of(list + 1)
+  }
+
+  claim never panics
+
   first = @position_of(list)
   start = @offset(list, first)
   end = @offset(list + 1, @find_next(first + 1))
@@ -103,17 +160,46 @@ pub inline fn Index.span(self, list: u32) -> (Size, Size) fails Damage {
 
 // Returns the offsets of `count` lists from `first` on, and of the end of the last.
 pub simd fn Index.offsets(self, first: u32, count: u32) -> List<Size> fails Damage {
+  require Int(first) + count <= @list_count
+
+  claim succeeds == every i in 0..count + 1 {
+    @start_of(first + i) <= @stream_bits
+      and (i == 0 or @start_of(first + i - 1) <= @start_of(first + i))
+  }
+
+  claim if succeeds {
+    result.size == count + 1 and every i, offset in result { offset == @start_of(first + i) }
+  }
+
+  claim never panics
+
   var found = List.filled(Int(count) + 1, Size(0)), previous = 0
   var position = @position_of(first), word = window_at(@high, position)
-  for i in 0..=count {
-    if word == 0 {
-      position = @find_next(position + window)
-      word = window_at(@high, position)
+  spec var passed = 0
+  for i in 0..Int(count) + 1 {
+    invariant found.size == count + 1, previous == if i == 0 { 0 } else { @start_of(first + i - 1) }
+    invariant every k in 0..i {
+      found[k] == @start_of(first + k)
+        and found[k] <= @stream_bits
+        and (k == 0 or @start_of(first + k - 1) <= @start_of(first + k))
     }
 
+    invariant 0 <= position < 8 * @high.size, is_rest_of_window(word, @high, position, passed)
+    invariant ones_before(@high, position + passed) == first + i
+
+    if word == 0 {
+      proof none_left_in_window(@high, position, passed)
+      position = @find_next(position + window)
+      word = window_at(@high, position)
+      spec passed = 0
+    }
+
+    prove word != 0
+    proof next_in_window(word, @high, position, passed)
     offset = @offset(first + u32(i), position + word.trailing_zeros())
     if not (previous <= offset <= @stream_bits) { fail :malformed }
     (found[i], previous) = (offset, offset)
+    spec passed = word.trailing_zeros() + 1
     word &= word - 1
   }
 
@@ -122,43 +208,87 @@ pub simd fn Index.offsets(self, first: u32, count: u32) -> List<Size> fails Dama
 
 // Returns the position of an offset's bit in the high row.
 inline fn Index.position_of(self, i: u32) -> Int {
+  proved require i <= @list_count
+  claim is_one(@high, i, result)
+  claim never panics
+
   landmark = @landmarks[i / offsets_per_landmark]
   @find(landmark >> 6, (landmark & 63) + i % offsets_per_landmark)
 }
 
 // Returns the position of a set bit in the high row, after passing over `to_skip` others.
 inline fn Index.find(self, from: Int, to_skip: Int) -> Int {
-  var left = to_skip
-  for position in from..@high.size * 8 by window {
+  spec wanted = ones_before(@high, from) + to_skip
+  proved require from >= 0, to_skip >= 0, wanted <= @list_count
+  claim is_one(@high, wanted, result)
+  claim never panics
+
+  var left = to_skip, position = from
+  while position < @high.size * 8 {
+    invariant position >= 0, left >= 0, ones_before(@high, position) + left == wanted
+
     word = window_at(@high, position)
-    if left < word.count_ones() { return position + find_one(word, left) }
-    left -= word.count_ones()
+    if left < word.count_ones() {
+      found = find_one(word, left)
+      proof ones_in_window(word, @high, position, found)
+      return position + found
+    }
+
+    (left, position) = (left - word.count_ones(), position + window)
   }
 
+  proof ones_grow(@high, 8 * @high.size, position)
   panic("there's a set bit for each offset, since they were counted")
 }
 
 inline fn Index.find_next(self, from: Int) -> Int {
+  proved require 0 <= from < 1 << 60, ones_before(@high, from) <= @list_count
+  claim is_one(@high, ones_before(@high, from), result)
+  claim never panics
+
   word = window_at(@high, from)
+  proof if word != 0 { next_in_window(word, @high, from, 0) }
   if word != 0 { from + word.trailing_zeros() } else { @find(from, 0) }
 }
 
 inline fn Index.offset(self, i: u32, position: Int) -> Int {
+  proved require is_one(@high, i, position)
+  claim result == @start_of(i), result >= 0
+  claim never panics
+
+  proof only_one(@high, i, position)
+  proof ones_grow(@high, position, 8 * @high.size)
+  prove 0 <= position - i <= (@stream_bits >> @low_width) + 8
   ((position - i) << @low_width) + bits.field(@low, i, @low_width)
 }
 
 inline fn window_at(bytes: [u8], position: Int) -> u64 {
-  bits.peek(bytes, position) & ((u64(1) << window) - 1)
+  proved require position >= 0
+  claim is_rest_of_window(result, bytes, position, 0)
+  claim result.count_ones() == ones_before(bytes, position + window) - ones_before(bytes, position)
+
+  word = bits.peek(bytes, position) & ((u64(1) << window) - 1)
+  proof ones_in_window(word, bytes, position, window)
+  word
 }
 
 // It halves the range six times, which takes no branch.
 inline fn find_one(word: u64, to_skip: Int) -> Int {
+  proved require 0 <= to_skip < word.count_ones()
+  claim has_bit(word, result), ones_below(word, result) == to_skip
+
   var position = 0, left = to_skip
-  for width in [32, 16, 8, 4, 2, 1] {
+  for step, width in [32, 16, 8, 4, 2, 1] {
+    invariant 0 <= position <= 64 - (64 >> step), left >= 0
+    invariant ones_below(word, position) + left == to_skip
+    invariant to_skip < ones_below(word, position + (64 >> step))
+
+    proof ones_in_field(word, position, width)
     below = ((word >> position) & ((u64(1) << width) - 1)).count_ones()
     is_above = Int(left >= below)
     (position, left) = (position + is_above * width, left - is_above * below)
   }
 
+  proof one_more_bit(word, position)
   position
 }
