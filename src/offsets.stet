@@ -33,36 +33,91 @@ pub fn stored_size(list_count: u32, stream_bits: Size) -> Int {
 }
 
 // The size in bits of each list so far, in two bytes. `huge` has those that don't fit, in order.
-pub type Lengths { small: List<u16> = [], huge: List<Size> = [], pub readonly total: Size = 0 }
+pub type Lengths {
+  small: List<u16> = [],
+  huge: List<Size> = [],
+  pub readonly total: Size = 0,
+  pub readonly all: ProofOnly<List<Size>> = proof_only([]),
+}
+  claim @small == @all.map(length => u16(min(length, Int(is_huge))))
+  claim @huge == @all.filter(length => length >= is_huge)
+  claim @total == @all.sum()
 
 const is_huge = u16.max_value()
 
-pub fn Lengths.new() -> Lengths { Lengths {} }
+pub fn Lengths.new() -> Lengths {
+  claim result.all.is_empty()
+
+  Lengths {}
+}
 
 pub fn Lengths.count(self) -> Size { @small.size }
 
 pub inline fn Lengths.push(edit self, length: Size) {
+  claim @all == old @all + [length]
+
   @small.push(u16(min(length, Int(is_huge))))
   if length >= is_huge { @huge.push(length) }
   @total += length
+  @all = proof_only(@all + [length])
 }
 
 pub fn Lengths.append(edit self, other: Lengths) {
+  claim @all == old @all + other.all
+
   @small.extend(other.small)
   @huge.extend(other.huge)
   @total += other.total
+  @all = proof_only(@all + other.all)
+}
+
+// The size of all the lists before list i.
+pub spec fn Lengths.start_of(self, i: Int) -> Int {
+  opaque
+
+  claim 0 <= result <= @total
+
+  @all[..i.clamp(0, @all.size)].sum()
+}
+
+// The position of each offset's bit in the high row.
+spec fn Lengths.positions(self, low_width: Width) -> [Int] {
+  range_list(0, @count() + 1).map(i => i + (@start_of(i) >> low_width))
+}
+
+pub spec fn Lengths.is_stored_as(self, stored: [u8]) -> Bool {
+  if @count() > u32.max_value() { return false }
+  Shape { low_width, low_size, high_size } = Shape.new(u32(@count()), @total)
+  stored.size == low_size + high_size
+    and (every i in 0..@count() + 1 {
+      number_at(stored[..low_size], i * low_width, low_width) == @start_of(i) % (1 << low_width)
+    })
+    and has_ones_at(stored[low_size..], @positions(low_width))
 }
 
 pub simd fn Lengths.stored(self) -> List<u8> {
+  claim @is_stored_as(result)
+
   shape = Shape.new(u32(@count()), @total)
+  width = shape.low_width
   var low = bits.Writer.new(), high = List.filled(shape.high_size, u8(0))
   var offset = 0, huge_count = 0
-  for i in 0..=@count() {
-    low.put(bits.lowest(u64(offset), shape.low_width), shape.low_width)
-    position = i + (offset >> shape.low_width)
-    high[position >> 3] |= u8(1) << (position & 7)
+  spec positions = @positions(width)
+  for i in 0..@count() + 1 {
+    invariant offset == @start_of(i), low.bit_count() == i * width
+    invariant huge_count == @all[..min(i, @count())].count(length => length >= is_huge)
+    invariant every k in 0..i { low.number(k * width, width) == @start_of(k) % (1 << width) }
+    invariant high.size == shape.high_size, has_ones_at(high, positions[..i])
 
-    length = @small.get(i) else break
+    prove every k in 0..i { k * width + width <= i * width }
+    prove bits.lowest(u64(offset), width) == offset % (1 << width)
+    low.put(bits.lowest(u64(offset), width), width)
+    prove positions[..i + 1] == positions[..i] + [i + (offset >> width)]
+    set_one(edit high, i + (offset >> width), proof_only(positions[..i]))
+
+    proof @next_start(i)
+    length = @small.get(i) else continue
+    proof if length == is_huge { @next_huge(i) }
     offset += if length == is_huge {
       @huge[replace(edit huge_count, huge_count + 1)]
     } else {
@@ -70,7 +125,52 @@ pub simd fn Lengths.stored(self) -> List<u8> {
     }
   }
 
-  low.finish() + high
+  prove every k in 0..@count() + 1 { k * width + width <= low.bit_count() }
+  prove positions[..@count() + 1] == positions
+  low_row = low.finish()
+  prove (low_row + high)[..shape.low_size] == low_row, (low_row + high)[shape.low_size..] == high
+  low_row + high
+}
+
+inline fn set_one(edit row: [u8], position: Int, earlier: ProofOnly<List<Int>>) {
+  proved require has_ones_at(row, earlier)
+  claim has_ones_at(row, earlier + [position])
+
+  row[position >> 3] |= u8(1) << (position & 7)
+  prove every at in 0..8 * row.size {
+    bit_at(row, at) == if at == position { 1 } else { bit_at(old row, at) }
+  }
+}
+
+// A stored index reads back, and has each list's start and end.
+pub proof fn index_reads_back(lengths: Lengths, stored: [u8]) {
+  require lengths.is_stored_as(stored)
+
+  spec count = u32(lengths.count())
+  claim Index.read(stored, count, lengths.total) succeeds
+  claim every list in 0..count {
+    Index.read(stored, count, lengths.total).span(u32(list)) returns (start, end)
+      and start == lengths.all[..list].sum()
+      and end == start + lengths.all[list]
+  }
+
+  Shape { low_width, low_size, high_size } = Shape.new(count, lengths.total)
+  (high, positions) = (stored[low_size..], lengths.positions(low_width))
+  prove every i in 1..count + 1 { positions[i - 1] < positions[i] } by { lengths.next_start(i - 1) }
+  all_ones_found(high, positions)
+  index = Index.read(stored, count, lengths.total)
+  prove every i in 0..count + 1 { index.start_of(i) == lengths.start_of(i) } by {
+    only_one(high, i, positions[i])
+    prove nth_one(high, i) - i == lengths.start_of(i) >> low_width
+    prove index.start_of(i) == offset_in(stored[..low_size], high, low_width, i)
+    parts_join(lengths.start_of(i), low_width)
+  }
+
+  prove every i in 0..count {
+    lengths.start_of(i + 1) == lengths.start_of(i) + lengths.all[i]
+  } by {
+    lengths.next_start(i)
+  }
 }
 
 // A landmark is the position of the window that has its bit, times 64, plus the number of set bits

@@ -114,3 +114,47 @@ proof fn next_in_window(word: u64, row: [u8], position: Int, passed: Int) {
 
   no_ones_between(row, position + passed, position + next)
 }
+
+// Whether these bits of the row are set, and no others.
+spec fn has_ones_at(row: [u8], positions: [Int]) -> Bool {
+  (every position in positions { 0 <= position < 8 * row.size })
+    and every at in 0..8 * row.size { (bit_at(row, at) == 1) == positions.has(at) }
+}
+
+proof fn all_ones_found(row: [u8], positions: [Int]) {
+  require has_ones_at(row, positions), positions.size > 0
+  require every i in 1..positions.size { positions[i - 1] < positions[i] }
+
+  claim every n, position in positions { is_one(row, n, position) }
+  claim ones_before(row, 8 * row.size) == positions.size
+
+  prove every j in 0..positions.size {
+    every i in 0..j { positions[i] < positions[j] }
+  }
+
+  prove every n in 0..positions.size { is_one(row, n, positions[n]) } by {
+    no_ones_between(row, if n == 0 { 0 } else { positions[n - 1] + 1 }, positions[n])
+  }
+
+  no_ones_between(row, positions[positions.size - 1] + 1, 8 * row.size)
+}
+
+proof fn Lengths.next_start(self, i: Int) {
+  require i >= 0
+
+  claim @start_of(i + 1) == @start_of(i) + (@all.get(i) else 0)
+}
+
+proof fn Lengths.next_huge(self, i: Int) {
+  require 0 <= i < @all.size, @all[i] >= is_huge
+
+  claim @huge.get(@all[..i].count(length => length >= is_huge)) == @all[i]
+
+  prove @all == @all[..i] + [@all[i]] + @all[i + 1..]
+}
+
+proof fn parts_join(offset: Int, low_width: Width) {
+  require offset >= 0
+
+  claim ((offset >> low_width) << low_width) + offset % (1 << low_width) == offset
+}
