@@ -37,11 +37,10 @@ inline fn top_of(token: Token) -> u32 {
   u32(if token < 16 { token } else { 4 + token % 4 })
 }
 
-inline fn number_of(token: Token, raw: u32) -> u32 { (top_of(token) <<% raw_width(token)) | raw }
+inline fn raw_bits(number: u32) -> u32 {
+  claim result == number % (1 << raw_width(token_of(number)))
 
-// Splitting a number into a token and raw bits loses nothing.
-pub proof fn tokens_are_exact(number: u32) {
-  claim number_of(token_of(number), bits.lowest(number, raw_width(token_of(number)))) == number
+  bits.lowest(number, raw_widths[u64(number).bit_width()])
 }
 
 // How often each token comes up in each context.
@@ -95,8 +94,7 @@ pub fn Encoder.fitted_to(tally: Tally) -> Encoder {
 pub inline fn Encoder.put(self, edit writer: bits.Writer, context: Context, number: u32) {
   code = @codes[context * token_count + token_of(number)]
   if code.length == 0 { panic("this number wasn't in the tally") }
-  raw = bits.lowest(number, raw_widths[u64(number).bit_width()])
-  writer.put((u64(raw) << code.length) | code.bits, code.width)
+  writer.put((u64(raw_bits(number)) << code.length) | code.bits, code.width)
 }
 
 // Returns how many bits `put` would write for all the numbers in a tally.
@@ -187,6 +185,32 @@ fn entry_for(token: Token, length: Length) -> Entry {
   u16(length) | (u16(top_of(token)) << 4) | (u16(raw_width(token)) << 8)
 }
 
+inline fn length_in(entry: Entry) -> Int { Int(entry & 15) }
+
+inline fn raw_width_in(entry: Entry) -> Width { Int((entry >> 8) & 31) }
+
+// Returns the number that a word begins with, given the entry for its code.
+inline fn number_of(entry: Entry, word: u64) -> u32 {
+  width = raw_width_in(entry)
+  (u32((entry >> 4) & 15) <<% width) | bits.lowest(word >> length_in(entry), width)
+}
+
+// Splitting a number into a token and raw bits loses nothing: its token's entry joins them again,
+// and takes just the bits that they were written in.
+pub proof fn tokens_are_exact(number: u32, length: Length, word: u64) {
+  spec token = token_of(number)
+
+  require bits.lowest(word >> length, raw_width(token)) == raw_bits(number)
+
+  spec entry = entry_for(token, length)
+  claim length_in(entry) == length, raw_width_in(entry) == raw_width(token)
+  claim number_of(entry, word) == number
+
+  prove length_in(entry) == length, raw_width_in(entry) == raw_width(token)
+  prove u32((entry >> 4) & 15) == top_of(token)
+  prove (top_of(token) <<% raw_width(token)) | raw_bits(number) == number
+}
+
 pub type Decoder { entries: List<Entry> } where entries.size == context_count << max_length
 
 // Reads what `Encoder.stored` wrote, and returns the bytes after it too.
@@ -223,13 +247,43 @@ pub data Cursor { at: Size, end: Size }
 
 pub inline fn Cursor.is_at_end(self) -> Bool { @at >= @end }
 
+// What's left to read, as proofs see it: a word for each bit, of the bits from there on. So it says
+// nothing of where in the stream those are.
+pub spec fn Cursor.words(self, stream: [u8]) -> [u64] {
+  opaque
+
+  claim result.size == max(@end - @at, 0)
+
+  range_list(@at, @end).map(position => bits.word_from(stream, position))
+}
+
+// The first number in these words, and the words after it.
+pub spec fn Decoder.first_in(self, words: [u64], context: Context) -> (u32, [u64]) fails Damage {
+  opaque
+
+  claim if succeeds { result.1.size < words.size }
+
+  word = words.first() else fail :malformed
+  entry = @entries[(context << max_length) + bits.lowest(word, max_length)]
+  size = length_in(entry) + raw_width_in(entry)
+  if length_in(entry) == 0 or size > words.size { fail :malformed }
+  (number_of(entry, word), words[size..])
+}
+
 pub inline fn Decoder.next(self, stream: [u8], edit cursor: Cursor, context: Context) -> u32
     fails Damage {
+  spec words = (old cursor).words(stream)
+  claim succeeds == (@first_in(words, context) succeeds)
+  claim if succeeds {
+    result == @first_in(words, context).0 and cursor.words(stream) == @first_in(words, context).1
+  }
+
+  claim cursor.end == old cursor.end, if succeeds { old cursor.at < cursor.at <= cursor.end }
+
   word = bits.peek(stream, cursor.at)
   entry = @entries[(context << max_length) + bits.lowest(word, max_length)]
-  (length, width) = (Int(entry & 15), Int((entry >> 8) & 31))
-  after = cursor.at + length + width
-  if length == 0 or after > cursor.end { fail :malformed }
+  after = cursor.at + length_in(entry) + raw_width_in(entry)
+  if length_in(entry) == 0 or after > cursor.end { fail :malformed }
   cursor.at = after
-  (u32((entry >> 4) & 15) <<% width) | bits.lowest(word >> length, width)
+  number_of(entry, word)
 }

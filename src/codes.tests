@@ -22,8 +22,9 @@ test "every token has a code, however lopsided the counts are" {
   var tally = Tally.new(), numbers = List<(Context, u32)>()
   for token in 0..token_count {
     tally.counts[token] = 1 << (token / 3)
-    numbers.push((0, number_of(token, 0)))
-    numbers.push((0, number_of(token, bits.lowest(u64.max_value(), raw_width(token)))))
+    lowest = top_of(token) << raw_width(token)
+    numbers.push((0, lowest))
+    numbers.push((0, lowest | bits.lowest(u64.max_value(), raw_width(token))))
   }
 
   expect numbers.last() == (0, u32.max_value())
