@@ -234,6 +234,7 @@ inline fn Front.follow_copies(self, window: Window, list: Article, edit chain: L
   var next = list
   for copies in 0..=max_copies {
     invariant chain.size == copies, next <= list
+    invariant every head in chain { head.article <= list }
 
     (at, end) = @index.span(next)
     head = @stream(window).read_head(next, window.cursor(at, end)) else return

@@ -14,6 +14,8 @@
 //
 // A gap is how many numbers are passed over. Working outward from the article keeps the gaps small
 // once related articles are close together.
+part lists_spec
+
 import masks
 import sorted/numbers { sort_u32s }
 import ./codes { Context, Cursor, Decoder, Tally }
@@ -172,6 +174,17 @@ pub data Head { article: Article, distance: u32, rest: Cursor } where distance <
 
 // Returns none if the list is empty.
 pub inline fn Stream.read_head(self, article: Article, whole: Cursor) -> Head? fails Damage {
+  spec words = whole.words(@bytes)
+  claim succeeds
+    == (words.is_empty() or (distance_in(@decoder, words) returns (found, _) and found <= article))
+  claim if succeeds { (result is none) == words.is_empty() }
+  claim if succeeds and result is some(head) {
+    head.article == article
+      and head.distance == distance_in(@decoder, words).0
+      and head.rest.words(@bytes) == distance_in(@decoder, words).1
+      and head.rest.at <= head.rest.end
+  }
+
   claim never panics
 
   if whole.is_at_end() { return none }
@@ -186,8 +199,14 @@ pub data Place { start: Size, end: Size }
 
 // Space to read lists in, one after another. The first `size` items are in use.
 pub type Reader { links: List<Article> = [], size: Size = 0 }
+  claim @size <= @links.size
+
+// All the links that have been read.
+pub spec fn Reader.all(self) -> [Article] { @links[..@size] }
 
 pub fn Reader.new(likely_size: Size = 0) -> Reader {
+  claim result.end() == 0
+
   var reader = Reader {}
   reader.links.reserve(likely_size)
   reader
@@ -202,10 +221,17 @@ pub inline fn Reader.links_at(self, place: Place) -> edit [Article] {
 }
 
 pub fn Reader.finish(take self) -> List<Article> {
+  claim result == @all()
+
   size = @size
   var links = take @links
   links.truncate(size)
   links
+}
+
+// The links of a list, given its source's.
+pub spec fn Stream.links_of(self, head: Head, source: [Article]) -> [Article] fails Damage {
+  links_in(@decoder, head.rest.words(@bytes), head.article, head.distance, source, @article_count)
 }
 
 // A short run is copied as this many links, of which the later ones are then overwritten.
@@ -218,6 +244,13 @@ const short_run = 8
 // be wasted, since they have to be sorted anyway once they have their original numbers.
 pub inline fn Reader.read(edit self, stream: Stream, head: Head, source: Place) fails Damage {
   require source.start <= source.end <= @size, head.rest.at <= head.rest.end
+  proved require head.article < stream.article_count
+
+  spec before = (old self).all()
+  claim succeeds == (stream.links_of(head, before[source.start..source.end]) succeeds)
+  claim if succeeds {
+    @all() == before + stream.links_of(head, before[source.start..source.end])
+  }
 
   claim never panics
 
@@ -238,7 +271,7 @@ pub inline fn Reader.read(edit self, stream: Stream, head: Head, source: Place) 
 fn make_room(edit links: List<Article>, needed: Int) {
   require 0 <= needed < 1 << 60
 
-  claim links.size >= needed
+  claim links.size >= needed, (old links).is_prefix_of(links)
 
   links.grow_to(needed + min(needed, 4096), 0)
 }
@@ -251,28 +284,60 @@ inline fn Stream.read_runs(
   source: Place,
   start: Size,
 ) -> Size fails Damage {
-  proved require source.start <= source.end
+  proved require source.start <= source.end <= start
+  proved require start + (source.end - source.start) + short_run <= links.size
+
+  spec offered = (old links)[source.start..source.end]
+  spec whole = copied_in(@decoder, (old cursor).words(@bytes), offered)
+  claim succeeds == (whole succeeds)
+  claim if succeeds {
+    start <= result <= start + offered.size
+      and links[..result] == (old links)[..start] + whole.0
+      and cursor.words(@bytes) == whole.1
+      and old cursor.at <= cursor.at <= cursor.end == old cursor.end
+  }
+
+  claim never panics
 
   run_count = Int(@decoder.next(@bytes, edit cursor, run_count_context))
   var from = source.start, to = start
   for i in 0..run_count {
     invariant source.start <= from <= source.end, start <= to <= start + (from - source.start)
+    invariant old cursor.at <= cursor.at <= cursor.end == old cursor.end
+    invariant links[..start] == (old links)[..start]
+
+    spec later = copied_from(
+      @decoder,
+      cursor.words(@bytes),
+      offered[from - source.start..],
+      u32(i),
+      u32(run_count),
+    )
+
+    invariant (whole succeeds) == (later succeeds)
+    invariant if whole succeeds { whole.0 == links[start..to] + later.0 and whole.1 == later.1 }
 
     run = Int(i > 0) + @decoder.next(@bytes, edit cursor, run_context(i))
     if run > source.end - from { fail :malformed }
 
     // A run that's skipped is copied too, and then overwritten, which saves a branch.
     kept = if i & 1 == 0 { run } else { 0 }
+    prove links[from..from + kept] == offered[from - source.start..][..kept]
     copy_run(edit links, from, to, kept)
     (from, to) = (from + run, to + kept)
   }
 
   rest = if run_count & 1 == 0 { source.end - from } else { 0 }
+  prove links[from..from + rest] == offered[from - source.start..][..rest]
   copy_run(edit links, from, to, rest)
   to + rest
 }
 
 inline fn copy_run(edit links: [Article], from: Size, to: Size, count: Size) {
+  proved require from + count <= to, to + count + short_run <= links.size
+  claim links[..to + count] == (old links)[..to] + (old links)[from..from + count]
+  claim never panics
+
   links.copy_items(from, to, short_run)
   if count > short_run { links.copy_items(from, to, count) }
 }
@@ -284,29 +349,74 @@ inline fn Stream.read_leftovers(
   head: Head,
   edit leftovers: [Article],
 ) -> Size fails Damage {
-  first_bit = cursor.at
-  var count = Int(@decoder.next(@bytes, edit cursor, below_count_context(head.distance)))
+  proved require leftovers.size >= min(cursor.end - cursor.at, @article_count)
+  proved require head.article < @article_count
+
+  spec whole =
+    leftovers_in(@decoder, (old cursor).words(@bytes), head.article, head.distance, @article_count)
+  claim succeeds == (whole succeeds)
+  claim if succeeds { result <= leftovers.size and leftovers[..result] == whole }
+  claim never panics
+
+  count = Int(@decoder.next(@bytes, edit cursor, below_count_context(head.distance)))
   if count > leftovers.size { fail :malformed }
-  var edge = head.article, context: Context = first_gap_context
-  var unread = count
+  @read_below(edit cursor, head.article, edit leftovers[..count])
+  count + @read_above(edit cursor, head.article, edit leftovers[count..])
+}
+
+// Fills `links` with the leftovers below the article.
+inline fn Stream.read_below(self, edit cursor: Cursor, article: Article, edit links: [Article])
+    fails Damage {
+  spec whole =
+    links_below(@decoder, (old cursor).words(@bytes), article, first_gap_context, links.size)
+  claim succeeds == (whole succeeds)
+  claim if succeeds { links == whole.0 and cursor.words(@bytes) == whole.1 }
+  claim never panics
+
+  var edge = article, context: Context = first_gap_context
+  var unread = links.size
   while unread > 0 {
-    invariant count - unread <= Int(head.article) - edge, count - unread <= cursor.at - first_bit
+    spec later = links_below(@decoder, cursor.words(@bytes), edge, context, unread)
+
+    invariant unread <= links.size, (whole succeeds) == (later succeeds)
+    invariant if whole succeeds { whole.0 == later.0 + links[unread..] and whole.1 == later.1 }
 
     gap = @decoder.next(@bytes, edit cursor, context)
     if gap >= edge { fail :malformed }
     (edge, context) = (edge - 1 - gap, context_after(gap))
     unread -= 1
-    leftovers[unread] = edge
+    links[unread] = edge
   }
+}
 
-  (edge, context) = (head.article, first_gap_context)
+// Reads the other leftovers, and returns how many there are.
+inline fn Stream.read_above(
+  self,
+  edit cursor: Cursor,
+  article: Article,
+  edit links: [Article],
+) -> Size fails Damage {
+  proved require links.size >= min(cursor.end - cursor.at, @article_count - article)
+
+  spec whole =
+    links_from(@decoder, (old cursor).words(@bytes), article, first_gap_context, @article_count)
+  claim succeeds == (whole succeeds)
+  claim if succeeds { result <= links.size and links[..result] == whole }
+  claim never panics
+
+  var edge = article, context: Context = first_gap_context, count: Size = 0
   while not cursor.is_at_end() {
     // So there's room for another, if it has bits of its own and is an article.
-    invariant 0 <= count <= edge, count <= cursor.at - first_bit
+    invariant count + max(min(cursor.end - cursor.at, @article_count - edge), 0) <= links.size
+
+    spec later = links_from(@decoder, cursor.words(@bytes), edge, context, @article_count)
+
+    invariant (whole succeeds) == (later succeeds)
+    invariant if whole succeeds { whole == links[..count] + later }
 
     gap = @decoder.next(@bytes, edit cursor, context)
     if Int(edge) + gap >= @article_count { fail :malformed }
-    leftovers[count] = edge + gap
+    links[count] = edge + gap
     count += 1
     (edge, context) = (edge + gap + 1, context_after(gap))
   }
@@ -316,8 +426,18 @@ inline fn Stream.read_leftovers(
 
 // Puts a list's links in ascending order. None may be both copied and left over.
 pub inline fn sort(edit links: [Article]) fails Damage {
+  claim succeeds == (in_order(old links) succeeds)
+  claim if succeeds { links == in_order(old links) }
+  claim never panics
+
   sort_u32s(edit links)
   var repeats = 0
-  for i in 1..links.size { repeats += Int(links[i - 1] == links[i]) }
+  for i in 1..links.size {
+    invariant 0 <= repeats <= i,
+      (repeats > 0) == any k in 1..min(i, links.size) { links[k - 1] == links[k] }
+
+    repeats += Int(links[i - 1] == links[i])
+  }
+
   if repeats > 0 { fail :malformed }
 }

@@ -1,0 +1,117 @@
+// What a list's bits mean, said plainly, for the claims in lists.stet. None of this is run.
+part of lists
+
+// Returns a list's distance, and the words after it.
+pub spec fn distance_in(decoder: Decoder, words: [u64]) -> (u32, [u64]) fails Damage {
+  decoder.first_in(words, distance_context)
+}
+
+// The links of a list, given the words after its distance, and its source's links. The copied ones
+// come first, and then the leftovers.
+pub spec fn links_in(
+  decoder: Decoder,
+  words: [u64],
+  article: Article,
+  distance: u32,
+  source: [Article],
+  article_count: u32,
+) -> [Article] fails Damage {
+  opaque
+
+  (copied, rest) = if distance > 0 {
+    copied_in(decoder, words, source)
+  } else {
+    (source[..0], words)
+  }
+
+  copied + leftovers_in(decoder, rest, article, distance, article_count)
+}
+
+// Returns the words after the runs too.
+spec fn copied_in(decoder: Decoder, words: [u64], source: [Article]) -> ([Article], [u64])
+    fails Damage {
+  opaque
+
+  (run_count, rest) = decoder.first_in(words, run_count_context)
+  copied_from(decoder, rest, source, 0, run_count)
+}
+
+// What's copied by run i and those after it, from what's left of the source.
+spec fn copied_from(
+  decoder: Decoder,
+  words: [u64],
+  source: [Article],
+  i: u32,
+  run_count: u32,
+) -> ([Article], [u64]) fails Damage {
+  decreases run_count - i
+
+  if i >= run_count {
+    return (if i % 2 == 0 { source } else { source[..0] }, words)
+  }
+
+  (number, rest) = decoder.first_in(words, run_context(i))
+  run = number + Int(i > 0)
+  if run > source.size { fail :malformed }
+  (later, after) = copied_from(decoder, rest, source[run..], i + 1, run_count)
+  (if i % 2 == 0 { source[..run] + later } else { later }, after)
+}
+
+spec fn leftovers_in(
+  decoder: Decoder,
+  words: [u64],
+  article: Article,
+  distance: u32,
+  article_count: u32,
+) -> [Article] fails Damage {
+  opaque
+
+  (count, rest) = decoder.first_in(words, below_count_context(distance))
+  (below, after) = links_below(decoder, rest, article, first_gap_context, count)
+  below + links_from(decoder, after, article, first_gap_context, article_count)
+}
+
+// The next `count` leftovers, which go down from `edge`. They're returned in ascending order.
+spec fn links_below(
+  decoder: Decoder,
+  words: [u64],
+  edge: u32,
+  context: Context,
+  count: Int,
+) -> ([Article], [u64]) fails Damage {
+  decreases words.size
+  claim if succeeds { count <= edge and count <= words.size - result.1.size }
+
+  if count <= 0 { return ([], words) }
+  (gap, rest) = decoder.first_in(words, context)
+  if gap >= edge { fail :malformed }
+  link = u32(edge - 1 - gap)
+  (lower, after) = links_below(decoder, rest, link, context_after(gap), count - 1)
+  (lower + [link], after)
+}
+
+// The remaining leftovers, which go up from `edge`.
+spec fn links_from(
+  decoder: Decoder,
+  words: [u64],
+  edge: u32,
+  context: Context,
+  article_count: u32,
+) -> [Article] fails Damage {
+  decreases words.size
+
+  if words.is_empty() { return [] }
+  (gap, rest) = decoder.first_in(words, context)
+  if edge + gap >= article_count { fail :malformed }
+  link = u32(edge + gap)
+  [link] + links_from(decoder, rest, link + 1, context_after(gap), article_count)
+}
+
+// The same links in ascending order. None may be there twice.
+pub spec fn in_order(links: [Article]) -> [Article] fails Damage {
+  opaque
+
+  ascending = numbers.sorted_copy(links)
+  if any i in 1..ascending.size { ascending[i - 1] == ascending[i] } { fail :malformed }
+  ascending
+}
