@@ -14,7 +14,7 @@
 //
 // A gap is how many numbers are passed over. Working outward from the article keeps the gaps small
 // once related articles are close together.
-part lists_spec
+part lists_spec, lists_proofs
 
 import masks
 import sorted/numbers { sort_u32s }
@@ -139,31 +139,65 @@ inline fn gap_bits(block: [Article], chosen: u32) -> u32 {
 // If the distance is 0, the runs are ignored, and all the list's links are leftovers.
 pub data Spelling { article: Article, distance: u32, runs: [u32], leftovers: [Article] }
 
-pub inline fn Spelling.each_number(self, emit: fn(Context, u32)) {
-  Spelling { article, distance, runs, leftovers } = self
-  if distance == 0 and leftovers.is_empty() { return }
+// Passes each number to `emit`, and tells proofs which they were.
+pub inline fn Spelling.each_number(self, emit: fn(Context, u32)) -> Emitted {
+  claim result == @numbers()
 
-  emit(distance_context, distance)
+  Spelling { article, distance, runs, leftovers } = self
+  var emitted: Emitted = proof_only([])
+  if distance == 0 and leftovers.is_empty() { return emitted }
+
+  say(emit, distance_context, distance, edit emitted)
   if distance > 0 {
-    emit(run_count_context, u32(runs.size))
-    for i, run in runs { emit(run_context(i), run - u32(i > 0)) }
+    say(emit, run_count_context, u32(runs.size), edit emitted)
+    spec before_runs = emitted
+    for i, run in runs {
+      invariant emitted + run_numbers(runs, i) == before_runs + run_numbers(runs, 0)
+
+      say(emit, run_context(i), run - u32(i > 0), edit emitted)
+    }
   }
 
-  below_count = leftovers.partition_point(target => target < article)
-  emit(below_count_context(distance), u32(below_count))
+  below_count = count_below(leftovers, article)
+  say(emit, below_count_context(distance), u32(below_count), edit emitted)
   var edge = article, context: Context = first_gap_context
-  for target in reverse leftovers[..below_count] {
+  spec with_below = emitted + gaps_down(leftovers[..below_count], article, first_gap_context)
+  for i, target in reverse leftovers[..below_count] {
+    invariant emitted + gaps_down(leftovers[..i], edge, context) == with_below
+
     gap = edge - 1 - target
-    emit(context, gap)
+    say(emit, context, gap, edit emitted)
     (edge, context) = (target, context_after(gap))
   }
 
   (edge, context) = (article, first_gap_context)
-  for target in leftovers[below_count..] {
+  above = leftovers[below_count..]
+  for i, target in above {
+    invariant emitted + gaps_up(above[i..], edge, context)
+      == with_below + gaps_up(above, article, first_gap_context)
+
     gap = target - edge
-    emit(context, gap)
+    say(emit, context, gap, edit emitted)
     (edge, context) = (target + 1, context_after(gap))
   }
+
+  emitted
+}
+
+pub type Emitted = ProofOnly<List<(Context, u32)>>
+
+inline fn say(emit: fn(Context, u32), context: Context, number: u32, edit emitted: Emitted) {
+  emit(context, number)
+  emitted = proof_only(emitted + [(context, number)])
+}
+
+inline fn count_below(leftovers: [Article], article: Article) -> Size {
+  claim result <= leftovers.size
+  claim if is_ascending(leftovers) {
+    every i, link in leftovers { (link < article) == (i < result) }
+  }
+
+  leftovers.partition_point(target => target < article)
 }
 
 // The coded lists of some or all of the articles.

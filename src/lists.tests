@@ -17,7 +17,7 @@ fn spelling(
 ) -> List<(Context, u32)> {
   (runs, leftovers) = compared(links, source)
   var numbers = List<(Context, u32)>()
-  Spelling { article, distance, runs, leftovers }.each_number((context, number) => {
+  _ = Spelling { article, distance, runs, leftovers }.each_number((context, number) => {
     numbers.push((context, number))
   })
 

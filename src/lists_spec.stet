@@ -115,3 +115,81 @@ pub spec fn in_order(links: [Article]) -> [Article] fails Damage {
   if any i in 1..ascending.size { ascending[i - 1] == ascending[i] } { fail :malformed }
   ascending
 }
+
+pub spec fn is_ascending(links: [Article]) -> Bool {
+  every j in 0..links.size {
+    every i in 0..j { links[i] < links[j] }
+  }
+}
+
+// Whether it has the runs and the leftovers of these links. The source is empty if there's none.
+pub spec fn Spelling.is_of(self, links: [Article], source: [Article]) -> Bool {
+  @leftovers == links.filter(link => not source.has(link))
+    and if @distance == 0 { source.is_empty() } else { are_runs(@runs, links, source) }
+}
+
+// Whether the runs go back and forth between the source's links that are wanted and those that
+// aren't, with one more that takes the rest.
+pub spec fn are_runs(runs: [u32], links: [Article], source: [Article]) -> Bool {
+  end = runs.sum()
+  end <= source.size
+    and are_first_runs(runs, links, source[..end])
+    and is_run(runs.size, links, source[end..])
+}
+
+spec fn are_first_runs(runs: [u32], links: [Article], source: [Article]) -> Bool {
+  run = runs.last() else return source.is_empty()
+  (run > 0 or runs.size == 1)
+    and run <= source.size
+    and is_run(runs.size - 1, links, source[source.size - run..])
+    and are_first_runs(runs[..runs.size - 1], links, source[..source.size - run])
+}
+
+spec fn is_run(i: Int, links: [Article], run: [Article]) -> Bool {
+  every link in run { links.has(link) == (i % 2 == 0) }
+}
+
+// The numbers that spell a list, each with its context.
+pub spec fn Spelling.numbers(self) -> [(Context, u32)] {
+  if @distance == 0 and @leftovers.is_empty() { return [] }
+  [(Context(distance_context), @distance)]
+    + (if @distance > 0 {
+      [(Context(run_count_context), u32.wrap(@runs.size))] + run_numbers(@runs, 0)
+    } else {
+      []
+    })
+    + @leftover_numbers()
+}
+
+spec fn Spelling.leftover_numbers(self) -> [(Context, u32)] {
+  count = count_below(@leftovers, @article)
+  [(below_count_context(@distance), u32.wrap(count))]
+    + gaps_down(@leftovers[..count], @article, first_gap_context)
+    + gaps_up(@leftovers[count..], @article, first_gap_context)
+}
+
+spec fn run_numbers(runs: [u32], i: Size) -> [(Context, u32)] {
+  decreases runs.size - i
+
+  if i >= min(runs.size, 1 << 56) { return [] }
+  [(run_context(i), u32.wrap(runs[i] - Int(i > 0)))] + run_numbers(runs, i + 1)
+}
+
+spec fn gaps_down(links: [Article], edge: u32, context: Context) -> [(Context, u32)] {
+  link = links.last() else return []
+  gap = u32.wrap(edge - 1 - link)
+  [(context, gap)] + gaps_down(links[..links.size - 1], link, context_after(gap))
+}
+
+spec fn gaps_up(links: [Article], edge: Int, context: Context) -> [(Context, u32)] {
+  link = links.first() else return []
+  gap = u32.wrap(link - edge)
+  [(context, gap)] + gaps_up(links[1..], link + 1, context_after(gap))
+}
+
+// Whether the words are the codes of just these numbers.
+pub spec fn reads_as(decoder: Decoder, words: [u64], expected: [(Context, u32)]) -> Bool {
+  (context, number) = expected.first() else return words.is_empty()
+  (found, rest) = decoder.first_in(words, context) catch _ { return false }
+  found == number and reads_as(decoder, rest, expected[1..])
+}

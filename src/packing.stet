@@ -97,14 +97,14 @@ fn Segment.new(graph: Graph, renumbering: Numbering?, first: Size, size: Size) -
 
 simd fn Segment.count(take self, edit tally: Tally) {
   sources.spell_all(take @lists, @first, spelling => {
-    spelling.each_number((context, number) => tally.add(context, number))
+    _ = spelling.each_number((context, number) => tally.add(context, number))
   })
 }
 
 simd fn Segment.write(take self, encoder: Encoder) -> Coded {
   var coded = Coded {}
   sources.spell_all(take @lists, @first, spelling => {
-    spelling.each_number((context, number) => encoder.put(edit coded.stream, context, number))
+    _ = spelling.each_number((context, number) => encoder.put(edit coded.stream, context, number))
     coded.end_list()
   })
 

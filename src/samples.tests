@@ -58,7 +58,7 @@ pub fn chained(article_count: Int, first_copy: Int = 1) -> List<u8> {
       leftovers,
     }
 
-    spelling.each_number((context, number) => {
+    _ = spelling.each_number((context, number) => {
       tally.add(context, number)
       spellings[article].push((context, number))
     })
