@@ -1,0 +1,76 @@
+// Steps in the proofs that a lookup and unpacking both give what archive_spec.stet says.
+part of archive
+
+spec fn Front.is_head(self, window: Window, list: Int, head: Head) -> Bool {
+  head.article == list
+    and list < @article_count
+    and head.rest.at <= head.rest.end
+    and @words_of(window, head.article) returns words
+    and lists.distance_in(@decoder, words) returns (distance, rest)
+    and head.distance == distance
+    and head.rest.words(window.bytes) == rest
+}
+
+// The list that's reached by following the first few copies of a chain.
+spec fn list_after(list: Article, chain: [Head], copies: Int) -> Article {
+  if 0 < copies <= chain.size {
+    chain[copies - 1].article - chain[copies - 1].distance
+  } else {
+    list
+  }
+}
+
+spec fn Front.begins_chain(self, window: Window, list: Article, chain: [Head]) -> Bool {
+  every k, head in chain {
+    @is_head(window, list_after(list, chain, k), head)
+      and (k == 0 or chain[k - 1].distance > 0)
+      and if @links_as_read(window, list, max_copies) succeeds {
+        @links_as_read(window, head.article, max_copies - k) succeeds
+      }
+  }
+}
+
+// A chain ends with a list that has no source, or whose source is empty.
+spec fn Front.is_chain(self, window: Window, list: Article, chain: [Head]) -> Bool {
+  @begins_chain(window, list, chain)
+    and chain.size <= max_copies + 1
+    and (chain.last()?.distance == 0
+      or (chain.size <= max_copies
+        and @links_as_read(
+          window,
+          list_after(list, chain, chain.size),
+          max_copies - chain.size,
+        ) returns links
+        and links.is_empty()))
+}
+
+// A list is what its own bits make of its source.
+proof fn Front.reads_from_source(self, window: Window, head: Head, copies_left: Int) {
+  require @is_head(window, head.article, head)
+
+  spec links = @links_as_read(window, head.article, copies_left)
+  spec source = @links_as_read(window, head.article - head.distance, copies_left - 1)
+  claim if head.distance == 0 {
+    (links succeeds) == (@stream(window).links_of(head, []) succeeds)
+      and if links succeeds { links == @stream(window).links_of(head, []) }
+  } else if copies_left > 0 and source succeeds and lists.in_order(source) returns sorted {
+    (links succeeds) == (@stream(window).links_of(head, sorted) succeeds)
+      and if links succeeds { links == @stream(window).links_of(head, sorted) }
+  } else {
+    links fails _
+  }
+
+  unfold @links_as_read(window, head.article, copies_left)
+}
+
+proof fn Front.copies_are_limited(self, window: Window, list: Article, limit: Int) {
+  require limit >= 0, @links_as_read(window, list, limit) succeeds
+  decreases list
+
+  claim @copies_behind(window, list) <= limit
+
+  unfold @links_as_read(window, list, limit)
+  if lists.distance_in(@decoder, @words_of(window, list)) returns (distance, _) and distance > 0 {
+    @copies_are_limited(window, u32(list - distance), limit - 1)
+  }
+}

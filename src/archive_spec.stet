@@ -1,0 +1,53 @@
+// What an archive's lists mean, said plainly, for the claims in archive.stet. None of this is run.
+part of archive
+
+// Whose a list is.
+pub spec fn Front.article(self, list: Article) -> Article {
+  if @renumbering is some(table) { table.article(list) } else { list }
+}
+
+// A list's links, by their original numbers and in ascending order.
+pub spec fn Front.links_of(self, window: Window, list: Article) -> [Article] fails Damage {
+  opaque
+  @restored(@links_as_read(window, list, max_copies))
+}
+
+spec fn Front.restored(self, links: [Article]) -> [Article] fails Damage {
+  lists.in_order(links.map(link => @article(link)))
+}
+
+// The same by their new numbers, and not yet in order.
+spec fn Front.links_as_read(self, window: Window, list: Article, copies_left: Int) -> [Article]
+    fails Damage {
+  opaque
+
+  decreases list
+
+  words = @words_of(window, list)
+  if words.is_empty() { return [] }
+  (distance, rest) = lists.distance_in(@decoder, words)
+  if distance > list or (distance > 0 and copies_left <= 0) { fail :malformed }
+  if distance == 0 {
+    return lists.links_in(@decoder, rest, list, 0, [], @article_count)
+  }
+
+  source = lists.in_order(@links_as_read(window, u32(list - distance), copies_left - 1))
+  lists.links_in(@decoder, rest, list, distance, source, @article_count)
+}
+
+// A list's bits.
+spec fn Front.words_of(self, window: Window, list: Article) -> [u64] fails Damage {
+  opaque
+
+  (start, end) = (@index.start_of(list), @index.start_of(list + 1))
+  if not (window.first <= start <= end <= min(@index.stream_bits, window.end)) { fail :malformed }
+  Cursor { at: start - window.first, end: end - window.first }.words(window.bytes)
+}
+
+// How many copies lead back from a list to one that has no source. This knows of no limit.
+pub spec fn Front.copies_behind(self, window: Window, list: Article) -> Int {
+  decreases list
+
+  (distance, _) = lists.distance_in(@decoder, @words_of(window, list)) catch _ { return 0 }
+  if 0 < distance <= list { 1 + @copies_behind(window, u32(list - distance)) } else { 0 }
+}
