@@ -74,3 +74,67 @@ proof fn Front.copies_are_limited(self, window: Window, list: Article, limit: In
     @copies_are_limited(window, u32(list - distance), limit - 1)
   }
 }
+
+// Whether these are a list's links, which were reached by at most so many copies.
+spec fn Front.has_read(
+  self,
+  window: Window,
+  list: Int,
+  copies: Int,
+  is_sorted: Bool,
+  links: [Article],
+) -> Bool {
+  0 <= list < @article_count
+    and copies <= max_copies
+    and @links_as_read(window, u32(list), copies) returns as_read
+    and if is_sorted {
+      lists.in_order(as_read) returns sorted and links == sorted
+    } else {
+      links == as_read
+    }
+}
+
+proof fn Front.more_copies_change_nothing(
+  self,
+  window: Window,
+  list: Article,
+  fewer: Int,
+  more: Int,
+) {
+  require fewer <= more, @links_as_read(window, list, fewer) succeeds
+  decreases list
+
+  claim @links_as_read(window, list, more) == @links_as_read(window, list, fewer)
+
+  unfold @links_as_read(window, list, fewer)
+  unfold @links_as_read(window, list, more)
+  if lists.distance_in(@decoder, @words_of(window, list)) returns (distance, _) and distance > 0 {
+    @more_copies_change_nothing(window, u32(list - distance), fewer - 1, more - 1)
+  }
+}
+
+// Changing one of the first `count` rows, or adding another, leaves the rest as they were.
+proof fn other_rows_stay(starts: [Int], count: Int, before: [u32], after: [u32], row: Int) {
+  require 0 <= row <= count < starts.size, divides(starts[..count + 1], before.size)
+  require 0 <= starts[row] <= before.size <= after.size,
+    after[..starts[row]] == before[..starts[row]]
+  require row == count
+    or (0 <= starts[row + 1] <= before.size
+      and after[starts[row + 1]..] == before[starts[row + 1]..])
+
+  claim every i in 0..count {
+    i == row or row_in(starts, after, i) == row_in(starts, before, i)
+  }
+}
+
+proof fn Front.order_read_is_ignored(self, window: Window, list: Article, links: [Article]) {
+  require @links_as_read(window, list, max_copies) returns as_read
+    and is_permutation(links, as_read)
+  require @restored(links) succeeds
+
+  claim @links_of(window, list) == @restored(links)
+
+  as_read = @links_as_read(window, list, max_copies)
+  permutation_map(links, as_read, link => @article(link))
+  lists.order_is_ignored(links.map(link => @article(link)), as_read.map(link => @article(link)))
+}

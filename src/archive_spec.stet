@@ -12,6 +12,23 @@ pub spec fn Front.links_of(self, window: Window, list: Article) -> [Article] fai
   @restored(@links_as_read(window, list, max_copies))
 }
 
+// Whether a list makes sense, and has just these links.
+pub spec fn Front.gives(self, window: Window, list: Int, links: [Article]) -> Bool {
+  0 <= list < @article_count and @links_of(window, u32(list)) returns found and found == links
+}
+
+pub spec fn list_in(segment: Int, position: Int) -> Article {
+  u32.wrap(segment * lists_per_segment + position)
+}
+
+// Whether the rows are the links of a segment's lists.
+pub spec fn Front.has_segment(self, window: Window, segment: Int, rows: Rows) -> Bool {
+  first = segment * lists_per_segment
+  rows.is_tidy()
+    and rows.count() == min(@article_count - first, lists_per_segment)
+    and every i in 0..rows.count() { @gives(window, first + i, rows.at(i)) }
+}
+
 spec fn Front.restored(self, links: [Article]) -> [Article] fails Damage {
   lists.in_order(links.map(link => @article(link)))
 }

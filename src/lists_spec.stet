@@ -111,6 +111,8 @@ spec fn links_from(
 pub spec fn in_order(links: [Article]) -> [Article] fails Damage {
   opaque
 
+  claim if succeeds { is_permutation(result, links) }
+
   ascending = numbers.sorted_copy(links)
   if any i in 1..ascending.size { ascending[i - 1] == ascending[i] } { fail :malformed }
   ascending

@@ -9,6 +9,26 @@ pub inline fn Rows.count(self) -> Size { @starts.size - 1 }
 
 pub inline fn Rows.row(self, i: Int) -> edit [u32] { @items[@starts[i]..@starts[i + 1]] }
 
+// Whether each row begins where the one before it ends, and every item is in one.
+pub spec fn Rows.is_tidy(self) -> Bool { divides(@starts, @items.size) }
+
+pub spec fn divides(starts: [Int], size: Int) -> Bool {
+  starts.first() == 0 and starts.last() == size and every j in 0..starts.size {
+    every i in 0..j { starts[i] <= starts[j] }
+  }
+}
+
+// A row, for proofs, which need a value for every i.
+pub spec fn Rows.at(self, i: Int) -> [u32] { row_in(@starts, @items, i) }
+
+pub spec fn row_in(starts: [Int], items: [u32], i: Int) -> [u32] {
+  if 0 <= i < starts.size - 1 and 0 <= starts[i] <= starts[i + 1] <= items.size {
+    items[starts[i]..starts[i + 1]]
+  } else {
+    []
+  }
+}
+
 pub simd fn Rows.longest(self) -> Size {
   var longest = 0
   for i in 0..@count() { longest = max(longest, @starts[i + 1] - @starts[i]) }
