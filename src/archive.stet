@@ -167,7 +167,14 @@ pub fn Archive.article_count(self) -> u32 { @front.article_count }
 // Which list is each article's.
 pub type Directory = List<Article>
 
+pub spec fn Front.has_directory(self, directory: Directory) -> Bool {
+  directory.size == @article_count and every article, list in directory { list == @list(article) }
+}
+
 pub fn Front.directory(self) -> Directory {
+  claim @has_directory(result)
+  claim never panics
+
   @renumbering?.new_numbers() else List.filled_by(@article_count, article => u32(article))
 }
 
@@ -176,17 +183,6 @@ pub inline fn Front.article_of(self, list: Article) -> Article {
   claim result == @article(list)
 
   if @renumbering is some(table) { table.original(list) } else { list }
-}
-
-// Passes each list of a segment to `visit`, with whose it is.
-pub inline fn Front.each_article(self, segment: Size, visit: fn(Article, Article)) {
-  first = u32(segment * lists_per_segment)
-  end = first + min(@article_count - first, lists_per_segment)
-  if @renumbering is some(table) {
-    table.each_original(first, end, visit)
-  } else {
-    for list in first..end { visit(u32(list), u32(list)) }
-  }
 }
 
 // The answer to a lookup, and the space to work it out in. Use one for many, to save allocations.
@@ -200,11 +196,48 @@ pub fn Lookup.new() -> Lookup {
 // The links that were last looked up, by their original numbers and in ascending order.
 pub fn Lookup.links(self) -> [Article] { @reader.links_at(@answer) }
 
-pub fn Archive.look_up(self, directory: Directory, article: Article, edit lookup: Lookup)
-    fails Damage {
-  require article < @article_count()
+// Returns a row for each of these articles.
+pub fn Archive.look_up(self, directory: Directory, articles: [Article]) -> Rows fails Damage {
+  require articles.all(article => article < @article_count())
+  proved require @front.has_directory(directory)
 
-  @front.look_up(@lists, directory[article], edit lookup)
+  claim if succeeds {
+    result.count() == articles.size
+      and every i, article in articles { @says(article, result.at(i)) }
+  }
+
+  claim never panics
+
+  // Every article of an archive that passed `holds` can be looked up.
+  claim every graph: Graph {
+    if @is_of(graph) { succeeds }
+  }
+
+  @front.look_up_each(@lists, articles.map(article => directory[article]))
+}
+
+// Returns a row for each of these lists.
+pub fn Front.look_up_each(self, window: Window, wanted: [Article]) -> Rows fails Damage {
+  proved require every list in wanted { list < @article_count }
+  claim succeeds == every list in wanted { @links_of(window, list) succeeds }
+  claim if succeeds {
+    result.is_tidy()
+      and result.count() == wanted.size
+      and every i, list in wanted { @gives(window, list, result.at(i)) }
+  }
+
+  claim never panics
+
+  var rows = Rows {}, lookup = Lookup.new()
+  for done, list in wanted {
+    invariant rows.is_tidy(), rows.count() == done
+    invariant every i in 0..done { @gives(window, wanted[i], rows.at(i)) }
+
+    @look_up(window, list, edit lookup)
+    rows.push(lookup.links())
+  }
+
+  rows
 }
 
 // Reads one list, by its new number. Nothing is carried over from the lookup before. It fails if a
@@ -462,15 +495,34 @@ inline fn sort_rows(edit rows: Rows) fails Damage {
   }
 }
 
-// Whether unpacking gives exactly this graph.
-pub fn Archive.holds(self, graph: Graph) -> Bool fails Damage {
-  if @article_count() != graph.article_count() { return false }
-  verdicts = parallel.filled_by(segment_count(@article_count()), segment => {
-    unpacked = @front.unpack_segment(@lists, segment, graph.link_count()) else return false
-    first = segment * lists_per_segment
-    articles = List.filled_by(unpacked.count(), i => @front.article_of(u32(first + i)))
-    unpacked == graph.lists.gather(articles)
-  })
+// Whether unpacking gives exactly this graph. A lookup is proved to give the same, so none is run.
+pub fn Archive.holds(self, graph: Graph) -> Bool {
+  claim if result { @is_of(graph) }
 
-  not verdicts.has(false)
+  if @article_count() != graph.article_count() { return false }
+  verdicts = parallel.filled_by(segment_count(@article_count()), k => @holds_segment(graph, k))
+  if verdicts.has(false) { return false }
+  prove every article in 0..graph.article_count() { @says(article, graph.lists.at(article)) } by {
+    prove verdicts[@front.list(article) / lists_per_segment]
+  }
+
+  true
+}
+
+fn Archive.holds_segment(self, graph: Graph, segment: Size) -> Bool {
+  require segment < segment_count(@article_count())
+
+  claim if result {
+    every list in 0..@article_count() {
+      if list / lists_per_segment == segment {
+        @front.gives(@lists, list, graph.lists.at(@front.article(u32(list))))
+      }
+    }
+  }
+
+  unpacked =
+    (@front.unpack_segment(@lists, segment, graph.link_count()) catch _ { none }) else return false
+  first = segment * lists_per_segment
+  articles = List.filled_by(unpacked.count(), i => @front.article_of(u32(first + i)))
+  unpacked == graph.lists.gather(articles)
 }

@@ -14,11 +14,8 @@ fn unpacked(sealed: [u8]) -> List<List<Article>>? {
 
 fn looked_up(opened: Archive) -> List<List<Article>>? {
   directory = opened.front.directory()
-  var lookup = Lookup.new()
-  List.filled_by(opened.article_count(), article => {
-    opened.look_up(directory, u32(article), edit lookup)
-    copy lookup.links()
-  })
+  rows = opened.look_up(directory, List.filled_by(opened.article_count(), article => u32(article)))
+  List.filled_by(rows.count(), article => copy rows.row(article))
 }
 
 fn by_segments(opened: Archive) -> List<List<Article>>? {

@@ -5,12 +5,11 @@
 // Nothing is returned until the checksum of the whole file has been found to match.
 import cores
 import io
-import ./archive { Front, Lookup, Window, lists_per_segment, segment_count }
+import ./archive { Front, Window, lists_per_segment, segment_count }
 import ./bits
 import ./envelope { Digest }
 import ./graph { Article }
 import ./ranked_set { RankedSet }
-import ./rows { Rows }
 import ./shelves { Shelf, Shelves }
 
 // Returns every article's links.
@@ -71,13 +70,7 @@ data Found { ranks: List<u32>, shelf: Shelf }
 
 fn look_up_segment(front: Front, window: Window, segment: Size, wanted: RankedSet) -> Found {
   lists = lists_wanted(front, segment, wanted)
-  var rows = Rows {}, lookup = Lookup.new()
-  for list in lists {
-    front.look_up(window, list, edit lookup)
-    rows.items.extend(lookup.links())
-    rows.end_row()
-  }
-
+  rows = front.look_up_each(window, lists)
   if rows.items.size > shelves.max_links { fail Unusual {} }
   Found {
     ranks: lists.map(list => wanted.rank(front.article_of(list))),
@@ -100,8 +93,16 @@ fn in_order(take found: List<Found>, wanted: RankedSet, articles: [Int]) -> Shel
 
 // Returns the lists of a segment whose articles are wanted.
 simd fn lists_wanted(front: Front, segment: Size, wanted: RankedSet) -> List<Article> {
+  require segment < segment_count(front.article_count)
+
+  claim every list in result { list < front.article_count }
+
+  first = segment * lists_per_segment
   var lists = List<Article>()
-  front.each_article(segment, (list, article) => if wanted.has(article) { lists.push(list) })
+  for list in first..min(first + lists_per_segment, front.article_count) {
+    if wanted.has(front.article_of(u32(list))) { lists.push(u32(list)) }
+  }
+
   lists
 }
 

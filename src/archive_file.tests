@@ -1,5 +1,6 @@
 import system { FakeDisk }
 import ./graph { Graph }
+import ./rows { Rows }
 import ./samples { any_graph, graph_of, packed, shuffled }
 
 with Fs, Disk, FileInfo, FileControl = FakeDisk.new()
@@ -76,15 +77,7 @@ test "it gives nothing for an archive that's cut short, too long or has any bit 
 // The plain version, which opens the archive whole and looks up each article.
 fn looked_up(sealed: [u8]) -> Rows {
   opened = archive.open(sealed)
-  directory = opened.front.directory()
-  var rows = Rows {}, lookup = archive.Lookup.new()
-  for article in 0..opened.article_count() {
-    opened.look_up(directory, u32(article), edit lookup)
-    rows.items.extend(lookup.links())
-    rows.end_row()
-  }
-
-  rows
+  opened.look_up(opened.front.directory(), List.filled_by(opened.article_count(), i => u32(i)))
 }
 
 test "whatever it makes of a forged archive, the plain version makes the same" {

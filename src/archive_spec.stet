@@ -6,6 +6,26 @@ pub spec fn Front.article(self, list: Article) -> Article {
   if @renumbering is some(table) { table.article(list) } else { list }
 }
 
+// Which list is an article's.
+pub spec fn Front.list(self, article: Int) -> Int {
+  claim if 0 <= article < @article_count {
+    0 <= result < @article_count and @article(u32(result)) == article
+  }
+
+  if @renumbering is some(table) { table.number(article) } else { article }
+}
+
+// Whether an article has just these links. This is what every answer is proved to satisfy.
+pub spec fn Archive.says(self, article: Int, links: [Article]) -> Bool {
+  0 <= article < @article_count() and @front.gives(@lists, @front.list(article), links)
+}
+
+// Whether it has the graph's articles, each with just the links that it has there.
+pub spec fn Archive.is_of(self, graph: Graph) -> Bool {
+  @article_count() == graph.article_count()
+    and every article in 0..graph.article_count() { @says(article, graph.lists.at(article)) }
+}
+
 // A list's links, by their original numbers and in ascending order.
 pub spec fn Front.links_of(self, window: Window, list: Article) -> [Article] fails Damage {
   opaque

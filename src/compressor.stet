@@ -15,6 +15,9 @@ pub fn Comparison.renumbering_pays(self) -> Bool { @renumbered.total() < @plain.
 
 // Returns the smaller of the two archives.
 pub fn compress(graph: Graph) -> (List<u8>, Comparison) {
+  // This is checked on every call, and it's the check that's proved.
+  claim archive.open(result.0).is_of(graph)
+
   renumbering: Numbering? = bisection.renumber(graph)
   encoder = packing.quick_codes(graph, renumbering)
   coded = packing.code_lists(graph, renumbering, encoder)

@@ -37,7 +37,7 @@ fn time_lookups(opened: Archive, seed: u64) -> F64 {
     var rng = random.stream(seed, batch), lookup = Lookup.new()
     start = Clock.monotonic()
     for _ in 0..batch_size {
-      opened.look_up(directory, u32(rng.below(opened.article_count())), edit lookup)
+      opened.front.look_up(opened.lists, directory[rng.below(opened.article_count())], edit lookup)
     }
 
     (Clock.monotonic() - start).float_seconds()

@@ -2,7 +2,7 @@
 import cli
 import cores
 import io
-import ./archive { Archive, Directory, Lookup }
+import ./archive
 import ./archive_file
 import ./compressor
 import ./demo
@@ -13,7 +13,6 @@ import ./listing { BadLine }
 import ./listing_file
 import ./printer
 import ./report
-import ./rows { Rows }
 
 // Shrinks an encyclopaedia's links into an archive in which they can still be looked up.
 data Options { command: Command }
@@ -51,6 +50,13 @@ fn generate(to: Path?, recipe: Recipe) {
 }
 
 fn pack(from: Path?, to: Path) {
+  // What's saved is an archive of the graph that was read.
+  claim before io.save(_, saved, _) {
+    any listing_file.read(_) returned graph {
+      archive.open(saved) returns opened and opened.is_of(graph)
+    }
+  }
+
   if from is some(input) and io.is_same_file(input, to) { fail OutputIsInput {} }
   graph = listing_file.read(from)
   (sealed, comparison) = compressor.compress(graph)
@@ -74,11 +80,7 @@ fn unpack(from: Path, to: Path?) {
     listing.write(
       opened.article_count(),
       i => u32(i),
-      (first, end) => looked_up(
-        opened,
-        directory,
-        List.filled_by(end - first, i => u32(first + i)),
-      ),
+      (first, end) => opened.look_up(directory, List.filled_by(end - first, i => u32(first + i))),
       add,
     )
   })
@@ -106,19 +108,8 @@ fn print_links(from: Path, articles: [Int]) {
   }
 
   wanted = articles.map(article => u32(article))
-  text = printer.lines(wanted, looked_up(opened, directory, wanted))
+  text = printer.lines(wanted, opened.look_up(directory, wanted))
   io.with_stdout(add => add(text))
-}
-
-fn looked_up(opened: Archive, directory: Directory, articles: [u32]) -> Rows {
-  var rows = Rows {}, lookup = Lookup.new()
-  for article in articles {
-    opened.look_up(directory, article, edit lookup)
-    rows.items.extend(lookup.links())
-    rows.end_row()
-  }
-
-  rows
 }
 
 fn run(command: Command) {

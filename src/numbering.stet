@@ -219,15 +219,6 @@ pub proof fn Table.is_one_to_one(self) {
   prove every number in 0..@count { originals[number] == @article(number) }
 }
 
-// Passes each new number from `first` up to `end` to `visit`, with its original.
-pub inline fn Table.each_original(self, first: Article, end: Article, visit: fn(Article, Article)) {
-  var position = Int(first) * @width
-  for number in first..end {
-    visit(u32(number), bits.lowest(bits.peek(@stored, position), @width))
-    position += @width
-  }
-}
-
 pub inline fn Table.original(self, number: Article) -> Article {
   claim result == @article(number)
 

@@ -25,7 +25,7 @@ fn expect_round_trip_with(graph: Graph, renumbering: Numbering?) {
   var lookup = archive.Lookup.new()
   expect opened.article_count() == graph.article_count()
   for article in reverse 0..graph.article_count() {
-    opened.look_up(directory, u32(article), edit lookup)
+    opened.front.look_up(opened.lists, directory[article], edit lookup)
     expect lookup.links() == graph.lists.row(article)
   }
 }

@@ -38,6 +38,15 @@ pub simd fn Rows.longest(self) -> Size {
 // Makes a row of the items that have been pushed since the last row.
 pub inline fn Rows.end_row(edit self) { @starts.push(@items.size) }
 
+pub inline fn Rows.push(edit self, row: [u32]) {
+  proved require @is_tidy()
+  claim @is_tidy(), @count() == old @count() + 1, @at(old @count()) == row
+  claim every i in 0..old @count() { @at(i) == (old self).at(i) }
+
+  @items.extend(row)
+  @end_row()
+}
+
 // Adds another's rows after these.
 pub fn Rows.append(edit self, other: Rows) {
   offset = @items.size
@@ -64,8 +73,19 @@ const items_ahead = 64
 
 // Returns a copy of these rows, in this order.
 pub simd fn Rows.gather(self, chosen: [u32]) -> Rows {
+  claim result.count() == chosen.size
+  claim every i, row in chosen { result.at(i) == @at(row) }
+
   var sources = List.filled(chosen.size, 0), starts = List.filled(chosen.size + 1, 0), total = 0
   for i, row in chosen {
+    invariant sources.size == chosen.size, starts.size == chosen.size + 1
+    invariant starts[0] == 0, starts[i] == total
+    invariant every k in 0..i {
+      chosen[k] < @count()
+        and sources[k] == @starts[chosen[k]]
+        and sources[k] + starts[k + 1] - starts[k] == @starts[chosen[k] + 1]
+    }
+
     if chosen.get(i + 2 * rows_ahead) is some(later) { @starts.prefetch(later) }
     sources[i] = @starts[row]
     total += @starts[Int(row) + 1] - @starts[row]
@@ -75,6 +95,11 @@ pub simd fn Rows.gather(self, chosen: [u32]) -> Rows {
   var items = List<u32>()
   items.reserve_exact(total + spare_items)
   for i, source in sources {
+    invariant items.size == starts[i]
+    invariant every k in 0..i {
+      0 <= starts[k] <= starts[k + 1] <= items.size and row_in(starts, items, k) == @at(chosen[k])
+    }
+
     if sources.get(i + rows_ahead) is some(later) {
       for line in 0..3 { @items.prefetch(later + 16 * line) }
     }
