@@ -19,7 +19,7 @@ import ./graph { Article, Graph }
 import ./lists { Head, Place, Stream }
 import ./numbering { Numbering }
 import ./offsets { Lengths }
-import ./rows { Rows, divides, row_in }
+import ./rows { Rows, divides, other_rows_stay, row_in }
 
 // A list's source may have a source of its own, but no lookup follows more copies than this.
 pub const max_copies = 3

@@ -48,6 +48,10 @@ fn Source.unpack(self, front: Front) -> Shelves {
 }
 
 fn unpack_segment(front: Front, window: Window, segment: Size) -> Shelf {
+  require segment < segment_count(front.article_count)
+
+  claim if succeeds { front.has_segment(window, segment, result.rows) }
+
   // Lists that would take far more memory than their archive are left to be looked up in turn.
   max_links = min(window.end - window.first + (1 << 20), Int(shelves.max_links))
   rows = front.unpack_segment(window, segment, max_links) else fail Unusual {}

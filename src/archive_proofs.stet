@@ -113,20 +113,6 @@ proof fn Front.more_copies_change_nothing(
   }
 }
 
-// Changing one of the first `count` rows, or adding another, leaves the rest as they were.
-proof fn other_rows_stay(starts: [Int], count: Int, before: [u32], after: [u32], row: Int) {
-  require 0 <= row <= count < starts.size, divides(starts[..count + 1], before.size)
-  require 0 <= starts[row] <= before.size <= after.size,
-    after[..starts[row]] == before[..starts[row]]
-  require row == count
-    or (0 <= starts[row + 1] <= before.size
-      and after[starts[row + 1]..] == before[starts[row + 1]..])
-
-  claim every i in 0..count {
-    i == row or row_in(starts, after, i) == row_in(starts, before, i)
-  }
-}
-
 proof fn Front.order_read_is_ignored(self, window: Window, list: Article, links: [Article]) {
   require @links_as_read(window, list, max_copies) returns as_read
     and is_permutation(links, as_read)

@@ -29,6 +29,13 @@ pub spec fn Archive.is_of(self, graph: Graph) -> Bool {
 // A list's links, by their original numbers and in ascending order.
 pub spec fn Front.links_of(self, window: Window, list: Article) -> [Article] fails Damage {
   opaque
+
+  // Even in a forged archive, they're links to articles that exist, and none is there twice.
+  claim if succeeds and list < @article_count {
+    lists.is_ascending(result) and every link in result { link < @article_count }
+  }
+
+  if @renumbering is some(table) { table.is_one_to_one() }
   @restored(@links_as_read(window, list, max_copies))
 }
 
@@ -59,6 +66,9 @@ spec fn Front.links_as_read(self, window: Window, list: Article, copies_left: In
   opaque
 
   decreases list
+  claim if succeeds and list < @article_count {
+    every link in result { link < @article_count }
+  }
 
   words = @words_of(window, list)
   if words.is_empty() { return [] }

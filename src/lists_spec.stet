@@ -18,6 +18,10 @@ pub spec fn links_in(
 ) -> [Article] fails Damage {
   opaque
 
+  claim if succeeds {
+    every link in result { source.has(link) or link < max(article, article_count) }
+  }
+
   (copied, rest) = if distance > 0 {
     copied_in(decoder, words, source)
   } else {
@@ -32,6 +36,10 @@ spec fn copied_in(decoder: Decoder, words: [u64], source: [Article]) -> ([Articl
     fails Damage {
   opaque
 
+  claim if succeeds {
+    every link in result.0 { source.has(link) }
+  }
+
   (run_count, rest) = decoder.first_in(words, run_count_context)
   copied_from(decoder, rest, source, 0, run_count)
 }
@@ -45,6 +53,9 @@ spec fn copied_from(
   run_count: u32,
 ) -> ([Article], [u64]) fails Damage {
   decreases run_count - i
+  claim if succeeds {
+    every link in result.0 { source.has(link) }
+  }
 
   if i >= run_count {
     return (if i % 2 == 0 { source } else { source[..0] }, words)
@@ -66,6 +77,10 @@ spec fn leftovers_in(
 ) -> [Article] fails Damage {
   opaque
 
+  claim if succeeds {
+    every link in result { link < max(article, article_count) }
+  }
+
   (count, rest) = decoder.first_in(words, below_count_context(distance))
   (below, after) = links_below(decoder, rest, article, first_gap_context, count)
   below + links_from(decoder, after, article, first_gap_context, article_count)
@@ -81,6 +96,9 @@ spec fn links_below(
 ) -> ([Article], [u64]) fails Damage {
   decreases words.size
   claim if succeeds { count <= edge and count <= words.size - result.1.size }
+  claim if succeeds {
+    every link in result.0 { link < edge }
+  }
 
   if count <= 0 { return ([], words) }
   (gap, rest) = decoder.first_in(words, context)
@@ -99,6 +117,9 @@ spec fn links_from(
   article_count: u32,
 ) -> [Article] fails Damage {
   decreases words.size
+  claim if succeeds {
+    every link in result { link < article_count }
+  }
 
   if words.is_empty() { return [] }
   (gap, rest) = decoder.first_in(words, context)
@@ -111,7 +132,7 @@ spec fn links_from(
 pub spec fn in_order(links: [Article]) -> [Article] fails Damage {
   opaque
 
-  claim if succeeds { is_permutation(result, links) }
+  claim if succeeds { is_permutation(result, links) and is_ascending(result) }
 
   ascending = numbers.sorted_copy(links)
   if any i in 1..ascending.size { ascending[i - 1] == ascending[i] } { fail :malformed }

@@ -120,3 +120,33 @@ pub fn Rows.translate(edit self, table: [u32]) {
 
   for i in 0..@count() { sort_u32s(edit @row(i)) }
 }
+
+// Changing one of the first `count` rows, or adding another, leaves the rest as they were.
+pub proof fn other_rows_stay(starts: [Int], count: Int, before: [u32], after: [u32], row: Int) {
+  require 0 <= row <= count < starts.size, divides(starts[..count + 1], before.size)
+  require 0 <= starts[row] <= before.size <= after.size,
+    after[..starts[row]] == before[..starts[row]]
+  require row == count
+    or (0 <= starts[row + 1] <= before.size
+      and after[starts[row + 1]..] == before[starts[row + 1]..])
+
+  claim every i in 0..count {
+    i == row or row_in(starts, after, i) == row_in(starts, before, i)
+  }
+}
+
+// What's true of each row's items is true of them all.
+pub proof fn Rows.items_are_below(self, limit: Int) {
+  require @is_tidy()
+  require every i in 0..@count() {
+    every item in @at(i) { item < limit }
+  }
+
+  claim every item in @items { item < limit }
+
+  prove every i in 0..@count() + 1 {
+    every k in 0..@starts[i] { @items[k] < limit }
+  } by {
+    if i > 0 and k >= @starts[i - 1] { prove @items[k] == @at(i - 1)[k - @starts[i - 1]] }
+  }
+}
