@@ -51,6 +51,34 @@ pub inline fn field(bytes: [u8], index: u32, width: Width) -> u32 {
   lowest(peek(bytes, Int(index) * width), width)
 }
 
+// How many of a word's lowest bits are set.
+pub spec fn ones_below(word: u64, end: Int) -> Int { (word & low_bits.low_mask(end)).count_ones() }
+
+pub proof fn one_more_bit(word: u64, end: Int) {
+  require 0 <= end < 64
+
+  claim ones_below(word, end + 1) == ones_below(word, end) + Int(has_bit(word, end)) by {
+    cases end
+  }
+}
+
+// Whether a number is in a set that has a bit for each.
+pub spec fn is_marked(words: [u64], number: Int) -> Bool {
+  0 <= number < 64 * words.size and has_bit(words[number / 64], number % 64)
+}
+
+// A number that the set has no bit for is ignored.
+pub inline fn mark(edit words: [u64], number: u32) {
+  claim every other in 0..64 * words.size {
+    is_marked(words, other) == (other == number or is_marked(old words, other))
+  }
+
+  if edit words.get(number >> 6) is some(word) {
+    proof set_bit_if(word, number & 63, true)
+    word |= u64(1) << (number & 63)
+  }
+}
+
 pub fn bytes_for(bit_count: Int) -> Int { bit_count.ceil_div(8) }
 
 type PendingCount = Int where 0 <= it < 8

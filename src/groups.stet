@@ -117,7 +117,7 @@ fn Groups.by_label(take labels: List<Label>) -> Groups {
   members.items.reserve_exact(labels.size)
   for piece in take pieces { members.append(piece) }
   in_use = List.filled_by(members.count(), group => labels[members.row(group)[0]])
-  Groups { members, in_use: RankedSet.of(in_use, labels.size), labels }
+  Groups { members, in_use: RankedSet.of(in_use, u32(labels.size)), labels }
 }
 
 // Returns a row of articles for each label that's in use, out of `count` from `first` on.

@@ -5,7 +5,7 @@
 import masks
 import parallel
 import cursor/low_bits { number_at }
-import ./bits { Width }
+import ./bits { Width, is_marked, mark }
 import ./envelope { Damage }
 import ./graph { Article, max_articles }
 
@@ -121,10 +121,6 @@ pub fn Table.read(stored: [u8], count: u32) -> Table fails Damage {
   Table { stored, width: width_for(count), count }
 }
 
-spec fn is_marked(words: [u64], article: Int) -> Bool {
-  0 <= article < 64 * words.size and has_bit(words[article / 64], article % 64)
-}
-
 // Returns a bit for each article, which is set if its new number is from `first` up to `end`.
 simd fn articles_among(stored: [u8], count: u32, first: Article, end: Article) -> List<u64> {
   claim result.size == Int(count).ceil_div(64)
@@ -148,17 +144,6 @@ simd fn articles_among(stored: [u8], count: u32, first: Article, end: Article) -
   }
 
   seen
-}
-
-inline fn mark(edit words: [u64], article: Article) {
-  claim every other in 0..64 * words.size {
-    is_marked(words, other) == (other == article or is_marked(old words, other))
-  }
-
-  if edit words.get(article >> 6) is some(word) {
-    proof set_bit_if(word, article & 63, true)
-    word |= u64(1) << (article & 63)
-  }
 }
 
 // Whether each article's bit is set in at least one part.

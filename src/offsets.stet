@@ -5,7 +5,7 @@
 part offsets_proofs
 
 import cursor/low_bits { bit_at, number_at }
-import ./bits { Width }
+import ./bits { Width, one_more_bit, ones_below }
 import ./envelope { Damage }
 
 // A search for an offset starts from the nearest of these before it.

@@ -41,16 +41,6 @@ proof fn only_one(row: [u8], n: Int, position: Int) {
   if found > position { ones_grow(row, position + 1, found) }
 }
 
-spec fn ones_below(word: u64, end: Int) -> Int { (word & low_bits.low_mask(end)).count_ones() }
-
-proof fn one_more_bit(word: u64, end: Int) {
-  require 0 <= end < 64
-
-  claim ones_below(word, end + 1) == ones_below(word, end) + Int(has_bit(word, end)) by {
-    cases end
-  }
-}
-
 proof fn ones_in_field(word: u64, start: Int, width: Int) {
   require 0 <= start < 64, 0 <= width <= 64 - start
 
