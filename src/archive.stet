@@ -83,7 +83,7 @@ pub type Front {
   decoder: Decoder,
   index: offsets.Index,
 }
-  claim @index.list_count == @article_count
+  claim @index.list_count == @article_count, @index.stream_bits == @stream_bits
   claim if @renumbering is some(table) { table.count == @article_count }
 
 // The bytes of some of the lists: those from bit `first` of them all, up to bit `end`.
@@ -97,9 +97,13 @@ pub fn open(sealed: [u8]) -> Archive fails Damage {
   claim if succeeds { envelope.is_intact(sealed) }
   claim never panics
 
-  (front, rest) = Front.read(envelope.open(sealed))
-  if rest.size != bits.bytes_for(front.stream_bits) { fail :malformed }
-  Archive { lists: Window { bytes: rest, first: 0, end: front.stream_bits }, front }
+  // It goes about it as archive_file does, so that the two can be proved to agree.
+  contents = envelope.open(sealed)
+  size = front_size(contents.first_items(max_layout_size))
+  if size > contents.size { fail :malformed }
+  front = Front.read(contents[..size])
+  if contents.size - size != bits.bytes_for(front.stream_bits) { fail :malformed }
+  Archive { lists: Window { bytes: contents[size..], first: 0, end: front.stream_bits }, front }
 }
 
 // The header and the codes, and where the other parts of the front are in the contents.
@@ -130,17 +134,21 @@ fn Layout.read(contents: [u8]) -> Layout fails Damage {
 pub const max_layout_size = header_size + codes.max_stored_size
 
 pub fn front_size(start_of_contents: [u8]) -> Int fails Damage {
+  claim if succeeds { 0 <= result < 1 << 56 }
+  claim never panics
+
   Layout.read(start_of_contents).end
 }
 
-// Returns the bytes after it too.
-pub fn Front.read(contents: [u8]) -> (Front, [u8]) fails Damage {
+pub fn Front.read(contents: [u8]) -> Front fails Damage {
+  claim never panics
+
   Layout { article_count, stream_bits, is_renumbered, decoder, numbering_start, index_start, end } =
     Layout.read(contents)
 
   // No memory is set aside for a count until the bytes are known to be there.
   if end > contents.size { fail :malformed }
-  front = Front {
+  Front {
     article_count,
     stream_bits,
     renumbering: if is_renumbered {
@@ -151,13 +159,14 @@ pub fn Front.read(contents: [u8]) -> (Front, [u8]) fails Damage {
     decoder,
     index: offsets.Index.read(contents[index_start..end], article_count, stream_bits),
   }
-
-  (front, contents[end..])
 }
 
 // The bit at which a segment's first list begins.
 pub fn Front.segment_start(self, segment: Size) -> Size fails Damage {
   require segment < segment_count(@article_count)
+
+  claim if succeeds { result <= @stream_bits }
+  claim never panics
 
   @index.span(u32(segment * lists_per_segment)).0
 }

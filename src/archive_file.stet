@@ -6,101 +6,294 @@
 import cores
 import io
 import ./archive { Front, Window, lists_per_segment, segment_count }
-import ./bits
 import ./envelope { Digest }
 import ./graph { Article }
-import ./ranked_set { RankedSet }
+import ./pieces { Source, Unusual }
+import ./ranked_set { RankedSet, members_below }
 import ./shelves { Shelf, Shelves }
 
 // Returns every article's links.
 pub fn unpack(path: Path) -> Shelves? {
-  // With the envelope's lemmas, this says that a cut or a changed byte never gives an answer.
+  // It only answers for a file that would open whole, so not for one that's cut or has a changed
+  // byte, and it gives the links that a lookup would there.
   claim every sealed: List<u8> {
-    if result is not none and io.holds(path.display(), sealed) { envelope.is_intact(sealed) }
+    if result is some(found) and io.holds(path.display(), sealed) {
+      envelope.is_intact(sealed)
+        and found.count() == archive.open(sealed).article_count()
+        and every article in 0..found.count() {
+          archive.open(sealed).says(article, found.at(article))
+        }
+    }
   }
 
   claim never uses files except [files.read]
+  claim never panics
 
-  with_source(path, (source, front) => source.unpack(front))
+  with_source(path, (source, front) => unpack_from(source, front))
 }
 
 // Returns the links of these articles, in this order.
 pub fn look_up(path: Path, articles: [Int]) -> Shelves? {
-  // With the envelope's lemmas, this says that a cut or a changed byte never gives an answer.
+  // It only answers for a file that would open whole, and gives the links that a lookup would
+  // there.
   claim every sealed: List<u8> {
-    if result is not none and io.holds(path.display(), sealed) { envelope.is_intact(sealed) }
+    if result is some(found) and io.holds(path.display(), sealed) {
+      envelope.is_intact(sealed)
+        and found.count() == articles.size
+        and every i, article in articles { archive.open(sealed).says(article, found.at(i)) }
+    }
   }
 
   claim never uses files except [files.read]
+  claim never panics
 
-  with_source(path, (source, front) => source.look_up(front, articles))
+  with_source(path, (source, front) => look_up_in(source, front, articles))
 }
 
-fn Source.unpack(self, front: Front) -> Shelves {
-  claim every sealed: List<u8> {
-    if succeeds and @is_of(sealed) { envelope.is_intact(sealed) }
+inline fn with_source<E>(path: Path, use: fn(Source, Front) -> Shelves fails E) -> Shelves? {
+  {
+    // A pipe can only be read once.
+    if io.stat(path)?.kind != :file { return none }
+    file = io.open(path)
+    file.fail_if_changed(() => {
+      source = Source.new(file)
+      use(source, source.front())
+    })
+  } catch _ {
+    none
   }
+}
+
+fn segments_of(front: Front) -> List<Size> {
+  claim result.size == segment_count(front.article_count),
+    every k, segment in result { segment == k }
+
+  List.filled_by(segment_count(front.article_count), k => Size(k))
+}
+
+fn unpack_from(source: Source, front: Front) -> Shelves {
+  claim if succeeds { result.count() == front.article_count }
+  claim every sealed: List<u8> {
+    if succeeds and source.is_of(sealed) and source.has_front(front, sealed) {
+      envelope.is_intact(sealed)
+        and result.count() == archive.open(sealed).article_count()
+        and every article in 0..result.count() {
+          archive.open(sealed).says(article, result.at(article))
+        }
+    }
+  } by {
+    source.opens_whole(front, sealed)
+  }
+
+  claim never panics
 
   // A few articles with very long lists are better shared among the cores one by one.
   if segment_count(front.article_count) < 3 and front.stream_bits > 1 << 20 { fail Unusual {} }
-  found = @map_segments(front, (window, segment) => unpack_segment(front, window, segment))
-  Shelves { shelves: found, places: front.directory() }
+  parts = cores.map(segments_of(front), segment => unpack_segment(source, front, segment))
+  prove every sealed: List<u8> {
+    if source.is_of(sealed) {
+      every k in 0..parts.size {
+        parts[k].0.is_from(sealed)
+          and front.has_segment(source.lists_in(front, sealed), k, parts[k].1.rows)
+      }
+    }
+  }
+
+  found = Shelves { shelves: source.confirmed(parts), places: front.directory() }
+  prove every sealed: List<u8> {
+    if source.is_of(sealed) {
+      every article in 0..found.count() {
+        front.gives(source.lists_in(front, sealed), front.list(article), found.at(article))
+      }
+    }
+  }
+
+  found
 }
 
-fn unpack_segment(front: Front, window: Window, segment: Size) -> Shelf {
+fn unpack_segment(source: Source, front: Front, segment: Size) -> (Digest, Shelf) {
   require segment < segment_count(front.article_count)
 
-  claim if succeeds { front.has_segment(window, segment, result.rows) }
+  claim every sealed: List<u8> {
+    if succeeds and source.is_of(sealed) {
+      result.0.is_from(sealed)
+        and front.has_segment(source.lists_in(front, sealed), segment, result.1.rows)
+    }
+  }
+
+  claim never panics
 
   // Lists that would take far more memory than their archive are left to be looked up in turn.
-  max_links = min(window.end - window.first + (1 << 20), Int(shelves.max_links))
-  rows = front.unpack_segment(window, segment, max_links) else fail Unusual {}
-  Shelf.of(rows, front.article_count)
+  piece = source.read_segment(front, segment)
+  max_links = min(piece.end - piece.first + (1 << 20), Int(shelves.max_links))
+  rows = front.unpack_segment(piece.window(), segment, max_links) else fail Unusual {}
+  prove every sealed: List<u8> {
+    if source.is_of(sealed) {
+      front.has_segment(source.lists_in(front, sealed), segment, rows)
+    }
+  } by {
+    front.windows_agree(piece.window(), source.lists_in(front, sealed))
+  }
+
+  (piece.digest, Shelf.of(rows, front.article_count))
 }
 
-fn Source.look_up(self, front: Front, articles: [Int]) -> Shelves {
+fn look_up_in(source: Source, front: Front, articles: [Int]) -> Shelves {
+  claim if succeeds { result.count() == articles.size }
   claim every sealed: List<u8> {
-    if succeeds and @is_of(sealed) { envelope.is_intact(sealed) }
+    if succeeds and source.is_of(sealed) and source.has_front(front, sealed) {
+      envelope.is_intact(sealed)
+        and every i, article in articles { archive.open(sealed).says(article, result.at(i)) }
+    }
+  } by {
+    source.opens_whole(front, sealed)
   }
+
+  claim never panics
 
   if not articles.all(article => 0 <= article < front.article_count) { fail Unusual {} }
-  wanted = RankedSet.of(articles.map(article => u32(article)), front.article_count)
-  found = @map_segments(front, (window, segment) => look_up_segment(front, window, segment, wanted))
-  in_order(found, wanted, articles)
+  asked = articles.map(article => u32(article))
+  wanted = RankedSet.of(asked, front.article_count)
+  in_order(look_up_segments(source, front, wanted), front, wanted, asked)
 }
 
-// The links of some of the wanted articles, and each one's rank among those.
-data Found { ranks: List<u32>, shelf: Shelf }
-
-fn look_up_segment(front: Front, window: Window, segment: Size, wanted: RankedSet) -> Found {
-  lists = lists_wanted(front, segment, wanted)
-  rows = front.look_up_each(window, lists)
-  if rows.items.size > shelves.max_links { fail Unusual {} }
-  Found {
-    ranks: lists.map(list => wanted.rank(front.article_of(list))),
-    shelf: Shelf.of(rows, front.article_count),
+fn look_up_segments(source: Source, front: Front, wanted: RankedSet) -> List<Found> {
+  proved require wanted.article_count == front.article_count
+  proved require every article in wanted.members { article < front.article_count }
+  claim if succeeds {
+    result.size == segment_count(front.article_count)
+      and every k, part in result { part.has_wanted(front, k, wanted) }
   }
-}
 
-fn in_order(take found: List<Found>, wanted: RankedSet, articles: [Int]) -> Shelves {
-  var places = List.filled(articles.size, u32(0)), kept = List<Shelf>()
-  for part in take found {
-    for position, rank in part.ranks {
-      places[rank] = u32(kept.size * lists_per_segment + position)
+  claim every sealed: List<u8> {
+    if succeeds and source.is_of(sealed) {
+      envelope.is_intact(sealed)
+        and result.all(part => part.is_right(front, source.lists_in(front, sealed)))
     }
-
-    kept.push(take part.shelf)
   }
 
-  Shelves { shelves: kept, places: articles.map(article => places[wanted.rank(u32(article))]) }
+  claim never panics
+
+  parts = cores.map(segments_of(front), segment => look_up_segment(source, front, segment, wanted))
+  prove every k in 0..parts.size { parts[k].1.has_wanted(front, k, wanted) }
+  prove every sealed: List<u8> {
+    if source.is_of(sealed) {
+      every k in 0..parts.size {
+        parts[k].0.is_from(sealed) and parts[k].1.is_right(front, source.lists_in(front, sealed))
+      }
+    }
+  }
+
+  source.confirmed(parts)
+}
+
+fn in_order(
+  take found: List<Found>,
+  front: Front,
+  wanted: RankedSet,
+  articles: [Article],
+) -> Shelves {
+  proved require wanted.members == articles, wanted.article_count == front.article_count
+  proved require every article in articles { article < front.article_count }
+  proved require found.size == segment_count(front.article_count)
+  proved require every k, part in found { part.has_wanted(front, k, wanted) }
+  claim result.count() == articles.size
+  claim every window: Window {
+    if found.all(part => part.is_right(front, window)) {
+      every i, article in articles { front.gives(window, front.list(article), result.at(i)) }
+    }
+  }
+
+  claim never panics
+
+  prove every article in articles {
+    found[front.list(article) / lists_per_segment].articles.has(article)
+  }
+
+  places = places_of(articles, wanted, found)
+  Shelves { shelves: shelves_of(found), places }
+}
+
+// The links of the wanted articles whose lists are in one segment.
+data Found { articles: List<Article>, shelf: Shelf }
+
+// Whether it has all of a segment's wanted articles, and no others.
+spec fn Found.has_wanted(self, front: Front, segment: Int, wanted: RankedSet) -> Bool {
+  opaque
+
+  @articles.size <= min(lists_per_segment, front.article_count - segment * lists_per_segment)
+    and (every article in @articles { wanted.members.has(article) })
+    and every article in wanted.members {
+      if front.list(article) / lists_per_segment == segment { @articles.has(article) }
+    }
+}
+
+spec fn Found.is_right(self, front: Front, window: Window) -> Bool {
+  every i, article in @articles { front.gives(window, front.list(article), @shelf.rows.at(i)) }
+}
+
+fn look_up_segment(
+  source: Source,
+  front: Front,
+  segment: Size,
+  wanted: RankedSet,
+) -> (Digest, Found) {
+  require segment < segment_count(front.article_count)
+  proved require wanted.article_count == front.article_count
+  proved require every article in wanted.members { article < front.article_count }
+
+  claim if succeeds { result.1.has_wanted(front, segment, wanted) }
+  claim every sealed: List<u8> {
+    if succeeds and source.is_of(sealed) {
+      result.0.is_from(sealed) and result.1.is_right(front, source.lists_in(front, sealed))
+    }
+  }
+
+  claim never panics
+
+  piece = source.read_segment(front, segment)
+  lists = lists_wanted(front, segment, wanted)
+  rows = front.look_up_each(piece.window(), lists)
+  if rows.items.size > shelves.max_links { fail Unusual {} }
+  articles = lists.map(list => front.article_of(list))
+  proof front.lists_are_one_to_one()
+  prove every i, list in lists { front.list(articles[i]) == list }
+  prove every sealed: List<u8> {
+    if source.is_of(sealed) {
+      every i, list in lists {
+        front.gives(source.lists_in(front, sealed), list, rows.at(i))
+      }
+    }
+  } by {
+    front.windows_agree(piece.window(), source.lists_in(front, sealed))
+  }
+
+  prove every article in wanted.members {
+    if front.list(article) / lists_per_segment == segment { lists.has(u32(front.list(article))) }
+  }
+
+  (piece.digest, Found { articles, shelf: Shelf.of(rows, front.article_count) })
 }
 
 // Returns the lists of a segment whose articles are wanted.
 simd fn lists_wanted(front: Front, segment: Size, wanted: RankedSet) -> List<Article> {
   require segment < segment_count(front.article_count)
+  proved require wanted.article_count == front.article_count
 
-  claim every list in result { list < front.article_count }
+  spec start = segment * lists_per_segment
+  spec end = min(start + lists_per_segment, front.article_count)
+  claim result.size <= end - start
+  claim every list in result {
+    start <= list < end and wanted.members.has(front.article(list))
+  }
 
+  claim every list in start..end {
+    if wanted.members.has(front.article(u32(list))) { result.has(u32(list)) }
+  }
+
+  claim never panics
+
+  proof front.lists_are_one_to_one()
   first = segment * lists_per_segment
   var lists = List<Article>()
   for list in first..min(first + lists_per_segment, front.article_count) {
@@ -110,126 +303,62 @@ simd fn lists_wanted(front: Front, segment: Size, wanted: RankedSet) -> List<Art
   lists
 }
 
-data Unusual {}
-
-// `start` is the envelope's header and the archive's front, and the lists come after it.
-type Source { file: read io.File, size: Size, start: List<u8> }
-  where envelope.header_size <= start.size <= size - envelope.checksum_size
-
-inline fn Source.lists_size(self) -> Size { @size - envelope.checksum_size - @start.size }
-
-inline fn with_source<E>(path: Path, use: fn(Source, Front) -> Shelves fails E) -> Shelves? {
-  {
-    // A pipe can only be read once.
-    if io.stat(path)?.kind != :file { return none }
-    file = io.open(path)
-    file.fail_if_changed(() => {
-      source = Source.new(file)
-      use(source, Front.read(source.start[envelope.header_size..]).0)
-    })
-  } catch _ {
-    none
-  }
+spec fn is_found_at(found: [Found], place: Int, article: Int) -> Bool {
+  found.get(place / lists_per_segment) is some(part)
+    and part.articles.get(place % lists_per_segment) is some(it)
+    and it == article
 }
 
-// Whether all that's been read so far agrees with the file's holding these bytes.
-spec fn Source.is_of(self, sealed: [u8]) -> Bool {
-  io.holds(@file.name, sealed) and @size == sealed.size and is_part(@start, sealed, 0)
-}
-
-spec fn is_part(part: [u8], whole: [u8], at: Int) -> Bool {
-  0 <= at <= whole.size - part.size and part == whole[at..at + part.size]
-}
-
-fn Source.new(file: read io.File) -> Source {
-  claim if succeeds { result.file.name == file.name }
-  claim every sealed: List<u8> {
-    if succeeds and io.holds(file.name, sealed) { result.is_of(sealed) }
+// Returns the place of each wanted article, in the order that they were asked for.
+fn places_of(articles: [Article], wanted: RankedSet, found: [Found]) -> List<u32> {
+  proved require wanted.members == articles
+  proved require every article in articles {
+    article < wanted.article_count and any part in found { part.articles.has(article) }
   }
 
-  size = file.size()
-  if size < envelope.overhead { fail Unusual {} }
-  head = read_part(file, 0, min(size, envelope.header_size + archive.max_layout_size))
-  start_size = envelope.header_size + archive.front_size(head[envelope.header_size..])
-  if start_size > size - envelope.checksum_size { fail Unusual {} }
-  Source { file, size, start: read_part(file, 0, start_size) }
-}
-
-fn read_part(file: io.File, at: Int, size: Int) -> List<u8> {
-  claim if succeeds { result.size == size }
-  claim every sealed: List<u8> {
-    if succeeds and io.holds(file.name, sealed) and 0 <= at <= sealed.size {
-      is_part(result, sealed, at)
-    }
+  proved require every k, part in found {
+    part.articles.size <= min(lists_per_segment, u32.max_value() - k * lists_per_segment)
+      and every article in part.articles { articles.has(article) }
   }
 
-  file.read_exact(at, size) else fail Unusual {}
-}
+  claim result.size == articles.size
+  claim every i, article in articles { is_found_at(found, result[i], article) }
+  claim never panics
 
-// Returns what `work` makes of each segment's lists, and fails unless the archive is intact.
-inline fn Source.map_segments<R: Copy + Owned, E: Copy>(
-  self,
-  front: Front,
-  work: pure fn(Window, Size) -> R fails E,
-) -> List<R> {
-  if @lists_size() != bits.bytes_for(front.stream_bits) { fail Unusual {} }
-  results = cores.map(List.filled_by(segment_count(front.article_count), k => k), k => {
-    piece = @read_segment(front, k)
-    (piece.digest, work(Window { bytes: piece.bytes, first: piece.first, end: piece.end }, k))
-  })
-
-  prove every sealed: List<u8> {
-    if @is_of(sealed) {
-      every k in 0..results.size { results[k].0.is_from(sealed) }
-    }
-  }
-
-  @confirmed(results)
-}
-
-// The bytes that have the lists' bits from `first` up to `end`.
-data Piece { bytes: List<u8>, first: Size, end: Size, digest: Digest }
-
-// Two segments may share a byte. Both read it, and the later one has it in its digest.
-fn Source.read_segment(self, front: Front, segment: Size) -> Piece {
-  require segment < segment_count(front.article_count)
-
-  claim every sealed: List<u8> {
-    if succeeds and @is_of(sealed) { result.digest.is_from(sealed) }
-  }
-
-  first_byte = front.segment_start(segment) / 8
-  is_last = segment + 1 == segment_count(front.article_count)
-  end = if is_last { 8 * @lists_size() } else { front.segment_start(segment + 1) }
-  if not (first_byte <= end / 8 and end <= min(8 * @lists_size(), 1 << 56)) { fail Unusual {} }
-  bytes = read_part(@file, @start.size + first_byte, bits.bytes_for(end) - first_byte)
-  digest = Digest.of(bytes[..end / 8 - first_byte], @start.size + first_byte)
-  Piece { bytes, first: 8 * first_byte, end, digest }
-}
-
-// Returns what was made of each piece, if their digests show that the whole archive is intact.
-fn Source.confirmed<R: Owned>(self, take pieces: List<(Digest, R)>) -> List<R> {
-  claim every sealed: List<u8> {
-    if succeeds and @is_of(sealed) and pieces.all(piece => piece.0.is_from(sealed)) {
-      envelope.is_intact(sealed)
-    }
-  }
-
-  var whole = Digest.of(@start, 0), made = List<R>()
-  for (digest, result) in take pieces {
-    invariant whole.start == 0
-    invariant every sealed: List<u8> {
-      if is_part(@start, sealed, 0) and (old pieces).all(piece => piece.0.is_from(sealed)) {
-        whole.is_from(sealed)
+  proof ranked_set.ranks_are_distinct(articles)
+  var by_rank = List.filled(articles.size, u32(0))
+  for k, part in found {
+    invariant by_rank.size == articles.size
+    invariant every earlier in 0..k {
+      every article in found[earlier].articles {
+        is_found_at(found, by_rank[members_below(articles, article)], article)
       }
     }
 
-    whole = whole.then(digest) else fail Unusual {}
-    made.push(result)
+    for position, next in part.articles {
+      invariant by_rank.size == articles.size
+      invariant every earlier in 0..k {
+        every article in found[earlier].articles {
+          is_found_at(found, by_rank[members_below(articles, article)], article)
+        }
+      }
+
+      invariant every article in part.articles[..position] {
+        is_found_at(found, by_rank[members_below(articles, article)], article)
+      }
+
+      prove is_found_at(found, k * lists_per_segment + position, next)
+      by_rank[wanted.rank(next)] = u32(k * lists_per_segment + position)
+    }
   }
 
-  if whole.end != @size - envelope.checksum_size { fail Unusual {} }
-  checksum = read_part(@file, whole.end, envelope.checksum_size)
-  if not envelope.accepts(@start[..envelope.header_size], whole, checksum) { fail Unusual {} }
-  made
+  articles.map(article => by_rank[wanted.rank(article)])
+}
+
+fn shelves_of(take found: List<Found>) -> List<Shelf> {
+  claim result == found.map(part => part.shelf)
+
+  var kept = List<Shelf>()
+  for part in take found { kept.push(take part.shelf) }
+  kept
 }

@@ -45,7 +45,8 @@ test "it unpacks several segments, and notices a change in any of them" {
   set_time_limit(120s)
   graph = three_segments()
   sealed = packed(graph, none)
-  (front, lists) = Front.read(envelope.open(sealed))
+  opened = archive.open(sealed)
+  (front, lists) = (opened.front, opened.lists.bytes)
   expect front.segment_start(1) == front.segment_start(2) and front.segment_start(1) % 8 != 0
   expect unpacked(sealed) == graph.lists
   last = graph.article_count() - 1

@@ -124,3 +124,49 @@ proof fn Front.order_read_is_ignored(self, window: Window, list: Article, links:
   permutation_map(links, as_read, link => @article(link))
   lists.order_is_ignored(links.map(link => @article(link)), as_read.map(link => @article(link)))
 }
+
+pub proof fn Front.lists_are_one_to_one(self) {
+  claim every list in 0..@article_count {
+    @article(u32(list)) < @article_count and @list(@article(u32(list))) == list
+  }
+
+  if @renumbering is some(table) { table.is_one_to_one() }
+}
+
+// Whatever can be read from a part of the lists is what the whole gives.
+pub proof fn Front.windows_agree(self, part: Window, whole: Window) {
+  claim every list: Article {
+    if part.is_part_of(whole)
+        and whole.first == 0
+        and whole.end == @stream_bits
+        and @links_of(part, list) returns links {
+      @links_of(whole, list) == links
+    }
+  } by {
+    @windows_read_alike(part, whole, list, max_copies)
+  }
+}
+
+proof fn Front.windows_read_alike(
+  self,
+  part: Window,
+  whole: Window,
+  list: Article,
+  copies_left: Int,
+) {
+  require part.is_part_of(whole), whole.first == 0, whole.end == @stream_bits
+  decreases list
+
+  claim if @links_as_read(part, list, copies_left) returns links {
+    @links_as_read(whole, list, copies_left) == links
+  }
+
+  unfold @links_as_read(part, list, copies_left)
+  unfold @links_as_read(whole, list, copies_left)
+  if @words_of(part, list) returns words {
+    prove @words_of(whole, list) == words
+    if lists.distance_in(@decoder, words) returns (distance, _) and 0 < distance <= list {
+      @windows_read_alike(part, whole, u32(list - distance), copies_left - 1)
+    }
+  }
+}

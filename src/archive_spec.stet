@@ -98,3 +98,10 @@ pub spec fn Front.copies_behind(self, window: Window, list: Article) -> Int {
   (distance, _) = lists.distance_in(@decoder, @words_of(window, list)) catch _ { return 0 }
   if 0 < distance <= list { 1 + @copies_behind(window, u32(list - distance)) } else { 0 }
 }
+
+// Whether it has the same bits as a window that has all the lists.
+pub spec fn Window.is_part_of(self, whole: Window) -> Bool {
+  every position in @first..@end {
+    bits.word_from(@bytes, position - @first) == bits.word_from(whole.bytes, position)
+  }
+}

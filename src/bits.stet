@@ -41,6 +41,22 @@ pub inline fn peek(bytes: [u8], position: Int) -> u64 {
   word >> (position & 7)
 }
 
+// A piece of the bytes has the same word, unless it ends within that word and the bytes go on.
+pub proof fn piece_has_same_word(bytes: [u8], from: Int, to: Int, position: Int) {
+  require 0 <= from <= to <= bytes.size, position >= 8 * from
+  require to >= min(position / 8 + 8, bytes.size)
+
+  claim word_from(bytes[from..to], position - 8 * from) == word_from(bytes, position)
+
+  at = position / 8 * 8
+  low_bits.word_at_matches(bytes[from..to], at - 8 * from)
+  prove every i in 0..64 {
+    bit_at(bytes[from..to], at - 8 * from + i) == bit_at(bytes, at + i)
+  }
+
+  low_bits.matching_word_is_unique(word_at(bytes[from..to], at - 8 * from), bytes, at)
+}
+
 pub inline fn lowest(word: u64, width: Width) -> u32 { u32.wrap(word & ((u64(1) << width) - 1)) }
 
 // Returns one of a row of numbers that all have the same width.

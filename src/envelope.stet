@@ -38,6 +38,7 @@ pub fn seal(front: [u8], take rest: List<u8>) -> List<u8> {
 // Returns the contents.
 pub fn open(sealed: [u8]) -> [u8] fails Damage {
   claim succeeds == is_intact(sealed)
+  claim if succeeds { result == sealed[header_size..sealed.size - checksum_size] }
   claim never panics
 
   if not signature.bytes.starts_with(sealed.first_items(signature.size)) { fail :not_an_archive }

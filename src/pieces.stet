@@ -1,0 +1,180 @@
+// Reads an archive's file in pieces, and shows from their digests that all of it is intact.
+//
+// Its claims hold for any bytes, `sealed`, that agree with every read of the file.
+import io
+import ./archive { Front, Window, segment_count }
+import ./bits
+import ./envelope { Digest, checksum_size, header_size }
+
+// The file isn't a sound archive, or isn't one that suits being read in pieces.
+pub data Unusual {}
+
+// `start` is the envelope's header and the archive's front, and the lists come after it.
+pub type Source { file: read io.File, size: Size, start: List<u8> }
+  where header_size <= start.size <= size - checksum_size
+
+inline fn Source.lists_size(self) -> Size { @size - checksum_size - @start.size }
+
+pub spec fn Source.is_of(self, sealed: [u8]) -> Bool {
+  io.holds(@file.name, sealed) and @is_start_of(sealed)
+}
+
+spec fn Source.is_start_of(self, sealed: [u8]) -> Bool {
+  @size == sealed.size
+    and is_part(@start, sealed, 0)
+    and archive.front_size(
+      sealed[header_size..min(@size - checksum_size, max_head_size)]
+    ) returns size
+    and size == @start.size - header_size
+}
+
+spec fn is_part(part: [u8], whole: [u8], at: Int) -> Bool {
+  0 <= at <= whole.size - part.size and part == whole[at..at + part.size]
+}
+
+const max_head_size = header_size + archive.max_layout_size
+
+pub fn Source.new(file: read io.File) -> Source {
+  claim if succeeds { result.file.name == file.name }
+  claim every sealed: List<u8> {
+    if succeeds and io.holds(file.name, sealed) { result.is_of(sealed) }
+  }
+
+  size = file.size()
+  if size < envelope.overhead { fail Unusual {} }
+  head = read_part(file, 0, min(size - checksum_size, max_head_size))
+  start_size = header_size + archive.front_size(head[header_size..])
+  if start_size > size - checksum_size { fail Unusual {} }
+  prove every sealed: List<u8> {
+    if is_part(head, sealed, 0) { sealed[header_size..head.size] == head[header_size..] }
+  }
+
+  Source { file, size, start: read_part(file, 0, start_size) }
+}
+
+fn read_part(file: io.File, at: Int, size: Int) -> List<u8> {
+  claim if succeeds { result.size == size }
+  claim every sealed: List<u8> {
+    if succeeds and io.holds(file.name, sealed) and 0 <= at <= sealed.size {
+      is_part(result, sealed, at)
+    }
+  }
+
+  file.read_exact(at, size) else fail Unusual {}
+}
+
+pub fn Source.front(self) -> Front {
+  claim every sealed: List<u8> {
+    if succeeds and @is_start_of(sealed) { @has_front(result, sealed) }
+  }
+
+  front = Front.read(@start[header_size..])
+  if @lists_size() != bits.bytes_for(front.stream_bits) { fail Unusual {} }
+  front
+}
+
+pub spec fn Source.has_front(self, front: Front, sealed: [u8]) -> Bool {
+  @is_start_of(sealed)
+    and @lists_size() == bits.bytes_for(front.stream_bits)
+    and Front.read(@start[header_size..]) returns found
+    and identical(found, front)
+}
+
+// All the lists of the file.
+pub spec fn Source.lists_in(self, front: Front, sealed: [u8]) -> Window {
+  bytes = if sealed.size == @size { sealed[@start.size..@size - checksum_size] } else { [] }
+  Window { bytes, first: 0, end: front.stream_bits }
+}
+
+// Opening the file whole gives the same front and the same lists.
+pub proof fn Source.opens_whole(self, front: Front, sealed: [u8]) {
+  claim if @has_front(front, sealed) and envelope.is_intact(sealed) {
+    identical(archive.open(sealed).front, front)
+      and archive.open(sealed).lists == @lists_in(front, sealed)
+  }
+
+  if @has_front(front, sealed) and envelope.is_intact(sealed) {
+    contents = sealed[header_size..@size - checksum_size]
+    prove envelope.open(sealed) == contents
+    prove contents.first_items(archive.max_layout_size)
+      == sealed[header_size..min(@size - checksum_size, max_head_size)]
+    prove contents[..@start.size - header_size] == @start[header_size..]
+    unfold archive.open
+  }
+}
+
+// The bytes that have the lists' bits from `first` up to `end`.
+pub data Piece { bytes: List<u8>, first: Size, end: Size, digest: Digest } where first <= end
+
+pub fn Piece.window(self) -> Window { Window { bytes: @bytes, first: @first, end: @end } }
+
+// Bits are read a word at a time. With this much of the next segment, a piece's last words are the
+// same as in the whole file. Its digest stops short of any byte that has the next one's bits.
+const overlap = 8
+
+pub fn Source.read_segment(self, front: Front, segment: Size) -> Piece {
+  require segment < segment_count(front.article_count)
+
+  claim every sealed: List<u8> {
+    if succeeds and @is_of(sealed) {
+      result.digest.is_from(sealed) and result.window().is_part_of(@lists_in(front, sealed))
+    }
+  }
+
+  claim never panics
+
+  from = front.segment_start(segment) / 8
+  is_last = segment + 1 == segment_count(front.article_count)
+  end = if is_last { 8 * @lists_size() } else { front.segment_start(segment + 1) }
+  if not (from <= end / 8 and end <= min(8 * @lists_size(), 1 << 56)) { fail Unusual {} }
+  to = min(end / 8 + overlap, @lists_size())
+  bytes = read_part(@file, @start.size + from, to - from)
+  digest = Digest.of(bytes[..end / 8 - from], @start.size + from)
+  prove every sealed: List<u8> {
+    if @is_of(sealed) {
+      Window { bytes, first: 8 * from, end }.is_part_of(@lists_in(front, sealed))
+    }
+  } by {
+    all = @lists_in(front, sealed).bytes
+    prove bytes == all[from..to]
+    prove every position in 8 * from..end {
+      bits.word_from(bytes, position - 8 * from) == bits.word_from(all, position)
+    } by {
+      bits.piece_has_same_word(all, from, to, position)
+    }
+  }
+
+  Piece { bytes, first: 8 * from, end, digest }
+}
+
+// Returns what was made of each piece, if their digests show that the whole archive is intact.
+pub fn Source.confirmed<R: Owned>(self, take pieces: List<(Digest, R)>) -> List<R> {
+  claim if succeeds {
+    result.size == pieces.size and every k, piece in pieces { identical(result[k], piece.1) }
+  }
+
+  claim every sealed: List<u8> {
+    if succeeds and @is_of(sealed) and pieces.all(piece => piece.0.is_from(sealed)) {
+      envelope.is_intact(sealed)
+    }
+  }
+
+  var whole = Digest.of(@start, 0), made = List<R>()
+  for done, (digest, result) in take pieces {
+    invariant whole.start == 0, made.size == done
+    invariant every k in 0..done { identical(made[k], (old pieces)[k].1) }
+    invariant every sealed: List<u8> {
+      if is_part(@start, sealed, 0) and (old pieces).all(piece => piece.0.is_from(sealed)) {
+        whole.is_from(sealed)
+      }
+    }
+
+    whole = whole.then(digest) else fail Unusual {}
+    made.push(result)
+  }
+
+  if whole.end != @size - checksum_size { fail Unusual {} }
+  checksum = read_part(@file, whole.end, checksum_size)
+  if not envelope.accepts(@start[..header_size], whole, checksum) { fail Unusual {} }
+  made
+}
