@@ -6,6 +6,9 @@
 //
 // A code is stored as a byte that says how many tokens it covers, and then four bits for the length
 // of each one's code, or 0 if it has none, padded to a whole byte.
+part codes_proofs
+
+import cursor/low_bits
 import ./bits { Width }
 import ./envelope { Damage }
 
@@ -76,22 +79,46 @@ data Code { bits: u16, length: Length, width: u8 } where width <= max_length + 3
 
 // There's a code for each token of each context, which has a length of 0 if it's never used.
 pub type Encoder { codes: List<Code> } where codes.size == context_count * token_count
+  claim every context in 0..context_count { is_canonical(codes_for(@codes, context)) }
 
 pub fn Encoder.fitted_to(tally: Tally) -> Encoder {
   var codes = List<Code>()
-  for counts in tally.counts.chunks(token_count) {
-    lengths = fit_lengths(counts)
-    patterns = canonical_codes(lengths) else panic("Huffman's lengths always leave room")
-    for token, length in lengths {
-      codes.push(Code { bits: patterns[token], length, width: u8(raw_width(token) + length) })
-    }
+  for context in 0..context_count {
+    invariant codes.size == context * token_count
+    invariant every done in 0..context { is_canonical(codes_for(codes, done)) }
+
+    spec before = codes
+    codes.append(codes_with(fit_lengths(tally.counts.chunk(context, token_count))))
+    prove every done in 0..context { codes_for(codes, done) == codes_for(before, done) }
+    prove codes_for(codes, context) == codes[before.size..]
   }
 
   Encoder { codes }
 }
 
+fn codes_with(lengths: [Length]) -> List<Code> {
+  claim is_canonical(result)
+
+  patterns = canonical_codes(lengths) else panic("Huffman's lengths always leave room")
+  codes = List.filled_by(token_count, token => {
+    Code {
+      bits: patterns[token],
+      length: lengths[token],
+      width: u8(raw_width(token) + lengths[token]),
+    }
+  })
+
+  prove lengths_of(codes) == lengths
+  codes
+}
+
 // The number has to be one that was in the tally.
 pub inline fn Encoder.put(self, edit writer: bits.Writer, context: Context, number: u32) {
+  spec start = old writer.bit_count()
+  claim writer.bit_count() == start + @code(context, number).width
+  claim @has_code(context, number),
+    writer.number(start, @code(context, number).width) == @coded(context, number)
+
   code = @codes[context * token_count + token_of(number)]
   if code.length == 0 { panic("this number wasn't in the tally") }
   writer.put((u64(raw_bits(number)) << code.length) | code.bits, code.width)
@@ -105,15 +132,25 @@ pub fn Encoder.bits_for(self, tally: Tally) -> Int {
 }
 
 pub fn Encoder.stored(self) -> List<u8> {
+  claim result == @stored_from(0)
+
   var stored = List<u8>()
-  for codes in @codes.chunks(token_count) {
-    lengths = codes.map(code => code.length)
-    covered = if lengths.find_last_where(length => length > 0) is some(last) { last + 1 } else { 0 }
-    stored.push(u8(covered))
-    for token in 0..covered by 2 { stored.push(lengths[token] | (lengths[token + 1] << 4)) }
+  for context in 0..context_count {
+    invariant stored + @stored_from(context) == @stored_from(0)
+
+    stored.append(stored_code(@codes.chunk(context, token_count).map(code => code.length)))
   }
 
   stored
+}
+
+fn stored_code(lengths: [Length]) -> List<u8> {
+  require lengths.size == token_count
+
+  claim result == code_bytes(lengths)
+
+  covered = if lengths.find_last_where(length => length > 0) is some(last) { last + 1 } else { 0 }
+  [u8(covered)] + List.filled_by((covered + 1) / 2, i => lengths[2 * i] | (lengths[2 * i + 1] << 4))
 }
 
 // Returns the best code lengths that are within the limit, by the package-merge method.
@@ -163,18 +200,31 @@ data Item { weight: Int, token: Int? }
 fn canonical_codes(lengths: [Length]) -> [u16; token_count]? {
   require lengths.size == token_count
 
+  claim if result is some(found) { is_prefix_free(lengths, found) }
+  claim never panics
+
   var codes = [u16(0); token_count], used = 0
-  for length in 1..=max_length {
+  for length in 1..max_length + 1 {
+    invariant 0 <= used <= 1 << max_length, used % (1 << (max_length + 1 - length)) == 0
+    invariant are_given(lengths, codes, length, 0, used)
+
     for token in 0..token_count {
+      invariant 0 <= used <= 1 << max_length, used % (1 << (max_length - length)) == 0
+      invariant are_given(lengths, codes, length, token, used)
+
       if lengths[token] != length { continue }
       if used >= 1 << max_length { return none }
-      codes[token] = u16(used).reverse_bits() >> (16 - max_length)
+      spec before = codes
+      codes[token] = reversed(u16(used))
+      proof giving_a_code(lengths, before, codes, u8(length), token, used)
       used += 1 << (max_length - length)
     }
   }
 
   codes
 }
+
+inline fn reversed(pattern: u16) -> u16 { pattern.reverse_bits() >> (16 - max_length) }
 
 // What the next `max_length` bits begin with. From the bottom, it has four bits for the length of
 // the code, which is 0 if it's no code at all, four for the top of the number and five for how many
@@ -212,34 +262,162 @@ pub proof fn tokens_are_exact(number: u32, length: Length, word: u64) {
 }
 
 pub type Decoder { entries: List<Entry> } where entries.size == context_count << max_length
+  // Whatever bytes it was read from, each entry is that of some token, or of no code at all.
+  claim every entry in @entries { is_entry(entry) }
 
 // Reads what `Encoder.stored` wrote, and returns the bytes after it too.
 pub fn Decoder.read(stored: [u8]) -> (Decoder, [u8]) fails Damage {
-  var entries = List.filled(context_count << max_length, Entry(0))
-  var rest = stored
-  for context in 0..context_count {
-    covered = Int(rest.first() else fail :malformed)
-    end = 1 + (covered + 1) / 2
-    if covered > token_count or end > rest.size { fail :malformed }
-
-    var lengths: [Length; token_count] = [0; token_count]
-    for token in 0..covered {
-      lengths[token] = Length.of(bits.field(rest[1..end], u32(token), 4)) else fail :malformed
-    }
-
-    rest = rest[end..]
-    if covered == 0 { continue }
-    codes = canonical_codes(lengths) else fail :malformed
-    for token in 0..covered {
-      if lengths[token] == 0 { continue }
-      entry = entry_for(token, lengths[token])
-      for pattern in Int(codes[token])..1 << max_length by 1 << Int(lengths[token]) {
-        entries[(context << max_length) + pattern] = entry
-      }
+  claim if succeeds { result.1.size <= stored.size }
+  claim every encoder: Encoder {
+    if encoder.stored_from(0).is_prefix_of(stored) {
+      succeeds and result.0.is_for(encoder) and result.1 == stored[encoder.stored_from(0).size..]
     }
   }
 
-  (Decoder { entries }, rest)
+  claim never panics
+
+  var entries = List.filled(context_count << max_length, Entry(0))
+  var at: Size = 0
+  for context in 0..context_count {
+    invariant at <= stored.size, entries.size == context_count << max_length
+    invariant every entry in entries { is_entry(entry) }
+    invariant every encoder: Encoder {
+      if encoder.stored_from(0).is_prefix_of(stored) {
+        at + encoder.stored_from(context).size == encoder.stored_from(0).size
+          and encoder.stored_from(context).is_prefix_of(stored[at..])
+          and every done in 0..context {
+            decodes(table_for(entries, done), codes_for(encoder.codes, done))
+          }
+      }
+    }
+
+    prove every encoder: Encoder {
+      if encoder.stored_from(context).is_prefix_of(stored[at..]) {
+        is_stored_at(codes_for(encoder.codes, context), stored[at..])
+      }
+    }
+
+    spec before = entries
+    at += read_code(stored[at..], edit entries[context << max_length..(context + 1) << max_length])
+    prove every done in 0..context { table_for(entries, done) == table_for(before, done) }
+  }
+
+  (Decoder { entries }, stored[at..])
+}
+
+// Fills in one context's table, and returns how many bytes its code took.
+fn read_code(stored: [u8], edit table: [Entry]) -> Size fails Damage {
+  require table.size == 1 << max_length
+  proved require every entry in table { is_entry(entry) }
+
+  claim every entry in table { is_entry(entry) }
+  claim if succeeds { result <= stored.size }
+  claim every codes: List<Code> {
+    if is_stored_at(codes, stored) {
+      succeeds and result == code_bytes(lengths_of(codes)).size and decodes(table, codes)
+    }
+  }
+
+  claim never panics
+
+  (lengths, size) = read_lengths(stored)
+  if size == 1 { return size }
+  patterns = canonical_codes(lengths) else fail :malformed
+  fill(edit table, lengths, patterns)
+  size
+}
+
+fn read_lengths(stored: [u8]) -> ([Length; token_count], Size) fails Damage {
+  claim if succeeds { result.1 <= stored.size }
+  claim if succeeds and result.1 == 1 {
+    every length in result.0 { length == 0 }
+  }
+
+  claim every written: List<Length> {
+    if written.size == token_count and code_bytes(written).is_prefix_of(stored) {
+      succeeds and result.0 == written and result.1 == code_bytes(written).size
+    }
+  }
+
+  claim never panics
+
+  prove every written: List<Length> {
+    if written.size == token_count and code_bytes(written).is_prefix_of(stored) {
+      has_lengths(stored, written)
+    }
+  } by {
+    lengths_read_back(written, stored)
+  }
+
+  covered = Int(stored.first() else fail :malformed)
+  size = 1 + (covered + 1) / 2
+  if covered > token_count or size > stored.size { fail :malformed }
+
+  var lengths: [Length; token_count] = [0; token_count]
+  for token in 0..covered {
+    invariant every k in 0..token_count {
+      lengths[k] == if k < token { length_at(stored, k) } else { 0 }
+    }
+
+    lengths[token] = Length.of(length_at(stored, token)) else fail :malformed
+  }
+
+  (lengths, size)
+}
+
+inline fn length_at(stored: [u8], token: Token) -> u8 {
+  byte = stored.get(1 + token / 2) else 0
+  if token % 2 == 0 { byte & 15 } else { byte >> 4 }
+}
+
+// Gives a token's entry to every pattern that begins with its code.
+fn fill(edit table: [Entry], lengths: [Length; token_count], codes: [u16; token_count]) {
+  require table.size == 1 << max_length
+  proved require is_prefix_free(lengths, codes), every entry in table { is_entry(entry) }
+
+  claim every entry in table { is_entry(entry) }
+  claim every token in 0..token_count { has_token(table, token, lengths[token], codes[token]) }
+  claim never panics
+
+  for token in 0..token_count {
+    invariant every entry in table { is_entry(entry) }
+    invariant every done in 0..token { has_token(table, done, lengths[done], codes[done]) }
+
+    if lengths[token] == 0 { continue }
+    spec before = table
+    fill_token(edit table, token, lengths[token], codes[token])
+    prove every done in 0..token { has_token(table, done, lengths[done], codes[done]) } by {
+      prove has_token(before, done, lengths[done], codes[done])
+      codes_are_apart(lengths, codes, done, token)
+    }
+  }
+}
+
+inline fn fill_token(edit table: [Entry], token: Token, length: Length, code: u16) {
+  proved require table.size == 1 << max_length, code < 1 << length
+  claim every pattern, entry in table {
+    entry
+      == if begins_with(pattern, code, length) {
+        entry_for(token, length)
+      } else {
+        (old table)[pattern]
+      }
+  }
+
+  claim never panics
+
+  entry = entry_for(token, length)
+  var pattern = Int(code)
+  while pattern < table.size {
+    invariant pattern >= 0, begins_with(pattern, code, length)
+    invariant every k in 0..table.size {
+      table[k] == if k < pattern and begins_with(k, code, length) { entry } else { (old table)[k] }
+    }
+
+    proof next_pattern(pattern, code, length)
+    table[pattern] = entry
+    pattern += 1 << Int(length)
+  }
 }
 
 // The bits of a string that are still to be read.
