@@ -220,3 +220,131 @@ pub proof fn order_is_ignored(a: [Article], b: [Article]) {
 
   permutation_sorted(numbers.sorted_copy(a), numbers.sorted_copy(b), (x, y) => x < y)
 }
+
+// The rest of this file is about how `Difference.compare` finds the runs and the leftovers.
+
+// Whether the first `next` links are just those that come before the source's block at `at`.
+spec fn has_passed(links: [Article], next: Int, source: [Article], at: Int) -> Bool {
+  if at <= 0 { return next == 0 }
+  if at >= source.size { return next == links.size }
+  every i, link in links { (i < next) == (link <= source[at - 1]) }
+}
+
+proof fn only_in_block(
+  source: [Article],
+  at: Int,
+  offered: [Article; block_size],
+  link: Article,
+  matches: u32,
+) {
+  require is_ascending(source), 0 <= at < source.size, link != no_article
+  require every k in 0..block_size { offered[k] == (source.get(at + k) else no_article) }
+  require every k in 0..block_size { has_bit(matches, k) == (offered[k] == link) }
+  require at == 0 or link > source[at - 1]
+  require at + block_size >= source.size or link <= source[at + block_size - 1]
+
+  claim (matches == 0) == (not source.has(link))
+
+  if source.find_where(item => item == link) is some(i) {
+    prove at <= i < at + block_size, has_bit(matches, i - at)
+  }
+
+  if matches != 0 {
+    k = u64(matches).trailing_zeros()
+    prove k < block_size, has_bit(matches, k), source[at + k] == link
+  }
+}
+
+// Whether these are the runs that end by `start`, and the next one goes on at least up to `end`.
+spec fn are_runs_so_far(
+  runs: [u32],
+  links: [Article],
+  source: [Article],
+  start: Int,
+  end: Int,
+) -> Bool {
+  opaque
+
+  0 <= start <= end <= source.size
+    and (start < end or runs.is_empty())
+    and are_first_runs(runs, links, source[..start])
+    and is_run(runs.size, links, source[start..end])
+}
+
+proof fn run_goes_on(
+  runs: [u32],
+  links: [Article],
+  source: [Article],
+  start: Int,
+  end: Int,
+  further: Int,
+) {
+  require are_runs_so_far(runs, links, source, start, end), 0 <= end <= further <= source.size
+  require every k in end..further { links.has(source[k]) == (runs.size % 2 == 0) }
+
+  claim are_runs_so_far(runs, links, source, start, further)
+}
+
+proof fn run_ends(runs: [u32], links: [Article], source: [Article], start: Int, end: Int) {
+  require are_runs_so_far(runs, links, source, start, end), 0 <= end - start <= u32.max_value()
+  require 0 <= end < source.size, links.has(source[end]) != (runs.size % 2 == 0)
+
+  claim are_runs_so_far(runs + [u32(end - start)], links, source, end, end + 1)
+
+  prove (runs + [u32(end - start)])[..runs.size] == runs
+  prove source[..end][..start] == source[..start], source[..end][start..] == source[start..end]
+}
+
+proof fn all_runs_found(runs: [u32], links: [Article], source: [Article], start: Int) {
+  require are_runs_so_far(runs, links, source, start, source.size)
+
+  claim are_runs(runs, links, source)
+
+  runs_add_up(runs, links, source[..start])
+}
+
+// Whether the link before the block's kth was wanted.
+spec fn was_set(wanted: u32, was_wanted: u64, k: Int) -> Bool {
+  if k == 0 { was_wanted == 1 } else { has_bit(wanted, k - 1) }
+}
+
+// Whether it has a bit for each link from `from` up to `to` that begins a run.
+spec fn has_changes(changes: u64, wanted: u32, was_wanted: u64, from: Int, to: Int) -> Bool {
+  every k in 0..64 {
+    has_bit(changes, k) == (from <= k < to and has_bit(wanted, k) != was_set(wanted, was_wanted, k))
+  }
+}
+
+proof fn changes_are_found(changes: u64, wanted: u32, was_wanted: u64, count: Int) {
+  require was_wanted <= 1, 0 <= count <= block_size
+  require changes == (u64(wanted) ^ ((u64(wanted) <<% 1) | was_wanted)) & ((u64(1) <<% count) -% 1)
+
+  claim has_changes(changes, wanted, was_wanted, 0, count)
+}
+
+proof fn no_change(changes: u64, wanted: u32, was_wanted: u64, from: Int, to: Int, end: Int) {
+  require has_changes(changes, wanted, was_wanted, from, to), 0 <= from <= end <= to <= block_size
+  require every k in 0..end { not has_bit(changes, k) }
+
+  claim every k in from..end { has_bit(wanted, k) == was_set(wanted, was_wanted, from) }
+  claim was_set(wanted, was_wanted, end) == was_set(wanted, was_wanted, from)
+
+  if end > from {
+    no_change(changes, wanted, was_wanted, from, to, end - 1)
+    prove not has_bit(changes, end - 1)
+  }
+}
+
+proof fn next_change(changes: u64, wanted: u32, was_wanted: u64, from: Int, to: Int) {
+  require has_changes(changes, wanted, was_wanted, from, to),
+    changes != 0,
+    0 <= from <= to <= block_size
+
+  spec next = masks.first_set_bit(changes)
+  claim from <= next < to, has_bit(wanted, next) != was_set(wanted, was_wanted, from)
+  claim every k in from..next { has_bit(wanted, k) == was_set(wanted, was_wanted, from) }
+  claim has_changes(masks.clear_first_set_bit(changes), wanted, was_wanted, next + 1, to)
+
+  prove has_bit(changes, next), from <= next < to
+  no_change(changes, wanted, was_wanted, from, to, next)
+}
