@@ -26,6 +26,18 @@ pub spec fn Archive.is_of(self, graph: Graph) -> Bool {
     and every article in 0..graph.article_count() { @says(article, graph.lists.at(article)) }
 }
 
+// So whichever way an answer was reached, it's exactly the links that were packed.
+pub proof fn answers_are_what_was_packed(
+  opened: Archive,
+  graph: Graph,
+  article: Int,
+  links: [Article],
+) {
+  require graph.lists.is_tidy(), opened.is_of(graph), opened.says(article, links)
+
+  claim article < graph.article_count() and links == graph.lists.row(article)
+}
+
 // A list's links, by their original numbers and in ascending order.
 pub spec fn Front.links_of(self, window: Window, list: Article) -> [Article] fails Damage {
   opaque
