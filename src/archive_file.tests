@@ -60,6 +60,26 @@ test "it unpacks several segments, and notices a change in any of them" {
   }
 }
 
+// The claims would allow it to give up on every archive, so this shows that it doesn't.
+test "it answers for a renumbered archive of several segments, with lists at their edges" {
+  set_time_limit(120s)
+  count = archive.lists_per_segment + 40
+  numbering = shuffled(count, 1)
+  graph = graph_of(List.filled_by(count, article => {
+    list = numbering.new_numbers[article]
+    if list < 20 or list > count - 60 {
+      [u32(article), u32((article + 9) % count)]
+    } else {
+      List<u32>()
+    }
+  }))
+
+  expect unpacked(packed(graph, numbering)) == graph.lists
+  chosen = numbering.originals[count - 45..] + numbering.originals[..3] + [numbering.originals[0]]
+  found = look_up("archive", chosen.map(article => Int(article)))
+  expect found.map(it => it.range(0, chosen.size)) == graph.lists.gather(chosen)
+}
+
 fn sample() -> List<u8> {
   packed(graph_of([[1, 2, 4], [], [0, 1, 2, 4], [0, 1, 4], [3]]), shuffled(5, 1))
 }

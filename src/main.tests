@@ -140,3 +140,16 @@ test "an archive in which a list copies from another segment is still read" with
     expect run_command("unpack packed -") == CommandResult { stdout: lines.join("") }
   })
 }
+
+test "both commands follow three copies, and refuse a fourth" with scenarios {
+  with_tool(() => {
+    write_file("three", chained(4))
+    expect run_command("links three 3") == CommandResult { stdout: "3: 0\n" }
+    expect run_command("unpack three -") == CommandResult { stdout: "0: 0\n1: 0\n2: 0\n3: 0\n" }
+
+    write_file("four", chained(5))
+    expect run_command(each("links four 4", "unpack four out"))
+      == failure(1, "the archive is damaged: its contents make no sense")
+    expect read_file_bytes("out") is none
+  })
+}

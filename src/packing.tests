@@ -1,5 +1,5 @@
 import ./invent
-import ./samples { any_graph, graph_of, shuffled }
+import ./samples { any_graph, chained, graph_of, shuffled }
 
 fn write(graph: Graph, renumbering: Numbering?, encoder: Encoder) -> (List<u8>, Sizes) {
   coded = code_lists(graph, renumbering, encoder)
@@ -54,6 +54,24 @@ test "an archive holds its own graph and no other" {
   expect opened.holds(graph)
   expect not opened.holds(graph_of([[1], [0]]))
   expect not opened.holds(graph_of([[1], [0, 1], []]))
+}
+
+test "the check notices a link that's wrong, missing or extra, or lists that changed places" {
+  given: List<List<u32>> = [[1, 2], [0], [], [0, 1, 2]]
+  graph = graph_of(given)
+  renumbering = each(none, Numbering.new([2, 0, 3, 1]))
+  (packed, _) = write(graph, renumbering, plan(graph, renumbering).encoder)
+  opened = archive.open(packed)
+  expect opened.holds(graph)
+  expect not opened.holds(graph_of([[1, 3], [0], [], [0, 1, 2]]))
+  expect not opened.holds(graph_of([[1, 2], [0], [], [0, 1]]))
+  expect not opened.holds(graph_of([[1, 2], [0], [2], [0, 1, 2]]))
+  expect not opened.holds(graph_of([[1, 2], [], [0], [0, 1, 2]]))
+}
+
+test "the check fails an archive whose chain of copies is too long to look up" {
+  expect archive.open(chained(4)).holds(graph_of(List.filled(4, [0])))
+  expect not archive.open(chained(5)).holds(graph_of(List.filled(5, [0])))
 }
 
 test "a list that repeats an earlier one takes under two bytes" {
