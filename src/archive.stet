@@ -491,16 +491,9 @@ inline fn sort_rows(edit rows: Rows) fails Damage {
   claim never panics
 
   for done in 0..rows.count() {
-    invariant rows.starts == old rows.starts, rows.items.size == old rows.items.size
-    invariant every i in 0..done {
-      lists.in_order((old rows).at(i)) returns sorted and rows.at(i) == sorted
-    }
-
     invariant every i in done..rows.count() { rows.at(i) == (old rows).at(i) }
 
-    spec before = rows.items
     lists.sort(edit rows.row(done))
-    proof other_rows_stay(rows.starts, rows.count(), before, rows.items, done)
   }
 }
 

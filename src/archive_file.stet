@@ -257,7 +257,6 @@ fn look_up_segment(
   if rows.items.size > shelves.max_links { fail Unusual {} }
   articles = lists.map(list => front.article_of(list))
   proof front.lists_are_one_to_one()
-  prove every i, list in lists { front.list(articles[i]) == list }
   prove every sealed: List<u8> {
     if source.is_of(sealed) {
       every i, list in lists {
@@ -266,10 +265,6 @@ fn look_up_segment(
     }
   } by {
     front.windows_agree(piece.window(), source.lists_in(front, sealed))
-  }
-
-  prove every article in wanted.members {
-    if front.list(article) / lists_per_segment == segment { lists.has(u32(front.list(article))) }
   }
 
   (piece.digest, Found { articles, shelf: Shelf.of(rows, front.article_count) })

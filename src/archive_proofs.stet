@@ -59,8 +59,6 @@ proof fn Front.reads_from_source(self, window: Window, head: Head, copies_left: 
   } else {
     links fails _
   }
-
-  unfold @links_as_read(window, head.article, copies_left)
 }
 
 proof fn Front.copies_are_limited(self, window: Window, list: Article, limit: Int) {
@@ -69,7 +67,6 @@ proof fn Front.copies_are_limited(self, window: Window, list: Article, limit: In
 
   claim @copies_behind(window, list) <= limit
 
-  unfold @links_as_read(window, list, limit)
   if lists.distance_in(@decoder, @words_of(window, list)) returns (distance, _) and distance > 0 {
     @copies_are_limited(window, u32(list - distance), limit - 1)
   }
@@ -106,8 +103,6 @@ proof fn Front.more_copies_change_nothing(
 
   claim @links_as_read(window, list, more) == @links_as_read(window, list, fewer)
 
-  unfold @links_as_read(window, list, fewer)
-  unfold @links_as_read(window, list, more)
   if lists.distance_in(@decoder, @words_of(window, list)) returns (distance, _) and distance > 0 {
     @more_copies_change_nothing(window, u32(list - distance), fewer - 1, more - 1)
   }
@@ -121,7 +116,6 @@ proof fn Front.order_read_is_ignored(self, window: Window, list: Article, links:
   claim @links_of(window, list) == @restored(links)
 
   as_read = @links_as_read(window, list, max_copies)
-  permutation_map(links, as_read, link => @article(link))
   lists.order_is_ignored(links.map(link => @article(link)), as_read.map(link => @article(link)))
 }
 
@@ -161,8 +155,6 @@ proof fn Front.windows_read_alike(
     @links_as_read(whole, list, copies_left) == links
   }
 
-  unfold @links_as_read(part, list, copies_left)
-  unfold @links_as_read(whole, list, copies_left)
   if @words_of(part, list) returns words {
     prove @words_of(whole, list) == words
     if lists.distance_in(@decoder, words) returns (distance, _) and 0 < distance <= list {

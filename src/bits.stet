@@ -50,10 +50,6 @@ pub proof fn piece_has_same_word(bytes: [u8], from: Int, to: Int, position: Int)
 
   at = position / 8 * 8
   low_bits.word_at_matches(bytes[from..to], at - 8 * from)
-  prove every i in 0..64 {
-    bit_at(bytes[from..to], at - 8 * from + i) == bit_at(bytes, at + i)
-  }
-
   low_bits.matching_word_is_unique(word_at(bytes[from..to], at - 8 * from), bytes, at)
 }
 
@@ -73,9 +69,7 @@ pub spec fn ones_below(word: u64, end: Int) -> Int { (word & low_bits.low_mask(e
 pub proof fn one_more_bit(word: u64, end: Int) {
   require 0 <= end < 64
 
-  claim ones_below(word, end + 1) == ones_below(word, end) + Int(has_bit(word, end)) by {
-    cases end
-  }
+  claim ones_below(word, end + 1) == ones_below(word, end) + Int(has_bit(word, end))
 }
 
 // Whether a number is in a set that has a bit for each.
@@ -89,10 +83,7 @@ pub inline fn mark(edit words: [u64], number: u32) {
     is_marked(words, other) == (other == number or is_marked(old words, other))
   }
 
-  if edit words.get(number >> 6) is some(word) {
-    proof set_bit_if(word, number & 63, true)
-    word |= u64(1) << (number & 63)
-  }
+  if edit words.get(number >> 6) is some(word) { word |= u64(1) << (number & 63) }
 }
 
 pub fn bytes_for(bit_count: Int) -> Int { bit_count.ceil_div(8) }
@@ -168,19 +159,8 @@ proof fn storing_appends(
   low_bits.load_matches(after, at)
   low_bits.field_is_number(word, after, 8 * at, count, width)
   prove (word >> count) & low_bits.low_mask(width) == value by bits
-  prove every i in 0..count { has_bit(word, i) == has_bit(pending, i) }
   prove every i in 0..count { bit_at(before, 8 * at + i) == Int(has_bit(pending, i)) }
   prove every i in 0..8 * at { bit_at(after, i) == bit_at(before, i) }
-  prove every i in 0..8 * at + count { bit_at(after, i) == bit_at(before, i) }
-  prove every position: Int {
-    every n: Int {
-      if position + n <= 8 * at + count {
-        number_at(after, position, n) == number_at(before, position, n)
-      }
-    }
-  } by {
-    low_bits.same_bits_give_same_number(after, position, before, position, n)
-  }
 }
 
 pub fn Writer.append(edit self, other: Writer) {
@@ -201,8 +181,6 @@ pub fn Writer.finish(take self) -> List<u8> {
         number_at(result, position, count) == @number(position, count)
       }
     }
-  } by {
-    low_bits.slice_has_same_number(@bytes, 0, result.size, position, count)
   }
 
   size = bytes_for(@bit_count())

@@ -15,7 +15,6 @@ pub fn joined(first: u64, second: u64, second_size: Size) -> u64 {
 
   var shifted = first, power = one >> 8, left = second_size
   spec var step = Count { value: 8 }
-  proof { unfold crc64_shifts(one, 8) 9 }
   while left > 0 {
     invariant step.value > 0, power == crc64_shifts(one, step.value)
     invariant crc64_shifts(shifted, step.value * left) == crc64_shifts(first, 8 * second_size)
@@ -79,6 +78,8 @@ proof fn register_is_linear(a: u64, b: u64, bytes: [u8]) {
     prove (of_a ^ of_b) ^ last == (of_a ^ last) ^ of_b by bits
     prove crc64_register(a ^ b, bytes) == crc64_shifts((of_a ^ last) ^ of_b, 8)
     prove crc64_register(a, bytes) == crc64_shifts(of_a ^ last, 8)
+
+    // The two parts of the register can be shifted apart, which is why checksums can be joined.
     shifts_are_linear(of_a ^ last, of_b, 8)
     shifts_add_up(b, 8 * before.size, 8)
   }
@@ -118,10 +119,7 @@ proof fn product_with_shifted(a: u64, b: u64, count: Int) {
 
   claim product(a, crc64_shift(b), count) == crc64_shift(product(a, b, count))
 
-  if count > 0 {
-    product_with_shifted(a, b, count - 1)
-    shift_is_linear(crc64_shift(product(a, b, count - 1)), b)
-  }
+  if count > 0 { product_with_shifted(a, b, count - 1) }
 }
 
 proof fn multiplying_shifts(a: u64, count: Int) {

@@ -85,7 +85,6 @@ pub fn Encoder.fitted_to(tally: Tally) -> Encoder {
   var codes = List<Code>()
   for context in 0..context_count {
     invariant codes.size == context * token_count
-    invariant every done in 0..context { is_canonical(codes_for(codes, done)) }
 
     spec before = codes
     codes.append(codes_with(fit_lengths(tally.counts.chunk(context, token_count))))
@@ -108,7 +107,6 @@ fn codes_with(lengths: [Length]) -> List<Code> {
     }
   })
 
-  prove lengths_of(codes) == lengths
   codes
 }
 
@@ -205,11 +203,8 @@ fn canonical_codes(lengths: [Length]) -> [u16; token_count]? {
 
   var codes = [u16(0); token_count], used = 0
   for length in 1..max_length + 1 {
-    invariant 0 <= used <= 1 << max_length, used % (1 << (max_length + 1 - length)) == 0
-    invariant are_given(lengths, codes, length, 0, used)
-
     for token in 0..token_count {
-      invariant 0 <= used <= 1 << max_length, used % (1 << (max_length - length)) == 0
+      // Each code so far has a range of patterns to itself, so none begins with another.
       invariant are_given(lengths, codes, length, token, used)
 
       if lengths[token] != length { continue }
@@ -256,7 +251,6 @@ pub proof fn tokens_are_exact(number: u32, length: Length, word: u64) {
   claim length_in(entry) == length, raw_width_in(entry) == raw_width(token)
   claim number_of(entry, word) == number
 
-  prove length_in(entry) == length, raw_width_in(entry) == raw_width(token)
   prove u32((entry >> 4) & 15) == top_of(token)
   prove (top_of(token) <<% raw_width(token)) | raw_bits(number) == number
 }
@@ -279,7 +273,6 @@ pub fn Decoder.read(stored: [u8]) -> (Decoder, [u8]) fails Damage {
   var entries = List.filled(context_count << max_length, Entry(0))
   var at: Size = 0
   for context in 0..context_count {
-    invariant at <= stored.size, entries.size == context_count << max_length
     invariant every entry in entries { is_entry(entry) }
     invariant every encoder: Encoder {
       if encoder.stored_from(0).is_prefix_of(stored) {
@@ -297,9 +290,7 @@ pub fn Decoder.read(stored: [u8]) -> (Decoder, [u8]) fails Damage {
       }
     }
 
-    spec before = entries
     at += read_code(stored[at..], edit entries[context << max_length..(context + 1) << max_length])
-    prove every done in 0..context { table_for(entries, done) == table_for(before, done) }
   }
 
   (Decoder { entries }, stored[at..])
@@ -341,24 +332,12 @@ fn read_lengths(stored: [u8]) -> ([Length; token_count], Size) fails Damage {
 
   claim never panics
 
-  prove every written: List<Length> {
-    if written.size == token_count and code_bytes(written).is_prefix_of(stored) {
-      has_lengths(stored, written)
-    }
-  } by {
-    lengths_read_back(written, stored)
-  }
-
   covered = Int(stored.first() else fail :malformed)
   size = 1 + (covered + 1) / 2
   if covered > token_count or size > stored.size { fail :malformed }
 
   var lengths: [Length; token_count] = [0; token_count]
   for token in 0..covered {
-    invariant every k in 0..token_count {
-      lengths[k] == if k < token { length_at(stored, k) } else { 0 }
-    }
-
     lengths[token] = Length.of(length_at(stored, token)) else fail :malformed
   }
 
@@ -380,14 +359,11 @@ fn fill(edit table: [Entry], lengths: [Length; token_count], codes: [u16; token_
   claim never panics
 
   for token in 0..token_count {
-    invariant every entry in table { is_entry(entry) }
     invariant every done in 0..token { has_token(table, done, lengths[done], codes[done]) }
 
     if lengths[token] == 0 { continue }
-    spec before = table
     fill_token(edit table, token, lengths[token], codes[token])
     prove every done in 0..token { has_token(table, done, lengths[done], codes[done]) } by {
-      prove has_token(before, done, lengths[done], codes[done])
       codes_are_apart(lengths, codes, done, token)
     }
   }
@@ -410,11 +386,7 @@ inline fn fill_token(edit table: [Entry], token: Token, length: Length, code: u1
   var pattern = Int(code)
   while pattern < table.size {
     invariant pattern >= 0, begins_with(pattern, code, length)
-    invariant every k in 0..table.size {
-      table[k] == if k < pattern and begins_with(k, code, length) { entry } else { (old table)[k] }
-    }
 
-    proof next_pattern(pattern, code, length)
     table[pattern] = entry
     pattern += 1 << Int(length)
   }

@@ -40,8 +40,8 @@ proof fn word_splits(word: u64, code: u16, length: Length, raw: u32, width: Widt
   require code < 1 << length, raw < 1 << width
   require word & low_bits.low_mask(length + width) == (u64(raw) <<% length) | u64(code)
 
-  claim begins_with(bits.lowest(word, max_length), code, length) by { cases length }
-  claim bits.lowest(word >> length, width) == raw by { cases length }
+  claim begins_with(bits.lowest(word, max_length), code, length)
+  claim bits.lowest(word >> length, width) == raw
 }
 
 spec fn Encoder.code(self, context: Context, number: u32) -> Code {
@@ -111,15 +111,6 @@ spec fn begins_with(pattern: Int, code: u16, length: Length) -> Bool {
   pattern % (1 << length) == code
 }
 
-proof fn next_pattern(pattern: Int, code: u16, length: Length) {
-  require pattern >= 0, begins_with(pattern, code, length)
-
-  claim begins_with(pattern + (1 << length), code, length) by { cases length }
-  claim every k in pattern + 1..pattern + (1 << length) { not begins_with(k, code, length) } by {
-    cases length
-  }
-}
-
 // No code begins with another.
 spec fn is_prefix_free(lengths: [Length], codes: [u16; token_count]) -> Bool {
   are_apart(lengths, codes, max_length + 1, 0)
@@ -179,37 +170,20 @@ proof fn giving_a_code(
   prove (used + step) % step == 0 and used + step <= 1 << max_length by { cases length }
   code = reversed(u16(used))
   prove reversed(code) == used by bits
-  prove code < 1 << length by { cases length }
+  prove code < 1 << length
   prove every a in 0..token_count {
     if is_given(lengths, a, length, token) { not begins_with(code, codes[a], lengths[a]) }
   } by {
     ranges_are_apart(u16(used), codes[a], lengths[a])
   }
 
-  prove every a in 0..token_count {
-    if is_given(lengths, a, length, token) and lengths[a] == length {
-      not begins_with(codes[a], code, length)
-    }
-  } by {
-    cases length
-  }
-
-  prove every a in 0..token_count {
-    is_given(lengths, a, length, token + 1) == (a == token or is_given(lengths, a, length, token))
-  }
-
-  prove after[token] == code, every a in 0..token_count { a == token or after[a] == codes[a] }
   prove step > 0, range_end(code, length) == used + step
-  prove are_apart(lengths, after, length, token + 1)
 }
 
 proof fn ranges_are_apart(used: u16, code: u16, length: Length) {
   require code < 1 << length, range_end(code, length) <= used < 1 << max_length
 
-  claim not begins_with(reversed(used), code, length) by {
-    unfold range_end(code, length)
-    cases length
-  }
+  claim not begins_with(reversed(used), code, length)
 }
 
 proof fn codes_are_apart(lengths: [Length], codes: [u16; token_count], a: Token, b: Token) {
@@ -220,17 +194,6 @@ proof fn codes_are_apart(lengths: [Length], codes: [u16; token_count], a: Token,
       and lengths[b] > 0
       and begins_with(pattern, codes[a], lengths[a])
       and begins_with(pattern, codes[b], lengths[b]))
-  } by {
-    prove is_given(lengths, a, max_length + 1, 0), is_given(lengths, b, max_length + 1, 0)
-    shorter_code_begins_longer(pattern, min(lengths[a], lengths[b]), max(lengths[a], lengths[b]))
-  }
-}
-
-proof fn shorter_code_begins_longer(pattern: Int, shorter: Length, longer: Length) {
-  require shorter <= longer, 0 <= pattern < 1 << max_length
-
-  claim pattern % (1 << longer) % (1 << shorter) == pattern % (1 << shorter) by {
-    cases shorter, longer
   }
 }
 
@@ -254,26 +217,4 @@ spec fn code_bytes(lengths: [Length]) -> [u8] {
 
 spec fn is_stored_at(codes: [Code], stored: [u8]) -> Bool {
   is_canonical(codes) and code_bytes(lengths_of(codes)).is_prefix_of(stored)
-}
-
-spec fn has_lengths(stored: [u8], lengths: [Length]) -> Bool {
-  lengths.size == token_count
-    and stored.first() is some(covered)
-    and covered <= token_count
-    and code_bytes(lengths).size == 1 + (covered + 1) / 2
-    and every token, length in lengths {
-      length == if token < covered { length_at(stored, token) } else { 0 }
-    }
-}
-
-proof fn lengths_read_back(lengths: [Length], stored: [u8]) {
-  require lengths.size == token_count, code_bytes(lengths).is_prefix_of(stored)
-
-  claim has_lengths(stored, lengths)
-
-  unfold code_bytes(lengths)
-  prove every token in 0..stored[0] {
-    stored[1 + token / 2] == code_bytes(lengths)[1 + token / 2]
-      and stored[1 + token / 2] == lengths[token / 2 * 2] + 16 * lengths[token / 2 * 2 + 1]
-  }
 }

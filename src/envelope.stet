@@ -73,7 +73,6 @@ pub fn Digest.then(self, next: Digest) -> Digest? {
     if result is some(both) and @is_from(sealed) and next.is_from(sealed) { both.is_from(sealed) }
   } by {
     checksums.checksums_join(sealed[@start..@end], sealed[@end..next.end])
-    prove sealed[@start..@end] + sealed[@end..next.end] == sealed[@start..next.end]
   }
 
   if next.start != @end { return none }

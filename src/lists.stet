@@ -96,8 +96,6 @@ pub simd fn Difference.compare(edit self, links: [Article], padded: [Article], s
   while at < size {
     spec done = min(at, size)
 
-    invariant 0 <= at, leftover_count <= next <= links.size, was_wanted <= 1
-    invariant 0 <= run_start <= done, run_count <= done
     invariant if is_valid {
       has_passed(links, next, source, at)
         and leftovers[..leftover_count] == links[..next].filter(link => not source.has(link))
@@ -113,14 +111,9 @@ pub simd fn Difference.compare(edit self, links: [Article], padded: [Article], s
       offered[k] = if u32(k) < count { item } else { no_article }
     }
 
-    prove every k in 0..block_size {
-      offered[k] == if k < count { source[at + k] } else { no_article }
-    }
-
     // Each link is written whether it's left over or not, which saves a branch.
     last = if at + block_size < size { block[block_size - 1] } else { no_article }
     while next < links.size and links[next] <= last {
-      invariant leftover_count <= next <= links.size
       invariant if is_valid {
         leftovers[..leftover_count] == links[..next].filter(link => not source.has(link))
           and (every i in next..links.size { at == 0 or links[i] > source[at - 1] })
@@ -130,16 +123,10 @@ pub simd fn Difference.compare(edit self, links: [Article], padded: [Article], s
 
       link = links[next]
       matches = masks.bitmask_x32(k => offered[k] == link)
-      prove every k in 0..block_size { has_bit(matches, k) == (offered[k] == link) }
       prove if is_valid { (matches == 0) == (not source.has(link)) } by {
         only_in_block(source, at, offered, link, matches)
       }
 
-      prove every k in 0..block_size {
-        has_bit(wanted | matches, k) == (has_bit(wanted, k) or has_bit(matches, k))
-      }
-
-      prove links[..next + 1] == links[..next] + [link]
       wanted |= matches
       leftovers[leftover_count] = link
       leftover_count += Int(matches == 0)
@@ -150,14 +137,12 @@ pub simd fn Difference.compare(edit self, links: [Article], padded: [Article], s
       every k in 0..count { has_bit(wanted, k) == links.has(source[at + k]) }
     }
 
-    prove if is_valid { has_passed(links, next, source, at + block_size) }
     saved += gap_bits(block, wanted)
     var changes = (u64(wanted) ^ ((u64(wanted) << 1) | was_wanted)) & ((u64(1) << count) - 1)
     proof changes_are_found(changes, wanted, was_wanted, count)
     spec var passed = 0
     while changes != 0 {
       invariant 0 <= passed <= count, 0 <= run_start <= at + passed, run_count <= at + passed
-      invariant has_changes(changes, wanted, was_wanted, passed, count)
       invariant if is_valid {
         are_runs_so_far(runs[..run_count], links, source, run_start, at + passed)
           and was_set(wanted, was_wanted, passed) == (run_count % 2 == 0)
@@ -167,12 +152,7 @@ pub simd fn Difference.compare(edit self, links: [Article], padded: [Article], s
       proof next_change(changes, wanted, was_wanted, passed, count)
       spec earlier = runs[..run_count]
       runs[run_count] = u32(run_end - run_start)
-      prove runs[..run_count + 1] == earlier + [u32(run_end - run_start)]
-      proof if is_valid {
-        prove every k in at + passed..run_end { links.has(source[k]) == has_bit(wanted, k - at) }
-        run_goes_on(earlier, links, source, run_start, at + passed, run_end)
-        run_ends(earlier, links, source, run_start, run_end)
-      }
+      proof if is_valid { run_ends(earlier, links, source, run_start, run_end) }
 
       spec passed = run_end - at + 1
       (run_count, run_start) = (run_count + 1, run_end)
@@ -181,7 +161,6 @@ pub simd fn Difference.compare(edit self, links: [Article], padded: [Article], s
 
     proof no_change(0, wanted, was_wanted, passed, count, count)
     proof if is_valid {
-      prove every k in at + passed..at + count { links.has(source[k]) == has_bit(wanted, k - at) }
       run_goes_on(runs[..run_count], links, source, run_start, at + passed, at + count)
     }
 

@@ -101,7 +101,6 @@ proof fn runs_read_back(
   if i < runs.size {
     run_is_at(runs, i, links, source[..runs.sum()])
     end = start + runs[i]
-    prove source[start..] == source[start..end] + source[end..]
     prove (run_numbers(runs, i) + later)[1..] == run_numbers(runs, i + 1) + later
     runs_read_back(
       decoder,
@@ -141,7 +140,6 @@ proof fn leftovers_read_back(
   count = count_below(leftovers, article)
   (below, above) = (leftovers[..count], leftovers[count..])
   later = gaps_up(above, article, first_gap_context)
-  prove spelling.leftover_numbers()[1..] == gaps_down(below, article, first_gap_context) + later
   rest = decoder.first_in(words, below_count_context(distance)).1
   gaps_down_read_back(decoder, rest, below, article, first_gap_context, later)
   after = links_below(decoder, rest, article, first_gap_context, count).1
@@ -166,7 +164,6 @@ proof fn gaps_down_read_back(
 
   if links.last() is some(link) {
     (lower, next) = (links[..links.size - 1], context_after(u32(edge - 1 - link)))
-    prove (gaps_down(links, edge, context) + later)[1..] == gaps_down(lower, link, next) + later
     gaps_down_read_back(decoder, decoder.first_in(words, context).1, lower, link, next, later)
   }
 }
@@ -187,7 +184,6 @@ proof fn gaps_up_read_back(
 
   if links.first() is some(link) {
     next = context_after(u32(link - edge))
-    prove gaps_up(links, edge, context)[1..] == gaps_up(links[1..], link + 1, next)
     gaps_up_read_back(
       decoder,
       decoder.first_in(words, context).1,
@@ -207,6 +203,8 @@ proof fn parts_make_the_whole(links: [Article], source: [Article]) {
   claim in_order(copied + leftovers) == links
 
   same_members_sorted(copied, links.filter(link => source.has(link)), (a, b) => a < b)
+
+  // Each link is either in the source or left over.
   permutation_partition(links, link => source.has(link), link => not source.has(link))
   order_is_ignored(copied + leftovers, links)
   permutation_sorted(numbers.sorted_copy(links), links, (a, b) => a < b)
@@ -244,15 +242,6 @@ proof fn only_in_block(
   require at + block_size >= source.size or link <= source[at + block_size - 1]
 
   claim (matches == 0) == (not source.has(link))
-
-  if source.find_where(item => item == link) is some(i) {
-    prove at <= i < at + block_size, has_bit(matches, i - at)
-  }
-
-  if matches != 0 {
-    k = u64(matches).trailing_zeros()
-    prove k < block_size, has_bit(matches, k), source[at + k] == link
-  }
 }
 
 // Whether these are the runs that end by `start`, and the next one goes on at least up to `end`.
@@ -290,9 +279,6 @@ proof fn run_ends(runs: [u32], links: [Article], source: [Article], start: Int, 
   require 0 <= end < source.size, links.has(source[end]) != (runs.size % 2 == 0)
 
   claim are_runs_so_far(runs + [u32(end - start)], links, source, end, end + 1)
-
-  prove (runs + [u32(end - start)])[..runs.size] == runs
-  prove source[..end][..start] == source[..start], source[..end][start..] == source[start..end]
 }
 
 proof fn all_runs_found(runs: [u32], links: [Article], source: [Article], start: Int) {
@@ -329,10 +315,7 @@ proof fn no_change(changes: u64, wanted: u32, was_wanted: u64, from: Int, to: In
   claim every k in from..end { has_bit(wanted, k) == was_set(wanted, was_wanted, from) }
   claim was_set(wanted, was_wanted, end) == was_set(wanted, was_wanted, from)
 
-  if end > from {
-    no_change(changes, wanted, was_wanted, from, to, end - 1)
-    prove not has_bit(changes, end - 1)
-  }
+  if end > from { no_change(changes, wanted, was_wanted, from, to, end - 1) }
 }
 
 proof fn next_change(changes: u64, wanted: u32, was_wanted: u64, from: Int, to: Int) {
@@ -345,6 +328,5 @@ proof fn next_change(changes: u64, wanted: u32, was_wanted: u64, from: Int, to: 
   claim every k in from..next { has_bit(wanted, k) == was_set(wanted, was_wanted, from) }
   claim has_changes(masks.clear_first_set_bit(changes), wanted, was_wanted, next + 1, to)
 
-  prove has_bit(changes, next), from <= next < to
   no_change(changes, wanted, was_wanted, from, to, next)
 }

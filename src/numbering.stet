@@ -34,7 +34,6 @@ const lookahead = 48
 inline fn invert(count: u32, original_of: fn(Article) -> Article) -> List<Article>? {
   var new_numbers = List.filled(count, unassigned)
   for number in 0..Int(count) {
-    invariant new_numbers.size == count
     invariant every done in 0..number {
       original_of(u32(done)) < count and new_numbers[original_of(u32(done))] == done
     }
@@ -75,7 +74,6 @@ pub fn Numbering.stored(self) -> List<u8> {
     invariant writer.bit_count() == done * width
     invariant every number in 0..done { writer.number(number * width, width) == @originals[number] }
 
-    prove every number in 0..done { number * width + width <= done * width }
     writer.put(original, width)
   }
 
@@ -132,12 +130,6 @@ simd fn articles_among(stored: [u8], count: u32, first: Article, end: Article) -
   var seen = List.filled(Int(count).ceil_div(64), u64(0))
   width = width_for(count)
   for number in Int(first)..Int(end) {
-    invariant seen.size == Int(count).ceil_div(64)
-    invariant every article in 0..count {
-      is_marked(seen, article)
-        == any done in first..number { entry(stored, count, done) == article }
-    }
-
     original = bits.field(stored, u32(number), width)
     prove original == entry(stored, count, number)
     mark(edit seen, original)
@@ -169,12 +161,9 @@ fn cover_all(parts: [List<u64>], count: u32) -> Bool {
 
     missing = 64 * i + masks.first_set_bit(~word)
     if missing < min(64 * i + 64, count) {
-      prove not has_bit(word, missing % 64)
       prove every part in parts { not is_marked(part, missing) }
       return false
     }
-
-    prove every bit in 0..min(64, count - 64 * i) { has_bit(word, bit) }
   }
 
   true
@@ -201,7 +190,6 @@ pub proof fn Table.is_one_to_one(self) {
   originals = range_list(0, @count).map(number => Int(@article(number)))
   prove every article in 0..@count { originals[@number(article)] == article }
   pigeonhole(range_list(0, @count), article => article, originals)
-  prove every number in 0..@count { originals[number] == @article(number) }
 }
 
 pub inline fn Table.original(self, number: Article) -> Article {
@@ -215,10 +203,6 @@ pub simd fn Table.restore(self, edit links: [Article]) {
   claim links == (old links).map(link => @article(link))
 
   for i in 0..links.size {
-    invariant every k in 0..links.size {
-      links[k] == if k < i { @article((old links)[k]) } else { (old links)[k] }
-    }
-
     if i + lookahead < links.size { @stored.prefetch((Int(links[i + lookahead]) * @width) >> 3) }
     links[i] = @original(links[i])
   }
@@ -246,7 +230,4 @@ pub proof fn numbering_reads_back(numbering: Numbering, stored: [u8]) {
   claim Table.read(stored, count).new_numbers() == numbering.new_numbers
 
   pigeonhole_in_range(numbering.originals, original => Int(original), 0, count)
-  prove every article in 0..count { has_article(stored, count, article) }
-  table = Table.read(stored, count)
-  prove every article in 0..count { numbering.originals[table.number(article)] == article }
 }

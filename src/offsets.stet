@@ -109,13 +109,11 @@ pub simd fn Lengths.stored(self) -> List<u8> {
     invariant every k in 0..i { low.number(k * width, width) == @start_of(k) % (1 << width) }
     invariant high.size == shape.high_size, has_ones_at(high, positions[..i])
 
-    prove every k in 0..i { k * width + width <= i * width }
     prove bits.lowest(u64(offset), width) == offset % (1 << width)
     low.put(bits.lowest(u64(offset), width), width)
     prove positions[..i + 1] == positions[..i] + [i + (offset >> width)]
     set_one(edit high, i + (offset >> width), proof_only(positions[..i]))
 
-    proof @next_start(i)
     length = @small.get(i) else continue
     proof if length == is_huge { @next_huge(i) }
     offset += if length == is_huge {
@@ -162,14 +160,11 @@ pub proof fn index_reads_back(lengths: Lengths, stored: [u8]) {
   prove every i in 0..count + 1 { index.start_of(i) == lengths.start_of(i) } by {
     only_one(high, i, positions[i])
     prove nth_one(high, i) - i == lengths.start_of(i) >> low_width
-    prove index.start_of(i) == offset_in(stored[..low_size], high, low_width, i)
     parts_join(lengths.start_of(i), low_width)
   }
 
   prove every i in 0..count {
     lengths.start_of(i + 1) == lengths.start_of(i) + lengths.all[i]
-  } by {
-    lengths.next_start(i)
   }
 }
 
@@ -225,17 +220,14 @@ pub simd fn Index.read(stored: [u8], list_count: u32, stream_bits: Size) -> Inde
   while position < high.size * 8 {
     invariant 0 <= position <= high.size * 8 + window, count == ones_before(high, position)
     invariant count <= landmarks.size * offsets_per_landmark < count + offsets_per_landmark
-    invariant every k, landmark in landmarks { is_landmark(high, k, landmark) }
 
     // A window is too small to hold two landmarks.
     word = window_at(high, position)
-    proof ones_grow(high, position, position + window)
     to_skip = landmarks.size * offsets_per_landmark - count
     if to_skip < word.count_ones() { landmarks.push(position * 64 + to_skip) }
     (count, position) = (count + word.count_ones(), position + window)
   }
 
-  proof no_ones_between(high, 8 * high.size, position)
   if count != Int(list_count) + 1 { fail :malformed }
   low = stored[..shape.low_size]
   Index { low, high, low_width: shape.low_width, list_count, stream_bits, landmarks }
@@ -284,7 +276,6 @@ pub simd fn Index.offsets(self, first: u32, count: u32) -> List<Size> fails Dama
         and (k == 0 or @start_of(first + k - 1) <= @start_of(first + k))
     }
 
-    invariant 0 <= position < 8 * @high.size, is_rest_of_window(word, @high, position, passed)
     invariant ones_before(@high, position + passed) == first + i
 
     if word == 0 {
@@ -337,7 +328,6 @@ inline fn Index.find(self, from: Int, to_skip: Int) -> Int {
     (left, position) = (left - word.count_ones(), position + window)
   }
 
-  proof ones_grow(@high, 8 * @high.size, position)
   panic("there's a set bit for each offset, since they were counted")
 }
 

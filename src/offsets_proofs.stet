@@ -36,7 +36,8 @@ proof fn only_one(row: [u8], n: Int, position: Int) {
   prove range_list(0, 8 * row.size)[position] == position
 
   found = nth_one(row, n)
-  prove is_one(row, n, found)
+
+  // Of two set bits, the later has more before it.
   if found < position { ones_grow(row, found + 1, position) }
   if found > position { ones_grow(row, position + 1, found) }
 }
@@ -77,12 +78,6 @@ proof fn none_left_in_window(row: [u8], position: Int, passed: Int) {
   require is_rest_of_window(0, row, position, passed), position >= 0
 
   claim ones_before(row, position + window) == ones_before(row, position + passed)
-
-  prove every at in position + passed..position + window {
-    not has_bit(0, at - position) and bit_at(row, at) == 0
-  }
-
-  no_ones_between(row, position + passed, position + window)
 }
 
 // The word's lowest set bit is the row's next one, and clearing it passes over that.
@@ -96,10 +91,6 @@ proof fn next_in_window(word: u64, row: [u8], position: Int, passed: Int) {
   prove has_bit(word, next), every k in 0..next { not has_bit(word, k) }
   prove every k in 0..64 {
     has_bit(word & (word -% 1), k) == (k != next and has_bit(word, k))
-  }
-
-  prove every at in position + passed..position + next {
-    not has_bit(word, at - position) and bit_at(row, at) == 0
   }
 
   no_ones_between(row, position + passed, position + next)

@@ -45,10 +45,6 @@ pub fn Source.new(file: read io.File) -> Source {
   head = read_part(file, 0, min(size - checksum_size, max_head_size))
   start_size = header_size + archive.front_size(head[header_size..])
   if start_size > size - checksum_size { fail Unusual {} }
-  prove every sealed: List<u8> {
-    if is_part(head, sealed, 0) { sealed[header_size..head.size] == head[header_size..] }
-  }
-
   Source { file, size, start: read_part(file, 0, start_size) }
 }
 
@@ -136,7 +132,6 @@ pub fn Source.read_segment(self, front: Front, segment: Size) -> Piece {
     }
   } by {
     all = @lists_in(front, sealed).bytes
-    prove bytes == all[from..to]
     prove every position in 8 * from..end {
       bits.word_from(bytes, position - 8 * from) == bits.word_from(all, position)
     } by {
@@ -162,7 +157,6 @@ pub fn Source.confirmed<R: Owned>(self, take pieces: List<(Digest, R)>) -> List<
   var whole = Digest.of(@start, 0), made = List<R>()
   for done, (digest, result) in take pieces {
     invariant whole.start == 0, made.size == done
-    invariant every k in 0..done { identical(made[k], (old pieces)[k].1) }
     invariant every sealed: List<u8> {
       if is_part(@start, sealed, 0) and (old pieces).all(piece => piece.0.is_from(sealed)) {
         whole.is_from(sealed)

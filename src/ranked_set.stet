@@ -33,7 +33,6 @@ pub simd fn RankedSet.of(members: [Article], article_count: u32) -> RankedSet {
 
   var words = List.filled(Int(article_count).ceil_div(64), u64(0))
   for done, member in members {
-    invariant words.size == Int(article_count).ceil_div(64)
     invariant every article in 0..64 * words.size {
       is_marked(words, article) == members[..done].has(u32(article))
     }
@@ -44,7 +43,6 @@ pub simd fn RankedSet.of(members: [Article], article_count: u32) -> RankedSet {
   var before = List.filled(words.size, u32(0)), count = 0
   for i, word in words {
     invariant before.size == words.size, count == members_below(members, 64 * i)
-    invariant every k in 0..i { before[k] == members_below(members, 64 * k) }
 
     proof counting_a_word(words, members, i, 64)
     before[i] = u32(count)
@@ -58,7 +56,6 @@ pub inline fn RankedSet.has(self, article: Article) -> Bool {
   claim result == @members.has(article)
 
   word = @words[article >> 6]
-  prove is_marked(@words, article) == @members.has(article)
   (word >> (article & 63)) & 1 == 1
 }
 
@@ -82,7 +79,6 @@ proof fn counting_a_word(words: [u64], members: [Article], i: Int, end: Int) {
   if end > 0 {
     counting_a_word(words, members, i, end - 1)
     one_more_bit(words[i], end - 1)
-    prove is_marked(words, 64 * i + end - 1) == has_bit(words[i], end - 1)
   }
 }
 
@@ -95,29 +91,13 @@ pub proof fn ranks_are_distinct(members: [Article]) {
     }
   }
 
-  prove every a in members {
-    every b in members {
-      if a < b { members_below(members, a) < members_below(members, b) }
-    }
-  } by {
-    ranks_grow(members, a + 1, b)
-  }
-
   prove every member in members { members_below(members, member + 1) <= members.size } by {
     ranks_are_limited(members, member + 1)
   }
 }
 
-proof fn ranks_grow(members: [Article], from: Int, to: Int) {
-  claim if from <= to { members_below(members, from) <= members_below(members, to) }
-}
-
 proof fn ranks_are_limited(members: [Article], end: Int) {
   claim members_below(members, end) <= members.count(member => member < end)
 
-  if end > 0 {
-    ranks_are_limited(members, end - 1)
-    prove members.count(member => member < end)
-      == members.count(member => member < end - 1) + members.count(member => member == end - 1)
-  }
+  if end > 0 { ranks_are_limited(members, end - 1) }
 }

@@ -78,7 +78,6 @@ pub simd fn Rows.gather(self, chosen: [u32]) -> Rows {
 
   var sources = List.filled(chosen.size, 0), starts = List.filled(chosen.size + 1, 0), total = 0
   for i, row in chosen {
-    invariant sources.size == chosen.size, starts.size == chosen.size + 1
     invariant starts[0] == 0, starts[i] == total
     invariant every k in 0..i {
       chosen[k] < @count()
@@ -146,7 +145,5 @@ pub proof fn Rows.items_are_below(self, limit: Int) {
 
   prove every i in 0..@count() + 1 {
     every k in 0..@starts[i] { @items[k] < limit }
-  } by {
-    if i > 0 and k >= @starts[i - 1] { prove @items[k] == @at(i - 1)[k - @starts[i - 1]] }
   }
 }

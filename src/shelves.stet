@@ -42,15 +42,8 @@ pub simd fn Shelf.of(rows: Rows, article_count: u32) -> Shelf {
 
   proof rows.items_are_below(article_count)
   link_size = max(u64(article_count).bit_width().ceil_div(8), 1)
-  prove article_count < 1 << (8 * link_size)
   var bytes = List.filled(rows.items.size * link_size + 3, u8(0))
-  for i, link in rows.items {
-    invariant bytes.size == rows.items.size * link_size + 3
-    invariant every k in 0..i { link_at(bytes, k * link_size, link_size) == rows.items[k] }
-
-    prove every k in 0..i { k * link_size + link_size <= i * link_size }
-    store(edit bytes, i * link_size, link, link_size)
-  }
+  for i, link in rows.items { store(edit bytes, i * link_size, link, link_size) }
 
   Shelf { starts: rows.starts.map(start => u32(start)), bytes, link_size, rows: proof_only(rows) }
 }
@@ -66,7 +59,7 @@ inline fn store(edit bytes: [u8], at: Int, link: u32, link_size: LinkSize) {
 }
 
 inline fn load(bytes: [u8], at: Int, link_size: LinkSize) -> u32 {
-  claim result == link_at(bytes, at, link_size) by { cases link_size }
+  claim result == link_at(bytes, at, link_size)
 
   bytes.load_le32(at) & (u32.max_value() >> (32 - 8 * link_size))
 }
@@ -96,7 +89,6 @@ pub simd fn Shelves.range(self, first: Int, end: Int) -> Rows {
 
   var sources = List.filled(places.size, 0), starts = List.filled(places.size + 1, 0)
   for i, place in places {
-    invariant sources.size == places.size, starts.size == places.size + 1
     invariant divides(starts[..i + 1], starts[i])
     invariant every k in 0..i {
       @is_stored_at(first + k, sources[k], starts[k + 1] - starts[k])
@@ -110,7 +102,6 @@ pub simd fn Shelves.range(self, first: Int, end: Int) -> Rows {
 
   var items = List.filled(starts[places.size], u32(0))
   for i, place in places {
-    invariant items.size == starts[places.size]
     invariant every k in 0..i { row_in(starts, items, k) == @at(first + k) }
 
     if places.get(i + lookahead) is some(later) {
@@ -119,13 +110,11 @@ pub simd fn Shelves.range(self, first: Int, end: Int) -> Rows {
       }
     }
 
-    spec before = items
     @shelf_at(place).load_row(
       sources[i],
       edit items[starts[i]..starts[i + 1]],
       proof_only(place % lists_per_segment),
     )
-    proof rows.other_rows_stay(starts, places.size, before, items, i)
   }
 
   Rows { starts, items }
