@@ -57,29 +57,48 @@ more slowly than the table says.
 ## How sure it is
 
 **Proved**
-- An archive that's cut short anywhere, or has any one byte changed, is refused when it's opened
-  whole. `unpack` and `links` usually check it in pieces instead, which is only tested.
-- No bytes can crash the opening of a whole archive, or the decoding of one list.
-- A lookup's answer is worked out from at most four lists: its own, and three that it copies from.
-- Splitting a number into a Huffman token and raw bits loses nothing. The table that joins them
-  again as a list is read is only tested.
+
+These hold whether an archive is read in pieces, as `unpack` and `links` usually do, or opened whole.
+- An archive that's cut short anywhere, or has any one byte changed, gives no links. For reading in
+  pieces, this supposes that the file doesn't change while it's read.
+- If an archive passes the check before saving, every one of its articles can be looked up, and
+  unpacking and looking up can only give the links that were packed, under your own numbers. `pack`
+  saves no other archive. The proof starts from the graph that was read, and ends with the numbers
+  that are handed over to be printed.
+- For any archive, a lookup and unpacking never give different links for an article. Even a forged
+  one can't give a link twice, or a link to an article that isn't there.
+- No bytes can crash opening an archive, a lookup or unpacking, short of running out of memory. This
+  stops before the answers are gathered for printing.
+- A lookup and unpacking both refuse a list that's more than three copies from one with no source.
+
+And each part of the format reads back as it was written:
+- A number, through its token, its Huffman code and the stored table of codes.
+- A list's links, through the comparison with its source, its runs and its gaps.
+- Where each list begins and ends, through the index.
+- The table of original numbers, which leads both ways.
 
 **Checked on every run**
 - Before an archive is saved, it's opened and unpacked, and every article's links are compared with
-  those that were read. The new numbers are checked to be one-to-one, and that check is proved. If
-  either check fails, the program stops and saves nothing.
+  those that were read. That's the check above. It runs no lookup, since a lookup is proved to give
+  the same. The new numbers are checked to be one-to-one, and that check is proved too. If either
+  check fails, the program stops and saves nothing.
 - Wider damage is caught by a CRC-64. That stops accidents, but not a forger.
 
 **Only tested**
-- That packing always passes those checks, and that listings are read and written correctly. The
-  fast parser, printer, generator and comparison of lists are each compared with a plain version.
-- That checking a file in pieces refuses whatever opening it whole would.
-- That a lookup agrees with unpacking. They share the code that decodes one list, and both are
-  compared with a slow, separate reader that goes from start to end.
-- That a forged archive can't crash the rest of a lookup or of unpacking, such as finding where a
-  list begins.
-- That the reported size is the archive's, that renumbering helps, that the number of cores makes
-  no difference to the result, and that an archive from the first release still opens.
+- That packing always passes those checks. The parts above aren't joined into one proof, so that
+  leaves out fitting the codes, choosing sources, and putting the lists and the parts together.
+- That listings are read and written correctly, and that the commands print the answers that they're
+  handed, under the right article's number and without a crash. The fast parser, printer and
+  generator are each compared with a plain version.
+- That reading in pieces does answer for an ordinary archive. Where it gives up, the file is opened
+  whole, so the proofs would allow it to be slow.
+- The message and the exit code that a refusal gets.
+- That the format is the one described in the code's comments. A slow, separate reader follows those
+  from start to end, and an archive from the first release still opens.
+- That the reported size is the archive's, that renumbering helps, and that the number of cores
+  makes no difference to the result.
+
+The proofs take the claims of Stet's own libraries as given, such as those of the CRC and the sort.
 
 slow/times.py measures time and memory. slow/full-size.sh takes the full set through the commands.
 
@@ -94,6 +113,8 @@ slow/times.py measures time and memory. slow/full-size.sh takes the full set thr
 | sketches; parts, halves | the quick way to split a group, and the thorough one |
 | compressor, packing, sources | making an archive, and choosing what each list copies from |
 | archive | the format, which is described at its top, lookups and unpacking |
-| archive_file, shelves | reading an archive's file in pieces, and holding what was found |
-| envelope, lists, codes, offsets, bits | the parts of the format |
+| archive_file, pieces, shelves | answering from an archive's file in pieces, and holding what was found |
+| envelope, checksums, lists, codes, offsets, bits | the parts of the format |
+| archive_spec, lists_spec | what an archive's bits mean, which the claims are stated in |
+| the files named _proofs | lemmas, and the terms that they need |
 | picks, ranked_set | telling which lists are alike, and a set of articles |

@@ -34,8 +34,7 @@ pub fn unpack(path: Path) -> Shelves? {
 
 // Returns the links of these articles, in this order.
 pub fn look_up(path: Path, articles: [Int]) -> Shelves? {
-  // It only answers for a file that would open whole, and gives the links that a lookup would
-  // there.
+  // The same goes for these links.
   claim every sealed: List<u8> {
     if result is some(found) and io.holds(path.display(), sealed) {
       envelope.is_intact(sealed)
@@ -123,8 +122,9 @@ fn unpack_segment(source: Source, front: Front, segment: Size) -> (Digest, Shelf
 
   claim never panics
 
-  // Lists that would take far more memory than their archive are left to be looked up in turn.
   piece = source.read_segment(front, segment)
+
+  // Lists that would take far more memory than their archive are left to be looked up in turn.
   max_links = min(piece.end - piece.first + (1 << 20), Int(shelves.max_links))
   rows = front.unpack_segment(piece.window(), segment, max_links) else fail Unusual {}
   prove every sealed: List<u8> {
