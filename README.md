@@ -58,9 +58,9 @@ more slowly than the table says.
 
 **Proved**
 
-These hold whether an archive is read in pieces, as `unpack` and `links` usually do, or opened whole.
-- An archive that's cut short anywhere, or has any one byte changed, gives no links. For reading in
-  pieces, this supposes that the file doesn't change while it's read.
+These hold whether an archive is opened whole or read in pieces, as `unpack` and `links` usually do.
+What's said of answers from pieces supposes that the file doesn't change while it's read.
+- An archive that's cut short anywhere, or has any one byte changed, gives no links.
 - If an archive passes the check before saving, every one of its articles can be looked up, and
   unpacking and looking up can only give the links that were packed, under your own numbers. `pack`
   saves no other archive. The proof starts from the graph that was read, and ends with the numbers
@@ -71,7 +71,7 @@ These hold whether an archive is read in pieces, as `unpack` and `links` usually
   stops before the answers are gathered for printing.
 - A lookup and unpacking both refuse a list that's more than three copies from one with no source.
 
-And each part of the format reads back as it was written:
+And each of these parts of the format reads back as it was written:
 - A number, through its token, its Huffman code and the stored table of codes.
 - A list's links, through the comparison with its source, its runs and its gaps.
 - Where each list begins and ends, through the index.

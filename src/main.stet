@@ -57,6 +57,8 @@ fn pack(from: Path?, to: Path) {
     }
   }
 
+  claim never uses files except [files.read, io.save]
+
   if from is some(input) and io.is_same_file(input, to) { fail OutputIsInput {} }
   graph = listing_file.read(from)
   (sealed, comparison) = compressor.compress(graph)
