@@ -110,3 +110,36 @@ test "whatever it makes of a forged archive, the plain version makes the same" {
     if unpacked(sealed) is some(rows) { expect looked_up(sealed) == rows }
   }
 }
+
+// It flips some bits of one byte in one read, as a failing disk might. The read is the one that
+// gets `size` bytes from `start`.
+type Misreading { start: Int, size: Int, position: Int, flips: u8 }
+
+Misreading is Disk {
+  fn read_at(self, file: system.OpenFile, at: Int, edit into: [u8]) -> Disk.read_at {
+    outcome = Disk.read_at(file, at, edit into)
+    if at == @start and outcome == :ok(@size) { into[@position] ^= @flips }
+    outcome
+  }
+
+  forward open, open_like, open_to_change, open_above, save_target, draft, draft_in_turn
+  forward draft_like, create_to_replace, publish, copy_range, read_at_yielding, write_at, sync
+  forward sync_yielding, resize, reserve, truncate_and_reopen, size, stat_file, lock, is_locked
+  forward sync_parent, unlink, keep_open, free_space, close, real_path
+}
+
+test "a misread byte that two segments share gives no wrong link" {
+  set_time_limit(120s)
+  last = archive.lists_per_segment
+  graph = graph_of(List.filled_by(last + 1, i => if i % last == 0 { [700] } else { List<u32>() }))
+  sealed = packed(graph, none)
+  opened = archive.open(sealed)
+  edge = opened.front.segment_start(1)
+  expect edge % 8 != 0
+
+  io.save("archive", sealed)
+  (size, flips) = (opened.lists.bytes.size, u8(1) << (edge % 8 - 1))
+  with Disk = Misreading { start: sealed.size - 8 - size, size, position: edge / 8, flips } {
+    if unpack("archive") is some(found) { expect found.range(0, 1).items == [700] }
+  }
+}
