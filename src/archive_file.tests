@@ -143,3 +143,31 @@ test "a misread byte that two segments share gives no wrong link" {
     if unpack("archive") is some(found) { expect found.range(0, 1).items == [700] }
   }
 }
+
+// The claims suppose that all the reads of a file agree, so this tries what happens if they don't.
+test "whichever read has a wrong bit, the links are right or there are none" {
+  set_time_limit(120s)
+  (edge, count) = (archive.lists_per_segment, 2 * archive.lists_per_segment + 1)
+  linked: List<Int> = each([0, edge, count - 1], [0, count - 1])
+  graph = graph_of(List.filled_by(count, i => if linked.has(i) { [700] } else { List<u32>() }))
+  io.save("archive", packed(graph, none))
+  expect unpack("archive") is not none
+
+  reads = Disk.read_at.calls.filter_map(call => {
+    if call.result is :ok(size) { (call.args.at, size) } else { none }
+  })
+
+  expect reads.size >= segment_count(count)
+  for (start, size) in reads {
+    // That's all of each segment, and both ends of a longer read.
+    for bit in 0..8 * size {
+      if 16 <= bit / 8 < size - 2 { continue }
+      with Disk = Misreading { start, size, position: bit / 8, flips: u8(1) << (bit % 8) } {
+        if unpack("archive") is some(found) { expect found.range(0, count) == graph.lists }
+        if look_up("archive", linked) is some(found) {
+          expect found.range(0, linked.size) == graph.lists.gather(linked.map(i => u32(i)))
+        }
+      }
+    }
+  }
+}
