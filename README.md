@@ -92,6 +92,7 @@ And each of these parts of the format reads back as it was written:
   generator are each compared with a plain version.
 - That reading in pieces does answer for an ordinary archive. Where it gives up, the file is opened
   whole, so the proofs would allow it to be slow.
+- That a byte which is misread, or changes between two reads, gives no wrong links.
 - The message and the exit code that a refusal gets.
 - That the format is the one described in the code's comments. A slow, separate reader follows those
   from start to end, and an archive from the first release still opens.

@@ -6,9 +6,9 @@
 import cores
 import io
 import ./archive { Front, Window, lists_per_segment, segment_count }
-import ./envelope { Digest }
+import ./envelope
 import ./graph { Article }
-import ./pieces { Source, Unusual }
+import ./pieces { Receipt, Source, Unusual }
 import ./ranked_set { RankedSet, members_below }
 import ./shelves { Shelf, Shelves }
 
@@ -110,7 +110,7 @@ fn unpack_from(source: Source, front: Front) -> Shelves {
   found
 }
 
-fn unpack_segment(source: Source, front: Front, segment: Size) -> (Digest, Shelf) {
+fn unpack_segment(source: Source, front: Front, segment: Size) -> (Receipt, Shelf) {
   require segment < segment_count(front.article_count)
 
   claim every sealed: List<u8> {
@@ -135,7 +135,7 @@ fn unpack_segment(source: Source, front: Front, segment: Size) -> (Digest, Shelf
     front.windows_agree(piece.window(), source.lists_in(front, sealed))
   }
 
-  (piece.digest, Shelf.of(rows, front.article_count))
+  (piece.receipt, Shelf.of(rows, front.article_count))
 }
 
 fn look_up_in(source: Source, front: Front, articles: [Int]) -> Shelves {
@@ -237,7 +237,7 @@ fn look_up_segment(
   front: Front,
   segment: Size,
   wanted: RankedSet,
-) -> (Digest, Found) {
+) -> (Receipt, Found) {
   require segment < segment_count(front.article_count)
   proved require wanted.article_count == front.article_count
   proved require every article in wanted.members { article < front.article_count }
@@ -267,7 +267,7 @@ fn look_up_segment(
     front.windows_agree(piece.window(), source.lists_in(front, sealed))
   }
 
-  (piece.digest, Found { articles, shelf: Shelf.of(rows, front.article_count) })
+  (piece.receipt, Found { articles, shelf: Shelf.of(rows, front.article_count) })
 }
 
 // Returns the lists of a segment whose articles are wanted.

@@ -140,7 +140,7 @@ test "a misread byte that two segments share gives no wrong link" {
   io.save("archive", sealed)
   (size, flips) = (opened.lists.bytes.size, u8(1) << (edge % 8 - 1))
   with Disk = Misreading { start: sealed.size - 8 - size, size, position: edge / 8, flips } {
-    if unpack("archive") is some(found) { expect found.range(0, 1).items == [700] }
+    expect unpack("archive") is none
   }
 }
 

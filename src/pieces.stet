@@ -99,8 +99,14 @@ pub proof fn Source.opens_whole(self, front: Front, sealed: [u8]) {
   }
 }
 
+// What shows that a piece was read rightly. Its last bits may be in the byte after its digest, so
+// that has to match the next piece's first byte.
+pub data Receipt { digest: Digest, first_byte: u8?, byte_after: u8? }
+
+pub spec fn Receipt.is_from(self, sealed: [u8]) -> Bool { @digest.is_from(sealed) }
+
 // The bytes that have the lists' bits from `first` up to `end`.
-pub data Piece { bytes: List<u8>, first: Size, end: Size, digest: Digest } where first <= end
+pub data Piece { bytes: List<u8>, first: Size, end: Size, receipt: Receipt } where first <= end
 
 pub fn Piece.window(self) -> Window { Window { bytes: @bytes, first: @first, end: @end } }
 
@@ -113,7 +119,7 @@ pub fn Source.read_segment(self, front: Front, segment: Size) -> Piece {
 
   claim every sealed: List<u8> {
     if succeeds and @is_of(sealed) {
-      result.digest.is_from(sealed) and result.window().is_part_of(@lists_in(front, sealed))
+      result.receipt.is_from(sealed) and result.window().is_part_of(@lists_in(front, sealed))
     }
   }
 
@@ -139,11 +145,12 @@ pub fn Source.read_segment(self, front: Front, segment: Size) -> Piece {
     }
   }
 
-  Piece { bytes, first: 8 * from, end, digest }
+  receipt = Receipt { digest, first_byte: bytes.first(), byte_after: bytes.get(end / 8 - from) }
+  Piece { bytes, first: 8 * from, end, receipt }
 }
 
-// Returns what was made of each piece, if their digests show that the whole archive is intact.
-pub fn Source.confirmed<R: Owned>(self, take pieces: List<(Digest, R)>) -> List<R> {
+// Returns what was made of each piece, if their receipts show that the whole archive is intact.
+pub fn Source.confirmed<R: Owned>(self, take pieces: List<(Receipt, R)>) -> List<R> {
   claim if succeeds {
     result.size == pieces.size and every k, piece in pieces { identical(result[k], piece.1) }
   }
@@ -154,8 +161,12 @@ pub fn Source.confirmed<R: Owned>(self, take pieces: List<(Digest, R)>) -> List<
     }
   }
 
+  for k in 1..pieces.size {
+    if pieces[k - 1].0.byte_after != pieces[k].0.first_byte { fail Unusual {} }
+  }
+
   var whole = Digest.of(@start, 0), made = List<R>()
-  for done, (digest, result) in take pieces {
+  for done, (receipt, result) in take pieces {
     invariant whole.start == 0, made.size == done
     invariant every sealed: List<u8> {
       if is_part(@start, sealed, 0) and (old pieces).all(piece => piece.0.is_from(sealed)) {
@@ -163,7 +174,7 @@ pub fn Source.confirmed<R: Owned>(self, take pieces: List<(Digest, R)>) -> List<
       }
     }
 
-    whole = whole.then(digest) else fail Unusual {}
+    whole = whole.then(receipt.digest) else fail Unusual {}
     made.push(result)
   }
 
