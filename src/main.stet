@@ -37,6 +37,15 @@ Recipe is cli.Cli { links as "--links N", seed as "--seed N" }
 data NoSuchArticle { article: Int, article_count: Int }
 data OutputIsInput {}
 
+const stdin: Path = "/dev/stdin"
+const stdout: Path = "/dev/stdout"
+
+// A terminal or a socket can be both, since writing to it doesn't change what's read.
+fn protect(input: Path, output: Path) {
+  if not io.is_same_file(input, output) { return }
+  if io.stat(input)?.kind is not some(:char_device | :socket) { fail OutputIsInput {} }
+}
+
 fn generate(to: Path?, recipe: Recipe) {
   graph = invent.encyclopaedia(recipe.links, recipe.seed)
   io.save_or_print(to, add => {
@@ -59,7 +68,8 @@ fn pack(from: Path?, to: Path) {
 
   claim never uses files except [files.read, io.save]
 
-  if from is some(input) and io.is_same_file(input, to) { fail OutputIsInput {} }
+  protect(from else stdin, to)
+  protect(from else stdin, stdout)
   graph = listing_file.read(from)
   (sealed, comparison) = compressor.compress(graph)
   io.save(to, sealed)
@@ -67,7 +77,7 @@ fn pack(from: Path?, to: Path) {
 }
 
 fn unpack(from: Path, to: Path?) {
-  if to is some(output) and io.is_same_file(from, output) { fail OutputIsInput {} }
+  protect(from, to else stdout)
   if archive_file.unpack(from) is some(found) {
     return io.save_or_print(to, add => {
       listing.write(found.count(), i => u32(i), (first, end) => found.range(first, end), add)
@@ -90,6 +100,7 @@ fn unpack(from: Path, to: Path?) {
 
 // Prints nothing unless every article can be looked up.
 fn print_links(from: Path, articles: [Int]) {
+  protect(from, stdout)
   if archive_file.look_up(from, articles) is some(found) {
     return io.with_stdout(add => {
       listing.write(
