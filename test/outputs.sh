@@ -3,6 +3,25 @@
 set -eu
 
 echo '0: 0' > listing
-code=0
-"$PROGRAM" pack listing /dev/stdout > out || code=$?
-[ "$code" = 2 ] || "$PROGRAM" unpack out -
+"$PROGRAM" pack listing archive > /dev/null
+
+# Runs a command line, and expects the first argument in its message.
+cannot() {
+  message=$1
+  shift
+  code=0
+  "$PROGRAM" "$@" 2> err || code=$?
+  [ "$code" = 2 ] && grep -q "$message" err || echo "'$*' exited with $code" >> failures
+}
+
+# The archive never shares a file or a pipe with the report.
+ln -s /dev/stdout soft
+for to in /dev/stdout /dev/fd/1 soft; do
+  cannot 'the report' pack listing "$to" >> out
+  cannot 'the report' pack listing "$to" | cat >> out
+done
+cannot 'the report' pack listing out >> out
+[ ! -s out ] || echo 'pack wrote to its standard output' >> failures
+"$PROGRAM" pack listing /dev/null > /dev/null
+
+[ ! -e failures ] || { cat failures; exit 1; }
