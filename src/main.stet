@@ -36,6 +36,7 @@ Recipe is cli.Cli { links as "--links N", seed as "--seed N" }
 
 data NoSuchArticle { article: Int, article_count: Int }
 data OutputIsInput {}
+data ArchiveIsStdout {}
 
 const stdin: Path = "/dev/stdin"
 const stdout: Path = "/dev/stdout"
@@ -70,6 +71,8 @@ fn pack(from: Path?, to: Path) {
 
   protect(from else stdin, to)
   protect(from else stdin, stdout)
+  if io.is_same_file(to, stdout) and io.stat(to)?.kind != :char_device { fail ArchiveIsStdout {} }
+
   graph = listing_file.read(from)
   (sealed, comparison) = compressor.compress(graph)
   io.save(to, sealed)
@@ -152,6 +155,10 @@ fn main() -> u8 {
         "linkpack: there's no article {article}: the archive has {article_count}, counting from 0",
       )
       OutputIsInput(_) => io.report(cannot_run, "linkpack: the output would overwrite the input")
+      ArchiveIsStdout(_) => io.report(
+        cannot_run,
+        "linkpack: the archive can't go to standard output, since the report does",
+      )
       io.Error(reason) => io.report(cannot_run, "linkpack: {reason}")
     }
   }
