@@ -24,4 +24,9 @@ cannot 'the report' pack listing out >> out
 [ ! -s out ] || echo 'pack wrote to its standard output' >> failures
 "$PROGRAM" pack listing /dev/null > /dev/null
 
+for command in 'demo --links 9' 'generate - --links 9' 'pack listing other' 'unpack archive -' \
+    'links archive 0'; do
+  cannot 'disk is full' $command > /dev/full
+done
+
 [ ! -e failures ] || { cat failures; exit 1; }
