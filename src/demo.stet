@@ -1,5 +1,6 @@
 // The everyday run, all in memory: make up an encyclopaedia, pack it, and time some lookups.
 import cores
+import io
 import random
 import ./archive { Archive, Lookup }
 import ./compressor
@@ -16,15 +17,18 @@ pub fn run(link_count: u32, seed: u64) {
   (sealed, comparison) = compressor.compress(graph)
   packed = Clock.monotonic()
 
-  Console.print(report.describe(graph, comparison))
-  Console.print("Every link was unpacked and matched the original.")
-  Console.print(
-    "Making it up took {seconds(invented - start)}, and packing it {seconds(packed - invented)}."
-  )
+  var lines: List<Text> = [
+    report.describe(graph, comparison),
+    "Every link was unpacked and matched the original.",
+    "Making it up took {seconds(invented - start)}, and packing it {seconds(packed - invented)}.",
+  ]
+
   if graph.article_count() > 0 {
     micros = time_lookups(archive.open(sealed), seed)
-    Console.print("Looking up a random article takes {micros.to_fixed(2)} microseconds.")
+    lines.push("Looking up a random article takes {micros.to_fixed(2)} microseconds.")
   }
+
+  io.with_stdout(add => for line in lines { add("{line}\n") })
 }
 
 fn seconds(duration: Duration) -> Text { "{duration.float_seconds().to_fixed(1)} s" }

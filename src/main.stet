@@ -76,7 +76,7 @@ fn pack(from: Path?, to: Path) {
   graph = listing_file.read(from)
   (sealed, comparison) = compressor.compress(graph)
   io.save(to, sealed)
-  Console.print(report.describe(graph, comparison))
+  io.with_stdout(add => add("{report.describe(graph, comparison)}\n"))
 }
 
 fn unpack(from: Path, to: Path?) {
