@@ -153,3 +153,14 @@ test "both commands follow three copies, and refuse a fourth" with scenarios {
     expect read_file_bytes("out") is none
   })
 }
+
+// Only the last list makes no sense, so what's printed shows how far ahead it had read.
+test "unpack doesn't hold hundreds of long lines before it prints one" with scenarios {
+  set_time_limit(120s)
+  with_tool(() => {
+    write_file("dense", chained(400, first_copy: 396, link_count: 400))
+    outcome = run_command("unpack dense -")
+    expect outcome.exit_code == 1
+    expect outcome.stdout.starts_with("0: 0 1 2 ")
+  })
+}

@@ -43,13 +43,13 @@ pub fn packed(graph: Graph, renumbering: Numbering?) -> List<u8> {
   archive.assemble(encoder, renumbering, packing.code_lists(graph, renumbering, encoder))
 }
 
-// An archive in which every article links to article 0. From `first_copy` on, each copies that from
-// the one before.
-pub fn chained(article_count: Int, first_copy: Int = 1) -> List<u8> {
+// An archive in which every article links to the first few. From `first_copy` on, each copies them
+// from the one before.
+pub fn chained(article_count: Int, first_copy: Int = 1, link_count: Size = 1) -> List<u8> {
   var spellings = List<List<(codes.Context, u32)>>()
   var tally = Tally.new()
   for article in 0..article_count {
-    leftovers: List<Article> = if article < first_copy { [0] } else { [] }
+    leftovers = List.filled_by(if article < first_copy { link_count } else { 0 }, i => u32(i))
     spellings.push([])
     spelling = Spelling {
       article: u32(article),
