@@ -225,6 +225,35 @@ pub fn Archive.look_up(self, directory: Directory, articles: [Article]) -> Rows 
   @front.look_up_each(@lists, articles.map(article => directory[article]))
 }
 
+// Returns a row for each article from `first` up to `end`, but stops once it has over `max_links`.
+pub fn Archive.look_up_from(
+  self,
+  directory: Directory,
+  first: Int,
+  end: Int,
+  max_links: Size,
+) -> Rows fails Damage {
+  require 0 <= first < end <= @article_count()
+  proved require @front.has_directory(directory)
+
+  claim if succeeds {
+    1 <= result.count() <= end - first
+      and every i in 0..result.count() { @says(first + i, result.at(i)) }
+  }
+
+  // However small the archive is for its links, only the last row goes past the limit.
+  claim if succeeds {
+    result.is_tidy() and result.starts[result.count() - 1] <= max_links
+  }
+
+  claim never panics
+  claim every graph: Graph {
+    if @is_of(graph) { succeeds }
+  }
+
+  @look_up(directory, List.filled_by(end - first, i => u32(first + i)))
+}
+
 // Returns a row for each of these lists.
 pub fn Front.look_up_each(self, window: Window, wanted: [Article]) -> Rows fails Damage {
   proved require every list in wanted { list < @article_count }

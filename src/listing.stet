@@ -77,6 +77,7 @@ pub fn Parser.finish(take self) -> Graph { Graph.new(take @lists) }
 fn parse_article(word: [u8]) -> Article? { u32.of(try word.parse_digits(10)) }
 
 const articles_per_piece = 512
+pub const links_per_piece = 65536
 const articles_per_batch = 64 * articles_per_piece
 
 // Passes `count` lines to `output`, in order. Line i is that of `article_at(i)`, and `links_of` is

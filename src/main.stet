@@ -95,7 +95,7 @@ fn unpack(from: Path, to: Path?) {
     listing.write(
       opened.article_count(),
       i => u32(i),
-      (first, end) => opened.look_up(directory, List.filled_by(end - first, i => u32(first + i))),
+      (first, end) => opened.look_up_from(directory, first, end, listing.links_per_piece),
       add,
     )
   })
