@@ -251,7 +251,17 @@ pub fn Archive.look_up_from(
     if @is_of(graph) { succeeds }
   }
 
-  @look_up(directory, List.filled_by(end - first, i => u32(first + i)))
+  var rows = Rows {}, lookup = Lookup.new()
+  for article in first..end {
+    invariant rows.is_tidy(), rows.count() == article - first, rows.items.size <= max_links
+    invariant every i in 0..rows.count() { @says(first + i, rows.at(i)) }
+
+    @front.look_up(@lists, directory[article], edit lookup)
+    rows.push(lookup.links())
+    if rows.items.size > max_links { break }
+  }
+
+  rows
 }
 
 // Returns a row for each of these lists.

@@ -77,26 +77,44 @@ pub fn Parser.finish(take self) -> Graph { Graph.new(take @lists) }
 fn parse_article(word: [u8]) -> Article? { u32.of(try word.parse_digits(10)) }
 
 const articles_per_piece = 512
+const pieces_per_batch = 64
+
+// A `links_of` whose rows aren't in memory already should stop once it has this many links.
 pub const links_per_piece = 65536
-const articles_per_batch = 64 * articles_per_piece
+
+// Text that's ready for the output. The lines from `next` up to `end` follow it, and are still to
+// be spelled, in pieces of `step` lines.
+data Backlog { text: List<u8> = [], next: Int, end: Int, step: Int }
 
 // Passes `count` lines to `output`, in order. Line i is that of `article_at(i)`, and `links_of` is
-// given a range of lines and returns their rows. It runs on all cores, a few megabytes ahead of the
-// output.
+// given a range of lines and returns their rows, or just the first few. It runs on all cores, and
+// holds at most three batches.
 pub inline fn write<E>(
   count: Size,
   article_at: pure fn(Int) -> Article,
   links_of: pure fn(Int, Int) -> Rows fails E,
   output: fn([u8]) fails E,
 ) fails E {
-  for batch_start in 0..count by articles_per_batch {
-    batch_end = min(batch_start + articles_per_batch, count)
-    pieces = parallel.filled_by((batch_end - batch_start).ceil_div(articles_per_piece), k => {
-      first = batch_start + k * articles_per_piece
-      rows = links_of(first, min(first + articles_per_piece, batch_end))
-      printer.lines(List.filled_by(rows.count(), i => article_at(first + i)), rows)
+  var stack: List<Backlog> = [Backlog { next: 0, end: count, step: articles_per_piece }]
+  while stack.pop() is some(Backlog { text, next, end, step }) {
+    output(text)
+    if next == end { continue }
+
+    batch_end = min(next + pieces_per_batch * step, end)
+    var pieces = parallel.filled_by((batch_end - next).ceil_div(step), k => {
+      (first, piece_end) = (next + k * step, min(next + (k + 1) * step, batch_end))
+      rows = links_of(first, piece_end)
+      reached = first + rows.count()
+      Backlog {
+        text: printer.lines(List.filled_by(rows.count(), i => article_at(first + i)), rows),
+        next: reached,
+        end: piece_end,
+        step: (piece_end - reached).ceil_div(pieces_per_batch),
+      }
     })
 
-    for piece in pieces { output(piece) }
+    pieces.reverse()
+    stack.push(Backlog { next: batch_end, end, step })
+    stack.append(pieces)
   }
 }

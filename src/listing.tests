@@ -53,8 +53,27 @@ test "what's written reads back the same" (rows: List<List<u8>>) {
 }
 
 test "no line is lost between pieces or batches" {
-  graph = graph_of(List.filled_by(articles_per_batch + articles_per_piece + 1, i => [u32(i / 2)]))
+  graph =
+    graph_of(List.filled_by((pieces_per_batch + 1) * articles_per_piece + 1, i => [u32(i / 2)]))
   expect parse(text_of(graph)) == graph
+}
+
+test "no line is lost or out of order, wherever the pieces stop short" (
+  size: u16,
+  stops: List<u8>,
+) {
+  count = Int(size) % (3 * articles_per_piece)
+  graph = graph_of(List.filled_by(count, i => [u32(i / 2)]))
+  extras = stops + [0]
+  var text = List<u8>()
+  write(
+    count,
+    i => u32(i),
+    (first, end) => graph.lists.range(first, min(first + 1 + extras[first % extras.size], end)),
+    piece => text.extend(piece),
+  )
+
+  expect text == List.filled_by(count, i => "{i}: {i / 2}\n").join("").bytes
 }
 
 test "a mistake is reported with its line" {

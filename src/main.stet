@@ -2,7 +2,7 @@
 import cli
 import cores
 import io
-import ./archive
+import ./archive { Archive, Directory }
 import ./archive_file
 import ./compressor
 import ./demo
@@ -91,14 +91,18 @@ fn unpack(from: Path, to: Path?) {
   sealed = io.read(from)
   opened = archive.open(sealed)
   directory = opened.front.directory()
-  io.save_or_print(to, add => {
-    listing.write(
-      opened.article_count(),
-      i => u32(i),
-      (first, end) => opened.look_up_from(directory, first, end, listing.links_per_piece),
-      add,
-    )
-  })
+  io.save_or_print(to, add => write_by_lookups(opened, directory, add))
+}
+
+fn write_by_lookups(opened: Archive, directory: Directory, add: fn([u8]) fails io.Error) {
+  proved require opened.front.has_directory(directory)
+
+  listing.write(
+    opened.article_count(),
+    i => u32(i),
+    (first, end) => opened.look_up_from(directory, first, end, listing.links_per_piece),
+    text => add(text),
+  )
 }
 
 // Prints nothing unless every article can be looked up.

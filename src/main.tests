@@ -164,3 +164,14 @@ test "unpack doesn't hold hundreds of long lines before it prints one" with scen
     expect outcome.stdout.starts_with("0: 0 1 2 ")
   })
 }
+
+test "an archive with far more links than bits is unpacked exactly" with scenarios {
+  set_time_limit(120s)
+  with_tool(() => {
+    line = List.filled_by(1100, target => " {target}").join("")
+    text = List.filled_by(1100, article => "{article}:{line}\n").join("")
+    expect run_command("pack - dense", input: text).exit_code == 0
+    expect run_command("unpack dense out") == CommandResult {}
+    expect read_file("out") == text
+  })
+}
