@@ -63,8 +63,9 @@ What's said of answers from pieces supposes that the file doesn't change while i
 - An archive that's cut short anywhere, or has any one byte changed, gives no links.
 - If an archive passes the check before saving, every one of its articles can be looked up, and
   unpacking and looking up can only give the links that were packed, under your own numbers. `pack`
-  saves no other archive. The proof starts from the graph that was read, and ends with the numbers
-  that are handed over to be printed.
+  saves no other archive, and only succeeds once it has saved that one, under the name that you gave.
+  The proof starts from the graph that was read, and ends with the numbers that are handed over to
+  be printed.
 - For any archive, a lookup and unpacking never give different links for an article. Even a forged
   one can't give a link twice, or a link to an article that isn't there.
 - No bytes can crash opening an archive, a lookup or unpacking, short of running out of memory. This

@@ -60,12 +60,16 @@ fn generate(to: Path?, recipe: Recipe) {
 }
 
 fn pack(from: Path?, to: Path) {
-  // What's saved is an archive of the graph that was read.
+  // What's saved is an archive of the graph that was read from the user's listing.
   claim before io.save(_, saved, _) {
-    any listing_file.read(_) returned graph {
-      archive.open(saved) returns opened and opened.is_of(graph)
+    any listing_file.read(source) returned graph {
+      source == from and archive.open(saved) returns opened and opened.is_of(graph)
     }
   }
+
+  // It goes where the user asked and nowhere else, and it's there if the command succeeds.
+  claim before io.save(path, _, durable) { path == to and durable }
+  claim if succeeds { io.save returned _ }
 
   claim never uses files except [files.read, io.save]
 
