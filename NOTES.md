@@ -10,6 +10,9 @@
   search for similar lists to the builder, so it's taken that it may, in the same format. The
   encyclopaedia's archives have to be no larger than the first release's. Of twenty other graphs
   that were tried, most came out smaller or the same, and the worst was 5% larger.
+- **Should a listing be allowed blank lines, or spaces around an article's number?** The spec doesn't
+  say. They're refused, with the line's number, even a blank line at the very end. They could be
+  skipped instead.
 
 ## Rules that must always hold
 1. Unpacking gives me exactly the links that I packed, under my own article numbers.
@@ -25,7 +28,8 @@
 - An article may link to itself, or to nothing. A link to an article that has no line is refused.
 - Article numbers have 32 bits, so there can be at most 4,294,967,295 articles. `--links` has the
   same limit.
-- A listing may have extra spaces, tabs and CR LF line ends. `unpack` writes single spaces and LF.
+- A listing may have extra spaces and tabs after a line's colon, CR LF line ends and a byte-order
+  mark. `unpack` writes single spaces and LF.
 - The same listing always gives the same archive from one release, and the same options give the
   same made-up listing in every release. Every release opens the archives of those before it.
 - A file is replaced whole or not at all, and a command refuses to overwrite its own input. That

@@ -50,9 +50,12 @@ On four cores, with the best time of a few runs and the peak memory:
 | `links`, 100,000 articles | 0.14 s, 51 MB | 0.24 s, 56 MB |
 
 `unpack` holds all the links before it prints any, since that's three times as fast as looking each
-article up. `links` reads and checks the whole file each time, but keeps little of it. A graph
-whose articles don't fall into groups is bisected article by article, and packs about ten times
-more slowly than the table says.
+article up. If they'd take far more memory than the archive, it does look them up in turn. `links`
+reads and checks the whole file each time, but keeps little besides its answers. Both hold the whole
+file if it's a pipe, or if they have to say why it's refused.
+
+A graph whose articles don't fall into groups is bisected article by article, which is much slower.
+Ten million random links take about 3 s and 130 MB to pack, and a hundred million 43 s and 1.1 GB.
 
 ## How sure it is
 
@@ -94,7 +97,7 @@ And each of these parts of the format reads back as it was written:
 - That reading in pieces does answer for an ordinary archive. Where it gives up, the file is opened
   whole, so the proofs would allow it to be slow.
 - That a byte which is misread, or changes between two reads, gives no wrong links.
-- The message and the exit code that a refusal gets.
+- The message and the exit code that a refusal gets, and that no command writes to its own input.
 - That the format is the one described in the code's comments. A slow, separate reader follows those
   from start to end, and an archive from the first release still opens.
 - That the reported size is the archive's, that renumbering helps, and that the number of cores
