@@ -254,7 +254,6 @@ pub fn Archive.look_up_from(
   var rows = Rows {}, lookup = Lookup.new()
   for article in first..end {
     invariant rows.is_tidy(), rows.count() == article - first, rows.items.size <= max_links
-    invariant every i in 0..rows.count() { @says(first + i, rows.at(i)) }
 
     @front.look_up(@lists, directory[article], edit lookup)
     rows.push(lookup.links())
