@@ -1,0 +1,37 @@
+#!/bin/sh
+# A wrong file is refused without being read whole. These files have a terabyte, nearly all of it a
+# hole that takes no disk, so no machine could hold one.
+set -eu
+
+"$PROGRAM" generate links.txt --links 100000
+"$PROGRAM" pack links.txt links.pack > /dev/null
+
+# Runs a command line, and expects the first argument in its message.
+refuses() {
+  message=$1
+  shift
+  code=0
+  "$PROGRAM" "$@" > out 2> err || code=$?
+  [ "$code" = 1 ] && [ ! -s out ] && grep -q "$message" err ||
+    echo "'$*' exited with $code: $(cat err)" >> failures
+}
+
+cp links.txt listing
+cp links.pack padded
+{ printf 'LNKPACK1\0\0\0\0\0\2\0\0'; tail -c +17 links.pack; } > short  # It should have 2 TB.
+truncate -s 1T listing padded short
+
+for command in 'links 0' 'unpack -'; do
+  set -- $command
+  refuses "isn't an archive" "$1" listing "$2"
+  refuses 'extra bytes' "$1" padded "$2"
+  refuses 'cut short' "$1" short "$2"
+  refuses 'extra bytes' "$1" /dev/stdin "$2" < padded
+
+  # The writer only gets to its end if the pipe is drained.
+  { head -c 10000000 listing && echo "'$1' drained a pipe" >> failures; } 2> /dev/null |
+    refuses "isn't an archive" "$1" /dev/stdin "$2"
+done
+
+rm listing padded short
+[ ! -e failures ] || { cat failures; exit 1; }
