@@ -2,7 +2,8 @@
 import server/scenarios {
   CommandResult, check_all_or_nothing, read_file, read_file_bytes, run_command, write_file,
 }
-import ./samples { chained }
+import system { FakeDisk }
+import ./samples { chained, graph_of, packed, shuffled }
 
 const sample = "0: 1 2 4\n1:\n2: 0 1 2 4\n3: 0 1 4\n4: 3\n"
 
@@ -174,4 +175,50 @@ test "an archive with far more links than bits is unpacked exactly" with scenari
     expect run_command("unpack dense out") == CommandResult {}
     expect read_file("out") == text
   })
+}
+
+// How many bytes have been read from the fake disk so far, in any way.
+fn bytes_read() -> Int {
+  Fs.read.calls.sum(call => if call.result is :ok(bytes) { bytes.size } else { 0 })
+    + Disk.read_at.calls.sum(call => if call.result is :ok(size) { size } else { 0 })
+    + Disk.read_at_yielding.calls.sum(call => if call.result is :ok(size) { size } else { 0 })
+}
+
+type Spoiling = signature(at: u8, bit: u8) | stated_size(bit: u8) | cut(by: u16) | padded(by: u16)
+
+// Returns a spoiled archive, and what's wrong with it. Its table of original numbers alone is more
+// than a refusal may read.
+fn spoiled(how: Spoiling) -> (List<u8>, Damage) {
+  var file = packed(graph_of(List.filled(6000, List<u32>())), shuffled(6000, 1))
+  match how {
+    :signature(at, bit) => {
+      file[at % 8] ^= u8(1) << (bit % 8)
+      (file, :not_an_archive)
+    }
+    :stated_size(bit) => {
+      stated = u64(file.size) ^ (u64(1) << (bit % 64))
+      file.store_le64(8, stated)
+      (file, if stated > u64(file.size) { :truncated } else { :too_long })
+    }
+    :cut(by) => (copy file[..file.size - 1 - Int(by) % file.size], :truncated)
+    :padded(by) => (file + List.filled(Int(by) + 1, u8(0)), :too_long)
+  }
+}
+
+test "only the first bytes are read of a file with the wrong start or the wrong size" (
+  how: Spoiling,
+) with Fs, Disk, FileInfo, FileControl = FakeDisk.new() {
+  (file, damage) = spoiled(how)
+  Fs.files["wrong"] = file
+  for command in 1..=2 {
+    refusal: Damage? = {
+      if command == 1 { print_links("wrong", [0]) } else { unpack("wrong", "out") }
+      none
+    } catch Damage(found) {
+      found
+    }
+
+    expect refusal == damage
+    expect bytes_read() <= command * 8192
+  }
 }
