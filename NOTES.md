@@ -21,6 +21,7 @@
 4. A lookup is quick, because it never follows more than three copies.
 5. The bits per link that I'm told are those of a real archive, with nothing left out.
 6. Ten million links take seconds, and a hundred million fit in an ordinary computer's memory.
+7. Naming a file that isn't an archive gets me a refusal, never a crash.
 
 ## Other rules
 - `pack` saves the smaller of the two archives. If renumbering doesn't pay for its table, the

@@ -52,7 +52,11 @@ On four cores, with the best time of a few runs and the peak memory:
 `unpack` holds all the links before it prints any, since that's three times as fast as looking each
 article up. If they'd take far more memory than the archive, it does look them up in turn. `links`
 reads and checks the whole file each time, but keeps little besides its answers. Both hold the whole
-file if it's a pipe, or if they have to say why it's refused.
+archive if it comes from a pipe.
+
+They take about 3 MB to refuse a file or a pipe that doesn't begin as an archive does, or a regular
+file that's shorter or longer than its archive should be, however large it is. Anything else may be
+read whole before it's refused, such as a damaged archive, or a piped one of the wrong length.
 
 A graph whose articles don't fall into groups is bisected article by article, which is much slower.
 Ten million random links take about 3 s and 130 MB to pack, and a hundred million 43 s and 1.1 GB.
@@ -98,6 +102,7 @@ And each of these parts of the format reads back as it was written:
   whole, so the proofs would allow it to be slow.
 - That a byte which is misread, or changes between two reads, gives no wrong links.
 - The message and the exit code that a refusal gets, and that no command writes to its own input.
+- That a file with the wrong start or the wrong size is refused after only its first bytes are read.
 - That the format is the one described in the code's comments. A slow, separate reader follows those
   from start to end, and an archive from the first release still opens.
 - That the reported size is the archive's, that renumbering helps, and that the number of cores

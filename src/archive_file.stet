@@ -1,7 +1,7 @@
 // Reads an archive's file a segment at a time, on all cores, without ever holding all of it.
 //
 // This is only a shortcut, for a sound archive in a regular file. It returns none for anything
-// else, and the caller then reads the file whole, which either works or says just what's wrong.
+// else. The caller then opens what `read_whole` gives, which works or says just what's wrong.
 // Nothing is returned until the checksum of the whole file has been found to match.
 import cores
 import io
@@ -47,6 +47,18 @@ pub fn look_up(path: Path, articles: [Int]) -> Shelves? {
   claim never panics
 
   with_source(path, (source, front) => look_up_in(source, front, articles))
+}
+
+// Returns the bytes for `archive.open`. A file whose header or size is wrong may be of any length,
+// so it's refused before the rest is read.
+pub fn read_whole(path: Path) -> List<u8> {
+  file = io.open(path)
+  var input = file.reader()
+  _ = input.fill(envelope.header_size)
+  envelope.check_header(input.buffered(), input.size())
+
+  // A pipe can't go back. A regular file can, and is then read again if it changes meanwhile.
+  if input.size() is none { input.read_all() } else { file.read_all() }
 }
 
 inline fn with_source<E>(path: Path, use: fn(Source, Front) -> Shelves fails E) -> Shelves? {

@@ -35,18 +35,35 @@ pub fn seal(front: [u8], take rest: List<u8>) -> List<u8> {
   sealed
 }
 
+// Refuses what can be told from a file's first bytes and its size. `start` has at least the header,
+// unless the file is shorter. A pipe has no size until it's been read.
+pub fn check_header(start: [u8], size: Size?) fails Damage {
+  // It never refuses a sound archive.
+  claim every sealed: List<u8> {
+    if is_intact(sealed)
+        and start.first_items(header_size) == sealed[..header_size]
+        and (size is none or size == sealed.size) {
+      succeeds
+    }
+  }
+
+  claim never panics
+
+  if not signature.bytes.starts_with(start.first_items(signature.size)) { fail :not_an_archive }
+  real_size = size else return
+  if real_size < overhead or start.size < header_size { fail :truncated }
+  stated_size = start.load_le64(signature.size)
+  if stated_size > u64(real_size) { fail :truncated }
+  if stated_size < u64(real_size) { fail :too_long }
+}
+
 // Returns the contents.
 pub fn open(sealed: [u8]) -> [u8] fails Damage {
   claim succeeds == is_intact(sealed)
   claim if succeeds { result == sealed[header_size..sealed.size - checksum_size] }
   claim never panics
 
-  if not signature.bytes.starts_with(sealed.first_items(signature.size)) { fail :not_an_archive }
-  if sealed.size < overhead { fail :truncated }
-  stated_size = sealed.load_le64(signature.size)
-  if stated_size > u64(sealed.size) { fail :truncated }
-  if stated_size < u64(sealed.size) { fail :too_long }
-
+  check_header(sealed, sealed.size)
   end = sealed.size - checksum_size
   if sealed.load_le64(end) != crc.crc64(0, sealed[..end]) { fail :wrong_checksum }
   sealed[header_size..end]

@@ -92,7 +92,7 @@ fn unpack(from: Path, to: Path?) {
   }
 
   // The shortcut gave up, so the archive is either damaged or better read an article at a time.
-  sealed = io.read(from)
+  sealed = archive_file.read_whole(from)
   opened = archive.open(sealed)
   directory = opened.front.directory()
   io.save_or_print(to, add => write_by_lookups(opened, directory, add))
@@ -123,7 +123,7 @@ fn print_links(from: Path, articles: [Int]) {
     })
   }
 
-  sealed = io.read(from)
+  sealed = archive_file.read_whole(from)
   opened = archive.open(sealed)
   directory = opened.front.directory()
   article_count = Int(opened.article_count())

@@ -42,6 +42,7 @@ pub fn Source.new(file: read io.File) -> Source {
 
   size = file.size()
   if size < envelope.overhead { fail Unusual {} }
+  envelope.check_header(read_part(file, 0, header_size), size)
   head = read_part(file, 0, min(size - checksum_size, max_head_size))
   start_size = header_size + archive.front_size(head[header_size..])
   if start_size > size - checksum_size { fail Unusual {} }
