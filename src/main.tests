@@ -74,6 +74,65 @@ test "links from standard input come back in order, and there may be none" with 
   })
 }
 
+test "a listing may have blank lines, and spacing around an article's number" with scenarios {
+  with_tool(() => {
+    write_file("in", "\n 0: 2 1\r\n \t\r\n\t1 :\n\n\n  2\t: 0\n\n")
+    table = """
+      3 articles, 3 links
+
+      bits per link         as numbered     renumbered
+        link lists                 2.67           2.67
+        index                      5.33           5.33
+        original numbers           0.00           2.67
+        codes and header         280.00         280.00
+        total                    288.00         290.67
+      bytes                         108            109
+
+      The archive keeps the original numbers, since renumbering saves nothing.
+      """
+
+    expect run_command("pack in a") == CommandResult { stdout: "{table}\n" }
+    expect run_command("unpack a -") == CommandResult { stdout: "0: 1 2\n1:\n2: 0\n" }
+    expect run_command("links a 2 0 2") == CommandResult { stdout: "2: 0\n0: 1 2\n2: 0\n" }
+    expect run_command("links in 0") == failure(1, "this isn't an archive of links")
+  })
+}
+
+test "spacing makes no difference to the archive or its report" with scenarios {
+  with_tool(() => {
+    (spaced, plain, summary) = each(
+      ("0: 1\n1: 0\n\n", "0: 1\n1: 0\n", "2 articles, 2 links\n"),
+      (" 0: 0", "0: 0\n", "1 article, 1 link\n"),
+      ("0 : 0", "0: 0\n", "1 article, 1 link\n"),
+      ("\n \t\n\r\n  ", "", "0 articles, 0 links\n"),
+      ("\u{feff}\n", "", "0 articles, 0 links\n"),
+      ("\u{feff}", "", "0 articles, 0 links\n"),
+    )
+
+    expected = run_command("pack - plain", input: plain)
+    expect expected.exit_code == 0 and expected.stdout.starts_with(summary)
+    write_file("in", spaced)
+    expect run_command("pack {each("in", "-")} spaced", input: spaced) == expected
+    expect read_file_bytes("spaced") == read_file_bytes("plain")
+  })
+}
+
+test "a message's line number counts blank lines, which never stand for an article" with scenarios {
+  with_tool(() => {
+    (given, message) = each(
+      (
+        "0: 1\n\n\n2: 0\n",
+        "line 4: each line has to begin with its article's number and a colon, counting from 0",
+      ),
+      ("\n\n0: 1\n \n1 : 0 x\n", "line 5: each link has to be an article's number"),
+      ("0: 1\n\n", "article 0 links to 1, which doesn't exist"),
+    )
+
+    write_file("in", given)
+    expect run_command("pack {each("in", "-")} a", input: given) == failure(1, message)
+  })
+}
+
 test "a bad listing is refused, and no archive is saved" with scenarios {
   with_tool(() => {
     (given, message) = each(
