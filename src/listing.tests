@@ -1,5 +1,5 @@
 import ./graph { BadLink }
-import ./samples { any_graph, graph_of }
+import ./samples { any_graph, graph_of, refusal }
 
 // Parses the text in pieces of that many lines.
 fn parse(text: [u8], lines_per_piece: Int = 1000) -> Graph {
@@ -14,11 +14,15 @@ fn parse(text: [u8], lines_per_piece: Int = 1000) -> Graph {
 // The plain version, which takes a line at a time.
 fn plain_parse(text: [u8]) -> Graph {
   var lists = List<List<Article>>()
-  for article, line in text.lines() {
-    line_number = article + 1
+  for index, line in text.lines() {
+    if line.all(byte => byte is ' ' | '\t') { continue }
+    (line_number, article) = (index + 1, lists.size)
     (label, rest) = line.cut(':')
     links = rest else fail BadLine { line_number, mistake: :wrong_label }
-    if label.parse_digits(10) != article { fail BadLine { line_number, mistake: :wrong_label } }
+    if label.trim_chars(ascii_set(" \t")).parse_digits(10) != article {
+      fail BadLine { line_number, mistake: :wrong_label }
+    }
+
     lists.push([])
     for word in links.words() {
       number = word.parse_digits(10) else fail BadLine { line_number, mistake: :bad_link }
@@ -77,10 +81,57 @@ test "no line is lost or out of order, wherever the pieces stop short" (
 }
 
 test "a mistake is reported with its line" {
-  expect parse("0:\n{each("", "1", "2:", "0:", ":", "x: 0")}\n") fails BadLine {
+  expect parse("0:\n{each("1", "2:", "0:", ":", "x: 0")}\n") fails BadLine {
     line_number: 2,
     mistake: :wrong_label,
   }
+}
+
+test "only spaces and tabs are spacing, and never inside a number" {
+  line = each("0 1:", "0\t1:", " :", "\r1:", "1\r:", "\u{c}1:", "\u{b}", "\u{c}", "\r\r", "\u{a0}")
+  expect parse("0:\n\n{line}\n", each(1, 2, 3)) fails BadLine {
+    line_number: 3,
+    mistake: :wrong_label,
+  }
+}
+
+// Each Bool chooses between a tab and a space, or between CR LF and LF.
+data Spacing { blank_lines: List<(List<Bool>, Bool)>, indent: List<Bool>, before_colon: List<Bool> }
+
+fn spaces(tabs: [Bool]) -> Text {
+  tabs.map(is_tab => if is_tab { "\t" } else { " " }).join("")
+}
+
+// Returns the blank lines and the indent.
+fn Spacing.start(self) -> Text {
+  lines = @blank_lines.map(((tabs, has_cr)) => spaces(tabs) + (if has_cr { "\r\n" } else { "\n" }))
+  lines.join("") + spaces(@indent)
+}
+
+test "spacing changes no graph, and only moves a mistake down by the blank lines above it" (
+  articles: List<(Spacing, List<u8>)>,
+  after: Spacing,
+  cut: u8,
+) {
+  graph = any_graph(articles.map(((_, links)) => links))
+  var text = ""
+  for article, (spacing, _) in articles {
+    links = graph.lists.row(article).map(link => " {link}").join("")
+    text.add("{spacing.start()}{article}{spaces(spacing.before_colon)}:{links}\n")
+  }
+
+  text.add(after.start())
+  lines_per_piece = Int(cut) + 1
+  expect parse(text, lines_per_piece) == graph
+
+  (line, mistake) = each(
+    ("{articles.size + 1}:", Mistake.wrong_label),
+    ("x", Mistake.wrong_label),
+    ("{articles.size}: x", Mistake.bad_link),
+  )
+
+  expect refusal(() => parse("{text}{line}\n", lines_per_piece))
+    == BadLine { line_number: text.count("\n") + 1, mistake }
 }
 
 test "a link has to be an article that exists" {

@@ -1,5 +1,6 @@
 import system { FakeDisk }
-import ./samples { graph_of }
+import ./listing { BadLine }
+import ./samples { graph_of, refusal }
 
 with Fs, Disk, FileInfo, FileControl = FakeDisk.new()
 
@@ -24,4 +25,18 @@ test "a line may end at any byte near the edge of a piece, or be longer than one
   line_size = each(piece_size, piece_size + overlap, 3 * piece_size) + each(-6, -5, -4, -1, 0, 1)
   first_line = "{start}0: 1{" ".repeat(line_size - start.size - 6)}0\n"
   expect read_both_ways("{first_line}1: 1{ending}") == graph_of([[0, 1], [1]])
+}
+
+test "blank lines may fill whole pieces, or cross their edges, and are all counted" {
+  set_time_limit(120s)
+  blank = each("{" ".repeat(61)}\t\r\n".repeat(piece_size / 32), "{" ".repeat(2 * piece_size)}\n")
+
+  // With one space, an edge falls between a CR and its LF.
+  text = "{each("", " ")}{blank}0: 1\n{blank}1: 0\n{blank}"
+  expect read_both_ways(text) == graph_of([[1], [0]])
+
+  io.save("listing", "{text}3:\n")
+  expected = BadLine { line_number: text.count("\n") + 1, mistake: :wrong_label }
+  expect refusal(() => read_file(io.open("listing"))) == expected
+  expect refusal(() => read_stream(io.reader("listing"))) == expected
 }

@@ -3,6 +3,7 @@ import random
 import ./archive
 import ./codes { Encoder, Tally }
 import ./graph { Article, Graph }
+import ./listing { BadLine }
 import ./lists { Spelling }
 import ./numbering { Numbering }
 import ./packing
@@ -23,6 +24,12 @@ pub fn graph_of(given: [List<Article>]) -> Graph { Graph.new(rows_of(given)) }
 // Makes a graph of any generated numbers, by folding them into range and dropping the repeats.
 pub fn any_graph(rows: [List<u8>]) -> Graph {
   graph_of(rows.map(row => Set.of(row.map(n => u32(Int(n) % rows.size))).keys()))
+}
+
+// The line at which reading a listing stops, if it does.
+pub fn refusal<E>(read_listing: fn() -> Graph fails E | BadLine) -> BadLine? {
+  _ = read_listing() catch BadLine(mistake) { return mistake }
+  none
 }
 
 pub fn shuffled(article_count: Size, seed: u64) -> Numbering {

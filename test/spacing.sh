@@ -1,0 +1,25 @@
+#!/bin/sh
+# Blank lines and spacing make no difference to a large listing's archive or report, from a file or
+# a pipe, and a message's line number counts them.
+set -eu
+
+"$PROGRAM" generate links.txt --links 2000000
+"$PROGRAM" pack links.txt links.pack > report
+
+# Some pieces have only blank lines, some have a few, and the rest are left as they were.
+blanks() { head -c 1000000 /dev/zero | tr '\0' '\n'; }
+{
+  blanks
+  awk 'NR % 5000 == 0 { sub(/:/, "\t :"); printf "\n \t\r\n  " } { print }' links.txt
+  blanks
+} > spaced.txt
+
+"$PROGRAM" pack spaced.txt file.pack | cmp - report
+cmp file.pack links.pack
+cat spaced.txt | "$PROGRAM" pack - piped.pack | cmp - report
+cmp piped.pack links.pack
+
+echo '0:' >> spaced.txt
+message="line $(($(wc -l < spaced.txt))):"
+"$PROGRAM" pack spaced.txt bad.pack 2>&1 | grep -q "$message"
+cat spaced.txt | "$PROGRAM" pack - bad.pack 2>&1 | grep -q "$message"
