@@ -10,9 +10,6 @@
   search for similar lists to the builder, so it's taken that it may, in the same format. The
   encyclopaedia's archives have to be no larger than the first release's. Of twenty other graphs
   that were tried, most came out smaller or the same, and the worst was 5% larger.
-- **Should a listing be allowed blank lines, or spaces around an article's number?** The spec doesn't
-  say. They're refused, with the line's number, even a blank line at the very end. They could be
-  skipped instead.
 
 ## Rules that must always hold
 1. Unpacking gives me exactly the links that I packed, under my own article numbers.
@@ -22,6 +19,9 @@
 5. The bits per link that I'm told are those of a real archive, with nothing left out.
 6. Ten million links take seconds, and a hundred million fit in an ordinary computer's memory.
 7. Naming a file that isn't an archive gets me a refusal, never a crash.
+8. Blank lines and spacing make no difference to my archive or its report, whatever the listing's
+   size, and whether it comes from a file or a pipe.
+9. A listing without such spacing packs no slower for their being allowed, and into the same bytes.
 
 ## Other rules
 - `pack` saves the smaller of the two archives. If renumbering doesn't pay for its table, the
@@ -29,8 +29,11 @@
 - An article may link to itself, or to nothing. A link to an article that has no line is refused.
 - Article numbers have 32 bits, so there can be at most 4,294,967,295 articles. `--links` has the
   same limit.
-- A listing may have extra spaces and tabs after a line's colon, CR LF line ends and a byte-order
-  mark. `unpack` writes single spaces and LF.
+- A listing may have extra spaces and tabs anywhere but inside a number, CR LF line ends and a
+  byte-order mark. `unpack` writes single spaces and LF.
+- A line that's empty, or has only spaces and tabs, is skipped. It never stands for an article, so a
+  listing of nothing else, with or without a byte-order mark, has no articles.
+- A message's line number is the one that an editor shows, so it counts blank lines.
 - The same listing always gives the same archive from one release, and the same options give the
   same made-up listing in every release. Every release opens the archives of those before it.
 - A file is replaced whole or not at all, and a command refuses to overwrite its own input. That

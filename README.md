@@ -33,9 +33,10 @@ The other commands work on files:
     out/linkpack links links.pack 7 4000    # prints just these articles' lines
     out/linkpack unpack links.pack - | cmp - links.txt
 
-A listing has a line for each article, in order from 0, such as `7: 2 40 41`. In place of its name,
-`-` means standard input or output. The exit code is 1 if a listing, an archive or an article's
-number is refused, and 2 for a wrong command line or a file that can't be used.
+A listing has a line for each article, in order from 0, such as `7: 2 40 41`. Blank lines, and extra
+spaces and tabs, are ignored. In place of its name, `-` means standard input or output. The exit code
+is 1 if a listing, an archive or an article's number is refused, and 2 for a wrong command line or a
+file that can't be used.
 
 On four cores, with the best time of a few runs and the peak memory:
 
@@ -98,6 +99,8 @@ And each of these parts of the format reads back as it was written:
 - That listings are read and written correctly, and that the commands print the answers that they're
   handed, under the right article's number and without a crash. The fast parser, printer and
   generator are each compared with a plain version.
+- That blank lines and spacing change neither the archive nor the report, and that a message's line
+  number counts them.
 - That reading in pieces does answer for an ordinary archive. Where it gives up, the file is opened
   whole, so the proofs would allow it to be slow.
 - That a byte which is misread, or changes between two reads, gives no wrong links.

@@ -1,4 +1,5 @@
-// A graph as text. There's a line for each article, in order from 0, such as `7: 2 40 41`.
+// A graph as text. There's a line for each article, in order from 0, such as `7: 2 40 41`. Blank
+// lines are skipped.
 import parallel
 import ./graph { Article, Graph, max_articles }
 import ./printer
@@ -17,40 +18,55 @@ BadLine is Shown {
   fn text(self) -> LogLine { "line {@line_number}: {@mistake.message}" }
 }
 
-// Some consecutive lines, which were parsed without knowing how many came before. `first` is what
-// the first is labeled. If there's a mistake, it's on the line after those in `lists`.
-pub type Piece { first: Int?, lists: Rows, mistake: Mistake? }
+// Some consecutive lines, which were parsed without knowing how many came before. If there's a
+// mistake, it's on the line after the `line_count` that were read.
+pub type Piece { first: FirstLine?, lists: Rows, line_count: Size, mistake: Mistake? }
+
+// A piece's first line that isn't blank.
+data FirstLine { blanks_above: Size, label: Int? }
 
 // `text` has one or more whole lines.
 pub fn Piece.parse(text: [u8]) -> Piece {
-  first = text.first_items(text.find_or_end(':')).parse_digits(10)
-  if first is some(label)
+  if parse_label(text.cut(':').0) is some(label)
       and label <= max_articles - text.size
       and scanner.scan(text, label) is some(lists) {
-    return Piece { first, lists, mistake: none }
+    first = FirstLine { blanks_above: 0, label }
+    return Piece { first, line_count: lists.count(), lists, mistake: none }
   }
 
+  lines = text.lines()
+  first = lines.find_where(line => not is_blank(line)).map(index => {
+    FirstLine { blanks_above: index, label: parse_label(lines[index].cut(':').0) }
+  })
+
   var lists = Rows {}
-  for line in text.lines() {
-    parse_line(line, (first else 0) + lists.count(), edit lists) catch mistake {
-      return Piece { first, lists, mistake }
+  for index, line in lines {
+    if is_blank(line) { continue }
+    parse_line(line, (first?.label else 0) + lists.count(), edit lists) catch mistake {
+      return Piece { first, lists, line_count: index, mistake }
     }
   }
 
-  Piece { first, lists, mistake: none }
+  Piece { first, lists, line_count: lines.size, mistake: none }
 }
+
+const space_or_tab = ascii_set(" \t")
+
+fn is_blank(line: [u8]) -> Bool { line.all(byte => space_or_tab.has(byte)) }
+
+fn parse_label(label: [u8]) -> Int? { label.trim_chars(space_or_tab).parse_digits(10) }
 
 fn parse_line(line: [u8], article: Int, edit lists: Rows) fails Mistake {
   if article >= max_articles { fail :too_many }
   (label, rest) = line.cut(':')
   links = rest else fail :wrong_label
-  if label.parse_digits(10) != article { fail :wrong_label }
+  if parse_label(label) != article { fail :wrong_label }
   for word in links.words() { lists.items.push(parse_article(word) else fail :bad_link) }
   lists.end_row()
 }
 
 // Takes a piece at a time, so that the text, which is twice the graph's size, is never held whole.
-pub type Parser { lists: Rows }
+pub type Parser { lists: Rows, line_count: Size = 0 }
 
 pub fn Parser.new(likely_links: Size = 0) -> Parser {
   var lists = Rows {}
@@ -59,16 +75,14 @@ pub fn Parser.new(likely_links: Size = 0) -> Parser {
 }
 
 pub fn Parser.add(edit self, piece: Piece) fails BadLine {
-  count = @lists.count()
-  if count == max_articles { fail BadLine { line_number: count + 1, mistake: :too_many } }
-  if piece.first != count {
-    fail BadLine { line_number: count + 1, mistake: :wrong_label }
+  if piece.first is some(first) {
+    line_number = @line_count + first.blanks_above + 1
+    if @lists.count() == max_articles { fail BadLine { line_number, mistake: :too_many } }
+    if first.label != @lists.count() { fail BadLine { line_number, mistake: :wrong_label } }
   }
 
-  if piece.mistake is some(mistake) {
-    fail BadLine { line_number: count + piece.lists.count() + 1, mistake }
-  }
-
+  @line_count += piece.line_count
+  if piece.mistake is some(mistake) { fail BadLine { line_number: @line_count + 1, mistake } }
   @lists.append(piece.lists)
 }
 

@@ -70,7 +70,8 @@ fn read_part(file: io.File, at: Int, size: Int) -> List<u8> {
 
 fn read_stream(take input: io.Reader) -> Graph {
   var reader = input
-  if reader.fill(4) >= 4 and reader.buffered().starts_with(byte_order_mark) { reader.skip(3) }
+  _ = reader.fill(byte_order_mark.size)
+  if reader.buffered().starts_with(byte_order_mark) { reader.skip(byte_order_mark.size) }
   (parser, _) = cores.fold_stream(
     reader,
     next_lines,
