@@ -23,3 +23,11 @@ echo '0:' >> spaced.txt
 message="line $(($(wc -l < spaced.txt))):"
 "$PROGRAM" pack spaced.txt bad.pack 2>&1 | grep -q "$message"
 cat spaced.txt | "$PROGRAM" pack - bad.pack 2>&1 | grep -q "$message"
+
+# A file may be nearly all blank lines, so no memory is set aside by its size. A hole stands in for
+# a terabyte of them, and a mistake stops the command well before it gets there.
+{ echo x; for _ in 1 2 3 4 5 6 7 8; do blanks; done; } > huge.txt
+truncate -s 1T huge.txt
+STET_CORES=1 "$PROGRAM" pack huge.txt bad.pack 2> err || true
+rm huge.txt
+grep -q 'line 1:' err || { cat err; exit 1; }
