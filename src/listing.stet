@@ -66,13 +66,9 @@ fn parse_line(line: [u8], article: Int, edit lists: Rows) fails Mistake {
 }
 
 // Takes a piece at a time, so that the text, which is twice the graph's size, is never held whole.
-pub type Parser { lists: Rows, line_count: Size = 0 }
+pub type Parser { lists: Rows, line_count: Size }
 
-pub fn Parser.new(likely_links: Size = 0) -> Parser {
-  var lists = Rows {}
-  lists.items.reserve(likely_links)
-  Parser { lists }
-}
+pub fn Parser.new() -> Parser { Parser { lists: Rows {}, line_count: 0 } }
 
 pub fn Parser.add(edit self, piece: Piece) fails BadLine {
   if piece.first is some(first) {

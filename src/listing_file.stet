@@ -29,7 +29,7 @@ fn read_file(file: io.File) -> Graph {
   parser = cores.fold(
     List.filled_by(size.ceil_div(piece_size), k => k * piece_size),
     :in_order,
-    Parser.new(likely_links: size / 7),
+    Parser.new(),
     at => parse_lines_from(file, size, at),
     (edit parser, take piece) => if piece is some(lines) { parser.add(lines) },
   )
