@@ -39,6 +39,7 @@
 - A file is replaced whole or not at all, and a command refuses to overwrite its own input. That
   includes one that's redirected, as in `pack - in < in` or `unpack in - >> in`.
 - `pack` refuses to send the archive to its own standard output, since the report goes there.
+- `links` prints a line for each article named, in the order named, repeats included.
 - `links` prints nothing unless it can answer for every article that was named.
 - In a forged archive, whose checksum is right, a list that makes no sense is only refused when it's
   reached. So `unpack` may already have printed some lines, though it saves no file.

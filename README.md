@@ -76,6 +76,8 @@ What's said of answers from pieces supposes that the file doesn't change while i
   be printed.
 - For any archive, a lookup and unpacking never give different links for an article. Even a forged
   one can't give a link twice, or a link to an article that isn't there.
+- `links` looks up just the articles that you named, in that order, repeats included. Printing their
+  lines in that order is only tested.
 - No bytes can crash opening an archive, a lookup or unpacking, short of running out of memory. This
   stops before the answers are gathered for printing.
 - A lookup and unpacking both refuse a list that's more than three copies from one with no source.
@@ -105,7 +107,8 @@ And each of these parts of the format reads back as it was written:
   whole, so the proofs would allow it to be slow.
 - That a byte which is misread, or changes between two reads, gives no wrong links.
 - The message and the exit code that a refusal gets, and that no command writes to its own input.
-- That a file with the wrong start or the wrong size is refused after only its first bytes are read.
+- That a file with the wrong start or the wrong size is refused after only its first bytes are read,
+  and that an archive from a pipe gives the same answers as its file.
 - That the format is the one described in the code's comments. A slow, separate reader follows those
   from start to end, and an archive from the first release still opens.
 - That the reported size is the archive's, that renumbering helps, and that the number of cores

@@ -111,6 +111,12 @@ fn write_by_lookups(opened: Archive, directory: Directory, add: fn([u8]) fails i
 
 // Prints nothing unless every article can be looked up.
 fn print_links(from: Path, articles: [Int]) {
+  // Whichever way the archive is read, it's asked for the articles named, in the order named.
+  claim before archive_file.look_up(_, asked) { asked == articles }
+  claim before Archive.look_up(_, _, asked) {
+    asked.size == articles.size and every i, article in articles { asked[i] == article }
+  }
+
   protect(from, stdout)
   if archive_file.look_up(from, articles) is some(found) {
     return io.with_stdout(add => {

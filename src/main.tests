@@ -201,6 +201,17 @@ test "an archive in which a list copies from another segment is still read" with
   })
 }
 
+// Its last list copies from another segment, so it can't be read in pieces.
+test "an archive that's opened whole answers in the order named, repeats included" with scenarios {
+  set_time_limit(120s)
+  with_tool(() => {
+    last = archive.lists_per_segment
+    write_file("packed", chained(last + 1, first_copy: last))
+    expect run_command("links packed {last} 0 {last} {last} 7")
+      == CommandResult { stdout: "{last}: 0\n0: 0\n{last}: 0\n{last}: 0\n7: 0\n" }
+  })
+}
+
 test "both commands follow three copies, and refuse a fourth" with scenarios {
   with_tool(() => {
     write_file("three", chained(4))
