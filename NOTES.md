@@ -1,15 +1,7 @@
 # Notes
 
 ## Open questions about the spec
-- **Do an article's links have an order, and can one repeat?** The spec doesn't say, and gap coding
-  can keep neither. Links are taken to be a set. They may be given in any order and come back in
-  ascending order. A repeated link is refused, so that nothing is dropped silently.
-- **What counts toward "bits per link"?** Here it's the whole archive, including the index and the
-  table that restores the original numbers. The report also shows each part.
-- **May a faster packer make a different archive?** The spec leaves the scoring of swaps and the
-  search for similar lists to the builder, so it's taken that it may, in the same format. The
-  encyclopaedia's archives have to be no larger than the first release's. Of twenty other graphs
-  that were tried, most came out smaller or the same, and the worst was 5% larger.
+There are none.
 
 ## Rules that must always hold
 1. Unpacking gives me exactly the links that I packed, under my own article numbers.
@@ -21,9 +13,12 @@
 7. Naming a file that isn't an archive gets me a refusal, never a crash.
 8. Blank lines and spacing make no difference to my archive or its report, whatever the listing's
    size, and whether it comes from a file or a pipe.
-9. A listing without such spacing packs no slower for their being allowed, and into the same bytes.
+9. A listing without such spacing pays nothing for it: it packs as fast, and into the same bytes.
 
 ## Other rules
+- An article's links are a set. They may be given in any order, and come back in ascending order. A
+  listing that repeats one is refused.
+- Bits per link count the whole archive, including the index and the table of original numbers.
 - `pack` saves the smaller of the two archives. If renumbering doesn't pay for its table, the
   original numbers are kept, and the report says so.
 - An article may link to itself, or to nothing. A link to an article that has no line is refused.
@@ -36,10 +31,15 @@
 - A message's line number is the one that an editor shows, so it counts blank lines.
 - The same listing always gives the same archive from one release, and the same options give the
   same made-up listing in every release. Every release opens the archives of those before it.
+- A later release may make a different archive, in the same format. The encyclopaedia's archives
+  have to be no larger than the first release's.
 - A file is replaced whole or not at all, and a command refuses to overwrite its own input. That
   includes one that's redirected, as in `pack - in < in` or `unpack in - >> in`.
 - `pack` refuses to send the archive to its own standard output, since the report goes there.
 - `links` prints a line for each article named, in the order named, repeats included.
-- `links` prints nothing unless it can answer for every article that was named.
+- `links` prints nothing unless it can answer for every article that was named, though it has to
+  hold its answers for that.
+- The check before saving needs no lookup, and `unpack` may trade memory for speed.
+- Unclustered links may take the extra time and memory that README.md gives.
 - In a forged archive, whose checksum is right, a list that makes no sense is only refused when it's
   reached. So `unpack` may already have printed some lines, though it saves no file.
