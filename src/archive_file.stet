@@ -52,6 +52,8 @@ pub fn look_up(path: Path, articles: [Int]) -> Shelves? {
 // Returns the bytes for `archive.open`. A file whose header or size is wrong may be of any length,
 // so it's refused before the rest is read.
 pub fn read_whole(path: Path) -> List<u8> {
+  claim never panics
+
   file = io.open(path)
   var input = file.reader()
   _ = input.fill(envelope.header_size)
