@@ -34,9 +34,9 @@ The other commands work on files:
     out/linkpack unpack links.pack - | cmp - links.txt
 
 A listing has a line for each article, in order from 0, such as `7: 2 40 41`. Blank lines, and extra
-spaces and tabs, are ignored. In place of its name, `-` means standard input or output. The exit code
-is 1 if a listing, an archive or an article's number is refused, and 2 for a wrong command line or a
-file that can't be used.
+spaces and tabs, are ignored. In place of a listing's name, `-` means standard input or output. The
+exit code is 1 if a listing, an archive or an article's number is refused, and 2 for a wrong command
+line or a file that can't be used.
 
 On four cores, with the best time of a few runs and the peak memory:
 
