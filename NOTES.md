@@ -14,6 +14,11 @@ There are none.
 8. Blank lines and spacing make no difference to my archive or its report, whatever the listing's
    size, and whether it comes from a file or a pipe.
 9. A listing without such spacing pays nothing for it: it packs as fast, and into the same bytes.
+10. A is among B's backlinks exactly when B is among A's links. None is missed, invented or given
+    twice.
+11. The reversed listing, the orphans and the popular articles always agree with `backlinks`.
+12. An archive that's cut short or damaged gets me no answer from any of those four: not a line is
+    printed, and no file is saved.
 
 ## Other rules
 - An article's links are a set. They may be given in any order, and come back in ascending order. A
@@ -42,4 +47,16 @@ There are none.
 - The check before saving needs no lookup, and `unpack` may trade memory for speed.
 - Unclustered links may take the extra time and memory that README.md gives.
 - In a forged archive, whose checksum is right, a list that makes no sense is only refused when it's
-  reached. So `unpack` may already have printed some lines, though it saves no file.
+  reached. So a plain `unpack` may already have printed some lines, though it saves no file.
+  `backlinks`, `orphans`, `popular` and `unpack --reversed` read every list before they print, so
+  they refuse whatever `unpack` does, whichever articles are named.
+- `backlinks` prints a line for each article named, in the order named, repeats included, and its
+  numbers ascend. It prints nothing if one of the articles isn't there.
+- An article's link to itself shows in `backlinks` and `--reversed`. It counts for nothing in
+  `orphans` and `popular`. Having nothing to print is a success.
+- In a tie, `popular` puts the lower number first, at the cut too. It leaves out orphans. A `--top`
+  that isn't from 1 to 4,294,967,295 is a wrong command line.
+- Those four commands store nothing in or beside the archive.
+- Only `--reversed` may hold all the links at once. The other three hold none but their answers and
+  those being read. An archive's own compressed bytes don't count as links, so one from a pipe is
+  held whole, as it is for `links`.
