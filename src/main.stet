@@ -11,8 +11,10 @@ import ./graph { BadLink }
 import ./invent
 import ./listing { BadLine }
 import ./listing_file
+import ./popularity { Popularity }
 import ./printer
 import ./report
+import ./sweep { Collector }
 
 // Shrinks an encyclopaedia's links into an archive in which they can still be looked up.
 data Options { command: Command }
@@ -23,6 +25,7 @@ type Command =
   | pack(listing: cli.FileOrDash, archive: cli.File)  // compress links, and report bits per link
   | unpack(archive: cli.File, listing: cli.FileOrDash)  // write all of an archive's links
   | links(archive: cli.File, articles: Articles)  // print the links of just these articles
+  | orphans(archive: cli.File)  // print the articles that no other links to
 
 type Articles = List<Int> where it.size > 0
 
@@ -142,6 +145,19 @@ fn print_links(from: Path, articles: [Int]) {
   io.with_stdout(add => add(text))
 }
 
+// Gives every list of an archive to the collector that `start` makes for its number of articles.
+fn collect<C: Collector, E>(from: Path, start: fn(u32) -> C fails E) -> C {
+  sealed = archive_file.read_whole(from)
+  opened = archive.open(sealed)
+  sweep.whole(opened, start(opened.article_count()))
+}
+
+fn print_orphans(from: Path) {
+  protect(from, stdout)
+  orphans = collect(from, Popularity.new).orphans()
+  io.with_stdout(add => for article in orphans { add("{article}\n") })
+}
+
 fn run(command: Command) {
   // They save about a twentieth of the time, except in a lookup, which touches little memory.
   if command is not :links(_, _) { cores.use_huge_pages() }
@@ -151,6 +167,7 @@ fn run(command: Command) {
     :pack(from, to) => pack(from.path(), to.path())
     :unpack(from, to) => unpack(from.path(), to.path())
     :links(from, articles) => print_links(from.path(), articles)
+    :orphans(from) => print_orphans(from.path())
   }
 }
 

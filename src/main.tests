@@ -168,6 +168,7 @@ test "a truncated or damaged archive is refused, and nothing is written" with sc
     )
 
     expect run_command("links {name} 0") == failure(1, message)
+    expect run_command("orphans {name}") == failure(1, message)
     expect run_command("unpack {name} -") == failure(1, message)
     expect run_command("unpack {name} out") == failure(1, message)
     expect read_file_bytes("out") is none
@@ -244,6 +245,45 @@ test "an archive with far more links than bits is unpacked exactly" with scenari
     expect run_command("pack - dense", input: text).exit_code == 0
     expect run_command("unpack dense out") == CommandResult {}
     expect read_file("out") == text
+  })
+}
+
+// Packs the ticket's example of what links here, as the file "a".
+fn pack_example() {
+  write_file("in", "0: 5 2 1\n1: 2 5\n2: 2 0\n3: 3 2\n4:\n5: 5 1\n6: 2\n")
+  table = """
+    7 articles, 12 links
+
+    bits per link         as numbered     renumbered
+      link lists                 2.67           2.67
+      index                      2.67           2.67
+      original numbers           0.00           2.00
+      codes and header          72.67          72.67
+      total                     78.00          80.00
+    bytes                         117            120
+
+    The archive keeps the original numbers, since renumbering saves nothing.
+    """
+
+  expect run_command("pack in a") == CommandResult { stdout: "{table}\n" }
+}
+
+test "a link to itself leaves an article an orphan, and there may be none" with scenarios {
+  with_tool(() => {
+    pack_example()
+    expect run_command("orphans a") == CommandResult { stdout: "3\n4\n6\n" }
+    expect run_command("pack - a", input: each("", "0: 1\n1: 0\n")).exit_code == 0
+    expect run_command("orphans a") == CommandResult {}
+  })
+}
+
+// Only the last list makes no sense, and a plain unpack prints lines before it gets there.
+test "a forged list gets no answer about what links anywhere" with scenarios {
+  set_time_limit(120s)
+  with_tool(() => {
+    write_file("forged", chained(400, first_copy: 396, link_count: 400))
+    refusal = failure(1, "the archive is damaged: its contents make no sense")
+    expect run_command("orphans forged") == refusal
   })
 }
 

@@ -8,6 +8,7 @@ import ./lists { Spelling }
 import ./numbering { Numbering }
 import ./packing
 import ./rows { Rows }
+import ./sweep { Collector }
 
 pub fn rows_of(given: [List<u32>]) -> Rows {
   var rows = Rows {}
@@ -79,4 +80,13 @@ pub fn chained(article_count: Int, first_copy: Int = 1, link_count: Size = 1) ->
   }
 
   archive.assemble(encoder, none, coded)
+}
+
+// A collector that keeps all that it's given.
+pub data Transcript { lists: List<(Article, List<Article>)> = [] }
+
+pub Transcript is Collector {
+  fn add(edit self, article: Article, links: [Article]) { @lists.push((article, copy links)) }
+
+  fn join(edit self, take later: Transcript) { @lists.append(take later.lists) }
 }

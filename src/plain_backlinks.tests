@@ -1,0 +1,18 @@
+// What links to an article, found the slow and obvious way, for the other modules' tests.
+import ./graph { Article, Graph }
+
+pub fn articles(graph: Graph) -> List<Article> {
+  List.filled_by(graph.article_count(), i => u32(i))
+}
+
+pub fn backlinks(graph: Graph, target: Article) -> List<Article> {
+  articles(graph).filter(source => graph.lists.row(source).has(target))
+}
+
+pub fn others_linking(graph: Graph, target: Article) -> Int {
+  backlinks(graph, target).count(source => source != target)
+}
+
+pub fn orphans(graph: Graph) -> List<Article> {
+  articles(graph).filter(article => others_linking(graph, article) == 0)
+}

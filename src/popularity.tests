@@ -1,0 +1,22 @@
+import ./archive
+import ./graph { Graph }
+import ./plain_backlinks as plain
+import ./samples { any_graph, packed, shuffled }
+
+fn popularity_of(graph: Graph, seed: u64?) -> Popularity {
+  sealed = packed(graph, seed.map(it => shuffled(graph.article_count(), it)))
+  sweep.whole(archive.open(sealed), Popularity.new(u32(graph.article_count())))
+}
+
+test "the orphans are those that a plain search finds" (rows: List<List<u8>>, seed: u64?) {
+  graph = any_graph(rows)
+  expect popularity_of(graph, seed).orphans() == plain.orphans(graph)
+}
+
+test "joining adds up the counts, which leave out an article's link to itself" {
+  var first = Popularity.new(4), second = Popularity.new(4)
+  first.add(0, [0, 1, 2])
+  second.add(3, [0, 2, 3])
+  first.join(second)
+  expect first.counts == [1, 1, 2, 0]
+}
