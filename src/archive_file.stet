@@ -11,6 +11,7 @@ import ./graph { Article }
 import ./pieces { Receipt, Source, Unusual }
 import ./ranked_set { RankedSet, members_below }
 import ./shelves { Shelf, Shelves }
+import ./sweep { Collector, first_segment, share_count }
 
 // Returns every article's links.
 pub fn unpack(path: Path) -> Shelves? {
@@ -49,6 +50,13 @@ pub fn look_up(path: Path, articles: [Int]) -> Shelves? {
   with_source(path, (source, front) => look_up_in(source, front, articles))
 }
 
+// Gives every list to the collector that `start` makes for the archive's number of articles.
+pub fn collect<C: Collector, E>(path: Path, start: fn(u32) -> C fails E) -> C? {
+  claim never uses files except [files.read]
+
+  with_source(path, (source, front) => collect_from(source, front, start(front.article_count)))
+}
+
 // Returns the bytes for `archive.open`. A file whose header or size is wrong may be of any length,
 // so it's refused before the rest is read.
 pub fn read_whole(path: Path) -> List<u8> {
@@ -63,7 +71,7 @@ pub fn read_whole(path: Path) -> List<u8> {
   if input.size() is none { input.read_all() } else { file.read_all() }
 }
 
-inline fn with_source<E>(path: Path, use: fn(Source, Front) -> Shelves fails E) -> Shelves? {
+inline fn with_source<R: Owned, E>(path: Path, use: fn(Source, Front) -> R fails E) -> R? {
   {
     // A pipe can only be read once.
     if io.stat(path)?.kind != :file { return none }
@@ -370,4 +378,32 @@ fn shelves_of(take found: List<Found>) -> List<Shelf> {
   var kept = List<Shelf>()
   for part in take found { kept.push(take part.shelf) }
   kept
+}
+
+fn collect_from<C: Collector>(source: Source, front: Front, empty: C) -> C {
+  shares = cores.map(List.filled_by(share_count, k => k), k => read_share(source, front, k, empty))
+  var receipts = List<(Receipt, ())>(), collectors = List<C>()
+  for (of_share, collector) in take shares {
+    receipts.append(of_share.map(receipt => (receipt, ())))
+    collectors.push(collector)
+  }
+
+  _ = source.confirmed(receipts)
+  sweep.joined(collectors)
+}
+
+fn read_share<C: Collector>(
+  source: Source,
+  front: Front,
+  share: Int,
+  empty: C,
+) -> (List<Receipt>, C) {
+  var receipts = List<Receipt>(), collector = empty
+  for segment in first_segment(front, share)..first_segment(front, share + 1) {
+    piece = source.read_segment(front, segment)
+    sweep.read_segment(front, piece.window(), segment, edit collector)
+    receipts.push(piece.receipt)
+  }
+
+  (receipts, collector)
 }

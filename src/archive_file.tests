@@ -1,11 +1,18 @@
 import system { FakeDisk }
 import ./graph { Graph }
 import ./rows { Rows }
-import ./samples { any_graph, graph_of, packed, shuffled }
+import ./samples { Transcript, any_graph, graph_of, packed, rows_of, shuffled }
 
 with Fs, Disk, FileInfo, FileControl = FakeDisk.new()
 
-// It expects the same outcome from looking up every article that the header speaks of.
+fn collected() -> Rows? {
+  lists = (try collect("archive", _ => Transcript {})).lists.sorted()
+  expect lists.map(list => list.0) == List.filled_by(lists.size, article => u32(article))
+  rows_of(lists.map(list => list.1))
+}
+
+// It expects the same outcome from collecting the lists, and from looking up every article that the
+// header speaks of.
 fn unpacked(sealed: [u8]) -> Rows? {
   io.save("archive", sealed)
   all = unpack("archive").map(found => found.range(0, found.count()))
@@ -13,6 +20,7 @@ fn unpacked(sealed: [u8]) -> Rows? {
   first_few = look_up("archive", List.filled_by(count, article => article))
   if count < 50 { expect first_few.map(found => found.range(0, count)) == all }
   expect (first_few is none) == (all is none)
+  expect collected() == all
   all
 }
 
@@ -141,6 +149,7 @@ test "a misread byte that two segments share gives no wrong link" {
   (size, flips) = (opened.lists.bytes.size, u8(1) << (edge % 8 - 1))
   with Disk = Misreading { start: sealed.size - 8 - size, size, position: edge / 8, flips } {
     expect unpack("archive") is none
+    expect collected() is none
   }
 }
 
@@ -164,6 +173,7 @@ test "whichever read has a wrong bit, the links are right or there are none" {
       if 16 <= bit / 8 < size - 2 { continue }
       with Disk = Misreading { start, size, position: bit / 8, flips: u8(1) << (bit % 8) } {
         if unpack("archive") is some(found) { expect found.range(0, count) == graph.lists }
+        if collected() is some(rows) { expect rows == graph.lists }
         if look_up("archive", linked) is some(found) {
           expect found.range(0, linked.size) == graph.lists.gather(linked.map(i => u32(i)))
         }

@@ -147,6 +147,8 @@ fn print_links(from: Path, articles: [Int]) {
 
 // Gives every list of an archive to the collector that `start` makes for its number of articles.
 fn collect<C: Collector, E>(from: Path, start: fn(u32) -> C fails E) -> C {
+  if archive_file.collect(from, start) is some(collector) { return collector }
+
   sealed = archive_file.read_whole(from)
   opened = archive.open(sealed)
   sweep.whole(opened, start(opened.article_count()))
