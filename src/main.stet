@@ -26,6 +26,7 @@ type Command =
   | unpack(archive: cli.File, listing: cli.FileOrDash)  // write all of an archive's links
   | links(archive: cli.File, articles: Articles)  // print the links of just these articles
   | orphans(archive: cli.File)  // print the articles that no other links to
+  | popular(archive: cli.File, Ranking)  // print the articles that the most others link to
 
 type Articles = List<Int> where it.size > 0
 
@@ -34,8 +35,15 @@ data Recipe {
   seed: u64 = 1,            // the same seed gives the same encyclopaedia
 }
 
+data Ranking {
+  top: Top = 10,  // how many articles to print, at most
+}
+
+type Top = Int where 1 <= it <= 4_294_967_295
+
 Options is cli.Cli { command as "COMMAND" }
 Recipe is cli.Cli { links as "--links N", seed as "--seed N" }
+Ranking is cli.Cli { top as "--top N" }
 
 data NoSuchArticle { article: Int, article_count: Int }
 data OutputIsInput {}
@@ -160,6 +168,12 @@ fn print_orphans(from: Path) {
   io.with_stdout(add => for article in orphans { add("{article}\n") })
 }
 
+fn print_popular(from: Path, top: Top) {
+  protect(from, stdout)
+  scores = collect(from, Popularity.new).most_popular(top)
+  io.with_stdout(add => for score in scores { add("{score.article} {score.count}\n") })
+}
+
 fn run(command: Command) {
   // They save about a twentieth of the time, except in a lookup, which touches little memory.
   if command is not :links(_, _) { cores.use_huge_pages() }
@@ -170,6 +184,7 @@ fn run(command: Command) {
     :unpack(from, to) => unpack(from.path(), to.path())
     :links(from, articles) => print_links(from.path(), articles)
     :orphans(from) => print_orphans(from.path())
+    :popular(from, ranking) => print_popular(from.path(), ranking.top)
   }
 }
 

@@ -169,6 +169,7 @@ test "a truncated or damaged archive is refused, and nothing is written" with sc
 
     expect run_command("links {name} 0") == failure(1, message)
     expect run_command("orphans {name}") == failure(1, message)
+    expect run_command("popular {name}") == failure(1, message)
     expect run_command("unpack {name} -") == failure(1, message)
     expect run_command("unpack {name} out") == failure(1, message)
     expect read_file_bytes("out") is none
@@ -277,6 +278,31 @@ test "a link to itself leaves an article an orphan, and there may be none" with 
   })
 }
 
+test "popular leaves out orphans, and puts the lower number first in a tie" with scenarios {
+  with_tool(() => {
+    pack_example()
+    all = CommandResult { stdout: "2 4\n1 2\n5 2\n0 1\n" }
+    expect run_command("popular a") == all
+    expect run_command("popular a --top 4294967295") == all
+    expect run_command("popular a --top 2") == CommandResult { stdout: "2 4\n1 2\n" }
+    expect run_command("popular a --top 1") == CommandResult { stdout: "2 4\n" }
+    for top in ["0", "-1", "4294967296", "1.5", "x", ""] {
+      outcome = run_command("popular a --top {top}")
+      expect outcome.exit_code == 2 and outcome.stdout == ""
+    }
+  })
+}
+
+test "popular prints ten articles unless it's told otherwise, and may print none" with scenarios {
+  with_tool(() => {
+    write_file("a", chained(12, first_copy: 12, link_count: 12))
+    lines = List.filled_by(10, article => "{article} 11\n")
+    expect run_command("popular a") == CommandResult { stdout: lines.join("") }
+    expect run_command("pack - a", input: each("", "0: 0\n")).exit_code == 0
+    expect run_command("popular a") == CommandResult {}
+  })
+}
+
 // Only the last list makes no sense, and a plain unpack prints lines before it gets there.
 test "a forged list gets no answer about what links anywhere" with scenarios {
   set_time_limit(120s)
@@ -284,6 +310,7 @@ test "a forged list gets no answer about what links anywhere" with scenarios {
     write_file("forged", chained(400, first_copy: 396, link_count: 400))
     refusal = failure(1, "the archive is damaged: its contents make no sense")
     expect run_command("orphans forged") == refusal
+    expect run_command("popular forged") == refusal
   })
 }
 

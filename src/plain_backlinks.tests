@@ -16,3 +16,15 @@ pub fn others_linking(graph: Graph, target: Article) -> Int {
 pub fn orphans(graph: Graph) -> List<Article> {
   articles(graph).filter(article => others_linking(graph, article) == 0)
 }
+
+pub fn popular(graph: Graph, top: Int) -> List<(Article, Int)> {
+  counts = articles(graph).map(article => others_linking(graph, article))
+  var found = List<(Article, Int)>()
+  for count in reverse 1..graph.article_count() + 1 {
+    for article in articles(graph) {
+      if counts[article] == count and found.size < top { found.push((article, count)) }
+    }
+  }
+
+  found
+}

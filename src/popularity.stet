@@ -27,3 +27,19 @@ pub fn Popularity.orphans(self) -> List<Article> {
 
   found
 }
+
+// `count` other articles link to `article`.
+pub data Score { article: Article, count: u32 }
+
+// Returns the `top` highest scores, highest first, but none of an orphan.
+pub fn Popularity.most_popular(self, top: Size) -> List<Score> {
+  var scores = List<Score>()
+  for article, count in @counts {
+    if count > 0 { scores.push(Score { article: u32(article), count }) }
+  }
+
+  // The sort is stable, so in a tie the lower number stays first.
+  scores.sort_by_int(score => -Int(score.count))
+  scores.truncate(top)
+  scores
+}
