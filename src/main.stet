@@ -4,10 +4,11 @@ import cores
 import io
 import ./archive { Archive, Directory }
 import ./archive_file
+import ./backlinks { Backlinks, Sieve }
 import ./compressor
 import ./demo
 import ./envelope { Damage }
-import ./graph { BadLink }
+import ./graph { Article, BadLink }
 import ./invent
 import ./listing { BadLine }
 import ./listing_file
@@ -25,6 +26,7 @@ type Command =
   | pack(listing: cli.FileOrDash, archive: cli.File)  // compress links, and report bits per link
   | unpack(archive: cli.File, listing: cli.FileOrDash)  // write all of an archive's links
   | links(archive: cli.File, articles: Articles)  // print the links of just these articles
+  | backlinks(archive: cli.File, articles: Articles)  // print what links to these articles
   | orphans(archive: cli.File)  // print the articles that no other links to
   | popular(archive: cli.File, Ranking)  // print the articles that the most others link to
 
@@ -143,14 +145,17 @@ fn print_links(from: Path, articles: [Int]) {
   sealed = archive_file.read_whole(from)
   opened = archive.open(sealed)
   directory = opened.front.directory()
-  article_count = Int(opened.article_count())
+  wanted = existing(articles, opened.article_count())
+  text = printer.lines(wanted, opened.look_up(directory, wanted))
+  io.with_stdout(add => add(text))
+}
+
+fn existing(articles: [Int], article_count: u32) -> List<Article> {
   for article in articles {
     if not (0 <= article < article_count) { fail NoSuchArticle { article, article_count } }
   }
 
-  wanted = articles.map(article => u32(article))
-  text = printer.lines(wanted, opened.look_up(directory, wanted))
-  io.with_stdout(add => add(text))
+  articles.map(article => u32(article))
 }
 
 // Gives every list of an archive to the collector that `start` makes for its number of articles.
@@ -160,6 +165,21 @@ fn collect<C: Collector, E>(from: Path, start: fn(u32) -> C fails E) -> C {
   sealed = archive_file.read_whole(from)
   opened = archive.open(sealed)
   sweep.whole(opened, start(opened.article_count()))
+}
+
+fn print_backlinks(from: Path, articles: [Int]) {
+  protect(from, stdout)
+  found = collect(from, count => Sieve.new(existing(articles, count), count)).finish()
+  io.with_stdout(add => write_backlinks(found, articles.map(article => u32(article)), add))
+}
+
+fn write_backlinks(found: Backlinks, articles: [Article], add: fn([u8]) fails io.Error) {
+  listing.write(
+    articles.size,
+    i => articles[i],
+    (first, end) => found.rows(articles[first..end], listing.links_per_piece),
+    add,
+  )
 }
 
 fn print_orphans(from: Path) {
@@ -183,6 +203,7 @@ fn run(command: Command) {
     :pack(from, to) => pack(from.path(), to.path())
     :unpack(from, to) => unpack(from.path(), to.path())
     :links(from, articles) => print_links(from.path(), articles)
+    :backlinks(from, articles) => print_backlinks(from.path(), articles)
     :orphans(from) => print_orphans(from.path())
     :popular(from, ranking) => print_popular(from.path(), ranking.top)
   }

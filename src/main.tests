@@ -168,6 +168,7 @@ test "a truncated or damaged archive is refused, and nothing is written" with sc
     )
 
     expect run_command("links {name} 0") == failure(1, message)
+    expect run_command("backlinks {name} 0") == failure(1, message)
     expect run_command("orphans {name}") == failure(1, message)
     expect run_command("popular {name}") == failure(1, message)
     expect run_command("unpack {name} -") == failure(1, message)
@@ -269,6 +270,18 @@ fn pack_example() {
   expect run_command("pack in a") == CommandResult { stdout: "{table}\n" }
 }
 
+test "backlinks answers in the order named, or not at all" with scenarios {
+  with_tool(() => {
+    pack_example()
+    expect run_command("backlinks a 5 2 6 3 5")
+      == CommandResult { stdout: "5: 0 1 5\n2: 0 1 2 3 6\n6:\n3: 3\n5: 0 1 5\n" }
+    expect run_command("backlinks a").exit_code == 2
+    article = each(7, -1, 1 << 32)
+    expect run_command("backlinks a 2 {article}")
+      == failure(1, "there's no article {article}: the archive has 7, counting from 0")
+  })
+}
+
 test "a link to itself leaves an article an orphan, and there may be none" with scenarios {
   with_tool(() => {
     pack_example()
@@ -309,6 +322,7 @@ test "a forged list gets no answer about what links anywhere" with scenarios {
   with_tool(() => {
     write_file("forged", chained(400, first_copy: 396, link_count: 400))
     refusal = failure(1, "the archive is damaged: its contents make no sense")
+    expect run_command("backlinks forged 0") == refusal
     expect run_command("orphans forged") == refusal
     expect run_command("popular forged") == refusal
   })

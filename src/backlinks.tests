@@ -1,0 +1,32 @@
+import ./archive
+import ./plain_backlinks as plain
+import ./samples { any_graph, packed, rows_of, shuffled }
+
+test "any articles' backlinks are those that a plain search finds" (
+  rows: List<List<u8>>,
+  seed: u64?,
+  picks: List<u8>,
+) {
+  graph = any_graph(rows + [[]])
+  count = graph.article_count()
+  sealed = packed(graph, seed.map(it => shuffled(count, it)))
+  wanted = picks.map(pick => u32(Int(pick) % count))
+  found = sweep.whole(archive.open(sealed), Sieve.new(wanted, u32(count))).finish()
+  expect found.rows(wanted, 1 << 40) == rows_of(wanted.map(it => plain.backlinks(graph, it)))
+
+  // It holds no other links, and none twice for an article that's named twice.
+  expect found.buckets.sum(bucket => bucket.size)
+    == Set.of(wanted).keys().sum(it => plain.backlinks(graph, it).size)
+}
+
+test "joined sieves keep apart the articles that share a bucket, and stop after a long row" {
+  (low, high, last) = (u32(1), u32(1 + bucket_count), u32.max_value() - 1)
+  var first = Sieve.new([low, high], 1000), second = Sieve.new([low, high], 1000)
+  first.add(last, [0, low, high])
+  second.add(7, [low, high + bucket_count])
+  second.add(0, [high])
+  first.join(second)
+  found = first.finish()
+  expect found.rows([high, low, high], 4) == rows_of([[0, last], [7, last], [0, last]])
+  expect found.rows([high, low, high], 3) == rows_of([[0, last], [7, last]])
+}
