@@ -24,7 +24,8 @@ type Command =
   | demo(Recipe)  // make up an encyclopaedia, pack it in memory, and report
   | generate(listing: cli.FileOrDash, Recipe)  // make up an encyclopaedia, and write its links
   | pack(listing: cli.FileOrDash, archive: cli.File)  // compress links, and report bits per link
-  | unpack(archive: cli.File, listing: cli.FileOrDash)  // write all of an archive's links
+  // write all of an archive's links
+  | unpack(archive: cli.File, listing: cli.FileOrDash, Direction)
   | links(archive: cli.File, articles: Articles)  // print the links of just these articles
   | backlinks(archive: cli.File, articles: Articles)  // print what links to these articles
   | orphans(archive: cli.File)  // print the articles that no other links to
@@ -37,6 +38,10 @@ data Recipe {
   seed: u64 = 1,            // the same seed gives the same encyclopaedia
 }
 
+data Direction {
+  reversed: Bool,  // write what links to each article, and not what it links to
+}
+
 data Ranking {
   top: Top = 10,  // how many articles to print, at most
 }
@@ -45,6 +50,7 @@ type Top = Int where 1 <= it <= 4_294_967_295
 
 Options is cli.Cli { command as "COMMAND" }
 Recipe is cli.Cli { links as "--links N", seed as "--seed N" }
+Direction is cli.Cli { reversed as "--reversed" }
 Ranking is cli.Cli { top as "--top N" }
 
 data NoSuchArticle { article: Int, article_count: Int }
@@ -173,6 +179,25 @@ fn print_backlinks(from: Path, articles: [Int]) {
   io.with_stdout(add => write_backlinks(found, articles.map(article => u32(article)), add))
 }
 
+// A backlink takes eight bytes until it's written, so each sweep only looks for some articles'.
+const reversing_sweeps = 3
+
+fn unpack_reversed(from: Path, to: Path?) {
+  protect(from, to else stdout)
+
+  // It's held whole, so no later sweep can find a fault that the first didn't.
+  sealed = archive_file.read_whole(from)
+  opened = archive.open(sealed)
+  count = opened.article_count()
+  io.save_or_print(to, add => {
+    for k in 0..reversing_sweeps {
+      (first, end) = (k * count / reversing_sweeps, (k + 1) * count / reversing_sweeps)
+      articles = List.filled_by(end - first, i => u32(first + i))
+      write_backlinks(sweep.whole(opened, Sieve.new(articles, count)).finish(), articles, add)
+    }
+  })
+}
+
 fn write_backlinks(found: Backlinks, articles: [Article], add: fn([u8]) fails io.Error) {
   listing.write(
     articles.size,
@@ -201,7 +226,8 @@ fn run(command: Command) {
     :demo(recipe) => demo.run(recipe.links, recipe.seed)
     :generate(to, recipe) => generate(to.path(), recipe)
     :pack(from, to) => pack(from.path(), to.path())
-    :unpack(from, to) => unpack(from.path(), to.path())
+    :unpack(from, to, direction) if direction.reversed => unpack_reversed(from.path(), to.path())
+    :unpack(from, to, _) => unpack(from.path(), to.path())
     :links(from, articles) => print_links(from.path(), articles)
     :backlinks(from, articles) => print_backlinks(from.path(), articles)
     :orphans(from) => print_orphans(from.path())

@@ -173,6 +173,8 @@ test "a truncated or damaged archive is refused, and nothing is written" with sc
     expect run_command("popular {name}") == failure(1, message)
     expect run_command("unpack {name} -") == failure(1, message)
     expect run_command("unpack {name} out") == failure(1, message)
+    expect run_command("unpack {name} - --reversed") == failure(1, message)
+    expect run_command("unpack {name} out --reversed") == failure(1, message)
     expect read_file_bytes("out") is none
   })
 }
@@ -282,6 +284,35 @@ test "backlinks answers in the order named, or not at all" with scenarios {
   })
 }
 
+test "a reversed listing can be packed, and reversing that gives the links again" with scenarios {
+  with_tool(() => {
+    pack_example()
+    reversed = "0: 2\n1: 0 5\n2: 0 1 2 3 6\n3: 3\n4:\n5: 0 1 5\n6:\n"
+    expect run_command("unpack a - --reversed") == CommandResult { stdout: reversed }
+    expect run_command("unpack a out --reversed") == CommandResult {}
+    expect read_file("out") == reversed
+    expect run_command("pack out b").exit_code == 0
+    expect run_command("unpack b - --reversed") == run_command("unpack a -")
+  })
+}
+
+test "an archive with fewer articles than sweeps is reversed" with scenarios {
+  with_tool(() => {
+    (given, reversed) = each(("", ""), ("0: 0\n", "0: 0\n"), ("0: 1\n1:\n", "0:\n1: 0\n"))
+    expect run_command("pack - a", input: given).exit_code == 0
+    expect run_command("unpack a out --reversed") == CommandResult {}
+    expect read_file("out") == reversed
+  })
+}
+
+test "whatever fails, a reversed listing replaces a file whole or not at all" with scenarios {
+  set_time_limit(120s)
+  with_tool(() => {
+    _ = pack_sample()
+    check_all_or_nothing("unpack packed in --reversed")
+  })
+}
+
 test "a link to itself leaves an article an orphan, and there may be none" with scenarios {
   with_tool(() => {
     pack_example()
@@ -325,6 +356,9 @@ test "a forged list gets no answer about what links anywhere" with scenarios {
     expect run_command("backlinks forged 0") == refusal
     expect run_command("orphans forged") == refusal
     expect run_command("popular forged") == refusal
+    expect run_command("unpack forged - --reversed") == refusal
+    expect run_command("unpack forged out --reversed") == refusal
+    expect read_file_bytes("out") is none
   })
 }
 
@@ -361,9 +395,17 @@ test "only the first bytes are read of a file with the wrong start or the wrong 
 ) with Fs, Disk, FileInfo, FileControl = FakeDisk.new() {
   (file, damage) = spoiled(how)
   Fs.files["wrong"] = file
-  for command in 1..=2 {
+  for command in 1..=6 {
     refusal: Damage? = {
-      if command == 1 { print_links("wrong", [0]) } else { unpack("wrong", "out") }
+      match command {
+        1 => print_links("wrong", [0])
+        2 => unpack("wrong", "out")
+        3 => unpack_reversed("wrong", "out")
+        4 => print_backlinks("wrong", [0])
+        5 => print_orphans("wrong")
+        else => print_popular("wrong", 10)
+      }
+
       none
     } catch Damage(found) {
       found
