@@ -4,7 +4,7 @@
     times.py [LINKS [RUNS]]
 
 It prints each command's best time and its peak memory. Run it in an empty folder. It needs GNU
-time, and 2 GB of disk for the full set.
+time, and 4 GB of disk for the full set.
 """
 import filecmp, os, random, subprocess, sys, time
 
@@ -36,4 +36,9 @@ measure("unpack to a file", "unpack", "links.pack", "unpacked.txt")
 measure("unpack, unsaved", "unpack", "links.pack", "-")
 measure("one article", "links", "links.pack", "0")
 measure("100,000 articles", "links", "links.pack", *map(str, articles))
+measure("reversed to a file", "unpack", "links.pack", "reversed.txt", "--reversed")
+measure("1,000 backlinks", "backlinks", "links.pack", *map(str, articles[:1000]))
+measure("100,000 backlinks", "backlinks", "links.pack", *map(str, articles))
+measure("orphans", "orphans", "links.pack")
+measure("popular", "popular", "links.pack")
 assert filecmp.cmp("unpacked.txt", "links.txt", shallow=False)

@@ -3,6 +3,7 @@ import server/scenarios {
   CommandResult, check_all_or_nothing, read_file, read_file_bytes, run_command, write_file,
 }
 import system { FakeDisk }
+import ./plain_backlinks
 import ./samples { chained, graph_of, packed, shuffled }
 
 const sample = "0: 1 2 4\n1:\n2: 0 1 2 4\n3: 0 1 4\n4: 3\n"
@@ -203,6 +204,7 @@ test "an archive in which a list copies from another segment is still read" with
     expect run_command("links packed {last}") == CommandResult { stdout: "{last}: 0\n" }
     lines = List.filled_by(last + 1, article => "{article}: 0\n")
     expect run_command("unpack packed -") == CommandResult { stdout: lines.join("") }
+    expect run_command("popular packed") == CommandResult { stdout: "0 {last}\n" }
   })
 }
 
@@ -344,6 +346,27 @@ test "popular prints ten articles unless it's told otherwise, and may print none
     expect run_command("popular a") == CommandResult { stdout: lines.join("") }
     expect run_command("pack - a", input: each("", "0: 0\n")).exit_code == 0
     expect run_command("popular a") == CommandResult {}
+  })
+}
+
+const first_release: [u8] = embed "first_release.pack"
+
+test "an archive that the first release made says what links to each article" with scenarios {
+  set_time_limit(120s)
+  with_tool(() => {
+    write_file("a", first_release)
+    graph = invent.encyclopaedia(6000, 1)
+    lines = plain_backlinks.articles(graph).map(article => {
+      sources = plain_backlinks.backlinks(graph, article).map(source => " {source}")
+      "{article}:{sources.join("")}\n"
+    })
+
+    orphans = plain_backlinks.orphans(graph).map(article => "{article}\n")
+    popular = plain_backlinks.popular(graph, 10).map(((article, count)) => "{article} {count}\n")
+    expect run_command("unpack a - --reversed") == CommandResult { stdout: lines.join("") }
+    expect run_command("backlinks a 7 0") == CommandResult { stdout: lines[7] + lines[0] }
+    expect run_command("orphans a") == CommandResult { stdout: orphans.join("") }
+    expect run_command("popular a") == CommandResult { stdout: popular.join("") }
   })
 }
 

@@ -1,6 +1,6 @@
 #!/bin/sh
-# Both commands read a renumbered archive of several segments in pieces. They give every article's
-# links, and refuse the archive if it's cut or has a changed byte in any of its parts.
+# A renumbered archive of several segments is read in pieces. It gives every article's links, and
+# each command refuses it if it's cut or has a changed byte in any of its parts.
 set -eu
 
 "$PROGRAM" generate links.txt --links 1000000
@@ -20,17 +20,24 @@ refuses() {
   }
 }
 
+all_refuse() {
+  refuses unpack bad.pack -
+  refuses links bad.pack 0
+  refuses unpack bad.pack - --reversed
+  refuses backlinks bad.pack 0
+  refuses orphans bad.pack
+  refuses popular bad.pack
+}
+
 size=$(wc -c < links.pack)
 for at in 16 20 28 29 $(seq 1000 $((size / 40)) $((size - 1))) $((size - 9)) $((size - 1)); do
   head -c "$at" links.pack > bad.pack
   message='cut short'
-  refuses unpack bad.pack -
-  refuses links bad.pack 0
+  all_refuse
 
   byte=$(od -An -tu1 -j "$at" -N1 links.pack)
   printf "\\$(printf %o $((byte ^ 1)))" >> bad.pack
   tail -c +$((at + 2)) links.pack >> bad.pack
   message="checksum doesn't match"
-  refuses unpack bad.pack -
-  refuses links bad.pack 0
+  all_refuse
 done

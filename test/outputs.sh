@@ -2,7 +2,7 @@
 # A command that can't deliver its output says so, and exits with 2.
 set -eu
 
-echo '0: 0' > listing
+printf '0: 0 1\n1:\n' > listing
 "$PROGRAM" pack listing archive > /dev/null
 
 # Runs a command line, and expects the first argument in its message.
@@ -25,7 +25,8 @@ cannot 'the report' pack listing out >> out
 "$PROGRAM" pack listing /dev/null > /dev/null
 
 for command in 'demo --links 9' 'generate - --links 9' 'pack listing other' 'unpack archive -' \
-    'links archive 0'; do
+    'links archive 0' 'unpack archive - --reversed' 'backlinks archive 0' 'orphans archive' \
+    'popular archive'; do
   cannot 'disk is full' $command > /dev/full
 done
 

@@ -29,8 +29,11 @@ done
 for from in 'in' '/dev/stdin < in'; do
   for to in 'in' 'hard' 'soft' '- >> in' '- 1<> in' '/dev/stdout >> in'; do
     refuses archive "unpack $from $to"
+    refuses archive "unpack --reversed $from $to"
   done
-  for to in '>> in' '1<> in'; do refuses archive "links $from 0 $to"; done
+  for command in "links $from 0" "backlinks $from 0" "orphans $from" "popular $from"; do
+    for to in '>> in' '1<> in'; do refuses archive "$command $to"; done
+  done
 done
 
 # A device such as a terminal can be both standard streams, and other files can be redirected.

@@ -21,16 +21,18 @@ cp links.pack padded
 { printf 'LNKPACK1\0\0\0\0\0\2\0\0'; tail -c +17 links.pack; } > short  # It should have 2 TB.
 truncate -s 1T listing padded short
 
-for command in 'links 0' 'unpack -'; do
+for command in 'links 0' 'unpack -' 'unpack - --reversed' 'backlinks 0' orphans popular; do
   set -- $command
-  refuses "isn't an archive" "$1" listing "$2"
-  refuses 'extra bytes' "$1" padded "$2"
-  refuses 'cut short' "$1" short "$2"
-  refuses 'extra bytes' "$1" /dev/stdin "$2" < padded
+  name=$1
+  shift
+  refuses "isn't an archive" "$name" listing "$@"
+  refuses 'extra bytes' "$name" padded "$@"
+  refuses 'cut short' "$name" short "$@"
+  refuses 'extra bytes' "$name" /dev/stdin "$@" < padded
 
   # The writer only gets to its end if the pipe is drained.
-  { head -c 10000000 listing && echo "'$1' drained a pipe" >> failures; } 2> /dev/null |
-    refuses "isn't an archive" "$1" /dev/stdin "$2"
+  { head -c 10000000 listing && echo "'$command' drained a pipe" >> failures; } 2> /dev/null |
+    refuses "isn't an archive" "$name" /dev/stdin "$@"
 done
 
 rm listing padded short
