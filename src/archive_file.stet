@@ -11,7 +11,7 @@ import ./graph { Article }
 import ./pieces { Receipt, Source, Unusual }
 import ./ranked_set { RankedSet, members_below }
 import ./shelves { Shelf, Shelves }
-import ./sweep { Collector, first_segment, share_count }
+import ./sweep { Collector, first_list, first_segment, share_count, share_start }
 
 // Returns every article's links.
 pub fn unpack(path: Path) -> Shelves? {
@@ -51,7 +51,20 @@ pub fn look_up(path: Path, articles: [Int]) -> Shelves? {
 }
 
 // Gives every list to the collector that `start` makes for the archive's number of articles.
-pub fn collect<C: Collector, E>(path: Path, start: fn(u32) -> C fails E) -> C? {
+pub fn collect<C: Collector, E>(path: Path, start: pure fn(u32) -> C fails E) -> C? {
+  proved require every count: u32 {
+    if start(count) returns empty { sweep.is_new(empty, count) }
+  }
+
+  // The same goes for the lists that it's given.
+  claim every sealed: List<u8> {
+    if result is some(collector) and io.holds(path.display(), sealed) {
+      envelope.is_intact(sealed)
+        and sweep.is_all_of(collector.seen(), archive.open(sealed))
+        and collector.goal() == start(archive.open(sealed).article_count()).goal()
+    }
+  }
+
   claim never uses files except [files.read]
 
   with_source(path, (source, front) => collect_from(source, front, start(front.article_count)))
@@ -381,15 +394,40 @@ fn shelves_of(take found: List<Found>) -> List<Shelf> {
 }
 
 fn collect_from<C: Collector>(source: Source, front: Front, empty: C) -> C {
-  shares = cores.map(List.filled_by(share_count, k => k), k => read_share(source, front, k, empty))
-  var receipts = List<(Receipt, ())>(), collectors = List<C>()
-  for (of_share, collector) in take shares {
-    receipts.append(of_share.map(receipt => (receipt, ())))
-    collectors.push(collector)
+  proved require sweep.is_new(empty, front.article_count)
+  claim if succeeds { result.goal() == empty.goal() }
+  claim every sealed: List<u8> {
+    if succeeds and source.is_of(sealed) and source.has_front(front, sealed) {
+      envelope.is_intact(sealed)
+        and sweep.is_all_of(result.seen(), archive.open(sealed))
+        and archive.open(sealed).article_count() == front.article_count
+    }
+  } by {
+    source.opens_whole(front, sealed)
   }
 
-  _ = source.confirmed(receipts)
-  sweep.joined(collectors)
+  claim never panics
+
+  shares = cores.map(List.filled_by(share_count, k => k), k => read_share(source, front, k, empty))
+  prove every k in 0..share_count { sweep.fits_share(shares[k].1, front, empty.goal(), k) }
+
+  prove every sealed: List<u8> {
+    if source.is_of(sealed) {
+      every k in 0..share_count {
+        shares[k].0.all(receipt => receipt.is_from(sealed))
+          and sweep.is_share(shares[k].1.seen(), front, source.lists_in(front, sealed), k)
+      }
+    }
+  }
+
+  spec as_read = shares
+  collectors = source.confirmed_groups(shares)
+  prove every k in 0..share_count {
+    sweep.fits_share(collectors[k], front, empty.goal(), k)
+      and collectors[k].seen() == as_read[k].1.seen()
+  }
+
+  sweep.joined(proof_only(front), proof_only(empty.goal()), collectors)
 }
 
 fn read_share<C: Collector>(
@@ -398,10 +436,48 @@ fn read_share<C: Collector>(
   share: Int,
   empty: C,
 ) -> (List<Receipt>, C) {
+  proved require 0 <= share < share_count, sweep.is_new(empty, front.article_count)
+  claim if succeeds { sweep.fits_share(result.1, front, empty.goal(), share) }
+
+  claim every sealed: List<u8> {
+    if succeeds and source.is_of(sealed) {
+      result.0.all(receipt => receipt.is_from(sealed))
+        and sweep.is_share(result.1.seen(), front, source.lists_in(front, sealed), share)
+    }
+  }
+
+  claim never panics
+
+  spec start = share_start(front, share)
   var receipts = List<Receipt>(), collector = empty
   for segment in first_segment(front, share)..first_segment(front, share + 1) {
+    spec reached = first_list(front, segment)
+
+    invariant collector.goal() == empty.goal(), collector.seen().size == reached - start
+    invariant every sealed: List<u8> {
+      if source.is_of(sealed) {
+        receipts.all(receipt => receipt.is_from(sealed))
+          and sweep.are_lists(
+            collector.seen(),
+            front,
+            source.lists_in(front, sealed),
+            start,
+            reached,
+          )
+      }
+    }
+
     piece = source.read_segment(front, segment)
     sweep.read_segment(front, piece.window(), segment, edit collector)
+    spec added = collector.seen()[reached - start..]
+    prove every sealed: List<u8> {
+      if source.is_of(sealed) {
+        sweep.is_segment(added, front, source.lists_in(front, sealed), segment)
+      }
+    } by {
+      front.windows_agree(piece.window(), source.lists_in(front, sealed))
+    }
+
     receipts.push(piece.receipt)
   }
 

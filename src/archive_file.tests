@@ -6,7 +6,7 @@ import ./samples { Transcript, any_graph, graph_of, packed, rows_of, shuffled }
 with Fs, Disk, FileInfo, FileControl = FakeDisk.new()
 
 fn collected() -> Rows? {
-  lists = (try collect("archive", _ => Transcript {})).lists.sorted()
+  lists = (try collect("archive", article_count => Transcript { article_count })).lists.sorted()
   expect lists.map(list => list.0) == List.filled_by(lists.size, article => u32(article))
   rows_of(lists.map(list => list.1))
 }

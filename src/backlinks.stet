@@ -3,7 +3,7 @@ import sorted/numbers { sort_u64s }
 import ./graph { Article }
 import ./ranked_set { RankedSet }
 import ./rows { Rows }
-import ./sweep { Collector }
+import ./sweep { Collector, Entry, Goal }
 
 // Its target is in the high half and its source in the low, so sorting puts an article's backlinks
 // together and in order.
@@ -19,7 +19,12 @@ inline fn target_of(link: Link) -> Article { u32(link >> 32) }
 const bucket_count = 256
 
 // Keeps just the links that go to the wanted articles.
-pub type Sieve { wanted: RankedSet, buckets: List<List<Link>> }
+pub type Sieve {
+  wanted: RankedSet,
+  buckets: List<List<Link>>,
+  entries: ProofOnly<List<Entry>> = proof_only([]),
+}
+  claim @buckets.size == bucket_count
 
 pub fn Sieve.new(wanted: [Article], article_count: u32) -> Sieve {
   require wanted.all(article => article < article_count)
@@ -31,15 +36,24 @@ pub fn Sieve.new(wanted: [Article], article_count: u32) -> Sieve {
 }
 
 pub Sieve is Collector {
+  spec fn seen(self) -> [Entry] { @entries }
+
+  spec fn goal(self) -> Goal {
+    Goal { article_count: @wanted.article_count, wanted: @wanted.members }
+  }
+
   fn add(edit self, article: Article, links: [Article]) {
     for target in links {
       if @wanted.has(target) {
         @buckets[target % bucket_count].push(link_of(article, target))
       }
     }
+
+    @entries = proof_only(@entries + [Entry { article, links }])
   }
 
   fn join(edit self, take later: Sieve) {
+    @entries = proof_only(@entries + later.entries)
     for k, bucket in take later.buckets { @buckets[k].append(bucket) }
   }
 }

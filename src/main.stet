@@ -165,7 +165,11 @@ fn existing(articles: [Int], article_count: u32) -> List<Article> {
 }
 
 // Gives every list of an archive to the collector that `start` makes for its number of articles.
-fn collect<C: Collector, E>(from: Path, start: fn(u32) -> C fails E) -> C {
+fn collect<C: Collector, E>(from: Path, start: pure fn(u32) -> C fails E) -> C {
+  proved require every count: u32 {
+    if start(count) returns empty { sweep.is_new(empty, count) }
+  }
+
   if archive_file.collect(from, start) is some(collector) { return collector }
 
   sealed = archive_file.read_whole(from)

@@ -184,3 +184,23 @@ pub fn Source.confirmed<R: Owned>(self, take pieces: List<(Receipt, R)>) -> List
   if not envelope.accepts(@start[..header_size], whole, checksum) { fail Unusual {} }
   made
 }
+
+// The same, where each result was made of several pieces in a row.
+pub fn Source.confirmed_groups<R: Owned>(self, take groups: List<(List<Receipt>, R)>) -> List<R> {
+  claim if succeeds {
+    result.size == groups.size and every k, group in groups { identical(result[k], group.1) }
+  }
+
+  claim every sealed: List<u8> {
+    if succeeds and @is_of(sealed) and groups.all(group => group.0.all(it => it.is_from(sealed))) {
+      envelope.is_intact(sealed)
+    }
+  }
+
+  claim never panics
+
+  _ = @confirmed(groups.flat_map(group => group.0).map(receipt => (receipt, ())))
+  var made = List<R>()
+  for (_, result) in take groups { made.push(result) }
+  made
+}

@@ -1,20 +1,40 @@
 // How many other articles link to each one.
 import ./graph { Article }
-import ./sweep { Collector }
+import ./sweep { Collector, Entry, Goal }
 
-pub type Popularity { counts: List<u32> }
+pub type Popularity { counts: List<u32>, entries: ProofOnly<List<Entry>> = proof_only([]) }
+  claim @entries.size <= @counts.size <= u32.max_value()
+  claim every article, count in @counts { count == others_among(@entries, article) }
+
+spec fn others_among(entries: [Entry], target: Int) -> Int {
+  entries.count(entry => entry.article != target and entry.links.has(u32.wrap(target)))
+}
 
 pub fn Popularity.new(article_count: u32) -> Popularity {
   Popularity { counts: List.filled(article_count, u32(0)) }
 }
 
 pub Popularity is Collector {
+  spec fn seen(self) -> [Entry] { @entries }
+
+  spec fn goal(self) -> Goal { Goal { article_count: u32(@counts.size), wanted: [] } }
+
   fn add(edit self, article: Article, links: [Article]) {
-    for target in links { @counts[target] += u32(target != article) }
+    for done, target in links {
+      invariant @counts.size == old @counts.size
+      invariant every other, count in @counts {
+        count == (old @counts)[other] + Int(other != article and links[..done].has(u32(other)))
+      }
+
+      @counts[target] += u32(target != article)
+    }
+
+    @entries = proof_only(@entries + [Entry { article, links }])
   }
 
   fn join(edit self, take later: Popularity) {
     for article, count in later.counts { @counts[article] += count }
+    @entries = proof_only(@entries + later.entries)
   }
 }
 

@@ -8,7 +8,7 @@ import ./lists { Spelling }
 import ./numbering { Numbering }
 import ./packing
 import ./rows { Rows }
-import ./sweep { Collector }
+import ./sweep { Collector, Entry, Goal }
 
 pub fn rows_of(given: [List<u32>]) -> Rows {
   var rows = Rows {}
@@ -83,9 +83,13 @@ pub fn chained(article_count: Int, first_copy: Int = 1, link_count: Size = 1) ->
 }
 
 // A collector that keeps all that it's given.
-pub data Transcript { lists: List<(Article, List<Article>)> = [] }
+pub data Transcript { article_count: u32, lists: List<(Article, List<Article>)> = [] }
 
 pub Transcript is Collector {
+  spec fn seen(self) -> [Entry] { @lists.map(((article, links)) => Entry { article, links }) }
+
+  spec fn goal(self) -> Goal { Goal { article_count: @article_count, wanted: [] } }
+
   fn add(edit self, article: Article, links: [Article]) { @lists.push((article, copy links)) }
 
   fn join(edit self, take later: Transcript) { @lists.append(take later.lists) }

@@ -1,7 +1,8 @@
 import ./samples { Transcript, chained, graph_of, packed, shuffled }
 
 fn swept(sealed: [u8]) -> List<(Article, List<Article>)> {
-  whole(archive.open(sealed), Transcript {}).lists
+  opened = archive.open(sealed)
+  whole(opened, Transcript { article_count: opened.article_count() }).lists
 }
 
 test "each list is given once, under its own numbers, when a share has several segments" {

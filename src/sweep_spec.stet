@@ -1,0 +1,53 @@
+// What a sweep hands over, said plainly, for the claims about collectors. None of this is run.
+part of sweep
+
+pub spec data Entry { article: Article, links: List<Article> }
+
+// What a collector is made for: an archive's articles, and those whose backlinks it keeps.
+pub spec data Goal { article_count: u32, wanted: List<Article> }
+
+pub spec fn is_new<C: Collector>(collector: C, article_count: Int) -> Bool {
+  collector.seen().is_empty() and collector.goal().article_count == article_count
+}
+
+pub spec fn first_list(front: Front, segment: Int) -> Int {
+  min(segment * lists_per_segment, front.article_count)
+}
+
+pub spec fn share_start(front: Front, share: Int) -> Int {
+  first_list(front, segment_count(front.article_count) * share / share_count)
+}
+
+// Whether it has this goal, and has been given as many lists as the share has.
+pub spec fn fits_share<C: Collector>(collector: C, front: Front, goal: Goal, share: Int) -> Bool {
+  opaque
+
+  collector.goal() == goal
+    and collector.seen().size == share_start(front, share + 1) - share_start(front, share)
+}
+
+// Whether each of the lists from `first` up to `end` can be looked up.
+pub spec fn make_sense(front: Front, window: Window, first: Int, end: Int) -> Bool {
+  every list: Article {
+    if first <= list < end { front.links_of(window, list) succeeds }
+  }
+}
+
+// Whether the entries are just those lists.
+pub spec fn are_lists(seen: [Entry], front: Front, window: Window, first: Int, end: Int) -> Bool {
+  seen.size == end - first and every i, entry in seen {
+    front.gives(window, first + i, entry.links) and entry.article == front.article(u32(first + i))
+  }
+}
+
+pub spec fn is_segment(seen: [Entry], front: Front, window: Window, segment: Int) -> Bool {
+  are_lists(seen, front, window, first_list(front, segment), first_list(front, segment + 1))
+}
+
+pub spec fn is_share(seen: [Entry], front: Front, window: Window, share: Int) -> Bool {
+  are_lists(seen, front, window, share_start(front, share), share_start(front, share + 1))
+}
+
+pub spec fn is_all_of(seen: [Entry], opened: Archive) -> Bool {
+  are_lists(seen, opened.front, opened.lists, 0, opened.article_count())
+}
