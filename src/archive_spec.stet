@@ -38,6 +38,52 @@ pub proof fn answers_are_what_was_packed(
   claim article < graph.article_count() and links == graph.lists.row(article)
 }
 
+// Whether `target` is among the links that a lookup gives for `source`.
+pub spec fn Archive.has_link(self, source: Article, target: Article) -> Bool {
+  opaque
+
+  source < @article_count()
+    and @front.links_of(@lists, u32(@front.list(source))) returns links
+    and links.has(target)
+}
+
+// The articles that link to one, in ascending order, and so each just once.
+pub spec fn Archive.backlinks(self, target: Article) -> [Article] {
+  claim lists.is_ascending(result)
+  claim every source: Article { result.count_of(source) == Int(@has_link(source, target)) }
+
+  @backlinks_below(target, @article_count())
+}
+
+spec fn Archive.backlinks_below(self, target: Article, end: u32) -> [Article] {
+  decreases end
+  claim lists.is_ascending(result), every source in result { source < end }
+  claim every source: Article {
+    result.count_of(source) == Int(source < end and @has_link(source, target))
+  }
+
+  if end == 0 { return [] }
+  last = u32(end - 1)
+  @backlinks_below(target, last) + if @has_link(last, target) { [last] } else { [] }
+}
+
+pub spec fn Archive.others_linking(self, target: Article) -> Int {
+  @backlinks(target).count(source => source != target)
+}
+
+// A is among B's backlinks exactly when B is among the links that were packed for A.
+pub proof fn backlinks_mirror_what_was_packed(
+  opened: Archive,
+  graph: Graph,
+  a: Article,
+  b: Article,
+) {
+  require graph.lists.is_tidy(), opened.is_of(graph)
+
+  claim opened.backlinks(b).count_of(a)
+    == Int(a < graph.article_count() and graph.lists.row(a).has(b))
+}
+
 // A list's links, by their original numbers and in ascending order.
 pub spec fn Front.links_of(self, window: Window, list: Article) -> [Article] fails Damage {
   opaque

@@ -51,3 +51,48 @@ pub spec fn is_share(seen: [Entry], front: Front, window: Window, share: Int) ->
 pub spec fn is_all_of(seen: [Entry], opened: Archive) -> Bool {
   are_lists(seen, opened.front, opened.lists, 0, opened.article_count())
 }
+
+// Those of the entries' articles that link to `target`.
+pub spec fn sources_among(seen: [Entry], target: Article) -> [Article] {
+  claim result.size <= seen.size
+
+  seen.filter(entry => entry.links.has(target)).map(entry => entry.article)
+}
+
+// A sweep meets an article's backlinks in another order, but misses, invents and repeats none.
+pub proof fn finds_backlinks(seen: [Entry], opened: Archive, target: Article) {
+  require is_all_of(seen, opened)
+
+  claim is_permutation(sources_among(seen, target), opened.backlinks(target))
+
+  prove seen[..seen.size] == seen
+  prove every source: Article {
+    sources_among(seen, target).count_of(source) == opened.backlinks(target).count_of(source)
+  } by {
+    finds_link_once(seen, opened, source, target, seen.size)
+  }
+}
+
+proof fn finds_link_once(
+  seen: [Entry],
+  opened: Archive,
+  source: Article,
+  target: Article,
+  end: Int,
+) {
+  require is_all_of(seen, opened), 0 <= end <= seen.size
+
+  claim sources_among(seen[..end], target).count_of(source)
+    == Int(opened.has_link(source, target) and opened.front.list(source) < end)
+
+  opened.front.lists_are_one_to_one()
+  unfold opened.has_link(source, target)
+  if end > 0 {
+    finds_link_once(seen, opened, source, target, end - 1)
+    last = seen[end - 1]
+    prove seen[..end] == seen[..end - 1] + [last]
+    prove sources_among(seen[..end], target)
+      == sources_among(seen[..end - 1], target)
+        + if last.links.has(target) { [last.article] } else { [] }
+  }
+}
