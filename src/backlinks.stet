@@ -37,6 +37,8 @@ pub type Sieve {
 pub fn Sieve.new(wanted: [Article], article_count: u32) -> Sieve {
   require wanted.all(article => article < article_count)
 
+  claim sweep.is_new(result, article_count), result.goal().wanted == wanted
+
   Sieve {
     wanted: RankedSet.of(wanted, article_count),
     buckets: List.filled(bucket_count, List<Link>()),

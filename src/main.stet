@@ -12,7 +12,7 @@ import ./graph { Article, BadLink }
 import ./invent
 import ./listing { BadLine }
 import ./listing_file
-import ./popularity { Popularity }
+import ./popularity { Popularity, Score }
 import ./printer
 import ./report
 import ./sweep { Collector }
@@ -164,11 +164,34 @@ fn existing(articles: [Int], article_count: u32) -> List<Article> {
   articles.map(article => u32(article))
 }
 
+// Whether all that's been read of the file, whole or in pieces, agrees with these bytes.
+spec fn was_read(from: Path, sealed: [u8]) -> Bool {
+  io.holds(from.display(), sealed) and every archive_file.read_whole(path) returned bytes {
+    if path == from { bytes == sealed }
+  }
+}
+
+spec fn was_intact(from: Path) -> Bool {
+  every sealed: List<u8> {
+    if was_read(from, sealed) { envelope.is_intact(sealed) }
+  }
+}
+
 // Gives every list of an archive to the collector that `start` makes for its number of articles.
 fn collect<C: Collector, E>(from: Path, start: pure fn(u32) -> C fails E) -> C {
   proved require every count: u32 {
     if start(count) returns empty { sweep.is_new(empty, count) }
   }
+
+  claim every sealed: List<u8> {
+    if succeeds and was_read(from, sealed) {
+      envelope.is_intact(sealed)
+        and sweep.is_all_of(result.seen(), archive.open(sealed))
+        and result.goal() == start(archive.open(sealed).article_count()).goal()
+    }
+  }
+
+  claim never uses files except [files.read]
 
   if archive_file.collect(from, start) is some(collector) { return collector }
 
@@ -178,6 +201,18 @@ fn collect<C: Collector, E>(from: Path, start: pure fn(u32) -> C fails E) -> C {
 }
 
 fn print_backlinks(from: Path, articles: [Int]) {
+  // What's handed over to be printed is the archive's backlinks, for the articles named, in order.
+  claim before write_backlinks(found, asked, _) {
+    asked.size == articles.size
+      and (every i, article in articles { asked[i] == article })
+      and every sealed: List<u8> {
+        if was_read(from, sealed) { found.is_of(archive.open(sealed), asked) }
+      }
+  }
+
+  claim before io.with_stdout(_) { was_intact(from) }
+  claim never uses files except [files.read]
+
   protect(from, stdout)
   found = collect(from, count => Sieve.new(existing(articles, count), count)).finish()
   io.with_stdout(add => write_backlinks(found, articles.map(article => u32(article)), add))
@@ -187,13 +222,27 @@ fn print_backlinks(from: Path, articles: [Int]) {
 const reversing_sweeps = 3
 
 fn unpack_reversed(from: Path, to: Path?) {
+  claim before write_backlinks(found, asked, _) {
+    any archive_file.read_whole(path) returned bytes {
+      path == from and found.is_of(archive.open(bytes), asked)
+    }
+  }
+
+  claim before io.save_or_print(out, _) {
+    out == to and any archive_file.read_whole(path) returned bytes {
+      path == from and envelope.is_intact(bytes)
+    }
+  }
+
+  claim never uses files except [files.read, io.save_or_print]
+
   protect(from, to else stdout)
 
   // It's held whole, so no later sweep can find a fault that the first didn't.
   sealed = archive_file.read_whole(from)
   opened = archive.open(sealed)
-  count = opened.article_count()
   io.save_or_print(to, add => {
+    count = opened.article_count()
     for k in 0..reversing_sweeps {
       (first, end) = (k * count / reversing_sweeps, (k + 1) * count / reversing_sweeps)
       articles = List.filled_by(end - first, i => u32(first + i))
@@ -211,15 +260,53 @@ fn write_backlinks(found: Backlinks, articles: [Article], add: fn([u8]) fails io
   )
 }
 
+fn read_popularity(from: Path) -> Popularity {
+  claim every sealed: List<u8> {
+    if succeeds and was_read(from, sealed) {
+      envelope.is_intact(sealed) and result.is_of(archive.open(sealed))
+    }
+  }
+
+  claim never uses files except [files.read]
+
+  collect(from, count => Popularity.new(count))
+}
+
 fn print_orphans(from: Path) {
+  claim before print_articles(found) {
+    every sealed: List<u8> {
+      if was_read(from, sealed) { popularity.are_orphans(found, archive.open(sealed)) }
+    }
+  }
+
+  claim before io.with_stdout(_) { was_intact(from) }
+  claim never uses files except [files.read]
+
   protect(from, stdout)
-  orphans = collect(from, Popularity.new).orphans()
-  io.with_stdout(add => for article in orphans { add("{article}\n") })
+  print_articles(read_popularity(from).orphans())
+}
+
+fn print_articles(articles: [Article]) {
+  io.with_stdout(add => for article in articles { add("{article}\n") })
 }
 
 fn print_popular(from: Path, top: Top) {
+  claim before print_scores(found) {
+    every sealed: List<u8> {
+      if was_read(from, sealed) {
+        popularity.are_most_popular(found, archive.open(sealed), top)
+      }
+    }
+  }
+
+  claim before io.with_stdout(_) { was_intact(from) }
+  claim never uses files except [files.read]
+
   protect(from, stdout)
-  scores = collect(from, Popularity.new).most_popular(top)
+  print_scores(read_popularity(from).most_popular(top))
+}
+
+fn print_scores(scores: [Score]) {
   io.with_stdout(add => for score in scores { add("{score.article} {score.count}\n") })
 }
 
