@@ -409,8 +409,11 @@ fn collect_from<C: Collector>(source: Source, front: Front, empty: C) -> C {
   claim never panics
 
   shares = cores.map(List.filled_by(share_count, k => k), k => read_share(source, front, k, empty))
+
+  // Each collector has been given as many lists as its share has.
   prove every k in 0..share_count { sweep.fits_share(shares[k].1, front, empty.goal(), k) }
 
+  // They're the file's own lists, and the receipts are the file's too.
   prove every sealed: List<u8> {
     if source.is_of(sealed) {
       every k in 0..share_count {
@@ -422,6 +425,8 @@ fn collect_from<C: Collector>(source: Source, front: Front, empty: C) -> C {
 
   spec as_read = shares
   collectors = source.confirmed_groups(shares)
+
+  // Confirming the receipts leaves the collectors as they were.
   prove every k in 0..share_count {
     sweep.fits_share(collectors[k], front, empty.goal(), k)
       and collectors[k].seen() == as_read[k].1.seen()

@@ -154,11 +154,6 @@ pub fn Backlinks.rows(self, articles: [Article], max_links: Size) -> Rows {
   var rows = Rows {}
   for done, article in articles {
     invariant rows.is_tidy(), rows.count() == done
-    invariant every opened: Archive {
-      if @is_of(opened, articles) {
-        every i in 0..done { rows.at(i) == opened.backlinks(articles[i]) }
-      }
-    }
 
     rows.push(@sources_of(article))
     if rows.items.size > max_links { break }

@@ -23,7 +23,6 @@ pub Popularity is Collector {
 
   fn add(edit self, article: Article, links: [Article]) {
     for done, target in links {
-      invariant @counts.size == old @counts.size
       invariant every other, count in @counts {
         count == (old @counts)[other] + Int(other != article and links[..done].has(u32(other)))
       }

@@ -55,11 +55,6 @@ pub fn whole<C: Collector>(opened: Archive, empty: C) -> C fails Damage {
   claim never panics
 
   shares = parallel.filled_by(share_count, share => read_share(opened, share, empty))
-  prove every k in 0..share_count {
-    fits_share(shares[k], opened.front, empty.goal(), k)
-      and is_share(shares[k].seen(), opened.front, opened.lists, k)
-  }
-
   joined(proof_only(opened.front), proof_only(empty.goal()), shares)
 }
 
@@ -78,8 +73,6 @@ fn read_share<C: Collector>(opened: Archive, share: Int, empty: C) -> C fails Da
   front = opened.front
   var collector = empty
   for segment in first_segment(front, share)..first_segment(front, share + 1) {
-    invariant collector.goal() == empty.goal()
-    invariant make_sense(front, opened.lists, start, first_list(front, segment))
     invariant are_lists(collector.seen(), front, opened.lists, start, first_list(front, segment))
 
     read_segment(front, opened.lists, segment, edit collector)
@@ -144,7 +137,6 @@ pub fn read_segment<C: Collector>(front: Front, window: Window, segment: Size, e
   first = segment * lists_per_segment
   if (front.unpack_segment(window, segment, max_links_held) catch _ { none }) is some(rows) {
     for i in 0..rows.count() {
-      invariant collector.goal() == old collector.goal(), before.is_prefix_of(collector.seen())
       invariant are_lists(collector.seen()[before.size..], front, window, first, first + i)
 
       collector.add(front.article_of(u32(first + i)), rows.row(i))
@@ -156,9 +148,7 @@ pub fn read_segment<C: Collector>(front: Front, window: Window, segment: Size, e
   // As in `unpack`, it's the lookups that decide whether a list is refused.
   var lookup = Lookup.new()
   for list in first..min(first + lists_per_segment, front.article_count) {
-    invariant collector.goal() == old collector.goal(), before.is_prefix_of(collector.seen())
     invariant are_lists(collector.seen()[before.size..], front, window, first, list)
-    invariant make_sense(front, window, first, list)
 
     front.look_up(window, u32(list), edit lookup)
     collector.add(front.article_of(u32(list)), lookup.links())

@@ -65,7 +65,6 @@ pub proof fn finds_backlinks(seen: [Entry], opened: Archive, target: Article) {
 
   claim is_permutation(sources_among(seen, target), opened.backlinks(target))
 
-  prove seen[..seen.size] == seen
   prove every source: Article {
     sources_among(seen, target).count_of(source) == opened.backlinks(target).count_of(source)
   } by {
@@ -86,11 +85,9 @@ proof fn finds_link_once(
     == Int(opened.has_link(source, target) and opened.front.list(source) < end)
 
   opened.front.lists_are_one_to_one()
-  unfold opened.has_link(source, target)
   if end > 0 {
     finds_link_once(seen, opened, source, target, end - 1)
     last = seen[end - 1]
-    prove seen[..end] == seen[..end - 1] + [last]
     prove sources_among(seen[..end], target)
       == sources_among(seen[..end - 1], target)
         + if last.links.has(target) { [last.article] } else { [] }
