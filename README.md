@@ -38,6 +38,17 @@ spaces and tabs, are ignored. In place of a listing's name, `-` means standard i
 exit code is 1 if a listing, an archive or an article's number is refused, and 2 for a wrong command
 line or a file that can't be used.
 
+These say what links to an article:
+
+    out/linkpack backlinks links.pack 7 4000            # 7: 2 40 means that 2 and 40 link to 7
+    out/linkpack unpack links.pack back.txt --reversed  # that line for every article, as a listing
+    out/linkpack orphans links.pack                     # the articles that no other links to
+    out/linkpack popular links.pack --top 20            # 7 250 means that 250 others link to 7
+
+`popular` prints the ten articles that the most others link to, unless you give `--top`. In a tie
+the lower number comes first, and orphans are left out. An article's link to itself shows in
+`backlinks` and `--reversed`, and counts for nothing in `orphans` and `popular`.
+
 On four cores, with the best time of a few runs and the peak memory:
 
 | | 10 million links | 100 million |
@@ -49,15 +60,28 @@ On four cores, with the best time of a few runs and the peak memory:
 | `unpack` to a file | 0.13 s, 60 MB | 1.3 s, 420 MB |
 | `links`, one article | 5 ms, 7 MB | 28 ms, 27 MB |
 | `links`, 100,000 articles | 0.14 s, 51 MB | 0.24 s, 56 MB |
+| `backlinks`, 1,000 articles | 0.06 s, 26 MB | 0.63 s, 55 MB |
+| `backlinks`, 100,000 articles | 0.21 s, 77 MB | 0.80 s, 100 MB |
+| `unpack --reversed` to a file | 0.39 s, 99 MB | 4.3 s, 550 MB |
+| `orphans` | 0.07 s, 31 MB | 0.72 s, 125 MB |
+| `popular` | 0.06 s, 31 MB | 0.80 s, 130 MB |
 
 `unpack` holds all the links before it prints any, since that's three times as fast as looking each
 article up. If they'd take far more memory than the archive, it does look them up in turn. `links`
 reads and checks the whole file each time, but keeps little besides its answers. Both hold the whole
 archive if it comes from a pipe.
 
-They take about 3 MB to refuse a file or a pipe that doesn't begin as an archive does, or a regular
-file that's shorter or longer than its archive should be, however large it is. Anything else may be
-read whole before it's refused, such as a damaged archive, or a piped one of the wrong length.
+`backlinks`, `orphans` and `popular` read every list once, on up to four cores, each of which holds
+about a million links at most, or a few lists if those are longer. `backlinks` keeps only its
+answers, at eight bytes a link, and the other two keep only counts, at 20 bytes an article. From a
+pipe they hold the compressed archive too. `--reversed` always does, and goes through it three
+times, for a third of the articles each time. So it takes more memory if most links go to one third:
+about 950 MB if a hundred million all do.
+
+All of these take about 3 MB to refuse a file or a pipe that doesn't begin as an archive does, or a
+regular file that's shorter or longer than its archive should be, however large it is. Anything else
+may be read whole before it's refused, such as a damaged archive, a piped one of the wrong length, or
+one that lacks an article that you named.
 
 A graph whose articles don't fall into groups is bisected article by article, which is much slower.
 Ten million random links take about 3 s and 130 MB to pack, and a hundred million 43 s and 1.1 GB.
@@ -82,6 +106,22 @@ What's said of answers from pieces supposes that the file doesn't change while i
   stops before the answers are gathered for printing.
 - A lookup and unpacking both refuse a list that's more than three copies from one with no source.
 
+Of `backlinks`, `--reversed`, `orphans` and `popular`, up to the numbers that are handed over to be
+printed:
+- A is among B's backlinks exactly when a lookup of A gives B, and so, if the archive passed the
+  check before saving, exactly when you packed that link. They ascend, and none is given twice.
+  `backlinks` and `--reversed` both give these, and `backlinks` for just the articles that you named,
+  in that order.
+- The orphans are just the articles whose backlinks name no other, in ascending order.
+- `popular` gives the true number of others among each article's backlinks, most first and the lower
+  number first in a tie. It gives at most N articles and no orphan, and leaves out any other only if
+  N come before it.
+- None of them begins its output if the archive is cut short or has any one byte changed.
+- Going through the lists only gives an answer if every one of them can be looked up, so a forged
+  list gets none. An archive that's opened whole does get one otherwise. No bytes can crash that, or
+  the sorting and ranking after it, short of running out of memory.
+- They write no file but the listing that you name for `--reversed`.
+
 And each of these parts of the format reads back as it was written:
 - A number, through its token, its Huffman code and the stored table of codes.
 - A list's links, through the comparison with its source, its runs and its gaps.
@@ -101,6 +141,8 @@ And each of these parts of the format reads back as it was written:
 - That listings are read and written correctly, and that the commands print the answers that they're
   handed, under the right article's number and without a crash. The fast parser, printer and
   generator are each compared with a plain version.
+- That `--reversed` writes each article's line once and in order, so that `pack` accepts it. All four
+  of those commands' whole outputs are compared with a plain search, and with awk and sort.
 - That blank lines and spacing change neither the archive nor the report, and that a message's line
   number counts them.
 - That reading in pieces does answer for an ordinary archive. Where it gives up, the file is opened
@@ -116,7 +158,9 @@ And each of these parts of the format reads back as it was written:
 
 The proofs take the claims of Stet's own libraries as given, such as those of the CRC and the sort.
 
-slow/times.py measures time and memory. slow/full-size.sh takes the full set through the commands.
+Time and memory are only measured, by slow/times.py. slow/links-held.py checks that `backlinks`,
+`orphans` and `popular` don't hold a dense archive's links. slow/full-size.sh takes the full set
+through the commands.
 
 ## The code
 
@@ -130,7 +174,8 @@ slow/times.py measures time and memory. slow/full-size.sh takes the full set thr
 | compressor, packing, sources | making an archive, and choosing what each list copies from |
 | archive | the format, which is described at its top, lookups and unpacking |
 | archive_file, pieces, shelves | answering from an archive's file in pieces, and holding what was found |
+| sweep; backlinks, popularity | going through every list, and keeping some links or counting them all |
 | envelope, checksums, lists, codes, offsets, bits | the parts of the format |
-| archive_spec, lists_spec | what an archive's bits mean, which the claims are stated in |
+| the files named _spec | what an archive's bits mean and what a sweep hands over, which the claims are stated in |
 | the files named _proofs | lemmas, and the terms that they need |
 | picks, ranked_set | telling which lists are alike, and a set of articles |
