@@ -19,6 +19,8 @@ There are none.
 11. The reversed listing, the orphans and the popular articles always agree with `backlinks`.
 12. An archive that's cut short or damaged gets me no answer from any of those four: not a line is
     printed, and no file is saved.
+13. Articles from standard input get exactly the lines that they get on the command line.
+14. Naming articles on the command line pays nothing for that, in time or in memory.
 
 ## Other rules
 - An article's links are a set. They may be given in any order, and come back in ascending order. A
@@ -39,7 +41,8 @@ There are none.
 - A later release may make a different archive, in the same format. The encyclopaedia's archives
   have to be no larger than the first release's.
 - A file is replaced whole or not at all, and a command refuses to overwrite its own input. That
-  includes one that's redirected, as in `pack - in < in` or `unpack in - >> in`.
+  includes one that's redirected, as in `pack - in < in`, `unpack in - >> in` or
+  `links a - < in >> in`.
 - `pack` refuses to send the archive to its own standard output, since the report goes there.
 - `links` prints a line for each article named, in the order named, repeats included.
 - `links` prints nothing unless it can answer for every article that was named, though it has to
@@ -60,3 +63,13 @@ There are none.
 - Only `--reversed` may hold all the links at once. The other three hold none but their answers and
   those being read. An archive's own compressed bytes don't count as links, so one from a pipe is
   held whole, as it is for `links`.
+- `links ARCHIVE -` and `backlinks ARCHIVE -` read their whole list before the archive. So a bad line
+  anywhere in it means that nothing is printed, and it's reported ahead of any fault in the archive
+  or any article that isn't there.
+- The list is spaced as a listing may be, and a number may have any number of leading zeros. A sign
+  is refused there, though `+7` is accepted on the command line.
+- A number of 2^63 or more in the list is refused by its line's number, with exit code 1. On the
+  command line, it's a wrong command line.
+- An empty list still needs a sound archive, and is refused without one (rules 3, 7 and 12).
+- The archive and the list can't both be standard input, as in `links /dev/stdin -`. That's a wrong
+  command line.
