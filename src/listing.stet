@@ -6,10 +6,13 @@ import ./printer
 import ./rows { Rows }
 import ./scanner
 
+// What's wrong with a line of a listing, or of a list of articles.
 pub table Mistake | message: LogLine {
   wrong_label     | "each line has to begin with its article's number and a colon, counting from 0"
   bad_link        | "each link has to be an article's number"
   too_many        | "there are more articles than 32 bits can number"
+  not_an_article  | "each line has to be one article's number, in digits"
+  too_large       | "no article has so large a number"
 }
 
 pub data BadLine { line_number: Int, mistake: Mistake }
@@ -50,7 +53,7 @@ pub fn Piece.parse(text: [u8]) -> Piece {
   Piece { first, lists, line_count: lines.size, mistake: none }
 }
 
-const space_or_tab = ascii_set(" \t")
+pub const space_or_tab = ascii_set(" \t")
 
 fn is_blank(line: [u8]) -> Bool { line.all(byte => space_or_tab.has(byte)) }
 

@@ -4,6 +4,7 @@ import cores
 import io
 import ./archive { Archive, Directory }
 import ./archive_file
+import ./article_list { Operand }
 import ./backlinks { Backlinks, Sieve }
 import ./compressor
 import ./demo
@@ -26,12 +27,15 @@ type Command =
   | pack(listing: cli.FileOrDash, archive: cli.File)  // compress links, and report bits per link
   // write all of an archive's links
   | unpack(archive: cli.File, listing: cli.FileOrDash, Direction)
-  | links(archive: cli.File, articles: Articles)  // print the links of just these articles
-  | backlinks(archive: cli.File, articles: Articles)  // print what links to these articles
-  | orphans(archive: cli.File)  // print the articles that no other links to
+  // print the links of just these articles (links ARCHIVE - reads them from standard input)
+  | links(archive: cli.File, articles: Articles)
+  // print what links to these articles (backlinks ARCHIVE - reads them from standard input)
+  | backlinks(archive: cli.File, articles: Articles)
+  | orphans(archive: cli.File)           // print the articles that no other links to
   | popular(archive: cli.File, Ranking)  // print the articles that the most others link to
 
-type Articles = List<Int> where it.size > 0
+// Their numbers, or a lone `-`.
+type Articles = List<Operand> where it.size > 0
 
 data Recipe {
   links: u32 = 10_000_000,  // how many links to make up
@@ -126,6 +130,12 @@ fn write_by_lookups(opened: Archive, directory: Directory, add: fn([u8]) fails i
     (first, end) => opened.look_up_from(directory, first, end, listing.links_per_piece),
     text => add(text),
   )
+}
+
+// It takes the operands, so that their memory is free again before the archive is read.
+fn articles_named(take operands: Articles) -> List<Int> {
+  if operands is not [:dash] { return article_list.of_operands(operands) }
+  article_list.read(io.stdin())
 }
 
 // Prints nothing unless every article can be looked up.
@@ -310,17 +320,17 @@ fn print_scores(scores: [Score]) {
   io.with_stdout(add => for score in scores { add("{score.article} {score.count}\n") })
 }
 
-fn run(command: Command) {
+fn run(take command: Command) {
   // They save about a twentieth of the time, except in a lookup, which touches little memory.
   if command is not :links(_, _) { cores.use_huge_pages() }
-  match command {
+  match take command {
     :demo(recipe) => demo.run(recipe.links, recipe.seed)
     :generate(to, recipe) => generate(to.path(), recipe)
     :pack(from, to) => pack(from.path(), to.path())
     :unpack(from, to, direction) if direction.reversed => unpack_reversed(from.path(), to.path())
     :unpack(from, to, _) => unpack(from.path(), to.path())
-    :links(from, articles) => print_links(from.path(), articles)
-    :backlinks(from, articles) => print_backlinks(from.path(), articles)
+    :links(from, articles) => print_links(from.path(), articles_named(articles))
+    :backlinks(from, articles) => print_backlinks(from.path(), articles_named(articles))
     :orphans(from) => print_orphans(from.path())
     :popular(from, ranking) => print_popular(from.path(), ranking.top)
   }
@@ -331,7 +341,7 @@ const cannot_run = 2  // the exit code when the command line is, or a file can't
 
 fn main() -> u8 {
   options = cli.read<Options>("linkpack") catch e { return cli.report(e) }
-  run(options.command) catch e {
+  run(take options.command) catch e {
     return match e {
       Damage(damage) => io.report(refused, "linkpack: {damage.message}")
       BadLine(mistake) => io.report(refused, "linkpack: {mistake}")
@@ -340,6 +350,7 @@ fn main() -> u8 {
         refused,
         "linkpack: there's no article {article}: the archive has {article_count}, counting from 0",
       )
+      cli.Error(mistake) => cli.report(mistake)
       OutputIsInput(_) => io.report(cannot_run, "linkpack: the output would overwrite the input")
       ArchiveIsStdout(_) => io.report(
         cannot_run,

@@ -170,6 +170,11 @@ test "a truncated or damaged archive is refused, and nothing is written" with sc
 
     expect run_command("links {name} 0") == failure(1, message)
     expect run_command("backlinks {name} 0") == failure(1, message)
+    for input in ["0\n", ""] {
+      expect run_command("links {name} -", input: input) == failure(1, message)
+      expect run_command("backlinks {name} -", input: input) == failure(1, message)
+    }
+
     expect run_command("orphans {name}") == failure(1, message)
     expect run_command("popular {name}") == failure(1, message)
     expect run_command("unpack {name} -") == failure(1, message)
@@ -346,6 +351,102 @@ test "popular prints ten articles unless it's told otherwise, and may print none
     expect run_command("popular a") == CommandResult { stdout: lines.join("") }
     expect run_command("pack - a", input: each("", "0: 0\n")).exit_code == 0
     expect run_command("popular a") == CommandResult {}
+  })
+}
+
+// Packs the example for lists on standard input, as the file "a".
+fn pack_list_example() {
+  write_file("in", "0: 3 1\n1: 3\n2: 0 2 3\n3:\n4: 1 0\n5: 3\n")
+  table = """
+    6 articles, 9 links
+
+    bits per link         as numbered     renumbered
+      link lists                 2.67           2.67
+      index                      3.56           3.56
+      original numbers           0.00           2.67
+      codes and header          99.56          98.67
+      total                    105.78         107.56
+    bytes                         119            121
+
+    The archive keeps the original numbers, since renumbering saves nothing.
+    """
+
+  expect run_command("pack in a") == CommandResult { stdout: "{table}\n" }
+}
+
+test "a list on standard input is answered in its order, and may be empty" with scenarios {
+  with_tool(() => {
+    pack_list_example()
+    expect run_command("links a -", input: "4\n0\n3\n4\n")
+      == CommandResult { stdout: "4: 0 1\n0: 1 3\n3:\n4: 0 1\n" }
+    expect run_command("backlinks a -", input: "\u{feff}3\r\n\r\n \t5 \n  \n2\t\n0")
+      == CommandResult { stdout: "3: 0 1 2 5\n5:\n2: 2\n0: 2 4\n" }
+    for input in ["", "\n \n", "\u{feff}"] {
+      expect run_command("links a -", input: input) == CommandResult {}
+      expect run_command("backlinks a -", input: input) == CommandResult {}
+    }
+  })
+}
+
+test "an empty list is fine for an archive that has no articles" with scenarios {
+  with_tool(() => {
+    expect run_command("pack - a", input: "").exit_code == 0
+    expect run_command(each("links a -", "backlinks a -"), input: "") == CommandResult {}
+  })
+}
+
+test "a list with a bad line, or an article that isn't there, gets no lines" with scenarios {
+  with_tool(() => {
+    pack_list_example()
+    command = each("links a -", "backlinks a -")
+    (input, message) = each(
+      ("\n\n3 4\n", "line 3: each line has to be one article's number, in digits"),
+      ("0\n-1\n", "line 2: each line has to be one article's number, in digits"),
+      ("6\n", "there's no article 6: the archive has 6, counting from 0"),
+      ("0\n4294967296\n", "there's no article 4294967296: the archive has 6, counting from 0"),
+      ("18446744073709551617\n", "line 1: no article has so large a number"),
+    )
+
+    expect run_command(command, input: input) == failure(1, message)
+  })
+}
+
+// The sample has no article 5.
+type SampleArticle = Int where 0 <= it <= 5
+
+test "articles get the same outcome from standard input as from the command line" (
+  first: SampleArticle,
+  rest: List<SampleArticle>,
+) with scenarios {
+  set_time_limit(120s)
+  with_tool(() => {
+    write_file("a", packed(graph_of([[1, 2, 4], [], [0, 1, 2, 4], [0, 1, 4], [3]]), shuffled(5, 1)))
+    numbers = ["{first}"] + rest.map(article => "{article}")
+    for command in ["links", "backlinks"] {
+      expect run_command("{command} a -", input: numbers.join("\n"))
+        == run_command("{command} a {numbers.join(" ")}")
+    }
+  })
+}
+
+test "the articles on a command line are integers, or a - that stands alone" with scenarios {
+  with_tool(() => {
+    pack_list_example()
+    command = each("links", "backlinks")
+    expect run_command("{command} a +3 004 -0") == run_command("{command} a 3 4 0")
+    for (operands, message) in [
+      ("1 -", "- has to stand alone, in place of ARTICLES"),
+      ("- 1", "- has to stand alone, in place of ARTICLES"),
+      ("- -", "- has to stand alone, in place of ARTICLES"),
+      ("", "too few arguments for ARCHIVE ARTICLES...: expected at least 2"),
+      ("1 x", "ARTICLES has to be an integer"),
+      ("+", "ARTICLES has to be an integer"),
+      ("9223372036854775808", "ARTICLES is out of range"),
+      ("-9223372036854775809", "ARTICLES is out of range"),
+    ] {
+      expect run_command("{command} a {operands}", input: "2\n")
+        == failure(2, "{message} (see --help)")
+    }
   })
 }
 

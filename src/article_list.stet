@@ -1,0 +1,59 @@
+// The articles that a user asks about, from the command line or from standard input.
+//
+// Whether they exist is left to the commands, since only the archive can say.
+import cli
+import io
+import ./listing { BadLine, Mistake, space_or_tab }
+
+// What a command line may have in an article's place.
+pub type Operand = number(Int) | out_of_range | dash
+
+pub Operand is Shown {
+  fn text(self) -> Text {
+    match self {
+      :number(article) => "{article}"
+      :out_of_range => "{u64.max_value()}"
+      :dash => "-"
+    }
+  }
+}
+
+pub Operand is FromText {
+  misfit = "has to be an integer"
+
+  fn read(text: Str) -> Operand? {
+    if text.to_int() is some(article) { return :number(article) }
+    if text == "-" { return :dash }
+    if is_decimal(text.trim_prefix("-")) { :out_of_range } else { none }
+  }
+}
+
+pub fn of_operands(operands: [Operand]) -> List<Int> fails cli.Error {
+  operands.map(operand => match operand {
+    :number(article) => article
+    :out_of_range => fail cli.invalid("linkpack", "ARTICLES is out of range")
+    :dash => fail cli.invalid("linkpack", "- has to stand alone, in place of ARTICLES")
+  })
+}
+
+fn is_decimal(word: [u8]) -> Bool { not word.is_empty() and word.all(byte => byte.is_digit()) }
+
+// Reads a number from each line that isn't blank.
+pub fn read(take input: io.Reader) -> List<Int> {
+  var articles = List<Int>(), line_number = 0
+  input.each_line(line => {
+    line_number += 1
+    found = parse_line(line) catch mistake { fail BadLine { line_number, mistake } }
+    if found is some(article) { articles.push(article) }
+  })
+
+  articles
+}
+
+// Returns none for a blank line.
+fn parse_line(line: [u8]) -> Int? fails Mistake {
+  word = line.trim_chars(space_or_tab)
+  if word.is_empty() { return none }
+  if not is_decimal(word) { fail :not_an_article }
+  word.parse_digits(10) else fail :too_large
+}

@@ -1,0 +1,71 @@
+import system { FakeDisk }
+
+with Fs, Disk, FileInfo, FileControl = FakeDisk.new()
+
+fn read_text(text: [u8]) -> List<Int> {
+  io.save("list", text)
+  read(io.reader("list"))
+}
+
+fn spaces(tabs: [Bool]) -> Text {
+  tabs.map(is_tab => if is_tab { "\t" } else { " " }).join("")
+}
+
+data SpacedLine { before: List<Bool>, article: u32?, after: List<Bool>, has_cr: Bool }
+
+fn SpacedLine.spelled(self) -> Text {
+  number = @article.map(article => "{article}") else ""
+  "{spaces(@before)}{number}{spaces(@after)}{if @has_cr { "\r\n" } else { "\n" }}"
+}
+
+test "spacing makes no difference to a list, and a bad line's number counts blank ones" (
+  has_mark: Bool,
+  lines: List<SpacedLine>,
+) {
+  text = (if has_mark { "\u{feff}" } else { "" }) + lines.map(line => line.spelled()).join("")
+  articles = lines.filter_map(line => line.article).map(article => Int(article))
+  expect read_text(text) == articles
+  expect read_text(text + "7") == articles + [7]
+  expect read_text(text + "x\n7\n") fails BadLine { line_number, .. }
+    and line_number == lines.size + 1
+}
+
+test "a line with anything but one number in digits is refused" {
+  line = each(
+    "7 250",
+    "7\t8",
+    "7:",
+    "-1",
+    "-0",
+    "+1",
+    "-",
+    "1.0",
+    "0x1",
+    "1_0",
+    "1\r2",
+    "\r1",
+    "1\r\r",
+    "1\r ",
+    "\u{b}",
+    "\u{c}1",
+    "\u{a0}",
+    "\u{0}",
+    "\u{663}",
+    "\u{feff}1",
+    "99999999999999999999x",
+  )
+
+  expect read_text("0\n{line}\n") fails BadLine { line_number: 2, mistake: :not_an_article }
+}
+
+test "a line that isn't UTF-8 is refused like any other" {
+  expect read_text([0xff]) fails BadLine { line_number: 1, mistake: :not_an_article }
+}
+
+test "a number is never wrapped, and its leading zeros count for nothing" {
+  expect read_text("4294967296\n9223372036854775807") == [1 << 32, Int.max_value()]
+  expect read_text("{"0".repeat(100_000)}7") == [7]
+  expect read_text(
+    each("9223372036854775808", "18446744073709551617", "9".repeat(100_000))
+  ) fails BadLine { line_number: 1, mistake: :too_large }
+}
