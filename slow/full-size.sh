@@ -11,6 +11,7 @@ awk '$1 == "total" { ok = $2 <= 19.42 && $3 <= 9.23 } END { exit !ok }' report  
 
 awk 'NR % 1000 == 1' links.txt > expected
 "$PROGRAM" links links.pack $(cut -d: -f1 expected) | cmp - expected
+cut -d: -f1 links.txt | "$PROGRAM" links links.pack - | cmp - links.txt
 
 "$PROGRAM" unpack links.pack reversed.txt --reversed
 "$PROGRAM" pack reversed.txt reversed.pack > /dev/null
@@ -18,6 +19,7 @@ awk 'NR % 1000 == 1' links.txt > expected
 
 awk 'NR % 1000 == 1' reversed.txt > expected
 "$PROGRAM" backlinks links.pack $(cut -d: -f1 expected) | cmp - expected
+cut -d: -f1 links.txt | "$PROGRAM" backlinks links.pack - | cmp - reversed.txt
 
 awk '{ n = 0; for (i = 2; i <= NF; i++) n += ($i != NR - 1); print NR - 1, n }' reversed.txt > counts
 awk '$2 == 0 { print $1 }' counts > expected

@@ -59,6 +59,7 @@ Ranking is cli.Cli { top as "--top N" }
 
 data NoSuchArticle { article: Int, article_count: Int }
 data OutputIsInput {}
+data ArchiveIsStdin {}
 data ArchiveIsStdout {}
 
 const stdin: Path = "/dev/stdin"
@@ -133,8 +134,11 @@ fn write_by_lookups(opened: Archive, directory: Directory, add: fn([u8]) fails i
 }
 
 // It takes the operands, so that their memory is free again before the archive is read.
-fn articles_named(take operands: Articles) -> List<Int> {
+fn articles_named(from: Path, take operands: Articles) -> List<Int> {
   if operands is not [:dash] { return article_list.of_operands(operands) }
+
+  if io.is_same_file(from, stdin) { fail ArchiveIsStdin {} }
+  protect(stdin, stdout)
   article_list.read(io.stdin())
 }
 
@@ -329,8 +333,9 @@ fn run(take command: Command) {
     :pack(from, to) => pack(from.path(), to.path())
     :unpack(from, to, direction) if direction.reversed => unpack_reversed(from.path(), to.path())
     :unpack(from, to, _) => unpack(from.path(), to.path())
-    :links(from, articles) => print_links(from.path(), articles_named(articles))
-    :backlinks(from, articles) => print_backlinks(from.path(), articles_named(articles))
+    :links(from, articles) => print_links(from.path(), articles_named(from.path(), articles))
+    :backlinks(from, articles) =>
+      print_backlinks(from.path(), articles_named(from.path(), articles))
     :orphans(from) => print_orphans(from.path())
     :popular(from, ranking) => print_popular(from.path(), ranking.top)
   }
@@ -352,6 +357,10 @@ fn main() -> u8 {
       )
       cli.Error(mistake) => cli.report(mistake)
       OutputIsInput(_) => io.report(cannot_run, "linkpack: the output would overwrite the input")
+      ArchiveIsStdin(_) => io.report(
+        cannot_run,
+        "linkpack: the archive can't come from standard input, since the articles do",
+      )
       ArchiveIsStdout(_) => io.report(
         cannot_run,
         "linkpack: the archive can't go to standard output, since the report does",

@@ -36,8 +36,15 @@ for from in 'in' '/dev/stdin < in'; do
   done
 done
 
+echo 0 > list
+for command in links backlinks; do
+  for to in '>> in' '1<> in' '>> hard'; do refuses list "$command archive - < in $to"; done
+  refuses archive "$command in - < list >> in"
+done
+
 # A device such as a terminal can be both standard streams, and other files can be redirected.
 "$PROGRAM" pack - other < /dev/null > /dev/null
+"$PROGRAM" links archive - < /dev/null > /dev/null
 "$PROGRAM" pack - other < listing > report
 cmp other archive
 exit "$failed"
