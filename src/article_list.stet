@@ -29,6 +29,11 @@ pub Operand is FromText {
 }
 
 pub fn of_operands(operands: [Operand]) -> List<Int> fails cli.Error {
+  claim succeeds == every operand in operands { operand is :number(_) }
+  claim if succeeds {
+    result.size == operands.size and every i, operand in operands { operand == :number(result[i]) }
+  }
+
   operands.map(operand => match operand {
     :number(article) => article
     :out_of_range => fail cli.invalid("linkpack", "ARTICLES is out of range")
@@ -52,6 +57,20 @@ pub fn read(take input: io.Reader) -> List<Int> {
 
 // Returns none for a blank line.
 fn parse_line(line: [u8]) -> Int? fails Mistake {
+  // Only a blank line is skipped, and digits give just the number that they spell, or a refusal.
+  spec bare = line.trim_chars(space_or_tab)
+  claim succeeds
+    == ((every byte in bare { '0' <= byte <= '9' }) and value_of_digits(bare, 10) < 1 << 63)
+  claim if succeeds {
+    if result is some(article) {
+      bare.size > 0 and article == value_of_digits(bare, 10)
+    } else {
+      every byte in line { byte == ' ' or byte == '\t' }
+    }
+  }
+
+  claim never panics
+
   word = line.trim_chars(space_or_tab)
   if word.is_empty() { return none }
   if not is_decimal(word) { fail :not_an_article }
