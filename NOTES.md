@@ -67,7 +67,8 @@ There are none.
   anywhere in it means that nothing is printed, and it's reported ahead of any fault in the archive
   or any article that isn't there.
 - The list is spaced as a listing may be, and a number may have any number of leading zeros. A sign
-  is refused there, though `+7` is accepted on the command line.
+  is refused there, though `+7` is accepted on the command line. So is a CR with no LF after it,
+  even at the very end.
 - A number of 2^63 or more in the list is refused by its line's number, with exit code 1. On the
   command line, it's a wrong command line.
 - An empty list still needs a sound archive, and is refused without one (rules 3, 7 and 12).

@@ -49,27 +49,43 @@ These say what links to an article:
 the lower number comes first, and orphans are left out. An article's link to itself shows in
 `backlinks` and `--reversed`, and counts for nothing in `orphans` and `popular`.
 
+Given a lone `-` in place of the articles, `links` and `backlinks` read them from standard input:
+
+    out/linkpack backlinks links.pack - < review.txt
+    out/linkpack orphans links.pack | out/linkpack links links.pack -
+
+The list has one article's number to a line, in digits, and may be empty. Each gets its usual line,
+in the list's order, repeats included. Blank lines, spaces and tabs around a number, CR LF line ends
+and a byte-order mark are ignored. If a line has anything else, or an article isn't there, nothing
+is printed and the exit code is 1. The message gives that line's number, or that article's.
+
 On four cores, with the best time of a few runs and the peak memory:
 
 | | 10 million links | 100 million |
 |-|-|-|
 | Bits per link | 15.04, or 8.01 renumbered | 19.38, or 8.51 renumbered |
 | Archive | 10 MB | 106 MB |
-| `demo` | 0.33 s, 89 MB | 2.8 s, 630 MB |
-| `pack` | 0.23 s, 89 MB | 2.2 s, 630 MB |
-| `unpack` to a file | 0.13 s, 60 MB | 1.3 s, 420 MB |
-| `links`, one article | 5 ms, 7 MB | 28 ms, 27 MB |
-| `links`, 100,000 articles | 0.14 s, 51 MB | 0.24 s, 56 MB |
-| `backlinks`, 1,000 articles | 0.06 s, 26 MB | 0.63 s, 55 MB |
-| `backlinks`, 100,000 articles | 0.21 s, 77 MB | 0.80 s, 100 MB |
-| `unpack --reversed` to a file | 0.39 s, 99 MB | 4.3 s, 550 MB |
-| `orphans` | 0.07 s, 31 MB | 0.72 s, 125 MB |
-| `popular` | 0.06 s, 31 MB | 0.80 s, 130 MB |
+| `demo` | 0.56 s, 86 MB | 4.4 s, 630 MB |
+| `pack` | 0.42 s, 92 MB | 3.4 s, 640 MB |
+| `unpack` to a file | 0.21 s, 61 MB | 1.9 s, 420 MB |
+| `links`, one article | 8 ms, 6 MB | 35 ms, 27 MB |
+| `links`, 100,000 articles | 0.19 s, 49 MB | 0.26 s, 56 MB |
+| `links -`, 400,000 articles | 0.18 s, 51 MB | 0.25 s, 74 MB |
+| `links -`, every article | 0.21 s, 58 MB | 2.6 s, 480 MB |
+| `backlinks`, 1,000 articles | 0.09 s, 24 MB | 0.87 s, 54 MB |
+| `backlinks`, 100,000 articles | 0.28 s, 73 MB | 1.1 s, 100 MB |
+| `backlinks -`, 400,000 articles | 0.40 s, 140 MB | 1.2 s, 170 MB |
+| `backlinks -`, every article | 0.44 s, 170 MB | 6.1 s, 1.4 GB |
+| `unpack --reversed` to a file | 0.48 s, 96 MB | 5.9 s, 550 MB |
+| `orphans` | 0.11 s, 31 MB | 0.91 s, 120 MB |
+| `popular` | 0.10 s, 31 MB | 0.99 s, 130 MB |
 
 `unpack` holds all the links before it prints any, since that's three times as fast as looking each
 article up. If they'd take far more memory than the archive, it does look them up in turn. `links`
 reads and checks the whole file each time, but keeps little besides its answers. Both hold the whole
-archive if it comes from a pipe.
+archive if it comes from a pipe. `links` then holds all of its output too, repeats included, so
+every article of the full set takes 11 s and 1.3 GB. A list from standard input is always held
+whole, at about 16 bytes an article.
 
 `backlinks`, `orphans` and `popular` read every list once, on up to four cores, each of which holds
 about a million links at most, or a few lists if those are longer. `backlinks` keeps only its
@@ -122,6 +138,16 @@ printed:
   the sorting and ranking after it, short of running out of memory.
 - They write no file but the listing that you name for `--reversed`.
 
+Of the articles that you name:
+- A line of a list is accepted exactly when, apart from spaces and tabs at its ends, it's empty or
+  has only digits that spell less than 2^63. It then gives just that number, and is skipped only if
+  it's blank. No line can crash that.
+- Once a command line's numbers have been parsed, they keep their values and their order, and a `-`
+  among them is refused.
+- Splitting a list into lines, gathering their numbers and handing them to the command are only
+  tested. So what's said above of the articles that you named starts from the numbers that the
+  command is handed.
+
 And each of these parts of the format reads back as it was written:
 - A number, through its token, its Huffman code and the stored table of codes.
 - A list's links, through the comparison with its source, its runs and its gaps.
@@ -145,6 +171,8 @@ And each of these parts of the format reads back as it was written:
   of those commands' whole outputs are compared with a plain search, and with awk and sort.
 - That blank lines and spacing change neither the archive nor the report, and that a message's line
   number counts them.
+- That articles from standard input get the same lines as on the command line, however the list is
+  spaced, and that a bad line's message gives its number.
 - That reading in pieces does answer for an ordinary archive. Where it gives up, the file is opened
   whole, so the proofs would allow it to be slow.
 - That a byte which is misread, or changes between two reads, gives no wrong links.
@@ -168,6 +196,7 @@ through the commands.
 |-|-|
 | main, demo, report | the commands |
 | listing, listing_file, scanner, printer | reading and writing listings |
+| article_list | the articles asked about, from the command line or standard input |
 | invent, graph, rows | making up a graph, and holding one |
 | bisection, groups, numbering | renumbering |
 | sketches; parts, halves | the quick way to split a group, and the thorough one |
