@@ -106,47 +106,44 @@ Ten million random links take about 3 s and 130 MB to pack, and a hundred millio
 
 **Proved**
 
-These hold whether an archive is opened whole or read in pieces, as `unpack` and `links` usually do.
-What's said of answers from pieces supposes that the file doesn't change while it's read.
+These proofs start once the command line, and any listing or list of articles, have been read. They
+end once the archive is saved or the answers are found, so gathering and printing those is only
+tested. They suppose that an archive doesn't change while it's read, and that memory doesn't run
+out.
+
+Of `pack`, `unpack` and `links`:
 - An archive that's cut short anywhere, or has any one byte changed, gives no links.
-- If an archive passes the check before saving, every one of its articles can be looked up, and
-  unpacking and looking up can only give the links that were packed, under your own numbers. `pack`
-  saves no other archive, and only succeeds once it has saved that one, under the name that you gave.
-  The proof starts from the graph that was read, and ends with the numbers that are handed over to
-  be printed.
+- `pack` only saves an archive that has passed its check, which is described below. It only succeeds
+  once that's saved, under the name that you gave.
+- Every article of such an archive can be looked up. A lookup and unpacking can only give the links
+  that were packed, under your own numbers.
 - For any archive, a lookup and unpacking never give different links for an article. Even a forged
   one can't give a link twice, or a link to an article that isn't there.
-- `links` looks up just the articles that you named, in that order, repeats included. Printing their
-  lines in that order is only tested.
-- No bytes can crash opening an archive, a lookup or unpacking, short of running out of memory. This
-  stops before the answers are gathered for printing.
-- A lookup and unpacking both refuse a list that's more than three copies from one with no source.
+- `links` looks up just the articles that you named, in that order, repeats included.
+- No bytes can crash opening an archive, a lookup or unpacking.
+- A lookup and unpacking never follow a chain of more than three copies. They refuse a longer one.
 
-Of `backlinks`, `--reversed`, `orphans` and `popular`, up to the numbers that are handed over to be
-printed:
-- A is among B's backlinks exactly when a lookup of A gives B, and so, if the archive passed the
-  check before saving, exactly when you packed that link. They ascend, and none is given twice.
-  `backlinks` and `--reversed` both give these, and `backlinks` for just the articles that you named,
-  in that order.
-- The orphans are just the articles whose backlinks name no other, in ascending order.
-- `popular` gives the true number of others among each article's backlinks, most first and the lower
-  number first in a tie. It gives at most N articles and no orphan, and leaves out any other only if
-  N come before it.
+Of `backlinks`, `--reversed`, `orphans` and `popular`:
+- A is among B's backlinks exactly when a lookup of A gives B. For an archive that `pack` saved,
+  that's exactly when you packed that link. Backlinks ascend, and none is given twice.
+- `backlinks` finds them for the articles that you named, in that order. `--reversed` finds the same
+  ones, but that it covers every article is only tested.
+- The orphans are just the articles that no other links to, in ascending order.
+- `popular` gives the top N articles and no orphan, each with the true number of others that link to
+  it. The highest count comes first, and in a tie the lower number. It gives fewer only if all the
+  rest are orphans.
 - None of them begins its output if the archive is cut short or has any one byte changed.
-- Going through the lists only gives an answer if every one of them can be looked up, so a forged
-  list gets none. An archive that's opened whole does get one otherwise. No bytes can crash that, or
-  the sorting and ranking after it, short of running out of memory.
+- None of them answers unless every article's links can be looked up. A forged archive can still
+  pass that test, and give wrong answers.
+- No bytes can crash going through the lists, or the sorting and ranking after it.
 - They write no file but the listing that you name for `--reversed`.
 
-Of the articles that you name:
-- A line of a list is accepted exactly when, apart from spaces and tabs at its ends, it's empty or
-  has only digits that spell less than 2^63. It then gives just that number, and is skipped only if
-  it's blank. No line can crash that.
+Two steps in reading the articles that you name are proved too:
+- A line of a list gives just the number that its digits spell, and is skipped only if it's blank.
+  It's refused just when it has anything but one number and the spacing around it, or its number is
+  2^63 or more. No line can crash that.
 - Once a command line's numbers have been parsed, they keep their values and their order, and a `-`
   among them is refused.
-- Splitting a list into lines, gathering their numbers and handing them to the command are only
-  tested. So what's said above of the articles that you named starts from the numbers that the
-  command is handed.
 
 And each of these parts of the format reads back as it was written:
 - A number, through its token, its Huffman code and the stored table of codes.
@@ -156,7 +153,7 @@ And each of these parts of the format reads back as it was written:
 
 **Checked on every run**
 - Before an archive is saved, it's opened and unpacked, and every article's links are compared with
-  those that were read. That's the check above. It runs no lookup, since a lookup is proved to give
+  those that were read. That's `pack`'s check. It runs no lookup, since a lookup is proved to give
   the same. The new numbers are checked to be one-to-one, and that check is proved too. If either
   check fails, the program stops and saves nothing.
 - Wider damage is caught by a CRC-64. That stops accidents, but not a forger.
@@ -164,17 +161,18 @@ And each of these parts of the format reads back as it was written:
 **Only tested**
 - That packing always passes those checks. The parts above aren't joined into one proof, so that
   leaves out fitting the codes, choosing sources, and putting the lists and the parts together.
-- That listings are read and written correctly, and that the commands print the answers that they're
-  handed, under the right article's number and without a crash. The fast parser, printer and
-  generator are each compared with a plain version.
-- That `--reversed` writes each article's line once and in order, so that `pack` accepts it. All four
-  of those commands' whole outputs are compared with a plain search, and with awk and sort.
+- That listings are read and written correctly. The fast parser, printer and generator are each
+  compared with a plain version.
+- That each command prints all the answers that it found, in order, under the right article's number
+  and without a crash. So it's only tested that `unpack` and `--reversed` write every article's line
+  once. The whole outputs of `backlinks`, `--reversed`, `orphans` and `popular` are compared with a
+  plain search, and with awk and sort.
 - That blank lines and spacing change neither the archive nor the report, and that a message's line
   number counts them.
 - That articles from standard input get the same lines as on the command line, however the list is
-  spaced, and that a bad line's message gives its number.
-- That reading in pieces does answer for an ordinary archive. Where it gives up, the file is opened
-  whole, so the proofs would allow it to be slow.
+  spaced. That includes splitting it into lines, stopping at a bad one and giving its line number.
+- That an ordinary archive's file is read in pieces, which saves time and memory. Where that gives
+  up, the file is opened whole. The proofs cover both ways, so they'd allow it always to give up.
 - That a byte which is misread, or changes between two reads, gives no wrong links.
 - The message and the exit code that a refusal gets, and that no command writes to its own input.
 - That a file with the wrong start or the wrong size is refused after only its first bytes are read,
