@@ -54,3 +54,78 @@ takes 1.2 GB, against 107 MB for `backlinks`.
 - Archives that were renamed over, rewritten or cut during 720 runs. Each run gave one version's
   whole answer, or was refused with nothing printed. Listings that were cut or replaced during `pack`.
 - 2,000 forged archives, symbolic links, named pipes, a full disk, and commands piped into each other.
+
+## 2027-01-07, at 6cb98bc
+
+A second look at the same code. I found two small bugs, both in `unpack`'s memory. No answer was
+wrong, and no data was lost. The bug in `links` above is still there, and is worse than either.
+
+### Bug: `unpack` takes more than its whole output in memory when the long lines come together
+
+    awk 'BEGIN { for (a = 0; a < 5000000; a++) { printf "%d:", a
+      if (a < 32000) for (t = a % 1666; t < 5000000; t += 1 + int(rand() * 3332)) printf " %d", t
+      print "" } }' > front.txt                   # 96 million links, 791 MB
+    linkpack pack front.txt front.pack            # 148 MB, in about 50 s
+    linkpack unpack front.pack - | cmp - front.txt
+    cat front.pack | linkpack unpack /dev/stdin - | cmp - front.txt
+
+**What's right.** README.md says that `unpack` holds the links, which comes to 420 MB for the full
+set. This graph has fewer. NOTES.md lets `unpack` trade memory for speed, but here it gains none.
+
+**What it did.** The listing is right, but it peaks at 1.1 GB. From the pipe it takes 233 MB, and is
+no slower.
+
+### Bug: `unpack` holds all the links of an archive that's tiny beside them
+
+    seq 0 1599999 | sed "s/$/: $(seq -s ' ' 0 59)/" | linkpack pack - nav.pack    # 4.4 MB
+    linkpack unpack nav.pack - | cksum
+    cat nav.pack | linkpack unpack /dev/stdin - | cksum
+
+**What's right.** README.md says of the links, "If they'd take far more memory than the archive, it
+does look them up in turn". From the pipe, it takes 49 MB and 0.7 s.
+
+**What it did.** It peaks at 370 MB, over 80 times the archive, in 0.4 s. With four times the
+articles, an archive of 18 MB takes 1.35 GB, against 87 MB from a pipe. This does buy some speed, as
+NOTES.md allows, so it may be README.md that should change.
+
+### For the owner to decide
+
+1. **A wrong file with no line ends is read whole as a listing or a list.** A 2 GB file of zeros
+   takes 3.1 GB for `pack` to refuse, 4.2 GB for `pack -` and 2.1 GB for `links ARCHIVE -`. Under
+   `ulimit -v 600000`, `pack` and `links` end with "stopped: Memory" and exit code 102. In an
+   archive's place, it's refused in 3 MB. Should rule 7 cover listings and lists too?
+2. **Small encyclopaedias pack larger than in the first release** (e38c6b2), though NOTES.md says
+   that they "have to be no larger". `generate --links 200000 --seed 6` packs to 191,439 bytes,
+   against 184,520. Up to 300,000 links, most that I tried are 1 to 3% larger. From a million on,
+   all are smaller. Is that rule just for the everyday and full sizes? I took it to be.
+3. **Naming articles on the command line takes a little more memory than before the last ticket.**
+   `links` for 100,000 articles of the full set takes 55.8 MB, against 54.0 MB at 2586223, as the
+   median of 21 runs. It's no slower. Rule 14 says that it "pays nothing". Is 3% close enough?
+4. **Renumbering gains nothing if most articles have no links of their own.** In a graph of topics
+   of 500, where every tenth article has about 50 links within its topic, the true order takes 6.25
+   bits a link, or 10.71 with a table of numbers. Once it's shuffled, renumbering gives 21.05, so
+   `pack` keeps the shuffled order, at 18.62. The first release did the same, and the report is
+   true. Will real listings have that many stubs?
+5. **One lookup can take as much memory as the whole archive.** `links front.pack 4999999` takes 150
+   MB to print a line with no links, where README.md says that it "keeps little besides its
+   answers". The spec expects an archive to fit in memory, so is that all right?
+
+### What I tried
+
+- Builds of earlier releases, on 136 encyclopaedias of 0 to ten million links. The listings were the
+  same, and this release and the first opened each other's archives. The first release's archive of
+  the full set gave the same answers to every command.
+- Six dense or lopsided graphs of about a hundred million links, the full set with a page that every
+  article links to, and ten shuffled graphs of about ten million. Each came back exactly.
+- 1,200 listings with an odd byte or a run of spacing at the edge of a piece, the start or the end,
+  from a file and a pipe, against a model, line numbers included. Within a listing's links, a lone
+  CR or a form feed counts as a space, though a list refuses a lone CR.
+- 407 archives with zeroed, swapped or spliced blocks, a changed header, or extra bytes. Every
+  command refused each, and printed nothing.
+- 420 runs that were signalled, killed, or stopped and continued, and four `pack`s saving to one
+  name at once. A saved file was always the old one or a whole new one.
+- Pipes that stall for over two minutes, non-blocking pipes and sockets, deleted files as standard
+  streams, limits on file size and open files, one to four cores, and odd names and arguments. These
+  are refused, with a message: `pack` into a pipe, `/dev/stdin` when it's a socket,
+  `pack /dev/stdin` after a file's first line has been read (`pack -` works), and a standard stream
+  whose file's path is over 4,096 bytes.
