@@ -374,6 +374,43 @@ fn pack_list_example() {
   expect run_command("pack in a") == CommandResult { stdout: "{table}\n" }
 }
 
+test "a listing with no articles never replaces a file that has anything in it" with scenarios {
+  with_tool(() => {
+    pack_list_example()
+    expect run_command("pack - emptied", input: "").exit_code == 0
+    write_file("one_byte", "\n")
+    write_file("blank", "\u{feff}\n \t\r\n")
+    to = each("a", "emptied", "one_byte")
+    had = read_file_bytes(to)
+    expect run_command("pack {each("-", "blank")} {to}", input: "")
+      == failure(1, "the listing has no articles, so it won't replace a file that isn't empty")
+    expect read_file_bytes(to) == had
+  })
+}
+
+test "a listing with no articles packs under a new name, or over no bytes" with scenarios {
+  with_tool(() => {
+    write_file("b", "")
+    table = """
+      0 articles, 0 links
+
+      bits per link         as numbered     renumbered
+        link lists                    -              -
+        index                         -              -
+        original numbers              -              -
+        codes and header              -              -
+        total                         -              -
+      bytes                         102            102
+
+      The archive keeps the original numbers, since renumbering saves nothing.
+      """
+
+    to = each("b", "new")
+    expect run_command("pack - {to}", input: "") == CommandResult { stdout: "{table}\n" }
+    expect run_command("unpack {to} -") == CommandResult {}
+  })
+}
+
 test "a list on standard input is answered in its order, and may be empty" with scenarios {
   with_tool(() => {
     pack_list_example()
