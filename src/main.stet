@@ -62,6 +62,13 @@ data OutputIsInput {}
 data ArchiveIsStdin {}
 data ArchiveIsStdout {}
 
+// An archive of no articles is only saved where nothing was found to lose.
+claim before io.save(path, saved, _) {
+  (archive.open(saved) returns opened and opened.article_count() > 0)
+    or (last io.stat(path) returned found
+      and if found is some(file) { file.kind != :file or file.size <= 0 })
+}
+
 const stdin: Path = "/dev/stdin"
 const stdout: Path = "/dev/stdout"
 
