@@ -21,6 +21,7 @@ There are none.
     printed, and no file is saved.
 13. Articles from standard input get exactly the lines that they get on the command line.
 14. Naming articles on the command line pays nothing for that, in time or in memory.
+15. A `pack` that's given no articles never destroys what I had.
 
 ## Other rules
 - An article's links are a set. They may be given in any order, and come back in ascending order. A
@@ -43,6 +44,8 @@ There are none.
 - A file is replaced whole or not at all, and a command refuses to overwrite its own input. That
   includes one that's redirected, as in `pack - in < in`, `unpack in - >> in` or
   `links a - < in >> in`.
+- `pack` looks at the file that a listing of no articles would replace just before it saves, and
+  follows links to it. It takes no lock, so it can miss a file that's saved in that moment.
 - `pack` refuses to send the archive to its own standard output, since the report goes there.
 - `links` prints a line for each article named, in the order named, repeats included.
 - `links` prints nothing unless it can answer for every article that was named, though it has to

@@ -38,6 +38,10 @@ spaces and tabs, are ignored. In place of a listing's name, `-` means standard i
 exit code is 1 if a listing, an archive or an article's number is refused, and 2 for a wrong command
 line or a file that can't be used.
 
+A listing with no articles, as from a pipe whose writer failed, never replaces a regular file that
+has anything in it, even an empty archive. It's refused, and the file is left alone. But the last
+line needn't end, so **a listing or a list that's cut short can pass for a whole one**.
+
 These say what links to an article:
 
     out/linkpack backlinks links.pack 7 4000            # 7: 2 40 means that 2 and 40 link to 7

@@ -58,6 +58,7 @@ Direction is cli.Cli { reversed as "--reversed" }
 Ranking is cli.Cli { top as "--top N" }
 
 data NoSuchArticle { article: Int, article_count: Int }
+data NoArticles {}
 data OutputIsInput {}
 data ArchiveIsStdin {}
 data ArchiveIsStdout {}
@@ -110,8 +111,15 @@ fn pack(from: Path?, to: Path) {
 
   graph = listing_file.read(from)
   (sealed, comparison) = compressor.compress(graph)
+
+  // An empty listing is what's left of a pipe whose writer failed.
+  if graph.article_count() == 0 and has_contents(to) { fail NoArticles {} }
   io.save(to, sealed)
   io.with_stdout(add => add("{report.describe(graph, comparison)}\n"))
+}
+
+fn has_contents(path: Path) -> Bool {
+  io.stat(path) is some(found) and found.kind == :file and found.size > 0
 }
 
 fn unpack(from: Path, to: Path?) {
@@ -361,6 +369,10 @@ fn main() -> u8 {
       NoSuchArticle { article, article_count } => io.report(
         refused,
         "linkpack: there's no article {article}: the archive has {article_count}, counting from 0",
+      )
+      NoArticles(_) => io.report(
+        refused,
+        "linkpack: the listing has no articles, so it won't replace a file that isn't empty",
       )
       cli.Error(mistake) => cli.report(mistake)
       OutputIsInput(_) => io.report(cannot_run, "linkpack: the output would overwrite the input")

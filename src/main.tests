@@ -324,8 +324,8 @@ test "a link to itself leaves an article an orphan, and there may be none" with 
   with_tool(() => {
     pack_example()
     expect run_command("orphans a") == CommandResult { stdout: "3\n4\n6\n" }
-    expect run_command("pack - a", input: each("", "0: 1\n1: 0\n")).exit_code == 0
-    expect run_command("orphans a") == CommandResult {}
+    expect run_command("pack - b", input: each("", "0: 1\n1: 0\n")).exit_code == 0
+    expect run_command("orphans b") == CommandResult {}
   })
 }
 
@@ -349,8 +349,8 @@ test "popular prints ten articles unless it's told otherwise, and may print none
     write_file("a", chained(12, first_copy: 12, link_count: 12))
     lines = List.filled_by(10, article => "{article} 11\n")
     expect run_command("popular a") == CommandResult { stdout: lines.join("") }
-    expect run_command("pack - a", input: each("", "0: 0\n")).exit_code == 0
-    expect run_command("popular a") == CommandResult {}
+    expect run_command("pack - b", input: each("", "0: 0\n")).exit_code == 0
+    expect run_command("popular b") == CommandResult {}
   })
 }
 
