@@ -1,0 +1,50 @@
+#!/usr/bin/env python3
+"""Checks the peak memory of runs that could take gigabytes, and their answers.
+
+    memory.py [WORD]
+
+It runs the groups whose names have WORD in them. Run it by hand, on up to four cores and in an
+empty folder, with the built program as $PROGRAM. It needs GNU time.
+"""
+import subprocess, sys
+
+failures = []
+
+
+def shell(command):
+    return subprocess.run(["bash", "-c", command], capture_output=True, text=True)
+
+
+def pack(listing):
+    """Packs what a command prints, as the file "a"."""
+    shell(f'{listing} | "$PROGRAM" pack - a').check_returncode()
+
+
+def check(megabytes, command, stdout="", error=""):
+    """In the command, RUN stands for the program whose memory is measured."""
+    run = shell(command.replace("RUN", 'command time -o peak -f "%x %M" "$PROGRAM"'))
+    code, kilobytes = map(int, open("peak").read().split()[-2:])
+    peak = kilobytes * 1024 / 1e6
+    is_right = run.stdout == stdout and error in run.stderr and code == bool(error)
+    verdict = "WRONG" if not is_right else "OVER" if peak >= megabytes else "ok"
+    print(f"{verdict:6}{peak:6.0f} of {megabytes} MB  {command}", flush=True)
+    if verdict != "ok":
+        failures.append(command)
+
+
+def repeats():
+    for size, times in [(100_000, 10_000), (1_000_000, 64), (1_000_000, 600)]:
+        open("line", "w").write("0:" + "".join(f" {n}" for n in range(1, size + 1)) + "\n")
+        open("list", "w").write("0\n" * times)
+        pack(f"{{ cat line; seq {size} | sed 's/$/: 0/'; }}")
+        expected = shell("sed s/0/line/ list | xargs cat | cksum").stdout
+        for name in ["links", "backlinks"]:
+            check(200, f"RUN {name} a - < list | cksum", expected)
+            check(200, f"RUN {name} a $(cat list) | cksum", expected)
+            check(200, f"RUN {name} <(cat a) - < list | cksum", expected)
+
+
+for group in [repeats]:
+    if "".join(sys.argv[1:]) in group.__name__:
+        group()
+sys.exit(1 if failures else 0)
