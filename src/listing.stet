@@ -100,14 +100,23 @@ pub const links_per_piece = 65536
 data Backlog { text: List<u8> = [], next: Int, end: Int, step: Int }
 
 // Passes `count` lines to `output`, in order. Line i is that of `article_at(i)`, and `links_of` is
-// given a range of lines and returns their rows, or just the first few. It runs on all cores, and
-// holds at most three batches.
+// given a range of lines and a limit on their links, and returns their rows, or just the first few.
+// It runs on all cores, and holds at most three batches.
 pub inline fn write<E>(
   count: Size,
   article_at: pure fn(Int) -> Article,
-  links_of: pure fn(Int, Int) -> Rows fails E,
+  links_of: pure fn(Int, Int, Size) -> Rows fails E,
   output: fn([u8]) fails E,
 ) fails E {
+  // So however long the lines are, and however often one comes, a batch has only so many links.
+  proved require every first in 0..count {
+    every end in first + 1..=count {
+      every max_links: Size {
+        if links_of(first, end, max_links) returns rows { rows.items.size <= max_links }
+      }
+    }
+  }
+
   var stack: List<Backlog> = [Backlog { next: 0, end: count, step: articles_per_piece }]
   while stack.pop() is some(Backlog { text, next, end, step }) {
     output(text)
@@ -116,7 +125,7 @@ pub inline fn write<E>(
     batch_end = min(next + pieces_per_batch * step, end)
     var pieces = parallel.filled_by((batch_end - next).ceil_div(step), k => {
       (first, piece_end) = (next + k * step, min(next + (k + 1) * step, batch_end))
-      rows = links_of(first, piece_end)
+      rows = links_of(first, piece_end, links_per_piece)
       reached = first + rows.count()
       Backlog {
         text: printer.lines(List.filled_by(rows.count(), i => article_at(first + i)), rows),

@@ -38,7 +38,7 @@ fn text_of(graph: Graph) -> List<u8> {
   write(
     graph.article_count(),
     i => u32(i),
-    (first, end) => graph.lists.range(first, end),
+    (first, end, _) => graph.lists.range(first, end),
     piece => text.extend(piece),
   )
 
@@ -73,7 +73,7 @@ test "no line is lost or out of order, wherever the pieces stop short" (
   write(
     count,
     i => u32(i),
-    (first, end) => graph.lists.range(first, min(first + 1 + extras[first % extras.size], end)),
+    (first, end, _) => graph.lists.range(first, min(first + 1 + extras[first % extras.size], end)),
     piece => text.extend(piece),
   )
 

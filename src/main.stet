@@ -85,7 +85,7 @@ fn generate(to: Path?, recipe: Recipe) {
     listing.write(
       graph.article_count(),
       i => u32(i),
-      (first, end) => graph.lists.range(first, end),
+      (first, end, _) => graph.lists.range(first, end),
       add,
     )
   })
@@ -126,7 +126,7 @@ fn unpack(from: Path, to: Path?) {
   protect(from, to else stdout)
   if archive_file.unpack(from) is some(found) {
     return io.save_or_print(to, add => {
-      listing.write(found.count(), i => u32(i), (first, end) => found.range(first, end), add)
+      listing.write(found.count(), i => u32(i), (first, end, _) => found.range(first, end), add)
     })
   }
 
@@ -143,7 +143,7 @@ fn write_by_lookups(opened: Archive, directory: Directory, add: fn([u8]) fails i
   listing.write(
     opened.article_count(),
     i => u32(i),
-    (first, end) => opened.look_up_from(directory, first, end, listing.links_per_piece),
+    (first, end, _) => opened.look_up_from(directory, first, end, listing.links_per_piece),
     text => add(text),
   )
 }
@@ -171,7 +171,7 @@ fn print_links(from: Path, articles: [Int]) {
       listing.write(
         found.count(),
         i => u32(articles[i]),
-        (first, end) => found.range(first, end),
+        (first, end, _) => found.range(first, end),
         add,
       )
     })
@@ -284,7 +284,7 @@ fn write_backlinks(found: Backlinks, articles: [Article], add: fn([u8]) fails io
   listing.write(
     articles.size,
     i => articles[i],
-    (first, end) => found.rows(articles[first..end], listing.links_per_piece),
+    (first, end, _) => found.rows(articles[first..end], listing.links_per_piece),
     add,
   )
 }
