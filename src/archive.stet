@@ -225,7 +225,8 @@ pub fn Archive.look_up(self, directory: Directory, articles: [Article]) -> Rows 
   @front.look_up_each(@lists, articles.map(article => directory[article]))
 }
 
-// Returns a row for each article from `first` up to `end`, but stops once it has over `max_links`.
+// Returns a row for each article from `first` up to `end`, but stops before one that would take it
+// over `max_links`.
 pub fn Archive.look_up_from(
   self,
   directory: Directory,
@@ -237,13 +238,14 @@ pub fn Archive.look_up_from(
   proved require @front.has_directory(directory)
 
   claim if succeeds {
-    1 <= result.count() <= end - first
+    result.count() <= end - first
       and every i in 0..result.count() { @says(first + i, result.at(i)) }
   }
 
-  // However small the archive is for its links, only the last row goes past the limit.
-  claim if succeeds {
-    result.is_tidy() and result.starts[result.count() - 1] <= max_links
+  claim if succeeds { result.is_tidy() and result.items.size <= max_links }
+  claim if succeeds and result.count() < end - first {
+    @front.links_of(@lists, directory[first + result.count()]) returns next
+      and result.items.size + next.size > max_links
   }
 
   claim never panics
@@ -256,8 +258,8 @@ pub fn Archive.look_up_from(
     invariant rows.is_tidy(), rows.count() == article - first, rows.items.size <= max_links
 
     @front.look_up(@lists, directory[article], edit lookup)
+    if rows.items.size + lookup.links().size > max_links { break }
     rows.push(lookup.links())
-    if rows.items.size > max_links { break }
   }
 
   rows

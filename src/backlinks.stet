@@ -140,12 +140,16 @@ proof fn Sieve.keeps_backlinks(self, sorted: [List<Link>]) {
   }
 }
 
-// Returns a row for each of these wanted articles, but stops once it has over `max_links`.
+// Returns a row for each of these wanted articles, but stops before one that would take it over
+// `max_links`.
 pub fn Backlinks.rows(self, articles: [Article], max_links: Size) -> Rows {
-  claim min(1, articles.size) <= result.count() <= articles.size
+  claim result.count() <= articles.size, result.items.size <= max_links
   claim every opened: Archive {
     if @is_of(opened, articles) {
-      every i in 0..result.count() { result.at(i) == opened.backlinks(articles[i]) }
+      (every i in 0..result.count() { result.at(i) == opened.backlinks(articles[i]) })
+        and if articles.get(result.count()) is some(next) {
+          result.items.size + opened.backlinks(next).size > max_links
+        }
     }
   }
 
@@ -153,10 +157,11 @@ pub fn Backlinks.rows(self, articles: [Article], max_links: Size) -> Rows {
 
   var rows = Rows {}
   for done, article in articles {
-    invariant rows.is_tidy(), rows.count() == done
+    invariant rows.is_tidy(), rows.count() == done, rows.items.size <= max_links
 
-    rows.push(@sources_of(article))
-    if rows.items.size > max_links { break }
+    sources = @sources_of(article)
+    if rows.items.size + sources.size > max_links { break }
+    rows.push(sources)
   }
 
   rows

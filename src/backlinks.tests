@@ -19,7 +19,7 @@ test "any articles' backlinks are those that a plain search finds" (
     == Set.of(wanted).keys().sum(it => plain.backlinks(graph, it).size)
 }
 
-test "joined sieves keep apart the articles that share a bucket, and stop after a long row" {
+test "joined sieves keep apart the articles that share a bucket, and stop at a limit" {
   (low, high, last) = (u32(1), u32(1 + bucket_count), u32.max_value() - 1)
   var first = Sieve.new([low, high], 1000), second = Sieve.new([low, high], 1000)
   first.add(last, [0, low, high])
@@ -27,6 +27,7 @@ test "joined sieves keep apart the articles that share a bucket, and stop after 
   second.add(0, [high])
   first.join(second)
   found = first.finish()
-  expect found.rows([high, low, high], 4) == rows_of([[0, last], [7, last], [0, last]])
-  expect found.rows([high, low, high], 3) == rows_of([[0, last], [7, last]])
+  expect found.rows([high, low, high], 6) == rows_of([[0, last], [7, last], [0, last]])
+  expect found.rows([high, low, high], 5) == rows_of([[0, last], [7, last]])
+  expect found.rows([high, low, high], 1) == rows_of([])
 }

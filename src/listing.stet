@@ -92,16 +92,18 @@ fn parse_article(word: [u8]) -> Article? { u32.of(try word.parse_digits(10)) }
 const articles_per_piece = 512
 const pieces_per_batch = 64
 
-// A `links_of` whose rows aren't in memory already should stop once it has this many links.
-pub const links_per_piece = 65536
+// A piece has at most this many links, unless it's a single line. That may be of any length, so a
+// batch has only a few of those.
+const links_per_piece = 65536
+const single_lines_per_batch = 4
 
 // Text that's ready for the output. The lines from `next` up to `end` follow it, and are still to
 // be spelled, in pieces of `step` lines.
 data Backlog { text: List<u8> = [], next: Int, end: Int, step: Int }
 
 // Passes `count` lines to `output`, in order. Line i is that of `article_at(i)`, and `links_of` is
-// given a range of lines and a limit on their links, and returns their rows, or just the first few.
-// It runs on all cores, and holds at most three batches.
+// given a range of lines and a limit on their links, and returns as many of their rows as fit,
+// which may be none. It runs on all cores, and holds at most three batches.
 pub inline fn write<E>(
   count: Size,
   article_at: pure fn(Int) -> Article,
@@ -122,10 +124,12 @@ pub inline fn write<E>(
     output(text)
     if next == end { continue }
 
-    batch_end = min(next + pieces_per_batch * step, end)
+    batch_size = if step == 1 { single_lines_per_batch } else { pieces_per_batch * step }
+    batch_end = min(next + batch_size, end)
     var pieces = parallel.filled_by((batch_end - next).ceil_div(step), k => {
       (first, piece_end) = (next + k * step, min(next + (k + 1) * step, batch_end))
-      rows = links_of(first, piece_end, links_per_piece)
+      max_links = if piece_end - first == 1 { Size.max_items() } else { links_per_piece }
+      rows = links_of(first, piece_end, max_links)
       reached = first + rows.count()
       Backlog {
         text: printer.lines(List.filled_by(rows.count(), i => article_at(first + i)), rows),

@@ -1,5 +1,5 @@
 import ./graph { BadLink }
-import ./samples { any_graph, graph_of, refusal }
+import ./samples { any_graph, graph_of, refusal, rows_of }
 
 // Parses the text in pieces of that many lines.
 fn parse(text: [u8], lines_per_piece: Int = 1000) -> Graph {
@@ -38,7 +38,7 @@ fn text_of(graph: Graph) -> List<u8> {
   write(
     graph.article_count(),
     i => u32(i),
-    (first, end, _) => graph.lists.range(first, end),
+    (first, end, max_links) => graph.lists.range_within(first, end, max_links),
     piece => text.extend(piece),
   )
 
@@ -73,11 +73,33 @@ test "no line is lost or out of order, wherever the pieces stop short" (
   write(
     count,
     i => u32(i),
-    (first, end, _) => graph.lists.range(first, min(first + 1 + extras[first % extras.size], end)),
+    (first, end, max_links) => graph.lists.range_within(
+      first,
+      min(first + 1 + extras[first % extras.size], end),
+      max_links,
+    ),
     piece => text.extend(piece),
   )
 
   expect text == List.filled_by(count, i => "{i}: {i / 2}\n").join("").bytes
+}
+
+test "lines that are too long for a piece come out whole, and in their places" {
+  set_time_limit(120s)
+  count = articles_per_piece + 1
+  long: List<Int> = each([0], [count - 1], [7, 8, 9, 10, 11, 12, 300, count - 2])
+  size = links_per_piece + each(0, 1)
+  lists = List.filled_by(count, i => List.filled(if long.has(i) { size } else { 1 }, u32(i)))
+  rows = rows_of(lists)
+  var text = List<u8>()
+  write(
+    count,
+    i => u32(i),
+    (first, end, max_links) => rows.range_within(first, end, max_links),
+    piece => text.extend(piece),
+  )
+
+  expect text == List.filled_by(count, i => "{i}:{" {i}".repeat(lists[i].size)}\n").join("").bytes
 }
 
 test "a mistake is reported with its line" {

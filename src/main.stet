@@ -85,7 +85,7 @@ fn generate(to: Path?, recipe: Recipe) {
     listing.write(
       graph.article_count(),
       i => u32(i),
-      (first, end, _) => graph.lists.range(first, end),
+      (first, end, max_links) => graph.lists.range_within(first, end, max_links),
       add,
     )
   })
@@ -126,7 +126,12 @@ fn unpack(from: Path, to: Path?) {
   protect(from, to else stdout)
   if archive_file.unpack(from) is some(found) {
     return io.save_or_print(to, add => {
-      listing.write(found.count(), i => u32(i), (first, end, _) => found.range(first, end), add)
+      listing.write(
+        found.count(),
+        i => u32(i),
+        (first, end, max_links) => found.range(first, end, max_links),
+        add,
+      )
     })
   }
 
@@ -143,7 +148,7 @@ fn write_by_lookups(opened: Archive, directory: Directory, add: fn([u8]) fails i
   listing.write(
     opened.article_count(),
     i => u32(i),
-    (first, end, _) => opened.look_up_from(directory, first, end, listing.links_per_piece),
+    (first, end, max_links) => opened.look_up_from(directory, first, end, max_links),
     text => add(text),
   )
 }
@@ -171,7 +176,7 @@ fn print_links(from: Path, articles: [Int]) {
       listing.write(
         found.count(),
         i => u32(articles[i]),
-        (first, end, _) => found.range(first, end),
+        (first, end, max_links) => found.range(first, end, max_links),
         add,
       )
     })
@@ -284,7 +289,7 @@ fn write_backlinks(found: Backlinks, articles: [Article], add: fn([u8]) fails io
   listing.write(
     articles.size,
     i => articles[i],
-    (first, end, _) => found.rows(articles[first..end], listing.links_per_piece),
+    (first, end, max_links) => found.rows(articles[first..end], max_links),
     add,
   )
 }

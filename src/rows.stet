@@ -66,6 +66,15 @@ pub fn Rows.range(self, first: Int, end: Int) -> Rows {
   Rows { starts: @starts[first..end + 1].map(start => start - offset), items }
 }
 
+// The same, but stops before a row that would take it over `max_items`.
+pub fn Rows.range_within(self, first: Int, end: Int, max_items: Size) -> Rows {
+  claim result.items.size <= max_items
+
+  var reached = end
+  while @starts[reached] - @starts[first] > max_items { reached -= 1 }
+  @range(first, reached)
+}
+
 // The rows and items that the loops below read are far apart in memory, so they're asked for this
 // many steps before they're needed.
 const rows_ahead = 12

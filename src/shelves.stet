@@ -79,10 +79,13 @@ pub spec fn Shelves.at(self, i: Int) -> [u32] {
 // The lists are far apart in memory, so each is asked for this many steps before it's needed.
 const lookahead = 12
 
-// Returns the lists from `first` up to `end`.
-pub simd fn Shelves.range(self, first: Int, end: Int) -> Rows {
+// Returns the lists from `first` up to `end`, but stops before one that would take it over `limit`
+// links.
+pub simd fn Shelves.range(self, first: Int, end: Int, limit: Size = Size.max_items()) -> Rows {
+  claim result.count() <= end - first, result.items.size <= limit
   claim result.count() == end - first
-  claim every i in 0..end - first { result.at(i) == @at(first + i) }
+    or result.items.size + @at(first + result.count()).size > limit
+  claim every i in 0..result.count() { result.at(i) == @at(first + i) }
 
   places = @places[first..end]
   for place in places { @shelf_at(place).starts.prefetch(place % lists_per_segment) }
@@ -100,8 +103,10 @@ pub simd fn Shelves.range(self, first: Int, end: Int) -> Rows {
     starts[i + 1] = starts[i] + (shelf.starts[position + 1] - shelf.starts[position])
   }
 
-  var items = List.filled(starts[places.size], u32(0))
-  for i, place in places {
+  count = starts.partition_point(start => start <= limit) - 1
+  starts.truncate(count + 1)
+  var items = List.filled(starts[count], u32(0))
+  for i, place in places[..count] {
     invariant every k in 0..i { row_in(starts, items, k) == @at(first + k) }
 
     if places.get(i + lookahead) is some(later) {
