@@ -49,7 +49,8 @@ There are none.
 - `pack` refuses to send the archive to its own standard output, since the report goes there.
 - `links` prints a line for each article named, in the order named, repeats included.
 - `links` prints nothing unless it can answer for every article that was named, though it has to
-  hold its answers for that.
+  hold its answers for that. Naming an article again doesn't cost its line's memory again, in `links`
+  or `backlinks`, from a file or a pipe.
 - The check before saving needs no lookup, and `unpack` may trade memory for speed.
 - Unclustered links may take the extra time and memory that README.md gives.
 - In a forged archive, whose checksum is right, a list that makes no sense is only refused when it's

@@ -225,27 +225,15 @@ pub fn Archive.look_up(self, directory: Directory, articles: [Article]) -> Rows 
   @front.look_up_each(@lists, articles.map(article => directory[article]))
 }
 
-// Returns a row for each article from `first` up to `end`, but stops before one that would take it
-// over `max_links`.
-pub fn Archive.look_up_from(
-  self,
-  directory: Directory,
-  first: Int,
-  end: Int,
-  max_links: Size,
-) -> Rows fails Damage {
-  require 0 <= first < end <= @article_count()
+// Returns a row for each different article, and which of those rows is each one's.
+pub fn Archive.look_up_once(self, directory: Directory, articles: [Article]) -> (Rows, List<u32>)
+    fails Damage {
+  require articles.all(article => article < @article_count())
   proved require @front.has_directory(directory)
 
   claim if succeeds {
-    result.count() <= end - first
-      and every i in 0..result.count() { @says(first + i, result.at(i)) }
-  }
-
-  claim if succeeds { result.is_tidy() and result.items.size <= max_links }
-  claim if succeeds and result.count() < end - first {
-    @front.links_of(@lists, directory[first + result.count()]) returns next
-      and result.items.size + next.size > max_links
+    result.1.size == articles.size
+      and every i, article in articles { @says(article, result.0.at(result.1[i])) }
   }
 
   claim never panics
@@ -253,11 +241,47 @@ pub fn Archive.look_up_from(
     if @is_of(graph) { succeeds }
   }
 
+  var different = articles.sorted()
+  different.dedup()
+  prove every i, article in different { i <= article }
+  row_numbers = articles.map(article => u32(different.partition_point(other => other < article)))
+  (@look_up(directory, different), row_numbers)
+}
+
+// An archive with its directory, for going through the articles in order.
+pub type Finder { pub readonly opened: read Archive, directory: Directory }
+  claim @opened.front.has_directory(@directory)
+
+pub fn Finder.new(opened: read Archive) -> Finder {
+  Finder { opened, directory: opened.front.directory() }
+}
+
+// Returns a row for each article from `first` up to `end`, but stops before one that would take it
+// over `max_links`.
+pub fn Finder.range(self, first: Int, end: Int, max_links: Size) -> Rows fails Damage {
+  require 0 <= first < end <= @opened.article_count()
+
+  claim if succeeds {
+    result.count() <= end - first
+      and every i in 0..result.count() { @opened.says(first + i, result.at(i)) }
+  }
+
+  claim if succeeds { result.is_tidy() and result.items.size <= max_links }
+  claim if succeeds and result.count() < end - first {
+    @opened.front.links_of(@opened.lists, @directory[first + result.count()]) returns next
+      and result.items.size + next.size > max_links
+  }
+
+  claim never panics
+  claim every graph: Graph {
+    if @opened.is_of(graph) { succeeds }
+  }
+
   var rows = Rows {}, lookup = Lookup.new()
   for article in first..end {
     invariant rows.is_tidy(), rows.count() == article - first, rows.items.size <= max_links
 
-    @front.look_up(@lists, directory[article], edit lookup)
+    @opened.front.look_up(@opened.lists, @directory[article], edit lookup)
     if rows.items.size + lookup.links().size > max_links { break }
     rows.push(lookup.links())
   }

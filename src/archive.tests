@@ -52,6 +52,20 @@ test "it agrees on an encyclopaedia too, and finds chains of three copies and no
   expect unpacked(sealed) == lists_of(graph)
 }
 
+test "an article that's named again is given the row that it had" (
+  rows: List<List<u8>>,
+  seed: u64?,
+  picks: List<u8>,
+) {
+  graph = any_graph(rows + [[]])
+  sealed = packed(graph, seed.map(it => shuffled(graph.article_count(), it)))
+  opened = open(sealed)
+  named = picks.map(pick => u32(Int(pick) % graph.article_count()))
+  (found, row_numbers) = opened.look_up_once(opened.front.directory(), named)
+  expect found.gather(row_numbers) == graph.lists.gather(named)
+  expect found.count() == Set.of(named).size
+}
+
 test "a chain of four copies is refused" {
   expect unpacked(chained(4)) == [[0], [0], [0], [0]]
   expect unpacked(chained(5)) is none

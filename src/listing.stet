@@ -2,7 +2,7 @@
 // lines are skipped.
 import parallel
 import ./graph { Article, Graph, max_articles }
-import ./printer
+import ./printer { links_per_piece }
 import ./rows { Rows }
 import ./scanner
 
@@ -92,9 +92,7 @@ fn parse_article(word: [u8]) -> Article? { u32.of(try word.parse_digits(10)) }
 const articles_per_piece = 512
 const pieces_per_batch = 64
 
-// A piece has at most this many links, unless it's a single line. That may be of any length, so a
-// batch has only a few of those.
-const links_per_piece = 65536
+// A piece that's a single line may be of any length, so a batch has only a few of those.
 const single_lines_per_batch = 4
 
 // Text that's ready for the output. The lines from `next` up to `end` follow it, and are still to
@@ -110,15 +108,6 @@ pub inline fn write<E>(
   links_of: pure fn(Int, Int, Size) -> Rows fails E,
   output: fn([u8]) fails E,
 ) fails E {
-  // So however long the lines are, and however often one comes, a batch has only so many links.
-  proved require every first in 0..count {
-    every end in first + 1..=count {
-      every max_links: Size {
-        if links_of(first, end, max_links) returns rows { rows.items.size <= max_links }
-      }
-    }
-  }
-
   var stack: List<Backlog> = [Backlog { next: 0, end: count, step: articles_per_piece }]
   while stack.pop() is some(Backlog { text, next, end, step }) {
     output(text)

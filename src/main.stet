@@ -2,7 +2,7 @@
 import cli
 import cores
 import io
-import ./archive { Archive, Directory }
+import ./archive { Archive, Finder }
 import ./archive_file
 import ./article_list { Operand }
 import ./backlinks { Backlinks, Sieve }
@@ -14,7 +14,6 @@ import ./invent
 import ./listing { BadLine }
 import ./listing_file
 import ./popularity { Popularity, Score }
-import ./printer
 import ./report
 import ./sweep { Collector }
 
@@ -138,19 +137,15 @@ fn unpack(from: Path, to: Path?) {
   // The shortcut gave up, so the archive is either damaged or better read an article at a time.
   sealed = archive_file.read_whole(from)
   opened = archive.open(sealed)
-  directory = opened.front.directory()
-  io.save_or_print(to, add => write_by_lookups(opened, directory, add))
-}
-
-fn write_by_lookups(opened: Archive, directory: Directory, add: fn([u8]) fails io.Error) {
-  proved require opened.front.has_directory(directory)
-
-  listing.write(
-    opened.article_count(),
-    i => u32(i),
-    (first, end, max_links) => opened.look_up_from(directory, first, end, max_links),
-    text => add(text),
-  )
+  finder = Finder.new(opened)
+  io.save_or_print(to, add => {
+    listing.write(
+      opened.article_count(),
+      i => u32(i),
+      (first, end, max_links) => finder.range(first, end, max_links),
+      text => add(text),
+    )
+  })
 }
 
 // It takes the operands, so that their memory is free again before the archive is read.
@@ -166,7 +161,7 @@ fn articles_named(from: Path, take operands: Articles) -> List<Int> {
 fn print_links(from: Path, articles: [Int]) {
   // Whichever way the archive is read, it's asked for the articles named, in the order named.
   claim before archive_file.look_up(_, asked) { asked == articles }
-  claim before Archive.look_up(_, _, asked) {
+  claim before Archive.look_up_once(_, _, asked) {
     asked.size == articles.size and every i, article in articles { asked[i] == article }
   }
 
@@ -184,10 +179,16 @@ fn print_links(from: Path, articles: [Int]) {
 
   sealed = archive_file.read_whole(from)
   opened = archive.open(sealed)
-  directory = opened.front.directory()
   wanted = existing(articles, opened.article_count())
-  text = printer.lines(wanted, opened.look_up(directory, wanted))
-  io.with_stdout(add => add(text))
+  (rows, row_numbers) = opened.look_up_once(opened.front.directory(), wanted)
+  io.with_stdout(add => {
+    listing.write(
+      wanted.size,
+      i => wanted[i],
+      (first, end, max_links) => rows.gather_within(row_numbers[first..end], max_links),
+      add,
+    )
+  })
 }
 
 fn existing(articles: [Int], article_count: u32) -> List<Article> {

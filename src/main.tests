@@ -224,6 +224,16 @@ test "an archive that's opened whole answers in the order named, repeats include
   })
 }
 
+// The last list makes no sense, and comes after more lines than are printed at once.
+test "links prints nothing if the last of many articles can't be looked up" with scenarios {
+  set_time_limit(120s)
+  with_tool(() => {
+    write_file("four", chained(5))
+    expect run_command("links four -", input: "0\n".repeat(40_000) + "4\n")
+      == failure(1, "the archive is damaged: its contents make no sense")
+  })
+}
+
 test "both commands follow three copies, and refuse a fourth" with scenarios {
   with_tool(() => {
     write_file("three", chained(4))

@@ -68,7 +68,7 @@ pub fn Rows.range(self, first: Int, end: Int) -> Rows {
 
 // The same, but stops before a row that would take it over `max_items`.
 pub fn Rows.range_within(self, first: Int, end: Int, max_items: Size) -> Rows {
-  claim result.items.size <= max_items
+  claim result.items.size <= max_items, result.count() <= end - first
 
   var reached = end
   while @starts[reached] - @starts[first] > max_items { reached -= 1 }
@@ -116,6 +116,22 @@ pub simd fn Rows.gather(self, chosen: [u32]) -> Rows {
   }
 
   Rows { starts, items }
+}
+
+// The same, but stops before a row that would take it over `max_items`.
+pub fn Rows.gather_within(self, chosen: [u32], max_items: Size) -> Rows {
+  claim result.items.size <= max_items, result.count() <= chosen.size
+  claim every i in 0..result.count() { result.at(i) == @at(chosen[i]) }
+
+  var rows = Rows {}
+  for done, row in chosen {
+    invariant rows.is_tidy(), rows.count() == done, rows.items.size <= max_items
+
+    if rows.items.size + @row(row).size > max_items { break }
+    rows.push(@row(row))
+  }
+
+  rows
 }
 
 // Replaces each item with the table's entry for it, and sorts each row.

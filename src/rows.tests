@@ -14,6 +14,14 @@ test "rows are copied by range, by choice and onto the end" (
   expect joined == rows
 }
 
+test "a copy that has a limit takes just as many rows as fit" (lists: List<List<u32>>, limit: u8) {
+  (rows, max_items) = (rows_of(lists), limit % 32)
+  fit = rows.starts.count(start => start <= max_items) - 1
+  all = List.filled_by(lists.size, row => u32(row))
+  expect rows.range_within(0, lists.size, max_items) == rows_of(lists[..fit])
+  expect rows.gather_within(all, max_items) == rows_of(lists[..fit])
+}
+
 test "translated rows are sorted" (lists: List<List<u8>>) {
   var rows = rows_of(lists.map(list => list.map(item => u32(item))))
   rows.translate(List.filled_by(256, item => u32(1000 - item)))
