@@ -44,7 +44,26 @@ def repeats():
             check(200, f"RUN {name} <(cat a) - < list | cksum", expected)
 
 
-for group in [repeats]:
+def wrong_files():
+    pack("echo 0:")
+
+    # A line of allowed bytes may be held, but not what follows a byte that isn't.
+    spaces = "head -c 300000000 /dev/zero | tr '\\0' ' '"
+    for before, megabytes, line in [
+        ("true", 100, 1),
+        ("echo; echo", 100, 3),
+        (spaces, 400, 1),
+        (f"printf '\\0\\n'; {spaces}", 100, 1),
+        (f"printf '\\n\\0%300000s\\n'; {spaces}", 100, 2),
+    ]:
+        shell(f"{{ {before}; }} > wrong; truncate -s 2G wrong").check_returncode()
+        check(megabytes, "RUN pack wrong b", error=f"line {line}:")
+        for command in ["pack - b", "links a -", "backlinks a -"]:
+            check(megabytes, f"RUN {command} < wrong", error=f"line {line}:")
+            check(megabytes, f"cat wrong | RUN {command}", error=f"line {line}:")
+
+
+for group in [repeats, wrong_files]:
     if "".join(sys.argv[1:]) in group.__name__:
         group()
 sys.exit(1 if failures else 0)

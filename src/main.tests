@@ -426,6 +426,10 @@ test "a list on standard input is answered in its order, and may be empty" with 
     pack_list_example()
     expect run_command("links a -", input: "4\n0\n3\n4\n")
       == CommandResult { stdout: "4: 0 1\n0: 1 3\n3:\n4: 0 1\n" }
+    expect run_command("links a -", input: "2\n2\n3\n2\n0\n3\n")
+      == CommandResult { stdout: "2: 0 2 3\n2: 0 2 3\n3:\n2: 0 2 3\n0: 1 3\n3:\n" }
+    expect run_command("links a 2 2 2 6")
+      == failure(1, "there's no article 6: the archive has 6, counting from 0")
     expect run_command("backlinks a -", input: "\u{feff}3\r\n\r\n \t5 \n  \n2\t\n0")
       == CommandResult { stdout: "3: 0 1 2 5\n5:\n2: 2\n0: 2 4\n" }
     for input in ["", "\n \n", "\u{feff}"] {
@@ -455,6 +459,17 @@ test "a list with a bad line, or an article that isn't there, gets no lines" wit
     )
 
     expect run_command(command, input: input) == failure(1, message)
+  })
+}
+
+test "zeros after good lines are refused by their line's number" with scenarios {
+  with_tool(() => {
+    pack_list_example()
+    zeros = "\u{0}".repeat(8)
+    expect run_command("pack - a", input: "0: 1\n\n1: 0{zeros}")
+      == failure(1, "line 3: each link has to be an article's number")
+    expect run_command("backlinks a -", input: "1\n{zeros}")
+      == failure(1, "line 2: each line has to be one article's number, in digits")
   })
 }
 
