@@ -1,4 +1,5 @@
 import system { FakeDisk }
+import ./samples { bytes_read }
 
 with Fs, Disk, FileInfo, FileControl = FakeDisk.new()
 
@@ -68,4 +69,25 @@ test "a number is never wrapped, and its leading zeros count for nothing" {
   expect read_text(
     each("9223372036854775808", "18446744073709551617", "9".repeat(100_000))
   ) fails BadLine { line_number: 1, mistake: :too_large }
+}
+
+type WrongByte = u8 where it is not '0'..='9' | ' ' | '\t' | '\r' | '\n'
+
+test "wherever a wrong byte is, and whatever follows, little is read past it" (
+  zeros: u32,
+  wrong: WrongByte,
+  next: List<u8>,
+  filler: u8,
+) {
+  set_time_limit(120s)
+  start = concat(["7\n", "0".repeat(zeros % (1 << 18)), [wrong]])
+  Fs.files["list"] = start + next + List.filled(1 << 19, filler)
+  expect read(io.reader("list")) fails BadLine { line_number: 2, mistake: :not_an_article }
+  expect bytes_read() <= start.size + (1 << 17)
+}
+
+test "a long line may have any byte of a list's, and its end may come in a later read" {
+  set_time_limit(120s)
+  expect read_text("1234567890{"\t ".repeat(100_000)}\r\n8") == [1234567890, 8]
+  for size in 4090..4100 { expect read_text("{" ".repeat(size)}7\r\n8") == [7, 8] }
 }

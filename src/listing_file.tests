@@ -1,6 +1,6 @@
 import system { FakeDisk }
 import ./listing { BadLine }
-import ./samples { graph_of, refusal }
+import ./samples { bytes_read, graph_of, refusal }
 
 with Fs, Disk, FileInfo, FileControl = FakeDisk.new()
 
@@ -39,4 +39,51 @@ test "blank lines may fill whole pieces, or cross their edges, and are all count
   expected = BadLine { line_number: text.count("\n") + 1, mistake: :wrong_label }
   expect refusal(() => read_file(io.open("listing"))) == expected
   expect refusal(() => read_stream(io.reader("listing"))) == expected
+}
+
+// Returns the graph or the mistake, as text.
+fn verdict<E: Shown>(read_listing: fn() -> Graph fails E) -> Text {
+  "{read_listing().lists}" catch e { "{e}" }
+}
+
+// The plain version, which holds all the text.
+fn read_whole(text: [u8]) -> Graph {
+  var parser = Parser.new()
+  parser.add(Piece.parse(text))
+  parser.finish()
+}
+
+test "whatever byte a long line has, it gets the verdict that it would if it were read whole" {
+  set_time_limit(120s)
+  byte = u8(each(0..256))
+  (before, after) = each(("\u{feff}0: 1\n1: 0", "1"), ("0: 1\n", "1: 0"))
+  text = concat([before, [byte], " ".repeat(2 * piece_size), after])
+  io.save("listing", text)
+  expected = verdict(() => read_whole(text.strip_prefix("\u{feff}") else text))
+  expect verdict(() => read_file(io.open("listing"))) == expected
+  expect verdict(() => read_stream(io.reader("listing"))) == expected
+}
+
+type WrongByte = u8 where it is not '0'..='9' | ':' | ' ' | '\t' | '\r' | '\n' | 12
+
+test "wherever a wrong byte is, and whatever follows, little is read past it" (
+  is_labeled: Bool,
+  spaces: u32,
+  wrong: WrongByte,
+  next: List<u8>,
+  filler: u8,
+) {
+  set_time_limit(120s)
+  start =
+    concat(["0:\n", if is_labeled { "1:" } else { "" }, " ".repeat(spaces % (1 << 20)), [wrong]])
+  Fs.files["listing"] = start + next + List.filled(40 * piece_size, filler)
+  expected = BadLine { line_number: 2, mistake: if is_labeled { :bad_link } else { :wrong_label } }
+  refused = if each(true, false) {
+    refusal(() => read_file(io.open("listing")))
+  } else {
+    refusal(() => read_stream(io.reader("listing")))
+  }
+
+  expect refused == expected
+  expect bytes_read() <= 2 * start.size + 20 * piece_size
 }

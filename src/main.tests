@@ -4,7 +4,7 @@ import server/scenarios {
 }
 import system { FakeDisk }
 import ./plain_backlinks
-import ./samples { chained, graph_of, packed, shuffled }
+import ./samples { bytes_read, chained, graph_of, packed, shuffled }
 
 const sample = "0: 1 2 4\n1:\n2: 0 1 2 4\n3: 0 1 4\n4: 3\n"
 
@@ -546,13 +546,6 @@ test "a forged list gets no answer about what links anywhere" with scenarios {
     expect run_command("unpack forged out --reversed") == refusal
     expect read_file_bytes("out") is none
   })
-}
-
-// How many bytes have been read from the fake disk so far, in any way.
-fn bytes_read() -> Int {
-  Fs.read.calls.sum(call => if call.result is :ok(bytes) { bytes.size } else { 0 })
-    + Disk.read_at.calls.sum(call => if call.result is :ok(size) { size } else { 0 })
-    + Disk.read_at_yielding.calls.sum(call => if call.result is :ok(size) { size } else { 0 })
 }
 
 type Spoiling = signature(at: u8, bit: u8) | stated_size(bit: u8) | cut(by: u16) | padded(by: u16)

@@ -94,3 +94,10 @@ pub Transcript is Collector {
 
   fn join(edit self, take later: Transcript) { @lists.append(take later.lists) }
 }
+
+// How many bytes have been read from the fake disk so far, in any way.
+pub fn bytes_read() -> Int {
+  Fs.read.calls.sum(call => if call.result is :ok(bytes) { bytes.size } else { 0 })
+    + Disk.read_at.calls.sum(call => if call.result is :ok(size) { size } else { 0 })
+    + Disk.read_at_yielding.calls.sum(call => if call.result is :ok(size) { size } else { 0 })
+}
