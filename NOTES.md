@@ -22,6 +22,7 @@ There are none.
 13. Articles from standard input get exactly the lines that they get on the command line.
 14. Naming articles on the command line pays nothing for that, in time or in memory.
 15. A `pack` that's given no articles never destroys what I had.
+16. Naming a wrong file as a listing or a list gets me a refusal, as it does for an archive.
 
 ## Other rules
 - An article's links are a set. They may be given in any order, and come back in ascending order. A
@@ -34,6 +35,7 @@ There are none.
   same limit.
 - A listing may have extra spaces and tabs anywhere but inside a number, CR LF line ends and a
   byte-order mark. `unpack` writes single spaces and LF.
+- Among a line's links, a lone CR or a form feed counts as a space.
 - A line that's empty, or has only spaces and tabs, is skipped. It never stands for an article, so a
   listing of nothing else, with or without a byte-order mark, has no articles.
 - A message's line number is the one that an editor shows, so it counts blank lines.

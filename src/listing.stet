@@ -55,6 +55,9 @@ pub fn Piece.parse(text: [u8]) -> Piece {
 
 pub const space_or_tab = ascii_set(" \t")
 
+// A line that has any other byte is refused, for the same mistake whatever comes after that byte.
+pub const allowed_bytes = ascii_set("0123456789: \t\r\n\u{c}")
+
 fn is_blank(line: [u8]) -> Bool { line.all(byte => space_or_tab.has(byte)) }
 
 fn parse_label(label: [u8]) -> Int? { label.trim_chars(space_or_tab).parse_digits(10) }

@@ -2,13 +2,13 @@
 import cores
 import file_details
 import io
+import tasks
 import ./graph { Graph }
-import ./listing { Parser, Piece }
+import ./line_reader { byte_order_mark }
+import ./listing { Parser, Piece, allowed_bytes }
 
 // A piece and all that's made from it fit in a core's own cache.
 const piece_size = 256 * 1024
-
-const byte_order_mark: List<u8> = [0xef, 0xbb, 0xbf]
 
 // Reads standard input if there's no path.
 pub fn read(from: Path?) -> Graph {
@@ -26,8 +26,13 @@ fn is_large_file(path: Path) -> Bool {
 // Each core reads its own pieces.
 fn read_file(file: io.File) -> Graph {
   size = file.size()
-  parser = cores.fold(
-    List.filled_by(size.ceil_div(piece_size), k => k * piece_size),
+  (parser, _) = cores.fold_stream(
+    Size(0),
+    (edit next) => if next < size {
+      replace(edit next, min(next + piece_size, size))
+    } else {
+      none
+    },
     :in_order,
     Parser.new(),
     at => parse_lines_from(file, size, at),
@@ -54,9 +59,13 @@ fn parse_lines_from(file: io.File, size: Size, at: Size) -> Piece? {
     0
   }
 
-  var end = own_size + text[own_size..].find_or_end('\n')
-  while end == text.size and from + text.size < size {
-    text.append(read_part(file, from + end, min(end, size - from - end)))
+  // After a byte that isn't allowed, the piece will be refused wherever its last line ends.
+  var end = own_size + text[own_size..].find_or_end('\n'), checked = start
+  while end == text.size and from + end < size and text.skip(checked, allowed_bytes) == end {
+    // It's canceled if an earlier piece is refused, and reading a file doesn't notice that.
+    if not tasks.yield_now() { fail file.error(:canceled) }
+    checked = end
+    text.append(read_part(file, from + end, min(piece_size, size - from - end)))
     end += text[end..].find_or_end('\n')
   }
 
@@ -70,11 +79,10 @@ fn read_part(file: io.File, at: Int, size: Int) -> List<u8> {
 
 fn read_stream(take input: io.Reader) -> Graph {
   var reader = input
-  _ = reader.fill(byte_order_mark.size)
-  if reader.buffered().starts_with(byte_order_mark) { reader.skip(byte_order_mark.size) }
+  line_reader.skip_byte_order_mark(edit reader)
   (parser, _) = cores.fold_stream(
     reader,
-    next_lines,
+    (edit source) => line_reader.next_lines(edit source, piece_size, allowed_bytes),
     :in_order,
     Parser.new(),
     text => Piece.parse(text),
@@ -82,21 +90,4 @@ fn read_stream(take input: io.Reader) -> Graph {
   )
 
   parser.finish()
-}
-
-// Returns some whole lines, or none at the end of the input.
-fn next_lines(edit reader: io.Reader) -> List<u8>? {
-  var wanted = piece_size
-  loop {
-    size = reader.fill(wanted)
-    if size == 0 { return none }
-    end = if size < wanted { size } else { (reader.buffered().find_last('\n') else -1) + 1 }
-    if end > 0 {
-      lines = copy reader.buffered()[..end]
-      reader.skip(end)
-      return lines
-    }
-
-    wanted = 2 * size
-  }
 }
