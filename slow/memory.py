@@ -4,7 +4,7 @@
     memory.py [WORD]
 
 It runs the groups whose names have WORD in them. Run it by hand, on up to four cores and in an
-empty folder, with the built program as $PROGRAM. It needs GNU time.
+empty folder, with the built program as $PROGRAM. It needs GNU time, and 2 GB of disk.
 """
 import subprocess, sys
 
@@ -25,7 +25,7 @@ def check(megabytes, command, stdout="", error=""):
     run = shell(command.replace("RUN", 'command time -o peak -f "%x %M" "$PROGRAM"'))
     code, kilobytes = map(int, open("peak").read().split()[-2:])
     peak = kilobytes * 1024 / 1e6
-    is_right = run.stdout == stdout and error in run.stderr and code == bool(error)
+    is_right = run.stdout == stdout and error in run.stderr and code == run.returncode == bool(error)
     verdict = "WRONG" if not is_right else "OVER" if peak >= megabytes else "ok"
     print(f"{verdict:6}{peak:6.0f} of {megabytes} MB  {command}", flush=True)
     if verdict != "ok":
@@ -63,7 +63,21 @@ def wrong_files():
             check(megabytes, f"cat wrong | RUN {command}", error=f"line {line}:")
 
 
-for group in [repeats, wrong_files]:
+def check_unpacking(megabytes, listing):
+    shell(f"{listing} > listing").check_returncode()
+    pack("cat listing")
+    check(megabytes, "RUN unpack a - | cmp - listing")
+
+
+def long_lines_together():
+    for first, count, gap in [(0, 32_000, 3332), (4_968_000, 32_000, 3332), (0, 400_000, 41_666)]:
+        check_unpacking(500, f"""awk 'BEGIN {{ for (a = 0; a < 5000000; a++) {{ printf "%d:", a
+            if (a >= {first} && a < {first + count})
+                for (t = a % {gap // 2}; t < 5000000; t += 1 + int(rand() * {gap})) printf " %d", t
+            print "" }} }}'""")
+
+
+for group in [repeats, wrong_files, long_lines_together]:
     if "".join(sys.argv[1:]) in group.__name__:
         group()
 sys.exit(1 if failures else 0)

@@ -1,3 +1,4 @@
+import random
 import system { FakeDisk }
 import ./graph { Graph }
 import ./rows { Rows }
@@ -86,6 +87,25 @@ test "it answers for a renumbered archive of several segments, with lists at the
   chosen = numbering.originals[count - 45..] + numbering.originals[..3] + [numbering.originals[0]]
   found = look_up("archive", chosen.map(article => Int(article)))
   expect found.map(it => it.range(0, chosen.size)) == graph.lists.gather(chosen)
+}
+
+// It has three segments, and the first few articles each have so many links, a few bits apart.
+fn top_heavy(linking_count: Size, link_count: Size) -> List<u8> {
+  var rng = random.new(1)
+  lists = List.filled_by(3 * lists_per_segment, article => {
+    size = if article < linking_count { link_count } else { 0 }
+    List.filled_by(size, i => u32(16 * i + rng.below(16)))
+  })
+
+  packed(graph_of(lists), none)
+}
+
+test "it leaves a segment of millions of links to be looked up in turn" {
+  set_time_limit(120s)
+  io.save("archive", top_heavy(300, 3000))
+  expect unpack("archive") is not none
+  io.save("archive", top_heavy(1500, 3000))
+  expect unpack("archive") is none
 }
 
 fn sample() -> List<u8> {
