@@ -27,6 +27,11 @@ pub fn unpack(path: Path) -> Shelves? {
     }
   }
 
+  // A segment takes about three times its shelf's memory while it's read, so none may be large.
+  claim if result is some(found) {
+    every shelf in found.shelves { shelf.rows.items.size < 5_000_000 }
+  }
+
   claim never uses files except [files.read]
   claim never panics
 
