@@ -478,7 +478,7 @@ inline fn Front.read_lists(
   offsets = @index.offsets(first, count)
   prove every i in 0..count + 1 { offsets[0] <= offsets[i] }
   stream = @stream(window)
-  var reader = lists.Reader.new((offsets[count] - offsets[0]) / 5)
+  var reader = lists.Reader.new(min((offsets[count] - offsets[0]) / 5, max_links))
   var starts = List.filled(Int(count) + 1, 0)
   var copies = List.filled(count, u8(0)), is_sorted = List.filled(count, true)
   for i in 0..Int(count) {

@@ -110,8 +110,15 @@ fn segments_of(front: Front) -> List<Size> {
   List.filled_by(segment_count(front.article_count), k => Size(k))
 }
 
+// Lists that are long enough to come to more than this are about as quick to look up in turn.
+const max_segment_links = 1 << 22
+
 fn unpack_from(source: Source, front: Front) -> Shelves {
   claim if succeeds { result.count() == front.article_count }
+  claim if succeeds {
+    every shelf in result.shelves { shelf.rows.items.size <= max_segment_links }
+  }
+
   claim every sealed: List<u8> {
     if succeeds and source.is_of(sealed) and source.has_front(front, sealed) {
       envelope.is_intact(sealed)
@@ -129,6 +136,7 @@ fn unpack_from(source: Source, front: Front) -> Shelves {
   // A few articles with very long lists are better shared among the cores one by one.
   if segment_count(front.article_count) < 3 and front.stream_bits > 1 << 20 { fail Unusual {} }
   parts = cores.map(segments_of(front), segment => unpack_segment(source, front, segment))
+  prove every k in 0..parts.size { parts[k].1.rows.items.size <= max_segment_links }
   prove every sealed: List<u8> {
     if source.is_of(sealed) {
       every k in 0..parts.size {
@@ -153,6 +161,7 @@ fn unpack_from(source: Source, front: Front) -> Shelves {
 fn unpack_segment(source: Source, front: Front, segment: Size) -> (Receipt, Shelf) {
   require segment < segment_count(front.article_count)
 
+  claim if succeeds { result.1.rows.items.size <= max_segment_links }
   claim every sealed: List<u8> {
     if succeeds and source.is_of(sealed) {
       result.0.is_from(sealed)
@@ -165,7 +174,7 @@ fn unpack_segment(source: Source, front: Front, segment: Size) -> (Receipt, Shel
   piece = source.read_segment(front, segment)
 
   // Lists that would take far more memory than their archive are left to be looked up in turn.
-  max_links = min(piece.end - piece.first + (1 << 20), Int(shelves.max_links))
+  max_links = min(piece.end - piece.first + (1 << 20), max_segment_links)
   rows = front.unpack_segment(piece.window(), segment, max_links) else fail Unusual {}
   prove every sealed: List<u8> {
     if source.is_of(sealed) {
