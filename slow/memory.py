@@ -77,7 +77,12 @@ def long_lines_together():
             print "" }} }}'""")
 
 
-for group in [repeats, wrong_files, long_lines_together]:
+def copied_lines():
+    for size in [60, 8]:
+        check_unpacking(200, f'seq 0 6399999 | sed "s/$/: $(seq -s " " 0 {size - 1})/"')
+
+
+for group in [repeats, wrong_files, long_lines_together, copied_lines]:
     if "".join(sys.argv[1:]) in group.__name__:
         group()
 sys.exit(1 if failures else 0)

@@ -108,6 +108,20 @@ test "it leaves a segment of millions of links to be looked up in turn" {
   expect unpack("archive") is none
 }
 
+// Every article links to the same few, so each list is a copy.
+fn all_alike(segments: Size, link_count: Size) -> List<u8> {
+  links = List.filled_by(link_count, i => u32(i))
+  packed(graph_of(List.filled(segments * lists_per_segment, links)), none)
+}
+
+test "it leaves links that dwarf their archive to be looked up, though no segment has many" {
+  set_time_limit(120s)
+  io.save("archive", all_alike(3, 10))
+  expect unpack("archive") is not none
+  io.save("archive", all_alike(3, 60))
+  expect unpack("archive") is none
+}
+
 fn sample() -> List<u8> {
   packed(graph_of([[1, 2, 4], [], [0, 1, 2, 4], [0, 1, 4], [3]]), shuffled(5, 1))
 }
