@@ -27,6 +27,13 @@ pub fn unpack(path: Path) -> Shelves? {
     }
   }
 
+  // Past their first million, it holds at most four links for each byte of the archive.
+  claim every sealed: List<u8> {
+    if result is some(found) and io.holds(path.display(), sealed) {
+      found.link_count() <= 4 * sealed.size + (1 << 20)
+    }
+  }
+
   // A segment takes about three times its shelf's memory while it's read, so none may be large.
   claim if result is some(found) {
     every shelf in found.shelves { shelf.rows.items.size < 5_000_000 }

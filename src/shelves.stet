@@ -69,6 +69,9 @@ pub data Shelves { shelves: List<Shelf>, places: List<u32> }
 
 pub fn Shelves.count(self) -> Size { @places.size }
 
+// How many links are held, for proofs.
+pub spec fn Shelves.link_count(self) -> Int { @shelves.sum(shelf => shelf.rows.items.size) }
+
 // One of the lists, for proofs.
 pub spec fn Shelves.at(self, i: Int) -> [u32] {
   place = @places.get(i) else return []
