@@ -53,7 +53,8 @@ There are none.
 - `links` prints nothing unless it can answer for every article that was named, though it has to
   hold its answers for that. Naming an article again doesn't cost its line's memory again, in `links`
   or `backlinks`, from a file or a pipe.
-- The check before saving needs no lookup, and `unpack` may trade memory for speed.
+- The check before saving needs no lookup, and `unpack` may trade memory for speed, within the limits
+  that README.md gives. Past those it may be as slow as from a pipe.
 - Unclustered links may take the extra time and memory that README.md gives.
 - In a forged archive, whose checksum is right, a list that makes no sense is only refused when it's
   reached. So a plain `unpack` may already have printed some lines, though it saves no file.

@@ -120,7 +120,32 @@ fn segments_of(front: Front) -> List<Size> {
 // Lists that are long enough to come to more than this are about as quick to look up in turn.
 const max_segment_links = 1 << 22
 
+// Lists that would take far more memory than their archive are left to be looked up in turn. So a
+// segment may have two links for each of its own bytes, and this many more.
+fn spare_links(source: Source, front: Front) -> Int {
+  require front.article_count > 0
+
+  (2 * source.lists_size() + (1 << 20)) / segment_count(front.article_count)
+}
+
+spec fn links_allowed(source: Source, front: Front, segment: Int) -> Int {
+  opaque
+
+  2 * (source.edge(front, segment + 1) - source.edge(front, segment)) + spare_links(source, front)
+}
+
+proof fn allowances_add_up(source: Source, front: Front, found: [Shelf], count: Int) {
+  require 0 <= count <= found.size, front.article_count > 0
+  require every k, shelf in found { shelf.rows.items.size <= links_allowed(source, front, k) }
+
+  claim found[..count].sum(shelf => shelf.rows.items.size)
+    <= 2 * source.edge(front, count) + count * spare_links(source, front)
+
+  if count > 0 { allowances_add_up(source, front, found, count - 1) }
+}
+
 fn unpack_from(source: Source, front: Front) -> Shelves {
+  claim if succeeds { result.link_count() <= 4 * source.lists_size() + (1 << 20) }
   claim if succeeds { result.count() == front.article_count }
   claim if succeeds {
     every shelf in result.shelves { shelf.rows.items.size <= max_segment_links }
@@ -143,7 +168,10 @@ fn unpack_from(source: Source, front: Front) -> Shelves {
   // A few articles with very long lists are better shared among the cores one by one.
   if segment_count(front.article_count) < 3 and front.stream_bits > 1 << 20 { fail Unusual {} }
   parts = cores.map(segments_of(front), segment => unpack_segment(source, front, segment))
-  prove every k in 0..parts.size { parts[k].1.rows.items.size <= max_segment_links }
+  prove every k in 0..parts.size {
+    parts[k].1.rows.items.size <= min(links_allowed(source, front, k), max_segment_links)
+  }
+
   prove every sealed: List<u8> {
     if source.is_of(sealed) {
       every k in 0..parts.size {
@@ -154,6 +182,10 @@ fn unpack_from(source: Source, front: Front) -> Shelves {
   }
 
   found = Shelves { shelves: source.confirmed(parts), places: front.directory() }
+  proof if front.article_count > 0 {
+    allowances_add_up(source, front, found.shelves, found.shelves.size)
+  }
+
   prove every sealed: List<u8> {
     if source.is_of(sealed) {
       every article in 0..found.count() {
@@ -168,7 +200,10 @@ fn unpack_from(source: Source, front: Front) -> Shelves {
 fn unpack_segment(source: Source, front: Front, segment: Size) -> (Receipt, Shelf) {
   require segment < segment_count(front.article_count)
 
-  claim if succeeds { result.1.rows.items.size <= max_segment_links }
+  claim if succeeds {
+    result.1.rows.items.size <= min(links_allowed(source, front, segment), max_segment_links)
+  }
+
   claim every sealed: List<u8> {
     if succeeds and source.is_of(sealed) {
       result.0.is_from(sealed)
@@ -179,9 +214,7 @@ fn unpack_segment(source: Source, front: Front, segment: Size) -> (Receipt, Shel
   claim never panics
 
   piece = source.read_segment(front, segment)
-
-  // Lists that would take far more memory than their archive are left to be looked up in turn.
-  max_links = min(piece.end - piece.first + (1 << 20), max_segment_links)
+  max_links = min(2 * piece.size() + spare_links(source, front), max_segment_links)
   rows = front.unpack_segment(piece.window(), segment, max_links) else fail Unusual {}
   prove every sealed: List<u8> {
     if source.is_of(sealed) {

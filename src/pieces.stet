@@ -13,7 +13,7 @@ pub data Unusual {}
 pub type Source { file: read io.File, size: Size, start: List<u8> }
   where header_size <= start.size <= size - checksum_size
 
-inline fn Source.lists_size(self) -> Size { @size - checksum_size - @start.size }
+pub inline fn Source.lists_size(self) -> Size { @size - checksum_size - @start.size }
 
 pub spec fn Source.is_of(self, sealed: [u8]) -> Bool {
   io.holds(@file.name, sealed) and @is_start_of(sealed)
@@ -109,14 +109,29 @@ pub spec fn Receipt.is_from(self, sealed: [u8]) -> Bool { @digest.is_from(sealed
 // The bytes that have the lists' bits from `first` up to `end`.
 pub data Piece { bytes: List<u8>, first: Size, end: Size, receipt: Receipt } where first <= end
 
+// How many bytes are its own, and not the next piece's.
+pub fn Piece.size(self) -> Size { @end / 8 - @first / 8 }
+
 pub fn Piece.window(self) -> Window { Window { bytes: @bytes, first: @first, end: @end } }
 
 // Bits are read a word at a time. With this much of the next segment, a piece's last words are the
 // same as in the whole file. Its digest stops short of any byte that has the next one's bits.
 const overlap = 8
 
+// The byte of the lists in which a segment begins. One past the last begins where they end.
+pub spec fn Source.edge(self, front: Front, segment: Int) -> Int {
+  claim result >= 0
+
+  if not (0 <= segment < segment_count(front.article_count)) { return @lists_size() }
+  (front.segment_start(segment) catch _ { 0 }) / 8
+}
+
 pub fn Source.read_segment(self, front: Front, segment: Size) -> Piece {
   require segment < segment_count(front.article_count)
+
+  claim if succeeds {
+    result.size() == @edge(front, segment + 1) - @edge(front, segment)
+  }
 
   claim every sealed: List<u8> {
     if succeeds and @is_of(sealed) {
