@@ -25,7 +25,8 @@ def check(megabytes, command, stdout="", error=""):
     run = shell(command.replace("RUN", 'command time -o peak -f "%x %M" "$PROGRAM"'))
     code, kilobytes = map(int, open("peak").read().split()[-2:])
     peak = kilobytes * 1024 / 1e6
-    is_right = run.stdout == stdout and error in run.stderr and code == run.returncode == bool(error)
+    is_right = (run.stdout, code, run.returncode) == (stdout, bool(error), bool(error))
+    is_right = is_right and error in run.stderr
     verdict = "WRONG" if not is_right else "OVER" if peak >= megabytes else "ok"
     print(f"{verdict:6}{peak:6.0f} of {megabytes} MB  {command}", flush=True)
     if verdict != "ok":
@@ -53,6 +54,7 @@ def wrong_files():
         ("true", 100, 1),
         ("echo; echo", 100, 3),
         (spaces, 400, 1),
+        (f"{spaces}; printf x; {spaces}", 400, 1),
         (f"printf '\\0\\n'; {spaces}", 100, 1),
         (f"printf '\\n\\0%300000s\\n'; {spaces}", 100, 2),
     ]:

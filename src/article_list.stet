@@ -3,7 +3,7 @@
 // Whether they exist is left to the commands, since only the archive can say.
 import cli
 import io
-import ./line_reader
+import ./line_reader { LineReader }
 import ./listing { BadLine, Mistake, space_or_tab }
 
 // What a command line may have in an article's place.
@@ -48,9 +48,8 @@ const allowed_bytes = ascii_set("0123456789 \t\r\n")
 
 // Reads a number from each line that isn't blank.
 pub fn read(take input: io.Reader) -> List<Int> {
-  var reader = input, articles = List<Int>(), line_number = 0
-  line_reader.skip_byte_order_mark(edit reader)
-  while line_reader.next_lines(edit reader, 1, allowed_bytes) is some(text) {
+  var reader = LineReader.new(input, allowed_bytes), articles = List<Int>(), line_number = 0
+  while reader.next_lines(1) is some(text) {
     for line in text.lines() {
       line_number += 1
       found = parse_line(line) catch mistake { fail BadLine { line_number, mistake } }

@@ -1,30 +1,38 @@
 // Reads a stream some whole lines at a time, without swallowing a wrong file that has no line ends.
+//
+// It stops soon after a byte that isn't `allowed`. So the caller has to refuse a line that has one,
+// since that line or a later one may have been cut off.
 import io
 
 pub const byte_order_mark: List<u8> = [0xef, 0xbb, 0xbf]
 
-pub fn skip_byte_order_mark(edit reader: io.Reader) {
+pub type LineReader { input: io.Reader, allowed: AsciiSet, has_ended: Bool }
+
+// It skips a byte-order mark.
+pub fn LineReader.new(take input: io.Reader, allowed: AsciiSet) -> LineReader {
+  var reader = input
+
   // A short line from a terminal mustn't have to wait for the next.
-  if reader.fill(1) == 0 or reader.buffered()[0] != byte_order_mark[0] { return }
-  _ = reader.fill(byte_order_mark.size)
-  if reader.buffered().starts_with(byte_order_mark) { reader.skip(byte_order_mark.size) }
+  if reader.fill(1) > 0 and reader.buffered()[0] == byte_order_mark[0] {
+    _ = reader.fill(byte_order_mark.size)
+    if reader.buffered().starts_with(byte_order_mark) { reader.skip(byte_order_mark.size) }
+  }
+
+  LineReader { input: reader, allowed, has_ended: false }
 }
 
-// Waits for `wanted` bytes, and returns the whole lines that have come, or none at the end of the
-// input. A longer line is read on only while all its bytes are `allowed`. So the caller has to
-// refuse a line that has any other, since it may have been cut off.
-pub fn next_lines(edit reader: io.Reader, wanted: Size, allowed: AsciiSet) -> List<u8>? {
+// Waits for `wanted` bytes and the end of a line, and returns the lines that have come, or none at
+// the end of the input.
+pub fn LineReader.next_lines(edit self, wanted: Size) -> List<u8>? {
   var lines = List<u8>()
-  loop {
-    size = reader.fill(wanted)
-    text = reader.buffered()
-    newline = text.find_last('\n')
-    end = if size >= wanted and newline is some(at) { at + 1 } else { size }
-    is_done = size < wanted or newline is not none or text.skip(0, allowed) < size
+  while not @has_ended and lines.last() != '\n' {
+    size = @input.fill(wanted)
+    text = @input.buffered()
+    @has_ended = size < wanted or text.skip(0, @allowed) < size
+    end = if not @has_ended and text.find_last('\n') is some(at) { at + 1 } else { size }
     lines.extend(text[..end])
-    reader.skip(end)
-    if is_done {
-      return if lines.is_empty() { none } else { lines }
-    }
+    @input.skip(end)
   }
+
+  if lines.is_empty() { none } else { lines }
 }

@@ -4,7 +4,7 @@ import file_details
 import io
 import tasks
 import ./graph { Graph }
-import ./line_reader { byte_order_mark }
+import ./line_reader { LineReader, byte_order_mark }
 import ./listing { Parser, Piece, allowed_bytes }
 
 // A piece and all that's made from it fit in a core's own cache.
@@ -78,11 +78,9 @@ fn read_part(file: io.File, at: Int, size: Int) -> List<u8> {
 }
 
 fn read_stream(take input: io.Reader) -> Graph {
-  var reader = input
-  line_reader.skip_byte_order_mark(edit reader)
   (parser, _) = cores.fold_stream(
-    reader,
-    (edit source) => line_reader.next_lines(edit source, piece_size, allowed_bytes),
+    LineReader.new(input, allowed_bytes),
+    (edit reader) => reader.next_lines(piece_size),
     :in_order,
     Parser.new(),
     text => Piece.parse(text),

@@ -78,12 +78,11 @@ test "wherever a wrong byte is, and whatever follows, little is read past it" (
     concat(["0:\n", if is_labeled { "1:" } else { "" }, " ".repeat(spaces % (1 << 20)), [wrong]])
   Fs.files["listing"] = start + next + List.filled(40 * piece_size, filler)
   expected = BadLine { line_number: 2, mistake: if is_labeled { :bad_link } else { :wrong_label } }
-  refused = if each(true, false) {
-    refusal(() => read_file(io.open("listing")))
+  if each(true, false) {
+    expect refusal(() => read_file(io.open("listing"))) == expected
+    expect bytes_read() <= 2 * start.size + 20 * piece_size
   } else {
-    refusal(() => read_stream(io.reader("listing")))
+    expect refusal(() => read_stream(io.reader("listing"))) == expected
+    expect bytes_read() <= start.size + 2 * piece_size
   }
-
-  expect refused == expected
-  expect bytes_read() <= 2 * start.size + 20 * piece_size
 }
