@@ -20,7 +20,8 @@ There are none.
 12. An archive that's cut short or damaged gets me no answer from any of those four: not a line is
     printed, and no file is saved.
 13. Articles from standard input get exactly the lines that they get on the command line.
-14. Naming articles on the command line pays nothing for that, in time or in memory.
+14. Naming articles on the command line pays nothing for that in time, and about 3% at most in
+    memory.
 15. A `pack` that's given no articles never destroys what I had.
 16. Naming a wrong file as a listing or a list gets me a refusal, as it does for an archive.
 
@@ -42,7 +43,8 @@ There are none.
 - The same listing always gives the same archive from one release, and the same options give the
   same made-up listing in every release. Every release opens the archives of those before it.
 - A later release may make a different archive, in the same format. The encyclopaedia's archives
-  have to be no larger than the first release's.
+  of ten and a hundred million links have to be no larger than the first release's.
+- Renumbering needn't gain anything if most articles have no links of their own.
 - A file is replaced whole or not at all, and a command refuses to overwrite its own input. That
   includes one that's redirected, as in `pack - in < in`, `unpack in - >> in` or
   `links a - < in >> in`.
@@ -51,11 +53,11 @@ There are none.
 - `pack` refuses to send the archive to its own standard output, since the report goes there.
 - `links` prints a line for each article named, in the order named, repeats included.
 - `links` prints nothing unless it can answer for every article that was named, though it has to
-  hold its answers for that. Naming an article again doesn't cost its line's memory again, in `links`
-  or `backlinks`, from a file or a pipe.
-- The check before saving needs no lookup, and `unpack` may trade memory for speed, within the limits
-  that README.md gives. Past those it may be as slow as from a pipe.
+  hold its answers for that.
+- The check before saving needs no lookup, and `unpack` may trade memory for speed, within the
+  limits that README.md gives. Past those it may be as slow as from a pipe.
 - Unclustered links may take the extra time and memory that README.md gives.
+- Archives come from people whom the owner trusts, so a forged one needn't be detected.
 - In a forged archive, whose checksum is right, a list that makes no sense is only refused when it's
   reached. So a plain `unpack` may already have printed some lines, though it saves no file.
   `backlinks`, `orphans`, `popular` and `unpack --reversed` read every list before they print, so

@@ -42,6 +42,9 @@ A listing with no articles, as from a pipe whose writer failed, never replaces a
 has anything in it, even an empty archive. It's refused, and the file is left alone. But the last
 line needn't end, so **a listing or a list that's cut short can pass for a whole one**.
 
+Ctrl-C during a save leaves the old file as it was, but may leave a hidden one beside it, until the
+next save under that name.
+
 These say what links to an article:
 
     out/linkpack backlinks links.pack 7 4000            # 7: 2 40 means that 2 and 40 link to 7
@@ -84,12 +87,18 @@ On four cores, with the best time of a few runs and the peak memory:
 | `orphans` | 0.11 s, 31 MB | 0.91 s, 120 MB |
 | `popular` | 0.10 s, 31 MB | 0.99 s, 130 MB |
 
-`unpack` holds all the links before it prints any, since that's three times as fast as looking each
-article up. If they'd take far more memory than the archive, it does look them up in turn. `links`
-reads and checks the whole file each time, but keeps little besides its answers. Both hold the whole
-archive if it comes from a pipe. `links` then holds all of its output too, repeats included, so
-every article of the full set takes 11 s and 1.3 GB. A list from standard input is always held
-whole, at about 16 bytes an article.
+`unpack` holds all the links before it prints any, since that's up to three times as fast as looking
+each article up. But past the first million it holds at most four links for each byte of the
+archive, and it takes in at most about four million from any 16,384 lists in a row. Where the links
+are denser than that, or far denser in one part, it holds the archive and looks them up in turn.
+
+`links` reads and checks the whole file each time, and keeps its answers and the parts that it's
+reading. Those are usually small, but if the long lines come together, one lookup may take as much
+memory as the whole archive. Both commands hold the whole archive if it comes from a pipe, and then
+`links` takes 11 s and 680 MB for every article of the full set. Naming an article again doesn't
+cost its line's memory again, in `links` or `backlinks`, though a few copies of a line may be on
+their way out at once. A list from standard input is always held whole, at about 16 bytes an
+article.
 
 `backlinks`, `orphans` and `popular` read every list once, on up to four cores, each of which holds
 about a million links at most, or a few lists if those are longer. `backlinks` keeps only its
@@ -100,8 +109,12 @@ about 950 MB if a hundred million all do.
 
 All of these take about 3 MB to refuse a file or a pipe that doesn't begin as an archive does, or a
 regular file that's shorter or longer than its archive should be, however large it is. Anything else
-may be read whole before it's refused, such as a damaged archive, a piped one of the wrong length, or
-one that lacks an article that you named.
+may be read whole before it's refused, such as a damaged archive, a piped one of the wrong length,
+or one that lacks an article that you named.
+
+A listing or a list is refused soon after a byte that it can't have, as in a file of zeros, and that
+takes a few MB beyond what came before. A long line of only allowed bytes, such as digits and
+spaces, may still be held whole.
 
 A graph whose articles don't fall into groups is bisected article by article, which is much slower.
 Ten million random links take about 3 s and 130 MB to pack, and a hundred million 43 s and 1.1 GB.
@@ -119,11 +132,15 @@ Of `pack`, `unpack` and `links`:
 - An archive that's cut short anywhere, or has any one byte changed, gives no links.
 - `pack` only saves an archive that has passed its check, which is described below. It only succeeds
   once that's saved, under the name that you gave.
+- `pack` only saves an archive of no articles if its last look at that name found no regular file
+  with anything in it. A file that another program saves just after that look can still be lost.
 - Every article of such an archive can be looked up. A lookup and unpacking can only give the links
   that were packed, under your own numbers.
 - For any archive, a lookup and unpacking never give different links for an article. Even a forged
   one can't give a link twice, or a link to an article that isn't there.
-- `links` looks up just the articles that you named, in that order, repeats included.
+- `links` finds the links of just the articles that you named, in that order, repeats included.
+- When `unpack` holds all the links, there are at most 2^20 and four for each byte of the archive,
+  and fewer than five million came from any one segment of 16,384 lists.
 - No bytes can crash opening an archive, a lookup or unpacking.
 - A lookup and unpacking never follow a chain of more than three copies. They refuse a longer one.
 
@@ -148,6 +165,8 @@ Two steps in reading the articles that you name are proved too:
   2^63 or more. No line can crash that.
 - Once a command line's numbers have been parsed, they keep their values and their order, and a `-`
   among them is refused.
+
+So is one step in printing links: no call spells more than 65,536, unless they're all on one line.
 
 And each of these parts of the format reads back as it was written:
 - A number, through its token, its Huffman code and the stored table of codes.
@@ -175,6 +194,9 @@ And each of these parts of the format reads back as it was written:
   number counts them.
 - That articles from standard input get the same lines as on the command line, however the list is
   spaced. That includes splitting it into lines, stopping at a bad one and giving its line number.
+- That little is read past a byte that a listing or a list can't have, and that the refusal is the
+  one that the whole line would get.
+- That `links` holds one answer for an article that's named many times.
 - That an ordinary archive's file is read in pieces, which saves time and memory. Where that gives
   up, the file is opened whole. The proofs cover both ways, so they'd allow it always to give up.
 - That a byte which is misread, or changes between two reads, gives no wrong links.
@@ -189,8 +211,9 @@ And each of these parts of the format reads back as it was written:
 The proofs take the claims of Stet's own libraries as given, such as those of the CRC and the sort.
 
 Time and memory are only measured, by slow/times.py. slow/links-held.py checks that `backlinks`,
-`orphans` and `popular` don't hold a dense archive's links. slow/full-size.sh takes the full set
-through the commands.
+`orphans` and `popular` don't hold a dense archive's links, and slow/memory.py checks the memory of
+repeated articles, wrong files and dense archives. slow/full-size.sh takes the full set through the
+commands.
 
 ## The code
 
@@ -198,6 +221,7 @@ through the commands.
 |-|-|
 | main, demo, report | the commands |
 | listing, listing_file, scanner, printer | reading and writing listings |
+| line_reader | taking a listing's or a list's lines from a stream |
 | article_list | the articles asked about, from the command line or standard input |
 | invent, graph, rows | making up a graph, and holding one |
 | bisection, groups, numbering | renumbering |
