@@ -128,15 +128,16 @@ fn spare_links(source: Source, front: Front) -> Int {
   (2 * source.lists_size() + (1 << 20)) / segment_count(front.article_count)
 }
 
-spec fn links_allowed(source: Source, front: Front, segment: Int) -> Int {
+spec fn is_allowed(source: Source, front: Front, segment: Int, link_count: Int) -> Bool {
   opaque
 
-  2 * (source.edge(front, segment + 1) - source.edge(front, segment)) + spare_links(source, front)
+  own_bytes = source.edge(front, segment + 1) - source.edge(front, segment)
+  front.article_count > 0 and link_count <= 2 * own_bytes + spare_links(source, front)
 }
 
 proof fn allowances_add_up(source: Source, front: Front, found: [Shelf], count: Int) {
   require 0 <= count <= found.size, front.article_count > 0
-  require every k, shelf in found { shelf.rows.items.size <= links_allowed(source, front, k) }
+  require every k in 0..found.size { is_allowed(source, front, k, found[k].rows.items.size) }
 
   claim found[..count].sum(shelf => shelf.rows.items.size)
     <= 2 * source.edge(front, count) + count * spare_links(source, front)
@@ -169,7 +170,8 @@ fn unpack_from(source: Source, front: Front) -> Shelves {
   if segment_count(front.article_count) < 3 and front.stream_bits > 1 << 20 { fail Unusual {} }
   parts = cores.map(segments_of(front), segment => unpack_segment(source, front, segment))
   prove every k in 0..parts.size {
-    parts[k].1.rows.items.size <= min(links_allowed(source, front, k), max_segment_links)
+    parts[k].1.rows.items.size <= max_segment_links
+      and is_allowed(source, front, k, parts[k].1.rows.items.size)
   }
 
   prove every sealed: List<u8> {
@@ -201,7 +203,8 @@ fn unpack_segment(source: Source, front: Front, segment: Size) -> (Receipt, Shel
   require segment < segment_count(front.article_count)
 
   claim if succeeds {
-    result.1.rows.items.size <= min(links_allowed(source, front, segment), max_segment_links)
+    result.1.rows.items.size <= max_segment_links
+      and is_allowed(source, front, segment, result.1.rows.items.size)
   }
 
   claim every sealed: List<u8> {

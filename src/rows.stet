@@ -124,9 +124,7 @@ pub fn Rows.gather_within(self, chosen: [u32], max_items: Size) -> Rows {
   claim every i in 0..result.count() { result.at(i) == @at(chosen[i]) }
 
   var rows = Rows {}
-  for done, row in chosen {
-    invariant rows.is_tidy(), rows.count() == done, rows.items.size <= max_items
-
+  for row in chosen {
     if rows.items.size + @row(row).size > max_items { break }
     rows.push(@row(row))
   }
