@@ -99,6 +99,39 @@ test "a listing may have blank lines, and spacing around an article's number" wi
   })
 }
 
+test "odd spellings in a listing and a command line are read, or refused" with scenarios {
+  with_tool(() => {
+    write_file("in", "00: 3\u{c}1\r002\n1:3\n2:\n3: 3 0")
+    table = """
+      4 articles, 6 links
+
+      bits per link         as numbered     renumbered
+        link lists                 2.67           2.67
+        index                      4.00           4.00
+        original numbers           0.00           1.33
+        codes and header         146.67         146.67
+        total                    153.33         154.67
+      bytes                         115            116
+
+      The archive keeps the original numbers, since renumbering saves nothing.
+      """
+
+    expect run_command("pack in a") == CommandResult { stdout: "{table}\n" }
+    expect run_command("unpack a -") == CommandResult { stdout: "0: 1 2 3\n1: 3\n2:\n3: 0 3\n" }
+    expect run_command("links a +3 001 -0") == CommandResult { stdout: "3: 0 3\n1: 3\n0: 1 2 3\n" }
+    expect run_command("links a -", input: "001\n+3\n")
+      == failure(1, "line 2: each line has to be one article's number, in digits")
+    expect run_command("popular a --top 0") is CommandResult { exit_code: 2, stdout: "", .. }
+    expect run_command("unpack a a --reversed")
+      == failure(2, "the output would overwrite the input")
+    expect run_command("pack - a", input: "0: 1\n1: 0 1 00\n")
+      == failure(1, "article 1 links to 0 twice")
+
+    // Neither of those refusals has touched the archive.
+    expect run_command("backlinks a 3 2") == CommandResult { stdout: "3: 0 1 3\n2: 0\n" }
+  })
+}
+
 test "spacing makes no difference to the archive or its report" with scenarios {
   with_tool(() => {
     (spaced, plain, summary) = each(
