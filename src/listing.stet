@@ -1,8 +1,6 @@
 // A graph as text. There's a line for each article, in order from 0, such as `7: 2 40 41`. Blank
 // lines are skipped.
-import parallel
 import ./graph { Article, Graph, max_articles }
-import ./printer { links_per_piece }
 import ./rows { Rows }
 import ./scanner
 
@@ -91,48 +89,3 @@ pub fn Parser.add(edit self, piece: Piece) fails BadLine {
 pub fn Parser.finish(take self) -> Graph { Graph.new(take @lists) }
 
 fn parse_article(word: [u8]) -> Article? { u32.of(try word.parse_digits(10)) }
-
-const articles_per_piece = 512
-const pieces_per_batch = 64
-
-// A piece that's a single line may be of any length, so a batch has only a few of those.
-const single_lines_per_batch = 4
-
-// Text that's ready for the output. The lines from `next` up to `end` follow it, and are still to
-// be spelled, in pieces of `step` lines.
-data Backlog { text: List<u8> = [], next: Int, end: Int, step: Int }
-
-// Passes `count` lines to `output`, in order. Line i is that of `article_at(i)`, and `links_of` is
-// given a range of lines and a limit on their links, and returns as many of their rows as fit,
-// which may be none. It runs on all cores, and holds at most three batches.
-pub inline fn write<E>(
-  count: Size,
-  article_at: pure fn(Int) -> Article,
-  links_of: pure fn(Int, Int, Size) -> Rows fails E,
-  output: fn([u8]) fails E,
-) fails E {
-  var stack: List<Backlog> = [Backlog { next: 0, end: count, step: articles_per_piece }]
-  while stack.pop() is some(Backlog { text, next, end, step }) {
-    output(text)
-    if next == end { continue }
-
-    batch_size = if step == 1 { single_lines_per_batch } else { pieces_per_batch * step }
-    batch_end = min(next + batch_size, end)
-    var pieces = parallel.filled_by((batch_end - next).ceil_div(step), k => {
-      (first, piece_end) = (next + k * step, min(next + (k + 1) * step, batch_end))
-      max_links = if piece_end - first == 1 { Size.max_items() } else { links_per_piece }
-      rows = links_of(first, piece_end, max_links)
-      reached = first + rows.count()
-      Backlog {
-        text: printer.lines(List.filled_by(rows.count(), i => article_at(first + i)), rows),
-        next: reached,
-        end: piece_end,
-        step: (piece_end - reached).ceil_div(pieces_per_batch),
-      }
-    })
-
-    pieces.reverse()
-    stack.push(Backlog { next: batch_end, end, step })
-    stack.append(pieces)
-  }
-}

@@ -1,8 +1,9 @@
 import ./graph { BadLink }
-import ./samples { any_graph, graph_of, refusal, rows_of }
+import ./listing_writer { text_of }
+import ./samples { any_graph, graph_of, refusal }
 
 // Parses the text in pieces of that many lines.
-fn parse(text: [u8], lines_per_piece: Int = 1000) -> Graph {
+pub fn parse(text: [u8], lines_per_piece: Int = 1000) -> Graph {
   var parser = Parser.new()
   for lines in text.split_inclusive('\n').chunks(lines_per_piece) {
     parser.add(Piece.parse(lines.flat_map(line => copy line)))
@@ -33,18 +34,6 @@ fn plain_parse(text: [u8]) -> Graph {
   graph_of(lists)
 }
 
-fn text_of(graph: Graph) -> List<u8> {
-  var text = List<u8>()
-  write(
-    graph.article_count(),
-    i => u32(i),
-    (first, end, max_links) => graph.lists.range_within(first, end, max_links),
-    piece => text.extend(piece),
-  )
-
-  text
-}
-
 test "the format, worked by hand" {
   expect text_of(graph_of([[1, 2], [], [0]])) == "0: 1 2\n1:\n2: 0\n".bytes
   expect parse("0:2 \t1 \r\n1:\n2: 0") == graph_of([[1, 2], [], [0]])
@@ -54,52 +43,6 @@ test "the format, worked by hand" {
 test "what's written reads back the same" (rows: List<List<u8>>) {
   graph = any_graph(rows)
   expect parse(text_of(graph)) == graph
-}
-
-test "no line is lost between pieces or batches" {
-  graph =
-    graph_of(List.filled_by((pieces_per_batch + 1) * articles_per_piece + 1, i => [u32(i / 2)]))
-  expect parse(text_of(graph)) == graph
-}
-
-test "no line is lost or out of order, wherever the pieces stop short" (
-  size: u16,
-  stops: List<u8>,
-) {
-  count = Int(size) % (3 * articles_per_piece)
-  graph = graph_of(List.filled_by(count, i => [u32(i / 2)]))
-  extras = stops + [0]
-  var text = List<u8>()
-  write(
-    count,
-    i => u32(i),
-    (first, end, max_links) => graph.lists.range_within(
-      first,
-      min(first + 1 + extras[first % extras.size], end),
-      max_links,
-    ),
-    piece => text.extend(piece),
-  )
-
-  expect text == List.filled_by(count, i => "{i}: {i / 2}\n").join("").bytes
-}
-
-test "lines that are too long for a piece come out whole, and in their places" {
-  set_time_limit(120s)
-  count = articles_per_piece + 1
-  long: List<Int> = each([0], [count - 1], [7, 8, 9, 10, 11, 12, 300, count - 2])
-  size = links_per_piece + each(0, 1)
-  lists = List.filled_by(count, i => List.filled(if long.has(i) { size } else { 1 }, u32(i)))
-  rows = rows_of(lists)
-  var text = List<u8>()
-  write(
-    count,
-    i => u32(i),
-    (first, end, max_links) => rows.range_within(first, end, max_links),
-    piece => text.extend(piece),
-  )
-
-  expect text == List.filled_by(count, i => "{i}:{" {i}".repeat(lists[i].size)}\n").join("").bytes
 }
 
 test "a mistake is reported with its line" {

@@ -13,6 +13,7 @@ import ./graph { Article, BadLink }
 import ./invent
 import ./listing { BadLine }
 import ./listing_file
+import ./listing_writer
 import ./popularity { Popularity, Score }
 import ./report
 import ./sweep { Collector }
@@ -81,7 +82,7 @@ fn protect(input: Path, output: Path) {
 fn generate(to: Path?, recipe: Recipe) {
   graph = invent.encyclopaedia(recipe.links, recipe.seed)
   io.save_or_print(to, add => {
-    listing.write(
+    listing_writer.write(
       graph.article_count(),
       i => u32(i),
       (first, end, max_links) => graph.lists.range_within(first, end, max_links),
@@ -125,7 +126,7 @@ fn unpack(from: Path, to: Path?) {
   protect(from, to else stdout)
   if archive_file.unpack(from) is some(found) {
     return io.save_or_print(to, add => {
-      listing.write(
+      listing_writer.write(
         found.count(),
         i => u32(i),
         (first, end, max_links) => found.range(first, end, max_links),
@@ -139,7 +140,7 @@ fn unpack(from: Path, to: Path?) {
   opened = archive.open(sealed)
   finder = Finder.new(opened)
   io.save_or_print(to, add => {
-    listing.write(
+    listing_writer.write(
       opened.article_count(),
       i => u32(i),
       (first, end, max_links) => finder.range(first, end, max_links),
@@ -168,7 +169,7 @@ fn print_links(from: Path, articles: [Int]) {
   protect(from, stdout)
   if archive_file.look_up(from, articles) is some(found) {
     return io.with_stdout(add => {
-      listing.write(
+      listing_writer.write(
         found.count(),
         i => u32(articles[i]),
         (first, end, max_links) => found.range(first, end, max_links),
@@ -182,7 +183,7 @@ fn print_links(from: Path, articles: [Int]) {
   wanted = existing(articles, opened.article_count())
   (rows, row_numbers) = opened.look_up_once(opened.front.directory(), wanted)
   io.with_stdout(add => {
-    listing.write(
+    listing_writer.write(
       wanted.size,
       i => wanted[i],
       (first, end, max_links) => rows.gather_within(row_numbers[first..end], max_links),
@@ -287,7 +288,7 @@ fn unpack_reversed(from: Path, to: Path?) {
 }
 
 fn write_backlinks(found: Backlinks, articles: [Article], add: fn([u8]) fails io.Error) {
-  listing.write(
+  listing_writer.write(
     articles.size,
     i => articles[i],
     (first, end, max_links) => found.rows(articles[first..end], max_links),

@@ -8,14 +8,14 @@ import ./rows { Rows }
 // A number from here on has too many digits to fit in a word.
 const too_long = 100_000_000
 
-pub const links_per_piece = 65536
+pub const links_per_chunk = 65536
 
 // Returns a line for each article, with its row of `links`.
 pub simd fn lines(articles: [Article], links: Rows) -> List<u8> {
   require articles.size == links.count()
 
   // However long the lines are, and however often one comes, the output is never spelled at once.
-  proved require links.count() <= 1 or links.items.size <= links_per_piece
+  proved require links.count() <= 1 or links.items.size <= links_per_chunk
 
   highest = max(articles.max() else 0, links.items.max() else 0)
   if highest >= too_long { return plain_lines(articles, links) }
