@@ -205,92 +205,8 @@ pub fn Lookup.new() -> Lookup {
 // The links that were last looked up, by their original numbers and in ascending order.
 pub fn Lookup.links(self) -> [Article] { @reader.links_at(@answer) }
 
-// Returns a row for each of these articles.
-pub fn Archive.look_up(self, directory: Directory, articles: [Article]) -> Rows fails Damage {
-  require articles.all(article => article < @article_count())
-  proved require @front.has_directory(directory)
-
-  claim if succeeds {
-    result.count() == articles.size
-      and every i, article in articles { @says(article, result.at(i)) }
-  }
-
-  claim never panics
-
-  // Every article of an archive that passed `holds` can be looked up.
-  claim every graph: Graph {
-    if @is_of(graph) { succeeds }
-  }
-
-  @front.look_up_each(@lists, articles.map(article => directory[article]))
-}
-
-// Returns a row for each different article, and which of those rows is each one's.
-pub fn Archive.look_up_once(self, directory: Directory, articles: [Article]) -> (Rows, List<u32>)
-    fails Damage {
-  require articles.all(article => article < @article_count())
-  proved require @front.has_directory(directory)
-
-  claim if succeeds {
-    result.1.size == articles.size
-      and every i, article in articles { @says(article, result.0.at(result.1[i])) }
-  }
-
-  claim never panics
-  claim every graph: Graph {
-    if @is_of(graph) { succeeds }
-  }
-
-  var different = articles.sorted()
-  different.dedup()
-  prove every i, article in different { i <= article }
-  row_numbers = articles.map(article => u32(different.partition_point(other => other < article)))
-  (@look_up(directory, different), row_numbers)
-}
-
-// An archive with its directory, for going through the articles in order.
-pub type Finder { pub readonly opened: read Archive, directory: Directory }
-  claim @opened.front.has_directory(@directory)
-
-pub fn Finder.new(opened: read Archive) -> Finder {
-  Finder { opened, directory: opened.front.directory() }
-}
-
-// Returns a row for each article from `first` up to `end`, but stops before one that would take it
-// over `max_links`.
-pub fn Finder.range(self, first: Int, end: Int, max_links: Size) -> Rows fails Damage {
-  require 0 <= first < end <= @opened.article_count()
-
-  claim if succeeds {
-    result.count() <= end - first
-      and every i in 0..result.count() { @opened.says(first + i, result.at(i)) }
-  }
-
-  claim if succeeds { result.is_tidy() and result.items.size <= max_links }
-  claim if succeeds and result.count() < end - first {
-    @opened.front.links_of(@opened.lists, @directory[first + result.count()]) returns next
-      and result.items.size + next.size > max_links
-  }
-
-  claim never panics
-  claim every graph: Graph {
-    if @opened.is_of(graph) { succeeds }
-  }
-
-  var rows = Rows {}, lookup = Lookup.new()
-  for article in first..end {
-    invariant rows.is_tidy(), rows.count() == article - first, rows.items.size <= max_links
-
-    @opened.front.look_up(@opened.lists, @directory[article], edit lookup)
-    if rows.items.size + lookup.links().size > max_links { break }
-    rows.push(lookup.links())
-  }
-
-  rows
-}
-
 // Returns a row for each of these lists.
-pub fn Front.look_up_each(self, window: Window, wanted: [Article]) -> Rows fails Damage {
+pub fn Front.look_up_lists(self, window: Window, wanted: [Article]) -> Rows fails Damage {
   proved require every list in wanted { list < @article_count }
   claim succeeds == every list in wanted { @links_of(window, list) succeeds }
   claim if succeeds {
@@ -306,7 +222,7 @@ pub fn Front.look_up_each(self, window: Window, wanted: [Article]) -> Rows fails
     invariant rows.is_tidy(), rows.count() == done
     invariant every i in 0..done { @gives(window, wanted[i], rows.at(i)) }
 
-    @look_up(window, list, edit lookup)
+    @look_up_list(window, list, edit lookup)
     rows.push(lookup.links())
   }
 
@@ -315,7 +231,8 @@ pub fn Front.look_up_each(self, window: Window, wanted: [Article]) -> Rows fails
 
 // Reads one list, by its new number. Nothing is carried over from the lookup before. It fails if a
 // list that it needs is outside the window.
-pub simd fn Front.look_up(self, window: Window, list: Article, edit lookup: Lookup) fails Damage {
+pub simd fn Front.look_up_list(self, window: Window, list: Article, edit lookup: Lookup)
+    fails Damage {
   require list < @article_count
 
   claim succeeds == (@links_of(window, list) succeeds)

@@ -1,4 +1,5 @@
 import ./bisection
+import ./finder { Finder }
 import ./invent
 import ./plain_reader
 import ./samples { any_graph, chained, graph_of, packed, shuffled }
@@ -13,8 +14,7 @@ fn unpacked(sealed: [u8]) -> List<List<Article>>? {
 }
 
 fn looked_up(opened: Archive) -> List<List<Article>>? {
-  directory = opened.front.directory()
-  rows = opened.look_up(directory, List.filled_by(opened.article_count(), article => u32(article)))
+  rows = Finder.new(opened).answers(List.filled_by(opened.article_count(), i => u32(i))).rows
   List.filled_by(rows.count(), article => copy rows.row(article))
 }
 
@@ -50,20 +50,6 @@ test "it agrees on an encyclopaedia too, and finds chains of three copies and no
   plain = plain_reader.unpack(sealed)
   expect plain.lists == lists_of(graph) and plain.longest_chain == 3
   expect unpacked(sealed) == lists_of(graph)
-}
-
-test "an article that's named again is given the row that it had" (
-  rows: List<List<u8>>,
-  seed: u64?,
-  picks: List<u8>,
-) {
-  graph = any_graph(rows + [[]])
-  sealed = packed(graph, seed.map(it => shuffled(graph.article_count(), it)))
-  opened = open(sealed)
-  named = picks.map(pick => u32(Int(pick) % graph.article_count()))
-  (found, row_numbers) = opened.look_up_once(opened.front.directory(), named)
-  expect found.gather(row_numbers) == graph.lists.gather(named)
-  expect found.count() == Set.of(named).size
 }
 
 test "a chain of four copies is refused" {

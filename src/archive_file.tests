@@ -1,5 +1,6 @@
 import random
 import system { FakeDisk }
+import ./finder { Finder }
 import ./graph { Graph }
 import ./rows { Rows }
 import ./samples { Transcript, any_graph, graph_of, packed, rows_of, shuffled }
@@ -140,7 +141,7 @@ test "it gives nothing for an archive that's cut short, too long or has any bit 
 // The plain version, which opens the archive whole and looks up each article.
 fn looked_up(sealed: [u8]) -> Rows {
   opened = archive.open(sealed)
-  opened.look_up(opened.front.directory(), List.filled_by(opened.article_count(), i => u32(i)))
+  Finder.new(opened).answers(List.filled_by(opened.article_count(), i => u32(i))).rows
 }
 
 test "whatever it makes of a forged archive, the plain version makes the same" {

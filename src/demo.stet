@@ -4,6 +4,7 @@ import io
 import random
 import ./archive { Archive, Lookup }
 import ./compressor
+import ./finder { Finder }
 import ./invent
 import ./report
 
@@ -35,13 +36,13 @@ fn seconds(duration: Duration) -> Text { "{duration.float_seconds().to_fixed(1)}
 
 // Returns the mean time of a lookup, in microseconds. Each batch is timed on a core of its own.
 fn time_lookups(opened: Archive, seed: u64) -> F64 {
-  directory = opened.front.directory()
+  finder = Finder.new(opened)
   batch_size = min(Int(opened.article_count()), max_lookups).ceil_div(batch_count)
   times = cores.map(List.filled_by(batch_count, batch => batch), batch => {
     var rng = random.stream(seed, batch), lookup = Lookup.new()
     start = Clock.monotonic()
     for _ in 0..batch_size {
-      opened.front.look_up(opened.lists, directory[rng.below(opened.article_count())], edit lookup)
+      finder.look_up(rng.below(opened.article_count()), edit lookup)
     }
 
     (Clock.monotonic() - start).float_seconds()

@@ -2,13 +2,14 @@
 import cli
 import cores
 import io
-import ./archive { Archive, Finder }
+import ./archive
 import ./archive_file
 import ./article_list { Operand }
 import ./backlinks { Backlinks, Sieve }
 import ./compressor
 import ./demo
 import ./envelope { Damage }
+import ./finder { Finder }
 import ./graph { Article, BadLink }
 import ./invent
 import ./listing { BadLine }
@@ -162,7 +163,7 @@ fn articles_named(from: Path, take operands: Articles) -> List<Int> {
 fn print_links(from: Path, articles: [Int]) {
   // Whichever way the archive is read, it's asked for the articles named, in the order named.
   claim before archive_file.look_up(_, asked) { asked == articles }
-  claim before Archive.look_up_once(_, _, asked) {
+  claim before Finder.answers(_, asked) {
     asked.size == articles.size and every i, article in articles { asked[i] == article }
   }
 
@@ -181,12 +182,15 @@ fn print_links(from: Path, articles: [Int]) {
   sealed = archive_file.read_whole(from)
   opened = archive.open(sealed)
   wanted = existing(articles, opened.article_count())
-  (rows, row_numbers) = opened.look_up_once(opened.front.directory(), wanted)
+  answers = Finder.new(opened).answers(wanted)
   io.with_stdout(add => {
     listing_writer.write(
       wanted.size,
       i => wanted[i],
-      (first, end, max_links) => rows.gather_within(row_numbers[first..end], max_links),
+      (first, end, max_links) => answers.rows.gather_within(
+        answers.row_numbers[first..end],
+        max_links,
+      ),
       add,
     )
   })

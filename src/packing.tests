@@ -1,3 +1,4 @@
+import ./finder { Finder }
 import ./invent
 import ./samples { any_graph, chained, graph_of, shuffled }
 
@@ -21,11 +22,11 @@ fn expect_round_trip_with(graph: Graph, renumbering: Numbering?) {
   // It goes backward, so that no lookup can be leaning on the one before it.
   opened = archive.open(packed)
   expect opened.holds(graph)
-  directory = opened.front.directory()
+  finder = Finder.new(opened)
   var lookup = archive.Lookup.new()
   expect opened.article_count() == graph.article_count()
   for article in reverse 0..graph.article_count() {
-    opened.front.look_up(opened.lists, directory[article], edit lookup)
+    finder.look_up(article, edit lookup)
     expect lookup.links() == graph.lists.row(article)
   }
 }

@@ -150,7 +150,7 @@ pub fn read_segment<C: Collector>(front: Front, window: Window, segment: Size, e
   for list in first..min(first + lists_per_segment, front.article_count) {
     invariant are_lists(collector.seen()[before.size..], front, window, first, list)
 
-    front.look_up(window, u32(list), edit lookup)
+    front.look_up_list(window, u32(list), edit lookup)
     collector.add(front.article_of(u32(list)), lookup.links())
   }
 }

@@ -1,3 +1,4 @@
+import ./finder { Finder }
 import ./samples { Transcript, chained, graph_of, packed, shuffled }
 
 fn swept(sealed: [u8]) -> List<(Article, List<Article>)> {
@@ -31,7 +32,7 @@ test "a forged archive is refused just when a lookup refuses one of its lists" {
     sealed = envelope.seal([], forged)
     opened = archive.open(sealed) catch _ { continue }
     articles = List.filled_by(opened.article_count(), i => u32(i))
-    rows = opened.look_up(opened.front.directory(), articles) catch _ {
+    rows = Finder.new(opened).answers(articles).rows catch _ {
       expect swept(sealed) fails :malformed
       continue
     }
