@@ -346,7 +346,7 @@ fn look_up_segment(
   piece = source.read_segment(front, segment)
   lists = lists_wanted(front, segment, wanted)
   rows = front.look_up_lists(piece.window(), lists)
-  if rows.items.size > shelves.max_links { fail Unusual {} }
+  if rows.items.size > shelves.max_shelf_links { fail Unusual {} }
   articles = lists.map(list => front.article_of(list))
   proof front.lists_are_one_to_one()
   prove every sealed: List<u8> {

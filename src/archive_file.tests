@@ -3,7 +3,7 @@ import system { FakeDisk }
 import ./finder { Finder }
 import ./graph { Graph }
 import ./rows { Rows }
-import ./samples { Transcript, any_graph, graph_of, packed, rows_of, shuffled }
+import ./samples { Transcript, all_rows, any_graph, graph_of, packed, rows_of, shuffled }
 
 with Fs, Disk, FileInfo, FileControl = FakeDisk.new()
 
@@ -17,10 +17,10 @@ fn collected() -> Rows? {
 // header speaks of.
 fn unpacked(sealed: [u8]) -> Rows? {
   io.save("archive", sealed)
-  all = unpack("archive").map(found => found.range(0, found.count()))
+  all = unpack("archive").map(found => all_rows(found))
   count = min(sealed.le32(envelope.header_size) else 0, 50)
   first_few = look_up("archive", List.filled_by(count, article => article))
-  if count < 50 { expect first_few.map(found => found.range(0, count)) == all }
+  if count < 50 { expect first_few.map(found => all_rows(found)) == all }
   expect (first_few is none) == (all is none)
   expect collected() == all
   all
@@ -37,7 +37,7 @@ test "it unpacks any graph, and looks up any of its articles in any order" (
   if rows.is_empty() { return }
 
   chosen = picks.map(pick => Int(pick) % rows.size)
-  expect look_up("archive", chosen).map(found => found.range(0, chosen.size))
+  expect look_up("archive", chosen).map(found => all_rows(found))
     == graph.lists.gather(chosen.map(article => u32(article)))
 }
 
@@ -60,7 +60,7 @@ test "it unpacks several segments, and notices a change in any of them" {
   expect front.segment_start(1) == front.segment_start(2) and front.segment_start(1) % 8 != 0
   expect unpacked(sealed) == graph.lists
   last = graph.article_count() - 1
-  expect look_up("archive", [last, 9, 0]).map(found => found.range(0, 3))
+  expect look_up("archive", [last, 9, 0]).map(found => all_rows(found))
     == graph.lists.gather([u32(last), 9, 0])
 
   for at in sealed.size - 8 - lists.size..sealed.size - 8 {
@@ -87,7 +87,7 @@ test "it answers for a renumbered archive of several segments, with lists at the
   expect unpacked(packed(graph, numbering)) == graph.lists
   chosen = numbering.originals[count - 45..] + numbering.originals[..3] + [numbering.originals[0]]
   found = look_up("archive", chosen.map(article => Int(article)))
-  expect found.map(it => it.range(0, chosen.size)) == graph.lists.gather(chosen)
+  expect found.map(it => all_rows(it)) == graph.lists.gather(chosen)
 }
 
 // It has three segments, and the first few articles each have so many links, a few bits apart.
@@ -207,10 +207,10 @@ test "whichever read has a wrong bit, the links are right or there are none" {
     for bit in 0..8 * size {
       if 16 <= bit / 8 < size - 2 { continue }
       with Disk = Misreading { start, size, position: bit / 8, flips: u8(1) << (bit % 8) } {
-        if unpack("archive") is some(found) { expect found.range(0, count) == graph.lists }
+        if unpack("archive") is some(found) { expect all_rows(found) == graph.lists }
         if collected() is some(rows) { expect rows == graph.lists }
         if look_up("archive", linked) is some(found) {
-          expect found.range(0, linked.size) == graph.lists.gather(linked.map(i => u32(i)))
+          expect all_rows(found) == graph.lists.gather(linked.map(i => u32(i)))
         }
       }
     }

@@ -3,7 +3,7 @@ import sorted/numbers { sort_u64s }
 import ./archive { Archive }
 import ./graph { Article }
 import ./ranked_set { RankedSet }
-import ./rows { Rows }
+import ./rows { RowSupplier, Rows }
 import ./sweep { Collector, Entry, Goal, sources_among }
 
 // Its target is in the high half and its source in the low, so sorting puts an article's backlinks
@@ -140,31 +140,36 @@ proof fn Sieve.keeps_backlinks(self, sorted: [List<Link>]) {
   }
 }
 
-// Returns a row for each of these wanted articles, but stops before one that would take it over
-// `max_links`.
-pub fn Backlinks.rows(self, articles: [Article], max_links: Size) -> Rows {
-  claim result.count() <= articles.size, result.items.size <= max_links
-  claim every opened: Archive {
-    if @is_of(opened, articles) {
-      (every i in 0..result.count() { result.at(i) == opened.backlinks(articles[i]) })
-        and if articles.get(result.count()) is some(next) {
-          result.items.size + opened.backlinks(next).size > max_links
-        }
+// Row i has the backlinks of `articles[i]`, which has to be one that was wanted.
+pub data BacklinkRows { found: read Backlinks, articles: [Article] }
+
+pub BacklinkRows is RowSupplier {
+  fn row_count(self) -> Size { @articles.size }
+
+  fn rows_within(self, first: Int, end: Int, max_links: Size) -> Rows {
+    spec asked = @articles[first..end]
+    claim every opened: Archive {
+      if @found.is_of(opened, asked) {
+        (every i in 0..result.count() { result.at(i) == opened.backlinks(asked[i]) })
+          and if asked.get(result.count()) is some(next) {
+            result.items.size + opened.backlinks(next).size > max_links
+          }
+      }
     }
+
+    claim never panics
+
+    var rows = Rows {}
+    for done, article in @articles[first..end] {
+      invariant rows.is_tidy(), rows.count() == done, rows.items.size <= max_links
+
+      sources = @found.sources_of(article)
+      if rows.items.size + sources.size > max_links { break }
+      rows.push(sources)
+    }
+
+    rows
   }
-
-  claim never panics
-
-  var rows = Rows {}
-  for done, article in articles {
-    invariant rows.is_tidy(), rows.count() == done, rows.items.size <= max_links
-
-    sources = @sources_of(article)
-    if rows.items.size + sources.size > max_links { break }
-    rows.push(sources)
-  }
-
-  rows
 }
 
 fn Backlinks.sources_of(self, target: Article) -> List<Article> {

@@ -1,6 +1,6 @@
 import ./archive
 import ./plain_backlinks as plain
-import ./samples { any_graph, packed, rows_of, shuffled }
+import ./samples { all_rows, any_graph, packed, rows_of, shuffled }
 
 test "any articles' backlinks are those that a plain search finds" (
   rows: List<List<u8>>,
@@ -12,7 +12,8 @@ test "any articles' backlinks are those that a plain search finds" (
   sealed = packed(graph, seed.map(it => shuffled(count, it)))
   wanted = picks.map(pick => u32(Int(pick) % count))
   found = sweep.whole(archive.open(sealed), Sieve.new(wanted, u32(count))).finish()
-  expect found.rows(wanted, 1 << 40) == rows_of(wanted.map(it => plain.backlinks(graph, it)))
+  expect all_rows(BacklinkRows { found, articles: wanted })
+    == rows_of(wanted.map(it => plain.backlinks(graph, it)))
 
   // It holds no other links, and none twice for an article that's named twice.
   expect found.buckets.sum(bucket => bucket.size)
@@ -27,7 +28,8 @@ test "joined sieves keep apart the articles that share a bucket, and stop at a l
   second.add(0, [high])
   first.join(second)
   found = first.finish()
-  expect found.rows([high, low, high], 6) == rows_of([[0, last], [7, last], [0, last]])
-  expect found.rows([high, low, high], 5) == rows_of([[0, last], [7, last]])
-  expect found.rows([high, low, high], 1) == rows_of([])
+  rows = BacklinkRows { found, articles: [high, low, high] }
+  expect rows.rows_within(0, 3, 6) == rows_of([[0, last], [7, last], [0, last]])
+  expect rows.rows_within(0, 3, 5) == rows_of([[0, last], [7, last]])
+  expect rows.rows_within(0, 3, 1) == rows_of([])
 }

@@ -2,7 +2,7 @@
 import ./archive { Archive, Directory, Lookup }
 import ./envelope { Damage }
 import ./graph { Article, Graph }
-import ./rows { Rows }
+import ./rows { RowSupplier, Rows }
 
 // An archive with its directory, which takes four bytes an article. So make one for many lookups.
 pub type Finder { pub readonly opened: read Archive, directory: Directory }
@@ -15,6 +15,39 @@ pub fn Finder.new(opened: read Archive) -> Finder {
 // Leaves an article's links in `lookup`.
 pub inline fn Finder.look_up(self, article: Int, edit lookup: Lookup) fails Damage {
   @opened.front.look_up_list(@opened.lists, @directory[article], edit lookup)
+}
+
+// Row i has article i's links, which are looked up when they're asked for.
+pub Finder is RowSupplier {
+  fn row_count(self) -> Size { @opened.article_count() }
+
+  fn rows_within(self, first: Int, end: Int, max_links: Size) -> Rows fails Damage {
+    claim if succeeds {
+      every i in 0..result.count() { @opened.says(first + i, result.at(i)) }
+    }
+
+    claim if succeeds { result.is_tidy() }
+    claim if succeeds and result.count() < end - first {
+      @opened.front.links_of(@opened.lists, @directory[first + result.count()]) returns next
+        and result.items.size + next.size > max_links
+    }
+
+    claim never panics
+    claim every graph: Graph {
+      if @opened.is_of(graph) { succeeds }
+    }
+
+    var rows = Rows {}, lookup = Lookup.new()
+    for article in first..end {
+      invariant rows.is_tidy(), rows.count() == article - first, rows.items.size <= max_links
+
+      @look_up(article, edit lookup)
+      if rows.items.size + lookup.links().size > max_links { break }
+      rows.push(lookup.links())
+    }
+
+    rows
+  }
 }
 
 // The links of some articles, which may repeat. There's a row for each different one, and
@@ -45,35 +78,19 @@ pub fn Finder.answers(self, articles: [Article]) -> Answers fails Damage {
   Answers { rows, row_numbers }
 }
 
-// Returns a row for each article from `first` up to `end`, but stops before one that would take it
-// over `max_links`.
-pub fn Finder.range(self, first: Int, end: Int, max_links: Size) -> Rows fails Damage {
-  require 0 <= first < end <= @opened.article_count()
+// It supplies a row for each article that was named, repeats included.
+pub Answers is RowSupplier {
+  fn row_count(self) -> Size { @row_numbers.size }
 
-  claim if succeeds {
-    result.count() <= end - first
-      and every i in 0..result.count() { @opened.says(first + i, result.at(i)) }
+  fn rows_within(self, first: Int, end: Int, max_links: Size) -> Rows {
+    claim every i in 0..result.count() { result.at(i) == @rows.at(@row_numbers[first + i]) }
+
+    var taken = Rows {}
+    for row in @row_numbers[first..end] {
+      if taken.items.size + @rows.row(row).size > max_links { break }
+      taken.push(@rows.row(row))
+    }
+
+    taken
   }
-
-  claim if succeeds { result.is_tidy() and result.items.size <= max_links }
-  claim if succeeds and result.count() < end - first {
-    @opened.front.links_of(@opened.lists, @directory[first + result.count()]) returns next
-      and result.items.size + next.size > max_links
-  }
-
-  claim never panics
-  claim every graph: Graph {
-    if @opened.is_of(graph) { succeeds }
-  }
-
-  var rows = Rows {}, lookup = Lookup.new()
-  for article in first..end {
-    invariant rows.is_tidy(), rows.count() == article - first, rows.items.size <= max_links
-
-    @look_up(article, edit lookup)
-    if rows.items.size + lookup.links().size > max_links { break }
-    rows.push(lookup.links())
-  }
-
-  rows
 }

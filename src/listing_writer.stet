@@ -10,7 +10,7 @@
 import parallel
 import ./graph { Article }
 import ./printer { links_per_chunk }
-import ./rows { Rows }
+import ./rows { RowSupplier }
 
 const max_lines_per_chunk = 512
 const chunks_per_batch = 64
@@ -30,51 +30,53 @@ fn lines_per_batch(lines_per_chunk: Int) -> Int {
 // `text` has a chunk's lines up to `reached`. Those from there up to `end` didn't fit.
 data Chunk { text: List<u8>, reached: Int, end: Int }
 
-// Passes `count` lines to `output`, in order. Line i is that of `article_at(i)`, and `links_of` is
-// given a range of lines and a limit on their links, and returns as many of their rows as fit,
-// which may be none.
-pub fn write<E>(
-  count: Size,
-  article_at: pure fn(Int) -> Article,
-  links_of: pure fn(Int, Int, Size) -> Rows fails E,
-  output: fn([u8]) fails E,
-) fails E {
-  write_range(0, count, max_lines_per_chunk, article_at, links_of, output)
+// Writes a whole listing, in which row i is article i's.
+pub fn write_all<S: RowSupplier, E>(supplier: S, output: fn([u8]) fails E) {
+  write(supplier, i => u32(i), output)
 }
 
-fn write_range<E>(
+// Writes a line for each row, and labels line i with `article_at(i)`.
+pub fn write<S: RowSupplier, E>(
+  supplier: S,
+  article_at: pure fn(Int) -> Article,
+  output: fn([u8]) fails E,
+) {
+  write_range(supplier, article_at, 0, supplier.row_count(), max_lines_per_chunk, output)
+}
+
+fn write_range<S: RowSupplier, E>(
+  supplier: S,
+  article_at: pure fn(Int) -> Article,
   first: Int,
   end: Int,
   lines_per_chunk: Int,
-  article_at: pure fn(Int) -> Article,
-  links_of: pure fn(Int, Int, Size) -> Rows fails E,
   output: fn([u8]) fails E,
-) fails E {
+) {
   batch_size = lines_per_batch(lines_per_chunk)
   for batch_start in first..end by batch_size {
     batch_end = min(batch_start + batch_size, end)
     batch = parallel.filled_by((batch_end - batch_start).ceil_div(lines_per_chunk), k => {
       start = batch_start + k * lines_per_chunk
-      spell_chunk(start, min(start + lines_per_chunk, batch_end), article_at, links_of)
+      spell_chunk(supplier, article_at, start, min(start + lines_per_chunk, batch_end))
     })
 
     for chunk in take batch {
       output(chunk.text)
       if chunk.reached < chunk.end {
         fewer_lines = (chunk.end - chunk.reached).ceil_div(chunks_per_batch)
-        write_range(chunk.reached, chunk.end, fewer_lines, article_at, links_of, output)
+        write_range(supplier, article_at, chunk.reached, chunk.end, fewer_lines, output)
       }
     }
   }
 }
 
-fn spell_chunk<E>(
+fn spell_chunk<S: RowSupplier>(
+  supplier: S,
+  article_at: pure fn(Int) -> Article,
   first: Int,
   end: Int,
-  article_at: pure fn(Int) -> Article,
-  links_of: pure fn(Int, Int, Size) -> Rows fails E,
-) -> Chunk fails E {
-  rows = links_of(first, end, max_links_in_chunk(end - first))
+) -> Chunk {
+  rows = supplier.rows_within(first, end, max_links_in_chunk(end - first))
   articles = List.filled_by(rows.count(), i => article_at(first + i))
   Chunk { text: printer.lines(articles, rows), reached: first + rows.count(), end }
 }

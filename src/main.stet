@@ -5,7 +5,7 @@ import io
 import ./archive
 import ./archive_file
 import ./article_list { Operand }
-import ./backlinks { Backlinks, Sieve }
+import ./backlinks { BacklinkRows, Backlinks, Sieve }
 import ./compressor
 import ./demo
 import ./envelope { Damage }
@@ -17,6 +17,7 @@ import ./listing_file
 import ./listing_writer
 import ./popularity { Popularity, Score }
 import ./report
+import ./rows { RowSupplier }
 import ./sweep { Collector }
 
 // Shrinks an encyclopaedia's links into an archive in which they can still be looked up.
@@ -80,16 +81,13 @@ fn protect(input: Path, output: Path) {
   if io.stat(input)?.kind is not some(:char_device | :socket) { fail OutputIsInput {} }
 }
 
+// It goes to standard output if there's no path.
+fn write_listing(to: Path?, lists: any RowSupplier) {
+  io.save_or_print(to, add => listing_writer.write_all(lists, add))
+}
+
 fn generate(to: Path?, recipe: Recipe) {
-  graph = invent.encyclopaedia(recipe.links, recipe.seed)
-  io.save_or_print(to, add => {
-    listing_writer.write(
-      graph.article_count(),
-      i => u32(i),
-      (first, end, max_links) => graph.lists.range_within(first, end, max_links),
-      add,
-    )
-  })
+  write_listing(to, invent.encyclopaedia(recipe.links, recipe.seed).lists)
 }
 
 fn pack(from: Path?, to: Path) {
@@ -125,29 +123,12 @@ fn has_contents(path: Path) -> Bool {
 
 fn unpack(from: Path, to: Path?) {
   protect(from, to else stdout)
-  if archive_file.unpack(from) is some(found) {
-    return io.save_or_print(to, add => {
-      listing_writer.write(
-        found.count(),
-        i => u32(i),
-        (first, end, max_links) => found.range(first, end, max_links),
-        add,
-      )
-    })
-  }
+  if archive_file.unpack(from) is some(found) { return write_listing(to, found) }
 
   // The shortcut gave up, so the archive is either damaged or better read an article at a time.
   sealed = archive_file.read_whole(from)
   opened = archive.open(sealed)
-  finder = Finder.new(opened)
-  io.save_or_print(to, add => {
-    listing_writer.write(
-      opened.article_count(),
-      i => u32(i),
-      (first, end, max_links) => finder.range(first, end, max_links),
-      text => add(text),
-    )
-  })
+  write_listing(to, Finder.new(opened))
 }
 
 // It takes the operands, so that their memory is free again before the archive is read.
@@ -168,32 +149,17 @@ fn print_links(from: Path, articles: [Int]) {
   }
 
   protect(from, stdout)
-  if archive_file.look_up(from, articles) is some(found) {
-    return io.with_stdout(add => {
-      listing_writer.write(
-        found.count(),
-        i => u32(articles[i]),
-        (first, end, max_links) => found.range(first, end, max_links),
-        add,
-      )
-    })
-  }
+  if archive_file.look_up(from, articles) is some(found) { return print_lines(articles, found) }
 
   sealed = archive_file.read_whole(from)
   opened = archive.open(sealed)
   wanted = existing(articles, opened.article_count())
-  answers = Finder.new(opened).answers(wanted)
-  io.with_stdout(add => {
-    listing_writer.write(
-      wanted.size,
-      i => wanted[i],
-      (first, end, max_links) => answers.rows.gather_within(
-        answers.row_numbers[first..end],
-        max_links,
-      ),
-      add,
-    )
-  })
+  print_lines(articles, Finder.new(opened).answers(wanted))
+}
+
+// `lists` has a row for each of the articles, which are known to exist.
+fn print_lines(articles: [Int], lists: any RowSupplier) {
+  io.with_stdout(add => listing_writer.write(lists, i => u32(articles[i]), add))
 }
 
 fn existing(articles: [Int], article_count: u32) -> List<Article> {
@@ -292,12 +258,7 @@ fn unpack_reversed(from: Path, to: Path?) {
 }
 
 fn write_backlinks(found: Backlinks, articles: [Article], add: fn([u8]) fails io.Error) {
-  listing_writer.write(
-    articles.size,
-    i => articles[i],
-    (first, end, max_links) => found.rows(articles[first..end], max_links),
-    add,
-  )
+  listing_writer.write(BacklinkRows { found, articles }, i => articles[i], add)
 }
 
 fn read_popularity(from: Path) -> Popularity {

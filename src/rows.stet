@@ -66,13 +66,28 @@ pub fn Rows.range(self, first: Int, end: Int) -> Rows {
   Rows { starts: @starts[first..end + 1].map(start => start - offset), items }
 }
 
-// The same, but stops before a row that would take it over `max_items`.
-pub fn Rows.range_within(self, first: Int, end: Int, max_items: Size) -> Rows {
-  claim result.items.size <= max_items, result.count() <= end - first
+// Something that has a sequence of rows, and can hand them over a few at a time.
+pub trait RowSupplier {
+  type Failure
 
-  var reached = end
-  while @starts[reached] - @starts[first] > max_items { reached -= 1 }
-  @range(first, reached)
+  pure row_count(self) -> Size
+
+  // Returns as many of the rows from `first` up to `end` as fit in `max_links`, which may be none.
+  pure rows_within(self, first: Int, end: Int, max_links: Size) -> Rows fails Self.Failure
+    require 0 <= first <= end <= @row_count()
+    claim if succeeds {
+      result.count() <= end - first and result.items.size <= max_links
+    }
+}
+
+pub Rows is RowSupplier {
+  fn row_count(self) -> Size { @count() }
+
+  fn rows_within(self, first: Int, end: Int, max_links: Size) -> Rows {
+    var reached = end
+    while @starts[reached] - @starts[first] > max_links { reached -= 1 }
+    @range(first, reached)
+  }
 }
 
 // The rows and items that the loops below read are far apart in memory, so they're asked for this
@@ -116,20 +131,6 @@ pub simd fn Rows.gather(self, chosen: [u32]) -> Rows {
   }
 
   Rows { starts, items }
-}
-
-// The same, but stops before a row that would take it over `max_items`.
-pub fn Rows.gather_within(self, chosen: [u32], max_items: Size) -> Rows {
-  claim result.items.size <= max_items, result.count() <= chosen.size
-  claim every i in 0..result.count() { result.at(i) == @at(chosen[i]) }
-
-  var rows = Rows {}
-  for row in chosen {
-    if rows.items.size + @row(row).size > max_items { break }
-    rows.push(@row(row))
-  }
-
-  rows
 }
 
 // Replaces each item with the table's entry for it, and sorts each row.

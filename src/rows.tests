@@ -15,11 +15,9 @@ test "rows are copied by range, by choice and onto the end" (
 }
 
 test "a copy that has a limit takes just as many rows as fit" (lists: List<List<u32>>, limit: u8) {
-  (rows, max_items) = (rows_of(lists), limit % 32)
-  fit = rows.starts.count(start => start <= max_items) - 1
-  all = List.filled_by(lists.size, row => u32(row))
-  expect rows.range_within(0, lists.size, max_items) == rows_of(lists[..fit])
-  expect rows.gather_within(all, max_items) == rows_of(lists[..fit])
+  (rows, max_links) = (rows_of(lists), limit % 32)
+  fit = rows.starts.count(start => start <= max_links) - 1
+  expect rows.rows_within(0, lists.size, max_links) == rows_of(lists[..fit])
 }
 
 test "translated rows are sorted" (lists: List<List<u8>>) {

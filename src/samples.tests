@@ -7,7 +7,7 @@ import ./listing { BadLine }
 import ./lists { Spelling }
 import ./numbering { Numbering }
 import ./packing
-import ./rows { Rows }
+import ./rows { RowSupplier, Rows }
 import ./sweep { Collector, Entry, Goal }
 
 pub fn rows_of(given: [List<u32>]) -> Rows {
@@ -18,6 +18,10 @@ pub fn rows_of(given: [List<u32>]) -> Rows {
   }
 
   rows
+}
+
+pub fn all_rows(supplier: any RowSupplier) -> Rows {
+  supplier.rows_within(0, supplier.row_count(), Size.max_items())
 }
 
 pub fn graph_of(given: [List<Article>]) -> Graph { Graph.new(rows_of(given)) }

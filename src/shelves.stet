@@ -3,7 +3,7 @@
 // There's a shelf for each segment of the archive, and a list's *place* is its shelf's number times
 // `lists_per_segment`, plus its position there.
 import ./archive { lists_per_segment }
-import ./rows { Rows, divides, row_in }
+import ./rows { RowSupplier, Rows, divides, row_in }
 
 type LinkSize = Int where 1 <= it <= 4
 
@@ -29,10 +29,10 @@ spec fn link_at(bytes: [u8], at: Int, link_size: LinkSize) -> Int {
     + (if link_size > 3 { Int(bytes.get(at + 3) else 0) << 24 } else { 0 })
 }
 
-pub const max_links = u32.max_value()
+pub const max_shelf_links = u32.max_value()
 
 pub simd fn Shelf.of(rows: Rows, article_count: u32) -> Shelf {
-  proved require rows.is_tidy(), rows.items.size <= max_links
+  proved require rows.is_tidy(), rows.items.size <= max_shelf_links
   proved require every i in 0..rows.count() {
     every link in rows.at(i) { link < article_count }
   }
@@ -82,50 +82,51 @@ pub spec fn Shelves.at(self, i: Int) -> [u32] {
 // The lists are far apart in memory, so each is asked for this many steps before it's needed.
 const lookahead = 12
 
-// Returns the lists from `first` up to `end`, but stops before one that would take it over `limit`
-// links.
-pub simd fn Shelves.range(self, first: Int, end: Int, limit: Size = Size.max_items()) -> Rows {
-  claim result.count() <= end - first, result.items.size <= limit
-  claim result.count() == end - first
-    or result.items.size + @at(first + result.count()).size > limit
-  claim every i in 0..result.count() { result.at(i) == @at(first + i) }
+pub Shelves is RowSupplier {
+  fn row_count(self) -> Size { @count() }
 
-  places = @places[first..end]
-  for place in places { @shelf_at(place).starts.prefetch(place % lists_per_segment) }
+  simd fn rows_within(self, first: Int, end: Int, max_links: Size) -> Rows {
+    claim result.count() == end - first
+      or result.items.size + @at(first + result.count()).size > max_links
+    claim every i in 0..result.count() { result.at(i) == @at(first + i) }
 
-  var sources = List.filled(places.size, 0), starts = List.filled(places.size + 1, 0)
-  for i, place in places {
-    invariant divides(starts[..i + 1], starts[i])
-    invariant every k in 0..i {
-      @is_stored_at(first + k, sources[k], starts[k + 1] - starts[k])
-    }
+    places = @places[first..end]
+    for place in places { @shelf_at(place).starts.prefetch(place % lists_per_segment) }
 
-    shelf = @shelf_at(place)
-    position = place % lists_per_segment
-    sources[i] = Int(shelf.starts[position]) * shelf.link_size
-    starts[i + 1] = starts[i] + (shelf.starts[position + 1] - shelf.starts[position])
-  }
-
-  count = starts.partition_point(start => start <= limit) - 1
-  starts.truncate(count + 1)
-  var items = List.filled(starts[count], u32(0))
-  for i, place in places[..count] {
-    invariant every k in 0..i { row_in(starts, items, k) == @at(first + k) }
-
-    if places.get(i + lookahead) is some(later) {
-      for line in 0..3 {
-        @shelf_at(later).bytes.prefetch(sources[i + lookahead] + 64 * line)
+    var sources = List.filled(places.size, 0), starts = List.filled(places.size + 1, 0)
+    for i, place in places {
+      invariant divides(starts[..i + 1], starts[i])
+      invariant every k in 0..i {
+        @is_stored_at(first + k, sources[k], starts[k + 1] - starts[k])
       }
+
+      shelf = @shelf_at(place)
+      position = place % lists_per_segment
+      sources[i] = Int(shelf.starts[position]) * shelf.link_size
+      starts[i + 1] = starts[i] + (shelf.starts[position + 1] - shelf.starts[position])
     }
 
-    @shelf_at(place).load_row(
-      sources[i],
-      edit items[starts[i]..starts[i + 1]],
-      proof_only(place % lists_per_segment),
-    )
-  }
+    count = starts.partition_point(start => start <= max_links) - 1
+    starts.truncate(count + 1)
+    var items = List.filled(starts[count], u32(0))
+    for i, place in places[..count] {
+      invariant every k in 0..i { row_in(starts, items, k) == @at(first + k) }
 
-  Rows { starts, items }
+      if places.get(i + lookahead) is some(later) {
+        for line in 0..3 {
+          @shelf_at(later).bytes.prefetch(sources[i + lookahead] + 64 * line)
+        }
+      }
+
+      @shelf_at(place).load_row(
+        sources[i],
+        edit items[starts[i]..starts[i + 1]],
+        proof_only(place % lists_per_segment),
+      )
+    }
+
+    Rows { starts, items }
+  }
 }
 
 spec fn Shelves.is_stored_at(self, i: Int, source: Int, size: Int) -> Bool {

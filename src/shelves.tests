@@ -1,4 +1,4 @@
-import ./samples { rows_of }
+import ./samples { all_rows, rows_of }
 
 test "lists come off the shelves as they went on, whatever a link's size" (
   drawn: List<List<u32>>,
@@ -11,5 +11,5 @@ test "lists come off the shelves as they went on, whatever a link's size" (
   chosen = picks.map(pick => Int(pick) % lists.size)
   places = List.filled_by(chosen.size, i => u32(i % 2 * lists_per_segment + chosen[i]))
   found = Shelves { shelves: [shelf, shelf], places }
-  expect found.range(0, found.count()) == rows_of(chosen.map(i => lists[i]))
+  expect all_rows(found) == rows_of(chosen.map(i => lists[i]))
 }
