@@ -1,4 +1,4 @@
-// The archive's format, and looking up links in it. Inside its envelope, an archive has:
+// The archive's format, and how one is put together and opened. Inside its envelope, it has:
 //
 //   4 bytes  the number of articles, little-endian
 //   8 bytes  the number of bits in the lists
@@ -9,7 +9,7 @@
 //   …        the lists (lists.stet), one after another, padded at the end to a whole byte
 //
 // The lists are in the order of the new numbers, and their links are new numbers too.
-part archive_spec, archive_proofs
+part archive_lookup, archive_segment, archive_check, archive_spec, archive_proofs
 
 import parallel
 import ./bits
@@ -176,10 +176,6 @@ pub fn Archive.article_count(self) -> u32 { @front.article_count }
 // Which list is each article's.
 pub type Directory = List<Article>
 
-pub spec fn Front.has_directory(self, directory: Directory) -> Bool {
-  directory.size == @article_count and every article, list in directory { list == @list(article) }
-}
-
 pub fn Front.directory(self) -> Directory {
   claim @has_directory(result)
   claim never panics
@@ -194,137 +190,11 @@ pub inline fn Front.article_of(self, list: Article) -> Article {
   if @renumbering is some(table) { table.original(list) } else { list }
 }
 
-// The answer to a lookup, and the space to work it out in. Use one for many, to save allocations.
-pub type Lookup { chain: List<Head>, reader: lists.Reader, answer: Place }
-  claim @answer.start <= @answer.end <= @reader.end()
-
-pub fn Lookup.new() -> Lookup {
-  Lookup { chain: [], reader: lists.Reader.new(), answer: Place { start: 0, end: 0 } }
-}
-
-// The links that were last looked up, by their original numbers and in ascending order.
-pub fn Lookup.links(self) -> [Article] { @reader.links_at(@answer) }
-
-// Returns a row for each of these lists.
-pub fn Front.look_up_lists(self, window: Window, wanted: [Article]) -> Rows fails Damage {
-  proved require every list in wanted { list < @article_count }
-  claim succeeds == every list in wanted { @links_of(window, list) succeeds }
-  claim if succeeds {
-    result.is_tidy()
-      and result.count() == wanted.size
-      and every i, list in wanted { @gives(window, list, result.at(i)) }
-  }
-
-  claim never panics
-
-  var rows = Rows {}, lookup = Lookup.new()
-  for done, list in wanted {
-    invariant rows.is_tidy(), rows.count() == done
-    invariant every i in 0..done { @gives(window, wanted[i], rows.at(i)) }
-
-    @look_up_list(window, list, edit lookup)
-    rows.push(lookup.links())
-  }
-
-  rows
-}
-
-// Reads one list, by its new number. Nothing is carried over from the lookup before. It fails if a
-// list that it needs is outside the window.
-pub simd fn Front.look_up_list(self, window: Window, list: Article, edit lookup: Lookup)
-    fails Damage {
-  require list < @article_count
-
-  claim succeeds == (@links_of(window, list) succeeds)
-  claim if succeeds { lookup.links() == @links_of(window, list) }
-  claim never panics
-
-  // It reads the article's own list and at most three others, and refuses a longer chain.
-  claim if succeeds { lookup.chain.size <= 4 and @copies_behind(window, list) <= 3 }
-
-  @follow_copies(window, list, edit lookup.chain)
-  lookup.answer = Place { start: 0, end: 0 }
-  place = @read_chain(window, proof_only(list), lookup.chain, edit lookup.reader)
-  proof @copies_are_limited(window, list, max_copies)
-  lookup.answer = place
-  edit links = lookup.reader.links_at(place)
-  @restore(edit links)
-  lists.sort(edit links)
-}
-
 // Replaces new numbers with the original ones.
 inline fn Front.restore(self, edit links: [Article]) {
   claim links == (old links).map(link => @article(link))
 
   if @renumbering is some(table) { table.restore(edit links) }
-}
-
-// Replaces `chain` with the heads of a list, its source, that one's source and so on.
-inline fn Front.follow_copies(self, window: Window, list: Article, edit chain: List<Head>)
-    fails Damage {
-  proved require list < @article_count
-  claim if fails { @links_as_read(window, list, max_copies) fails _ }
-  claim if succeeds { @is_chain(window, list, chain) }
-  claim never panics
-
-  chain.clear()
-  var next = list
-  for copies in 0..max_copies + 1 {
-    invariant chain.size == copies, next <= list, next == list_after(list, chain, copies)
-    invariant @begins_chain(window, list, chain), copies == 0 or chain[copies - 1].distance > 0
-    invariant if @links_as_read(window, list, max_copies) succeeds {
-      copies <= max_copies and @links_as_read(window, next, max_copies - copies) succeeds
-    }
-
-    proof { unfold @links_as_read(window, next, max_copies - copies) }
-    (at, end) = @index.span(next)
-    head = @stream(window).read_head(next, window.cursor(at, end)) else return
-    prove @is_head(window, next, head)
-    chain.push(head)
-    prove @begins_chain(window, list, chain)
-    if head.distance == 0 { return }
-    next -= head.distance
-  }
-
-  fail :malformed
-}
-
-// Reads a chain's lists, from its far end, and returns where the last to be read is.
-inline fn Front.read_chain(
-  self,
-  window: Window,
-  list: ProofOnly<Article>,
-  chain: [Head],
-  edit reader: lists.Reader,
-) -> Place fails Damage {
-  proved require @is_chain(window, list, chain)
-
-  spec links = @links_as_read(window, list, max_copies)
-  claim succeeds == (links succeeds)
-  claim if succeeds {
-    result.start <= result.end == reader.end() and reader.all()[result.start..] == links
-  }
-
-  claim never panics
-
-  reader.clear()
-  var place = Place { start: 0, end: 0 }
-  for k, head in reverse chain {
-    invariant place.start <= place.end == reader.end()
-    invariant if k > 0 and chain[k - 1].distance == 0 {
-      place.start == place.end
-    } else {
-      @links_as_read(window, list_after(list, chain, k), max_copies - k) returns source
-        and reader.all()[place.start..] == source
-    }
-
-    proof @reads_from_source(window, head, max_copies - k)
-    lists.sort(edit reader.links_at(place))
-    reader.read(@stream(window), head, place)
-    place = Place { start: place.end, end: reader.end() }
-  }
-
-  place
 }
 
 inline fn Front.stream(self, window: Window) -> Stream {
@@ -334,178 +204,4 @@ inline fn Front.stream(self, window: Window) -> Stream {
 inline fn Window.cursor(self, at: Size, end: Size) -> Cursor fails Damage {
   if at < @first or end < at or end > @end { fail :malformed }
   Cursor { at: at - @first, end: end - @first }
-}
-
-// Returns the links of each list of a segment, as a lookup would give them, but reads each list
-// only once. Returns none if one has its source in another segment, or there are over `max_links`
-// in all.
-pub simd fn Front.unpack_segment(self, window: Window, segment: Size, max_links: Size) -> Rows?
-    fails Damage {
-  require segment < segment_count(@article_count)
-
-  claim if succeeds and result is some(rows) {
-    @has_segment(window, segment, rows) and rows.items.size <= max_links
-  }
-
-  claim never panics
-
-  // It refuses a list that's more than three copies from one with no source, as a lookup does.
-  claim if succeeds and result is some(rows) {
-    every i in 0..rows.count() { @copies_behind(window, list_in(segment, i)) <= 3 }
-  } by {
-    @copies_are_limited(window, list_in(segment, i), max_copies)
-  }
-
-  first = u32(segment * lists_per_segment)
-  count = min(@article_count - first, lists_per_segment)
-  var rows = try @read_lists(window, first, count, max_links)
-  spec as_read = rows
-  @restore(edit rows.items)
-  prove every i in 0..count { rows.at(i) == as_read.at(i).map(link => @article(link)) }
-  spec restored = rows
-  sort_rows(edit rows)
-  prove every i in 0..count { @gives(window, first + i, rows.at(i)) } by {
-    @order_read_is_ignored(window, u32(first + i), as_read.at(i))
-  }
-
-  rows
-}
-
-// Returns the links of consecutive lists, by their new numbers and in no particular order.
-inline fn Front.read_lists(
-  self,
-  window: Window,
-  first: Article,
-  count: u32,
-  max_links: Size,
-) -> Rows? fails Damage {
-  proved require first + count <= @article_count
-  claim if succeeds and result is some(rows) {
-    rows.is_tidy()
-      and rows.count() == count
-      and rows.items.size <= max_links
-      and every i in 0..count {
-        @links_as_read(window, u32(first + i), max_copies) returns links
-          and is_permutation(rows.at(i), links)
-      }
-  }
-
-  claim never panics
-
-  offsets = @index.offsets(first, count)
-  prove every i in 0..count + 1 { offsets[0] <= offsets[i] }
-  stream = @stream(window)
-  var reader = lists.Reader.new(min((offsets[count] - offsets[0]) / 5, max_links))
-  var starts = List.filled(Int(count) + 1, 0)
-  var copies = List.filled(count, u8(0)), is_sorted = List.filled(count, true)
-  for i in 0..Int(count) {
-    invariant starts.size == count + 1, copies.size == count, is_sorted.size == count
-    invariant divides(starts[..i + 1], reader.end()), reader.end() <= max_links
-    invariant every j in 0..i {
-      @has_read(window, first + j, copies[j], is_sorted[j], row_in(starts, reader.all(), j))
-    }
-
-    list = first + u32(i)
-    var copy_count = u8(0)
-    spec start = reader.end()
-    if stream.read_head(list, window.cursor(offsets[i], offsets[i + 1])) is some(head) {
-      prove @is_head(window, list, head)
-      var place = Place { start: 0, end: 0 }
-      if head.distance > 0 {
-        source = try Size.of(i - head.distance)
-        if copies[source] == max_copies { fail :malformed }
-        prove starts[..i + 1][source] <= starts[..i + 1][source + 1] <= reader.end(),
-          starts[source] >= 0
-        place = Place { start: starts[source], end: starts[source + 1] }
-        spec unsorted = reader.all()
-        if not is_sorted[source] { lists.sort(edit reader.links_at(place)) }
-        proof other_rows_stay(starts, i, unsorted, reader.all(), source)
-        (copy_count, is_sorted[source]) = (copies[source] + 1, true)
-        prove @has_read(
-          window,
-          first + source,
-          copies[source],
-          true,
-          reader.all()[place.start..place.end],
-        )
-        prove every j in 0..i {
-          @has_read(window, first + j, copies[j], is_sorted[j], row_in(starts, reader.all(), j))
-        }
-      }
-
-      proof @reads_from_source(window, head, copy_count)
-      spec earlier = reader.all()
-      reader.read(stream, head, place)
-      proof other_rows_stay(starts, i, earlier, reader.all(), i)
-      if reader.end() > max_links { return none }
-    } else {
-      proof { unfold @links_as_read(window, list, 0) }
-    }
-
-    prove @has_read(window, list, copy_count, false, reader.all()[start..])
-    prove every j in 0..i {
-      @has_read(window, first + j, copies[j], is_sorted[j], row_in(starts, reader.all(), j))
-    }
-
-    (starts[i + 1], copies[i], is_sorted[i]) = (reader.end(), copy_count, false)
-  }
-
-  prove every i in 0..count {
-    @links_as_read(window, u32(first + i), max_copies) returns links
-      and is_permutation(row_in(starts, reader.all(), i), links)
-  } by {
-    @more_copies_change_nothing(window, u32(first + i), copies[i], max_copies)
-  }
-
-  Rows { starts, items: reader.finish() }
-}
-
-inline fn sort_rows(edit rows: Rows) fails Damage {
-  proved require rows.is_tidy()
-  claim rows.starts == old rows.starts, rows.items.size == old rows.items.size
-  claim if succeeds {
-    every i in 0..rows.count() {
-      lists.in_order((old rows).at(i)) returns sorted and rows.at(i) == sorted
-    }
-  }
-
-  claim never panics
-
-  for done in 0..rows.count() {
-    invariant every i in done..rows.count() { rows.at(i) == (old rows).at(i) }
-
-    lists.sort(edit rows.row(done))
-  }
-}
-
-// Whether unpacking gives exactly this graph. A lookup is proved to give the same, so none is run.
-pub fn Archive.holds(self, graph: Graph) -> Bool {
-  claim if result { @is_of(graph) }
-
-  if @article_count() != graph.article_count() { return false }
-  verdicts = parallel.filled_by(segment_count(@article_count()), k => @holds_segment(graph, k))
-  if verdicts.has(false) { return false }
-  prove every article in 0..graph.article_count() { @says(article, graph.lists.at(article)) } by {
-    prove verdicts[@front.list(article) / lists_per_segment]
-  }
-
-  true
-}
-
-fn Archive.holds_segment(self, graph: Graph, segment: Size) -> Bool {
-  require segment < segment_count(@article_count())
-
-  claim if result {
-    every list in 0..@article_count() {
-      if list / lists_per_segment == segment {
-        @front.gives(@lists, list, graph.lists.at(@front.article(u32(list))))
-      }
-    }
-  }
-
-  unpacked =
-    (@front.unpack_segment(@lists, segment, graph.link_count()) catch _ { none }) else return false
-  first = segment * lists_per_segment
-  articles = List.filled_by(unpacked.count(), i => @front.article_of(u32(first + i)))
-  unpacked == graph.lists.gather(articles)
 }

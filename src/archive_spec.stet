@@ -1,4 +1,4 @@
-// What an archive's lists mean, said plainly, for the claims in archive.stet. None of this is run.
+// What an archive's lists mean, said plainly, for its module's claims. None of this is run.
 part of archive
 
 // Whose a list is.
@@ -13,6 +13,10 @@ pub spec fn Front.list(self, article: Int) -> Int {
   }
 
   if @renumbering is some(table) { table.number(article) } else { article }
+}
+
+pub spec fn Front.has_directory(self, directory: Directory) -> Bool {
+  directory.size == @article_count and every article, list in directory { list == @list(article) }
 }
 
 // Whether an article has just these links. This is what every answer is proved to satisfy.
