@@ -8,7 +8,7 @@ import io
 import ./archive { Front, Window, lists_per_segment, segment_count }
 import ./envelope
 import ./graph { Article }
-import ./pieces { Receipt, Source, Unusual }
+import ./pieces { Receipt, PieceReader, Unusual }
 import ./ranked_set { RankedSet, members_below }
 import ./shelves { Shelf, Shelves }
 import ./sweep { Collector, first_list, first_segment, share_count, share_start }
@@ -42,7 +42,7 @@ pub fn unpack(path: Path) -> Shelves? {
   claim never uses files except [files.read]
   claim never panics
 
-  with_source(path, (source, front) => unpack_from(source, front))
+  with_reader(path, (reader, front) => unpack_from(reader, front))
 }
 
 // Returns the links of these articles, in this order.
@@ -59,7 +59,7 @@ pub fn look_up(path: Path, articles: [Int]) -> Shelves? {
   claim never uses files except [files.read]
   claim never panics
 
-  with_source(path, (source, front) => look_up_in(source, front, articles))
+  with_reader(path, (reader, front) => look_up_in(reader, front, articles))
 }
 
 // Gives every list to the collector that `start` makes for the archive's number of articles.
@@ -79,7 +79,7 @@ pub fn collect<C: Collector, E>(path: Path, start: pure fn(u32) -> C fails E) ->
 
   claim never uses files except [files.read]
 
-  with_source(path, (source, front) => collect_from(source, front, start(front.article_count)))
+  with_reader(path, (reader, front) => collect_from(reader, front, start(front.article_count)))
 }
 
 // Returns the bytes for `archive.open`. A file whose header or size is wrong may be of any length,
@@ -96,14 +96,14 @@ pub fn read_whole(path: Path) -> List<u8> {
   if input.size() is none { input.read_all() } else { file.read_all() }
 }
 
-inline fn with_source<R: Owned, E>(path: Path, use: fn(Source, Front) -> R fails E) -> R? {
+inline fn with_reader<R: Owned, E>(path: Path, use: fn(PieceReader, Front) -> R fails E) -> R? {
   {
     // A pipe can only be read once.
     if io.stat(path)?.kind != :file { return none }
     file = io.open(path)
     file.fail_if_changed(() => {
-      source = Source.new(file)
-      use(source, source.front())
+      reader = PieceReader.new(file)
+      use(reader, reader.front())
     })
   } catch _ {
     none
@@ -122,38 +122,38 @@ const max_segment_links = 1 << 22
 
 // Lists that would take far more memory than their archive are left to be looked up in turn. So a
 // segment may have two links for each of its own bytes, and this many more.
-fn spare_links(source: Source, front: Front) -> Int {
+fn spare_links(reader: PieceReader, front: Front) -> Int {
   require front.article_count > 0
 
-  (2 * source.lists_size() + (1 << 20)) / segment_count(front.article_count)
+  (2 * reader.lists_size() + (1 << 20)) / segment_count(front.article_count)
 }
 
-spec fn is_allowed(source: Source, front: Front, segment: Int, link_count: Int) -> Bool {
+spec fn is_allowed(reader: PieceReader, front: Front, segment: Int, link_count: Int) -> Bool {
   opaque
 
-  own_bytes = source.edge(front, segment + 1) - source.edge(front, segment)
-  front.article_count > 0 and link_count <= 2 * own_bytes + spare_links(source, front)
+  own_bytes = reader.edge(front, segment + 1) - reader.edge(front, segment)
+  front.article_count > 0 and link_count <= 2 * own_bytes + spare_links(reader, front)
 }
 
-proof fn allowances_add_up(source: Source, front: Front, found: [Shelf], count: Int) {
+proof fn allowances_add_up(reader: PieceReader, front: Front, found: [Shelf], count: Int) {
   require 0 <= count <= found.size, front.article_count > 0
-  require every k in 0..found.size { is_allowed(source, front, k, found[k].rows.items.size) }
+  require every k in 0..found.size { is_allowed(reader, front, k, found[k].rows.items.size) }
 
   claim found[..count].sum(shelf => shelf.rows.items.size)
-    <= 2 * source.edge(front, count) + count * spare_links(source, front)
+    <= 2 * reader.edge(front, count) + count * spare_links(reader, front)
 
-  if count > 0 { allowances_add_up(source, front, found, count - 1) }
+  if count > 0 { allowances_add_up(reader, front, found, count - 1) }
 }
 
-fn unpack_from(source: Source, front: Front) -> Shelves {
-  claim if succeeds { result.link_count() <= 4 * source.lists_size() + (1 << 20) }
+fn unpack_from(reader: PieceReader, front: Front) -> Shelves {
+  claim if succeeds { result.link_count() <= 4 * reader.lists_size() + (1 << 20) }
   claim if succeeds { result.count() == front.article_count }
   claim if succeeds {
     every shelf in result.shelves { shelf.rows.items.size <= max_segment_links }
   }
 
   claim every sealed: List<u8> {
-    if succeeds and source.is_of(sealed) and source.has_front(front, sealed) {
+    if succeeds and reader.is_of(sealed) and reader.has_front(front, sealed) {
       envelope.is_intact(sealed)
         and result.count() == archive.open(sealed).article_count()
         and every article in 0..result.count() {
@@ -161,37 +161,37 @@ fn unpack_from(source: Source, front: Front) -> Shelves {
         }
     }
   } by {
-    source.opens_whole(front, sealed)
+    reader.opens_whole(front, sealed)
   }
 
   claim never panics
 
   // A few articles with very long lists are better shared among the cores one by one.
   if segment_count(front.article_count) < 3 and front.stream_bits > 1 << 20 { fail Unusual {} }
-  parts = cores.map(segments_of(front), segment => unpack_segment(source, front, segment))
+  parts = cores.map(segments_of(front), segment => unpack_segment(reader, front, segment))
   prove every k in 0..parts.size {
     parts[k].1.rows.items.size <= max_segment_links
-      and is_allowed(source, front, k, parts[k].1.rows.items.size)
+      and is_allowed(reader, front, k, parts[k].1.rows.items.size)
   }
 
   prove every sealed: List<u8> {
-    if source.is_of(sealed) {
+    if reader.is_of(sealed) {
       every k in 0..parts.size {
         parts[k].0.is_from(sealed)
-          and front.has_segment(source.lists_in(front, sealed), k, parts[k].1.rows)
+          and front.has_segment(reader.lists_in(front, sealed), k, parts[k].1.rows)
       }
     }
   }
 
-  found = Shelves { shelves: source.confirmed(parts), places: front.directory() }
+  found = Shelves { shelves: reader.confirmed(parts), places: front.directory() }
   proof if front.article_count > 0 {
-    allowances_add_up(source, front, found.shelves, found.shelves.size)
+    allowances_add_up(reader, front, found.shelves, found.shelves.size)
   }
 
   prove every sealed: List<u8> {
-    if source.is_of(sealed) {
+    if reader.is_of(sealed) {
       every article in 0..found.count() {
-        front.gives(source.lists_in(front, sealed), front.list(article), found.at(article))
+        front.gives(reader.lists_in(front, sealed), front.list(article), found.at(article))
       }
     }
   }
@@ -199,46 +199,46 @@ fn unpack_from(source: Source, front: Front) -> Shelves {
   found
 }
 
-fn unpack_segment(source: Source, front: Front, segment: Size) -> (Receipt, Shelf) {
+fn unpack_segment(reader: PieceReader, front: Front, segment: Size) -> (Receipt, Shelf) {
   require segment < segment_count(front.article_count)
 
   claim if succeeds {
     result.1.rows.items.size <= max_segment_links
-      and is_allowed(source, front, segment, result.1.rows.items.size)
+      and is_allowed(reader, front, segment, result.1.rows.items.size)
   }
 
   claim every sealed: List<u8> {
-    if succeeds and source.is_of(sealed) {
+    if succeeds and reader.is_of(sealed) {
       result.0.is_from(sealed)
-        and front.has_segment(source.lists_in(front, sealed), segment, result.1.rows)
+        and front.has_segment(reader.lists_in(front, sealed), segment, result.1.rows)
     }
   }
 
   claim never panics
 
-  piece = source.read_segment(front, segment)
-  max_links = min(2 * piece.size() + spare_links(source, front), max_segment_links)
+  piece = reader.read_segment(front, segment)
+  max_links = min(2 * piece.size() + spare_links(reader, front), max_segment_links)
   rows = front.unpack_segment(piece.window(), segment, max_links) else fail Unusual {}
   prove every sealed: List<u8> {
-    if source.is_of(sealed) {
-      front.has_segment(source.lists_in(front, sealed), segment, rows)
+    if reader.is_of(sealed) {
+      front.has_segment(reader.lists_in(front, sealed), segment, rows)
     }
   } by {
-    front.windows_agree(piece.window(), source.lists_in(front, sealed))
+    front.windows_agree(piece.window(), reader.lists_in(front, sealed))
   }
 
   (piece.receipt, Shelf.of(rows, front.article_count))
 }
 
-fn look_up_in(source: Source, front: Front, articles: [Int]) -> Shelves {
+fn look_up_in(reader: PieceReader, front: Front, articles: [Int]) -> Shelves {
   claim if succeeds { result.count() == articles.size }
   claim every sealed: List<u8> {
-    if succeeds and source.is_of(sealed) and source.has_front(front, sealed) {
+    if succeeds and reader.is_of(sealed) and reader.has_front(front, sealed) {
       envelope.is_intact(sealed)
         and every i, article in articles { archive.open(sealed).says(article, result.at(i)) }
     }
   } by {
-    source.opens_whole(front, sealed)
+    reader.opens_whole(front, sealed)
   }
 
   claim never panics
@@ -246,10 +246,10 @@ fn look_up_in(source: Source, front: Front, articles: [Int]) -> Shelves {
   if not articles.all(article => 0 <= article < front.article_count) { fail Unusual {} }
   asked = articles.map(article => u32(article))
   wanted = RankedSet.of(asked, front.article_count)
-  in_order(look_up_segments(source, front, wanted), front, wanted, asked)
+  in_order(look_up_segments(reader, front, wanted), front, wanted, asked)
 }
 
-fn look_up_segments(source: Source, front: Front, wanted: RankedSet) -> List<Found> {
+fn look_up_segments(reader: PieceReader, front: Front, wanted: RankedSet) -> List<Found> {
   proved require wanted.article_count == front.article_count
   proved require every article in wanted.members { article < front.article_count }
   claim if succeeds {
@@ -258,25 +258,25 @@ fn look_up_segments(source: Source, front: Front, wanted: RankedSet) -> List<Fou
   }
 
   claim every sealed: List<u8> {
-    if succeeds and source.is_of(sealed) {
+    if succeeds and reader.is_of(sealed) {
       envelope.is_intact(sealed)
-        and result.all(part => part.is_right(front, source.lists_in(front, sealed)))
+        and result.all(part => part.is_right(front, reader.lists_in(front, sealed)))
     }
   }
 
   claim never panics
 
-  parts = cores.map(segments_of(front), segment => look_up_segment(source, front, segment, wanted))
+  parts = cores.map(segments_of(front), segment => look_up_segment(reader, front, segment, wanted))
   prove every k in 0..parts.size { parts[k].1.has_wanted(front, k, wanted) }
   prove every sealed: List<u8> {
-    if source.is_of(sealed) {
+    if reader.is_of(sealed) {
       every k in 0..parts.size {
-        parts[k].0.is_from(sealed) and parts[k].1.is_right(front, source.lists_in(front, sealed))
+        parts[k].0.is_from(sealed) and parts[k].1.is_right(front, reader.lists_in(front, sealed))
       }
     }
   }
 
-  source.confirmed(parts)
+  reader.confirmed(parts)
 }
 
 fn in_order(
@@ -325,7 +325,7 @@ spec fn Found.is_right(self, front: Front, window: Window) -> Bool {
 }
 
 fn look_up_segment(
-  source: Source,
+  reader: PieceReader,
   front: Front,
   segment: Size,
   wanted: RankedSet,
@@ -336,27 +336,27 @@ fn look_up_segment(
 
   claim if succeeds { result.1.has_wanted(front, segment, wanted) }
   claim every sealed: List<u8> {
-    if succeeds and source.is_of(sealed) {
-      result.0.is_from(sealed) and result.1.is_right(front, source.lists_in(front, sealed))
+    if succeeds and reader.is_of(sealed) {
+      result.0.is_from(sealed) and result.1.is_right(front, reader.lists_in(front, sealed))
     }
   }
 
   claim never panics
 
-  piece = source.read_segment(front, segment)
+  piece = reader.read_segment(front, segment)
   lists = lists_wanted(front, segment, wanted)
   rows = front.look_up_lists(piece.window(), lists)
   if rows.items.size > shelves.max_shelf_links { fail Unusual {} }
   articles = lists.map(list => front.article_of(list))
   proof front.lists_are_one_to_one()
   prove every sealed: List<u8> {
-    if source.is_of(sealed) {
+    if reader.is_of(sealed) {
       every i, list in lists {
-        front.gives(source.lists_in(front, sealed), list, rows.at(i))
+        front.gives(reader.lists_in(front, sealed), list, rows.at(i))
       }
     }
   } by {
-    front.windows_agree(piece.window(), source.lists_in(front, sealed))
+    front.windows_agree(piece.window(), reader.lists_in(front, sealed))
   }
 
   (piece.receipt, Found { articles, shelf: Shelf.of(rows, front.article_count) })
@@ -450,38 +450,38 @@ fn shelves_of(take found: List<Found>) -> List<Shelf> {
   kept
 }
 
-fn collect_from<C: Collector>(source: Source, front: Front, empty: C) -> C {
+fn collect_from<C: Collector>(reader: PieceReader, front: Front, empty: C) -> C {
   proved require sweep.is_new(empty, front.article_count)
   claim if succeeds { result.goal() == empty.goal() }
   claim every sealed: List<u8> {
-    if succeeds and source.is_of(sealed) and source.has_front(front, sealed) {
+    if succeeds and reader.is_of(sealed) and reader.has_front(front, sealed) {
       envelope.is_intact(sealed)
         and sweep.is_all_of(result.seen(), archive.open(sealed))
         and archive.open(sealed).article_count() == front.article_count
     }
   } by {
-    source.opens_whole(front, sealed)
+    reader.opens_whole(front, sealed)
   }
 
   claim never panics
 
-  shares = cores.map(List.filled_by(share_count, k => k), k => read_share(source, front, k, empty))
+  shares = cores.map(List.filled_by(share_count, k => k), k => read_share(reader, front, k, empty))
 
   // Each collector has been given as many lists as its share has.
   prove every k in 0..share_count { sweep.fits_share(shares[k].1, front, empty.goal(), k) }
 
   // They're the file's own lists, and the receipts are the file's too.
   prove every sealed: List<u8> {
-    if source.is_of(sealed) {
+    if reader.is_of(sealed) {
       every k in 0..share_count {
         shares[k].0.all(receipt => receipt.is_from(sealed))
-          and sweep.is_share(shares[k].1.seen(), front, source.lists_in(front, sealed), k)
+          and sweep.is_share(shares[k].1.seen(), front, reader.lists_in(front, sealed), k)
       }
     }
   }
 
   spec as_read = shares
-  collectors = source.confirmed_groups(shares)
+  collectors = reader.confirmed_groups(shares)
 
   // Confirming the receipts leaves the collectors as they were.
   prove every k in 0..share_count {
@@ -493,7 +493,7 @@ fn collect_from<C: Collector>(source: Source, front: Front, empty: C) -> C {
 }
 
 fn read_share<C: Collector>(
-  source: Source,
+  reader: PieceReader,
   front: Front,
   share: Int,
   empty: C,
@@ -502,9 +502,9 @@ fn read_share<C: Collector>(
   claim if succeeds { sweep.fits_share(result.1, front, empty.goal(), share) }
 
   claim every sealed: List<u8> {
-    if succeeds and source.is_of(sealed) {
+    if succeeds and reader.is_of(sealed) {
       result.0.all(receipt => receipt.is_from(sealed))
-        and sweep.is_share(result.1.seen(), front, source.lists_in(front, sealed), share)
+        and sweep.is_share(result.1.seen(), front, reader.lists_in(front, sealed), share)
     }
   }
 
@@ -517,27 +517,27 @@ fn read_share<C: Collector>(
 
     invariant collector.goal() == empty.goal(), collector.seen().size == reached - start
     invariant every sealed: List<u8> {
-      if source.is_of(sealed) {
+      if reader.is_of(sealed) {
         receipts.all(receipt => receipt.is_from(sealed))
           and sweep.are_lists(
             collector.seen(),
             front,
-            source.lists_in(front, sealed),
+            reader.lists_in(front, sealed),
             start,
             reached,
           )
       }
     }
 
-    piece = source.read_segment(front, segment)
+    piece = reader.read_segment(front, segment)
     sweep.read_segment(front, piece.window(), segment, edit collector)
     spec added = collector.seen()[reached - start..]
     prove every sealed: List<u8> {
-      if source.is_of(sealed) {
-        sweep.is_segment(added, front, source.lists_in(front, sealed), segment)
+      if reader.is_of(sealed) {
+        sweep.is_segment(added, front, reader.lists_in(front, sealed), segment)
       }
     } by {
-      front.windows_agree(piece.window(), source.lists_in(front, sealed))
+      front.windows_agree(piece.window(), reader.lists_in(front, sealed))
     }
 
     receipts.push(piece.receipt)

@@ -93,8 +93,8 @@ fn generate(to: Path?, recipe: Recipe) {
 fn pack(from: Path?, to: Path) {
   // What's saved is an archive of the graph that was read from the user's listing.
   claim before io.save(_, saved, _) {
-    any listing_file.read(source) returned graph {
-      source == from and archive.open(saved) returns opened and opened.is_of(graph)
+    any listing_file.read(path) returned graph {
+      path == from and archive.open(saved) returns opened and opened.is_of(graph)
     }
   }
 

@@ -1,4 +1,5 @@
-// Reads an archive's file in pieces, and shows from their digests that all of it is intact.
+// Reads an archive's file in *pieces*, each of which has the bytes of one segment's lists, and
+// shows from their digests that all of it is intact.
 //
 // Its claims hold for any bytes, `sealed`, that agree with every read of the file.
 import io
@@ -10,16 +11,16 @@ import ./envelope { Digest, checksum_size, header_size }
 pub data Unusual {}
 
 // `start` is the envelope's header and the archive's front, and the lists come after it.
-pub type Source { file: read io.File, size: Size, start: List<u8> }
+pub type PieceReader { file: read io.File, size: Size, start: List<u8> }
   where header_size <= start.size <= size - checksum_size
 
-pub inline fn Source.lists_size(self) -> Size { @size - checksum_size - @start.size }
+pub inline fn PieceReader.lists_size(self) -> Size { @size - checksum_size - @start.size }
 
-pub spec fn Source.is_of(self, sealed: [u8]) -> Bool {
+pub spec fn PieceReader.is_of(self, sealed: [u8]) -> Bool {
   io.holds(@file.name, sealed) and @is_start_of(sealed)
 }
 
-spec fn Source.is_start_of(self, sealed: [u8]) -> Bool {
+spec fn PieceReader.is_start_of(self, sealed: [u8]) -> Bool {
   @size == sealed.size
     and is_part(@start, sealed, 0)
     and archive.front_size(
@@ -34,7 +35,7 @@ spec fn is_part(part: [u8], whole: [u8], at: Int) -> Bool {
 
 const max_head_size = header_size + archive.max_layout_size
 
-pub fn Source.new(file: read io.File) -> Source {
+pub fn PieceReader.new(file: read io.File) -> PieceReader {
   claim if succeeds { result.file.name == file.name }
   claim every sealed: List<u8> {
     if succeeds and io.holds(file.name, sealed) { result.is_of(sealed) }
@@ -46,7 +47,7 @@ pub fn Source.new(file: read io.File) -> Source {
   head = read_part(file, 0, min(size - checksum_size, max_head_size))
   start_size = header_size + archive.front_size(head[header_size..])
   if start_size > size - checksum_size { fail Unusual {} }
-  Source { file, size, start: read_part(file, 0, start_size) }
+  PieceReader { file, size, start: read_part(file, 0, start_size) }
 }
 
 fn read_part(file: io.File, at: Int, size: Int) -> List<u8> {
@@ -60,7 +61,7 @@ fn read_part(file: io.File, at: Int, size: Int) -> List<u8> {
   file.read_exact(at, size) else fail Unusual {}
 }
 
-pub fn Source.front(self) -> Front {
+pub fn PieceReader.front(self) -> Front {
   claim every sealed: List<u8> {
     if succeeds and @is_start_of(sealed) { @has_front(result, sealed) }
   }
@@ -70,7 +71,7 @@ pub fn Source.front(self) -> Front {
   front
 }
 
-pub spec fn Source.has_front(self, front: Front, sealed: [u8]) -> Bool {
+pub spec fn PieceReader.has_front(self, front: Front, sealed: [u8]) -> Bool {
   @is_start_of(sealed)
     and @lists_size() == bits.bytes_for(front.stream_bits)
     and Front.read(@start[header_size..]) returns found
@@ -78,13 +79,13 @@ pub spec fn Source.has_front(self, front: Front, sealed: [u8]) -> Bool {
 }
 
 // All the lists of the file.
-pub spec fn Source.lists_in(self, front: Front, sealed: [u8]) -> Window {
+pub spec fn PieceReader.lists_in(self, front: Front, sealed: [u8]) -> Window {
   bytes = if sealed.size == @size { sealed[@start.size..@size - checksum_size] } else { [] }
   Window { bytes, first: 0, end: front.stream_bits }
 }
 
 // Opening the file whole gives the same front and the same lists.
-pub proof fn Source.opens_whole(self, front: Front, sealed: [u8]) {
+pub proof fn PieceReader.opens_whole(self, front: Front, sealed: [u8]) {
   claim if @has_front(front, sealed) and envelope.is_intact(sealed) {
     identical(archive.open(sealed).front, front)
       and archive.open(sealed).lists == @lists_in(front, sealed)
@@ -119,14 +120,14 @@ pub fn Piece.window(self) -> Window { Window { bytes: @bytes, first: @first, end
 const overlap = 8
 
 // The byte of the lists in which a segment begins. One past the last begins where they end.
-pub spec fn Source.edge(self, front: Front, segment: Int) -> Int {
+pub spec fn PieceReader.edge(self, front: Front, segment: Int) -> Int {
   claim result >= 0
 
   if not (0 <= segment < segment_count(front.article_count)) { return @lists_size() }
   (front.segment_start(segment) catch _ { 0 }) / 8
 }
 
-pub fn Source.read_segment(self, front: Front, segment: Size) -> Piece {
+pub fn PieceReader.read_segment(self, front: Front, segment: Size) -> Piece {
   require segment < segment_count(front.article_count)
 
   claim if succeeds {
@@ -166,7 +167,7 @@ pub fn Source.read_segment(self, front: Front, segment: Size) -> Piece {
 }
 
 // Returns what was made of each piece, if their receipts show that the whole archive is intact.
-pub fn Source.confirmed<R: Owned>(self, take pieces: List<(Receipt, R)>) -> List<R> {
+pub fn PieceReader.confirmed<R: Owned>(self, take pieces: List<(Receipt, R)>) -> List<R> {
   claim if succeeds {
     result.size == pieces.size and every k, piece in pieces { identical(result[k], piece.1) }
   }
@@ -201,7 +202,10 @@ pub fn Source.confirmed<R: Owned>(self, take pieces: List<(Receipt, R)>) -> List
 }
 
 // The same, where each result was made of several pieces in a row.
-pub fn Source.confirmed_groups<R: Owned>(self, take groups: List<(List<Receipt>, R)>) -> List<R> {
+pub fn PieceReader.confirmed_groups<R: Owned>(
+  self,
+  take groups: List<(List<Receipt>, R)>,
+) -> List<R> {
   claim if succeeds {
     result.size == groups.size and every k, group in groups { identical(result[k], group.1) }
   }
