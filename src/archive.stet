@@ -97,7 +97,7 @@ pub fn open(sealed: [u8]) -> Archive fails Damage {
   claim if succeeds { envelope.is_intact(sealed) }
   claim never panics
 
-  // It goes about it as archive_file does, so that the two can be proved to agree.
+  // It goes about it as pieces.stet does, so that the two can be proved to agree.
   contents = envelope.open(sealed)
   size = front_size(contents.first_items(max_layout_size))
   if size > contents.size { fail :malformed }

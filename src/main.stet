@@ -18,6 +18,7 @@ import ./listing_writer
 import ./popularity { Popularity, Score }
 import ./report
 import ./rows { RowSupplier }
+import ./shortcut
 import ./sweep { Collector }
 
 // Shrinks an encyclopaedia's links into an archive in which they can still be looked up.
@@ -123,7 +124,7 @@ fn has_contents(path: Path) -> Bool {
 
 fn unpack(from: Path, to: Path?) {
   protect(from, to else stdout)
-  if archive_file.unpack(from) is some(found) { return write_listing(to, found) }
+  if shortcut.unpack(from) is some(found) { return write_listing(to, found) }
 
   // The shortcut gave up, so the archive is either damaged or better read an article at a time.
   sealed = archive_file.read_whole(from)
@@ -143,13 +144,13 @@ fn articles_named(from: Path, take operands: Articles) -> List<Int> {
 // Prints nothing unless every article can be looked up.
 fn print_links(from: Path, articles: [Int]) {
   // Whichever way the archive is read, it's asked for the articles named, in the order named.
-  claim before archive_file.look_up(_, asked) { asked == articles }
+  claim before shortcut.look_up(_, asked) { asked == articles }
   claim before Finder.answers(_, asked) {
     asked.size == articles.size and every i, article in articles { asked[i] == article }
   }
 
   protect(from, stdout)
-  if archive_file.look_up(from, articles) is some(found) { return print_lines(articles, found) }
+  if shortcut.look_up(from, articles) is some(found) { return print_lines(articles, found) }
 
   sealed = archive_file.read_whole(from)
   opened = archive.open(sealed)
@@ -199,7 +200,7 @@ fn collect<C: Collector, E>(from: Path, start: pure fn(u32) -> C fails E) -> C {
 
   claim never uses files except [files.read]
 
-  if archive_file.collect(from, start) is some(collector) { return collector }
+  if shortcut.collect(from, start) is some(collector) { return collector }
 
   sealed = archive_file.read_whole(from)
   opened = archive.open(sealed)
