@@ -1,4 +1,7 @@
 // The shortcut for `unpack`, which unpacks every segment and holds all the links.
+//
+// It also gives up on a sound archive that's past the limits in unpack_limits.stet, or in which a
+// list's source is in another segment.
 part of shortcut
 
 // Returns every article's links.
@@ -33,34 +36,6 @@ pub fn unpack(path: Path) -> Shelves? {
   with_reader(path, (reader, front) => unpack_from(reader, front))
 }
 
-// Lists that are long enough to come to more than this are about as quick to look up in turn.
-const max_segment_links = 1 << 22
-
-// Lists that would take far more memory than their archive are left to be looked up in turn. So a
-// segment may have two links for each of its own bytes, and this many more.
-fn spare_links(reader: PieceReader, front: Front) -> Int {
-  require front.article_count > 0
-
-  (2 * reader.lists_size() + (1 << 20)) / segment_count(front.article_count)
-}
-
-spec fn is_allowed(reader: PieceReader, front: Front, segment: Int, link_count: Int) -> Bool {
-  opaque
-
-  own_bytes = reader.edge(front, segment + 1) - reader.edge(front, segment)
-  front.article_count > 0 and link_count <= 2 * own_bytes + spare_links(reader, front)
-}
-
-proof fn allowances_add_up(reader: PieceReader, front: Front, found: [Shelf], count: Int) {
-  require 0 <= count <= found.size, front.article_count > 0
-  require every k in 0..found.size { is_allowed(reader, front, k, found[k].rows.items.size) }
-
-  claim found[..count].sum(shelf => shelf.rows.items.size)
-    <= 2 * reader.edge(front, count) + count * spare_links(reader, front)
-
-  if count > 0 { allowances_add_up(reader, front, found, count - 1) }
-}
-
 fn unpack_from(reader: PieceReader, front: Front) -> Shelves {
   claim if succeeds { result.link_count() <= 4 * reader.lists_size() + (1 << 20) }
   claim if succeeds { result.count() == front.article_count }
@@ -82,8 +57,7 @@ fn unpack_from(reader: PieceReader, front: Front) -> Shelves {
 
   claim never panics
 
-  // A few articles with very long lists are better shared among the cores one by one.
-  if segment_count(front.article_count) < 3 and front.stream_bits > 1 << 20 { fail Unusual {} }
+  if unpack_limits.would_leave_cores_idle(front) { fail Unusual {} }
   parts = cores.map(segments_of(front), segment => unpack_segment(reader, front, segment))
   prove every k in 0..parts.size {
     parts[k].1.rows.items.size <= max_segment_links
@@ -133,7 +107,7 @@ fn unpack_segment(reader: PieceReader, front: Front, segment: Size) -> (Receipt,
   claim never panics
 
   piece = reader.read_segment(front, segment)
-  max_links = min(2 * piece.size() + spare_links(reader, front), max_segment_links)
+  max_links = unpack_limits.allowance(front, piece.size(), reader.lists_size())
   rows = front.unpack_segment(piece.window(), segment, max_links) else fail Unusual {}
   prove every sealed: List<u8> {
     if reader.is_of(sealed) {
