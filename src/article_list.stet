@@ -3,8 +3,7 @@
 // Whether they exist is left to the commands, since only the archive can say.
 import cli
 import io
-import ./line_reader { LineReader }
-import ./listing { BadLine, Mistake, space_or_tab }
+import ./line_reader { LineReader, space_or_tab }
 
 // What a command line may have in an article's place.
 pub type Operand = number(Int) | out_of_range | dash
@@ -44,6 +43,18 @@ pub fn of_operands(operands: [Operand]) -> List<Int> fails cli.Error {
 
 fn is_decimal(word: [u8]) -> Bool { not word.is_empty() and word.all(byte => byte.is_digit()) }
 
+// What's wrong with a line of a list.
+pub table ListMistake | message: LogLine {
+  not_an_article      | "each line has to be one article's number, in digits"
+  too_large           | "no article has so large a number"
+}
+
+pub data BadListLine { line_number: Int, mistake: ListMistake }
+
+BadListLine is Shown {
+  fn text(self) -> LogLine { "line {@line_number}: {@mistake.message}" }
+}
+
 const allowed_bytes = ascii_set("0123456789 \t\r\n")
 
 // Reads a number from each line that isn't blank.
@@ -52,7 +63,7 @@ pub fn read(take input: io.Reader) -> List<Int> {
   while reader.next_lines(1) is some(text) {
     for line in text.lines() {
       line_number += 1
-      found = parse_line(line) catch mistake { fail BadLine { line_number, mistake } }
+      found = parse_line(line) catch mistake { fail BadListLine { line_number, mistake } }
       if found is some(article) { articles.push(article) }
     }
   }
@@ -61,7 +72,7 @@ pub fn read(take input: io.Reader) -> List<Int> {
 }
 
 // Returns none for a blank line.
-fn parse_line(line: [u8]) -> Int? fails Mistake {
+fn parse_line(line: [u8]) -> Int? fails ListMistake {
   // Only a blank line is skipped, and digits give just the number that they spell, or a refusal.
   spec bare = line.trim_chars(space_or_tab)
   claim succeeds

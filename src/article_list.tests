@@ -27,7 +27,7 @@ test "spacing makes no difference to a list, and a bad line's number counts blan
   articles = lines.filter_map(line => line.article).map(article => Int(article))
   expect read_text(text) == articles
   expect read_text(text + "7") == articles + [7]
-  expect read_text(text + "x\n7\n") fails BadLine { line_number, .. }
+  expect read_text(text + "x\n7\n") fails BadListLine { line_number, .. }
     and line_number == lines.size + 1
 }
 
@@ -56,11 +56,11 @@ test "a line with anything but one number in digits is refused" {
     "99999999999999999999x",
   )
 
-  expect read_text("0\n{line}\n") fails BadLine { line_number: 2, mistake: :not_an_article }
+  expect read_text("0\n{line}\n") fails BadListLine { line_number: 2, mistake: :not_an_article }
 }
 
 test "a line that isn't UTF-8 is refused like any other" {
-  expect read_text([0xff]) fails BadLine { line_number: 1, mistake: :not_an_article }
+  expect read_text([0xff]) fails BadListLine { line_number: 1, mistake: :not_an_article }
 }
 
 test "a number is never wrapped, and its leading zeros count for nothing" {
@@ -68,7 +68,7 @@ test "a number is never wrapped, and its leading zeros count for nothing" {
   expect read_text("{"0".repeat(100_000)}7") == [7]
   expect read_text(
     each("9223372036854775808", "18446744073709551617", "9".repeat(100_000))
-  ) fails BadLine { line_number: 1, mistake: :too_large }
+  ) fails BadListLine { line_number: 1, mistake: :too_large }
 }
 
 type WrongByte = u8 where it is not '0'..='9' | ' ' | '\t' | '\r' | '\n'
@@ -82,7 +82,7 @@ test "wherever a wrong byte is, and whatever follows, little is read past it" (
   set_time_limit(120s)
   start = concat(["7\n", "0".repeat(zeros % (1 << 18)), [wrong]])
   Fs.files["list"] = start + next + List.filled(1 << 19, filler)
-  expect read(io.reader("list")) fails BadLine { line_number: 2, mistake: :not_an_article }
+  expect read(io.reader("list")) fails BadListLine { line_number: 2, mistake: :not_an_article }
   expect bytes_read() <= start.size + (1 << 17)
 }
 

@@ -6,6 +6,9 @@ import io
 
 pub const byte_order_mark: List<u8> = [0xef, 0xbb, 0xbf]
 
+// The spacing that a listing or a list may have around a number.
+pub const space_or_tab = ascii_set(" \t")
+
 pub type LineReader { input: io.Reader, allowed: AsciiSet, has_ended: Bool }
 
 // It skips a byte-order mark.

@@ -1,16 +1,15 @@
 // A graph as text. There's a line for each article, in order from 0, such as `7: 2 40 41`. Blank
 // lines are skipped.
 import ./graph { Article, Graph, max_articles }
+import ./line_reader { space_or_tab }
 import ./rows { Rows }
 import ./scanner
 
-// What's wrong with a line of a listing, or of a list of articles.
+// What's wrong with a line of a listing.
 pub table Mistake | message: LogLine {
   wrong_label     | "each line has to begin with its article's number and a colon, counting from 0"
   bad_link        | "each link has to be an article's number"
   too_many        | "there are more articles than 32 bits can number"
-  not_an_article  | "each line has to be one article's number, in digits"
-  too_large       | "no article has so large a number"
 }
 
 pub data BadLine { line_number: Int, mistake: Mistake }
@@ -50,8 +49,6 @@ pub fn Piece.parse(text: [u8]) -> Piece {
 
   Piece { first, lists, line_count: lines.size, mistake: none }
 }
-
-pub const space_or_tab = ascii_set(" \t")
 
 // A line that has any other byte is refused, for the same mistake whatever comes after that byte.
 pub const allowed_bytes = ascii_set("0123456789: \t\r\n\u{c}")

@@ -4,7 +4,7 @@ import cores
 import io
 import ./archive
 import ./archive_file
-import ./article_list { Operand }
+import ./article_list { BadListLine, Operand }
 import ./backlinks { BacklinkRows, Backlinks, Sieve }
 import ./compressor
 import ./demo
@@ -338,6 +338,7 @@ fn main() -> u8 {
     return match e {
       Damage(damage) => io.report(refused, "linkpack: {damage.message}")
       BadLine(mistake) => io.report(refused, "linkpack: {mistake}")
+      BadListLine(mistake) => io.report(refused, "linkpack: {mistake}")
       BadLink(mistake) => io.report(refused, "linkpack: {mistake}")
       NoSuchArticle { article, article_count } => io.report(
         refused,
