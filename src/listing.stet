@@ -1,5 +1,5 @@
-// A graph as text. There's a line for each article, in order from 0, such as `7: 2 40 41`. Blank
-// lines are skipped.
+// Parses a listing, which is a graph as text. There's a line for each article, in order from 0,
+// such as `7: 2 40 41`. Blank lines are skipped.
 import ./graph { Article, Graph, max_articles }
 import ./line_reader { space_or_tab }
 import ./rows { Rows }
@@ -18,20 +18,20 @@ BadLine is Shown {
   fn text(self) -> LogLine { "line {@line_number}: {@mistake.message}" }
 }
 
-// Some consecutive lines, which were parsed without knowing how many came before. If there's a
-// mistake, it's on the line after the `line_count` that were read.
-pub type Piece { first: FirstLine?, lists: Rows, line_count: Size, mistake: Mistake? }
+// A *chunk* of consecutive lines, which were parsed without knowing how many came before. If
+// there's a mistake, it's on the line after the `line_count` that were read.
+pub type ParsedLines { first: FirstLine?, lists: Rows, line_count: Size, mistake: Mistake? }
 
-// A piece's first line that isn't blank.
+// A chunk's first line that isn't blank.
 data FirstLine { blanks_above: Size, label: Int? }
 
 // `text` has one or more whole lines.
-pub fn Piece.parse(text: [u8]) -> Piece {
+pub fn ParsedLines.parse(text: [u8]) -> ParsedLines {
   if parse_label(text.cut(':').0) is some(label)
       and label <= max_articles - text.size
       and scanner.scan(text, label) is some(lists) {
     first = FirstLine { blanks_above: 0, label }
-    return Piece { first, line_count: lists.count(), lists, mistake: none }
+    return ParsedLines { first, line_count: lists.count(), lists, mistake: none }
   }
 
   lines = text.lines()
@@ -43,11 +43,11 @@ pub fn Piece.parse(text: [u8]) -> Piece {
   for index, line in lines {
     if is_blank(line) { continue }
     parse_line(line, (first?.label else 0) + lists.count(), edit lists) catch mistake {
-      return Piece { first, lists, line_count: index, mistake }
+      return ParsedLines { first, lists, line_count: index, mistake }
     }
   }
 
-  Piece { first, lists, line_count: lines.size, mistake: none }
+  ParsedLines { first, lists, line_count: lines.size, mistake: none }
 }
 
 // A line that has any other byte is refused, for the same mistake whatever comes after that byte.
@@ -66,21 +66,21 @@ fn parse_line(line: [u8], article: Int, edit lists: Rows) fails Mistake {
   lists.end_row()
 }
 
-// Takes a piece at a time, so that the text, which is twice the graph's size, is never held whole.
+// Takes a chunk at a time, so that the text, which is twice the graph's size, is never held whole.
 pub type Parser { lists: Rows, line_count: Size }
 
 pub fn Parser.new() -> Parser { Parser { lists: Rows {}, line_count: 0 } }
 
-pub fn Parser.add(edit self, piece: Piece) fails BadLine {
-  if piece.first is some(first) {
+pub fn Parser.add(edit self, lines: ParsedLines) fails BadLine {
+  if lines.first is some(first) {
     line_number = @line_count + first.blanks_above + 1
     if @lists.count() == max_articles { fail BadLine { line_number, mistake: :too_many } }
     if first.label != @lists.count() { fail BadLine { line_number, mistake: :wrong_label } }
   }
 
-  @line_count += piece.line_count
-  if piece.mistake is some(mistake) { fail BadLine { line_number: @line_count + 1, mistake } }
-  @lists.append(piece.lists)
+  @line_count += lines.line_count
+  if lines.mistake is some(mistake) { fail BadLine { line_number: @line_count + 1, mistake } }
+  @lists.append(lines.lists)
 }
 
 pub fn Parser.finish(take self) -> Graph { Graph.new(take @lists) }

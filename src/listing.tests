@@ -2,11 +2,11 @@ import ./graph { BadLink }
 import ./listing_writer { text_of }
 import ./samples { any_graph, graph_of, refusal }
 
-// Parses the text in pieces of that many lines.
-pub fn parse(text: [u8], lines_per_piece: Int = 1000) -> Graph {
+// Parses the text in chunks of that many lines.
+pub fn parse(text: [u8], lines_per_chunk: Int = 1000) -> Graph {
   var parser = Parser.new()
-  for lines in text.split_inclusive('\n').chunks(lines_per_piece) {
-    parser.add(Piece.parse(lines.flat_map(line => copy line)))
+  for lines in text.split_inclusive('\n').chunks(lines_per_chunk) {
+    parser.add(ParsedLines.parse(lines.flat_map(line => copy line)))
   }
 
   parser.finish()
@@ -86,8 +86,8 @@ test "spacing changes no graph, and only moves a mistake down by the blank lines
   }
 
   text.add(after.start())
-  lines_per_piece = Int(cut) + 1
-  expect parse(text, lines_per_piece) == graph
+  lines_per_chunk = Int(cut) + 1
+  expect parse(text, lines_per_chunk) == graph
 
   (line, mistake) = each(
     ("{articles.size + 1}:", Mistake.wrong_label),
@@ -95,7 +95,7 @@ test "spacing changes no graph, and only moves a mistake down by the blank lines
     ("{articles.size}: x", Mistake.bad_link),
   )
 
-  expect refusal(() => parse("{text}{line}\n", lines_per_piece))
+  expect refusal(() => parse("{text}{line}\n", lines_per_chunk))
     == BadLine { line_number: text.count("\n") + 1, mistake }
 }
 
@@ -108,7 +108,7 @@ test "a link has to be an article that exists" {
   expect parse("0: 4294967295") fails BadLink.dangling(0, 4294967295)
 }
 
-test "a spoiled listing gives what the plain version gives, however it's cut into pieces" (
+test "a spoiled listing gives what the plain version gives, however it's cut into chunks" (
   rows: List<List<u8>>,
   changes: List<(u16, u8)>,
   cut: u8,
@@ -128,5 +128,5 @@ test "a spoiled listing gives what the plain version gives, however it's cut int
 }
 
 test "a line past the last that can be numbered is a mistake" {
-  expect Piece.parse("4294967294:\n4294967295:\n").mistake == :too_many
+  expect ParsedLines.parse("4294967294:\n4294967295:\n").mistake == :too_many
 }

@@ -38,7 +38,7 @@ grep -q 'is renumbered' report
 "$PROGRAM" pack reversed reversed.pack > /dev/null
 gives links.txt unpack reversed.pack - --reversed
 
-# Its one segment has too many links to hold, and its lines are too long for whole pieces.
+# Its one segment has too many links to hold, and its lines are too long for whole chunks.
 awk 'BEGIN {
   for (a = 0; a < 1200; a++) {
     printf "%d:", a

@@ -6,7 +6,7 @@ set -eu
 "$PROGRAM" generate links.txt --links 2000000
 "$PROGRAM" pack links.txt links.pack > report
 
-# Some pieces have only blank lines, some have a few, and the rest are left as they were.
+# Some chunks have only blank lines, some have a few, and the rest are left as they were.
 blanks() { head -c 1000000 /dev/zero | tr '\0' '\n'; }
 {
   blanks
