@@ -35,7 +35,7 @@ fn read_file(file: io.File) -> Graph {
     },
     :in_order,
     Parser.new(),
-    at => parse_lines_from(file, size, at),
+    at => parse_chunk(file, size, at),
     (edit parser, take parsed) => if parsed is some(lines) { parser.add(lines) },
   )
 
@@ -46,31 +46,44 @@ fn read_file(file: io.File) -> Graph {
 const overlap = 4096
 
 // Parses the lines that start in the chunk at `at`, if there are any.
-fn parse_lines_from(file: io.File, size: Size, at: Size) -> ParsedLines? {
-  // A line starts after a newline, so the chunk's newlines are those from the byte before it.
+fn parse_chunk(file: io.File, file_size: Size, at: Size) -> ParsedLines? {
+  // A line starts after a newline. So the chunk's own part of the text begins a byte early, and
+  // leaves the last byte to the next chunk.
   from = max(at - 1, 0)
-  own_size = min(at + chunk_size, size) - 1 - from
-  var text = read_part(file, from, min(own_size + overlap, size - from))
-  start = if at > 0 {
-    (try text[..own_size].find('\n')) + 1
-  } else if text.starts_with(byte_order_mark) {
-    byte_order_mark.size
-  } else {
-    0
+  own_size = min(at + chunk_size, file_size) - 1 - from
+  var text = read_part(file, from, min(own_size + overlap, file_size - from))
+
+  start = if at == 0 { size_of_mark(text) } else { try after_newline(text[..own_size]) }
+  if after_newline(text[own_size..]) is some(overhang) {
+    text.truncate(own_size + overhang)
+  } else if not has_wrong_byte(text[start..]) {
+    finish_line(file, file_size, from + text.size, edit text)
   }
 
-  // After a byte that isn't allowed, the chunk will be refused wherever its last line ends.
-  var end = own_size + text[own_size..].find_or_end('\n'), checked = start
-  while end == text.size and from + end < size and text.skip(checked, allowed_bytes) == end {
+  ParsedLines.parse(text[start..])
+}
+
+// Adds the file's bytes to `text`, from `from` to the end of their line or soon after a wrong byte.
+fn finish_line(file: io.File, file_size: Size, from: Int, edit text: List<u8>) {
+  for at in from..file_size by chunk_size {
     // It's canceled if an earlier chunk is refused, and reading a file doesn't notice that.
     if not tasks.yield_now() { fail file.error(:canceled) }
-    checked = end
-    text.append(read_part(file, from + end, min(chunk_size, size - from - end)))
-    end += text[end..].find_or_end('\n')
-  }
 
-  ParsedLines.parse(text[start..min(end + 1, text.size)])
+    part = read_part(file, at, min(chunk_size, file_size - at))
+    if after_newline(part) is some(end) { return text.extend(part[..end]) }
+    text.extend(part)
+    if has_wrong_byte(part) { return }
+  }
 }
+
+fn size_of_mark(text: [u8]) -> Size {
+  if text.starts_with(byte_order_mark) { byte_order_mark.size } else { 0 }
+}
+
+fn after_newline(text: [u8]) -> Int? { (try text.find('\n')) + 1 }
+
+// A chunk that has one will be refused wherever its last line ends, so no more has to be read.
+fn has_wrong_byte(text: [u8]) -> Bool { text.skip(0, allowed_bytes) < text.size }
 
 // It fails as a reader does, if the file has become shorter.
 fn read_part(file: io.File, at: Int, size: Int) -> List<u8> {
