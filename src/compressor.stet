@@ -18,23 +18,25 @@ pub fn compress(graph: Graph) -> (List<u8>, Comparison) {
   // This is checked on every call, and it's the check that's proved.
   claim archive.open(result.0).is_of(graph)
 
-  renumbering: Numbering? = bisection.renumber(graph)
+  var renumbering: Numbering? = bisection.renumber(graph)
   encoder = packing.quick_codes(graph, renumbering)
-  coded = packing.code_lists(graph, renumbering, encoder)
+  var coded = packing.code_lists(graph, renumbering, encoder)
   renumbered = Sizes.new(u32(graph.article_count()), true, encoder, coded.lengths.total)
 
   // Only one core can put an archive together, so the others count the lists as they're numbered.
-  var parts = (renumbering, coded)
+  // `assemble` reuses or frees the memory of what it's given. A closure would hand it copies,
+  // unless it swaps the values out of their variables.
   (assembled, plain) = parallel.both_complete(
-    () => archive.assemble(encoder, parts.0.take(), replace(edit parts.1, Coded {})),
+    () => archive.assemble(encoder, renumbering.take(), replace(edit coded, Coded {})),
     () => packing.plan(graph, none),
   )
 
   comparison = Comparison { plain: plain.sizes, renumbered }
-  var sealed = assembled
-  if not comparison.renumbering_pays() {
-    sealed = []
-    sealed = archive.assemble(plain.encoder, none, packing.code_lists(graph, none, plain.encoder))
+  sealed = if comparison.renumbering_pays() {
+    assembled
+  } else {
+    drop(assembled)  // so that the two archives are never in memory together
+    archive.assemble(plain.encoder, none, packing.code_lists(graph, none, plain.encoder))
   }
 
   is_exact = archive.open(sealed).holds(graph) catch _ { false }
