@@ -1,21 +1,18 @@
 import ./bisection
-import ./finder { Finder }
 import ./invent
 import ./plain_reader
-import ./samples { any_graph, chained, graph_of, packed, shuffled }
+import ./samples {
+  any_graph, chained, first_release, first_release_graph, forgeries, looked_up, packed,
+  packed_any_way, small_archive,
+}
 
 // Returns none if the archive, or any of its lists, is refused. It looks up each article, and
 // expects the same outcome from unpacking the segments.
 fn unpacked(sealed: [u8]) -> List<List<Article>>? {
   opened = open(sealed) catch _ { return none }
-  all = looked_up(opened) catch _ { none }
+  all: List<List<Article>>? = lists_of(looked_up(sealed)) catch _ { none }
   expect all == (by_segments(opened) catch _ { none })
   all
-}
-
-fn looked_up(opened: Archive) -> List<List<Article>>? {
-  rows = Finder.new(opened).answers(List.filled_by(opened.article_count(), i => u32(i))).rows
-  List.filled_by(rows.count(), article => copy rows.row(article))
 }
 
 fn by_segments(opened: Archive) -> List<List<Article>>? {
@@ -30,8 +27,8 @@ fn by_segments(opened: Archive) -> List<List<Article>>? {
   all
 }
 
-fn lists_of(graph: Graph) -> List<List<Article>> {
-  List.filled_by(graph.article_count(), article => copy graph.lists.row(article))
+fn lists_of(rows: Rows) -> List<List<Article>> {
+  List.filled_by(rows.count(), article => copy rows.row(article))
 }
 
 test "a plain reader, which goes from start to end, agrees with each lookup" (
@@ -39,17 +36,17 @@ test "a plain reader, which goes from start to end, agrees with each lookup" (
   seed: u64?,
 ) {
   graph = any_graph(rows)
-  sealed = packed(graph, seed.map(it => shuffled(rows.size, it)))
-  expect plain_reader.unpack(sealed).lists == lists_of(graph)
-  expect unpacked(sealed) == lists_of(graph)
+  sealed = packed_any_way(graph, seed)
+  expect plain_reader.unpack(sealed).lists == lists_of(graph.lists)
+  expect unpacked(sealed) == lists_of(graph.lists)
 }
 
 test "it agrees on an encyclopaedia too, and finds chains of three copies and no more" {
   graph = invent.encyclopaedia(10_000, 1)
   sealed = packed(graph, bisection.renumber(graph))
   plain = plain_reader.unpack(sealed)
-  expect plain.lists == lists_of(graph) and plain.longest_chain == 3
-  expect unpacked(sealed) == lists_of(graph)
+  expect plain.lists == lists_of(graph.lists) and plain.longest_chain == 3
+  expect unpacked(sealed) == lists_of(graph.lists)
 }
 
 test "a chain of four copies is refused" {
@@ -57,16 +54,19 @@ test "a chain of four copies is refused" {
   expect unpacked(chained(5)) is none
 }
 
-// The contents of a small archive that has every part of the format.
+// It has every part of the format.
+fn sample() -> List<u8> {
+  small_archive(List.filled_by(12, i => [u32(i / 5), 3, 5, 7, u32(8 + i % 4)]) + [[]])
+}
+
 fn sample_contents() -> List<u8> {
-  graph = graph_of(List.filled_by(12, i => [u32(i / 5), 3, 5, 7, u32(8 + i % 4)]) + [[]])
-  sealed = packed(graph, shuffled(13, 1))
+  sealed = sample()
   copy envelope.open(sealed)
 }
 
 // A forger can mend the checksum, and so may get other links, but never a crash or a broken list.
-fn expect_harmless(contents: List<u8>) {
-  all = unpacked(envelope.seal([], contents)) else return
+fn expect_harmless(forged: [u8]) {
+  all = unpacked(forged) else return
   for links in all {
     expect links.all(link => link < all.size)
     for i in 1..links.size { expect links[i - 1] < links[i] }
@@ -74,18 +74,13 @@ fn expect_harmless(contents: List<u8>) {
 }
 
 test "a forged archive is harmless, whichever bit is flipped" {
-  contents = sample_contents()
-  for bit in 0..contents.size * 8 {
-    var forged = copy contents
-    forged[bit / 8] ^= u8(1) << (bit % 8)
-    expect_harmless(forged)
-  }
+  for forged in forgeries(sample()) { expect_harmless(forged) }
 }
 
 test "a forged archive is harmless, whichever bytes are changed" (changes: List<(u8, u8)>) {
   var forged = sample_contents()
   for (from_end, byte) in changes { forged[forged.size - 1 - Int(from_end) % forged.size] = byte }
-  expect_harmless(forged)
+  expect_harmless(envelope.seal([], forged))
 }
 
 test "contents that are cut short or too long are refused, even under a good checksum" {
@@ -104,8 +99,6 @@ test "huge counts in the header are refused before any memory is set aside" {
   expect open(envelope.seal([], contents)) fails :malformed
 }
 
-const first_release: [u8] = embed "first_release.pack"
-
 test "an archive that the first release made still opens" {
-  expect unpacked(first_release) == lists_of(invent.encyclopaedia(6000, 1))
+  expect unpacked(first_release) == lists_of(first_release_graph().lists)
 }

@@ -1,15 +1,11 @@
 import system { FakeDisk }
-import ./samples { bytes_read }
+import ./samples { bytes_read, spaces }
 
 with Fs, Disk, FileInfo, FileControl = FakeDisk.new()
 
 fn read_text(text: [u8]) -> List<Int> {
   io.save("list", text)
   read(io.reader("list"))
-}
-
-fn spaces(tabs: [Bool]) -> Text {
-  tabs.map(is_tab => if is_tab { "\t" } else { " " }).join("")
 }
 
 data SpacedLine { before: List<Bool>, article: u32?, after: List<Bool>, has_cr: Bool }

@@ -1,6 +1,6 @@
 import ./archive
 import ./plain_backlinks as plain
-import ./samples { all_rows, any_graph, packed, rows_of, shuffled }
+import ./samples { all_rows, any_graph, packed_any_way, rows_of }
 
 test "any articles' backlinks are those that a plain search finds" (
   rows: List<List<u8>>,
@@ -9,7 +9,7 @@ test "any articles' backlinks are those that a plain search finds" (
 ) {
   graph = any_graph(rows + [[]])
   count = graph.article_count()
-  sealed = packed(graph, seed.map(it => shuffled(count, it)))
+  sealed = packed_any_way(graph, seed)
   wanted = picks.map(pick => u32(Int(pick) % count))
   found = sweep.whole(archive.open(sealed), Sieve.new(wanted, u32(count))).finish()
   expect all_rows(BacklinkRows { found, articles: wanted })

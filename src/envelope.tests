@@ -1,3 +1,5 @@
+import ./samples { with_bit_flipped }
+
 test "opening undoes sealing" (front: List<u8>, rest: List<u8>) {
   sealed = seal(front, rest)
   expect open(sealed) == front + rest
@@ -12,8 +14,7 @@ test "it's refused if it's cut short anywhere, or has more at its end" {
 test "it's refused if any bit is flipped" {
   sealed = seal([1], [2, 3])
   for bit in 0..sealed.size * 8 {
-    var damaged = copy sealed
-    damaged[bit / 8] ^= u8(1) << (bit % 8)
+    damaged = with_bit_flipped(sealed, bit)
     match bit / 8 {
       0..=7 => expect open(damaged) fails :not_an_archive
       8..=15 => expect open(damaged) fails :truncated | :too_long

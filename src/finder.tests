@@ -1,4 +1,4 @@
-import ./samples { any_graph, packed, rows_of, shuffled }
+import ./samples { any_graph, packed_any_way, rows_of }
 
 test "an article that's named again is given the row that it had" (
   rows: List<List<u8>>,
@@ -6,7 +6,7 @@ test "an article that's named again is given the row that it had" (
   picks: List<u8>,
 ) {
   graph = any_graph(rows + [[]])
-  sealed = packed(graph, seed.map(it => shuffled(graph.article_count(), it)))
+  sealed = packed_any_way(graph, seed)
   opened = archive.open(sealed)
   named = picks.map(pick => u32(Int(pick) % graph.article_count()))
   Answers { rows: found, row_numbers } = Finder.new(opened).answers(named)

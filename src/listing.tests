@@ -1,6 +1,6 @@
 import ./graph { BadLink }
 import ./listing_writer { text_of }
-import ./samples { any_graph, graph_of, refusal }
+import ./samples { any_graph, graph_of, refusal, spaces }
 
 // Parses the text in chunks of that many lines.
 pub fn parse(text: [u8], lines_per_chunk: Int = 1000) -> Graph {
@@ -62,10 +62,6 @@ test "only spaces and tabs are spacing, and never inside a number" {
 
 // Each Bool chooses between a tab and a space, or between CR LF and LF.
 data Spacing { blank_lines: List<(List<Bool>, Bool)>, indent: List<Bool>, before_colon: List<Bool> }
-
-fn spaces(tabs: [Bool]) -> Text {
-  tabs.map(is_tab => if is_tab { "\t" } else { " " }).join("")
-}
 
 // Returns the blank lines and the indent.
 fn Spacing.start(self) -> Text {

@@ -4,7 +4,10 @@ import server/scenarios {
 }
 import system { FakeDisk }
 import ./plain_backlinks
-import ./samples { bytes_read, chained, graph_of, packed, shuffled }
+import ./samples {
+  bytes_read, chained, first_release, first_release_graph, graph_of, packed, shuffled,
+  small_archive,
+}
 
 const sample = "0: 1 2 4\n1:\n2: 0 1 2 4\n3: 0 1 4\n4: 3\n"
 
@@ -515,7 +518,7 @@ test "articles get the same outcome from standard input as from the command line
 ) with scenarios {
   set_time_limit(120s)
   with_tool(() => {
-    write_file("a", packed(graph_of([[1, 2, 4], [], [0, 1, 2, 4], [0, 1, 4], [3]]), shuffled(5, 1)))
+    write_file("a", small_archive())
     numbers = ["{first}"] + rest.map(article => "{article}")
     for command in ["links", "backlinks"] {
       expect run_command("{command} a -", input: numbers.join("\n"))
@@ -545,13 +548,11 @@ test "the articles on a command line are integers, or a - that stands alone" wit
   })
 }
 
-const first_release: [u8] = embed "first_release.pack"
-
 test "an archive that the first release made says what links to each article" with scenarios {
   set_time_limit(120s)
   with_tool(() => {
     write_file("a", first_release)
-    graph = invent.encyclopaedia(6000, 1)
+    graph = first_release_graph()
     lines = plain_backlinks.articles(graph).map(article => {
       sources = plain_backlinks.backlinks(graph, article).map(source => " {source}")
       "{article}:{sources.join("")}\n"

@@ -1,10 +1,10 @@
 import ./archive
 import ./graph { Graph }
 import ./plain_backlinks as plain
-import ./samples { any_graph, packed, shuffled }
+import ./samples { any_graph, packed_any_way }
 
 fn popularity_of(graph: Graph, seed: u64?) -> Popularity {
-  sealed = packed(graph, seed.map(it => shuffled(graph.article_count(), it)))
+  sealed = packed_any_way(graph, seed)
   sweep.whole(archive.open(sealed), Popularity.new(u32(graph.article_count())))
 }
 

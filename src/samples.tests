@@ -1,8 +1,11 @@
-// Graphs for the other modules' tests.
+// Graphs, archives and helpers that the other modules' tests share.
 import random
 import ./archive
 import ./codes { Encoder, Tally }
+import ./envelope
+import ./finder { Finder }
 import ./graph { Article, Graph }
+import ./invent
 import ./listing { BadLine }
 import ./lists { Spelling }
 import ./numbering { Numbering }
@@ -31,6 +34,11 @@ pub fn any_graph(rows: [List<u8>]) -> Graph {
   graph_of(rows.map(row => Set.of(row.map(n => u32(Int(n) % rows.size))).keys()))
 }
 
+// Each Bool chooses between a tab and a space.
+pub fn spaces(tabs: [Bool]) -> Text {
+  tabs.map(is_tab => if is_tab { "\t" } else { " " }).join("")
+}
+
 // The line at which reading a listing stops, if it does.
 pub fn refusal<E>(read_listing: fn() -> Graph fails E | BadLine) -> BadLine? {
   _ = read_listing() catch BadLine(mistake) { return mistake }
@@ -54,6 +62,23 @@ pub fn packed(graph: Graph, renumbering: Numbering?) -> List<u8> {
   encoder = packing.plan(graph, renumbering).encoder
   archive.assemble(encoder, renumbering, packing.code_lists(graph, renumbering, encoder))
 }
+
+// It's renumbered at random if there's a seed.
+pub fn packed_any_way(graph: Graph, seed: u64?) -> List<u8> {
+  packed(graph, seed.map(it => shuffled(graph.article_count(), it)))
+}
+
+pub const five_lists: List<List<Article>> = [[1, 2, 4], [], [0, 1, 2, 4], [0, 1, 4], [3]]
+
+// A renumbered archive that's small enough to try with every kind of damage.
+pub fn small_archive(lists: [List<Article>] = five_lists) -> List<u8> {
+  packed_any_way(graph_of(lists), 1)
+}
+
+// The first release made this archive, of the graph below.
+pub const first_release: [u8] = embed "first_release.pack"
+
+pub fn first_release_graph() -> Graph { invent.encyclopaedia(6000, 1) }
 
 // An archive in which every article links to the first few. From `first_copy` on, each copies them
 // from the one before.
@@ -84,6 +109,25 @@ pub fn chained(article_count: Int, first_copy: Int = 1, link_count: Size = 1) ->
   }
 
   archive.assemble(encoder, none, coded)
+}
+
+// Opens an archive whole, and looks up every article.
+pub fn looked_up(sealed: [u8]) -> Rows {
+  opened = archive.open(sealed)
+  Finder.new(opened).answers(List.filled_by(opened.article_count(), i => u32(i))).rows
+}
+
+pub fn with_bit_flipped(bytes: [u8], bit: Int) -> List<u8> {
+  var flipped = copy bytes
+  flipped[bit / 8] ^= u8(1) << (bit % 8)
+  flipped
+}
+
+// Returns a copy of the archive for each bit of its contents, with that bit flipped and the
+// checksum mended.
+pub fn forgeries(sealed: [u8]) -> List<List<u8>> {
+  contents = envelope.open(sealed)
+  List.filled_by(8 * contents.size, bit => envelope.seal([], with_bit_flipped(contents, bit)))
 }
 
 // A collector that keeps all that it's given.

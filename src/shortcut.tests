@@ -1,9 +1,11 @@
 import random
 import system { FakeDisk }
-import ./finder { Finder }
 import ./graph { Graph }
 import ./rows { Rows }
-import ./samples { Transcript, all_rows, any_graph, graph_of, packed, rows_of, shuffled }
+import ./samples {
+  Transcript, all_rows, any_graph, forgeries, graph_of, looked_up, packed, packed_any_way, rows_of,
+  shuffled, small_archive, with_bit_flipped,
+}
 
 with Fs, Disk, FileInfo, FileControl = FakeDisk.new()
 
@@ -32,7 +34,7 @@ test "it unpacks any graph, and looks up any of its articles in any order" (
   picks: List<u8>,
 ) {
   graph = any_graph(rows)
-  expect unpacked(packed(graph, seed.map(it => shuffled(rows.size, it)))) == graph.lists
+  expect unpacked(packed_any_way(graph, seed)) == graph.lists
   expect look_up("archive", [rows.size]) is none and look_up("archive", [-1]) is none
   if rows.is_empty() { return }
 
@@ -123,34 +125,16 @@ test "it leaves links that dwarf their archive to be looked up, though no segmen
   expect unpack("archive") is none
 }
 
-fn sample() -> List<u8> {
-  packed(graph_of([[1, 2, 4], [], [0, 1, 2, 4], [0, 1, 4], [3]]), shuffled(5, 1))
-}
-
 test "it gives nothing for an archive that's cut short, too long or has any bit flipped" {
-  sealed = sample()
+  sealed = small_archive()
   for size in 0..sealed.size { expect unpacked(sealed[..size]) is none }
   expect unpacked(sealed + [0]) is none
-  for bit in 0..sealed.size * 8 {
-    var damaged = copy sealed
-    damaged[bit / 8] ^= u8(1) << (bit % 8)
-    expect unpacked(damaged) is none
-  }
-}
-
-// The plain version, which opens the archive whole and looks up each article.
-fn looked_up(sealed: [u8]) -> Rows {
-  opened = archive.open(sealed)
-  Finder.new(opened).answers(List.filled_by(opened.article_count(), i => u32(i))).rows
+  for bit in 0..sealed.size * 8 { expect unpacked(with_bit_flipped(sealed, bit)) is none }
 }
 
 test "whatever it makes of a forged archive, the plain version makes the same" {
-  contents = copy envelope.open(sample())
-  for bit in 0..contents.size * 8 {
-    var forged = copy contents
-    forged[bit / 8] ^= u8(1) << (bit % 8)
-    sealed = envelope.seal([], forged)
-    if unpacked(sealed) is some(rows) { expect looked_up(sealed) == rows }
+  for forged in forgeries(small_archive()) {
+    if unpacked(forged) is some(rows) { expect looked_up(forged) == rows }
   }
 }
 

@@ -1,5 +1,6 @@
-import ./finder { Finder }
-import ./samples { Transcript, chained, graph_of, packed, shuffled }
+import ./samples {
+  Transcript, chained, five_lists, forgeries, graph_of, looked_up, packed, shuffled, small_archive,
+}
 
 fn swept(sealed: [u8]) -> List<(Article, List<Article>)> {
   opened = archive.open(sealed)
@@ -24,19 +25,15 @@ test "a segment with too many links to hold, or a source in another, is still re
 }
 
 test "a forged archive is refused just when a lookup refuses one of its lists" {
-  graph = graph_of([[1, 2, 4], [], [0, 1, 2, 4], [0, 1, 2, 4], [3]])
-  contents = copy envelope.open(packed(graph, shuffled(5, 1)))
-  for bit in 0..contents.size * 8 {
-    var forged = copy contents
-    forged[bit / 8] ^= u8(1) << (bit % 8)
-    sealed = envelope.seal([], forged)
-    opened = archive.open(sealed) catch _ { continue }
-    articles = List.filled_by(opened.article_count(), i => u32(i))
-    rows = Finder.new(opened).answers(articles).rows catch _ {
-      expect swept(sealed) fails :malformed
+  var lists = five_lists
+  lists[3] = lists[2]  // so that one list is a whole copy of another
+  for forged in forgeries(small_archive(lists)) {
+    _ = archive.open(forged) catch _ { continue }
+    rows = looked_up(forged) catch _ {
+      expect swept(forged) fails :malformed
       continue
     }
 
-    expect swept(sealed).sorted() == articles.map(article => (article, copy rows.row(article)))
+    expect swept(forged).sorted() == List.filled_by(rows.count(), i => (u32(i), copy rows.row(i)))
   }
 }
