@@ -9,17 +9,16 @@ import ./samples {
   small_archive,
 }
 
-const sample = "0: 1 2 4\n1:\n2: 0 1 2 4\n3: 0 1 4\n4: 3\n"
+// It has links to self, an article with no links, orphans, and a tie in popularity.
+const sample = "0: 1 2 5\n1: 2 5\n2: 0 2\n3: 2 3\n4:\n5: 1 5\n6: 2\n"
 
 // Runs a test's commands on a machine that has the sample in the file "in".
 fn with_tool(scene: fn()) {
   scenarios.run(main, autostart: false, files: [("in", sample)], scene)
 }
 
-fn pack_sample() -> List<u8> {
-  expect run_command("pack in packed").exit_code == 0
-  read_file_bytes("packed") else panic("pack saved nothing")
-}
+// Packs the sample as the file "a".
+fn pack_sample() { expect run_command("pack in a").exit_code == 0 }
 
 fn failure(exit_code: Int, message: Str) -> CommandResult {
   CommandResult { exit_code, stderr: "linkpack: {message}\n" }
@@ -38,7 +37,7 @@ test "the demo reports what generate and pack do together" with scenarios {
   with_tool(() => {
     recipe = "--links {each(0, 1, 2000)} --seed 3"
     expect run_command("generate made {recipe}") == CommandResult {}
-    packed = run_command("pack made packed").stdout
+    packed = run_command("pack made a").stdout
     demo = run_command("demo {recipe}")
     expect demo.exit_code == 0 and demo.stdout.starts_with(packed + "Every link was unpacked")
   })
@@ -52,29 +51,72 @@ test "a wrong command line exits with 2" with scenarios {
 
 test "unpacking gives back the listing, and each lookup gives its line" with scenarios {
   with_tool(() => {
-    _ = pack_sample()
-    expect run_command("unpack packed -") == CommandResult { stdout: sample }
-    expect run_command("unpack packed out") == CommandResult {}
+    pack_sample()
+    expect run_command("unpack a -") == CommandResult { stdout: sample }
+    expect run_command("unpack a out") == CommandResult {}
     expect read_file("out") == sample
-    expect run_command("links packed 3 1 3") == CommandResult { stdout: "3: 0 1 4\n1:\n3: 0 1 4\n" }
+    expect run_command("links a 5 4 5") == CommandResult { stdout: "5: 1 5\n4:\n5: 1 5\n" }
   })
 }
 
 test "pack reports the size of the archive that it saved" with scenarios {
   with_tool(() => {
-    lines = run_command("pack in packed").stdout.lines().map(line => line.words().list().join(" "))
-    size = (read_file_bytes("packed") else []).size
-    expect lines[0] == "5 articles, 11 links"
-    expect lines[7].starts_with("total {(F64(size) * 8.0 / 11.0).to_fixed(2)} ")
+    lines = run_command("pack in a").stdout.lines().map(line => line.words().list().join(" "))
+    size = (read_file_bytes("a") else []).size
+    expect lines[0] == "7 articles, 12 links"
+    expect lines[7].starts_with("total {(F64(size) * 8.0 / 12.0).to_fixed(2)} ")
     expect lines[8].starts_with("bytes {size} ")
+  })
+}
+
+test "pack's report has each part's bits per link" with scenarios {
+  with_tool(() => {
+    write_file("in", "0: 5 2 1\n1: 2 5\n2: 2 0\n3: 3 2\n4:\n5: 5 1\n6: 2\n")
+    table = """
+      7 articles, 12 links
+  
+      bits per link         as numbered     renumbered
+        link lists                 2.67           2.67
+        index                      2.67           2.67
+        original numbers           0.00           2.00
+        codes and header          72.67          72.67
+        total                     78.00          80.00
+      bytes                         117            120
+  
+      The archive keeps the original numbers, since renumbering saves nothing.
+      """
+
+    expect run_command("pack in a") == CommandResult { stdout: "{table}\n" }
+    expect run_command("unpack a -") == CommandResult { stdout: sample }
+  })
+}
+
+test "each column of the report has the size of its own codes" with scenarios {
+  with_tool(() => {
+    write_file("in", "0: 3 1\n1: 3\n2: 0 2 3\n3:\n4: 1 0\n5: 3\n")
+    table = """
+      6 articles, 9 links
+  
+      bits per link         as numbered     renumbered
+        link lists                 2.67           2.67
+        index                      3.56           3.56
+        original numbers           0.00           2.67
+        codes and header          99.56          98.67
+        total                    105.78         107.56
+      bytes                         119            121
+  
+      The archive keeps the original numbers, since renumbering saves nothing.
+      """
+
+    expect run_command("pack in a") == CommandResult { stdout: "{table}\n" }
   })
 }
 
 test "links from standard input come back in order, and there may be none" with scenarios {
   with_tool(() => {
     (given, expected) = each(("0: 1 0\r\n1:", "0: 0 1\n1:\n"), ("", ""), ("\u{feff}0:", "0:\n"))
-    expect run_command("pack - packed", input: given).exit_code == 0
-    expect run_command("unpack packed -") == CommandResult { stdout: expected }
+    expect run_command("pack - a", input: given).exit_code == 0
+    expect run_command("unpack a -") == CommandResult { stdout: expected }
   })
 }
 
@@ -178,23 +220,24 @@ test "a bad listing is refused, and no archive is saved" with scenarios {
       ("0: 1\n", "article 0 links to 1, which doesn't exist"),
     )
 
-    expect run_command("pack - packed", input: given) == failure(1, message)
-    expect read_file_bytes("packed") is none
+    expect run_command("pack - a", input: given) == failure(1, message)
+    expect read_file_bytes("a") is none
   })
 }
 
 test "an article that isn't there is refused" with scenarios {
   with_tool(() => {
-    _ = pack_sample()
-    article = each(-1, 5, 1 << 32)
-    expect run_command("links packed 0 {article}")
-      == failure(1, "there's no article {article}: the archive has 5, counting from 0")
+    pack_sample()
+    article = each(-1, 7, 1 << 32)
+    expect run_command("links a 0 {article}")
+      == failure(1, "there's no article {article}: the archive has 7, counting from 0")
   })
 }
 
 test "a truncated or damaged archive is refused, and nothing is written" with scenarios {
   with_tool(() => {
-    var packed = pack_sample()
+    pack_sample()
+    var packed = read_file_bytes("a") else panic("pack saved nothing")
     write_file("short", packed[..packed.size - 1])
     packed[packed.size - 9] ^= 1
     write_file("flipped", packed)
@@ -232,8 +275,8 @@ test "a missing input, or an output that is the input, exits with 2" with scenar
 
 test "whatever fails, the archive is the old one or the new one" with scenarios {
   with_tool(() => {
-    expect run_command("pack - packed", input: "0: 0\n").exit_code == 0
-    check_all_or_nothing("pack in packed", reads: ["unpack packed -"])
+    expect run_command("pack - a", input: "0: 0\n").exit_code == 0
+    check_all_or_nothing("pack in a", reads: ["unpack a -"])
   })
 }
 
@@ -241,11 +284,11 @@ test "an archive in which a list copies from another segment is still read" with
   set_time_limit(120s)
   with_tool(() => {
     last = archive.lists_per_segment
-    write_file("packed", chained(last + 1, first_copy: last))
-    expect run_command("links packed {last}") == CommandResult { stdout: "{last}: 0\n" }
+    write_file("a", chained(last + 1, first_copy: last))
+    expect run_command("links a {last}") == CommandResult { stdout: "{last}: 0\n" }
     lines = List.filled_by(last + 1, article => "{article}: 0\n")
-    expect run_command("unpack packed -") == CommandResult { stdout: lines.join("") }
-    expect run_command("popular packed") == CommandResult { stdout: "0 {last}\n" }
+    expect run_command("unpack a -") == CommandResult { stdout: lines.join("") }
+    expect run_command("popular a") == CommandResult { stdout: "0 {last}\n" }
   })
 }
 
@@ -254,8 +297,8 @@ test "an archive that's opened whole answers in the order named, repeats include
   set_time_limit(120s)
   with_tool(() => {
     last = archive.lists_per_segment
-    write_file("packed", chained(last + 1, first_copy: last))
-    expect run_command("links packed {last} 0 {last} {last} 7")
+    write_file("a", chained(last + 1, first_copy: last))
+    expect run_command("links a {last} 0 {last} {last} 7")
       == CommandResult { stdout: "{last}: 0\n0: 0\n{last}: 0\n{last}: 0\n7: 0\n" }
   })
 }
@@ -305,29 +348,9 @@ test "an archive with far more links than bits is unpacked exactly" with scenari
   })
 }
 
-// Packs the ticket's example of what links here, as the file "a".
-fn pack_example() {
-  write_file("in", "0: 5 2 1\n1: 2 5\n2: 2 0\n3: 3 2\n4:\n5: 5 1\n6: 2\n")
-  table = """
-    7 articles, 12 links
-
-    bits per link         as numbered     renumbered
-      link lists                 2.67           2.67
-      index                      2.67           2.67
-      original numbers           0.00           2.00
-      codes and header          72.67          72.67
-      total                     78.00          80.00
-    bytes                         117            120
-
-    The archive keeps the original numbers, since renumbering saves nothing.
-    """
-
-  expect run_command("pack in a") == CommandResult { stdout: "{table}\n" }
-}
-
 test "backlinks answers in the order named, or not at all" with scenarios {
   with_tool(() => {
-    pack_example()
+    pack_sample()
     expect run_command("backlinks a 5 2 6 3 5")
       == CommandResult { stdout: "5: 0 1 5\n2: 0 1 2 3 6\n6:\n3: 3\n5: 0 1 5\n" }
     expect run_command("backlinks a").exit_code == 2
@@ -339,7 +362,7 @@ test "backlinks answers in the order named, or not at all" with scenarios {
 
 test "a reversed listing can be packed, and reversing that gives the links again" with scenarios {
   with_tool(() => {
-    pack_example()
+    pack_sample()
     reversed = "0: 2\n1: 0 5\n2: 0 1 2 3 6\n3: 3\n4:\n5: 0 1 5\n6:\n"
     expect run_command("unpack a - --reversed") == CommandResult { stdout: reversed }
     expect run_command("unpack a out --reversed") == CommandResult {}
@@ -361,14 +384,14 @@ test "an archive with fewer articles than sweeps is reversed" with scenarios {
 test "whatever fails, a reversed listing replaces a file whole or not at all" with scenarios {
   set_time_limit(120s)
   with_tool(() => {
-    _ = pack_sample()
-    check_all_or_nothing("unpack packed in --reversed")
+    pack_sample()
+    check_all_or_nothing("unpack a in --reversed")
   })
 }
 
 test "a link to itself leaves an article an orphan, and there may be none" with scenarios {
   with_tool(() => {
-    pack_example()
+    pack_sample()
     expect run_command("orphans a") == CommandResult { stdout: "3\n4\n6\n" }
     expect run_command("pack - b", input: each("", "0: 1\n1: 0\n")).exit_code == 0
     expect run_command("orphans b") == CommandResult {}
@@ -377,7 +400,7 @@ test "a link to itself leaves an article an orphan, and there may be none" with 
 
 test "popular leaves out orphans, and puts the lower number first in a tie" with scenarios {
   with_tool(() => {
-    pack_example()
+    pack_sample()
     all = CommandResult { stdout: "2 4\n1 2\n5 2\n0 1\n" }
     expect run_command("popular a") == all
     expect run_command("popular a --top 4294967295") == all
@@ -400,29 +423,9 @@ test "popular prints ten articles unless it's told otherwise, and may print none
   })
 }
 
-// Packs the example for lists on standard input, as the file "a".
-fn pack_list_example() {
-  write_file("in", "0: 3 1\n1: 3\n2: 0 2 3\n3:\n4: 1 0\n5: 3\n")
-  table = """
-    6 articles, 9 links
-
-    bits per link         as numbered     renumbered
-      link lists                 2.67           2.67
-      index                      3.56           3.56
-      original numbers           0.00           2.67
-      codes and header          99.56          98.67
-      total                    105.78         107.56
-    bytes                         119            121
-
-    The archive keeps the original numbers, since renumbering saves nothing.
-    """
-
-  expect run_command("pack in a") == CommandResult { stdout: "{table}\n" }
-}
-
 test "a listing with no articles never replaces a file that has anything in it" with scenarios {
   with_tool(() => {
-    pack_list_example()
+    pack_sample()
     expect run_command("pack - emptied", input: "").exit_code == 0
     write_file("one_byte", "\n")
     write_file("blank", "\u{feff}\n \t\r\n")
@@ -459,15 +462,15 @@ test "a listing with no articles packs under a new name, or over no bytes" with 
 
 test "a list on standard input is answered in its order, and may be empty" with scenarios {
   with_tool(() => {
-    pack_list_example()
-    expect run_command("links a -", input: "4\n0\n3\n4\n")
-      == CommandResult { stdout: "4: 0 1\n0: 1 3\n3:\n4: 0 1\n" }
-    expect run_command("links a -", input: "2\n2\n3\n2\n0\n3\n")
-      == CommandResult { stdout: "2: 0 2 3\n2: 0 2 3\n3:\n2: 0 2 3\n0: 1 3\n3:\n" }
-    expect run_command("links a 2 2 2 6")
-      == failure(1, "there's no article 6: the archive has 6, counting from 0")
-    expect run_command("backlinks a -", input: "\u{feff}3\r\n\r\n \t5 \n  \n2\t\n0")
-      == CommandResult { stdout: "3: 0 1 2 5\n5:\n2: 2\n0: 2 4\n" }
+    pack_sample()
+    expect run_command("links a -", input: "5\n0\n4\n5\n")
+      == CommandResult { stdout: "5: 1 5\n0: 1 2 5\n4:\n5: 1 5\n" }
+    expect run_command("links a -", input: "2\n2\n4\n2\n0\n4\n")
+      == CommandResult { stdout: "2: 0 2\n2: 0 2\n4:\n2: 0 2\n0: 1 2 5\n4:\n" }
+    expect run_command("links a 2 2 2 7")
+      == failure(1, "there's no article 7: the archive has 7, counting from 0")
+    expect run_command("backlinks a -", input: "\u{feff}2\r\n\r\n \t6 \n  \n3\t\n1")
+      == CommandResult { stdout: "2: 0 1 2 3 6\n6:\n3: 3\n1: 0 5\n" }
     for input in ["", "\n \n", "\u{feff}"] {
       expect run_command("links a -", input: input) == CommandResult {}
       expect run_command("backlinks a -", input: input) == CommandResult {}
@@ -484,13 +487,13 @@ test "an empty list is fine for an archive that has no articles" with scenarios 
 
 test "a list with a bad line, or an article that isn't there, gets no lines" with scenarios {
   with_tool(() => {
-    pack_list_example()
+    pack_sample()
     command = each("links a -", "backlinks a -")
     (input, message) = each(
       ("\n\n3 4\n", "line 3: each line has to be one article's number, in digits"),
       ("0\n-1\n", "line 2: each line has to be one article's number, in digits"),
-      ("6\n", "there's no article 6: the archive has 6, counting from 0"),
-      ("0\n4294967296\n", "there's no article 4294967296: the archive has 6, counting from 0"),
+      ("7\n", "there's no article 7: the archive has 7, counting from 0"),
+      ("0\n4294967296\n", "there's no article 4294967296: the archive has 7, counting from 0"),
       ("18446744073709551617\n", "line 1: no article has so large a number"),
     )
 
@@ -500,7 +503,7 @@ test "a list with a bad line, or an article that isn't there, gets no lines" wit
 
 test "zeros after good lines are refused by their line's number" with scenarios {
   with_tool(() => {
-    pack_list_example()
+    pack_sample()
     zeros = "\u{0}".repeat(8)
     expect run_command("pack - a", input: "0: 1\n\n1: 0{zeros}")
       == failure(1, "line 3: each link has to be an article's number")
@@ -509,12 +512,12 @@ test "zeros after good lines are refused by their line's number" with scenarios 
   })
 }
 
-// The sample has no article 5.
-type SampleArticle = Int where 0 <= it <= 5
+// The small archive has no article 5.
+type SmallArticle = Int where 0 <= it <= 5
 
 test "articles get the same outcome from standard input as from the command line" (
-  first: SampleArticle,
-  rest: List<SampleArticle>,
+  first: SmallArticle,
+  rest: List<SmallArticle>,
 ) with scenarios {
   set_time_limit(120s)
   with_tool(() => {
@@ -529,7 +532,7 @@ test "articles get the same outcome from standard input as from the command line
 
 test "the articles on a command line are integers, or a - that stands alone" with scenarios {
   with_tool(() => {
-    pack_list_example()
+    pack_sample()
     command = each("links", "backlinks")
     expect run_command("{command} a +3 004 -0") == run_command("{command} a 3 4 0")
     for (operands, message) in [
@@ -603,28 +606,35 @@ fn spoiled(how: Spoiling) -> (List<u8>, Damage) {
   }
 }
 
+type ArchiveCommand = links | unpack | unpack_reversed | backlinks | orphans | popular
+
+// Returns what the command finds wrong with an archive. It's called without the simulated machine,
+// so that its reads can be counted.
+fn ArchiveCommand.refusal(self, from: Path) -> Damage? {
+  {
+    match self {
+      :links => print_links(from, [0])
+      :unpack => unpack(from, "out")
+      :unpack_reversed => unpack_reversed(from, "out")
+      :backlinks => print_backlinks(from, [0])
+      :orphans => print_orphans(from)
+      :popular => print_popular(from, 10)
+    }
+
+    none
+  } catch Damage(found) {
+    found
+  }
+}
+
 test "only the first bytes are read of a file with the wrong start or the wrong size" (
   how: Spoiling,
 ) with Fs, Disk, FileInfo, FileControl = FakeDisk.new() {
   (file, damage) = spoiled(how)
   Fs.files["wrong"] = file
-  for command in 1..=6 {
-    refusal: Damage? = {
-      match command {
-        1 => print_links("wrong", [0])
-        2 => unpack("wrong", "out")
-        3 => unpack_reversed("wrong", "out")
-        4 => print_backlinks("wrong", [0])
-        5 => print_orphans("wrong")
-        else => print_popular("wrong", 10)
-      }
-
-      none
-    } catch Damage(found) {
-      found
-    }
-
-    expect refusal == damage
-    expect bytes_read() <= command * 8192
+  for command in ArchiveCommand.all {
+    read_before = bytes_read()
+    expect command.refusal("wrong") == damage
+    expect bytes_read() - read_before <= 8192
   }
 }
