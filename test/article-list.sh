@@ -1,22 +1,11 @@
 #!/bin/sh
 # links and backlinks read their articles from a real pipe or a redirected file.
 set -eu
+. "$(dirname "$0")/helpers.sh"
 
 "$PROGRAM" generate links.txt --links 2000000
 "$PROGRAM" pack links.txt a > /dev/null
 "$PROGRAM" unpack a backlinks.txt --reversed
-
-# Runs a command line, and expects no output, this exit code and these words in its message.
-refuses() {
-  expected_code=$1 message=$2
-  shift 2
-  code=0
-  "$PROGRAM" "$@" > out 2> err || code=$?
-  [ "$code" = "$expected_code" ] && [ ! -s out ] && grep -q "$message" err || {
-    echo "'$*' exited with $code: $(cat err)"
-    return 1
-  }
-}
 
 for command in links backlinks; do
   # This has every article, backward, and then some of them twice more.

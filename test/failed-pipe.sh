@@ -1,6 +1,7 @@
 #!/bin/sh
 # An unpack that fails gives pack no articles, and that never costs an archive, however it's named.
 set -eu
+. "$(dirname "$0")/helpers.sh"
 
 printf '0: 1\n1: 0\n' | "$PROGRAM" pack - a > /dev/null
 { cat a; echo; } > damaged
@@ -10,12 +11,8 @@ ln a hard
 for route in 'typo a' 'typo soft' 'typo hard' 'damaged damaged'; do
   set -- $route
   cp "$2" before
-  code=0
-  "$PROGRAM" unpack "$1" - 2> /dev/null | "$PROGRAM" pack - "$2" > out 2> err || code=$?
-  [ "$code" = 1 ] && [ ! -s out ] && grep -q 'no articles' err && cmp "$2" before || {
-    echo "from $1 to $2, pack exited with $code: $(cat err)"
-    exit 1
-  }
+  "$PROGRAM" unpack "$1" - 2> /dev/null | refuses 1 'no articles' pack - "$2"
+  cmp "$2" before
 done
 
 # Nothing is lost in a device, or where a link leads nowhere. An article with no links still counts.

@@ -2,6 +2,7 @@
 # Blank lines and spacing make no difference to a large listing's archive or report, from a file or
 # a pipe, and a message's line number counts them.
 set -eu
+. "$(dirname "$0")/helpers.sh"
 
 "$PROGRAM" generate links.txt --links 2000000
 "$PROGRAM" pack links.txt links.pack > report
@@ -21,13 +22,13 @@ cmp piped.pack links.pack
 
 echo '0:' >> spaced.txt
 message="line $(($(wc -l < spaced.txt))):"
-"$PROGRAM" pack spaced.txt bad.pack 2>&1 | grep -q "$message"
-cat spaced.txt | "$PROGRAM" pack - bad.pack 2>&1 | grep -q "$message"
+refuses 1 "$message" pack spaced.txt bad.pack
+cat spaced.txt | refuses 1 "$message" pack - bad.pack
 
 # A file may be nearly all blank lines, so no memory is set aside by its size. A hole stands in for
 # a terabyte of them, and a mistake stops the command well before it gets there.
 { echo x; for _ in 1 2 3 4 5 6 7 8; do blanks; done; } > huge.txt
 truncate -s 1T huge.txt
-STET_CORES=1 "$PROGRAM" pack huge.txt bad.pack 2> err || true
+export STET_CORES=1
+refuses 1 'line 1:' pack huge.txt bad.pack
 rm huge.txt
-grep -q 'line 1:' err || { cat err; exit 1; }

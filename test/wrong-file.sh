@@ -2,19 +2,10 @@
 # A wrong file is refused without being read whole. These files have a terabyte, nearly all of it a
 # hole that takes no disk, so no machine could hold one.
 set -eu
+. "$(dirname "$0")/helpers.sh"
 
 "$PROGRAM" generate links.txt --links 100000
 "$PROGRAM" pack links.txt links.pack > /dev/null
-
-# Runs a command line, and expects the first argument in its message.
-refuses() {
-  message=$1
-  shift
-  code=0
-  "$PROGRAM" "$@" > out 2> err || code=$?
-  [ "$code" = 1 ] && [ ! -s out ] && grep -q "$message" err ||
-    echo "'$*' exited with $code: $(cat err)" >> failures
-}
 
 cp links.txt listing
 cp links.pack padded
@@ -25,15 +16,14 @@ for command in 'links 0' 'unpack -' 'unpack - --reversed' 'backlinks 0' orphans 
   set -- $command
   name=$1
   shift
-  refuses "isn't an archive" "$name" listing "$@"
-  refuses 'extra bytes' "$name" padded "$@"
-  refuses 'cut short' "$name" short "$@"
-  refuses 'extra bytes' "$name" /dev/stdin "$@" < padded
+  refuses 1 "isn't an archive" "$name" listing "$@"
+  refuses 1 'extra bytes' "$name" padded "$@"
+  refuses 1 'cut short' "$name" short "$@"
+  refuses 1 'extra bytes' "$name" /dev/stdin "$@" < padded
 
   # The writer only gets to its end if the pipe is drained.
-  { head -c 10000000 listing && echo "'$command' drained a pipe" >> failures; } 2> /dev/null |
-    refuses "isn't an archive" "$name" /dev/stdin "$@"
+  { head -c 10000000 listing && fail "'$command' drained a pipe"; } 2> /dev/null |
+    refuses 1 "isn't an archive" "$name" /dev/stdin "$@"
 done
 
 rm listing padded short
-[ ! -e failures ] || { cat failures; exit 1; }

@@ -1,6 +1,7 @@
 #!/bin/sh
 # Takes the everyday ten million links through each command of the built program, $PROGRAM.
 set -eu
+. "$(dirname "$0")/helpers.sh"
 
 "$PROGRAM" generate links.txt
 [ $(($(wc -w < links.txt) - $(wc -l < links.txt))) = 10000000 ]
@@ -24,8 +25,4 @@ awk '$1 == "total" { ok = $2 > 15 && $2 <= 15.23 && $3 <= 8.37 } END { exit !ok 
 [ "$(awk '$1 == "bytes" { print $3 }' report | tr -d ,)" -eq "$(wc -c < links.pack)" ]
 
 head -c 5000000 links.pack > short.pack
-code=0
-"$PROGRAM" unpack short.pack - > out 2> err || code=$?
-[ "$code" = 1 ]
-[ ! -s out ]
-grep -q 'cut short' err
+refuses 1 'cut short' unpack short.pack -
