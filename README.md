@@ -210,8 +210,8 @@ And each of these parts of the format reads back as it was written:
 
 The proofs take the claims of Stet's own libraries as given, such as those of the CRC and the sort.
 
-Time and memory are only measured, by slow/times.py. slow/links-held.py checks that `backlinks`,
-`orphans` and `popular` don't hold a dense archive's links, and slow/memory.py checks the memory of
+Time and memory are only measured, by slow/times.py. slow/memory.py checks that `backlinks`,
+`orphans` and `popular` don't hold a dense archive's links, and it checks the memory of
 repeated articles, wrong files and dense archives. slow/full-size.sh takes the full set through the
 commands.
 

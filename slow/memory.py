@@ -84,7 +84,18 @@ def copied_lines():
         check_unpacking(200, f'seq 0 6399999 | sed "s/$/: $(seq -s " " 0 {size - 1})/"')
 
 
-for group in [repeats, wrong_files, long_lines_together, copied_lines]:
+def links_not_held():
+    """A small archive has 36 million links, which would take over 70 MB at two bytes each."""
+    count = 6000
+    everyone = "".join(f" {article}" for article in range(count))
+    pack(f'seq 0 {count - 1} | sed "s/$/:{everyone}/"')
+    for start, archive in [("RUN", "a"), ("cat a | RUN", "/dev/stdin")]:
+        check(60, f"{start} backlinks {archive} 7", f"7:{everyone}\n")
+        check(60, f"{start} orphans {archive}")
+        check(60, f"{start} popular {archive} --top 1", f"0 {count - 1}\n")
+
+
+for group in [repeats, wrong_files, long_lines_together, copied_lines, links_not_held]:
     if "".join(sys.argv[1:]) in group.__name__:
         group()
 sys.exit(1 if failures else 0)
