@@ -22,9 +22,6 @@ There are none.
 ## Other rules
 
 ### Listings
-- An article's links are a set. They may be given in any order, and come back in ascending order. A
-  listing that repeats one is refused.
-- An article may link to itself, or to nothing. A link to an article that has no line is refused.
 - There can be at most 4,294,967,295 articles, and `--links` has the same limit.
 - A listing may have CR LF line ends and a byte-order mark, but no spacing inside a number. Among a
   line's links, a lone CR or a form feed counts as a space. `unpack` writes single spaces and LF.
@@ -54,9 +51,8 @@ There are none.
 
 ### Asking about articles
 - `links` and `backlinks` print nothing unless they can answer for every article that was named.
-- They read a list from standard input before the archive. So a bad line in it is reported ahead of
-  any fault in the archive, or any article that isn't there. An empty list still needs a sound
-  archive.
+- They read a list before the archive. So a bad line in it is reported ahead of any fault in the
+  archive, or any article that isn't there. An empty list still needs a sound archive.
 - A number in a list may have any number of leading zeros. A sign is refused there, though `+7` is
   accepted on the command line. So is a CR with no LF after it, even at the very end.
 - A number of 2^63 or more in a list is refused by its line's number, with exit code 1.

@@ -1,72 +1,111 @@
 # linkpack
 
-Shrinks an encyclopaedia's cross-references into an archive that's small enough to hold in memory,
-and in which one article's links can still be looked up in a few microseconds.
+linkpack compresses an encyclopaedia's cross-references. A hundred million links fit in an archive
+of about 106 MB, and you can still look up one article's links without unpacking the rest. It can
+also tell you what links to an article.
 
-It renumbers the articles by recursive bisection, so that those with similar links end up close.
-The upper splits swap whole groups of related articles between halves, and the lower ones swap
-single articles. Each list is then stored as runs copied from a similar earlier one, and its
-leftovers as Huffman-coded gaps. You only ever see your own article numbers.
+It saves space by renumbering the articles so that those with similar links end up close together.
+Each list of links is then stored as runs copied from a similar earlier list, plus what's left over.
+You only ever see your own article numbers.
 
-## Running it
+## Packing your own links
+
+Build the program, which puts it in out/.
 
     stet release -o out/linkpack
-    out/linkpack demo
 
-The demo makes up ten million links, clustered by topic and shuffled, packs them in memory and
-reports. `--links 100000000` gives the full set, and `--seed N` another encyclopaedia.
+Write your links as a *listing*. That's a text file with a line for each article, in order from 0.
+The line `1: 2 5` says that article 1 links to articles 2 and 5.
 
-    469,286 articles, 10,000,000 links
+    printf '%s\n' '0: 1 2 5' '1: 2 5' '2: 0 2' '3: 2 3' '4:' '5: 1 5' '6: 2' > links.txt
+
+Pack the listing into an archive.
+
+    out/linkpack pack links.txt links.pack
+
+That prints a report of the archive's size, with and without renumbering. An archive this small is
+nearly all header.
+
+    7 articles, 12 links
 
     bits per link         as numbered     renumbered
-      link lists                14.56           6.69
-      index                      0.48           0.43
-      original numbers           0.00           0.89
-      codes and header           0.00           0.00
-      total                     15.04           8.01
-    bytes                  18,797,100     10,010,947
+      link lists                 2.67           2.67
+      index                      2.67           2.67
+      original numbers           0.00           2.00
+      codes and header          72.67          72.67
+      total                     78.00          80.00
+    bytes                         117            120
 
-The other commands work on files:
+    The archive keeps the original numbers, since renumbering saves nothing.
 
-    out/linkpack generate links.txt         # takes the same options as demo
-    out/linkpack pack links.txt links.pack  # prints the same table
-    out/linkpack links links.pack 7 4000    # prints just these articles' lines
-    out/linkpack unpack links.pack - | cmp - links.txt
+Look up some articles.
 
-A listing has a line for each article, in order from 0, such as `7: 2 40 41`. Blank lines, and extra
-spaces and tabs, are ignored. In place of a listing's name, `-` means standard input or output. The
-exit code is 1 if a listing, an archive or an article's number is refused, and 2 for a wrong command
-line or a file that can't be used.
+    out/linkpack links links.pack 5 0
 
-A listing with no articles, as from a pipe whose writer failed, never replaces a regular file that
-has anything in it, even an empty archive. It's refused, and the file is left alone. But the last
-line needn't end, so **a listing or a list that's cut short can pass for a whole one**.
+That prints their lines, in the order that you named them.
 
-Ctrl-C during a save leaves the old file as it was, but may leave a hidden one beside it, until the
-next save under that name.
+    5: 1 5
+    0: 1 2 5
 
-These say what links to an article:
+Unpack everything. The new listing is the same as yours, so `cmp` prints nothing.
 
-    out/linkpack backlinks links.pack 7 4000            # 7: 2 40 means that 2 and 40 link to 7
-    out/linkpack unpack links.pack back.txt --reversed  # that line for every article, as a listing
-    out/linkpack orphans links.pack                     # the articles that no other links to
-    out/linkpack popular links.pack --top 20            # 7 250 means that 250 others link to 7
+    out/linkpack unpack links.pack unpacked.txt
+    cmp unpacked.txt links.txt
+
+## The other commands
+
+These say what links to an article.
+
+    out/linkpack backlinks links.pack 5                 # prints "5: 0 1 5", as those link to 5
+    out/linkpack unpack links.pack back.txt --reversed  # writes such a line for every article
+    out/linkpack orphans links.pack                     # prints 3, 4 and 6, which no other links to
+    out/linkpack popular links.pack --top 1             # prints "2 4", as four others link to 2
 
 `popular` prints the ten articles that the most others link to, unless you give `--top`. In a tie
 the lower number comes first, and orphans are left out. An article's link to itself shows in
 `backlinks` and `--reversed`, and counts for nothing in `orphans` and `popular`.
 
-Given a lone `-` in place of the articles, `links` and `backlinks` read them from standard input:
+If you give `-` in place of the articles, `links` and `backlinks` read a *list* of them from
+standard input. In place of a listing's name, `-` means standard input or output.
 
-    out/linkpack backlinks links.pack - < review.txt
     out/linkpack orphans links.pack | out/linkpack links links.pack -
 
-The list has one article's number to a line, in digits, and may be empty. Each gets its usual line,
-in the list's order, repeats included. Blank lines, spaces and tabs around a number, CR LF line ends
-and a byte-order mark are ignored. If a line has anything else, or an article isn't there, nothing
-is printed and the exit code is 1. The message gives that line's number, or that article's.
+To try a large encyclopaedia, have the program make one up, with its articles clustered by topic and
+then shuffled. Both commands make ten million links. `--links 100000000` gives the full set, and
+`--seed N` gives another encyclopaedia.
 
-On four cores, with the best time of a few runs and the peak memory:
+    out/linkpack generate made-up.txt  # writes its listing
+    out/linkpack demo                  # packs it in memory, reports, and times some lookups
+
+## Input and exit codes
+
+In a listing, blank lines and extra spaces and tabs are ignored. An article's links may be in any
+order, and come back in ascending order. The listing is refused if it repeats a link, or has a link
+to an article that has no line.
+
+A list has one article's number to a line, in digits, and may be empty. Blank lines, spaces and tabs
+around a number, CR LF line ends and a byte-order mark are ignored. Each article gets its usual
+line, in the list's order, repeats included. If a line has anything else, or an article isn't there,
+nothing is printed. The message gives that line's number, or that article's.
+
+The exit code is 1 if a listing, a list, an archive or an article's number is refused. It's 2 for a
+wrong command line, or a file that can't be used.
+
+## Warnings
+
+- **A listing or a list that's cut short can pass for a whole one,** since its last line needn't
+  end.
+- A pipe whose writer failed can look like a listing with no articles. So `pack` refuses to let such
+  a listing replace a regular file that has anything in it, even an empty archive. But it takes no
+  lock, so a file that another program saves just after `pack` has looked can still be lost.
+- Ctrl-C during a save leaves the old file as it was, but may leave a hidden one beside it, until
+  the next save under that name.
+- An archive's checksum catches accidents, but not a forger. A forged archive can give wrong links.
+
+## Time and memory
+
+These were measured on four cores. Each has the best time of a few runs, and the peak memory. Once
+an archive is open, one lookup takes a few microseconds.
 
 | | 10 million links | 100 million |
 |-|-|-|
@@ -87,64 +126,69 @@ On four cores, with the best time of a few runs and the peak memory:
 | `orphans` | 0.11 s, 31 MB | 0.91 s, 120 MB |
 | `popular` | 0.10 s, 31 MB | 0.99 s, 130 MB |
 
-`unpack` holds all the links before it prints any, since that's up to three times as fast as looking
-each article up. But past the first million it holds at most four links for each byte of the
-archive, and it takes in at most about four million from any 16,384 lists in a row. Where the links
-are denser than that, or far denser in one part, it holds the archive and looks them up in turn.
+### What each command holds
 
-`links` reads and checks the whole file each time, and keeps its answers and the parts that it's
-reading. Those are usually small, but if the long lines come together, one lookup may take as much
-memory as the whole archive. Both commands hold the whole archive if it comes from a pipe, and then
-`links` takes 11 s and 680 MB for every article of the full set. Naming an article again doesn't
-cost its line's memory again, in `links` or `backlinks`, though a few copies of a line may be on
-their way out at once. A list from standard input is always held whole, at about 16 bytes an
-article.
+**`pack`** is much slower if the articles don't fall into groups, since it then has to move them one
+by one. Ten million random links take about 3 s and 130 MB, and a hundred million take 43 s and
+1.1 GB.
 
-`backlinks`, `orphans` and `popular` read every list once, on up to four cores, each of which holds
-about a million links at most, or a few lists if those are longer. `backlinks` keeps only its
-answers, at eight bytes a link, and the other two keep only counts, at 20 bytes an article. From a
-pipe they hold the compressed archive too. `--reversed` always does, and goes through it three
-times, for a third of the articles each time. So it takes more memory if most links go to one third:
-about 950 MB if a hundred million all do.
+**`unpack`** holds all the links before it prints any, since that's up to three times as fast as
+looking each article up. But past the first million it holds at most four links for each byte of the
+archive, and it takes in at most about four million from any one *segment*, which is 16,384 articles
+that are stored together. Where the links are denser than that, or far denser in one part, it holds
+the archive and looks them up in turn.
 
-All of these take about 3 MB to refuse a file or a pipe that doesn't begin as an archive does, or a
-regular file that's shorter or longer than its archive should be, however large it is. Anything else
-may be read whole before it's refused, such as a damaged archive, a piped one of the wrong length,
-or one that lacks an article that you named.
+**`links`** reads and checks the whole file each time, and keeps its answers and the segments that
+it's reading. Those are usually small, but if the long lines come together, one lookup may take as
+much memory as the whole archive.
 
-A listing or a list is refused soon after a byte that it can't have, as in a file of zeros, and that
-takes a few MB beyond what came before. A long line of only allowed bytes, such as digits and
-spaces, may still be held whole.
+**`backlinks`, `orphans` and `popular`** go through all the links once, on up to four cores. Each
+core holds about a million links at most, or a few articles' if those are more. `backlinks` keeps
+only its answers, at eight bytes a link, and the other two keep only counts, at 20 bytes an article.
 
-A graph whose articles don't fall into groups is bisected article by article, which is much slower.
-Ten million random links take about 3 s and 130 MB to pack, and a hundred million 43 s and 1.1 GB.
+**`unpack --reversed`** holds the archive and goes through it three times, for a third of the
+articles each time. So it takes more memory if most links go to one third, and about 950 MB if a
+hundred million all do.
 
-## How sure it is
+### What the input changes
 
-**Proved**
+- An archive from a pipe is held whole. `links` then takes 11 s and 680 MB for every article of the
+  full set.
+- A list from standard input is held whole, at about 16 bytes an article. Naming an article again
+  doesn't cost its line's memory again, though a few copies of a line may be on their way out.
+- It takes about 3 MB to refuse a file or a pipe that doesn't begin as an archive does, or a regular
+  file that's shorter or longer than its archive should be, however large it is. Anything else may
+  be read whole before it's refused, such as a damaged archive, a piped one of the wrong length, or
+  one that lacks an article that you named.
+- A listing or a list is refused soon after a byte that it can't have, as in a file of zeros, and
+  that takes a few MB beyond what came before. A long line of only allowed bytes, such as digits and
+  spaces, may still be held whole.
 
-These proofs start once the command line, and any listing or list of articles, have been read. They
-end once the archive is saved or the answers are found, so gathering and printing those is only
-tested. They suppose that an archive doesn't change while it's read, and that memory doesn't run
-out.
+## What is proved
 
-Of `pack`, `unpack` and `links`:
-- An archive that's cut short anywhere, or has any one byte changed, gives no links.
-- `pack` only saves an archive that has passed its check, which is described below. It only succeeds
-  once that's saved, under the name that you gave.
+The proofs start once the command line, and any listing or list, have been read. They end once the
+archive is saved or the answers are found, so gathering and printing those is only tested. They
+suppose that an archive doesn't change while it's read, and that memory doesn't run out. They take
+the claims of Stet's own libraries as given, such as those of the checksum and the sort.
+
+These are proved of `pack`, `unpack` and `links`:
+- `pack` only saves an archive that has passed its check, which the next section describes. It only
+  succeeds once that's saved, under the name that you gave.
+- Every article of an archive that `pack` saved can be looked up. A lookup and unpacking can only
+  give the links that were packed, under your own numbers.
 - `pack` only saves an archive of no articles if its last look at that name found no regular file
-  with anything in it. A file that another program saves just after that look can still be lost.
-- Every article of such an archive can be looked up. A lookup and unpacking can only give the links
-  that were packed, under your own numbers.
+  with anything in it.
+- An archive that's cut short anywhere, or has any one byte changed, gives no links.
 - For any archive, a lookup and unpacking never give different links for an article. Even a forged
   one can't give a link twice, or a link to an article that isn't there.
 - `links` finds the links of just the articles that you named, in that order, repeats included.
-- When `unpack` holds all the links, there are at most 2^20 and four for each byte of the archive,
-  and fewer than five million came from any one segment of 16,384 lists.
 - No bytes can crash opening an archive, a lookup or unpacking.
-- A lookup and unpacking never follow a chain of more than three copies. They refuse a longer one.
+- One article's links may be copied from another's, and those from a third's. A lookup and unpacking
+  never follow a chain of more than three such copies, and they refuse a longer one.
+- When `unpack` holds all the links, there are at most 2^20 plus four for each byte of the archive,
+  and fewer than five million came from any one segment of 16,384 articles.
 
-Of `backlinks`, `--reversed`, `orphans` and `popular`:
+These are proved of `backlinks`, `--reversed`, `orphans` and `popular`:
 - A is among B's backlinks exactly when a lookup of A gives B. For an archive that `pack` saved,
   that's exactly when you packed that link. Backlinks ascend, and none is given twice.
 - `backlinks` finds them for the articles that you named, in that order. `--reversed` finds the same
@@ -156,81 +200,89 @@ Of `backlinks`, `--reversed`, `orphans` and `popular`:
 - None of them begins its output if the archive is cut short or has any one byte changed.
 - None of them answers unless every article's links can be looked up. A forged archive can still
   pass that test, and give wrong answers.
-- No bytes can crash going through the lists, or the sorting and ranking after it.
+- No bytes can crash going through the links, or the sorting and ranking after it.
 - They write no file but the listing that you name for `--reversed`.
 
-Two steps in reading the articles that you name are proved too:
+Three steps in reading and printing text are proved too:
 - A line of a list gives just the number that its digits spell, and is skipped only if it's blank.
   It's refused just when it has anything but one number and the spacing around it, or its number is
   2^63 or more. No line can crash that.
 - Once a command line's numbers have been parsed, they keep their values and their order, and a `-`
   among them is refused.
+- Links are turned into text in chunks of at most 65,536, unless a chunk is a single line.
 
-So is one step in printing links: no call spells more than 65,536, unless they're all on one line.
+Each of these parts of an archive is proved to read back as it was written:
+- A number does, through its Huffman code and the stored table of those codes.
+- An article's links do, through the runs that are copied and the gaps between those left over.
+- The index does, which says where each article's links begin and end.
+- The table of original numbers does, in both directions.
 
-And each of these parts of the format reads back as it was written:
-- A number, through its token, its Huffman code and the stored table of codes.
-- A list's links, through the comparison with its source, its runs and its gaps.
-- Where each list begins and ends, through the index.
-- The table of original numbers, which leads both ways.
+## What is checked on every run
 
-**Checked on every run**
-- Before an archive is saved, it's opened and unpacked, and every article's links are compared with
-  those that were read. That's `pack`'s check. It runs no lookup, since a lookup is proved to give
-  the same. The new numbers are checked to be one-to-one, and that check is proved too. If either
-  check fails, the program stops and saves nothing.
-- Wider damage is caught by a CRC-64. That stops accidents, but not a forger.
+- Before `pack` saves an archive, it opens and unpacks it, and compares every article's links with
+  those that it read. It runs no lookup, since a lookup is proved to give the same. It also checks
+  that no two articles have the same new number. Both checks are proved, and if either fails, the
+  program stops and saves nothing.
+- Damage to more than one byte of an archive is caught by a checksum, which is a CRC-64.
 
-**Only tested**
-- That packing always passes those checks. The parts above aren't joined into one proof, so that
-  leaves out fitting the codes, choosing sources, and putting the lists and the parts together.
-- That listings are read and written correctly. The fast parser, printer and generator are each
-  compared with a plain version.
-- That each command prints all the answers that it found, in order, under the right article's number
-  and without a crash. So it's only tested that `unpack` and `--reversed` write every article's line
-  once. The whole outputs of `backlinks`, `--reversed`, `orphans` and `popular` are compared with a
-  plain search, and with awk and sort.
-- That blank lines and spacing change neither the archive nor the report, and that a message's line
-  number counts them.
-- That articles from standard input get the same lines as on the command line, however the list is
+## What is only tested
+
+- Packing always passes those checks. The proofs of the parts aren't joined into one, so they leave
+  out fitting the codes, choosing what to copy from, and putting the archive together.
+- Listings are read and written correctly. The fast parser, printer and generator are each compared
+  with a plain version.
+- Each command prints all the answers that it found, in order, under the right article's number and
+  without a crash. That includes `unpack` and `--reversed` writing every article's line once. The
+  whole outputs of `backlinks`, `--reversed`, `orphans` and `popular` are compared with a plain
+  search, and with awk and sort.
+- Blank lines and spacing change neither the archive nor the report, and a message's line number
+  counts them.
+- Articles from standard input get the same lines as on the command line, however the list is
   spaced. That includes splitting it into lines, stopping at a bad one and giving its line number.
-- That little is read past a byte that a listing or a list can't have, and that the refusal is the
-  one that the whole line would get.
-- That `links` holds one answer for an article that's named many times.
-- That an ordinary archive's file is read in pieces, which saves time and memory. Where that gives
-  up, the file is opened whole. The proofs cover both ways, so they'd allow it always to give up.
-- That a byte which is misread, or changes between two reads, gives no wrong links.
-- The message and the exit code that a refusal gets, and that no command writes to its own input.
-- That a file with the wrong start or the wrong size is refused after only its first bytes are read,
-  and that an archive from a pipe gives the same answers as its file.
-- That the format is the one described in the code's comments. A slow, separate reader follows those
-  from start to end, and an archive from the first release still opens.
-- That the reported size is the archive's, that renumbering helps, and that the number of cores
-  makes no difference to the result.
+- Little is read past a byte that a listing or a list can't have, and the refusal is the one that
+  the whole line would get.
+- `links` holds one answer for an article that's named many times.
+- An ordinary archive's file is read a segment at a time, which saves time and memory. Where that
+  gives up, the file is opened whole. The proofs cover both ways, so they'd allow it always to give
+  up.
+- A byte that's misread, or changes between two reads, gives no wrong links.
+- Each refusal gets the right message and exit code, and no command writes to its own input.
+- A file with the wrong start or the wrong size is refused after only its first bytes are read, and
+  an archive from a pipe gives the same answers as its file.
+- The format is the one described in the code's comments. A slow, separate reader follows those from
+  start to end, and an archive from the first release still opens.
+- The reported size is the archive's, renumbering helps, and the number of cores makes no difference
+  to the result.
 
-The proofs take the claims of Stet's own libraries as given, such as those of the CRC and the sort.
+Time and memory are only measured.
 
-Time and memory are only measured, by slow/times.py. slow/memory.py checks that `backlinks`,
-`orphans` and `popular` don't hold a dense archive's links, and it checks the memory of
-repeated articles, wrong files and dense archives. slow/full-size.sh takes the full set through the
-commands.
+## Working on the code
 
-## The code
+A change has to pass `stet prove --thorough` and `stet test --thorough --scripts`, which also runs
+the scripts in test/. Those in slow/ are run by hand: times.py measures the table above, memory.py
+checks the memory of repeated articles, wrong files and dense archives, and full-size.sh takes the
+full set through the commands. NOTES.md has the rules that must always hold, and the finer points of
+what's accepted.
 
 | In src/ | |
 |-|-|
 | main, demo, report | the commands |
-| listing, listing_file, scanner, printer | reading and writing listings |
-| line_reader | taking a listing's or a list's lines from a stream |
+| listing, listing_file, scanner | reading listings |
+| listing_writer, printer | writing listings |
 | article_list | the articles asked about, from the command line or standard input |
+| line_reader | taking a listing's or a list's lines from a stream |
 | invent, graph, rows | making up a graph, and holding one |
-| bisection, groups, numbering | renumbering |
+| bisection, groups, numbering | renumbering by recursive bisection, of whole groups and then single articles |
 | sketches; parts, halves | the quick way to split a group, and the thorough one |
 | compressor, packing, sources | making an archive, and choosing what each list copies from |
-| archive | the format, which is described at its top, lookups and unpacking |
-| archive_file, pieces, shelves | answering from an archive's file in pieces, and holding what was found |
-| sweep; backlinks, popularity | going through every list, and keeping some links or counting them all |
+| archive | the format, which is described at its top |
+| archive_lookup, archive_segment, archive_check | looking up a list, unpacking a segment, and `pack`'s check |
 | envelope, checksums, lists, codes, offsets, bits | the parts of the format |
+| archive_file, finder | reading an archive's file whole, and looking up articles in it |
+| shortcut and its parts, pieces, shelves | answering from a file a segment at a time, and holding what was found |
+| unpack_limits | when `unpack` gives up that shortcut |
+| sweep; backlinks, popularity | going through every list, and keeping some links or counting them all |
+| picks, ranked_set | telling which lists are alike, and a set of articles |
 | the files named _spec | what an archive's bits mean and what a sweep hands over, which the claims are stated in |
 | the files named _proofs | lemmas, and the terms that they need |
-| picks, ranked_set | telling which lists are alike, and a set of articles |
+| samples.tests, and those named plain_ | the tests' shared helpers, and slow versions to compare with |
