@@ -85,7 +85,12 @@ pub Rows is RowSupplier {
 
   fn rows_within(self, first: Int, end: Int, max_links: Size) -> Rows {
     var reached = end
-    while @starts[reached] - @starts[first] > max_links { reached -= 1 }
+    while @starts[reached] - @starts[first] > max_links {
+      invariant first <= reached <= end  // It's proved without this, but far more slowly.
+
+      reached -= 1
+    }
+
     @range(first, reached)
   }
 }
